@@ -1,0 +1,46 @@
+// The spec's rules, as definitions for claims. Their arithmetic is exact, and they call none of the
+// code that they judge.
+
+import ./point { Point }
+
+// Whether these are the corners of the points' hull, given that each is one of the points.
+pub spec fn is_hull(corners: [Point], points: [Point]) -> Bool {
+  (every point in points { encloses(corners, point) })
+    and has_no_duplicates(corners)
+    and turns_left_at_every_corner(corners)
+}
+
+// Whether a point is in or on a convex polygon, which may be only a segment or a point.
+spec fn encloses(corners: [Point], point: Point) -> Bool {
+  if corners.size == 0 { return false }
+  if corners.size <= 2 {
+    return is_between(corners[0], corners[corners.size - 1], point)
+  }
+
+  every i in 0..corners.size {
+    turn(corners[i], corners[(i + 1) % corners.size], point) >= 0
+  }
+}
+
+spec fn has_no_duplicates(corners: [Point]) -> Bool {
+  every i in 0..corners.size {
+    every j in 0..i { corners[i] != corners[j] }
+  }
+}
+
+spec fn turns_left_at_every_corner(corners: [Point]) -> Bool {
+  corners.size <= 2 or every i in 0..corners.size {
+    turn(corners[i], corners[(i + 1) % corners.size], corners[(i + 2) % corners.size]) > 0
+  }
+}
+
+spec fn is_between(a: Point, b: Point, point: Point) -> Bool {
+  turn(a, b, point) == 0
+    and min(a.x, b.x) <= point.x <= max(a.x, b.x)
+    and min(a.y, b.y) <= point.y <= max(a.y, b.y)
+}
+
+// Positive if the path from a through b to c turns left, and 0 if it's straight.
+spec fn turn(a: Point, b: Point, c: Point) -> Int {
+  (Int(b.x) - a.x) * (Int(c.y) - b.y) - (Int(b.y) - a.y) * (Int(c.x) - b.x)
+}
