@@ -13,3 +13,10 @@ pub inline fn height(start: Point, end: Point, point: Point) -> i128 {
   i128(Int(end.y) - start.y) * (Int(point.x) - start.x)
     - i128(Int(end.x) - start.x) * (Int(point.y) - start.y)
 }
+
+// The same as `height` if that fits an Int, since then whatever the products wrap by cancels out.
+pub inline fn narrow_height(start: Point, end: Point, point: Point) -> Int {
+  across = Int(end.x) - start.x
+  up = Int(end.y) - start.y
+  up * point.x -% across * point.y -% (up * start.x -% across * start.y)
+}

@@ -1,6 +1,6 @@
 import ../outline { Point }
 import ./plain
-import ./samples { Grid, Step, high, low }
+import ./samples { Grid, Shape, Step, high, low }
 
 fn corners_of(pairs: [(i32, i32)]) -> List<(i32, i32)> {
   var points = samples.points(pairs)
@@ -51,3 +51,15 @@ test "points on a grid have the plain version's hull" (grid: Grid, steps: List<(
 }
 
 test "any points have the plain version's hull" (points: List<Point>) { expect_plain_hull(points) }
+
+test "shapes of every width have the plain version's hull" (shape: Shape, size: u8, seed: Int) {
+  for radius in samples.radii {
+    expect_plain_hull(samples.scatter(shape, radius, size, seed))
+  }
+}
+
+test "points that partition badly have the plain version's hull" {
+  (flip_x, flip_y) = (each(i32(1), -1), each(i32(1), -1))
+  expect_plain_hull(samples.lopsided(120)
+    .map(point => Point { x: point.x * flip_x, y: point.y * flip_y }))
+}

@@ -1,5 +1,7 @@
 // Points for the tests to work on.
 
+import math { tau }
+import random
 import ../outline { Point }
 
 pub const low = i32.min_value()
@@ -34,4 +36,44 @@ pub fn subset(grid: Grid, bits: Int) -> List<Point> {
   }
 
   on_grid(grid, steps)
+}
+
+pub type Shape = square | disc | ring | diamond | sliver | blobs
+
+// From a few pixels to the whole range, with those on each side of the switch to 128 bits.
+pub const radii: List<Int> = [3, 200, 1_000_000, (1 << 30) - 1, (1 << 30) + 9, 1_600_000_000, high]
+
+// Random points in a shape, which is placed at random.
+pub fn scatter(shape: Shape, radius: Int, size: Size, seed: Int) -> List<Point> {
+  var rng = random.new(seed)
+  (center_x, center_y) =
+    (rng.between(low + radius, high - radius), rng.between(low + radius, high - radius))
+  slope = 2.0 * rng.float() - 1.0
+  List.filled_by(size, _ => {
+    (x, y) = unit_point(shape, slope, edit rng)
+    Point { x: i32(center_x + scaled(x, radius)), y: i32(center_y + scaled(y, radius)) }
+  })
+}
+
+fn unit_point(shape: Shape, slope: F64, edit rng: random.Rng) -> (F64, F64) {
+  (a, b) = (2.0 * rng.float() - 1.0, 2.0 * rng.float() - 1.0)
+  match shape {
+    :square => (a, b)
+    :disc => (b.abs().sqrt() * (a * tau).cos(), b.abs().sqrt() * (a * tau).sin())
+    :ring => ((a * tau).cos(), (a * tau).sin())
+    :diamond => (a, if b < 0.0 { a.abs() - 1.0 } else { 1.0 - a.abs() })
+    :sliver => (a, a * slope)
+    :blobs => (0.99 * a.round() + 0.01 * b, 0.99 * b.round() + 0.01 * a * slope)
+  }
+}
+
+fn scaled(unit: F64, radius: Int) -> Int {
+  (unit * F64(radius)).round().to_int() else panic("it's finite")
+}
+
+// A crowd at the tip of a parabola, and a few points ever farther up it. Each of the first splits
+// takes off just one of those.
+pub fn lopsided(crowd: Size) -> List<Point> {
+  xs = List.filled_by(16, k => 1 << k) + List.filled_by(crowd, k => k * 7 % 16)
+  xs.map(x => Point { x: i32(x), y: i32(x * x) })
 }
