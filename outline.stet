@@ -8,6 +8,7 @@ pub module
 import ./core/partition
 import ./core/point
 import ./core/rules
+import ./core/sweep
 
 // A point is written `Point { x, y }`, and its coordinates can be any i32.
 pub type Point = point.Point
@@ -21,5 +22,6 @@ pub fn hull(edit points: [Point]) -> Size {
   tested claim is_permutation(points, old points)
   tested claim result <= points.size and rules.is_hull(points[..result], points)
 
-  partition.hull(edit points)
+  candidates = sweep.sweep(edit points)
+  partition.hull(edit points[..candidates])
 }

@@ -63,3 +63,7 @@ test "points that partition badly have the plain version's hull" {
   expect_plain_hull(samples.lopsided(120)
     .map(point => Point { x: point.x * flip_x, y: point.y * flip_y }))
 }
+
+test "points that are many enough to be swept have the plain version's hull" {
+  expect_plain_hull(samples.scatter(each(Shape.all), 40, 9000, 1))
+}

@@ -19,6 +19,15 @@ pub fn hull(points: [Point]) -> List<Point> {
   }
 }
 
+// Whether a point is in or on a hull that has at least three corners.
+pub fn encloses(corners: [Point], point: Point) -> Bool {
+  for at, corner in corners {
+    if cross(corner, corners[(at + 1) % corners.size], point) < 0 { return false }
+  }
+
+  corners.size >= 3
+}
+
 pub fn has_same_points(a: [Point], b: [Point]) -> Bool {
   a.sorted_by(point => (point.x, point.y)) == b.sorted_by(point => (point.x, point.y))
 }
