@@ -25,3 +25,37 @@ pub fn hull(edit points: [Point]) -> Size {
   candidates = sweep.sweep(edit points)
   partition.hull(edit points[..candidates])
 }
+
+// Peels off layers, each of which is the hull of the points that are left, and returns how many
+// points they have in all. The layers come first, outermost first, so `points[result..]` is what
+// remains. It stops early if the points run out.
+//
+// A layer is only corners: their duplicates, and points in the middle of its edges, are left for
+// the next one. Each layer takes as long as a call of `hull`.
+pub fn peel(edit points: [Point], layers: Size) -> Size {
+  tested claim is_permutation(points, old points)
+
+  var peeled: Size = 0
+  for _ in 0..layers {
+    if peeled == points.size { break }
+    peeled += hull(edit points[peeled..])
+  }
+
+  peeled
+}
+
+// Like `peel`, but shows each layer's corners to `should_peel`, and stops when it returns false.
+// That layer isn't counted, and is left at the front of the points that remain.
+pub fn peel_while<E>(edit points: [Point], should_peel: fn([Point]) -> Bool fails E) -> Size
+    fails E {
+  tested claim is_permutation(points, old points)
+
+  var peeled: Size = 0
+  while peeled < points.size {
+    corners = hull(edit points[peeled..])
+    if not should_peel(points[peeled..peeled + corners]) { break }
+    peeled += corners
+  }
+
+  peeled
+}

@@ -5,6 +5,8 @@ import ./inputs { Input }
 
 const size = 10_000_000
 const rounds = 3
+const title_width = 30
+const cell_width = 22
 
 // Times the best of a few runs, each on a fresh copy, and shows what the work counted.
 fn timed(original: [Point], work: fn(edit [Point]) -> Int) -> Text {
@@ -16,15 +18,16 @@ fn timed(original: [Point], work: fn(edit [Point]) -> Int) -> Text {
     best = min(best, Clock.monotonic() - start)
   }
 
-  "{(best.float_seconds() * 1000.0).to_fixed(1)} ms ({count})".pad_start(22)
+  "{(best.float_seconds() * 1000.0).to_fixed(1)} ms ({count})".pad_start(cell_width)
 }
 
 fn main() {
-  Console.print("{"".pad_end(30)}{"hull (corners)".pad_start(22)}")
+  titles = ["hull (corners)", "5 layers (points)"]
+  Console.print("".pad_end(title_width) + titles.map(title => title.pad_start(cell_width)).join(""))
   for input in Input.all {
     original = input.points(size)
-    Console.print(
-      input.title.pad_end(30) + timed(original, (edit points) => outline.hull(edit points))
-    )
+    hull = timed(original, (edit points) => outline.hull(edit points))
+    layers = timed(original, (edit points) => outline.peel(edit points, 5))
+    Console.print("{input.title.pad_end(title_width)}{hull}{layers}")
   }
 }

@@ -9,7 +9,7 @@ fn expect_no_corner_is_swept(original: [Point], stride: Size) {
 }
 
 test "no corner of a shape is swept aside" (shape: Shape, stride: Step, seed: Int) {
-  radius = samples.radii[seed.floor_mod(samples.radii.size)]
+  radius = samples.radius_for(seed)
   expect_no_corner_is_swept(samples.scatter(shape, radius, 150, seed), 1 + 3 * stride)
 }
 

@@ -19,6 +19,20 @@ pub fn hull(points: [Point]) -> List<Point> {
   }
 }
 
+pub fn layers(points: [Point]) -> List<List<Point>> {
+  var rest = copy points, found = List<List<Point>>()
+  while not rest.is_empty() {
+    corners = hull(rest)
+    for corner in corners {
+      rest.remove(rest.find(corner) else panic("a corner is a point"))
+    }
+
+    found.push(corners)
+  }
+
+  found
+}
+
 // Whether a point is in or on a hull that has at least three corners.
 pub fn encloses(corners: [Point], point: Point) -> Bool {
   for at, corner in corners {

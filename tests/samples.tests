@@ -43,6 +43,8 @@ pub type Shape = square | disc | ring | diamond | sliver | blobs
 // From a few pixels to the whole range, with those on each side of the switch to 128 bits.
 pub const radii: List<Int> = [3, 200, 1_000_000, (1 << 30) - 1, (1 << 30) + 9, 1_600_000_000, high]
 
+pub fn radius_for(seed: Int) -> Int { radii[seed.floor_mod(radii.size)] }
+
 // Random points in a shape, which is placed at random.
 pub fn scatter(shape: Shape, radius: Int, size: Size, seed: Int) -> List<Point> {
   var rng = random.new(seed)
