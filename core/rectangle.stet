@@ -1,0 +1,111 @@
+// A rectangle at any tilt, held exactly. Its corners are seldom at whole coordinates, so it's
+// described by a direction and by how far it reaches along and across that.
+
+import ./point { Point }
+
+// The difference between two coordinates.
+pub type Offset = Int where -(1 << 32) < it < 1 << 32
+
+pub data Direction { x: Offset, y: Offset }
+
+// A range that includes both of its ends.
+pub data Extent { low: i128, high: i128 }
+
+pub data Position { x: F64, y: F64 }
+
+// Holds the points p where `direction.x * p.x + direction.y * p.y` is within `along`, and
+// `direction.x * p.y - direction.y * p.x` is within `across`.
+pub type Rectangle {
+  // The direction of the bottom side, which is the nearest to level.
+  pub readonly direction: Direction,
+  pub readonly along: Extent,
+  pub readonly across: Extent,
+}
+
+Rectangle is Equal
+
+// Whether a point is inside the rectangle or on its border. This is exact.
+pub fn Rectangle.contains(self, point: Point) -> Bool {
+  offset = from_origin(point)
+  @along.low <= @direction.dot(offset) <= @along.high
+    and @across.low <= @direction.cross(offset) <= @across.high
+}
+
+// The angle of the bottom side in radians, counterclockwise from level. It's more than -45 degrees,
+// and at most 45.
+pub fn Rectangle.tilt(self) -> F64 { F64(@direction.y).atan2(F64(@direction.x)) }
+
+// The length of the bottom side.
+pub fn Rectangle.width(self) -> F64 { F64(@along.size()) / @direction.length() }
+
+pub fn Rectangle.height(self) -> F64 { F64(@across.size()) / @direction.length() }
+
+pub fn Rectangle.area(self) -> F64 {
+  F64(@along.size()) * F64(@across.size()) / F64(@direction.dot(@direction))
+}
+
+// The corners, counterclockwise from the bottom left, after moving each side out by `clear_space`.
+pub fn Rectangle.corners(self, clear_space: F64 = 0.0) -> [Position; 4] {
+  require clear_space >= 0.0
+
+  margin = clear_space * @direction.length()
+  (left, right) = (F64(@along.low) - margin, F64(@along.high) + margin)
+  (bottom, top) = (F64(@across.low) - margin, F64(@across.high) + margin)
+  [@at(left, bottom), @at(right, bottom), @at(right, top), @at(left, top)]
+}
+
+fn Rectangle.at(self, along: F64, across: F64) -> Position {
+  (x, y) = (F64(@direction.x), F64(@direction.y))
+  scale = F64(@direction.dot(@direction))
+  Position { x: (along * x - across * y) / scale, y: (along * y + across * x) / scale }
+}
+
+// The least rectangle that holds the points and has a side in this direction.
+internal fn around(points: [Point], side: Direction) -> Rectangle {
+  require not points.is_empty(), side.x != 0 or side.y != 0
+
+  direction = side.nearest_to_level()
+  Rectangle {
+    direction,
+    along: extent(points, offset => direction.dot(offset)),
+    across: extent(points, offset => direction.cross(offset)),
+  }
+}
+
+inline fn extent(points: [Point], measure: fn(Direction) -> i128) -> Extent {
+  var low = i128.max_value(), high = i128.min_value()
+  for point in points {
+    value = measure(from_origin(point))
+    (low, high) = (min(low, value), max(high, value))
+  }
+
+  Extent { low, high }
+}
+
+internal fn Extent.size(self) -> i128 { @high - @low }
+
+internal inline fn Direction.dot(self, other: Direction) -> i128 {
+  i128(@x) * other.x + i128(@y) * other.y
+}
+
+// Positive if the other direction is to the left of this one.
+internal inline fn Direction.cross(self, other: Direction) -> i128 {
+  i128(@x) * other.y - i128(@y) * other.x
+}
+
+fn Direction.length(self) -> F64 { F64(@x).hypot(F64(@y)) }
+
+// Turns by right angles until the angle is more than -45 degrees, and at most 45.
+fn Direction.nearest_to_level(self) -> Direction {
+  if -@x < @y <= @x {
+    self
+  } else if -@y <= @x < @y {
+    Direction { x: @y, y: -@x }
+  } else if @x <= @y < -@x {
+    Direction { x: -@x, y: -@y }
+  } else {
+    Direction { x: -@y, y: @x }
+  }
+}
+
+inline fn from_origin(point: Point) -> Direction { Direction { x: point.x, y: point.y } }
