@@ -5,13 +5,28 @@
 
 pub module
 
+import ./core/calipers
 import ./core/partition
 import ./core/point
+import ./core/rectangle
 import ./core/rules
 import ./core/sweep
 
+pub type Offset = rectangle.Offset
+
 // A point is written `Point { x, y }`, and its coordinates can be any i32.
 pub type Point = point.Point
+
+// A rectangle at any tilt. It has `tilt`, `width`, `height`, `area` and `corners`, which are
+// rounded to floats, and `contains`, which is exact.
+pub type Rectangle = rectangle.Rectangle
+
+// A rectangle's corner, whose `x` and `y` are floats.
+pub type Position = rectangle.Position
+
+// The exact parts of a rectangle.
+pub type Direction = rectangle.Direction
+pub type Extent = rectangle.Extent
 
 // Rearranges the points so that the corners of their convex hull come first, and returns how many
 // corners there are. They run counterclockwise from the leftmost point, or the lowest of those if
@@ -58,4 +73,18 @@ pub fn peel_while<E>(edit points: [Point], should_peel: fn([Point]) -> Bool fail
   }
 
   peeled
+}
+
+// Returns the rectangle of least area that holds all the points, at any tilt, or none if there are
+// no points. If several tie, it's the one that's nearest to level, and then the one that's tilted
+// counterclockwise. Points that are all on one line give a rectangle with no area.
+//
+// It rearranges the points as `hull` does. If you already have the hull, pass just its corners.
+pub fn tightest_rectangle(edit points: [Point]) -> Rectangle? {
+  tested claim is_permutation(points, old points)
+  tested claim (result is none) == points.is_empty()
+  tested claim if result is some(found) { points.all(each_point => found.contains(each_point)) }
+
+  corners = hull(edit points)
+  if corners == 0 { none } else { calipers.tightest(points[..corners]) }
 }

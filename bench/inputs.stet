@@ -8,7 +8,7 @@ pub table Input | title: Str {
   square        | "scattered in a square"
   disc          | "scattered in a disc"
   wide_disc     | "a disc that spans all of i32"
-  logo          | "a tilted bar, row by row"
+  logo          | "a slanted bar, row by row"
   traced        | "a traced circle, in order"
   ring          | "a ring that spans all of i32"
   line          | "all on one line"

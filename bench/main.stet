@@ -21,13 +21,19 @@ fn timed(original: [Point], work: fn(edit [Point]) -> Int) -> Text {
   "{(best.float_seconds() * 1000.0).to_fixed(1)} ms ({count})".pad_start(cell_width)
 }
 
+fn tilt_in_degrees(edit points: [Point]) -> Int {
+  rectangle = outline.tightest_rectangle(edit points) else panic("every input has points")
+  rectangle.tilt().to_degrees().round().to_int() else panic("a tilt is finite")
+}
+
 fn main() {
-  titles = ["hull (corners)", "5 layers (points)"]
+  titles = ["hull (corners)", "5 layers (points)", "rectangle (tilt)"]
   Console.print("".pad_end(title_width) + titles.map(title => title.pad_start(cell_width)).join(""))
   for input in Input.all {
     original = input.points(size)
     hull = timed(original, (edit points) => outline.hull(edit points))
     layers = timed(original, (edit points) => outline.peel(edit points, 5))
-    Console.print("{input.title.pad_end(title_width)}{hull}{layers}")
+    rectangle = timed(original, (edit points) => tilt_in_degrees(edit points))
+    Console.print("{input.title.pad_end(title_width)}{hull}{layers}{rectangle}")
   }
 }

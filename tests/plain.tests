@@ -1,5 +1,6 @@
 // Slow, obvious versions of what the package does. They share no code with it.
 
+import big { Integer }
 import ../outline { Point }
 
 // Gift wrapping: from each corner, the next is the one that has no point to its right.
@@ -52,3 +53,43 @@ pub fn cross(origin: Point, a: Point, b: Point) -> i128 {
 }
 
 fn steps(a: Point, b: Point) -> Int { (Int(a.x) - b.x).abs() + (Int(a.y) - b.y).abs() }
+
+// A rectangle with a side in the direction (x, y). Each pair is a lowest and a highest value.
+pub data Fit { x: Int, y: Int, along: (i128, i128), across: (i128, i128) }
+
+// Tries a side on the line through every two points, and a level one, and so needs no hull.
+pub fn tightest(points: [Point]) -> Fit? {
+  if points.is_empty() { return none }
+  var best = fit(points, 1, 0)
+  for a in points {
+    for b in points {
+      (x, y) = (Int(b.x) - a.x, Int(b.y) - a.y)
+      for (turned_x, turned_y) in [(x, y), (-y, x)] {
+        if not (-turned_x < turned_y <= turned_x) { continue }
+        candidate = fit(points, turned_x / x.gcd(y), turned_y / x.gcd(y))
+        if is_better(candidate, best) { best = candidate }
+      }
+    }
+  }
+
+  best
+}
+
+fn fit(points: [Point], x: Int, y: Int) -> Fit {
+  along = points.map(point => i128(x) * point.x + i128(y) * point.y).sorted()
+  across = points.map(point => i128(x) * point.y - i128(y) * point.x).sorted()
+  last = points.size - 1
+  Fit { x, y, along: (along[0], along[last]), across: (across[0], across[last]) }
+}
+
+fn is_better(a: Fit, b: Fit) -> Bool {
+  (scaled_area(a, b).compare(scaled_area(b, a)), i128(a.y.abs()) * b.x, -a.y)
+    < (0, i128(b.y.abs()) * a.x, -b.y)
+}
+
+// An area, times the squared lengths of both directions.
+fn scaled_area(a: Fit, other: Fit) -> Integer {
+  Integer.from_i128(a.along.1 - a.along.0)
+    .mul(Integer.from_i128(a.across.1 - a.across.0))
+    .mul(Integer.from_i128(i128(other.x) * other.x + i128(other.y) * other.y))
+}
