@@ -34,7 +34,8 @@ pub type Extent = rectangle.Extent
 //
 // Points that are all on one line have two corners, and points that are all equal have one.
 pub fn hull(edit points: [Point]) -> Size {
-  tested claim is_permutation(points, old points)
+  claim is_permutation(points, old points)
+  claim never allocates
   tested claim result <= points.size and rules.is_hull(points[..result], points)
 
   candidates = sweep.sweep(edit points)
@@ -48,7 +49,8 @@ pub fn hull(edit points: [Point]) -> Size {
 // A layer is only corners: their duplicates, and points in the middle of its edges, are left for
 // the next one. Each layer takes as long as a call of `hull`.
 pub fn peel(edit points: [Point], layers: Size) -> Size {
-  tested claim is_permutation(points, old points)
+  claim is_permutation(points, old points)
+  claim never allocates
 
   var peeled: Size = 0
   for _ in 0..layers {
@@ -63,7 +65,7 @@ pub fn peel(edit points: [Point], layers: Size) -> Size {
 // That layer isn't counted, and is left at the front of the points that remain.
 pub fn peel_while<E>(edit points: [Point], should_peel: fn([Point]) -> Bool fails E) -> Size
     fails E {
-  tested claim is_permutation(points, old points)
+  claim is_permutation(points, old points)
 
   var peeled: Size = 0
   while peeled < points.size {
@@ -81,7 +83,8 @@ pub fn peel_while<E>(edit points: [Point], should_peel: fn([Point]) -> Bool fail
 //
 // It rearranges the points as `hull` does. If you already have the hull, pass just its corners.
 pub fn tightest_rectangle(edit points: [Point]) -> Rectangle? {
-  tested claim is_permutation(points, old points)
+  claim is_permutation(points, old points)
+  claim never allocates
   tested claim (result is none) == points.is_empty()
   tested claim if result is some(found) { points.all(each_point => found.contains(each_point)) }
 

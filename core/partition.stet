@@ -23,6 +23,9 @@ fn first_limit(size: Size) -> Int { 8 * size }
 fn next_limit(limit: Int) -> Int { limit / 4 * 3 }
 
 fn hull_within(edit points: [Point], limit: Int) -> Size {
+  claim is_permutation(points, old points)
+  claim result <= points.size and (result == 0) == points.is_empty()
+
   if points.is_empty() { return 0 }
   (first_at, last_at) = find_ends(points)
   first = points[first_at]
@@ -56,11 +59,15 @@ fn find_ends(points: [Point]) -> (Size, Size) {
 
 // Moves the corners between an edge's ends to the front of its group, in order, and counts them.
 inline fn chain(edit points: [Point], edge: Edge, group: Group, limit: Int) -> Size {
+  claim is_permutation(points, old points)
+  claim result <= group.size
+
   if group.size <= 1 { return group.size }
   if group.size > limit {
     return scan.sort_and_scan(edit points[..group.size], edge.start, edge.end)
   }
 
+  // allow(deep-input): the limit keeps the depth to about 80 for a billion points
   split(edit points, edge, group, height(edge.start, edge.end, points[group.apex_at]), limit)
 }
 
@@ -70,22 +77,39 @@ inline fn chain(edit points: [Point], edge: Edge, group: Group, limit: Int) -> S
 //
 // and when both sides are done, the apex and the corners after it move down to join the others.
 fn split(edit points: [Point], edge: Edge, group: Group, max_height: i128, limit: Int) -> Size {
+  claim is_permutation(points, old points)
+  claim result <= group.size
+  decreases group.size
+
   apex = points[group.apex_at]
   to_apex = Edge { start: edge.start, end: apex }
   from_apex = Edge { start: apex, end: edge.end }
 
   points.swap(group.apex_at, group.size - 1)
   before = gather(edit points[..group.size - 1], to_apex, max_height)
+  prove is_permutation(points, old points)
   points.swap(before.size, group.size - 1)
   after = gather(edit points[before.size + 1..group.size], from_apex, max_height)
 
+  prove is_permutation(points, old points)
   corners_before = chain(edit points, to_apex, before, next_limit(limit))
+  prove is_permutation(points, old points)
   corners_after = chain(edit points[before.size + 1..], from_apex, after, next_limit(limit))
-  if corners_before < before.size {
-    for k in 0..=corners_after { points.swap(corners_before + k, before.size + k) }
-  }
-
+  prove is_permutation(points, old points)
+  move_down(edit points, before.size, corners_before, 1 + corners_after)
   corners_before + 1 + corners_after
+}
+
+// Moves a run of points to an earlier position, keeping their order.
+inline fn move_down(edit points: [Point], from: Size, to: Size, count: Size) {
+  claim is_permutation(points, old points)
+
+  if to == from { return }
+  for k in 0..count {
+    invariant is_permutation(points, old points)
+
+    points.swap(to + k, from + k)
+  }
 }
 
 // Moves the points that are outside an edge to the front. No height may be beyond ±max_height.
@@ -103,6 +127,9 @@ inline fn gather(edit points: [Point], edge: Edge, max_height: i128) -> Group {
 }
 
 inline fn gather_by<H: Number>(edit points: [Point], height_of: fn(Point) -> H) -> Group {
+  claim is_permutation(points, old points)
+  claim result.size <= points.size
+
   var size: Size = 0, apex_at: Size = 0, apex_height: H = 0
   for at in 0..points.size {
     point = points[at]

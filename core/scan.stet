@@ -1,17 +1,22 @@
 // The sorting method, which is Andrew's monotone chain with its stack kept in the array's front.
 
-import sorted
 import ./point { Point, height, rank }
+import ./sort
 
 // Moves the hull's corners between start and end to the front, in order, and counts them. Start and
 // end are corners of the same half of the hull, and all the points are outside the edge that joins
 // them.
 pub fn sort_and_scan(edit points: [Point], start: Point, end: Point) -> Size {
-  sorted.sort_unstable(edit points, (a, b) => rank(a) < rank(b))
+  claim is_permutation(points, old points)
+  claim result <= points.size
+
+  sort.by_rank(edit points)
   if rank(start) > rank(end) { points.reverse() }
 
   var corners: Size = 0
   for at in 0..points.size {
+    invariant is_permutation(points, old points)
+
     corners = still_corners(start, points[..corners], points[at])
     points.swap(corners, at)
     corners += 1

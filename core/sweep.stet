@@ -40,6 +40,8 @@ pub fn sweep(edit points: [Point]) -> Size {
 // they may be on a box's edge.
 fn sweep_by_sample(edit points: [Point], stride: Size) -> Size {
   require 0 < stride <= points.size
+  claim is_permutation(points, old points)
+  claim 0 < result <= points.size
 
   sample_size = points.size / stride
   for k in 0..sample_size { points.swap(k, k * stride + jitter(k, stride)) }
@@ -103,6 +105,9 @@ fn Border.y_at(edit self, corners: [Point], x: Int, rounding: Round) -> Int {
 // Moves the points that are in no box to the front, and counts them. The last few, which don't fill
 // a block, are all kept.
 simd fn keep_unboxed(edit points: [Point], boxes: Boxes) -> Size {
+  claim is_permutation(points, old points)
+  claim result <= points.size
+
   simd.enable_gathers()
 
   var kept: Size = 0, at: Size = 0
