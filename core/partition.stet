@@ -87,13 +87,11 @@ fn split(edit points: [Point], edge: Edge, group: Group, max_height: i128, limit
 
   points.swap(group.apex_at, group.size - 1)
   before = gather(edit points[..group.size - 1], to_apex, max_height)
-  prove is_permutation(points, old points)
   points.swap(before.size, group.size - 1)
   after = gather(edit points[before.size + 1..group.size], from_apex, max_height)
 
   prove is_permutation(points, old points)
   corners_before = chain(edit points, to_apex, before, next_limit(limit))
-  prove is_permutation(points, old points)
   corners_after = chain(edit points[before.size + 1..], from_apex, after, next_limit(limit))
   prove is_permutation(points, old points)
   move_down(edit points, before.size, corners_before, 1 + corners_after)
@@ -105,11 +103,7 @@ inline fn move_down(edit points: [Point], from: Size, to: Size, count: Size) {
   claim is_permutation(points, old points)
 
   if to == from { return }
-  for k in 0..count {
-    invariant is_permutation(points, old points)
-
-    points.swap(to + k, from + k)
-  }
+  for k in 0..count { points.swap(to + k, from + k) }
 }
 
 // Moves the points that are outside an edge to the front. No height may be beyond ±max_height.

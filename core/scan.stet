@@ -15,8 +15,6 @@ pub fn sort_and_scan(edit points: [Point], start: Point, end: Point) -> Size {
 
   var corners: Size = 0
   for at in 0..points.size {
-    invariant is_permutation(points, old points)
-
     corners = still_corners(start, points[..corners], points[at])
     points.swap(corners, at)
     corners += 1

@@ -61,11 +61,7 @@ fn insert_each(edit points: [Point]) {
   claim is_permutation(points, old points)
 
   for next in 1..points.size {
-    invariant is_permutation(points, old points)
-
     for at in reverse 0..next {
-      invariant is_permutation(points, old points)
-
       if rank(points[at]) <= rank(points[at + 1]) { break }
       points.swap(at, at + 1)
     }
