@@ -63,3 +63,8 @@ test "most of a filled shape is swept aside" {
   var points = samples.scatter(each(Shape.square, :disc), each(200, Int(high)), min_points, 1)
   expect sweep(edit points) < min_points / 6
 }
+
+test "an empty box holds nothing" {
+  boxes = boxes_inside(samples.points([(5, 5), (9, 5), (9, 9)]))
+  expect not is_boxed(boxes, Point { x: each(i32(4), 5, 10), y: each(i32(-1), 0, 1) })
+}

@@ -1,0 +1,15 @@
+// Scaling a fraction up to 65 bits makes the products in the comparison pass 128.
+fn area(numerator: u8, denominator: u8, is_scaled: Bool) -> Area {
+  divisor = i128(denominator) + 1
+  scale: i128 = if is_scaled { (1 << 57) - 1 } else { 1 }
+  Area {
+    whole: numerator / divisor,
+    remainder: numerator % divisor * scale,
+    divisor: divisor * scale,
+  }
+}
+
+test "areas compare as fractions do" (a: u8, b: u8, c: u8, d: u8, is_scaled: Bool) {
+  expect area(a, b, is_scaled).is_less(area(c, d, true))
+    == (Int(a) * (Int(d) + 1) < Int(c) * (Int(b) + 1))
+}
