@@ -1,7 +1,6 @@
 // Finds a hull by dividing the points around extreme ones, as quickhull does, and switches to
 // sorting wherever the parts don't shrink fast enough.
 
-import hint
 import ./point { Point, height, narrow_height, rank }
 import ./scan
 
@@ -132,8 +131,6 @@ inline fn gather_by<H: Number>(edit points: [Point], height_of: fn(Point) -> H) 
     // Swapping every point is quicker than a branch that can't be predicted.
     points.swap(size, at)
     if point_height >= apex_height {
-      hint.cold_path()
-
       // Points that tie are on one edge of the hull, and only its ends are corners.
       if point_height > apex_height or rank(point) < rank(points[apex_at]) {
         (apex_at, apex_height) = (size, point_height)
