@@ -12,3 +12,10 @@
 4. Each peeled layer is the hull of the points that the layers before it left.
 5. The tightest rectangle holds every point, and no rectangle of smaller area does.
 6. No copy of the points is made, and no arrangement of them makes a hull take quadratic time.
+
+## Other rules
+- Of rectangles with the same least area, the one nearest to level is chosen, and of two that are as near, the one that's tilted counterclockwise.
+- A tilt is more than -45 degrees and at most 45. A rectangle's width is along that tilt, so it can be less than its height.
+- Points that are all on one line have a rectangle with no area, and a single point has a level one.
+- Asking for more layers than there are peels all the points, and isn't an error.
+- Negative clear space is a caller's mistake, and panics.

@@ -1,3 +1,65 @@
 # outline
 
-An in-place convex hull package, which is being built. SPEC.md says what it will do.
+A package that rearranges an array of integer points, in place, so that the corners of their convex hull come first. It can then peel off further layers, such as stray specks around a traced logo, or find the tightest rectangle, which gives the logo's natural tilt and its clear space.
+
+Add it to a program with `stet add DIR logo/outline`, where DIR is this folder.
+
+```
+import logo/outline { Point }
+
+fn main() {
+  bar: List<(i32, i32)> = [(0, 0), (80, 60), (50, 100), (-30, 40), (20, 50)]
+  dust: List<(i32, i32)> = [(-900, 0), (900, 0), (0, -900), (0, 900)]
+  var points = (bar + dust).map(((x, y)) => Point { x, y })
+
+  specks = outline.peel(edit points, 1)
+  edit logo = points[specks..]
+  corners = outline.hull(edit logo)
+  Console.print("{specks} specks, {corners} corners")  // 4 specks, 4 corners
+
+  frame = outline.tightest_rectangle(edit logo[..corners]) else return
+  Console.print("{frame.width()} by {frame.height()}")  // 100 by 50
+  Console.print("{frame.tilt().to_degrees().to_fixed(1)} degrees")  // 36.9 degrees
+  for corner in frame.corners(clear_space: 5.0) { Console.print("{corner.x}, {corner.y}") }
+}
+```
+
+| Call | What it does |
+|-|-|
+| `hull(edit points)` | Moves the hull's corners to the front, counterclockwise from the lowest leftmost point, and returns how many there are. |
+| `peel(edit points, layers)` | Moves that many hulls to the front, outermost first, and returns how many points they have in all. |
+| `peel_while(edit points, should_peel)` | The same, but shows you each layer, and stops at the first that you refuse. |
+| `tightest_rectangle(edit points)` | Returns the rectangle of least area, or none if there are no points. It rearranges them as `hull` does. |
+
+A rectangle has `tilt()`, `width()`, `height()`, `area()` and `corners(clear_space)`, which are rounded to floats, and `contains(point)`, which is exact.
+
+- A coordinate can be any `i32`. Directions assume that y points up, so on a screen the corners look clockwise.
+- Points that are all on one line have two corners, and points that are all equal have one.
+- Peeling can't tell a speck from artwork. Where no speck lies beyond the artwork, a layer takes the artwork's own corners.
+
+demo/main.stet cleans and frames a speckled logo, and prints a picture of it:
+
+    stet build demo/main.stet -o tmp/demo && tmp/demo > tmp/logo.svg
+
+## How it works, and how fast
+One vector pass sweeps aside the points that are inside the hull of a small sample (core/sweep.stet). The rest are partitioned around extreme points (core/partition.stet), and a part that doesn't shrink fast enough is sorted and scanned instead (core/scan.stet). So a hull takes O(n log n) time at worst. Each peeled layer costs another hull.
+
+bench/main.stet gave about these times for ten million points, on one core of a Xeon server:
+
+| Points | Corners | `hull` | Five layers |
+|-|-:|-:|-:|
+| Scattered in a square or a disc | 39 to 740 | 10 ms | 55 ms |
+| Made to partition badly | 27 | 50 ms | 130 ms |
+| All on one line | 2 | 115 ms | 0.6 s |
+| A traced circle, with nothing inside | 25,032 | 350 ms | 1.8 s |
+| A ring that spans all of `i32` | 607,206 | 700 ms | 3.2 s |
+
+## What's proved, and what's tested
+Proved, for every input on which the call returns:
+- `hull`, `peel` and `tightest_rectangle` leave the array with exactly the points that it had, duplicates included. For `peel_while`, that's proved only with the closure that the demo passes.
+- `hull`, `peel` and `tightest_rectangle` never allocate, so they make no copy of the array.
+
+Only tested:
+- No point is outside the hull, and its corners run counterclockwise with no duplicates and none in the middle of an edge. Those rules are checked in exact arithmetic, and hulls and layers are compared with gift wrapping, on inputs that are full of ties and reach both ends of `i32`. Two million points of each kind in the benchmark are compared with a textbook hull.
+- The rectangle holds every point, and none is smaller. It's compared with an exhaustive search in big integers.
+- Every call returns without a panic, and sorting takes over when partitions go badly. Indexes and sums that aren't proved safe are checked at run time.

@@ -12,8 +12,6 @@ import ./core/rectangle
 import ./core/rules
 import ./core/sweep
 
-pub type Offset = rectangle.Offset
-
 // A point is written `Point { x, y }`, and its coordinates can be any i32.
 pub type Point = point.Point
 
@@ -27,6 +25,7 @@ pub type Position = rectangle.Position
 // The exact parts of a rectangle.
 pub type Direction = rectangle.Direction
 pub type Extent = rectangle.Extent
+pub type Offset = rectangle.Offset
 
 // Rearranges the points so that the corners of their convex hull come first, and returns how many
 // corners there are. They run counterclockwise from the leftmost point, or the lowest of those if
