@@ -15,8 +15,8 @@ pub table Input | title: Str {
   lopsided      | "made to partition badly"
 }
 
-pub fn Input.points(self, size: Size) -> List<Point> {
-  var rng = random.new(1)
+pub fn Input.points(self, size: Size, seed: Int = 1) -> List<Point> {
+  var rng = random.new(seed)
   List.filled_by(size, at => {
     match self {
       :square => Point { x: i32(rng.below(1_000_000)), y: i32(rng.below(1_000_000)) }
