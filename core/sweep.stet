@@ -6,12 +6,17 @@
 
 import masks
 import cpu/simd
+import cpu/simd512
 import ./partition
 import ./point { Point }
 
 const column_count = 1024
 const block_size = 16
+const run_size = 64
+const points_in_line = 8
 const prefetch_distance = 512
+
+pub const max_sample = 8192
 
 // Below this, making the boxes costs more than they save.
 const min_points = 8192
@@ -29,25 +34,39 @@ data Boxes {
 
 type Shift = Int where 0 <= it < 32
 
-// Moves the points that may be corners to the front, and counts them. Every corner is among them,
-// though its duplicates may not be.
+// Moves the points that may be corners to the front, in order, and counts them.
 pub fn sweep(edit points: [Point]) -> Size {
   if points.size < min_points { return points.size }
-  sweep_by_sample(edit points, points.size.isqrt() / 4)
+  sweep_by_sample(edit points, min(4 * points.size.isqrt(), max_sample))
 }
 
-// Samples one point in each `stride`. The sample's corners are kept without being tested, since
-// they may be on a box's edge.
-fn sweep_by_sample(edit points: [Point], stride: Size) -> Size {
-  require 0 < stride <= points.size
+fn sweep_by_sample(edit points: [Point], sample_size: Size) -> Size {
+  require 0 < sample_size <= min(points.size, max_sample)
   claim is_permutation(points, old points)
-  claim 0 < result <= points.size
+  claim result <= points.size
 
-  sample_size = points.size / stride
-  for k in 0..sample_size { points.swap(k, k * stride + jitter(k, stride)) }
-  corners = partition.hull(edit points[..sample_size])
-  boxes = boxes_inside(points[..corners])
-  corners + keep_unboxed(edit points[corners..], boxes)
+  var room = [Point { x: 0, y: 0 }; max_sample]
+  edit sample = room[..sample_size]
+  take_sample(points, edit sample)
+  corners = partition.hull(edit sample)
+  sweep_inside(edit points, sample[..corners])
+}
+
+// Moves some points to the front, in order, and counts them. The others are all within a convex
+// fence, and aren't its corners.
+pub fn sweep_inside(edit points: [Point], fence: [Point]) -> Size {
+  claim is_permutation(points, old points)
+  claim result <= points.size
+
+  keep_unboxed(edit points, boxes_inside(fence))
+}
+
+// Copies points from all over the array. Moving them instead would spoil the order of the rest.
+pub fn take_sample(points: [Point], edit sample: [Point]) {
+  require 0 < sample.size <= points.size
+
+  stride = points.size / sample.size
+  for k in 0..sample.size { sample[k] = points[k * stride + jitter(k, stride)] }
 }
 
 // Artwork often comes row by row, where an even stride could sample only a few columns.
@@ -69,16 +88,20 @@ fn boxes_inside(corners: [Point]) -> Boxes {
 
   var lower = Border { corner_at: 0, step: 1 }
   var upper = Border { corner_at: 0, step: corners.size - 1 }
-  for column in 0..(right - left + 1) >> shift {
-    first_x = left + (column << shift)
-    last_x = first_x + (1 << shift) - 1
-    bottom = max(lower.y_at(corners, first_x, :ceiling), lower.y_at(corners, last_x, :ceiling))
-    top = min(upper.y_at(corners, first_x, :floor), upper.y_at(corners, last_x, :floor))
-    if bottom < top {
-      // The top row is left out, so that the tallest box's size fits a u32.
+  var left_side = (lower.y_at(corners, left, :floor), upper.y_at(corners, left, :ceiling))
+  for column in 0..(right - left) >> shift {
+    x = left + ((column + 1) << shift)
+    right_side = (lower.y_at(corners, x, :floor), upper.y_at(corners, x, :ceiling))
+
+    // Staying off the border keeps the hull's corners out.
+    bottom = max(left_side.0, right_side.0) + 1
+    top = min(left_side.1, right_side.1) - 1
+    if bottom <= top {
       boxes.bottoms[column] = u32.wrap(bottom)
-      boxes.sizes[column] = u32(top - bottom)
+      boxes.sizes[column] = u32(top - bottom + 1)
     }
+
+    left_side = right_side
   }
 
   boxes
@@ -91,7 +114,8 @@ type Border { corner_at: Size, step: Size }
 // The border's y at an x that's within the hull's width, and no less than the last one.
 fn Border.y_at(edit self, corners: [Point], x: Int, rounding: Round) -> Int {
   loop {
-    next_at = (@corner_at + @step) % corners.size
+    stepped = @corner_at + @step
+    next_at = if stepped < corners.size { stepped } else { stepped - corners.size }
     (start, end) = (corners[@corner_at], corners[next_at])
     if start.x < end.x and x <= end.x {
       rise = (Int(end.y) - start.y).mul_div(x - start.x, Int(end.x) - start.x, rounding)
@@ -103,27 +127,28 @@ fn Border.y_at(edit self, corners: [Point], x: Int, rounding: Round) -> Int {
 }
 
 // Moves the points that are in no box to the front, and counts them. The last few, which don't fill
-// a block, are all kept.
+// a run, are all kept.
 simd fn keep_unboxed(edit points: [Point], boxes: Boxes) -> Size {
   claim is_permutation(points, old points)
   claim result <= points.size
 
   simd.enable_gathers()
+  simd512.enable()
 
   var kept: Size = 0, at: Size = 0
-  while at + block_size <= points.size {
-    // A block is two cache lines.
-    points.prefetch(at + prefetch_distance)
-    points.prefetch(at + prefetch_distance + block_size / 2)
+  while at + run_size <= points.size {
+    for line in 0..run_size by points_in_line { points.prefetch(at + line + prefetch_distance) }
 
-    var unboxed = u64(unboxed_in_block(points, at, boxes))
-    while unboxed != 0 {
-      points.swap(kept, at + masks.first_set_bit(unboxed))
-      kept += 1
-      unboxed = masks.clear_first_set_bit(unboxed)
+    if not is_run_boxed(points, at, boxes) {
+      var unboxed: u64 = 0
+      for block in 0..run_size by block_size {
+        unboxed |= u64(unboxed_in_block(points, at + block, boxes)) << block
+      }
+
+      kept = keep_marked(edit points, kept, at, unboxed)
     }
 
-    at += block_size
+    at += run_size
   }
 
   for last in at..points.size {
@@ -132,6 +157,68 @@ simd fn keep_unboxed(edit points: [Point], boxes: Boxes) -> Size {
   }
 
   kept
+}
+
+// Moves the points of a run that have a bit down to those that are kept, and counts them all.
+inline fn keep_marked(edit points: [Point], kept: Size, at: Size, marks: u64) -> Size {
+  require kept <= at, at + run_size <= points.size
+  claim is_permutation(points, old points)
+
+  if marks == u64.max_value() and kept == at { return kept + run_size }
+  if marks == u64.max_value() and kept + run_size <= at {
+    swap_runs(edit points[..at][kept..kept + run_size], edit points[at..at + run_size])
+    return kept + run_size
+  }
+
+  var size = kept, left = marks
+  while left != 0 {
+    points.swap(size, at + masks.first_set_bit(left))
+    size += 1
+    left = masks.clear_first_set_bit(left)
+  }
+
+  size
+}
+
+inline fn swap_runs(edit a: [Point], edit b: [Point]) {
+  require a.size == run_size, b.size == run_size
+
+  for k in 0..run_size { swap(edit a[k], edit b[k]) }
+}
+
+// Points that come in order are close together, so one test of the box around them usually does
+// for a whole run. Since the hull is convex, that box is inside it if both of its sides are.
+inline fn is_run_boxed(points: [Point], at: Size, boxes: Boxes) -> Bool {
+  require at + run_size <= points.size
+
+  var lows = [i32.max_value(); 16], highs = [i32.min_value(); 16]
+  for line in 0..run_size / points_in_line {
+    var coordinates = [i32(0); 16]
+    for k in 0..16 {
+      point = points[at + line * points_in_line + k / 2]
+      coordinates[k] = if k % 2 == 0 { point.x } else { point.y }
+    }
+
+    for k in 0..16 { lows[k] = min(lows[k], coordinates[k]) }
+    for k in 0..16 { highs[k] = max(highs[k], coordinates[k]) }
+  }
+
+  (low, high) = (fold_pairs(lows, (a, b) => min(a, b)), fold_pairs(highs, (a, b) => max(a, b)))
+  boxes.has_side(low.x, low.y, high.y) & boxes.has_side(high.x, low.y, high.y)
+}
+
+// Joins all the even lanes into an x, and all the odd ones into a y.
+inline fn fold_pairs(row: [i32; 16], join: fn(i32, i32) -> i32) -> Point {
+  var eight = [i32(0); 8], four = [i32(0); 4]
+  for k in 0..8 { eight[k] = join(row[k], row[k + 8]) }
+  for k in 0..4 { four[k] = join(eight[k], eight[k + 4]) }
+  Point { x: join(four[0], four[2]), y: join(four[1], four[3]) }
+}
+
+inline fn Boxes.has_side(self, x: i32, low: i32, high: i32) -> Bool {
+  column = min((u32.wrap(x) -% @left) >> @shift, column_count - 1)
+  (bottom, size) = (@bottoms[column], @sizes[column])
+  max(u32.wrap(low) -% bottom, u32.wrap(high) -% bottom) < size
 }
 
 // Has a bit for each point of a block that's in no box. Each loop is a few vector instructions.
