@@ -6,7 +6,7 @@
 pub module
 
 import ./core/calipers
-import ./core/partition
+import ./core/finish
 import ./core/point
 import ./core/rectangle
 import ./core/rules
@@ -38,7 +38,7 @@ pub fn hull(edit points: [Point]) -> Size {
   tested claim result <= points.size and rules.is_hull(points[..result], points)
 
   candidates = sweep.sweep(edit points)
-  partition.hull(edit points[..candidates])
+  finish.hull(edit points[..candidates])
 }
 
 // Peels off layers, each of which is the hull of the points that are left, and returns how many

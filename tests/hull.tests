@@ -1,6 +1,6 @@
 import ../outline { Point }
 import ./plain
-import ./samples { Grid, Shape, Step, high, low }
+import ./samples { Grid, Shape, Step, Trace, high, low }
 
 fn corners_of(pairs: [(i32, i32)]) -> List<(i32, i32)> {
   var points = samples.points(pairs)
@@ -66,4 +66,9 @@ test "points that partition badly have the plain version's hull" {
 
 test "points that are many enough to be swept have the plain version's hull" {
   expect_plain_hull(samples.scatter(each(Shape.all), 40, 9000, 1))
+}
+
+test "outlines have the plain version's hull" (trace: Trace, size: u8, seed: Int) {
+  expect_plain_hull(samples.trace(trace, samples.radius_for(seed), size, seed))
+  expect_plain_hull(samples.trace(trace, 1 + seed.floor_mod(900), size, seed))
 }

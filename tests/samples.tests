@@ -79,3 +79,51 @@ pub fn lopsided(crowd: Size) -> List<Point> {
   xs = List.filled_by(16, k => 1 << k) + List.filled_by(crowd, k => k * 7 % 16)
   xs.map(x => Point { x: i32(x), y: i32(x * x) })
 }
+
+// Outlines, in the order that a tracer would give. A star doubles back as seen from its middle.
+pub type Trace = oval | flower | star | box | two_laps | line
+
+// Starts anywhere, goes either way, and is placed at random.
+pub fn trace(kind: Trace, radius: Int, size: Size, seed: Int) -> List<Point> {
+  var rng = random.new(seed)
+  (center_x, center_y) =
+    (rng.between(low + radius, high - radius), rng.between(low + radius, high - radius))
+  (start, squash) = (rng.float(), 2.0 * rng.float() - 1.0)
+  List.filled_by(size, at => {
+    (x, y) = traced_point(kind, (start + F64(at) / F64(size)) * tau)
+    Point { x: i32(center_x + scaled(x, radius)), y: i32(center_y + scaled(y * squash, radius)) }
+  })
+}
+
+fn traced_point(kind: Trace, angle: F64) -> (F64, F64) {
+  (length, heading) = match kind {
+    :oval => (1.0, angle)
+    :flower => (0.8 + 0.2 * (5.0 * angle).cos(), angle)
+    :star => (0.6 + 0.4 * (4.0 * angle).cos(), angle + 0.7 * (4.0 * angle + 1.0).sin())
+    :box => (0.999 / max(angle.cos().abs(), angle.sin().abs()), angle)
+    :two_laps => (0.9 + 0.1 * angle.cos(), 2.0 * angle)
+    :line => (angle.cos(), 1.0)
+  }
+
+  (length * heading.cos(), length * heading.sin())
+}
+
+// Part of a circle around the origin that's a million units wide, with points a step apart.
+pub fn arc(step: Int, wobble: Int, size: Size, seed: Int) -> List<Point> {
+  var rng = random.new(seed)
+  (radius, start) = (500_000, rng.float() * tau)
+  List.filled_by(size, at => {
+    angle = start + F64(at * step) / F64(radius)
+    Point {
+      x: i32(scaled(angle.cos(), radius) + rng.between(0, wobble)),
+      y: i32(scaled(angle.sin(), radius) + rng.between(0, wobble)),
+    }
+  })
+}
+
+pub fn middle(among: [Point]) -> Point {
+  Point {
+    x: i32(among.sum(point => Int(point.x)) / among.size),
+    y: i32(among.sum(point => Int(point.y)) / among.size),
+  }
+}
