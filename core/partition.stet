@@ -1,15 +1,17 @@
 // Finds a hull by dividing the points around extreme ones, as quickhull does, and switches to
-// sorting wherever the parts don't shrink fast enough.
+// sorting wherever the parts don't shrink fast enough. Dividing keeps the points' order, so the
+// parts of a traced outline soon turn out to be sorted already, and only need to be scanned.
 
-import ./point { Point, height, narrow_height, rank }
+import cpu/simd512
+import ./marks
+import ./point { Point, height, rank }
 import ./scan
 
 // A directed edge between two corners of the same half of the hull.
 data Edge { start: Point, end: Point }
 
-// The points that are outside an edge, once they've been moved to the front of a slice. Unless
-// there are none, the apex is the farthest of them, and is a corner.
-data Group { size: Size, apex_at: Size }
+// A group this small is quicker to sort than to divide.
+const max_small_group = 6
 
 // Moves the hull's corners to the front, counterclockwise from the first by rank, and counts them.
 pub fn hull(edit points: [Point]) -> Size { hull_within(edit points, first_limit(points.size)) }
@@ -27,74 +29,95 @@ fn hull_within(edit points: [Point], limit: Int) -> Size {
 
   if points.is_empty() { return 0 }
   (first_at, last_at) = find_ends(points)
-  first = points[first_at]
-  last = points[last_at]
-  if first == last { return 1 }
+  if first_at == last_at { return 1 }
 
   // The hull is one chain that goes from the first point to the last and back again.
-  points.swap(0, first_at)
-  rest = Group {
-    size: points.size - 1,
-    apex_at: (if last_at == 0 { first_at } else { last_at }) - 1,
-  }
-
-  max_height = i128(Int(last.x) - first.x) * u32.max_value()
-  1 + split(edit points[1..], Edge { start: first, end: first }, rest, max_height, limit)
+  apex_at = start_at(edit points, first_at, last_at) - 1
+  edge = Edge { start: points[0], end: points[0] }
+  1 + split(edit points[1..], edge, apex_at, limit)
 }
 
 // The positions of the first and the last point by rank, which are both corners.
-fn find_ends(points: [Point]) -> (Size, Size) {
+simd fn find_ends(points: [Point]) -> (Size, Size) {
   require not points.is_empty()
 
-  var first_at: Size = 0, last_at: Size = 0, first = points[0], last = points[0]
-  for at, point in points {
-    // Most points are ruled out by x alone, which is quicker than working out a rank.
-    if point.x <= first.x and rank(point) < rank(first) { (first_at, first) = (at, point) }
-    if point.x >= last.x and rank(point) > rank(last) { (last_at, last) = (at, point) }
+  simd512.enable()
+
+  var first = Int.max_value(), last = Int.min_value()
+  for point in points {
+    (first, last) = (min(first, rank(point)), max(last, rank(point)))
   }
 
-  (first_at, last_at)
+  (
+    marks.first_where(0, points.size, at => rank(points[at]) == first),
+    marks.first_where(0, points.size, at => rank(points[at]) == last),
+  )
 }
 
-// Moves the corners between an edge's ends to the front of its group, in order, and counts them.
-inline fn chain(edit points: [Point], edge: Edge, group: Group, limit: Int) -> Size {
+// Brings the first point to the front, so that an outline goes counterclockwise from there if it's
+// in order. Returns where the last point has gone.
+fn start_at(edit points: [Point], first_at: Size, last_at: Size) -> Size {
   claim is_permutation(points, old points)
-  claim result <= group.size
 
-  if group.size <= 1 { return group.size }
-  if group.size > limit {
-    return scan.sort_and_scan(edit points[..group.size], edge.start, edge.end)
-  }
+  points.rotate_left(first_at)
+  moved_to = last_at - first_at + if last_at < first_at { points.size } else { 0 }
 
-  // allow(deep-input): the limit keeps the depth to about 80 for a billion points
-  split(edit points, edge, group, height(edge.start, edge.end, points[group.apex_at]), limit)
+  (first, last) = (points[0], points[moved_to])
+  (outward, homeward) = (points[moved_to / 2], points[(moved_to + points.size) / 2])
+  if height(first, last, outward) >= height(first, last, homeward) { return moved_to }
+
+  points[1..].reverse()
+  points.size - moved_to
 }
 
-// Does chain's job by replacing the edge with two that meet at the apex. The group is laid out as
+// Moves the corners between an edge's ends to the front, in order, and counts them. All the points
+// are outside the edge.
+fn chain(edit points: [Point], edge: Edge, limit: Int) -> Size {
+  claim is_permutation(points, old points)
+  claim result <= points.size
+
+  if points.size <= 1 { return points.size }
+  if points.size <= max_small_group or points.size > limit {
+    return scan.sort_and_scan(edit points, edge.start, edge.end)
+  }
+
+  if scan.is_in_order(points, edge.start, edge.end) {
+    return scan.scan(edit points, edge.start, edge.end)
+  }
+
+  // allow(may-not-terminate): the limit falls at each level, and keeps the depth to about 80 for a billion points
+  split(edit points, edge, find_apex(points, edge), limit)
+}
+
+// Does chain's job by replacing the edge with two that meet at the apex. The points are laid out as
 //
 //     outside the first edge | apex | outside the second edge | inside
 //
 // and when both sides are done, the apex and the corners after it move down to join the others.
-fn split(edit points: [Point], edge: Edge, group: Group, max_height: i128, limit: Int) -> Size {
+fn split(edit points: [Point], edge: Edge, apex_at: Size, limit: Int) -> Size {
   claim is_permutation(points, old points)
-  claim result <= group.size
-  decreases group.size
+  claim result <= points.size
 
-  apex = points[group.apex_at]
+  apex = points[apex_at]
   to_apex = Edge { start: edge.start, end: apex }
   from_apex = Edge { start: apex, end: edge.end }
 
-  points.swap(group.apex_at, group.size - 1)
-  before = gather(edit points[..group.size - 1], to_apex, max_height)
-  points.swap(before.size, group.size - 1)
-  after = gather(edit points[before.size + 1..group.size], from_apex, max_height)
+  before = gather(edit points, to_apex)
+  points.swap(before, find_again(points, apex, apex_at))
+  after = gather(edit points[before + 1..], from_apex)
 
-  prove is_permutation(points, old points)
-  corners_before = chain(edit points, to_apex, before, next_limit(limit))
-  corners_after = chain(edit points[before.size + 1..], from_apex, after, next_limit(limit))
-  prove is_permutation(points, old points)
-  move_down(edit points, before.size, corners_before, 1 + corners_after)
+  corners_before = chain(edit points[..before], to_apex, next_limit(limit))
+  corners_after = chain(edit points[before + 1..before + 1 + after], from_apex, next_limit(limit))
+  move_down(edit points, before, corners_before, 1 + corners_after)
   corners_before + 1 + corners_after
+}
+
+// Where a point is that wasn't gathered, and so can only have moved back.
+simd fn find_again(points: [Point], point: Point, was_at: Size) -> Size {
+  simd512.enable()
+
+  if points[was_at] == point { return was_at }
+  marks.first_where(was_at, points.size, at => rank(points[at]) == rank(point))
 }
 
 // Moves a run of points to an earlier position, keeping their order.
@@ -105,40 +128,69 @@ inline fn move_down(edit points: [Point], from: Size, to: Size, count: Size) {
   for k in 0..count { points.swap(to + k, from + k) }
 }
 
-// Moves the points that are outside an edge to the front. No height may be beyond ±max_height.
-//
-// The last apex's height is such a bound. Its group and its edge's ends all lie in a parallelogram
-// that stands on the edge and reaches the apex. The parallelogram's area is the apex's height, and
-// a height is twice the area of a triangle inside it. So only the first levels of a very wide hull
-// need 128 bits, which are four times slower.
-inline fn gather(edit points: [Point], edge: Edge, max_height: i128) -> Group {
-  if max_height <= Int.max_value() {
-    gather_by(edit points, point => narrow_height(edge.start, edge.end, point))
-  } else {
-    gather_by(edit points, point => height(edge.start, edge.end, point))
-  }
-}
-
-inline fn gather_by<H: Number>(edit points: [Point], height_of: fn(Point) -> H) -> Group {
+// Moves the points that are outside an edge to the front, in order, and counts them.
+simd fn gather(edit points: [Point], edge: Edge) -> Size {
   claim is_permutation(points, old points)
-  claim result.size <= points.size
+  claim result <= points.size
 
-  var size: Size = 0, apex_at: Size = 0, apex_height: H = 0
-  for at in 0..points.size {
-    point = points[at]
-    point_height = height_of(point)
+  simd512.enable()
 
-    // Swapping every point is quicker than a branch that can't be predicted.
-    points.swap(size, at)
-    if point_height >= apex_height {
-      // Points that tie are on one edge of the hull, and only its ends are corners.
-      if point_height > apex_height or rank(point) < rank(points[apex_at]) {
-        (apex_at, apex_height) = (size, point_height)
-      }
-    }
+  if normal_of(edge) is some(normal) {
+    level = normal.dot(edge.start)
+    gather_by(edit points, point => normal.dot(point) > level)
+  } else {
+    gather_by(edit points, point => height(edge.start, edge.end, point) > 0)
+  }
+}
 
-    size += Int(point_height > 0)
+inline fn gather_by(edit points: [Point], is_outside: fn(Point) -> Bool) -> Size {
+  claim is_permutation(points, old points)
+  claim result <= points.size
+
+  var size: Size = 0
+  for run in 0..points.size by marks.run_size {
+    outside = marks.of_run(run, points.size, at => is_outside(points[at]))
+    size = marks.keep(edit points, size, run, outside)
   }
 
-  Group { size, apex_at }
+  size
 }
+
+// The position of a corner that's as far outside an edge as any point.
+simd fn find_apex(points: [Point], edge: Edge) -> Size {
+  require not points.is_empty()
+
+  simd512.enable()
+
+  if normal_of(edge) is some(normal) {
+    find_highest(points, point => normal.dot(point))
+  } else {
+    find_highest(points, point => height(edge.start, edge.end, point))
+  }
+}
+
+inline fn find_highest<H: Number>(points: [Point], height_of: fn(Point) -> H) -> Size {
+  require not points.is_empty()
+
+  var top = height_of(points[0])
+  for point in points { top = max(top, height_of(point)) }
+
+  // Points that tie are on one edge of the hull, and only its ends are corners.
+  var first = Int.max_value()
+  for point in points {
+    first = min(first, if height_of(point) == top { rank(point) } else { Int.max_value() })
+  }
+
+  marks.first_where(0, points.size, at => rank(points[at]) == first)
+}
+
+// Points straight out from an edge.
+data Normal { x: i32, y: i32 } where x > i32.min_value() and y > i32.min_value()
+
+// Only the first few edges of a very wide hull have none, and need 128 bits, which are much slower.
+inline fn normal_of(edge: Edge) -> Normal? {
+  (x, y) = (Int(edge.end.y) - edge.start.y, Int(edge.start.x) - edge.end.x)
+  if max(x.abs(), y.abs()) > i32.max_value() { none } else { Normal { x: i32(x), y: i32(y) } }
+}
+
+inline fn Normal.dot(self, point: Point) -> Int { Int(@x) * point.x +% Int(@y) * point.y }

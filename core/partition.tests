@@ -1,5 +1,5 @@
 import ../tests/plain
-import ../tests/samples { Shape }
+import ../tests/samples { Shape, Trace }
 
 test "the hull is the same wherever sorting takes over" (shape: Shape, limit: u8, seed: Int) {
   for radius in samples.radii {
@@ -22,4 +22,18 @@ fn is_partly_sorted(original: [Point]) -> Bool {
 test "sorting takes over only when partitions go badly" {
   expect is_partly_sorted(samples.lopsided(120))
   expect not is_partly_sorted(samples.scatter(each(Shape.ring, :disc), 1_000_000, 2000, 1))
+}
+
+test "an outline that's in order, or nearly, has the plain version's hull" (
+  trace: Trace,
+  size: u8,
+  seed: Int,
+) {
+  radius = samples.radius_for(seed)
+  var original = samples.trace(trace, radius, 1 + size, seed)
+  if each(false, true) { original.swap(0, seed.floor_mod(original.size)) }
+  var points = copy original
+  corners = hull(edit points)
+  expect points[..corners] == plain.hull(original)
+  expect plain.has_same_points(points, original)
 }

@@ -1,5 +1,7 @@
 // The sorting method, which is Andrew's monotone chain with its stack kept in the array's front.
 
+import cpu/simd512
+import ./marks
 import ./point { Point, height, rank }
 import ./sort
 
@@ -13,24 +15,60 @@ pub fn sort_and_scan(edit points: [Point], start: Point, end: Point) -> Size {
   sort.by_rank(edit points)
   if rank(start) > rank(end) { points.reverse() }
 
-  var corners: Size = 0
-  for at in 0..points.size {
-    corners = still_corners(start, points[..corners], points[at])
-    points.swap(corners, at)
-    corners += 1
-  }
-
-  still_corners(start, points[..corners], end)
+  scan(edit points, start, end)
 }
 
-// Counts the points of a chain that are still corners once it's extended to next.
-inline fn still_corners(start: Point, chain: [Point], next: Point) -> Size {
-  var size = chain.size
-  while size > 0 {
-    previous = if size > 1 { chain[size - 2] } else { start }
-    if height(previous, next, chain[size - 1]) > 0 { break }
-    size -= 1
+// Whether the points need no sorting, as those of a traced outline often don't.
+pub simd fn is_in_order(points: [Point], start: Point, end: Point) -> Bool {
+  require not points.is_empty()
+
+  simd512.enable()
+
+  flip = if rank(start) > rank(end) { -1 } else { 0 }
+  pairs = points.size - 1
+  marks.first_where(0, pairs, at => rank(points[at]) ^ flip > rank(points[at + 1]) ^ flip) == pairs
+}
+
+// Does sort_and_scan's job for points that are in order.
+pub fn scan(edit points: [Point], start: Point, end: Point) -> Size {
+  claim is_permutation(points, old points)
+  claim result <= points.size
+
+  // Every x is between the ends', so a product can only pass 64 bits if those are far apart.
+  if (Int(end.x) - start.x).abs() <= i32.max_value() {
+    scan_by(edit points, start, end, (a, b, c) => {
+      (Int(b.x) - a.x) * (Int(c.y) - b.y) > (Int(b.y) - a.y) * (Int(c.x) - b.x)
+    })
+  } else {
+    scan_by(edit points, start, end, (a, b, c) => height(a, c, b) > 0)
+  }
+}
+
+inline fn scan_by(
+  edit points: [Point],
+  start: Point,
+  end: Point,
+  turns_left: fn(Point, Point, Point) -> Bool,
+) -> Size {
+  require not points.is_empty()
+  claim is_permutation(points, old points)
+  claim result <= points.size
+
+  // These are the last two points of the chain, which begins with start.
+  var previous = start, last = points[0], corners: Size = 1
+  for at in 1..=points.size {
+    next = if at < points.size { points[at] } else { end }
+    while not turns_left(previous, last, next) {
+      corners -= 1
+      last = previous
+      if corners == 0 { break }
+      previous = if corners > 1 { points[corners - 2] } else { start }
+    }
+
+    if at == points.size { break }
+    points.swap(corners, at)
+    (previous, last, corners) = (last, next, corners + 1)
   }
 
-  size
+  corners
 }

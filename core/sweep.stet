@@ -7,12 +7,12 @@
 import masks
 import cpu/simd
 import cpu/simd512
+import ./marks { run_size }
 import ./partition
 import ./point { Point }
 
 const column_count = 1024
 const block_size = 16
-const run_size = 64
 const points_in_line = 8
 const prefetch_distance = 512
 
@@ -145,7 +145,7 @@ simd fn keep_unboxed(edit points: [Point], boxes: Boxes) -> Size {
         unboxed |= u64(unboxed_in_block(points, at + block, boxes)) << block
       }
 
-      kept = keep_marked(edit points, kept, at, unboxed)
+      kept = marks.keep(edit points, kept, at, unboxed)
     }
 
     at += run_size
@@ -157,33 +157,6 @@ simd fn keep_unboxed(edit points: [Point], boxes: Boxes) -> Size {
   }
 
   kept
-}
-
-// Moves the points of a run that have a bit down to those that are kept, and counts them all.
-inline fn keep_marked(edit points: [Point], kept: Size, at: Size, marks: u64) -> Size {
-  require kept <= at, at + run_size <= points.size
-  claim is_permutation(points, old points)
-
-  if marks == u64.max_value() and kept == at { return kept + run_size }
-  if marks == u64.max_value() and kept + run_size <= at {
-    swap_runs(edit points[..at][kept..kept + run_size], edit points[at..at + run_size])
-    return kept + run_size
-  }
-
-  var size = kept, left = marks
-  while left != 0 {
-    points.swap(size, at + masks.first_set_bit(left))
-    size += 1
-    left = masks.clear_first_set_bit(left)
-  }
-
-  size
-}
-
-inline fn swap_runs(edit a: [Point], edit b: [Point]) {
-  require a.size == run_size, b.size == run_size
-
-  for k in 0..run_size { swap(edit a[k], edit b[k]) }
 }
 
 // Points that come in order are close together, so one test of the box around them usually does
