@@ -87,6 +87,6 @@ pub fn tightest_rectangle(edit points: [Point]) -> Rectangle? {
   tested claim (result is none) == points.is_empty()
   tested claim if result is some(found) { points.all(each_point => found.contains(each_point)) }
 
-  corners = hull(edit points)
+  corners = if finish.is_finished(points) { points.size } else { hull(edit points) }
   if corners == 0 { none } else { calipers.tightest(points[..corners]) }
 }

@@ -3,11 +3,15 @@
 // One side of that rectangle lies on an edge of the hull. So each edge is tried in turn, while
 // three markers follow it around, at the corners that the other three sides touch.
 
+import ./estimate
 import ./point { Point }
 import ./rectangle { Direction, Rectangle }
 
 // An exact area, which is `whole + remainder / divisor`.
 type Area { whole: i128, remainder: i128, divisor: i128 }
+
+// An estimate in floats is far nearer than this to its area.
+const tolerance = 1.0 + 1e-12
 
 // The corners are a hull's, counterclockwise.
 pub fn tightest(corners: [Point]) -> Rectangle {
@@ -15,9 +19,21 @@ pub fn tightest(corners: [Point]) -> Rectangle {
 
   if corners.size == 1 { return rectangle.around(corners, Direction { x: 1, y: 0 }) }
 
+  var best: Rectangle? = none
+  is_small = estimate.each_contender(corners, at => {
+    best = better(rectangle.around(corners, lowest_terms(edge(corners, at))), best)
+  })
+
+  if is_small { best else panic("some edge has the least estimate") } else { rotate(corners) }
+}
+
+// Does tightest's job for a hull of any size.
+fn rotate(corners: [Point]) -> Rectangle {
+  require corners.size >= 2
+
   // The markers only ever move forward, so they count on into a second lap.
   var ahead: Size = 0, opposite: Size = 0, behind: Size = 0
-  var best: (Rectangle, Area)? = none
+  var best: Rectangle? = none, limit = F64.infinity()
   for at in 0..corners.size {
     side = edge(corners, at)
     while side.dot(edge(corners, ahead)) > 0 { ahead += 1 }
@@ -26,37 +42,47 @@ pub fn tightest(corners: [Point]) -> Rectangle {
     behind = max(behind, opposite)
     while side.dot(edge(corners, behind)) < 0 { behind += 1 }
 
-    touched = [
-      corners[at],
-      corner(corners, ahead),
-      corner(corners, opposite),
-      corner(corners, behind),
-    ]
-    candidate = rectangle.around(touched, side)
-    area = exact_area(candidate)
-    if best is some((rival, rival_area)) and not beats(candidate, area, rival, rival_area) {
-      continue
-    }
+    (bottom, top) = (corners[at], corner(corners, opposite))
+    (back, front) = (corner(corners, behind), corner(corners, ahead))
+    area = roughly(side.dot(between(back, front))) * roughly(side.cross(between(bottom, top)))
+      / roughly(side.dot(side))
+    if area > limit { continue }
 
-    best = (candidate, area)
+    limit = min(limit, area * tolerance)
+    best = better(rectangle.around([bottom, front, top, back], side), best)
   }
 
-  (winner, _) = best else panic("a hull of two or more corners has an edge")
+  winner = best else panic("the first edge is under the limit")
   rectangle.around(corners, lowest_terms(winner.direction))
 }
 
+// Converting all 128 bits is slow, and seldom needed.
+inline fn roughly(number: i128) -> F64 {
+  if Int.of(number) is some(narrow) { F64(narrow) } else { F64(number) }
+}
+
 inline fn corner(corners: [Point], at: Size) -> Point {
-  corners[if at < corners.size { at } else { at % corners.size }]
+  lapped = if at < corners.size { at } else { at - corners.size }
+  corners[if lapped < corners.size { lapped } else { lapped % corners.size }]
 }
 
 inline fn edge(corners: [Point], at: Size) -> Direction {
-  (start, end) = (corner(corners, at), corner(corners, at + 1))
+  between(corner(corners, at), corner(corners, at + 1))
+}
+
+inline fn between(start: Point, end: Point) -> Direction {
   Direction { x: Int(end.x) - start.x, y: Int(end.y) - start.y }
+}
+
+fn better(candidate: Rectangle, best: Rectangle?) -> Rectangle {
+  rival = best else return candidate
+  if candidate.direction != rival.direction and beats(candidate, rival) { candidate } else { rival }
 }
 
 // Symmetric artwork has several tightest rectangles. The one that's nearest to level wins, and of
 // two that are as near, the one that's tilted counterclockwise.
-fn beats(a: Rectangle, a_area: Area, b: Rectangle, b_area: Area) -> Bool {
+fn beats(a: Rectangle, b: Rectangle) -> Bool {
+  (a_area, b_area) = (exact_area(a), exact_area(b))
   if a_area.is_less(b_area) { return true }
   if b_area.is_less(a_area) { return false }
   a_slope = i128(a.direction.y.abs()) * b.direction.x

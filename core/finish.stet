@@ -1,5 +1,7 @@
 // Finds the hull of the points that a sweep has left, by thinning them and partitioning the rest.
 
+import cpu/simd512
+import ./marks
 import ./partition
 import ./point { Point, height }
 import ./thin
@@ -47,3 +49,30 @@ pub fn encloses(corners: [Point], point: Point) -> Bool {
   at = 1 + corners[2..corners.size - 1].partition_point(corner => height(first, corner, point) <= 0)
   height(corners[at], corners[at + 1], point) <= 0
 }
+
+// Whether the points are already just a hull's corners, as `hull` would arrange them. It says no
+// for a hull that has no area, or that has an edge longer than 32 bits can hold.
+pub simd fn is_finished(points: [Point]) -> Bool {
+  simd512.enable()
+
+  if points.size < 3 { return false }
+  last = points.size - 1
+  height(points[last], points[1], points[0]) > 0
+    and is_later_corner(points[last - 1], points[last], points[0])
+    and marks.first_where(
+      0,
+      last - 1,
+      at => not is_later_corner(points[at], points[at + 1], points[at + 2]),
+    ) == last - 1
+}
+
+// Whether a path turns left at b, and doesn't begin a lap there by turning from leftward to
+// rightward.
+inline fn is_later_corner(a: Point, b: Point, c: Point) -> Bool {
+  (in_x, in_y, out_x, out_y) = (b.x -% a.x, b.y -% a.y, c.x -% b.x, c.y -% b.y)
+  wraps = wrap_bit(b.x, a.x) | wrap_bit(b.y, a.y) | wrap_bit(c.x, b.x) | wrap_bit(c.y, b.y)
+  (wraps >= 0) & ((in_x > 0) | (out_x <= 0)) & (Int(in_x) * out_y > Int(in_y) * out_x)
+}
+
+// Negative if `a - b` doesn't fit.
+inline fn wrap_bit(a: i32, b: i32) -> i32 { (a ^ b) & (a ^ (a -% b)) }

@@ -1,5 +1,7 @@
 // Rows of sixteen short offsets, whose exact products take one instruction.
 
+import ./point { Point }
+
 pub const lanes = 16
 
 // Offsets that are shorter than this each way can be subtracted in 16 bits, and a few of their
@@ -9,6 +11,12 @@ pub const reach = 1 << 14
 // An offset, with x in the low half and y in the high one.
 pub type Packed = i32
 pub type Row = [i32; lanes]
+
+// Whether offsets can be taken from a point. Nearer to the ends of the range, one that had wrapped
+// could pass for a short one.
+pub inline fn can_anchor(anchor: Point) -> Bool {
+  max(Int(anchor.x).abs(), Int(anchor.y).abs()) <= i32.max_value() - reach
+}
 
 pub inline fn pack(x: i32, y: i32) -> Packed { (x & 0xffff) | (y <<% 16) }
 
@@ -32,6 +40,22 @@ pub inline fn cross(a: Row, b: Row) -> Row {
   var turned = [i16(0); 2 * lanes]
   for k in 0..2 * lanes { turned[k] = right[k ^ 1] *% i16(1 - 2 * (k % 2)) }
   pair_sums(halves(a), turned)
+}
+
+pub inline fn minus(a: Row, b: Row) -> Row {
+  (left, right) = (halves(a), halves(b))
+  joined(k => left[k] -% right[k])
+}
+
+pub inline fn turned_left(row: Row) -> Row {
+  parts = halves(row)
+  joined(k => parts[k ^ 1] *% i16(2 * (k % 2) - 1))
+}
+
+inline fn joined(half: fn(Int) -> i16) -> Row {
+  var parts = [i16(0); 2 * lanes]
+  for k in 0..2 * lanes { parts[k] = half(k) }
+  row_of(k => pack(parts[2 * k], parts[2 * k + 1]))
 }
 
 inline fn pair_sums(a: [i16; 2 * lanes], b: [i16; 2 * lanes]) -> Row {

@@ -1,6 +1,7 @@
 // A rectangle at any tilt, held exactly. Its corners are seldom at whole coordinates, so it's
 // described by a direction and by how far it reaches along and across that.
 
+import cpu/simd512
 import ./point { Point }
 
 // The difference between two coordinates.
@@ -65,10 +66,35 @@ internal fn around(points: [Point], side: Direction) -> Rectangle {
   require not points.is_empty(), side.x != 0 or side.y != 0
 
   direction = side.nearest_to_level()
+  if direction.x <= i32.max_value() { return around_in_64_bits(points, direction) }
+
   Rectangle {
     direction,
     along: extent(points, offset => direction.dot(offset)),
     across: extent(points, offset => direction.cross(offset)),
+  }
+}
+
+// Does around's job for a direction that's nearest to level, and short.
+simd fn around_in_64_bits(points: [Point], direction: Direction) -> Rectangle {
+  require direction.y.abs() <= direction.x <= i32.max_value()
+
+  simd512.enable()
+
+  (x, y) = (i32(direction.x), i32(direction.y))
+  var left = Int.max_value(), right = Int.min_value()
+  var bottom = Int.max_value(), top = Int.min_value()
+  for point in points {
+    along = Int(x) * point.x + Int(y) * point.y
+    across = Int(x) * point.y - Int(y) * point.x
+    (left, right) = (min(left, along), max(right, along))
+    (bottom, top) = (min(bottom, across), max(top, across))
+  }
+
+  Rectangle {
+    direction,
+    along: Extent { low: left, high: right },
+    across: Extent { low: bottom, high: top },
   }
 }
 

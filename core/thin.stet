@@ -71,7 +71,7 @@ pub fn Bench.thin_some(edit self, points: [Point], center: Point) -> Size {
     }
 
     anchor = anchor_for(points[0], points[size - 1], center)
-    in_reach = if can_anchor(anchor) { @pack(points[..size], anchor, center) } else { 0 }
+    in_reach = if packed.can_anchor(anchor) { @pack(points[..size], anchor, center) } else { 0 }
     if in_reach == size {
       @run_passes()
       return size
@@ -102,11 +102,6 @@ inline fn anchor_for(first: Point, last: Point, center: Point) -> Point {
   (a, b, c) =
     (height(first, last, anchor), height(last, center, anchor), height(center, first, anchor))
   if (a > 0 and b > 0 and c > 0) or (a < 0 and b < 0 and c < 0) { anchor } else { first }
-}
-
-// Nearer to the ends of the range, an offset that had wrapped could pass for a small one.
-inline fn can_anchor(anchor: Point) -> Bool {
-  max(Int(anchor.x).abs(), Int(anchor.y).abs()) <= i32.max_value() - reach
 }
 
 inline fn is_near(point: Point, anchor: Point) -> Bool {
