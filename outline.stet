@@ -7,10 +7,10 @@ pub module
 
 import ./core/calipers
 import ./core/finish
+import ./core/batch
 import ./core/point
 import ./core/rectangle
 import ./core/rules
-import ./core/sweep
 
 // A point is written `Point { x, y }`, and its coordinates can be any i32.
 pub type Point = point.Point
@@ -37,8 +37,7 @@ pub fn hull(edit points: [Point]) -> Size {
   claim never allocates
   tested claim result <= points.size and rules.is_hull(points[..result], points)
 
-  candidates = sweep.sweep(edit points)
-  finish.hull(edit points[..candidates])
+  finish.sweep_and_finish(edit points)
 }
 
 // Peels off layers, each of which is the hull of the points that are left, and returns how many
@@ -46,15 +45,16 @@ pub fn hull(edit points: [Point]) -> Size {
 // remains. It stops early if the points run out.
 //
 // A layer is only corners: their duplicates, and points in the middle of its edges, are left for
-// the next one. Each layer takes as long as a call of `hull`.
+// the next one. This is much quicker than calling `hull` for each layer.
 pub fn peel(edit points: [Point], layers: Size) -> Size {
-  claim is_permutation(points, old points)
+  tested claim is_permutation(points, old points)
   claim never allocates
 
-  var peeled: Size = 0
-  for _ in 0..layers {
-    if peeled == points.size { break }
-    peeled += hull(edit points[peeled..])
+  var sizes = [0; batch.max_layers], peeled: Size = 0, left = layers
+  while left > 0 and peeled < points.size {
+    count = min(left, batch.max_layers)
+    peeled += batch.peel(edit points[peeled..], edit sizes[..count])
+    left -= count
   }
 
   peeled
@@ -64,13 +64,18 @@ pub fn peel(edit points: [Point], layers: Size) -> Size {
 // That layer isn't counted, and is left at the front of the points that remain.
 pub fn peel_while<E>(edit points: [Point], should_peel: fn([Point]) -> Bool fails E) -> Size
     fails E {
-  claim is_permutation(points, old points)
+  tested claim is_permutation(points, old points)
 
-  var peeled: Size = 0
+  // Layers are peeled ahead in batches, but never many more than have been accepted.
+  var sizes = [0; batch.max_layers], peeled: Size = 0, accepted = 0
   while peeled < points.size {
-    corners = hull(edit points[peeled..])
-    if not should_peel(points[peeled..peeled + corners]) { break }
-    peeled += corners
+    count = accepted.clamp(1, batch.max_layers)
+    _ = batch.peel(edit points[peeled..], edit sizes[..count])
+    for corners in sizes[..count] {
+      if corners == 0 or not should_peel(points[peeled..peeled + corners]) { return peeled }
+      peeled += corners
+      accepted += 1
+    }
   }
 
   peeled

@@ -3,11 +3,20 @@
 import cpu/simd512
 import ./marks
 import ./partition
-import ./point { Point, height }
+import ./point { Located, Point, height }
+import ./sweep
 import ./thin
 
 // Below this, thinning costs more than it saves.
 const min_points = 32
+
+pub fn sweep_and_finish(edit points: [Point]) -> Size {
+  claim is_permutation(points, old points)
+  claim result <= points.size
+
+  candidates = sweep.sweep(edit points)
+  hull(edit points[..candidates])
+}
 
 pub fn hull(edit points: [Point]) -> Size {
   claim is_permutation(points, old points)
@@ -40,14 +49,16 @@ pub fn rough_center(points: [Point]) -> Point {
 }
 
 // Whether a point is in or on a hull that has an area.
-pub fn encloses(corners: [Point], point: Point) -> Bool {
+pub fn encloses<T: Located + Plain>(corners: [T], point: Point) -> Bool {
   if corners.size < 3 { return false }
 
   // The hull is a fan of triangles around its first corner.
-  (first, last) = (corners[0], corners[corners.size - 1])
-  if height(first, corners[1], point) > 0 or height(last, first, point) > 0 { return false }
-  at = 1 + corners[2..corners.size - 1].partition_point(corner => height(first, corner, point) <= 0)
-  height(corners[at], corners[at + 1], point) <= 0
+  (first, last) = (corners[0].point(), corners[corners.size - 1].point())
+  if height(first, corners[1].point(), point) > 0 or height(last, first, point) > 0 { return false }
+  at = 1 + corners[2..corners.size - 1].partition_point(
+    corner => height(first, corner.point(), point) <= 0
+  )
+  height(corners[at].point(), corners[at + 1].point(), point) <= 0
 }
 
 // Whether the points are already just a hull's corners, as `hull` would arrange them. It says no

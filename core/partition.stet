@@ -4,7 +4,7 @@
 
 import cpu/simd512
 import ./marks
-import ./point { Point, height, rank }
+import ./point { Located, Point, height, rank }
 import ./scan
 
 // A directed edge between two corners of the same half of the hull.
@@ -14,7 +14,9 @@ data Edge { start: Point, end: Point }
 const max_small_group = 6
 
 // Moves the hull's corners to the front, counterclockwise from the first by rank, and counts them.
-pub fn hull(edit points: [Point]) -> Size { hull_within(edit points, first_limit(points.size)) }
+pub fn hull<T: Located + Plain>(edit points: [T]) -> Size {
+  hull_within(edit points, first_limit(points.size))
+}
 
 // A group that's larger than its limit is sorted, and the limit falls by a quarter at each level,
 // so there are O(log n) levels. The first limit lets about seven splits achieve nothing, which
@@ -23,7 +25,7 @@ fn first_limit(size: Size) -> Int { 8 * size }
 
 fn next_limit(limit: Int) -> Int { limit / 4 * 3 }
 
-fn hull_within(edit points: [Point], limit: Int) -> Size {
+fn hull_within<T: Located + Plain>(edit points: [T], limit: Int) -> Size {
   claim is_permutation(points, old points)
   claim result <= points.size and (result == 0) == points.is_empty()
 
@@ -33,12 +35,12 @@ fn hull_within(edit points: [Point], limit: Int) -> Size {
 
   // The hull is one chain that goes from the first point to the last and back again.
   apex_at = start_at(edit points, first_at, last_at) - 1
-  edge = Edge { start: points[0], end: points[0] }
+  edge = Edge { start: points[0].point(), end: points[0].point() }
   1 + split(edit points[1..], edge, apex_at, limit)
 }
 
 // The positions of the first and the last point by rank, which are both corners.
-simd fn find_ends(points: [Point]) -> (Size, Size) {
+simd fn find_ends<T: Located + Plain>(points: [T]) -> (Size, Size) {
   require not points.is_empty()
 
   simd512.enable()
@@ -56,15 +58,17 @@ simd fn find_ends(points: [Point]) -> (Size, Size) {
 
 // Brings the first point to the front, so that an outline goes counterclockwise from there if it's
 // in order. Returns where the last point has gone.
-fn start_at(edit points: [Point], first_at: Size, last_at: Size) -> Size {
+fn start_at<T: Located + Plain>(edit points: [T], first_at: Size, last_at: Size) -> Size {
   claim is_permutation(points, old points)
 
   points.rotate_left(first_at)
   moved_to = last_at - first_at + if last_at < first_at { points.size } else { 0 }
 
-  (first, last) = (points[0], points[moved_to])
+  (first, last) = (points[0].point(), points[moved_to].point())
   (outward, homeward) = (points[moved_to / 2], points[(moved_to + points.size) / 2])
-  if height(first, last, outward) >= height(first, last, homeward) { return moved_to }
+  if height(first, last, outward.point()) >= height(first, last, homeward.point()) {
+    return moved_to
+  }
 
   points[1..].reverse()
   points.size - moved_to
@@ -72,7 +76,7 @@ fn start_at(edit points: [Point], first_at: Size, last_at: Size) -> Size {
 
 // Moves the corners between an edge's ends to the front, in order, and counts them. All the points
 // are outside the edge.
-fn chain(edit points: [Point], edge: Edge, limit: Int) -> Size {
+fn chain<T: Located + Plain>(edit points: [T], edge: Edge, limit: Int) -> Size {
   claim is_permutation(points, old points)
   claim result <= points.size
 
@@ -94,11 +98,11 @@ fn chain(edit points: [Point], edge: Edge, limit: Int) -> Size {
 //     outside the first edge | apex | outside the second edge | inside
 //
 // and when both sides are done, the apex and the corners after it move down to join the others.
-fn split(edit points: [Point], edge: Edge, apex_at: Size, limit: Int) -> Size {
+fn split<T: Located + Plain>(edit points: [T], edge: Edge, apex_at: Size, limit: Int) -> Size {
   claim is_permutation(points, old points)
   claim result <= points.size
 
-  apex = points[apex_at]
+  apex = points[apex_at].point()
   to_apex = Edge { start: edge.start, end: apex }
   from_apex = Edge { start: apex, end: edge.end }
 
@@ -113,15 +117,15 @@ fn split(edit points: [Point], edge: Edge, apex_at: Size, limit: Int) -> Size {
 }
 
 // Where a point is that wasn't gathered, and so can only have moved back.
-simd fn find_again(points: [Point], point: Point, was_at: Size) -> Size {
+simd fn find_again<T: Located + Plain>(points: [T], point: Point, was_at: Size) -> Size {
   simd512.enable()
 
-  if points[was_at] == point { return was_at }
+  if points[was_at].point() == point { return was_at }
   marks.first_where(was_at, points.size, at => rank(points[at]) == rank(point))
 }
 
 // Moves a run of points to an earlier position, keeping their order.
-inline fn move_down(edit points: [Point], from: Size, to: Size, count: Size) {
+inline fn move_down<T: Located + Plain>(edit points: [T], from: Size, to: Size, count: Size) {
   claim is_permutation(points, old points)
 
   if to == from { return }
@@ -129,7 +133,7 @@ inline fn move_down(edit points: [Point], from: Size, to: Size, count: Size) {
 }
 
 // Moves the points that are outside an edge to the front, in order, and counts them.
-simd fn gather(edit points: [Point], edge: Edge) -> Size {
+simd fn gather<T: Located + Plain>(edit points: [T], edge: Edge) -> Size {
   claim is_permutation(points, old points)
   claim result <= points.size
 
@@ -143,13 +147,13 @@ simd fn gather(edit points: [Point], edge: Edge) -> Size {
   }
 }
 
-inline fn gather_by(edit points: [Point], is_outside: fn(Point) -> Bool) -> Size {
+inline fn gather_by<T: Located + Plain>(edit points: [T], is_outside: fn(Point) -> Bool) -> Size {
   claim is_permutation(points, old points)
   claim result <= points.size
 
   var size: Size = 0
   for run in 0..points.size by marks.run_size {
-    outside = marks.of_run(run, points.size, at => is_outside(points[at]))
+    outside = marks.of_run(run, points.size, at => is_outside(points[at].point()))
     size = marks.keep(edit points, size, run, outside)
   }
 
@@ -157,7 +161,7 @@ inline fn gather_by(edit points: [Point], is_outside: fn(Point) -> Bool) -> Size
 }
 
 // The position of a corner that's as far outside an edge as any point.
-simd fn find_apex(points: [Point], edge: Edge) -> Size {
+simd fn find_apex<T: Located + Plain>(points: [T], edge: Edge) -> Size {
   require not points.is_empty()
 
   simd512.enable()
@@ -169,16 +173,19 @@ simd fn find_apex(points: [Point], edge: Edge) -> Size {
   }
 }
 
-inline fn find_highest<H: Number>(points: [Point], height_of: fn(Point) -> H) -> Size {
+inline fn find_highest<T: Located + Plain, H: Number>(
+  points: [T],
+  height_of: fn(Point) -> H,
+) -> Size {
   require not points.is_empty()
 
-  var top = height_of(points[0])
-  for point in points { top = max(top, height_of(point)) }
+  var top = height_of(points[0].point())
+  for item in points { top = max(top, height_of(item.point())) }
 
   // Points that tie are on one edge of the hull, and only its ends are corners.
   var first = Int.max_value()
-  for point in points {
-    first = min(first, if height_of(point) == top { rank(point) } else { Int.max_value() })
+  for item in points {
+    first = min(first, if height_of(item.point()) == top { rank(item) } else { Int.max_value() })
   }
 
   marks.first_where(0, points.size, at => rank(points[at]) == first)

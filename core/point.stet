@@ -2,8 +2,16 @@
 
 pub data Point { x: i32, y: i32 }
 
+// A point, or a record that has one. A hull can be found of either.
+pub trait Located { point(self) -> Point }
+
+pub Point is Located {
+  inline fn point(self) -> Point { self }
+}
+
 // Orders points by x, and then by y, in one comparison.
-pub inline fn rank(point: Point) -> Int {
+pub inline fn rank<T: Located>(item: T) -> Int {
+  point = item.point()
   Int.wrap((u64(u32.wrap(point.x)) << 32) ^ u64(u32.wrap(point.y)) ^ 0x8000_0000)
 }
 

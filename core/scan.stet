@@ -2,13 +2,13 @@
 
 import cpu/simd512
 import ./marks
-import ./point { Point, height, rank }
+import ./point { Located, Point, height, rank }
 import ./sort
 
 // Moves the hull's corners between start and end to the front, in order, and counts them. Start and
 // end are corners of the same half of the hull, and all the points are outside the edge that joins
 // them.
-pub fn sort_and_scan(edit points: [Point], start: Point, end: Point) -> Size {
+pub fn sort_and_scan<T: Located + Plain>(edit points: [T], start: Point, end: Point) -> Size {
   claim is_permutation(points, old points)
   claim result <= points.size
 
@@ -19,7 +19,7 @@ pub fn sort_and_scan(edit points: [Point], start: Point, end: Point) -> Size {
 }
 
 // Whether the points need no sorting, as those of a traced outline often don't.
-pub simd fn is_in_order(points: [Point], start: Point, end: Point) -> Bool {
+pub simd fn is_in_order<T: Located + Plain>(points: [T], start: Point, end: Point) -> Bool {
   require not points.is_empty()
 
   simd512.enable()
@@ -30,7 +30,7 @@ pub simd fn is_in_order(points: [Point], start: Point, end: Point) -> Bool {
 }
 
 // Does sort_and_scan's job for points that are in order.
-pub fn scan(edit points: [Point], start: Point, end: Point) -> Size {
+pub fn scan<T: Located + Plain>(edit points: [T], start: Point, end: Point) -> Size {
   claim is_permutation(points, old points)
   claim result <= points.size
 
@@ -44,8 +44,8 @@ pub fn scan(edit points: [Point], start: Point, end: Point) -> Size {
   }
 }
 
-inline fn scan_by(
-  edit points: [Point],
+inline fn scan_by<T: Located + Plain>(
+  edit points: [T],
   start: Point,
   end: Point,
   turns_left: fn(Point, Point, Point) -> Bool,
@@ -55,14 +55,14 @@ inline fn scan_by(
   claim result <= points.size
 
   // These are the last two points of the chain, which begins with start.
-  var previous = start, last = points[0], corners: Size = 1
+  var previous = start, last = points[0].point(), corners: Size = 1
   for at in 1..=points.size {
-    next = if at < points.size { points[at] } else { end }
+    next = if at < points.size { points[at].point() } else { end }
     while not turns_left(previous, last, next) {
       corners -= 1
       last = previous
       if corners == 0 { break }
-      previous = if corners > 1 { points[corners - 2] } else { start }
+      previous = if corners > 1 { points[corners - 2].point() } else { start }
     }
 
     if at == points.size { break }

@@ -1,14 +1,14 @@
 // Sorts points in place. The library's sort_unstable would do too, but its claim that no item is
 // lost can't be proved for points.
 
-import ./point { Point, rank }
+import ./point { Located, rank }
 
 // Up to this size, insertion is quicker than dividing.
 const max_insertion_size = 12
 
 // This is quicksort, except after a split that was uneven. The next one then halves the range of
 // the ranks, which can only happen 64 times, so no input takes quadratic time.
-pub fn by_rank(edit points: [Point], was_uneven: Bool = false) {
+pub fn by_rank<T: Located + Plain>(edit points: [T], was_uneven: Bool = false) {
   claim is_permutation(points, old points)
 
   if points.size <= max_insertion_size { return insert_each(edit points) }
@@ -28,14 +28,14 @@ pub fn by_rank(edit points: [Point], was_uneven: Bool = false) {
   by_rank(edit points[lower..], is_uneven)
 }
 
-inline fn sampled_median(points: [Point]) -> Int {
+inline fn sampled_median<T: Located + Plain>(points: [T]) -> Int {
   quarter = points.size / 4
   (a, b, c) = (rank(points[quarter]), rank(points[2 * quarter]), rank(points[3 * quarter]))
   max(min(a, b), min(max(a, b), c))
 }
 
 // Moves the points whose rank is at most the pivot to the front, and counts them.
-inline fn gather_up_to(edit points: [Point], pivot: Int) -> Size {
+inline fn gather_up_to<T: Located + Plain>(edit points: [T], pivot: Int) -> Size {
   claim is_permutation(points, old points)
 
   var size: Size = 0
@@ -48,7 +48,7 @@ inline fn gather_up_to(edit points: [Point], pivot: Int) -> Size {
   size
 }
 
-simd fn rank_range(points: [Point]) -> (Int, Int) {
+simd fn rank_range<T: Located + Plain>(points: [T]) -> (Int, Int) {
   var low = Int.max_value(), high = Int.min_value()
   for point in points {
     (low, high) = (min(low, rank(point)), max(high, rank(point)))
@@ -57,7 +57,7 @@ simd fn rank_range(points: [Point]) -> (Int, Int) {
   (low, high)
 }
 
-fn insert_each(edit points: [Point]) {
+fn insert_each<T: Located + Plain>(edit points: [T]) {
   claim is_permutation(points, old points)
 
   for next in 1..points.size {

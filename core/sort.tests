@@ -1,3 +1,4 @@
+import ./point { Point }
 import ../tests/samples { Grid, Shape, Step }
 
 fn expect_sorted(original: [Point]) {

@@ -20,6 +20,28 @@ pub fn hull(points: [Point]) -> List<Point> {
   }
 }
 
+// Andrew's monotone chain, for inputs that are too large for gift wrapping.
+pub fn sorted_hull(points: [Point]) -> List<Point> {
+  var ordered = points.sorted_by(point => (point.x, point.y))
+  ordered.dedup()
+  if ordered.size <= 1 { ordered } else { half_hull(ordered) + half_hull(ordered.reversed()) }
+}
+
+fn half_hull(points: [Point]) -> List<Point> {
+  var corners = List<Point>()
+  for point in points {
+    while corners.size >= 2
+        and cross(corners[corners.size - 2], corners[corners.size - 1], point) <= 0 {
+      _ = corners.pop()
+    }
+
+    corners.push(point)
+  }
+
+  _ = corners.pop()
+  corners
+}
+
 pub fn layers(points: [Point]) -> List<List<Point>> {
   var rest = copy points, found = List<List<Point>>()
   while not rest.is_empty() {
