@@ -1,0 +1,39 @@
+import ../tests/plain
+import ../tests/samples { Shape, Trace }
+
+fn expect_plain_layers(original: [Point], layers: Size) {
+  var points = copy original, sizes = List.filled(layers, 0)
+  peeled = peel(edit points, edit sizes)
+
+  var at: Size = 0
+  for size in sizes {
+    expect points[at..at + size] == plain.sorted_hull(points[at..])
+    at += size
+  }
+
+  expect at == peeled and plain.has_same_points(points, original)
+}
+
+test "a large shape's layers are the plain version's" {
+  expect_plain_layers(samples.scatter(each(Shape.all), 300, min_points, 1), 3)
+}
+
+test "a long outline's layers are the plain version's" {
+  expect_plain_layers(samples.trace(each(Trace.all), 20_000, min_points, 1), 3)
+}
+
+// The sample has all four copies of a triangle, so it takes that to be much thicker than it is.
+test "layers that go past the fence are the plain version's" {
+  triangle = samples.points([(-9000, -9000), (9000, -9000), (0, 9000)])
+  var points = samples.scatter(:disc, 100, min_points + 99, 1)
+  middle = samples.middle(points)
+  for edit point in points {
+    point = Point { x: point.x - middle.x, y: point.y - middle.y }
+  }
+
+  // These are the very places that get sampled.
+  var sampled = List.filled(points.size / 16, middle)
+  sweep.take_sample(List.filled_by(points.size, at => Point { x: i32(at), y: 0 }), edit sampled)
+  for k in 0..12 { points[sampled[k].x] = triangle[k % 3] }
+  expect_plain_layers(points, 6)
+}
