@@ -6,23 +6,21 @@
 
 import masks
 import cpu/simd512
+import ./circle
 import ./finish
 import ./partition
-import ./point { Located, Point, rank }
+import ./point { Located, Point, Tagged, rank }
 import ./thin { Bench }
 
 const capacity = 65_536
+
+// Points that are out of order are arranged a poolful at a time, and each of those is a lap of the
+// outline with survivors of its own.
+const max_laps = 8
 const max_slabs = 512
 const max_remembered = 31
 const block_size = 32
 const prefetch_distance = 512
-
-// A copy of a point, and where in the array it's from.
-data Entry { x: i32, y: i32, at: u32 }
-
-Entry is Located {
-  inline fn point(self) -> Point { Point { x: @x, y: @y } }
-}
 
 // The positions of a slab's survivors. If there are none, it's thinned again.
 data Slab { count: u32 = 0, survivors: [u32; max_remembered] = [0; max_remembered] }
@@ -40,20 +38,26 @@ type Peeler {
 // and counts them. It stops short of a layer that's too large for the pool, or that doesn't enclose
 // the center and all of the fence.
 pub fn peel(edit points: [Point], fence: [Point], center: Point, edit sizes: [Int]) -> Size {
-  var entries = [Entry { x: 0, y: 0, at: 0 }; capacity]
+  var entries = [Tagged { x: 0, y: 0, tag: 0 }; capacity]
   peel_through(edit entries, edit points, fence, center, edit sizes)
 }
 
 fn peel_through(
-  edit pool: [Entry],
+  edit pool: [Tagged],
   edit points: [Point],
   fence: [Point],
   center: Point,
   edit sizes: [Int],
 ) -> Size {
-  if points.size > u32.max_value() { return 0 }
+  if points.size > u32.max_value() or pool.is_empty() { return 0 }
 
   var peeler = Peeler { center }, bench = Bench.new()
+  if points.size <= max_laps * pool.size and not seems_in_order(points, center, edit bench) {
+    for lap in 0..points.size by pool.size {
+      circle.arrange(edit points[lap..min(lap + pool.size, points.size)], center, edit pool)
+    }
+  }
+
   var start: Size = 0, done: Size = 0, last_pooled: Size = 0
   while done < sizes.size {
     has_room = peeler.waiting + last_pooled + last_pooled / 16 <= pool.size
@@ -85,12 +89,23 @@ fn peel_through(
   done
 }
 
+// Whether thinning a few stretches leaves few of their points.
+fn seems_in_order(points: [Point], center: Point, edit bench: Bench) -> Bool {
+  var tried = 0, left = 0
+  for at in 0..points.size by points.size / 8 + 1 {
+    tried += bench.thin_some(points[at..], center)
+    left += bench.survivors().size
+  }
+
+  left * 16 <= tried
+}
+
 // Slabs have a power of two points, so that a corner's is quick to find.
 fn slab_shift(size: Size) -> Int { max(size / max_slabs, thin.max_stretch - 1).bit_width() }
 
 // Copies the survivors of every slab to the pool and counts them, or returns none if they don't
 // fit.
-fn Peeler.fill(edit self, edit pool: [Entry], points: [Point], edit bench: Bench) -> Size? {
+fn Peeler.fill(edit self, edit pool: [Tagged], points: [Point], edit bench: Bench) -> Size? {
   shift = slab_shift(points.size)
   var size: Size = 0
   for number in 0..points.size.ceil_div(1 << shift) {
@@ -121,29 +136,29 @@ fn Peeler.fill(edit self, edit pool: [Entry], points: [Point], edit bench: Bench
 
     if size - first <= max_remembered {
       slab.count = u32(size - first)
-      for k, survivor in pool[first..size] { slab.survivors[k] = survivor.at }
+      for k, survivor in pool[first..size] { slab.survivors[k] = survivor.tag }
     }
   }
 
   size
 }
 
-inline fn entry(points: [Point], at: Size) -> Entry {
-  Entry { x: points[at].x, y: points[at].y, at: u32(at) }
+inline fn entry(points: [Point], at: Size) -> Tagged {
+  Tagged { x: points[at].x, y: points[at].y, tag: u32(at) }
 }
 
-fn Peeler.take_out(edit self, edit points: [Point], corners: [Entry]) {
+fn Peeler.take_out(edit self, edit points: [Point], corners: [Tagged]) {
   shift = slab_shift(points.size)
   for corner in corners {
-    points[corner.at] = @center
-    @slabs[Int(corner.at) >> shift].count = 0
+    points[corner.tag] = @center
+    @slabs[Int(corner.tag) >> shift].count = 0
   }
 
   @waiting += corners.size
 }
 
 // Puts the corners that are waiting at the front of the array, and counts them.
-fn Peeler.close_holes(edit self, edit points: [Point], pool: [Entry]) -> Size {
+fn Peeler.close_holes(edit self, edit points: [Point], pool: [Tagged]) -> Size {
   corners = @waiting
   if corners == 0 { return 0 }
 
