@@ -20,6 +20,18 @@ pub inline fn can_anchor(anchor: Point) -> Bool {
 
 pub inline fn pack(x: i32, y: i32) -> Packed { (x & 0xffff) | (y <<% 16) }
 
+pub inline fn x_of(offset: Packed) -> i32 { i16.wrap(offset) }
+
+pub inline fn y_of(offset: Packed) -> i32 { offset >> 16 }
+
+// Positive if b is to the left of a.
+pub inline fn turn(a: Packed, b: Packed) -> i32 { x_of(a) * y_of(b) - y_of(a) * x_of(b) }
+
+// The edge from start to end, turned to its right.
+pub inline fn normal(start: Packed, end: Packed) -> Packed {
+  pack(y_of(end) - y_of(start), x_of(start) - x_of(end))
+}
+
 pub inline fn row_at(items: [i32], at: Size) -> Row {
   require at + lanes <= items.size
 

@@ -10,25 +10,34 @@ import ./circle
 import ./finish
 import ./partition
 import ./point { Located, Point, Tagged, rank }
-import ./thin { Bench }
-
-const capacity = 65_536
+import ./thin { Bench, Shortlist }
 
 // Points that are out of order are arranged a poolful at a time, and each of those is a lap of the
 // outline with survivors of its own.
-const max_laps = 8
-const max_slabs = 512
-const max_remembered = 31
-const block_size = 32
+const max_laps = 4
+
+const slab_size = thin.max_stretch
+const max_remembered = 48
 const prefetch_distance = 512
 
-// The positions of a slab's survivors. If there are none, it's thinned again.
-data Slab { count: u32 = 0, survivors: [u32; max_remembered] = [0; max_remembered] }
+// What's known about a slab of the array. A number stands for one of its points, and is a position
+// on its list if it has one, or else in the slab.
+type Slab {
+  listing: Listing = :due,
+  list: Shortlist = Shortlist.new(),
+
+  // The survivors' numbers. If there are none, the slab is thinned again.
+  count: u16 = 0,
+  survivors: [i32; max_remembered] = [0; max_remembered],
+}
+
+// A list that's spent has lost a post, but its numbers are in use until it's made again.
+type Listing = due | listed | spent | unlistable
 
 type Peeler {
   // A hole is a point at the center, and never enters the pool.
   center: Point,
-  slabs: [Slab; max_slabs] = [Slab {}; max_slabs],
+  bench: Bench = Bench.new(),
 
   // The pool starts with this many corners, each of which has left a hole.
   waiting: Size = 0,
@@ -38,12 +47,30 @@ type Peeler {
 // and counts them. It stops short of a layer that's too large for the pool, or that doesn't enclose
 // the center and all of the fence.
 pub fn peel(edit points: [Point], fence: [Point], center: Point, edit sizes: [Int]) -> Size {
-  var entries = [Tagged { x: 0, y: 0, tag: 0 }; capacity]
-  peel_through(edit entries, edit points, fence, center, edit sizes)
+  // The room is on the stack, and clearing more than is needed would take a while.
+  if points.size <= 16_384 {
+    peel_in<16_384, 8>(edit points, fence, center, edit sizes)
+  } else if points.size <= 131_072 {
+    peel_in<98_304, 64>(edit points, fence, center, edit sizes)
+  } else {
+    peel_in<131_072, 1024>(edit points, fence, center, edit sizes)
+  }
 }
 
+fn peel_in<pool_size, slab_count>(
+  edit points: [Point],
+  fence: [Point],
+  center: Point,
+  edit sizes: [Int],
+) -> Size {
+  var pool = [Tagged { x: 0, y: 0, tag: 0 }; pool_size], slabs = [Slab {}; slab_count]
+  peel_through(edit pool, edit slabs, edit points, fence, center, edit sizes)
+}
+
+// Nothing is remembered about the slabs that there's no room for.
 fn peel_through(
   edit pool: [Tagged],
+  edit slabs: [Slab],
   edit points: [Point],
   fence: [Point],
   center: Point,
@@ -51,8 +78,8 @@ fn peel_through(
 ) -> Size {
   if points.size > u32.max_value() or pool.is_empty() { return 0 }
 
-  var peeler = Peeler { center }, bench = Bench.new()
-  if points.size <= max_laps * pool.size and not seems_in_order(points, center, edit bench) {
+  var peeler = Peeler { center }
+  if points.size <= max_laps * pool.size and not seems_in_order(points, center, edit peeler.bench) {
     for lap in 0..points.size by pool.size {
       circle.arrange(edit points[lap..min(lap + pool.size, points.size)], center, edit pool)
     }
@@ -62,14 +89,14 @@ fn peel_through(
   while done < sizes.size {
     has_room = peeler.waiting + last_pooled + last_pooled / 16 <= pool.size
     pooled = if has_room or peeler.waiting == 0 {
-      peeler.fill(edit pool[peeler.waiting..], points[start..], edit bench)
+      peeler.fill(edit pool[peeler.waiting..], edit slabs, points[start..])
     } else {
       none
     }
 
     size = pooled else {
       if peeler.waiting == 0 { break }
-      start += peeler.close_holes(edit points[start..], pool)
+      start += peeler.close_holes(edit slabs, edit points[start..], pool)
       continue
     }
 
@@ -80,12 +107,12 @@ fn peel_through(
       break
     }
 
-    peeler.take_out(edit points[start..], corners)
+    peeler.take_out(edit slabs, edit points[start..], corners)
     sizes[done] = corners.size
     (done, last_pooled) = (done + 1, size)
   }
 
-  _ = peeler.close_holes(edit points[start..], pool)
+  _ = peeler.close_holes(edit slabs, edit points[start..], pool)
   done
 }
 
@@ -100,65 +127,107 @@ fn seems_in_order(points: [Point], center: Point, edit bench: Bench) -> Bool {
   left * 16 <= tried
 }
 
-// Slabs have a power of two points, so that a corner's is quick to find.
-fn slab_shift(size: Size) -> Int { max(size / max_slabs, thin.max_stretch - 1).bit_width() }
-
 // Copies the survivors of every slab to the pool and counts them, or returns none if they don't
-// fit.
-fn Peeler.fill(edit self, edit pool: [Tagged], points: [Point], edit bench: Bench) -> Size? {
-  shift = slab_shift(points.size)
+// fit. Each is tagged with its slab's start plus its number.
+fn Peeler.fill(edit self, edit pool: [Tagged], edit slabs: [Slab], points: [Point]) -> Size? {
   var size: Size = 0
-  for number in 0..points.size.ceil_div(1 << shift) {
-    edit slab = @slabs[number]
-    if slab.count > 0 {
-      if size + slab.count > pool.size { return none }
-      for at in slab.survivors[..slab.count] {
-        pool[size] = entry(points, at)
-        size += 1
-      }
-
-      continue
-    }
-
-    (first, end) = (size, min((number + 1) << shift, points.size))
-    var at = number << shift
-    while at < end {
-      stretch = bench.thin_some(points[at..end], @center)
-      if size + bench.survivors().size > pool.size { return none }
-      for place in bench.survivors() {
-        // Thinning can leave a hole, which mustn't be taken for a corner.
-        pool[size] = entry(points, at + place)
-        size += Int(rank(points[at + place]) != rank(@center))
-      }
-
-      at += stretch
-    }
-
-    if size - first <= max_remembered {
-      slab.count = u32(size - first)
-      for k, survivor in pool[first..size] { slab.survivors[k] = survivor.tag }
+  for start in 0..points.size by slab_size {
+    in_slab = points[start..min(start + slab_size, points.size)]
+    size += try if edit slabs.get(start / slab_size) is some(slab) {
+      @fill_from_slab(edit pool[size..], edit slab, in_slab, start)
+    } else {
+      @fill_by_thinning(edit pool[size..], in_slab, start)
     }
   }
 
   size
 }
 
-inline fn entry(points: [Point], at: Size) -> Tagged {
-  Tagged { x: points[at].x, y: points[at].y, tag: u32(at) }
+inline fn Peeler.fill_from_slab(
+  edit self,
+  edit pool: [Tagged],
+  edit slab: Slab,
+  points: [Point],
+  start: Size,
+) -> Size? {
+  if slab.count > 0 {
+    return slab.copy_out(edit pool, slab.survivors[..slab.count], points, start)
+  }
+
+  if slab.listing is :due | :spent {
+    is_listed = points.size == slab_size and @bench.make_list(points, @center, edit slab.list)
+    slab.listing = if is_listed { :listed } else { :unlistable }
+  }
+
+  size = try if slab.listing is :listed {
+    @bench.thin_listed(slab.list)
+    slab.copy_out(edit pool, @bench.survivors(), points, start)
+  } else {
+    @fill_by_thinning(edit pool, points, start)
+  }
+
+  if size <= max_remembered {
+    slab.count = u16(size)
+    for k, survivor in pool[..size] { slab.survivors[k] = i32(survivor.tag % slab_size) }
+  }
+
+  size
 }
 
-fn Peeler.take_out(edit self, edit points: [Point], corners: [Tagged]) {
-  shift = slab_shift(points.size)
+inline fn Slab.copy_out(
+  self,
+  edit pool: [Tagged],
+  numbers: [i32],
+  points: [Point],
+  start: Size,
+) -> Size? {
+  if numbers.size > pool.size { return none }
+  for k, number in numbers {
+    point = if @listing is :listed { @list.point(number) } else { points[number] }
+    pool[k] = Tagged { x: point.x, y: point.y, tag: u32(start + number) }
+  }
+
+  numbers.size
+}
+
+fn Peeler.fill_by_thinning(edit self, edit pool: [Tagged], points: [Point], start: Size) -> Size? {
+  var size: Size = 0, at: Size = 0
+  while at < points.size {
+    stretch = @bench.thin_some(points[at..], @center)
+    if size + @bench.survivors().size > pool.size { return none }
+    for place in @bench.survivors() {
+      // Thinning can leave a hole, which mustn't be taken for a corner.
+      point = points[at + place]
+      pool[size] = Tagged { x: point.x, y: point.y, tag: u32(start + at + place) }
+      size += Int(rank(point) != rank(@center))
+    }
+
+    at += stretch
+  }
+
+  size
+}
+
+fn Peeler.take_out(edit self, edit slabs: [Slab], edit points: [Point], corners: [Tagged]) {
   for corner in corners {
-    points[corner.tag] = @center
-    @slabs[Int(corner.tag) >> shift].count = 0
+    var at = Int(corner.tag)
+    if edit slabs.get(at / slab_size) is some(slab) {
+      slab.count = 0
+      if slab.listing is :listed | :spent {
+        (place, holds) = slab.list.take_out(at % slab_size)
+        at = at - at % slab_size + place
+        if not holds { slab.listing = :spent }
+      }
+    }
+
+    points[at] = @center
   }
 
   @waiting += corners.size
 }
 
 // Puts the corners that are waiting at the front of the array, and counts them.
-fn Peeler.close_holes(edit self, edit points: [Point], pool: [Tagged]) -> Size {
+fn Peeler.close_holes(edit self, edit slabs: [Slab], edit points: [Point], pool: [Tagged]) -> Size {
   corners = @waiting
   if corners == 0 { return 0 }
 
@@ -167,7 +236,7 @@ fn Peeler.close_holes(edit self, edit points: [Point], pool: [Tagged]) -> Size {
   points[corners..gap].fill(@center)
   for at, corner in pool[..corners] { points[at] = corner.point() }
 
-  for edit slab in @slabs { slab.count = 0 }
+  for edit slab in slabs { (slab.listing, slab.count) = (:due, 0) }
   @waiting = 0
   corners
 }
@@ -177,21 +246,23 @@ simd fn shift_others_back(edit points: [Point], hole: Point) -> Size {
   simd512.enable()
 
   var to = points.size, end = points.size
-  while end >= block_size {
-    at = end - block_size
-    for line in 0..block_size by 8 { points.prefetch(at + line - prefetch_distance) }
+  while end >= 16 {
+    at = end - 16
+    points.prefetch(at - prefetch_distance)
+    points.prefetch(at - prefetch_distance + 8)
 
-    holes = masks.bitmask_x32(k => rank(points[at + k]) == rank(hole))
-    others = holes.leading_zeros()
-    if to - end >= block_size {
-      // Copying a whole block is quicker, and what's copied too many lands in the gap.
-      copy_block(points[..end][at..end], edit points[end..][to - end - block_size..to - end])
-    } else {
-      points.copy_items(end - others, to - others, others)
+    others = masks.bitmask_x16(k => (points[at + k].x != hole.x) | (points[at + k].y != hole.y))
+    for half in reverse 0..2 {
+      // This has no branch to mispredict, and what's copied too many lands in the gap.
+      bits = u8.wrap(others >> (8 * half))
+      for k in reverse 0..8 {
+        points[to - 8 + k] = points[at + 8 * half + set_bits_last[bits][k] % 8]
+      }
+
+      to -= bits.count_ones()
     }
 
-    to -= others
-    end -= min(others + 1, block_size)
+    end = at
   }
 
   for at in reverse 0..end {
@@ -204,8 +275,20 @@ simd fn shift_others_back(edit points: [Point], hole: Point) -> Size {
   to
 }
 
-inline fn copy_block(from: [Point], edit to: [Point]) {
-  require from.size == block_size, to.size == block_size
+// For each byte, the positions of its set bits, at the end of a list of eight.
+const set_bits_last = list_set_bits()
 
-  for k in 0..block_size { to[k] = from[k] }
+fn list_set_bits() -> [[u8; 8]; 256] {
+  var lists = [[u8(0); 8]; 256]
+  for bits in 0..256 {
+    var to = 8
+    for k in reverse 0..8 {
+      if (bits >> k) & 1 == 1 {
+        to -= 1
+        lists[bits][to] = u8(k)
+      }
+    }
+  }
+
+  lists
 }

@@ -5,7 +5,8 @@ import ../tests/samples { Grid, Step, Trace }
 fn expect_plain_layers(original: [Point], room: Size, center: Point, fence: [Point] = []) -> Size {
   var points = copy original, sizes = [0; 6]
   var pool = List.filled(room, Tagged { x: 0, y: 0, tag: 0 })
-  done = peel_through(edit pool, edit points, fence, center, edit sizes)
+  var slabs = List.filled(2, Slab {})
+  done = peel_through(edit pool, edit slabs, edit points, fence, center, edit sizes)
 
   var at: Size = 0
   for size in sizes[..done] {
@@ -64,4 +65,11 @@ test "holes close up, and the other points keep their order" (gaps: List<u8>) {
   var points = copy original
   start = shift_others_back(edit points, hole)
   expect points[start..] == original.filter(point => point != hole)
+}
+
+// Both slabs are listed, and the lists wear out and are made again.
+test "a dense arc's layers are the plain version's" {
+  arc = samples.arc(each(1, 4), each(0, 2), 2 * slab_size, 1)
+  points = arc + samples.points([(-9000, -9000), (9000, -9000), (0, 9000)]).repeat(6)
+  expect expect_plain_layers(points, each(450, 9000), Point { x: 0, y: 0 }) == 6
 }

@@ -5,9 +5,11 @@
 // neighbors, and a few such passes leave little but corners. The test is exact in any order, and
 // just drops less where there's none.
 
+part shortlist
+
 import masks
 import cpu/simd512
-import ./packed { Packed, Row, cross, lanes, reach, row_at, row_of }
+import ./packed { Packed, Row, cross, lanes, reach, row_at, row_of, x_of, y_of }
 import ./point { Point, height }
 
 pub const max_stretch = 2048
@@ -158,19 +160,25 @@ inline fn Bench.pass(edit self, start: Size, size: Size) -> Size {
   var to = start - lanes, first_lane: u16 = 1
   for at in start..start + size by lanes {
     offsets = row_at(@offsets, at)
-    places = row_at(@places, at)
     keep = uncovered(row_at(@offsets, at - 1), offsets, row_at(@offsets, at + 1)) | first_lane
+    to = @store_kept(to, offsets, row_at(@places, at), keep)
     first_lane = 0
-
-    for half in 0..2 {
-      bits = u8.wrap(keep >> (8 * half))
-      store_picked(edit @offsets, to, offsets, half, bits)
-      store_picked(edit @places, to, places, half, bits)
-      to += bits.count_ones()
-    }
   }
 
   to - (start - lanes)
+}
+
+// Stores the lanes that have a bit, and returns where the next would go.
+inline fn Bench.store_kept(edit self, from: Size, offsets: Row, places: Row, keep: u16) -> Size {
+  var to = from
+  for half in 0..2 {
+    bits = u8.wrap(keep >> (8 * half))
+    store_picked(edit @offsets, to, offsets, half, bits)
+    store_picked(edit @places, to, places, half, bits)
+    to += bits.count_ones()
+  }
+
+  to
 }
 
 // Has a bit for each point that has to stay. A point goes if it's the anchor, or is in the triangle

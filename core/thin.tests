@@ -50,3 +50,40 @@ test "little but corners is left of an outline, whichever way it's traced" {
   if each(false, true) { points.reverse() }
   expect thin(edit points, Point { x: 0, y: 0 }) < 2 * plain.hull(points).size
 }
+
+fn posts_on(list: Shortlist) -> List<Point> {
+  numbers = List.filled_by(list.size, number => number)
+  numbers.filter(number => list.places[number] >= post_flag).map(number => list.point(number))
+}
+
+test "whatever is left off a list is within the hull of its posts and the center" (
+  step: Step,
+  wobble: Step,
+  holes: List<u16>,
+  seed: Int,
+) {
+  center = Point { x: 0, y: 0 }
+  var points = samples.arc(step, wobble, max_stretch, seed)
+  if seed % 2 == 0 { points.reverse() }
+  for at in holes { points[at % max_stretch] = center }
+
+  var bench = Bench.new(), list = Shortlist.new()
+  if not bench.make_list(points, center, edit list) { return }
+
+  var left_off = copy points
+  for number in 0..list.size {
+    place = list.places[number] & ~post_flag
+    expect list.point(number) == points[place]
+    left_off[place] = center
+  }
+
+  posts = posts_on(list) + [center]
+  expect plain.sorted_hull(posts + left_off) == plain.sorted_hull(posts)
+}
+
+test "a traced arc has a list, which holds until a post is taken" {
+  var bench = Bench.new(), list = Shortlist.new()
+  expect bench.make_list(samples.arc(2, 0, max_stretch, 1), Point { x: 0, y: 0 }, edit list)
+  numbers = List.filled_by(list.size, number => number)
+  expect numbers.count(number => not list.take_out(number).1) == block_count + 2
+}
