@@ -48,5 +48,18 @@ fn peel_outside_fence(edit points: [Point], edit sizes: [Int], depth: Size) -> S
 
   posts = around_all.posts()
   center = finish.rough_center(if posts.is_empty() { points } else { posts })
-  pool.peel(edit points[..candidates], posts, center, edit sizes)
+  peeled = pool.peel(edit points[..candidates], center, edit sizes)
+  count_around(posts, points, sizes[..peeled])
+}
+
+// Counts the layers that enclose the posts, and so are right. Each layer encloses the next one.
+fn count_around(posts: [Point], points: [Point], sizes: [Int]) -> Size {
+  var end = sizes.sum()
+  for number, size in reverse sizes {
+    layer = points[end - size..end]
+    if posts.all(post => finish.encloses(layer, post)) { return number + 1 }
+    end -= size
+  }
+
+  0
 }

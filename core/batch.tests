@@ -37,3 +37,14 @@ test "layers that go past the fence are the plain version's" {
   for k in 0..12 { points[sampled[k].x] = triangle[k % 3] }
   expect_plain_layers(points, 6)
 }
+
+test "only the layers that enclose every post are counted" {
+  squares = [30, 20, 10].flat_map(r => samples.points([
+    (i32(-r), i32(-r)),
+    (i32(r), i32(-r)),
+    (i32(r), i32(r)),
+    (i32(-r), i32(r)),
+  ]))
+  (x, count) = each((0, 3), (10, 3), (11, 2), (20, 2), (21, 1), (31, 0))
+  expect count_around(samples.points([(0, 5), (i32(x), 0)]), squares, [4, 4, 4]) == count
+}

@@ -45,26 +45,21 @@ type Peeler {
 
 // Moves layers to the front, at most one for each of `sizes`, says there how many points each has,
 // and counts them. It stops short of a layer that's too large for the pool, or that doesn't enclose
-// the center and all of the fence.
-pub fn peel(edit points: [Point], fence: [Point], center: Point, edit sizes: [Int]) -> Size {
+// the center.
+pub fn peel(edit points: [Point], center: Point, edit sizes: [Int]) -> Size {
   // The room is on the stack, and clearing more than is needed would take a while.
   if points.size <= 16_384 {
-    peel_in<16_384, 8>(edit points, fence, center, edit sizes)
+    peel_in<16_384, 8>(edit points, center, edit sizes)
   } else if points.size <= 131_072 {
-    peel_in<98_304, 64>(edit points, fence, center, edit sizes)
+    peel_in<98_304, 64>(edit points, center, edit sizes)
   } else {
-    peel_in<131_072, 1024>(edit points, fence, center, edit sizes)
+    peel_in<131_072, 1024>(edit points, center, edit sizes)
   }
 }
 
-fn peel_in<pool_size, slab_count>(
-  edit points: [Point],
-  fence: [Point],
-  center: Point,
-  edit sizes: [Int],
-) -> Size {
+fn peel_in<pool_size, slab_count>(edit points: [Point], center: Point, edit sizes: [Int]) -> Size {
   var pool = [Tagged { x: 0, y: 0, tag: 0 }; pool_size], slabs = [Slab {}; slab_count]
-  peel_through(edit pool, edit slabs, edit points, fence, center, edit sizes)
+  peel_through(edit pool, edit slabs, edit points, center, edit sizes)
 }
 
 // Nothing is remembered about the slabs that there's no room for.
@@ -72,7 +67,6 @@ fn peel_through(
   edit pool: [Tagged],
   edit slabs: [Slab],
   edit points: [Point],
-  fence: [Point],
   center: Point,
   edit sizes: [Int],
 ) -> Size {
@@ -102,10 +96,7 @@ fn peel_through(
 
     edit layer = pool[peeler.waiting..peeler.waiting + size]
     corners = layer[..partition.hull(edit layer)]
-    if not (finish.encloses(corners, center)
-        and fence.all(post => finish.encloses(corners, post))) {
-      break
-    }
+    if not finish.encloses(corners, center) { break }
 
     peeler.take_out(edit slabs, edit points[start..], corners)
     sizes[done] = corners.size

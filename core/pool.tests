@@ -2,11 +2,11 @@ import ../tests/plain
 import ../tests/samples { Grid, Step, Trace }
 
 // Peels through a pool of some size, and returns how many layers came off.
-fn expect_plain_layers(original: [Point], room: Size, center: Point, fence: [Point] = []) -> Size {
+fn expect_plain_layers(original: [Point], room: Size, center: Point) -> Size {
   var points = copy original, sizes = [0; 6]
   var pool = List.filled(room, Tagged { x: 0, y: 0, tag: 0 })
   var slabs = List.filled(2, Slab {})
-  done = peel_through(edit pool, edit slabs, edit points, fence, center, edit sizes)
+  done = peel_through(edit pool, edit slabs, edit points, center, edit sizes)
 
   var at: Size = 0
   for size in sizes[..done] {
@@ -44,14 +44,13 @@ test "a slab that's remembered gives its points to later layers" {
   expect expect_plain_layers(side + top + specks, each(90, 9000), Point { x: 0, y: 0 }) == 6
 }
 
-test "peeling stops at the first layer that leaves out a post of the fence" {
+test "peeling stops at the first layer that leaves out the center" {
   squares = List
     .filled_by(6, k => i32(10 * k + 10))
     .flat_map(r => samples.points([(-r, -r), (r, -r), (r, r), (-r, r)]))
-  origin = Point { x: 0, y: 0 }
-  expect expect_plain_layers(squares, 99, origin, samples.points([(0, 5), (40, 0)])) == 3
-  expect expect_plain_layers(squares, 99, origin, samples.points([(0, 5), (41, 0)])) == 2
-  expect expect_plain_layers(squares, 99, Point { x: 0, y: 51 }) == 1
+  expect expect_plain_layers(squares, 99, Point { x: 40, y: 0 }) == 3
+  expect expect_plain_layers(squares, 99, Point { x: 41, y: 0 }) == 2
+  expect expect_plain_layers(squares, 99, Point { x: 50, y: 50 }) == 1
 }
 
 test "holes close up, and the other points keep their order" (gaps: List<u8>) {

@@ -18,15 +18,17 @@ pub fn sort_and_scan<T: Located + Plain>(edit points: [T], start: Point, end: Po
   scan(edit points, start, end)
 }
 
-// Whether the points need no sorting, as those of a traced outline often don't.
+// Whether the points need no sorting, as those of a traced outline often don't. Those with the same
+// x can be in any order, since the scan keeps only the outermost.
 pub simd fn is_in_order<T: Located + Plain>(points: [T], start: Point, end: Point) -> Bool {
   require not points.is_empty()
 
   simd512.enable()
 
-  flip = if rank(start) > rank(end) { -1 } else { 0 }
+  flip: i32 = if start.x > end.x { -1 } else { 0 }
   pairs = points.size - 1
-  marks.first_where(0, pairs, at => rank(points[at]) ^ flip > rank(points[at + 1]) ^ flip) == pairs
+  marks.first_where(0, pairs, at => points[at].point().x ^ flip > points[at + 1].point().x ^ flip)
+    == pairs
 }
 
 // Does sort_and_scan's job for points that are in order.
