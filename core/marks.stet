@@ -46,7 +46,15 @@ pub inline fn of_run(at: Size, end: Size, test: fn(Size) -> Bool) -> u64 {
     return marks
   }
 
-  for k in 0..min(run_size, end - at) by 16 {
+  if at + run_size <= end {
+    for k in 0..run_size by 16 {
+      marks |= u64(masks.bitmask_x16(lane => test(at + k + lane))) << k
+    }
+
+    return marks
+  }
+
+  for k in 0..end - at by 16 {
     from = min(at + k, end - 16)
     marks |= (u64(masks.bitmask_x16(lane => test(from + lane))) >> (at + k - from)) <<% k
   }

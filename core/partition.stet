@@ -11,7 +11,7 @@ import ./scan
 data Edge { start: Point, end: Point }
 
 // A group this small is quicker to sort than to divide.
-const max_small_group = 6
+const max_small_group = 10
 
 // Moves the hull's corners to the front, counterclockwise from the first by rank, and counts them.
 pub fn hull<T: Located + Plain>(edit points: [T]) -> Size {

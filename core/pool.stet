@@ -53,7 +53,7 @@ pub fn peel(edit points: [Point], center: Point, edit sizes: [Int]) -> Size {
   } else if points.size <= 131_072 {
     peel_in<98_304, 64>(edit points, center, edit sizes)
   } else {
-    peel_in<131_072, 1024>(edit points, center, edit sizes)
+    peel_in<163_840, 1024>(edit points, center, edit sizes)
   }
 }
 
@@ -123,6 +123,10 @@ fn seems_in_order(points: [Point], center: Point, edit bench: Bench) -> Bool {
 fn Peeler.fill(edit self, edit pool: [Tagged], edit slabs: [Slab], points: [Point]) -> Size? {
   var size: Size = 0
   for start in 0..points.size by slab_size {
+    if slabs.get(start / slab_size + 1) is some(next) and next.count == 0 {
+      next.list.prefetch_offsets()
+    }
+
     in_slab = points[start..min(start + slab_size, points.size)]
     size += try if edit slabs.get(start / slab_size) is some(slab) {
       @fill_from_slab(edit pool[size..], edit slab, in_slab, start)
@@ -200,7 +204,11 @@ fn Peeler.fill_by_thinning(edit self, edit pool: [Tagged], points: [Point], star
 }
 
 fn Peeler.take_out(edit self, edit slabs: [Slab], edit points: [Point], corners: [Tagged]) {
-  for corner in corners {
+  for k, corner in corners {
+    if corners.get(k + 24) is some(ahead) and slabs.get(ahead.tag / slab_size) is some(later) {
+      later.list.prefetch(ahead.tag % slab_size)
+    }
+
     var at = Int(corner.tag)
     if edit slabs.get(at / slab_size) is some(slab) {
       slab.count = 0
@@ -211,6 +219,8 @@ fn Peeler.take_out(edit self, edit slabs: [Slab], edit points: [Point], corners:
       }
     }
 
+    // A prefetch doesn't wait its turn as a store does.
+    points.prefetch(at)
     points[at] = @center
   }
 

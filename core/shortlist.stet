@@ -6,7 +6,7 @@
 
 part of thin
 
-pub const max_listed = 512
+pub const max_listed = 448
 
 const block_size = 64
 const block_count = max_stretch / block_size
@@ -14,7 +14,7 @@ const block_rows = block_size / lanes
 
 // A post is this many times nearer to its block's highest point than the lowest one is. A deeper
 // post lasts longer, but makes a longer list.
-const post_depth_ratio = 7
+const post_depth_ratio = 8
 
 const post_flag: u16 = 0x8000
 
@@ -236,4 +236,13 @@ inline fn Cover.misses(self, offsets: Row) -> u16 {
       & (beyond[2][k] <= @limits[2])
       & (beyond[3][k] <= @limits[3])
   )
+}
+
+pub inline fn Shortlist.prefetch(self, number: Size) {
+  @offsets.prefetch(number)
+  @places.prefetch(number)
+}
+
+pub inline fn Shortlist.prefetch_offsets(self) {
+  for at in 0..max_listed by lanes { @offsets.prefetch(at) }
 }

@@ -146,7 +146,7 @@ simd fn Bench.run_passes(edit self) {
   while @start > lanes {
     size = @size
     (@start, @size) = (@start - lanes, @pass(@start, size))
-    if (size - @size) * 64 <= size + 32 { break }
+    if (size - @size) * 32 <= size + 32 { break }
   }
 }
 
