@@ -27,7 +27,7 @@ pub fn hull(edit points: [Point]) -> Size {
   center = rough_center(points)
   kept = thin.thin(edit points, center)
   corners = partition.hull(edit points[..kept])
-  if encloses(points[..corners], center) { return corners }
+  if kept == points.size or encloses(points[..corners], center) { return corners }
 
   // The points are so nearly in line that rounding put the center outside them.
   first = points[0]

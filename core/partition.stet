@@ -61,6 +61,12 @@ simd fn find_ends<T: Located + Plain>(points: [T]) -> (Size, Size) {
 fn start_at<T: Located + Plain>(edit points: [T], first_at: Size, last_at: Size) -> Size {
   claim is_permutation(points, old points)
 
+  // So few will be sorted anyway.
+  if points.size <= max_small_group {
+    points.swap(0, first_at)
+    return if last_at == 0 { first_at } else { last_at }
+  }
+
   points.rotate_left(first_at)
   moved_to = last_at - first_at + if last_at < first_at { points.size } else { 0 }
 

@@ -9,7 +9,7 @@ import cpu/simd
 import cpu/simd512
 import ./marks { run_size }
 import ./partition
-import ./point { Point }
+import ./point { Located, Point, Tagged }
 
 const column_count = 1024
 const block_size = 16
@@ -45,15 +45,35 @@ fn sweep_by_sample(edit points: [Point], sample_size: Size) -> Size {
   claim is_permutation(points, old points)
   claim result <= points.size
 
-  var room = [Point { x: 0, y: 0 }; max_sample]
+  stride = points.size / sample_size
+  var room = [Tagged { x: 0, y: 0, tag: 0 }; max_sample]
   edit sample = room[..sample_size]
-  take_sample(points, edit sample)
-  corners = partition.hull(edit sample)
-  sweep_inside(edit points, sample[..corners])
+  for k in 0..sample_size {
+    point = points[sampled_at(k, stride)]
+    sample[k] = Tagged { x: point.x, y: point.y, tag: u32(k) }
+  }
+
+  corners = sample[..partition.hull(edit sample)]
+  boxes = boxes_inside(corners)
+
+  // A corner can be on a box's edge, and is then kept without being tested.
+  var is_boxed = [false; max_sample], kept: Size = 0
+  for corner in corners {
+    is_boxed[corner.tag] = boxes.has_side(corner.x, corner.y, corner.y)
+  }
+
+  for k in 0..sample_size {
+    if is_boxed[k] {
+      points.swap(kept, sampled_at(k, stride))
+      kept += 1
+    }
+  }
+
+  kept + keep_unboxed(edit points[kept..], boxes)
 }
 
-// Moves some points to the front, in order, and counts them. The others are all within a convex
-// fence, and aren't its corners.
+// Moves some points to the front, in order, and counts them. The others are all in or on a
+// convex fence.
 pub fn sweep_inside(edit points: [Point], fence: [Point]) -> Size {
   claim is_permutation(points, old points)
   claim result <= points.size
@@ -66,21 +86,21 @@ pub fn take_sample(points: [Point], edit sample: [Point]) {
   require 0 < sample.size <= points.size
 
   stride = points.size / sample.size
-  for k in 0..sample.size { sample[k] = points[k * stride + jitter(k, stride)] }
+  for k in 0..sample.size { sample[k] = points[sampled_at(k, stride)] }
 }
 
 // Artwork often comes row by row, where an even stride could sample only a few columns.
-inline fn jitter(k: Size, stride: Size) -> Size {
-  Int((u64(k) *% 0x9e37_79b9_7f4a_7c15).mul_high(u64(stride)))
+inline fn sampled_at(k: Size, stride: Size) -> Size {
+  k * stride + Int((u64(k) *% 0x9e37_79b9_7f4a_7c15).mul_high(u64(stride)))
 }
 
 // Since the hull is convex, a box is inside it if both of the box's sides are.
-fn boxes_inside(corners: [Point]) -> Boxes {
+fn boxes_inside<T: Located + Plain>(corners: [T]) -> Boxes {
   require not corners.is_empty()
 
-  left = Int(corners[0].x)
+  left = Int(corners[0].point().x)
   var right = left
-  for corner in corners { right = max(right, corner.x) }
+  for corner in corners { right = max(right, corner.point().x) }
   shift = u64((right - left) / (column_count - 1)).bit_width()
 
   var boxes = Boxes { left: u32.wrap(left), shift }
@@ -88,20 +108,16 @@ fn boxes_inside(corners: [Point]) -> Boxes {
 
   var lower = Border { corner_at: 0, step: 1 }
   var upper = Border { corner_at: 0, step: corners.size - 1 }
-  var left_side = (lower.y_at(corners, left, :floor), upper.y_at(corners, left, :ceiling))
-  for column in 0..(right - left) >> shift {
-    x = left + ((column + 1) << shift)
-    right_side = (lower.y_at(corners, x, :floor), upper.y_at(corners, x, :ceiling))
-
-    // Staying off the border keeps the hull's corners out.
-    bottom = max(left_side.0, right_side.0) + 1
-    top = min(left_side.1, right_side.1) - 1
-    if bottom <= top {
+  for column in 0..(right - left + 1) >> shift {
+    first_x = left + (column << shift)
+    last_x = first_x + (1 << shift) - 1
+    bottom = max(lower.y_at(corners, first_x, :ceiling), lower.y_at(corners, last_x, :ceiling))
+    top = min(upper.y_at(corners, first_x, :floor), upper.y_at(corners, last_x, :floor))
+    if bottom < top {
+      // The top row is left out, so that the tallest box's size fits a u32.
       boxes.bottoms[column] = u32.wrap(bottom)
-      boxes.sizes[column] = u32(top - bottom + 1)
+      boxes.sizes[column] = u32(top - bottom)
     }
-
-    left_side = right_side
   }
 
   boxes
@@ -112,11 +128,11 @@ fn boxes_inside(corners: [Point]) -> Boxes {
 type Border { corner_at: Size, step: Size }
 
 // The border's y at an x that's within the hull's width, and no less than the last one.
-fn Border.y_at(edit self, corners: [Point], x: Int, rounding: Round) -> Int {
+fn Border.y_at<T: Located + Plain>(edit self, corners: [T], x: Int, rounding: Round) -> Int {
   loop {
     stepped = @corner_at + @step
     next_at = if stepped < corners.size { stepped } else { stepped - corners.size }
-    (start, end) = (corners[@corner_at], corners[next_at])
+    (start, end) = (corners[@corner_at].point(), corners[next_at].point())
     if start.x < end.x and x <= end.x {
       rise = (Int(end.y) - start.y).mul_div(x - start.x, Int(end.x) - start.x, rounding)
       return start.y + (rise else panic("it's no more than the whole edge's rise"))

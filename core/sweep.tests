@@ -53,7 +53,7 @@ test "every box is inside its hull" (shape: Shape, size: Step, seed: Int) {
       for y in [bottom, bottom + box_size - 1] {
         point = Point { x: i32(x), y: i32(y) }
         expect is_boxed(boxes, point)
-        expect plain.encloses(corners, point) and not corners.has(point)
+        expect plain.encloses(corners, point)
       }
     }
   }
@@ -62,7 +62,7 @@ test "every box is inside its hull" (shape: Shape, size: Step, seed: Int) {
 test "a point just outside a square, or at the far end of the range, isn't boxed" {
   side = each(i32(1022), 1023, 1024, 2045, 2046, 2047, high - 1)
   boxes = boxes_inside(samples.points([(0, 0), (side, 0), (side, side), (0, side)]))
-  expect is_boxed(boxes, Point { x: 0, y: 1 }) and not is_boxed(boxes, Point { x: 0, y: 0 })
+  expect is_boxed(boxes, Point { x: 0, y: 0 })
   for beyond in [low, -1, side + 1, high] {
     expect not is_boxed(boxes, Point { x: beyond, y: 1 })
     expect not is_boxed(boxes, Point { x: 1, y: beyond })
@@ -71,8 +71,8 @@ test "a point just outside a square, or at the far end of the range, isn't boxed
 
 test "the widest hull has boxes too" {
   boxes = boxes_inside(samples.points([(low, low), (high, low), (high, high), (low, high)]))
-  expect is_boxed(boxes, Point { x: low, y: low + 1 })
-    and is_boxed(boxes, Point { x: high - (1 << 23), y: high - 1 })
+  expect is_boxed(boxes, Point { x: low, y: low })
+    and is_boxed(boxes, Point { x: high, y: high - 1 })
 }
 
 test "most of a filled shape is swept aside" {
@@ -83,4 +83,9 @@ test "most of a filled shape is swept aside" {
 test "an empty box holds nothing" {
   boxes = boxes_inside(samples.points([(5, 5), (9, 5), (9, 9)]))
   expect not is_boxed(boxes, Point { x: each(i32(4), 5, 10), y: each(i32(-1), 0, 1) })
+}
+
+test "a crowd of a corner's duplicates is swept aside" {
+  var points = samples.lopsided(min_points)[16..].list()
+  expect sweep(edit points) < min_points / 4
 }
