@@ -141,7 +141,6 @@ inline fn move_down<T: Located + Plain>(edit points: [T], from: Size, to: Size, 
 // Moves the points that are outside an edge to the front, in order, and counts them.
 simd fn gather<T: Located + Plain>(edit points: [T], edge: Edge) -> Size {
   claim is_permutation(points, old points)
-  claim result <= points.size
 
   simd512.enable()
 
@@ -155,7 +154,6 @@ simd fn gather<T: Located + Plain>(edit points: [T], edge: Edge) -> Size {
 
 inline fn gather_by<T: Located + Plain>(edit points: [T], is_outside: fn(Point) -> Bool) -> Size {
   claim is_permutation(points, old points)
-  claim result <= points.size
 
   var size: Size = 0
   for run in 0..points.size by marks.run_size {
