@@ -53,6 +53,7 @@ simd fn find_angles(points: [Point], center: Point, edit angles: [u32]) {
 
   quarter = F32(digit_count * digit_count / 4 - 1)
   for at in 0..points.size {
+    // An offset of over 2^31 wraps, which only puts its point in the wrong place.
     (x, y) = (F32(points[at].x -% center.x), F32(points[at].y -% center.y))
     rightness = x / (x.abs() + y.abs() + 0.01)
     quarters = if y < 0.0 { 1.0 + rightness } else { 3.0 - rightness }

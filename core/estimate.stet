@@ -84,7 +84,7 @@ simd fn mark_contenders(size: Size, offsets: [i32], edges: [i32], edit contender
 
     var area = [F32(0); lanes]
     for k in 0..lanes {
-      area[k] = F32(front[k] +% back[k]) * F32(top[k] -% bottom[k]) / F32(squares[k])
+      area[k] = F32(front[k] + back[k]) * F32(top[k] - bottom[k]) / F32(squares[k])
     }
 
     for k in 0..lanes {

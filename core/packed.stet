@@ -70,6 +70,7 @@ inline fn joined(half: fn(Int) -> i16) -> Row {
   row_of(k => pack(parts[2 * k], parts[2 * k + 1]))
 }
 
+// The instruction wraps, but only if all four numbers are -2^15, which no offset or edge is.
 inline fn pair_sums(a: [i16; 2 * lanes], b: [i16; 2 * lanes]) -> Row {
   row_of(k => i32(a[2 * k]) * b[2 * k] +% i32(a[2 * k + 1]) * b[2 * k + 1])
 }

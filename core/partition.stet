@@ -204,4 +204,4 @@ inline fn normal_of(edge: Edge) -> Normal? {
   if max(x.abs(), y.abs()) > i32.max_value() { none } else { Normal { x: i32(x), y: i32(y) } }
 }
 
-inline fn Normal.dot(self, point: Point) -> Int { Int(@x) * point.x +% Int(@y) * point.y }
+inline fn Normal.dot(self, point: Point) -> Int { Int(@x) * point.x + Int(@y) * point.y }

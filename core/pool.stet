@@ -2,7 +2,8 @@
 //
 // For each layer, the points that survive thinning are copied to a pool, and the hull is found
 // there. Its corners wait in the pool, and leave holes in the array, which are only closed when the
-// pool is full. So a slab of the array that has lost no point doesn't have to be thinned again.
+// pool is full. Until then nothing moves. So a slab of the array that has lost no point isn't
+// thinned again, and one that has lost some only needs its shortlist thinned.
 
 import masks
 import cpu/simd512
@@ -19,6 +20,7 @@ const max_laps = 4
 const slab_size = thin.max_stretch
 const max_remembered = 48
 const prefetch_distance = 512
+const corners_ahead = 24
 
 // What's known about a slab of the array. A number stands for one of its points, and is a position
 // on its list if it has one, or else in the slab.
@@ -205,7 +207,8 @@ fn Peeler.fill_by_thinning(edit self, edit pool: [Tagged], points: [Point], star
 
 fn Peeler.take_out(edit self, edit slabs: [Slab], edit points: [Point], corners: [Tagged]) {
   for k, corner in corners {
-    if corners.get(k + 24) is some(ahead) and slabs.get(ahead.tag / slab_size) is some(later) {
+    if corners.get(k + corners_ahead) is some(ahead)
+        and slabs.get(ahead.tag / slab_size) is some(later) {
       later.list.prefetch(ahead.tag % slab_size)
     }
 

@@ -79,7 +79,8 @@ pub fn Bench.thin_some(edit self, points: [Point], center: Point) -> Size {
       return size
     }
 
-    size = in_reach
+    // A shorter stretch has another anchor, so this makes sure that there are few tries.
+    size = min(in_reach, size - size / 8)
   }
 
   unthinned = min(points.size, 2 * min_stretch)
@@ -188,6 +189,7 @@ inline fn uncovered(before: Row, points: Row, after: Row) -> u16 {
   (from_before, to_after, whole) =
     (cross(before, points), cross(points, after), cross(before, after))
 
+  // Each product is at most 2^29, so this never wraps.
   slack = row_of(k => whole[k] -% from_before[k] -% to_after[k])
   least = row_of(k => min(from_before[k], slack[k]))
   most = row_of(k => max(from_before[k], slack[k]))
