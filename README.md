@@ -35,6 +35,7 @@ A rectangle has `tilt()`, `width()`, `height()`, `area()` and `corners(clear_spa
 
 - A coordinate can be any `i32`. Directions assume that y points up, so on a screen the corners look clockwise.
 - Points that are all on one line have two corners, and points that are all equal have one.
+- Besides the array, a call uses a fixed amount of stack, and no heap or threads. That's about 150 KB for a hull, and up to 5 MB for peeling. A Stet program's stacks have 64 MB, but a library for another language may have to be given more with `--stack`.
 - Peeling can't tell a speck from artwork. Where no speck lies beyond the artwork, a layer takes the artwork's own corners.
 
 demo/main.stet cleans and frames a speckled logo, and prints a picture of it:
@@ -42,24 +43,39 @@ demo/main.stet cleans and frames a speckled logo, and prints a picture of it:
     stet build demo/main.stet -o tmp/demo && tmp/demo > tmp/logo.svg
 
 ## How it works, and how fast
-One vector pass sweeps aside the points that are inside the hull of a small sample (core/sweep.stet). The rest are partitioned around extreme points (core/partition.stet), and a part that doesn't shrink fast enough is sorted and scanned instead (core/scan.stet). So a hull takes O(n log n) time at worst. Each peeled layer costs another hull.
+A hull is found in four steps, and takes O(n log n) time at worst.
+1. One vector pass sweeps aside the points that are inside the hull of a small sample (core/sweep.stet).
+2. Points that their neighbors in the array cover are swept aside too, which leaves little but corners of a traced outline (core/thin.stet).
+3. The rest are partitioned around extreme points (core/partition.stet).
+4. A part that's already in order is scanned. One that's tiny, or that doesn't shrink fast enough, is sorted first (core/scan.stet).
 
-bench/main.stet gave about these times for ten million points, on one core of a Xeon server:
+Layers are peeled in batches of up to 64 (core/batch.stet). A batch sweeps once, behind a fence that it guesses from a sample and checks afterward (core/fence.stet). For each layer it then thins only the parts of the array that have lost a point (core/pool.stet), and mostly only their outermost points (core/shortlist.stet). Where that doesn't apply, as for a layer of over 160,000 corners, each layer costs another hull.
+
+bench/batch.stet gave about these times for a logo tool's batch, on one core of a Xeon server with AVX-512. With only AVX2, it takes about a quarter longer.
+
+| Artwork | Work | Time |
+|-|-|-:|
+| Six scans, of 2.5 to 5 million points each | 40 layers, a hull and a rectangle | 50 ms |
+| Six traced logos, of 2 million points each | The same | 200 ms |
+| 20,000 outlines, of 50 to 2,000 points each | A hull and a rectangle | 120 ms |
+
+bench/main.stet gave these for ten million points:
 
 | Points | Corners | `hull` | Five layers |
 |-|-:|-:|-:|
-| Scattered in a square or a disc | 39 to 740 | 10 ms | 55 ms |
-| Made to partition badly | 27 | 50 ms | 130 ms |
-| All on one line | 2 | 115 ms | 0.6 s |
-| A traced circle, with nothing inside | 25,032 | 350 ms | 1.8 s |
-| A ring that spans all of `i32` | 607,206 | 700 ms | 3.2 s |
+| Scattered in a square or a disc | 39 to 740 | 10 ms | 15 ms |
+| A traced circle, with nothing inside | 25,032 | 25 ms | 100 ms |
+| Made to partition badly | 27 | 35 ms | 150 ms |
+| All on one line | 2 | 70 ms | 0.4 s |
+| A ring that spans all of `i32`, in no order | 607,206 | 700 ms | 3.3 s |
 
 ## What's proved, and what's tested
 Proved, for every input on which the call returns:
-- `hull`, `peel` and `tightest_rectangle` leave the array with exactly the points that it had, duplicates included. For `peel_while`, that's proved only with the closure that the demo passes.
-- `hull`, `peel` and `tightest_rectangle` never allocate, so they make no copy of the array.
+- `hull` and `tightest_rectangle` leave the array with exactly the points that it had, duplicates included.
+- `hull`, `peel` and `tightest_rectangle` never allocate on the heap.
 
 Only tested:
-- No point is outside the hull, and its corners run counterclockwise with no duplicates and none in the middle of an edge. Those rules are checked in exact arithmetic, and hulls and layers are compared with gift wrapping, on inputs that are full of ties and reach both ends of `i32`. Two million points of each kind in the benchmark are compared with a textbook hull.
+- `peel` and `peel_while` leave the array with exactly the points that it had.
+- No point is outside the hull, and its corners run counterclockwise with no duplicates and none in the middle of an edge. Those rules are checked in exact arithmetic, and hulls and layers are compared with gift wrapping, on inputs that are full of ties and reach both ends of `i32`. Two million points of each kind in the benchmark are compared with a textbook hull, and so is every layer of 3,000 drawings, some of them large, dusty or out of order.
 - The rectangle holds every point, and none is smaller. It's compared with an exhaustive search in big integers.
 - Every call returns without a panic, and sorting takes over when partitions go badly. Indexes and sums that aren't proved safe are checked at run time.

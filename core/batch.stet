@@ -46,9 +46,11 @@ fn peel_outside_fence(edit points: [Point], edit sizes: [Int], depth: Size) -> S
     if guess.is_dense or candidates > before / 8 { break }
   }
 
+  // With no fence, the points may well be in line, and have no center to thin them around.
   posts = around_all.posts()
-  center = finish.rough_center(if posts.is_empty() { points } else { posts })
-  peeled = pool.peel(edit points[..candidates], center, edit sizes)
+  if posts.is_empty() { return 0 }
+
+  peeled = pool.peel(edit points[..candidates], finish.rough_center(posts), edit sizes)
   count_around(posts, points, sizes[..peeled])
 }
 

@@ -13,10 +13,6 @@ import ./partition
 import ./point { Located, Point, Tagged, rank }
 import ./thin { Bench, Shortlist }
 
-// Points that are out of order are arranged a poolful at a time, and each of those is a lap of the
-// outline with survivors of its own.
-const max_laps = 4
-
 const slab_size = thin.max_stretch
 const max_remembered = 48
 const prefetch_distance = 512
@@ -75,9 +71,10 @@ fn peel_through(
   if points.size > u32.max_value() or pool.is_empty() { return 0 }
 
   var peeler = Peeler { center }
-  if points.size <= max_laps * pool.size and not seems_in_order(points, center, edit peeler.bench) {
-    for lap in 0..points.size by pool.size {
-      circle.arrange(edit points[lap..min(lap + pool.size, points.size)], center, edit pool)
+  if not seems_in_order(points, center, edit peeler.bench) {
+    // Each poolful is arranged by itself.
+    for at in 0..points.size by pool.size {
+      circle.arrange(edit points[at..min(at + pool.size, points.size)], center, edit pool)
     }
   }
 
@@ -109,15 +106,23 @@ fn peel_through(
   done
 }
 
-// Whether thinning a few stretches leaves few of their points.
+// Whether most of a few slabs have few survivors. A wobbly outline only thins well from a
+// shortlist.
 fn seems_in_order(points: [Point], center: Point, edit bench: Bench) -> Bool {
-  var tried = 0, left = 0
-  for at in 0..points.size by points.size / 8 + 1 {
-    tried += bench.thin_some(points[at..], center)
-    left += bench.survivors().size
+  var list = Shortlist.new(), votes = 0
+  for at in 0..points.size by (points.size / 8 + 1).round_up(slab_size) {
+    slab = points[at..].first_items(slab_size)
+    tried = if slab.size == slab_size and bench.make_list(slab, center, edit list) {
+      bench.thin_listed(list)
+      slab_size
+    } else {
+      bench.thin_some(slab, center)
+    }
+
+    votes += if bench.survivors().size * 24 <= tried { 1 } else { -1 }
   }
 
-  left * 16 <= tried
+  votes > 0
 }
 
 // Copies the survivors of every slab to the pool and counts them, or returns none if they don't
