@@ -1,11 +1,8 @@
-// Peels dusty logos and odd variations on them through the built package, and compares every layer
-// with a textbook monotone chain's. Only inputs this large fill the pool and wear out its lists.
+// Compares every layer that the built package peels with a textbook monotone chain's.
 
 import outline { Point }
-import random { Rng }
-import ../bench/artwork { Logo }
 
-data Mismatch { input: Text, what: Text }
+pub data Mismatch { input: Text, what: Text }
 
 fn in_order(points: [Point]) -> List<Point> {
   var ordered = copy points
@@ -60,7 +57,7 @@ fn take_layer(edit points: List<Point>) -> List<Point> {
   layer
 }
 
-fn check(input: Str, original: [Point], layers: Size) {
+pub fn check(input: Str, original: [Point], layers: Size) {
   var rest = in_order(original)
   expected = List.filled_by(layers, _ => take_layer(edit rest))
 
@@ -87,59 +84,5 @@ fn check(input: Str, original: [Point], layers: Size) {
       or points[..peeled + next.size] != shown.flatten()
       or in_order(points[peeled + next.size..]) != rest {
     fail Mismatch { input, what: "peel_while" }
-  }
-}
-
-// Anything that a tracer or a caller might do to the order or the coordinates.
-fn distort(edit points: List<Point>, edit rng: Rng) {
-  match rng.below(8) {
-    0 => points.reverse()
-    1 => rng.shuffle(edit points)
-    2 => points = points.flat_map(point => List.filled(1 + rng.below(2), point))
-    3 => points.append(copy points)
-    4 => for edit point in points {
-      point = Point { x: point.x + i32(rng.below(4)), y: point.y + i32(rng.below(4)) }
-    }
-    5 => for edit point in points {
-      point = Point { x: i32.max_value() - 9 - point.x, y: i32.min_value() + 9 + point.y }
-    }
-    6 => for edit point in points { point.y /= 500 }
-    else => for edit point in points { point = Point { x: point.x * 1500, y: point.y * 1500 } }
-  }
-}
-
-fn main() {
-  var rng = random.new(2)
-  check(
-    "the largest traced badge",
-    Logo.badge.on_page(1_200_000, edit rng).trace(2_200_000) + artwork.dust(1_200_000, edit rng),
-    40,
-  )
-  for logo in Logo.all {
-    check(
-      "scanned {logo.name}",
-      logo.on_page(1000, edit rng).scan() + artwork.dust(1000, edit rng),
-      40,
-    )
-    check(
-      "traced {logo.name}",
-      logo.on_page(150_000, edit rng).trace(250_000) + artwork.dust(150_000, edit rng),
-      70,
-    )
-  }
-
-  for number in 0..3000 {
-    is_large = number % 20 == 0
-    page = if is_large { [300, 20_000, 60_000, 1_000_000][rng.below(4)] } else { 2000 }
-    drawing = artwork.small_drawing(page, edit rng)
-    var points = if page == 300 {
-      drawing.scan()
-    } else {
-      drawing.trace(if is_large { rng.between(8000, 60_000) } else { rng.between(50, 2500) })
-    }
-
-    if rng.below(2) == 0 { points.append(artwork.dust(page, edit rng)) }
-    if rng.below(3) > 0 { distort(edit points, edit rng) }
-    check("drawing {number}", points, rng.below(if is_large { 45 } else { 3 }))
   }
 }
