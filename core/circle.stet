@@ -1,62 +1,146 @@
 // Puts points roughly in the order that a tracer would give, by their angle around a center. Only
 // speed depends on how well that goes.
 
+part proofs/circle
+
 import cpu/simd512
 import ./point { Point, Tagged }
 
 const digit_bits = 10
 const digit_count = 1 << digit_bits
 
+// Angles are worked out for this many points at a time.
+const chunk_size = 256
+
+// A count or a position for each value of a digit.
+type Tally = [u32; digit_count]
+
 // This is a radix sort on two digits of the angle, which goes into the room and back.
 pub fn arrange(edit points: [Point], center: Point, edit room: [Tagged]) {
   require points.size <= room.size, points.size <= u32.max_value()
+  claim is_permutation(points, old points)
 
+  spec items = tagged(points, center)
+  edit dealt = room[..points.size]
   var lows = [u32(0); digit_count], highs = [u32(0); digit_count]
-  each_angle(points, center, (_, angle) => {
-    lows[angle % digit_count] += 1
-    highs[(angle >> digit_bits) % digit_count] += 1
-  })
+  count_digits(points, center, edit lows, edit highs)
+  counts_to_starts(edit lows, proof_only(low_digits(points, center)))
+  deal_out(points, center, edit lows, edit dealt)
 
-  counts_to_starts(edit lows)
-  counts_to_starts(edit highs)
-  each_angle(points, center, (point, angle) => {
-    edit at = lows[angle % digit_count]
-    room[at] = Tagged { x: point.x, y: point.y, tag: angle >> digit_bits }
-    at += 1
-  })
+  proof same_counts(highs, items, dealt)
+  counts_to_starts(edit highs, proof_only(high_digits(dealt)))
+  deal_back(dealt, edit highs, edit points)
+  proof same_points(old points, items, dealt, points)
+}
 
-  for item in room[..points.size] {
-    edit at = highs[item.tag % digit_count]
-    points[at] = Point { x: item.x, y: item.y }
-    at += 1
+fn count_digits(points: [Point], center: Point, edit lows: Tally, edit highs: Tally) {
+  spec all_lows = low_digits(points, center)
+  spec all_highs = high_digits(tagged(points, center))
+  proved require points.size <= u32.max_value()
+  proved require every digit in 0..digit_count { lows[digit] == 0 and highs[digit] == 0 }
+  claim are_counts(lows, all_lows, points.size) and are_counts(highs, all_highs, points.size)
+
+  var angles = [u32(0); chunk_size], from: Size = 0
+  while from < points.size {
+    invariant from <= points.size
+    invariant are_counts(lows, all_lows, from) and are_counts(highs, all_highs, from)
+
+    count = min(points.size - from, chunk_size)
+    find_angles(points[from..from + count], center, edit angles[..count])
+    for k in 0..count {
+      invariant are_counts(lows, all_lows, from + k) and are_counts(highs, all_highs, from + k)
+
+      prove angles[k] == angle_of(points[from + k], center)
+      proof count_one(lows, all_lows, from + k)
+      proof count_one(highs, all_highs, from + k)
+      lows[angles[k] % digit_count] += 1
+      highs[(angles[k] >> digit_bits) % digit_count] += 1
+    }
+
+    from += count
   }
 }
 
-fn counts_to_starts(edit counts: [u32]) {
+fn counts_to_starts(edit counts: Tally, digits: ProofOnly<List<Int>>) {
+  proved require are_digits(digits) and digits.size <= u32.max_value()
+  proved require are_counts(counts, digits, digits.size)
+  claim every digit in 0..digit_count { counts[digit] == count_below(digits, digit) }
+
   var start: u32 = 0
-  for edit count in counts { (count, start) = (start, start + count) }
-}
+  for digit in 0..digit_count {
+    invariant start == count_below(digits, digit)
+    invariant every done in 0..digit { counts[done] == count_below(digits, done) }
+    invariant every later in digit..digit_count { counts[later] == digits.count_of(later) }
 
-inline fn each_angle(points: [Point], center: Point, visit: fn(Point, u32)) {
-  var angles = [u32(0); 256]
-  for some_points in points.chunks(angles.size) {
-    find_angles(some_points, center, edit angles[..some_points.size])
-    for at, point in some_points { visit(point, angles[at]) }
+    proof count_below_next(digits, digit)
+    (counts[digit], start) = (start, start + counts[digit])
   }
 }
 
-// Each angle has two digits, and is measured along a diamond, counterclockwise from the left.
+fn deal_out(points: [Point], center: Point, edit next: Tally, edit room: [Tagged]) {
+  spec items = tagged(points, center)
+  spec digits = low_digits(points, center)
+  proved require room.size == points.size and points.size <= u32.max_value()
+  proved require every digit in 0..digit_count { next[digit] == count_below(digits, digit) }
+  claim is_permutation(room, items)
+
+  var angles = [u32(0); chunk_size], from: Size = 0
+  while from < points.size {
+    invariant from <= points.size and is_dealt(room, next, items, digits, from)
+
+    count = min(points.size - from, chunk_size)
+    find_angles(points[from..from + count], center, edit angles[..count])
+    for k in 0..count {
+      invariant is_dealt(room, next, items, digits, from + k)
+
+      (point, angle) = (points[from + k], angles[k])
+      prove angle == angle_of(point, center)
+      proof deal_one(room, next, items, digits, from + k)
+      edit at = next[angle % digit_count]
+      room[at] = Tagged { x: point.x, y: point.y, tag: angle >> digit_bits }
+      at += 1
+    }
+
+    from += count
+  }
+
+  proof all_dealt(room, next, items, digits)
+}
+
+fn deal_back(room: [Tagged], edit next: Tally, edit points: [Point]) {
+  spec items = room.map(item => item.point())
+  spec digits = high_digits(room)
+  proved require room.size == points.size and points.size <= u32.max_value()
+  proved require every digit in 0..digit_count { next[digit] == count_below(digits, digit) }
+  claim is_permutation(points, items)
+
+  for k, item in room {
+    invariant is_dealt(points, next, items, digits, k)
+
+    proof deal_one(points, next, items, digits, k)
+    edit at = next[item.tag % digit_count]
+    points[at] = item.point()
+    at += 1
+  }
+
+  proof all_dealt(points, next, items, digits)
+}
+
 simd fn find_angles(points: [Point], center: Point, edit angles: [u32]) {
   require angles.size == points.size
+  claim every at in 0..points.size { angles[at] == angle_of(points[at], center) }
 
   simd512.enable()
 
+  for at in 0..points.size { angles[at] = angle_of(points[at], center) }
+}
+
+// An angle has two digits, and is measured along a diamond, counterclockwise from the left.
+inline fn angle_of(point: Point, center: Point) -> u32 {
+  // An offset of over 2^31 wraps, which only puts its point in the wrong place.
+  (x, y) = (F32(point.x -% center.x), F32(point.y -% center.y))
+  rightness = x / (x.abs() + y.abs() + 0.01)
+  quarters = if y < 0.0 { 1.0 + rightness } else { 3.0 - rightness }
   quarter = F32(digit_count * digit_count / 4 - 1)
-  for at in 0..points.size {
-    // An offset of over 2^31 wraps, which only puts its point in the wrong place.
-    (x, y) = (F32(points[at].x -% center.x), F32(points[at].y -% center.y))
-    rightness = x / (x.abs() + y.abs() + 0.01)
-    quarters = if y < 0.0 { 1.0 + rightness } else { 3.0 - rightness }
-    angles[at] = u32((quarters * quarter).to_int_clamped(0, digit_count * digit_count - 1))
-  }
+  u32((quarters * quarter).to_int_clamped(0, digit_count * digit_count - 1))
 }
