@@ -41,6 +41,8 @@ spec fn is_between(a: Point, b: Point, point: Point) -> Bool {
 }
 
 // Positive if the path from a through b to c turns left, and 0 if it's straight.
-spec fn turn(a: Point, b: Point, c: Point) -> Int {
+pub spec fn turn(a: Point, b: Point, c: Point) -> Int {
+  opaque
+
   (Int(b.x) - a.x) * (Int(c.y) - b.y) - (Int(b.y) - a.y) * (Int(c.x) - b.x)
 }
