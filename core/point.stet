@@ -18,6 +18,8 @@ pub Tagged is Located {
 
 // Orders points by x, and then by y, in one comparison.
 pub inline fn rank<T: Located>(item: T) -> Int {
+  claim result == Int(item.point().x) * (1 << 32) + item.point().y + (1 << 31)
+
   point = item.point()
   Int.wrap((u64(u32.wrap(point.x)) << 32) ^ u64(u32.wrap(point.y)) ^ 0x8000_0000)
 }

@@ -1,0 +1,79 @@
+// The steps that divide a run, and the bits that describe it.
+
+part of marks
+
+pub proof fn add_row(marks: u64, row: u16, skipped: Int, at: Int) {
+  require 0 <= skipped < 16, 0 <= at < run_size
+  claim every bit in 0..run_size {
+    has_bit(marks | ((u64(row) >> skipped) <<% at), bit)
+      == (has_bit(marks, bit) or (bit >= at and has_bit(row, bit - at + skipped)))
+  }
+}
+
+proof fn first_gap(marks: u64) {
+  spec gap = (~marks).trailing_zeros()
+  claim every k in 0..gap { has_bit(marks, k) }
+  claim every k in 0..run_size {
+    has_bit(marks & (marks +% 1), k) == (k >= gap and has_bit(marks, k))
+  }
+}
+
+proof fn pass_over<T: Exact>(
+  items: [T],
+  before: [T],
+  kept: Int,
+  size: Int,
+  end: Int,
+  later: Int,
+  at: Int,
+  marks: u64,
+) {
+  require is_divided(items, before, kept, size, end, at, marks), end <= later <= items.size
+  require every k in end..later { not has_bit(marks, k - at) }
+  claim is_divided(items, before, kept, size, later, at, marks)
+}
+
+proof fn take_next<T: Exact>(
+  items: [T],
+  before: [T],
+  kept: Int,
+  size: Int,
+  end: Int,
+  at: Int,
+  marks: u64,
+) {
+  require is_divided(items, before, kept, size, end, at, marks),
+    end < items.size,
+    has_bit(marks, end - at)
+
+  spec swapped = items.with_item_at(size, items[end]).with_item_at(end, items[size])
+  claim is_divided(swapped, before, kept, size + 1, end + 1, at, marks)
+
+  prove identical(swapped[end], items[size]) and identical(swapped[size], before[end])
+  prove every k in kept..end { k == size or identical(swapped[k], items[k]) }
+}
+
+proof fn runs_divide<T: Exact>(items: [T], before: [T], kept: Int, at: Int) {
+  require 0 <= kept, kept + run_size <= at, at + run_size <= before.size, items.size == before.size
+  require identical(items[kept..kept + run_size], before[at..at + run_size])
+  require identical(items[at..at + run_size], before[kept..kept + run_size])
+  require every k in 0..items.size {
+    kept <= k < kept + run_size or at <= k < at + run_size or identical(items[k], before[k])
+  }
+
+  claim is_divided(items, before, kept, kept + run_size, at + run_size, at, u64.max_value())
+  claim is_permutation(items, before)
+
+  prove every k in kept..kept + run_size {
+    identical(items[k], before[k + at - kept]) and identical(items[k + at - kept], before[k])
+  }
+
+  prove every k in at..at + run_size {
+    identical(items[k], before[k - at + kept]) and has_bit(u64.max_value(), k - at)
+  }
+
+  (front, middle, back) = (before[..kept], before[kept + run_size..at], before[at + run_size..])
+  (first, second) = (before[kept..kept + run_size], before[at..at + run_size])
+  prove identical(before, front + first + middle + second + back)
+  prove identical(items, front + second + middle + first + back)
+}
