@@ -109,3 +109,62 @@ pub spec fn picked(points: [Point], places: [i32], center: Point) -> [Point] {
 
   places.map(place => points.get(place) else center) + [center]
 }
+
+// Whether a point is on or to the left of an edge that isn't upright, and level with it in x. That
+// is above an edge that goes right, and below one that goes left.
+pub spec fn is_inside_edge(point: Point, start: Point, end: Point) -> Bool {
+  start.x != end.x
+    and min(start.x, end.x) <= point.x <= max(start.x, end.x)
+    and turn(start, end, point) >= 0
+}
+
+proof fn inside_edge(half: HalfPlane, point: Point, start: Point, end: Point) {
+  require is_inside_edge(point, start, end), half.excess(start) <= 0, half.excess(end) <= 0
+  require if start.x < end.x { half.y <= 0 } else { half.y >= 0 }
+  claim half.excess(point) <= 0
+
+  (before, after) = (Int(point.x) - start.x, Int(end.x) - point.x)
+  prove (before + after) * half.excess(point)
+    == after * half.excess(start) + before * half.excess(end) + half.y * turn(start, end, point)
+}
+
+// A point that's above one edge and below another is within their ends.
+pub proof fn within_edges(point: Point, a: Point, b: Point, c: Point, d: Point, outer: [Point]) {
+  require is_inside_edge(point, a, b), is_inside_edge(point, c, d), (a.x < b.x) != (c.x < d.x)
+  require is_within(a, outer), is_within(b, outer), is_within(c, outer), is_within(d, outer)
+  claim is_within(point, outer)
+
+  prove every half: HalfPlane {
+    if half.holds(outer) { half.excess(point) <= 0 }
+  } by {
+    if (a.x < b.x) == (half.y <= 0) {
+      inside_edge(half, point, a, b)
+    } else {
+      inside_edge(half, point, c, d)
+    }
+  }
+}
+
+pub proof fn covers_members(outer: [Point], points: [Point]) {
+  require every point in points { outer.has(point) }
+  claim covers(outer, points)
+
+  covers_itself(outer)
+}
+
+// What some points cover, any list that has them all covers too.
+pub proof fn covers_more(outer: [Point], middle: [Point], points: [Point]) {
+  require covers(middle, points), every point in middle { outer.has(point) }
+  claim covers(outer, points)
+
+  covers_members(outer, middle)
+  covers_through(outer, middle, points)
+}
+
+pub proof fn covers_reordered(outer: [Point], points: [Point], reordered: [Point]) {
+  require is_permutation(points, reordered) or is_permutation(reordered, points),
+    covers(outer, points)
+  claim covers(outer, reordered)
+
+  permutation_all(reordered, points, point => is_within(point, outer))
+}

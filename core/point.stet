@@ -31,3 +31,21 @@ pub inline fn height(start: Point, end: Point, point: Point) -> i128 {
   (right, above) = (Int(point.x) - start.x, Int(point.y) - start.y)
   i128(up) * i128(right) - i128(across) * i128(above)
 }
+
+pub spec fn points_of<T: Located + Plain>(items: [T]) -> [Point] {
+  opaque
+
+  claim result.size == items.size
+  claim every at in 0..items.size { result[at] == items[at].point() }
+
+  items.map(item => item.point())
+}
+
+pub proof fn same_points<T: Located + Plain>(items: [T], others: [T]) {
+  require is_permutation(items, others)
+  claim is_permutation(points_of(items), points_of(others))
+
+  permutation_map(items, others, item => item.point())
+  unfold points_of(items)
+  unfold points_of(others)
+}

@@ -33,6 +33,8 @@ pub fn by_rank<T: Located + Plain>(edit points: [T], was_uneven: Bool = false) {
   is_uneven = min(lower, points.size - lower) < points.size / 8
 
   spec before = points
+
+  // allow(deep-input): each level takes off an eighth, or leads to a range that's halved
   by_rank(edit points[..lower], is_uneven)
   by_rank(edit points[lower..], is_uneven)
   proof permutation_all(points[..lower], before[..lower], item => rank(item) <= pivot)
