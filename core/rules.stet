@@ -8,10 +8,11 @@ pub spec fn is_hull(corners: [Point], points: [Point]) -> Bool {
   (every point in points { encloses(corners, point) })
     and has_no_duplicates(corners)
     and turns_left_at_every_corner(corners)
+    and starts_at_lowest_leftmost(corners)
 }
 
 // Whether a point is in or on a convex polygon, which may be only a segment or a point.
-spec fn encloses(corners: [Point], point: Point) -> Bool {
+pub spec fn encloses(corners: [Point], point: Point) -> Bool {
   if corners.size == 0 { return false }
   if corners.size <= 2 {
     return is_between(corners[0], corners[corners.size - 1], point)
@@ -32,6 +33,10 @@ spec fn turns_left_at_every_corner(corners: [Point]) -> Bool {
   corners.size <= 2 or every i in 0..corners.size {
     turn(corners[i], corners[(i + 1) % corners.size], corners[(i + 2) % corners.size]) > 0
   }
+}
+
+spec fn starts_at_lowest_leftmost(corners: [Point]) -> Bool {
+  every corner in corners { (corners[0].x, corners[0].y) <= (corner.x, corner.y) }
 }
 
 spec fn is_between(a: Point, b: Point, point: Point) -> Bool {
