@@ -1,5 +1,8 @@
 // Points, and the exact tests on them that the rest of the package shares.
 
+import cpu/simd512
+import ./rules { turn }
+
 pub data Point { x: i32, y: i32 }
 
 // A point, or a record that has one. A hull can be found of either.
@@ -24,9 +27,34 @@ pub inline fn rank<T: Located>(item: T) -> Int {
   Int.wrap((u64(u32.wrap(point.x)) << 32) ^ u64(u32.wrap(point.y)) ^ 0x8000_0000)
 }
 
+// The least and the greatest rank.
+pub simd fn rank_range<T: Located + Plain>(points: [T]) -> (Int, Int) {
+  claim every point in points { result.0 <= rank(point) <= result.1 }
+  claim points.is_empty() or points.any(point => rank(point) == result.0)
+  claim points.is_empty() or points.any(point => rank(point) == result.1)
+
+  simd512.enable()
+
+  var low = Int.max_value(), high = Int.min_value()
+  for at, point in points {
+    invariant every done in points[..at] { low <= rank(done) <= high }
+    invariant if at == 0 {
+      low == Int.max_value() and high == Int.min_value()
+    } else {
+      points.any(item => rank(item) == low) and points.any(item => rank(item) == high)
+    }
+
+    (low, high) = (min(low, rank(point)), max(high, rank(point)))
+  }
+
+  (low, high)
+}
+
 // How far a point is outside the edge from start to end, times that edge's length. Corners run
 // counterclockwise, so outside is to the right. The answer can need 65 bits.
 pub inline fn height(start: Point, end: Point, point: Point) -> i128 {
+  claim result == -turn(start, end, point)
+
   (up, across) = (Int(end.y) - start.y, Int(end.x) - start.x)
   (right, above) = (Int(point.x) - start.x, Int(point.y) - start.y)
   i128(up) * i128(right) - i128(across) * i128(above)

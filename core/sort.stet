@@ -22,7 +22,7 @@ pub fn by_rank<T: Located + Plain>(edit points: [T], was_uneven: Bool = false) {
 
   if points.size <= max_insertion_size { return insert_each(edit points) }
   pivot = if was_uneven {
-    (low, high) = rank_range(points)
+    (low, high) = point.rank_range(points)
     if low == high { return }
     Int((i128(low) + high).floor_div(2))
   } else {
@@ -65,26 +65,6 @@ inline fn gather_up_to<T: Located + Plain>(edit points: [T], pivot: Int) -> Size
   }
 
   size
-}
-
-simd fn rank_range<T: Located + Plain>(points: [T]) -> (Int, Int) {
-  claim every point in points { result.0 <= rank(point) <= result.1 }
-  claim points.is_empty() or points.any(point => rank(point) == result.0)
-  claim points.is_empty() or points.any(point => rank(point) == result.1)
-
-  var low = Int.max_value(), high = Int.min_value()
-  for at, point in points {
-    invariant every done in points[..at] { low <= rank(done) <= high }
-    invariant if at == 0 {
-      low == Int.max_value() and high == Int.min_value()
-    } else {
-      points.any(item => rank(item) == low) and points.any(item => rank(item) == high)
-    }
-
-    (low, high) = (min(low, rank(point)), max(high, rank(point)))
-  }
-
-  (low, high)
 }
 
 fn insert_each<T: Located + Plain>(edit points: [T]) {
