@@ -9,6 +9,7 @@ import ./core/calipers
 import ./core/finish
 import ./core/batch
 import ./core/point
+import ./core/polygon
 import ./core/rectangle
 import ./core/rules
 
@@ -35,9 +36,11 @@ pub type Offset = rectangle.Offset
 pub fn hull(edit points: [Point]) -> Size {
   claim is_permutation(points, old points)
   claim never allocates
-  tested claim result <= points.size and rules.is_hull(points[..result], points)
+  claim result <= points.size and rules.is_hull(points[..result], points)
 
-  finish.sweep_and_finish(edit points)
+  corners = finish.sweep_and_finish(edit points)
+  proof polygon.keeps_the_rules(points, corners)
+  corners
 }
 
 // Peels off layers, each of which is the hull of the points that are left, and returns how many

@@ -1,9 +1,16 @@
 // Finds the hull of the points that a sweep has left, by thinning them and partitioning the rest.
 
+part proofs/finish
+
 import cpu/simd512
+import ./chain
+import ./cover { covers, is_within }
 import ./marks
 import ./partition
-import ./point { Located, Point, height }
+import ./point { Located, Point, height, points_of }
+import ./polygon { is_polygon, starts_with_hull }
+import ./reorder
+import ./rules { turn }
 import ./sweep
 import ./thin
 
@@ -12,27 +19,69 @@ const min_points = 32
 
 pub fn sweep_and_finish(edit points: [Point]) -> Size {
   claim is_permutation(points, old points)
-  claim result <= points.size
+  claim result <= points.size and (result == 0) == points.is_empty()
+  claim starts_with_hull(points, result)
 
   candidates = sweep.sweep(edit points)
-  hull(edit points[..candidates])
+  spec swept = points
+  corners = hull(edit points[..candidates])
+  proof hull_of_all(points, swept, swept, candidates, corners, [])
+  proof polygon.has_corners(points, corners)
+  corners
 }
 
 pub fn hull(edit points: [Point]) -> Size {
   claim is_permutation(points, old points)
-  claim result <= points.size
+  claim result <= points.size and (result == 0) == points.is_empty()
+  claim starts_with_hull(points, result)
 
-  if points.size < min_points { return partition.hull(edit points) }
+  if points.size < min_points { return divide(edit points) }
 
   center = rough_center(points)
   kept = thin.thin(edit points, center)
-  corners = partition.hull(edit points[..kept])
-  if kept == points.size or encloses(points[..corners], center) { return corners }
+  spec thinned = points
+  corners = divide(edit points[..kept])
+  proof reorder.in_part(points, thinned, 0, kept)
+  if kept == points.size {
+    prove points[..kept] == points
+    return corners
+  }
+
+  prove points_of(points[..corners]) == points[..kept][..corners]
+  if encloses(points[..corners], center) {
+    proof hull_of_all(points, thinned, old points, kept, corners, [center])
+    proof polygon.has_corners(points, corners)
+    return corners
+  }
 
   // The points are so nearly in line that rounding put the center outside them.
+  hull_from_first(edit points)
+}
+
+// Thins around one of the points, which can't be outside them.
+fn hull_from_first(edit points: [Point]) -> Size {
+  require not points.is_empty()
+  claim is_permutation(points, old points)
+  claim 0 < result <= points.size
+  claim starts_with_hull(points, result)
+
   first = points[0]
-  rest = thin.thin(edit points[1..], first)
-  partition.hull(edit points[..1 + rest])
+  kept = 1 + thin.thin(edit points[1..], first)
+  spec thinned = points
+  proof first_stays(thinned, old points, kept)
+  corners = divide(edit points[..kept])
+  proof hull_of_all(points, thinned, old points, kept, corners, [])
+  corners
+}
+
+inline fn divide(edit points: [Point]) -> Size {
+  claim is_permutation(points, old points)
+  claim result <= points.size and (result == 0) == points.is_empty()
+  claim starts_with_hull(points, result)
+
+  corners = partition.hull(edit points)
+  prove points_of(points) == points
+  corners
 }
 
 // The mean of a few points.
@@ -50,6 +99,9 @@ pub fn rough_center(points: [Point]) -> Point {
 
 // Whether a point is in or on a hull that has an area.
 pub fn encloses<T: Located + Plain>(corners: [T], point: Point) -> Bool {
+  claim if result { corners.size >= 3 }
+  claim if result and is_polygon(points_of(corners)) { is_within(point, points_of(corners)) }
+
   if corners.size < 3 { return false }
 
   // The hull is a fan of triangles around its first corner.
@@ -58,6 +110,9 @@ pub fn encloses<T: Located + Plain>(corners: [T], point: Point) -> Bool {
   at = 1 + corners[2..corners.size - 1].partition_point(
     corner => height(first, corner.point(), point) <= 0
   )
+  prove turn(first, points_of(corners)[at], point) >= 0
+  prove at + 2 == corners.size or turn(first, points_of(corners)[at + 1], point) < 0
+  proof within_fan(point, points_of(corners), at)
   height(corners[at].point(), corners[at + 1].point(), point) <= 0
 }
 

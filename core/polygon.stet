@@ -54,6 +54,36 @@ pub proof fn nothing_is_within_nothing(point: Point, outer: [Point]) {
   prove HalfPlane { x: 0, y: 0, limit: -1 }.excess(point) > 0
 }
 
+pub proof fn has_corners(points: [Point], size: Int) {
+  require starts_with_hull(points, size)
+  claim (size == 0) == (points.size == 0)
+
+  if points.size > 0 { nothing_is_within_nothing(points[0], points[..size]) }
+}
+
+// The corner at a position, which may be in a later lap.
+pub spec fn corner_at(corners: [Point], at: Int) -> Point {
+  require corners.size > 0, at >= 0
+
+  corners[at % corners.size]
+}
+
+pub proof fn turns_left(corners: [Point], at: Int) {
+  require is_polygon(corners), corners.size >= 3, 0 <= at < corners.size
+  claim turn(corners[at], corner_at(corners, at + 1), corner_at(corners, at + 2)) > 0
+
+  unfold is_polygon(corners)
+}
+
+pub proof fn has_no_duplicates(corners: [Point]) {
+  require is_polygon(corners)
+  claim every later in 0..corners.size {
+    every earlier in 0..later { corners[earlier] != corners[later] }
+  }
+
+  unfold is_polygon(corners)
+}
+
 proof fn encloses_what_it_covers(corners: [Point], point: Point) {
   require is_polygon(corners), is_within(point, corners)
   claim rules.encloses(corners, point)
