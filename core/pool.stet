@@ -5,12 +5,15 @@
 // pool is full. Until then nothing moves. So a slab of the array that has lost no point isn't
 // thinned again, and one that has lost some only needs its shortlist thinned.
 
+part proofs/slabs
+
 import masks
 import cpu/simd512
 import ./circle
+import ./cover { covers, is_within, picked }
 import ./finish
 import ./partition
-import ./point { Located, Point, Tagged, rank }
+import ./point { Located, Point, Tagged, points_of, rank }
 import ./thin { Bench, Shortlist }
 
 const slab_size = thin.max_stretch
@@ -25,9 +28,11 @@ type Slab {
   list: Shortlist = Shortlist.new(),
 
   // The survivors' numbers. If there are none, the slab is thinned again.
-  count: u16 = 0,
+  count: Remembered = 0,
   survivors: [i32; max_remembered] = [0; max_remembered],
 }
+
+type Remembered = u16 where it <= max_remembered
 
 // A list that's spent has lost a post, but its numbers are in use until it's made again.
 type Listing = due | listed | spent | unlistable
@@ -128,18 +133,35 @@ fn seems_in_order(points: [Point], center: Point, edit bench: Bench) -> Bool {
 // Copies the survivors of every slab to the pool and counts them, or returns none if they don't
 // fit. Each is tagged with its slab's start plus its number.
 fn Peeler.fill(edit self, edit pool: [Tagged], edit slabs: [Slab], points: [Point]) -> Size? {
-  var size: Size = 0
-  for start in 0..points.size by slab_size {
-    if slabs.get(start / slab_size + 1) is some(next) and next.count == 0 {
-      next.list.prefetch_offsets()
-    }
+  require points.size <= u32.max_value()
+  proved require describe(slabs, points, @center)
+  claim describe(slabs, points, @center)
+  claim if result is some(size) {
+    size <= pool.size and is_filled(pool[..size], slabs, points, @center, points.size)
+  }
 
+  var size: Size = 0
+  proof starts_filled(pool[..0], slabs, points, @center)
+  for start in 0..points.size by slab_size {
+    invariant size <= pool.size and describe(slabs, points, @center)
+    invariant is_filled(pool[..size], slabs, points, @center, min(start, points.size))
+
+    index = start / slab_size
+    if slabs.get(index + 1) is some(next) and next.count == 0 { next.list.prefetch_offsets() }
+
+    spec (earlier, before) = (pool[..size], slabs)
     in_slab = points[start..min(start + slab_size, points.size)]
-    size += try if edit slabs.get(start / slab_size) is some(slab) {
-      @fill_from_slab(edit pool[size..], edit slab, in_slab, start)
+    prove start == index * slab_size and in_slab == stretch(points, index)
+    added = if index < slabs.size {
+      @fill_from_slab(edit pool[size..], edit slabs[index], in_slab, start)
     } else {
       @fill_by_thinning(edit pool[size..], in_slab, start)
     }
+
+    count = try added
+    prove pool[..size + count] == earlier + pool[size..][..count]
+    proof fills_one_more(earlier, pool[size..][..count], slabs, before, points, @center, index)
+    size += count
   }
 
   size
@@ -152,8 +174,24 @@ inline fn Peeler.fill_from_slab(
   points: [Point],
   start: Size,
 ) -> Size? {
+  proved require points.size <= slab_size
+    and start % slab_size == 0
+    and start + points.size <= u32.max_value()
+  proved require slab.describes(points, @center)
+  claim slab.describes(points, @center)
+  claim if result is some(size) {
+    size <= pool.size and stand_for(pool[..size], slab.numbering(), points, start, @center)
+  }
+
+  proof unfold slab.describes(points, @center)
   if slab.count > 0 {
-    return slab.copy_out(edit pool, slab.survivors[..slab.count], points, start)
+    return slab.copy_out(
+      edit pool,
+      slab.survivors[..slab.count],
+      points,
+      start,
+      proof_only(@center),
+    )
   }
 
   if slab.listing is :due | :spent {
@@ -161,19 +199,44 @@ inline fn Peeler.fill_from_slab(
     slab.listing = if is_listed { :listed } else { :unlistable }
   }
 
+  prove slab.describes(points, @center)
   size = try if slab.listing is :listed {
     @bench.thin_listed(slab.list)
-    slab.copy_out(edit pool, @bench.survivors(), points, start)
+    proof thin.survivors_cover(slab.list, points, @center, @bench.survivors())
+    slab.copy_out(edit pool, @bench.survivors(), points, start, proof_only(@center))
   } else {
     @fill_by_thinning(edit pool, points, start)
   }
 
   if size <= max_remembered {
-    slab.count = u16(size)
-    for k, survivor in pool[..size] { slab.survivors[k] = i32(survivor.tag % slab_size) }
+    slab.remember(pool[..size], proof_only(points), proof_only(start), proof_only(@center))
   }
 
   size
+}
+
+inline fn Slab.remember(
+  edit self,
+  survivors: [Tagged],
+  points: ProofOnly<List<Point>>,
+  start: ProofOnly<Size>,
+  center: ProofOnly<Point>,
+) {
+  require survivors.size <= max_remembered
+  proved require @describes(points, center) and @listing is :listed | :unlistable
+  proved require start % slab_size == 0
+    and stand_for(survivors, @numbering(), points, start, center)
+  claim @describes(points, center) and @numbering() == (old self).numbering()
+
+  proof unfold @describes(points, center)
+  @count = u16(survivors.size)
+  for k, survivor in survivors {
+    invariant every done in 0..k { @survivors[done] == survivors[done].tag % slab_size }
+
+    @survivors[k] = i32(survivor.tag % slab_size)
+  }
+
+  proof numbers_survive(@survivors[..@count], survivors, @numbering(), points, start, center)
 }
 
 inline fn Slab.copy_out(
@@ -182,31 +245,68 @@ inline fn Slab.copy_out(
   numbers: [i32],
   points: [Point],
   start: Size,
+  center: ProofOnly<Point>,
 ) -> Size? {
+  proved require @listing is :listed | :unlistable
+    and are_survivors(numbers, @numbering(), points, center)
+  proved require @listing is :unlistable or @list.is_of(points, center)
+  proved require points.size <= slab_size and start % slab_size == 0 and start <= u32.max_value()
+  claim if result is some(size) {
+    size <= pool.size and stand_for(pool[..size], @numbering(), points, start, center)
+  }
+
   if numbers.size > pool.size { return none }
   for k, number in numbers {
+    invariant every done in 0..k {
+      pool[done].tag == start + numbers[done]
+        and numbered(@numbering(), points).get(numbers[done]) == pool[done].point()
+    }
+
     point = if @listing is :listed { @list.point(number) } else { points[number] }
     pool[k] = Tagged { x: point.x, y: point.y, tag: u32(start + number) }
   }
 
+  proof copies_stand_for(pool[..numbers.size], numbers, @numbering(), points, start, center)
   numbers.size
 }
 
 fn Peeler.fill_by_thinning(edit self, edit pool: [Tagged], points: [Point], start: Size) -> Size? {
+  require points.size <= slab_size, start + points.size <= u32.max_value()
+  claim if result is some(size) {
+    size <= pool.size and stand_for(pool[..size], none, points, start, @center)
+  }
+
   var size: Size = 0, at: Size = 0
   while at < points.size {
-    stretch = @bench.thin_some(points[at..], @center)
-    if size + @bench.survivors().size > pool.size { return none }
-    for place in @bench.survivors() {
+    invariant at <= points.size and size <= pool.size
+    invariant every k in 0..size { is_copy(pool[k], none, points, start, @center) }
+    invariant covers(with_center(pool[..size], @center), points[..at])
+
+    spec earlier = pool[..size]
+    thinned = @bench.thin_some(points[at..], @center)
+    survivors = @bench.survivors()
+    if size + survivors.size > pool.size { return none }
+    for k, place in survivors {
+      invariant earlier.size <= size <= earlier.size + k
+      invariant every done in 0..earlier.size { pool[done] == earlier[done] }
+      invariant every done in 0..size { is_copy(pool[done], none, points, start, @center) }
+      invariant every done in survivors[..k] {
+        points[at + done] == @center
+          or any found in 0..size { pool[found].point() == points[at + done] }
+      }
+
       // Thinning can leave a hole, which mustn't be taken for a corner.
       point = points[at + place]
       pool[size] = Tagged { x: point.x, y: point.y, tag: u32(start + at + place) }
+      prove pool[size].point() == point
       size += Int(rank(point) != rank(@center))
     }
 
-    at += stretch
+    proof covers_one_more(pool[..size], earlier, survivors, points, at, thinned, @center)
+    at += thinned
   }
 
+  prove points[..at] == points
   size
 }
 
