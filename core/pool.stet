@@ -5,7 +5,7 @@
 // pool is full. Until then nothing moves. So a slab of the array that has lost no point isn't
 // thinned again, and one that has lost some only needs its shortlist thinned.
 
-part proofs/slabs
+part proofs/slabs, proofs/holes
 
 import masks
 import cpu/simd512
@@ -14,6 +14,8 @@ import ./cover { covers, is_within, picked }
 import ./finish
 import ./partition
 import ./point { Located, Point, Tagged, points_of, rank }
+import ./polygon
+import ./reorder
 import ./thin { Bench, Shortlist }
 
 const slab_size = thin.max_stretch
@@ -50,6 +52,9 @@ type Peeler {
 // and counts them. It stops short of a layer that's too large for the pool, or that doesn't enclose
 // the center.
 pub fn peel(edit points: [Point], center: Point, edit sizes: [Int]) -> Size {
+  claim is_permutation(points, old points)
+  claim result <= sizes.size
+
   // The room is on the stack, and clearing more than is needed would take a while.
   if points.size <= 16_384 {
     peel_in<16_384, 8>(edit points, center, edit sizes)
@@ -61,6 +66,9 @@ pub fn peel(edit points: [Point], center: Point, edit sizes: [Int]) -> Size {
 }
 
 fn peel_in<pool_size, slab_count>(edit points: [Point], center: Point, edit sizes: [Int]) -> Size {
+  claim is_permutation(points, old points)
+  claim result <= sizes.size
+
   var pool = [Tagged { x: 0, y: 0, tag: 0 }; pool_size], slabs = [Slab {}; slab_count]
   peel_through(edit pool, edit slabs, edit points, center, edit sizes)
 }
@@ -73,18 +81,34 @@ fn peel_through(
   center: Point,
   edit sizes: [Int],
 ) -> Size {
+  proved require every slab in slabs { slab.is_fresh() }
+  claim is_permutation(points, old points)
+  claim result <= sizes.size
+
   if points.size > u32.max_value() or pool.is_empty() { return 0 }
 
   var peeler = Peeler { center }
   if not seems_in_order(points, center, edit peeler.bench) {
-    // Each poolful is arranged by itself.
-    for at in 0..points.size by pool.size {
-      circle.arrange(edit points[at..min(at + pool.size, points.size)], center, edit pool)
-    }
+    arrange(edit points, center, edit pool)
   }
 
+  // The array as it was when it last had no holes.
+  spec var whole = points
   var start: Size = 0, done: Size = 0, last_pooled: Size = 0
+  proof starts_afresh(slabs, points[start..], pool[..0], center)
   while done < sizes.size {
+    decreases 2 * (sizes.size - done) + Int(peeler.waiting > 0)
+    invariant done <= sizes.size
+      and start <= points.size
+      and peeler.waiting <= pool.size
+      and peeler.center == center
+    invariant is_permutation(whole, old points)
+      and whole.size == points.size
+      and whole[..start] == points[..start]
+    invariant has_holes(points[start..], points_of(pool[..peeler.waiting]), whole[start..], center)
+    invariant describe(slabs, points[start..], center)
+
+    spec waiting = pool[..peeler.waiting]
     has_room = peeler.waiting + last_pooled + last_pooled / 16 <= pool.size
     pooled = if has_room or peeler.waiting == 0 {
       peeler.fill(edit pool[peeler.waiting..], edit slabs, points[start..])
@@ -92,23 +116,81 @@ fn peel_through(
       none
     }
 
+    prove pool[..peeler.waiting] == waiting
     size = pooled else {
       if peeler.waiting == 0 { break }
-      start += peeler.close_holes(edit slabs, edit points[start..], pool)
+      closed =
+        peeler.close_holes(edit slabs, edit points[start..], pool, proof_only(whole[start..]))
+      proof reorder.in_part(points, whole, start, points.size)
+      spec whole = points
+      start += closed
+      proof starts_afresh(slabs, points[start..], pool[..0], center)
       continue
     }
 
-    edit layer = pool[peeler.waiting..peeler.waiting + size]
-    corners = layer[..partition.hull(edit layer)]
-    if not finish.encloses(corners, center) { break }
+    prove pool[peeler.waiting..][..size] == pool[peeler.waiting..peeler.waiting + size]
+    corners = peeler.take_layer(
+      edit pool[peeler.waiting..peeler.waiting + size],
+      edit slabs,
+      edit points[start..],
+      proof_only(points_of(waiting)),
+      proof_only(whole[start..]),
+    )
+    prove pool[..peeler.waiting] == waiting
+    if corners == 0 { break }
 
-    peeler.take_out(edit slabs, edit points[start..], corners)
-    sizes[done] = corners.size
+    prove points_of(pool[..peeler.waiting + corners])
+      == points_of(waiting) + points_of(pool[peeler.waiting..peeler.waiting + size])[..corners]
+    peeler.waiting += corners
+    sizes[done] = corners
     (done, last_pooled) = (done + 1, size)
   }
 
-  _ = peeler.close_holes(edit slabs, edit points[start..], pool)
+  _ = peeler.close_holes(edit slabs, edit points[start..], pool, proof_only(whole[start..]))
+  proof reorder.in_part(points, whole, start, points.size)
   done
+}
+
+// Arranges each poolful by itself.
+fn arrange(edit points: [Point], center: Point, edit pool: [Tagged]) {
+  require not pool.is_empty(), points.size <= u32.max_value()
+  claim is_permutation(points, old points)
+
+  for at in 0..points.size by pool.size {
+    invariant is_permutation(points, old points)
+
+    spec before = points
+    end = min(at + pool.size, points.size)
+    circle.arrange(edit points[at..end], center, edit pool)
+    proof reorder.in_part(points, before, at, end)
+  }
+}
+
+// Moves the hull of what was pooled to its front, takes those corners out of the array, and counts
+// them. It takes none if they don't enclose the center.
+fn Peeler.take_layer(
+  self,
+  edit pooled: [Tagged],
+  edit slabs: [Slab],
+  edit points: [Point],
+  waiting: ProofOnly<List<Point>>,
+  whole: ProofOnly<List<Point>>,
+) -> Size {
+  proved require describe(slabs, points, @center)
+    and is_filled(pooled, slabs, points, @center, points.size)
+  proved require has_holes(points, waiting, whole, @center)
+  claim result <= pooled.size and describe(slabs, points, @center)
+  claim has_holes(points, waiting + points_of(pooled)[..result], whole, @center)
+  claim if result == 0 { has_holes(points, waiting, whole, @center) }
+
+  corners = pooled[..partition.hull(edit pooled)]
+  prove points_of(corners) == points_of(pooled)[..corners.size]
+  prove waiting + points_of(pooled)[..0] == waiting
+  if not finish.encloses(corners, @center) { return 0 }
+
+  proof corners_are_pooled(pooled, old pooled, corners.size, slabs, points, @center)
+  @take_out(edit slabs, edit points, corners, waiting, whole)
+  corners.size
 }
 
 // Whether most of a few slabs have few survivors. A wobbly outline only thins well from a
@@ -310,40 +392,84 @@ fn Peeler.fill_by_thinning(edit self, edit pool: [Tagged], points: [Point], star
   size
 }
 
-fn Peeler.take_out(edit self, edit slabs: [Slab], edit points: [Point], corners: [Tagged]) {
+fn Peeler.take_out(
+  self,
+  edit slabs: [Slab],
+  edit points: [Point],
+  corners: [Tagged],
+  waiting: ProofOnly<List<Point>>,
+  whole: ProofOnly<List<Point>>,
+) {
+  proved require describe(slabs, points, @center) and are_pooled(corners, slabs, points, @center)
+  proved require has_holes(points, waiting, whole, @center)
+  claim describe(slabs, points, @center)
+    and has_holes(points, waiting + points_of(corners), whole, @center)
+  claim every at in 0..points.size { points[at] == (old points)[at] or points[at] == @center }
+
+  prove waiting + points_of(corners)[..0] == waiting and corners[0..] == corners
   for k, corner in corners {
+    invariant describe(slabs, points, @center) and are_pooled(corners[k..], slabs, points, @center)
+    invariant has_holes(points, waiting + points_of(corners)[..k], whole, @center)
+    invariant every at in 0..points.size { points[at] == (old points)[at] or points[at] == @center }
+
     if corners.get(k + corners_ahead) is some(ahead)
         and slabs.get(ahead.tag / slab_size) is some(later) {
       later.list.prefetch(ahead.tag % slab_size)
     }
 
-    var at = Int(corner.tag)
-    if edit slabs.get(at / slab_size) is some(slab) {
-      slab.count = 0
-      if slab.listing is :listed | :spent {
-        (place, holds) = slab.list.take_out(at % slab_size)
-        at = at - at % slab_size + place
-        if not holds { slab.listing = :spent }
-      }
-    }
+    spec before = slabs
+    proof pooled_is_there(corners[k..], slabs, points, @center)
+    (index, number) = (Int(corner.tag) / slab_size, Int(corner.tag) % slab_size)
+    at = index * slab_size + if index < slabs.size { slabs[index].take_out(number) } else { number }
+    proof takes_one_out(corners[k..], slabs, before, points, @center)
+    proof makes_a_hole(points, waiting + points_of(corners)[..k], whole, @center, at)
+    prove corners[k..][1..] == corners[k + 1..]
+    prove waiting + points_of(corners)[..k] + [points[at]] == waiting + points_of(corners)[..k + 1]
 
     // A prefetch doesn't wait its turn as a store does.
     points.prefetch(at)
     points[at] = @center
   }
 
-  @waiting += corners.size
+  prove points_of(corners)[..corners.size] == points_of(corners)
+}
+
+// Forgets a point, and returns its place in the slab.
+inline fn Slab.take_out(edit self, number: Size) -> Size {
+  claim result == place_in(number, (old self).numbering()) and self == (old self).without(number)
+
+  @count = 0
+  if @listing is :due | :unlistable { return number }
+  (place, holds) = @list.take_out(number)
+  if not holds { @listing = :spent }
+  place
 }
 
 // Puts the corners that are waiting at the front of the array, and counts them.
-fn Peeler.close_holes(edit self, edit slabs: [Slab], edit points: [Point], pool: [Tagged]) -> Size {
+fn Peeler.close_holes(
+  edit self,
+  edit slabs: [Slab],
+  edit points: [Point],
+  pool: [Tagged],
+  whole: ProofOnly<List<Point>>,
+) -> Size {
+  require @waiting <= pool.size
+  proved require has_holes(points, points_of(pool[..@waiting]), whole, @center)
+  claim result == old @waiting and result <= points.size and @waiting == 0
+  claim is_permutation(points, whole) and points[..result] == points_of(pool[..result])
+  claim every point in points[result..] { (old points).has(point) }
+  claim result == 0 or every slab in slabs { slab.is_fresh() }
+
   corners = @waiting
+  proof holes_are_there(points, points_of(pool[..corners]), whole, @center)
   if corners == 0 { return 0 }
 
   // Some of the points may really have been at the center.
   gap = shift_others_back(edit points, @center)
   points[corners..gap].fill(@center)
   for at, corner in pool[..corners] { points[at] = corner.point() }
+  prove every at in 0..corners { points[at] == pool[at].point() }
+  proof holes_close(points, old points, points_of(pool[..corners]), whole, @center, gap)
 
   for edit slab in slabs { (slab.listing, slab.count) = (:due, 0) }
   @waiting = 0
@@ -352,22 +478,28 @@ fn Peeler.close_holes(edit self, edit slabs: [Slab], edit points: [Point], pool:
 
 // Moves the points that aren't holes to the back, in order, and returns where they start.
 simd fn shift_others_back(edit points: [Point], hole: Point) -> Size {
+  claim result <= points.size and points[result..] == others(old points, hole)
+
   simd512.enable()
 
   var to = points.size, end = points.size
   while end >= 16 {
+    invariant is_shifted(points, old points, hole, end, to)
+
     at = end - 16
     points.prefetch(at - prefetch_distance)
     points.prefetch(at - prefetch_distance + 8)
 
-    others = masks.bitmask_x16(k => (points[at + k].x != hole.x) | (points[at + k].y != hole.y))
+    kept = masks.bitmask_x16(k => (points[at + k].x != hole.x) | (points[at + k].y != hole.y))
+    prove every k in 0..16 { has_bit(kept, k) == ((old points)[at + k] != hole) }
     for half in reverse 0..2 {
-      // This has no branch to mispredict, and what's copied too many lands in the gap.
-      bits = u8.wrap(others >> (8 * half))
-      for k in reverse 0..8 {
-        points[to - 8 + k] = points[at + 8 * half + set_bits_last[bits][k] % 8]
-      }
+      invariant is_shifted(points, old points, hole, at + 8 * half, to)
 
+      spec before = points
+      bits = u8.wrap(kept >> (8 * half))
+      prove every k in 0..8 { has_bit(bits, k) == has_bit(kept, 8 * half + k) }
+      shift_eight(edit points, at + 8 * half, to, bits)
+      proof shifts_eight(points, before, old points, hole, at + 8 * half, to, bits)
       to -= bits.count_ones()
     }
 
@@ -375,13 +507,36 @@ simd fn shift_others_back(edit points: [Point], hole: Point) -> Size {
   }
 
   for at in reverse 0..end {
+    invariant is_shifted(points, old points, hole, at, to)
+
+    proof others_from(old points, hole, at)
     if points[at] != hole {
       to -= 1
       points[to] = points[at]
     }
   }
 
+  prove (old points)[0..] == old points
   to
+}
+
+// Of eight points, copies those that have a bit to just before `to`. This has no branch to
+// mispredict, and what's copied too many lands in the gap.
+inline fn shift_eight(edit points: [Point], from: Size, to: Size, bits: u8) {
+  require from + 8 <= to <= points.size
+  claim every k in 0..8 { points[to - 8 + k] == (old points)[from + last_bit(bits, k)] }
+  claim every at in 0..points.size { to - 8 <= at < to or points[at] == (old points)[at] }
+
+  proof table_is_right(bits)
+  for k in reverse 0..8 {
+    invariant every done in k..8 {
+      points[to - 8 + done] == (old points)[from + last_bit(bits, done)]
+    }
+
+    invariant every at in 0..points.size { to - 8 + k <= at < to or points[at] == (old points)[at] }
+
+    points[to - 8 + k] = points[from + set_bits_last[bits][k] % 8]
+  }
 }
 
 // For each byte, the positions of its set bits, at the end of a list of eight.

@@ -11,7 +11,9 @@ pub spec fn Shortlist.place_of(self, number: Int) -> Int {
   (@places.get(number) else 0) % post_flag
 }
 
-spec fn Shortlist.is_post(self, number: Int) -> Bool { (@places.get(number) else 0) >= post_flag }
+pub spec fn Shortlist.is_post(self, number: Int) -> Bool {
+  (@places.get(number) else 0) >= post_flag
+}
 
 pub spec fn Shortlist.without(self, number: Int) -> Shortlist {
   var list = self
