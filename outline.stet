@@ -50,7 +50,7 @@ pub fn hull(edit points: [Point]) -> Size {
 // A layer is only corners: their duplicates, and points in the middle of its edges, are left for
 // the next one. This is much quicker than calling `hull` for each layer.
 pub fn peel(edit points: [Point], layers: Size) -> Size {
-  tested claim is_permutation(points, old points)
+  claim is_permutation(points, old points)
   claim never allocates
 
   var sizes = [0; batch.max_layers], peeled: Size = 0, left = layers
@@ -67,7 +67,7 @@ pub fn peel(edit points: [Point], layers: Size) -> Size {
 // That layer isn't counted, and is left at the front of the points that remain.
 pub fn peel_while<E>(edit points: [Point], should_peel: fn([Point]) -> Bool fails E) -> Size
     fails E {
-  tested claim is_permutation(points, old points)
+  claim is_permutation(points, old points)
 
   // Layers are peeled ahead in batches, but never many more than have been accepted.
   var sizes = [0; batch.max_layers], peeled: Size = 0, accepted = 0

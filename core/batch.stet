@@ -14,6 +14,8 @@ const min_points = 8192
 // Moves a layer to the front for each of `sizes`, says there how many points each has, and returns
 // their total. Once the points have run out, a layer has none.
 pub fn peel(edit points: [Point], edit sizes: [Int]) -> Size {
+  claim is_permutation(points, old points)
+
   var peeled: Size = 0, done: Size = 0
   for caution in [1, 4] {
     left = sizes.size - done
@@ -35,6 +37,8 @@ pub fn peel(edit points: [Point], edit sizes: [Int]) -> Size {
 // Sweeps aside the points that seem to be deeper than some layers, and peels the others for as long
 // as that holds. Returns how many layers came off.
 fn peel_outside_fence(edit points: [Point], edit sizes: [Int], depth: Size) -> Size {
+  claim is_permutation(points, old points)
+
   var around_all = Fence.new(), candidates = points.size
   while candidates >= min_points {
     guess = fence.guess(points[..candidates], depth)
