@@ -5,13 +5,14 @@
 // pool is full. Until then nothing moves. So a slab of the array that has lost no point isn't
 // thinned again, and one that has lost some only needs its shortlist thinned.
 
-part proofs/slabs, proofs/holes
+part proofs/slabs, proofs/holes, proofs/pool
 
 import masks
 import cpu/simd512
 import ./circle
 import ./cover { covers, is_within, picked }
 import ./finish
+import ./layers { starts_with_layers }
 import ./partition
 import ./point { Located, Point, Tagged, points_of, rank }
 import ./polygon
@@ -54,6 +55,7 @@ type Peeler {
 pub fn peel(edit points: [Point], center: Point, edit sizes: [Int]) -> Size {
   claim is_permutation(points, old points)
   claim result <= sizes.size
+  claim starts_with_layers(points, sizes[..result])
 
   // The room is on the stack, and clearing more than is needed would take a while.
   if points.size <= 16_384 {
@@ -68,6 +70,7 @@ pub fn peel(edit points: [Point], center: Point, edit sizes: [Int]) -> Size {
 fn peel_in<pool_size, slab_count>(edit points: [Point], center: Point, edit sizes: [Int]) -> Size {
   claim is_permutation(points, old points)
   claim result <= sizes.size
+  claim starts_with_layers(points, sizes[..result])
 
   var pool = [Tagged { x: 0, y: 0, tag: 0 }; pool_size], slabs = [Slab {}; slab_count]
   peel_through(edit pool, edit slabs, edit points, center, edit sizes)
@@ -84,7 +87,9 @@ fn peel_through(
   proved require every slab in slabs { slab.is_fresh() }
   claim is_permutation(points, old points)
   claim result <= sizes.size
+  claim starts_with_layers(points, sizes[..result])
 
+  proof layers.none_yet(points, sizes[..0])
   if points.size > u32.max_value() or pool.is_empty() { return 0 }
 
   var peeler = Peeler { center }
@@ -96,6 +101,7 @@ fn peel_through(
   spec var whole = points
   var start: Size = 0, done: Size = 0, last_pooled: Size = 0
   proof starts_afresh(slabs, points[start..], pool[..0], center)
+  proof layers.none_yet(view(points, start, pool[..0]), sizes[..0])
   while done < sizes.size {
     decreases 2 * (sizes.size - done) + Int(peeler.waiting > 0)
     invariant done <= sizes.size
@@ -107,7 +113,9 @@ fn peel_through(
       and whole[..start] == points[..start]
     invariant has_holes(points[start..], points_of(pool[..peeler.waiting]), whole[start..], center)
     invariant describe(slabs, points[start..], center)
+    invariant has_peeled(points, start, pool[..peeler.waiting], sizes[..done])
 
+    spec (before, found) = (points, sizes[..done])
     spec waiting = pool[..peeler.waiting]
     has_room = peeler.waiting + last_pooled + last_pooled / 16 <= pool.size
     pooled = if has_room or peeler.waiting == 0 {
@@ -122,6 +130,7 @@ fn peel_through(
       closed =
         peeler.close_holes(edit slabs, edit points[start..], pool, proof_only(whole[start..]))
       proof reorder.in_part(points, whole, start, points.size)
+      proof closing_keeps_layers(points, before, start, waiting, found)
       spec whole = points
       start += closed
       proof starts_afresh(slabs, points[start..], pool[..0], center)
@@ -141,12 +150,24 @@ fn peel_through(
 
     prove points_of(pool[..peeler.waiting + corners])
       == points_of(waiting) + points_of(pool[peeler.waiting..peeler.waiting + size])[..corners]
+    proof adds_a_layer(
+      points,
+      before,
+      start,
+      waiting,
+      pool[..peeler.waiting + corners],
+      points_of(pool[peeler.waiting..peeler.waiting + size])[..corners],
+      found,
+    )
     peeler.waiting += corners
     sizes[done] = corners
+    prove sizes[..done + 1] == found + [corners]
     (done, last_pooled) = (done + 1, size)
   }
 
+  spec (before, waiting) = (points, pool[..peeler.waiting])
   _ = peeler.close_holes(edit slabs, edit points[start..], pool, proof_only(whole[start..]))
+  proof closing_keeps_layers(points, before, start, waiting, sizes[..done])
   proof reorder.in_part(points, whole, start, points.size)
   done
 }
@@ -181,7 +202,11 @@ fn Peeler.take_layer(
   proved require has_holes(points, waiting, whole, @center)
   claim result <= pooled.size and describe(slabs, points, @center)
   claim has_holes(points, waiting + points_of(pooled)[..result], whole, @center)
-  claim if result == 0 { has_holes(points, waiting, whole, @center) }
+  claim if result == 0 {
+    points == old points
+  } else {
+    is_peeled(points_of(pooled)[..result], points, old points)
+  }
 
   corners = pooled[..partition.hull(edit pooled)]
   prove points_of(corners) == points_of(pooled)[..corners.size]
@@ -190,6 +215,7 @@ fn Peeler.take_layer(
 
   proof corners_are_pooled(pooled, old pooled, corners.size, slabs, points, @center)
   @take_out(edit slabs, edit points, corners, waiting, whole)
+  proof layer_is_right(pooled, old pooled, corners.size, old slabs, points, old points, @center)
   corners.size
 }
 

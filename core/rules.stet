@@ -11,6 +11,25 @@ pub spec fn is_hull(corners: [Point], points: [Point]) -> Bool {
     and starts_at_lowest_leftmost(corners)
 }
 
+// How many corners each layer has, outermost first. Once the points have run out, a layer has none.
+pub spec data Layers { sizes: List<Int> }
+
+// Whether the points start with these layers, each of which is the hull of what the others left.
+pub spec fn Layers.are_first_in(self, points: [Point]) -> Bool {
+  every k in 0..@sizes.size { is_layer(points, start_of(@sizes, k), @sizes[k]) }
+}
+
+pub spec fn is_layer(points: [Point], start: Int, size: Int) -> Bool {
+  0 <= start <= start + size <= points.size
+    and is_hull(points[start..start + size], points[start..])
+}
+
+pub spec fn start_of(sizes: [Int], layer: Int) -> Int {
+  require 0 <= layer <= sizes.size
+
+  sizes[..layer].sum()
+}
+
 // Whether a point is in or on a convex polygon, which may be only a segment or a point.
 pub spec fn encloses(corners: [Point], point: Point) -> Bool {
   if corners.size == 0 { return false }

@@ -1,0 +1,174 @@
+// Hulls that follow one another, for claims about peeling.
+
+import ./cover { covers, is_within }
+import ./point { Point }
+import ./polygon { starts_with_hull }
+import ./reorder
+import ./rules { start_of }
+
+// Whether the points start with layers of these sizes, each the hull of the points from there on.
+pub spec fn starts_with_layers(points: [Point], sizes: [Int]) -> Bool {
+  opaque
+
+  claim if result {
+    every size in sizes { size >= 0 }
+  }
+
+  sizes.sum() <= points.size and every k in 0..sizes.size {
+    0 <= start_of(sizes, k) <= points.size
+      and starts_with_hull(points[start_of(sizes, k)..], sizes[k])
+  }
+}
+
+pub proof fn starts_grow(sizes: [Int], earlier: Int, later: Int) {
+  require every size in sizes { size >= 0 }, 0 <= earlier <= later <= sizes.size
+  claim 0 <= start_of(sizes, earlier) <= start_of(sizes, later) <= sizes.sum()
+  claim earlier == later
+    or start_of(sizes, earlier) + sizes[earlier]
+      == start_of(sizes, earlier + 1)
+      <= start_of(sizes, later)
+}
+
+pub proof fn are_in_range(points: [Point], sizes: [Int]) {
+  require starts_with_layers(points, sizes)
+  claim 0 <= sizes.sum() <= points.size
+
+  unfold starts_with_layers(points, sizes)
+}
+
+pub proof fn layer_at(points: [Point], sizes: [Int], k: Int) {
+  require starts_with_layers(points, sizes), 0 <= k < sizes.size
+
+  spec start = start_of(sizes, k)
+  claim 0 <= start and start + sizes[k] == start_of(sizes, k + 1) <= sizes.sum() <= points.size
+  claim starts_with_hull(points[start..], sizes[k])
+
+  starts_grow(sizes, k, k + 1)
+  unfold starts_with_layers(points, sizes)
+}
+
+pub proof fn none_yet(points: [Point], sizes: [Int]) {
+  require sizes.size == 0
+  claim starts_with_layers(points, sizes)
+
+  unfold starts_with_layers(points, sizes)
+}
+
+pub proof fn one(points: [Point], size: Int) {
+  require starts_with_hull(points, size)
+  claim starts_with_layers(points, [size])
+
+  prove points[0..] == points
+
+  unfold starts_with_layers(points, [size])
+}
+
+pub proof fn first_few(points: [Point], sizes: [Int], count: Int) {
+  require starts_with_layers(points, sizes), 0 <= count <= sizes.size
+  claim starts_with_layers(points, sizes[..count])
+
+  starts_grow(sizes, count, sizes.size)
+  prove every k in 0..count { start_of(sizes[..count], k) == start_of(sizes, k) }
+  unfold starts_with_layers(points, sizes)
+  unfold starts_with_layers(points, sizes[..count])
+}
+
+// What's under the layers can change, if it stays within the last of them or what was there.
+pub proof fn stay(points: [Point], before: [Point], sizes: [Int]) {
+  spec end = sizes.sum()
+  spec last = start_of(sizes, max(sizes.size - 1, 0))
+
+  require starts_with_layers(before, sizes), 0 <= last <= end <= min(points.size, before.size)
+  require points[..end] == before[..end], sizes.size == 0 or covers(before[last..], points[end..])
+
+  claim starts_with_layers(points, sizes)
+
+  prove every k in 0..sizes.size {
+    0 <= start_of(sizes, k) <= points.size
+      and starts_with_hull(points[start_of(sizes, k)..], sizes[k])
+  } by {
+    layer_at(before, sizes, k)
+    starts_grow(sizes, k, sizes.size - 1)
+    start = start_of(sizes, k)
+    layer = before[start..][..sizes[k]]
+    prove points[start..][..sizes[k]] == layer
+    prove every at in start..before.size { is_within(before[at], layer) } by {
+      prove before[at] == before[start..][at - start]
+    }
+
+    cover.covers_through(layer, before[last..], points[end..])
+    prove every at in start..points.size { is_within(points[at], layer) } by {
+      if at < end {
+        prove points[at] == before[at]
+      } else {
+        prove points[at] == points[end..][at - end]
+      }
+    }
+  }
+
+  unfold starts_with_layers(points, sizes)
+}
+
+// More layers are peeled off what the first ones left.
+pub proof fn follow(points: [Point], before: [Point], sizes: [Int], more: [Int]) {
+  spec end = sizes.sum()
+
+  require starts_with_layers(before, sizes), 0 <= end <= min(points.size, before.size)
+  require points[..end] == before[..end], covers(before[end..], points[end..])
+  require starts_with_layers(points[end..], more)
+
+  claim starts_with_layers(points, sizes + more) and (sizes + more).sum() == end + more.sum()
+
+  last = start_of(sizes, max(sizes.size - 1, 0))
+  starts_grow(sizes, max(sizes.size - 1, 0), sizes.size)
+  prove every at in end..before.size { before[last..][at - last] == before[end..][at - end] }
+  cover.covers_more(before[last..], before[end..], points[end..])
+  stay(points, before, sizes)
+  are_in_range(points[end..], more)
+
+  all = sizes + more
+  prove every k in 0..all.size {
+    0 <= start_of(all, k) <= points.size and starts_with_hull(points[start_of(all, k)..], all[k])
+  } by {
+    if k < sizes.size {
+      prove all[..k] == sizes[..k]
+      layer_at(points, sizes, k)
+    } else {
+      prove all[..k] == sizes + more[..k - sizes.size]
+      prove start_of(all, k) == end + start_of(more, k - sizes.size)
+      layer_at(points[end..], more, k - sizes.size)
+      prove points[start_of(all, k)..] == points[end..][start_of(more, k - sizes.size)..]
+    }
+  }
+
+  unfold starts_with_layers(points, all)
+}
+
+// The same, where what was left has only been reordered.
+pub proof fn follow_in_place(points: [Point], before: [Point], sizes: [Int], more: [Int]) {
+  spec end = sizes.sum()
+
+  require starts_with_layers(before, sizes), 0 <= end <= points.size, points.size == before.size
+  require points[..end] == before[..end], is_permutation(points[end..], before[end..])
+  require starts_with_layers(points[end..], more)
+
+  claim starts_with_layers(points, sizes + more) and (sizes + more).sum() == end + more.sum()
+  claim is_permutation(points, before)
+
+  cover.covers_itself(before[end..])
+  cover.covers_reordered(before[end..], before[end..], points[end..])
+  follow(points, before, sizes, more)
+  reorder.in_part(points, before, end, points.size)
+}
+
+pub proof fn keep_the_rules(points: [Point], sizes: [Int]) {
+  require starts_with_layers(points, sizes)
+  claim rules.Layers { sizes }.are_first_in(points)
+
+  prove every k in 0..sizes.size { rules.is_layer(points, start_of(sizes, k), sizes[k]) } by {
+    layer_at(points, sizes, k)
+    polygon.keeps_the_rules(points[start_of(sizes, k)..], sizes[k])
+    prove points[start_of(sizes, k)..][..sizes[k]]
+      == points[start_of(sizes, k)..start_of(sizes, k) + sizes[k]]
+  }
+}
