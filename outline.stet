@@ -8,10 +8,11 @@ pub module
 import ./core/calipers
 import ./core/finish
 import ./core/batch
+import ./core/layers as stages
 import ./core/point
 import ./core/polygon
 import ./core/rectangle
-import ./core/rules
+import ./core/rules { Layers }
 
 // A point is written `Point { x, y }`, and its coordinates can be any i32.
 pub type Point = point.Point
@@ -53,13 +54,31 @@ pub fn peel(edit points: [Point], layers: Size) -> Size {
   claim is_permutation(points, old points)
   claim never allocates
 
+  // Each layer is the hull of what was left, and there are as many as were asked for.
+  claim any found: Layers {
+    found.are_first_in(points)
+      and result == found.sizes.sum()
+      and (found.sizes.size == layers or (found.sizes.size < layers and result == points.size))
+  }
+
   var sizes = [0; batch.max_layers], peeled: Size = 0, left = layers
+  spec var all: [Int] = []
+  proof stages.none_yet(points, all)
   while left > 0 and peeled < points.size {
+    invariant peeled <= points.size and is_permutation(points, old points)
+    invariant all.size + left == layers
+      and peeled == all.sum()
+      and stages.starts_with_layers(points, all)
+
+    spec before = points
     count = min(left, batch.max_layers)
     peeled += batch.peel(edit points[peeled..], edit sizes[..count])
+    proof stages.follow_in_place(points, before, all, sizes[..count])
+    spec all = all + sizes[..count]
     left -= count
   }
 
+  proof stages.keep_the_rules(points, all)
   peeled
 }
 
@@ -69,19 +88,63 @@ pub fn peel_while<E>(edit points: [Point], should_peel: fn([Point]) -> Bool fail
     fails E {
   claim is_permutation(points, old points)
 
-  // Layers are peeled ahead in batches, but never many more than have been accepted.
-  var sizes = [0; batch.max_layers], peeled: Size = 0, accepted = 0
-  while peeled < points.size {
-    count = accepted.clamp(1, batch.max_layers)
-    _ = batch.peel(edit points[peeled..], edit sizes[..count])
-    for corners in sizes[..count] {
-      if corners == 0 or not should_peel(points[peeled..peeled + corners]) { return peeled }
-      peeled += corners
-      accepted += 1
+  // There's a layer for each time that `should_peel` agreed, and each is the hull of what was left.
+  claim if succeeds {
+    any found: Layers {
+      found.are_first_in(points)
+        and result == found.sizes.sum()
+        and found.sizes.size == ask.calls.size - Int(result < points.size)
     }
   }
 
+  // It stops at the first refusal, or else when the points run out.
+  claim before ask(_, _, _) { not ask returned false }
+  claim if succeeds { (result < points.size) == ask returned false }
+
+  // Layers are peeled ahead in batches, but never many more than have been accepted.
+  var sizes = [0; batch.max_layers], peeled: Size = 0, accepted: Size = 0
+  spec var all: [Int] = []
+  proof stages.none_yet(points, all)
+  while peeled < points.size {
+    decreases points.size - peeled
+    invariant accepted <= peeled <= points.size and is_permutation(points, old points)
+    invariant all.size == accepted
+      and peeled == all.sum()
+      and stages.starts_with_layers(points, all)
+    invariant ask.calls.size == accepted and not ask returned false
+
+    spec (before, earlier, start) = (points, all, peeled)
+    count = accepted.clamp(1, batch.max_layers)
+    _ = batch.peel(edit points[peeled..], edit sizes[..count])
+    spec ahead = earlier + sizes[..count]
+    proof stages.follow_in_place(points, before, earlier, sizes[..count])
+    prove ahead[..accepted] == all
+    for number, corners in sizes[..count] {
+      invariant accepted == earlier.size + number
+        and all == ahead[..accepted]
+        and peeled == all.sum()
+      invariant start + number <= peeled <= points.size
+      invariant ask.calls.size == accepted and not ask returned false
+
+      proof stages.next_layer(points, ahead, accepted)
+      if peeled == points.size or not ask(points[peeled..], corners, should_peel) { return peeled }
+      spec all = ahead[..accepted + 1]
+      (peeled, accepted) = (peeled + corners, accepted + 1)
+    }
+
+    prove all == ahead
+  }
+
+  proof stages.keep_the_rules(points, all)
   peeled
+}
+
+// Shows the caller the next layer, which is at the front of the points that are left.
+inline fn ask<E>(rest: [Point], corners: Int, should_peel: fn([Point]) -> Bool fails E) -> Bool
+    fails E {
+  proved require 0 < corners <= rest.size and rules.is_hull(rest[..corners], rest)
+
+  should_peel(rest[..corners])
 }
 
 // Returns the rectangle of least area that holds all the points, at any tilt, or none if there are

@@ -1,9 +1,15 @@
 // Peels several layers at once, which lets them share most of the work.
 
+part proofs/batch
+
+import ./cover { covers, is_within }
 import ./fence { Fence }
 import ./finish
-import ./point { Point }
+import ./layers { starts_with_layers }
+import ./point { Point, points_of }
 import ./pool
+import ./reorder
+import ./rules { start_of }
 import ./sweep
 
 pub const max_layers = 64
@@ -14,56 +20,119 @@ const min_points = 8192
 // Moves a layer to the front for each of `sizes`, says there how many points each has, and returns
 // their total. Once the points have run out, a layer has none.
 pub fn peel(edit points: [Point], edit sizes: [Int]) -> Size {
+  require sizes.size <= max_layers
   claim is_permutation(points, old points)
+  claim result <= points.size
+  claim result == sizes.sum() and starts_with_layers(points, sizes)
 
   var peeled: Size = 0, done: Size = 0
+  proof layers.none_yet(points, sizes[..0])
   for caution in [1, 4] {
+    invariant done <= sizes.size and peeled <= points.size and is_permutation(points, old points)
+    invariant peeled == sizes[..done].sum() and starts_with_layers(points, sizes[..done])
+
     left = sizes.size - done
     if left < 2 or points.size - peeled < min_points { break }
 
-    count = peel_outside_fence(edit points[peeled..], edit sizes[done..], caution * left)
-    peeled += sizes[done..done + count].sum()
-    done += count
+    spec (before, earlier) = (points, sizes[..done])
+    (count, size) = peel_outside_fence(edit points[peeled..], edit sizes[done..], caution * left)
+    proof layers.follow_in_place(points, before, earlier, sizes[done..][..count])
+    prove sizes[..done + count] == earlier + sizes[done..][..count]
+    (peeled, done) = (peeled + size, done + count)
   }
 
-  for edit size in sizes[done..] {
+  for number in done..sizes.size {
+    invariant peeled <= points.size and is_permutation(points, old points)
+    invariant peeled == sizes[..number].sum() and starts_with_layers(points, sizes[..number])
+
+    spec (before, earlier) = (points, sizes[..number])
     size = finish.sweep_and_finish(edit points[peeled..])
+    sizes[number] = size
+    proof layers.one(points[peeled..], size)
+    proof layers.follow_in_place(points, before, earlier, [size])
+    prove sizes[..number + 1] == earlier + [size]
     peeled += size
   }
 
+  prove sizes[..sizes.size] == sizes
   peeled
 }
 
 // Sweeps aside the points that seem to be deeper than some layers, and peels the others for as long
-// as that holds. Returns how many layers came off.
-fn peel_outside_fence(edit points: [Point], edit sizes: [Int], depth: Size) -> Size {
+// as that holds. Returns how many layers came off, and how many points they have.
+fn peel_outside_fence(edit points: [Point], edit sizes: [Int], depth: Size) -> (Size, Size) {
   claim is_permutation(points, old points)
+  claim result.0 <= sizes.size and result.1 <= points.size
+  claim result.1 == sizes[..result.0].sum() and starts_with_layers(points, sizes[..result.0])
 
-  var around_all = Fence.new(), candidates = points.size
+  var around_all = Fence.new()
+  candidates = sweep_behind(edit around_all, edit points, depth)
+
+  // With no fence, the points may well be in line, and have no center to thin them around.
+  posts = around_all.posts()
+  proof layers.none_yet(points, sizes[..0])
+  if posts.is_empty() { return (0, 0) }
+
+  spec swept = points
+  peeled = pool.peel(edit points[..candidates], finish.rough_center(posts), edit sizes)
+  count = count_around(posts, points[..candidates], sizes[..peeled])
+  proof reorder.in_part(points, swept, 0, candidates)
+  proof fence_holds(points, candidates, posts, sizes[..peeled], count)
+  prove sizes[..peeled][..count] == sizes[..count]
+  (count, sizes[..count].sum())
+}
+
+// Grows a fence, and sweeps aside points that are within it. Returns how many are left.
+fn sweep_behind(edit around_all: Fence, edit points: [Point], depth: Size) -> Size {
+  claim is_permutation(points, old points)
+  claim result <= points.size
+  claim covers(around_all.posts(), points[result..])
+
+  var candidates = points.size
   while candidates >= min_points {
+    decreases candidates
+    invariant candidates <= points.size and is_permutation(points, old points)
+    invariant covers(around_all.posts(), points[candidates..])
+
+    spec (earlier, unswept) = (around_all.posts(), points)
     guess = fence.guess(points[..candidates], depth)
     if guess.posts().size < 3 or not around_all.take_in(guess) { break }
 
     // What's left is sampled more densely, which brings the next fence nearer to the surface.
     before = candidates
     candidates = sweep.sweep_inside(edit points[..candidates], guess.posts())
+    proof {
+      reorder.in_part(points, unswept, 0, before)
+      cover.covers_through(around_all.posts(), earlier, unswept[before..])
+      cover.covers_through(around_all.posts(), guess.posts(), points[..before][candidates..])
+      prove points[candidates..] == points[..before][candidates..] + unswept[before..]
+    }
+
     if guess.is_dense or candidates > before / 8 { break }
   }
 
-  // With no fence, the points may well be in line, and have no center to thin them around.
-  posts = around_all.posts()
-  if posts.is_empty() { return 0 }
-
-  peeled = pool.peel(edit points[..candidates], finish.rough_center(posts), edit sizes)
-  count_around(posts, points, sizes[..peeled])
+  candidates
 }
 
 // Counts the layers that enclose the posts, and so are right. Each layer encloses the next one.
 fn count_around(posts: [Point], points: [Point], sizes: [Int]) -> Size {
+  proved require starts_with_layers(points, sizes)
+  claim result <= sizes.size
+  claim result == 0 or covers(points[start_of(sizes, result - 1)..], posts)
+
+  proof layers.are_in_range(points, sizes)
   var end = sizes.sum()
   for number, size in reverse sizes {
+    invariant end == start_of(sizes, number)
+
+    proof layers.layer_at(points, sizes, number)
     layer = points[end - size..end]
-    if posts.all(post => finish.encloses(layer, post)) { return number + 1 }
+    prove points_of(layer) == layer and layer == points[end - size..][..size]
+    if posts.all(post => finish.encloses(layer, post)) {
+      proof cover.covers_more(points[end - size..], layer, posts)
+      return number + 1
+    }
+
     end -= size
   }
 

@@ -2,15 +2,18 @@
 // swept aside until they've been peeled. A wrong guess only costs time, since each layer is
 // checked.
 
+import ./cover { covers }
 import ./finish
 import ./point { Point }
 import ./sweep { max_sample }
 
 const max_posts = 256
 
+type PostCount = Int where 0 <= it <= 2 * max_posts
+
 pub type Fence {
   room: [Point; 2 * max_posts] = [Point { x: 0, y: 0 }; 2 * max_posts],
-  size: Size = 0,
+  size: PostCount = 0,
 
   // Whether much of the sample was on its hull, so that another sweep wouldn't gain anything.
   pub readonly is_dense: Bool = false,
@@ -97,10 +100,21 @@ fn drawn_in(point: Point, center: Point) -> Point {
 
 // Grows to take in another fence, unless that would take too many posts.
 pub fn Fence.take_in(edit self, other: Fence) -> Bool {
+  claim if result {
+    covers(@posts(), (old self).posts()) and covers(@posts(), other.posts())
+  } else {
+    @posts() == (old self).posts()
+  }
+
   size = @size + other.size
   if size > @room.size { return false }
   @room[@size..size].copy_from(other.posts())
+
+  spec both = @room[..size]
+  prove both == (old self).posts() + other.posts()
   @size = finish.hull(edit @room[..size])
+  prove @room[..size][..@size] == @posts()
+  proof cover.covers_reordered(@posts(), @room[..size], both)
   true
 }
 

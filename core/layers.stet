@@ -172,3 +172,20 @@ pub proof fn keep_the_rules(points: [Point], sizes: [Int]) {
       == points[start_of(sizes, k)..start_of(sizes, k) + sizes[k]]
   }
 }
+
+// What someone who has been shown some of the layers can be told about those, and the next.
+pub proof fn next_layer(points: [Point], sizes: [Int], count: Int) {
+  require starts_with_layers(points, sizes), 0 <= count < sizes.size
+
+  spec start = sizes[..count].sum()
+  claim rules.Layers { sizes: sizes[..count] }.are_first_in(points)
+  claim 0 <= start and start + sizes[count] == sizes[..count + 1].sum() <= points.size
+  claim (sizes[count] == 0) == (start == points.size) and sizes[count] >= 0
+  claim rules.is_hull(points[start..][..sizes[count]], points[start..])
+
+  first_few(points, sizes, count)
+  keep_the_rules(points, sizes[..count])
+  layer_at(points, sizes, count)
+  polygon.has_corners(points[start..], sizes[count])
+  polygon.keeps_the_rules(points[start..], sizes[count])
+}

@@ -1,0 +1,26 @@
+// Why a layer that encloses the fence is a layer of all the points, and so is each one before it.
+
+part of batch
+
+proof fn fence_holds(points: [Point], candidates: Int, posts: [Point], sizes: [Int], count: Int) {
+  require 0 <= candidates <= points.size, covers(posts, points[candidates..])
+  require starts_with_layers(points[..candidates], sizes), 0 <= count <= sizes.size
+  require count == 0
+    or (0 <= start_of(sizes, count - 1) <= candidates
+      and covers(points[..candidates][start_of(sizes, count - 1)..], posts))
+  claim starts_with_layers(points, sizes[..count]) and 0 <= sizes[..count].sum() <= points.size
+
+  if count == 0 {
+    layers.none_yet(points, sizes[..count])
+    return
+  }
+
+  (front, last, end) = (points[..candidates], start_of(sizes, count - 1), start_of(sizes, count))
+  layers.layer_at(front, sizes, count - 1)
+  layers.first_few(front, sizes, count)
+  cover.covers_through(front[last..], posts, points[candidates..])
+  cover.covers_itself(front[last..])
+  prove points[end..] == front[last..][end - last..] + points[candidates..]
+  prove start_of(sizes[..count], count - 1) == last
+  layers.stay(points, front, sizes[..count])
+}
