@@ -75,6 +75,14 @@ pub proof fn turns_left(corners: [Point], at: Int) {
   unfold is_polygon(corners)
 }
 
+pub proof fn is_on_the_left(corners: [Point], at: Int, corner: Point) {
+  require is_polygon(corners), 0 <= at < corners.size, corners.has(corner)
+  claim turn(corners[at], corner_at(corners, at + 1), corner) >= 0
+
+  unfold is_polygon(corners)
+  chain.turns_agree(corners[at], corner_at(corners, at + 1), corner)
+}
+
 pub proof fn has_no_duplicates(corners: [Point]) {
   require is_polygon(corners)
   claim every later in 0..corners.size {
