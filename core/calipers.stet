@@ -3,7 +3,9 @@
 // One side of that rectangle lies on an edge of the hull. So each edge is tried in turn, while
 // three markers follow it around, at the corners that the other three sides touch.
 
+import masks
 import ./estimate
+import ./packed { lanes }
 import ./point { Point }
 import ./rectangle { Direction, Rectangle }
 
@@ -20,11 +22,17 @@ pub fn tightest(corners: [Point]) -> Rectangle {
   if corners.size == 1 { return rectangle.around(corners, Direction { x: 1, y: 0 }) }
 
   var best: Rectangle? = none
-  is_small = estimate.each_contender(corners, at => {
-    best = better(rectangle.around(corners, lowest_terms(edge(corners, at))), best)
-  })
+  contenders = estimate.contenders(corners) else return rotate(corners)
+  for row in 0..corners.size.ceil_div(lanes) {
+    var left = u64(contenders[row])
+    while left != 0 {
+      at = row * lanes + masks.first_set_bit(left)
+      best = better(rectangle.around(corners, lowest_terms(edge(corners, at))), best)
+      left = masks.clear_first_set_bit(left)
+    }
+  }
 
-  if is_small { best else panic("some edge has the least estimate") } else { rotate(corners) }
+  best else panic("some edge has the least estimate")
 }
 
 // Does tightest's job for a hull of any size.

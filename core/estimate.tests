@@ -13,14 +13,14 @@ fn plain_area(corners: [Point], at: Size) -> F64 {
 fn length(numbers: [Int]) -> F64 { F64((numbers.max() else 0) - (numbers.min() else 0)) }
 
 fn expect_only_the_tightest_contend(corners: [Point]) {
-  var contenders = List<Size>()
-  expect each_contender(corners, at => contenders.push(at))
+  marks = contenders(corners) else panic("the hull is small and narrow")
 
   areas = List.filled_by(corners.size, at => plain_area(corners, at))
   least = areas.min() else panic("there are corners")
   for at, area in areas {
-    if area <= least * (1.0 + 1e-12) { expect contenders.has(at) }
-    if area > least * 1.000_01 { expect not contenders.has(at) }
+    contends = (marks[at / lanes] >> (at % lanes)) & 1 == 1
+    if area <= least * (1.0 + 1e-12) { expect contends }
+    if area > least * 1.000_01 { expect not contends }
   }
 }
 
@@ -41,5 +41,5 @@ test "hulls around each size of room are estimated" {
 
 test "a hull that's too wide is left alone" {
   wide = samples.points([(0, 0), (i32(each(reach, 1 << 16)), 0), (0, 1)])
-  expect not each_contender(wide, _ => panic("it isn't called"))
+  expect contenders(wide) is none
 }
