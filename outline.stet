@@ -12,7 +12,7 @@ import ./core/layers as stages
 import ./core/point
 import ./core/polygon
 import ./core/rectangle
-import ./core/rules { Layers }
+import ./core/rules
 
 // A point is written `Point { x, y }`, and its coordinates can be any i32.
 pub type Point = point.Point
@@ -28,6 +28,10 @@ pub type Position = rectangle.Position
 pub type Direction = rectangle.Direction
 pub type Extent = rectangle.Extent
 pub type Offset = rectangle.Offset
+
+// For claims: any rectangle at all, and the sizes of some layers.
+pub type Frame = rules.Frame
+pub type Layers = rules.Layers
 
 // Rearranges the points so that the corners of their convex hull come first, and returns how many
 // corners there are. They run counterclockwise from the leftmost point, or the lowest of those if

@@ -1,8 +1,13 @@
 // A rectangle at any tilt, held exactly. Its corners are seldom at whole coordinates, so it's
 // described by a direction and by how far it reaches along and across that.
 
+part proofs/rectangle
+
 import cpu/simd512
+import ./cover
+import ./measure { Vector, reach }
 import ./point { Point }
+import ./rules { Frame }
 
 // The difference between two coordinates.
 pub type Offset = Int where -(1 << 32) < it < 1 << 32
@@ -22,11 +27,26 @@ pub type Rectangle {
   pub readonly along: Extent,
   pub readonly across: Extent,
 }
+  claim -@direction.x < @direction.y <= @direction.x
+  claim @along.is_within_range(@direction) and @across.is_within_range(@direction)
 
 Rectangle is Equal
 
+pub spec fn Rectangle.frame(self) -> Frame {
+  Frame {
+    x: @direction.x,
+    y: @direction.y,
+    left: @along.low,
+    right: @along.high,
+    bottom: @across.low,
+    top: @across.high,
+  }
+}
+
 // Whether a point is inside the rectangle or on its border. This is exact.
 pub fn Rectangle.contains(self, point: Point) -> Bool {
+  claim result == @frame().holds(point)
+
   offset = from_origin(point)
   @along.low <= @direction.dot(offset) <= @along.high
     and @across.low <= @direction.cross(offset) <= @across.high
@@ -64,48 +84,70 @@ fn Rectangle.at(self, along: F64, across: F64) -> Position {
 // The least rectangle that holds the points and has a side in this direction.
 internal fn around(points: [Point], side: Direction) -> Rectangle {
   require not points.is_empty(), side.x != 0 or side.y != 0
+  claim result.fits(points) and result.direction == side.nearest_to_level()
 
   direction = side.nearest_to_level()
-  if direction.x <= i32.max_value() { return around_in_64_bits(points, direction) }
-
-  Rectangle {
-    direction,
-    along: extent(points, offset => direction.dot(offset)),
-    across: extent(points, offset => direction.cross(offset)),
+  (along, across) = if direction.x <= i32.max_value() {
+    extents_in_64_bits(points, direction)
+  } else {
+    extents(points, direction)
   }
+
+  proof extent_is_in_range(along, points, direction, direction.vector())
+  proof extent_is_in_range(across, points, direction, direction.vector().left())
+  Rectangle { direction, along, across }
 }
 
-// Does around's job for a direction that's nearest to level, and short.
-simd fn around_in_64_bits(points: [Point], direction: Direction) -> Rectangle {
-  require direction.y.abs() <= direction.x <= i32.max_value()
+// How far the points reach along a direction, and across it.
+fn extents(points: [Point], direction: Direction) -> (Extent, Extent) {
+  require not points.is_empty()
+  claim result.0.fits(points, direction.vector())
+    and result.1.fits(points, direction.vector().left())
+
+  var left = i128.max_value(), right = i128.min_value()
+  var bottom = i128.max_value(), top = i128.min_value()
+  for at, point in points {
+    invariant has_range(left, right, i128.max_value(), points, at, direction.vector())
+    invariant has_range(bottom, top, i128.max_value(), points, at, direction.vector().left())
+
+    (along, across) = (direction.dot(from_origin(point)), direction.cross(from_origin(point)))
+    prove along == direction.vector().level(point)
+      and across == direction.vector().left().level(point)
+    (left, right) = (min(left, along), max(right, along))
+    (bottom, top) = (min(bottom, across), max(top, across))
+  }
+
+  proof range_fits(left, right, i128.max_value(), points, direction.vector())
+  proof range_fits(bottom, top, i128.max_value(), points, direction.vector().left())
+  (Extent { low: left, high: right }, Extent { low: bottom, high: top })
+}
+
+// The same, for a direction that's nearest to level, and short.
+simd fn extents_in_64_bits(points: [Point], direction: Direction) -> (Extent, Extent) {
+  require not points.is_empty(), -direction.x < direction.y <= direction.x <= i32.max_value()
+  claim result.0.fits(points, direction.vector())
+    and result.1.fits(points, direction.vector().left())
 
   simd512.enable()
 
   (x, y) = (i32(direction.x), i32(direction.y))
   var left = Int.max_value(), right = Int.min_value()
   var bottom = Int.max_value(), top = Int.min_value()
-  for point in points {
+  for at, point in points {
+    invariant has_range(left, right, Int.max_value(), points, at, direction.vector())
+    invariant has_range(bottom, top, Int.max_value(), points, at, direction.vector().left())
+
     along = Int(x) * point.x + Int(y) * point.y
     across = Int(x) * point.y - Int(y) * point.x
+    prove along == direction.vector().level(point)
+      and across == direction.vector().left().level(point)
     (left, right) = (min(left, along), max(right, along))
     (bottom, top) = (min(bottom, across), max(top, across))
   }
 
-  Rectangle {
-    direction,
-    along: Extent { low: left, high: right },
-    across: Extent { low: bottom, high: top },
-  }
-}
-
-inline fn extent(points: [Point], measure: fn(Direction) -> i128) -> Extent {
-  var low = i128.max_value(), high = i128.min_value()
-  for point in points {
-    value = measure(from_origin(point))
-    (low, high) = (min(low, value), max(high, value))
-  }
-
-  Extent { low, high }
+  proof range_fits(left, right, Int.max_value(), points, direction.vector())
+  proof range_fits(bottom, top, Int.max_value(), points, direction.vector().left())
+  (Extent { low: left, high: right }, Extent { low: bottom, high: top })
 }
 
 internal fn Extent.size(self) -> i128 { @high - @low }
@@ -122,7 +164,9 @@ internal inline fn Direction.cross(self, other: Direction) -> i128 {
 fn Direction.length(self) -> F64 { F64(@x).hypot(F64(@y)) }
 
 // Turns by right angles until the angle is more than -45 degrees, and at most 45.
-fn Direction.nearest_to_level(self) -> Direction {
+internal fn Direction.nearest_to_level(self) -> Direction {
+  claim if @x != 0 or @y != 0 { -result.x < result.y <= result.x }
+
   if -@x < @y <= @x {
     self
   } else if -@y <= @x < @y {

@@ -30,6 +30,31 @@ pub spec fn start_of(sizes: [Int], layer: Int) -> Int {
   sizes[..layer].sum()
 }
 
+// Any rectangle, with a side in the direction (x, y). Its sides' places are measured along and
+// across that, in units of one over its length, so they can be as fine as you like.
+pub spec data Frame { x: Int, y: Int, left: Int, right: Int, bottom: Int, top: Int }
+
+pub spec fn Frame.holds(self, point: Point) -> Bool {
+  @left <= @x * point.x + @y * point.y <= @right and @bottom <= @x * point.y - @y * point.x <= @top
+}
+
+pub spec fn Frame.holds_all(self, points: [Point]) -> Bool {
+  (@x != 0 or @y != 0) and every point in points { @holds(point) }
+}
+
+// A frame's area is its width times its height, over the square of its direction's length.
+pub spec fn Frame.is_no_larger(self, other: Frame) -> Bool {
+  (@right - @left) * (@top - @bottom) * (other.x * other.x + other.y * other.y)
+    <= (other.right - other.left) * (other.top - other.bottom) * (@x * @x + @y * @y)
+}
+
+// Whether it holds all the points, and no smaller rectangle does, at any tilt.
+pub spec fn Frame.is_tightest(self, points: [Point]) -> Bool {
+  @holds_all(points) and every other: Frame {
+    if other.holds_all(points) { @is_no_larger(other) }
+  }
+}
+
 // Whether a point is in or on a convex polygon, which may be only a segment or a point.
 pub spec fn encloses(corners: [Point], point: Point) -> Bool {
   if corners.size == 0 { return false }
