@@ -3,78 +3,199 @@
 // One side of that rectangle lies on an edge of the hull. So each edge is tried in turn, while
 // three markers follow it around, at the corners that the other three sides touch.
 
+part proofs/calipers
+
 import masks
-import ./estimate
+import ./edges { beats_every_edge, edge_at, has_edges }
+import ./estimate { Contenders }
+import ./headings { can_climb, facing, is_in_place, is_not_past }
+import ./measure { Vector, is_as_tight, reach, scaled_area, span }
 import ./packed { lanes }
 import ./point { Point }
+import ./polygon { corner_at, is_polygon }
 import ./rectangle { Direction, Rectangle }
 
 // An exact area, which is `whole + remainder / divisor`.
-type Area { whole: i128, remainder: i128, divisor: i128 }
+type Area { whole: Whole, remainder: i128, divisor: i128 } where 0 <= remainder < divisor
 
-// An estimate in floats is far nearer than this to its area.
-const tolerance = 1.0 + 1e-12
+// No rectangle that fits points has a larger area than this.
+type Whole = i128 where 0 <= it <= 1 << 65
+
+const level = Direction { x: 1, y: 0 }
 
 // The corners are a hull's, counterclockwise.
 pub fn tightest(corners: [Point]) -> Rectangle {
   require not corners.is_empty()
+  proved require is_polygon(corners)
+  claim rectangle.is_best_fit(result, corners)
 
-  if corners.size == 1 { return rectangle.around(corners, Direction { x: 1, y: 0 }) }
+  if corners.size == 1 {
+    proof a_point_has_no_area(corners, level.vector())
+    return rectangle.around(corners, level)
+  }
+
+  best = if estimate.contenders(corners) is some(marks) { best_of(corners, marks) } else { none }
+  found = best else rotate(corners)
+  proof beats_every_tilt(corners, found.direction.vector())
+  found
+}
+
+// Measures the edges that have a bit.
+inline fn best_of(corners: [Point], contenders: Contenders) -> Rectangle? {
+  proved require has_edges(corners) and estimate.has_the_tightest(contenders, corners)
+  claim result is some(found)
+    and found.fits(corners)
+    and beats_every_edge(corners, found.direction.vector())
+
+  spec goal = tightest_edge(corners, corners.size)
+  proof about_tightest_edge(corners, corners.size)
+  prove has_bit(contenders[goal / lanes], goal % lanes)
 
   var best: Rectangle? = none
-  contenders = estimate.contenders(corners) else return rotate(corners)
-  for row in 0..corners.size.ceil_div(lanes) {
+  for row in 0..(corners.size + lanes - 1) / lanes {
+    invariant best is none or (best is some(found) and found.fits(corners))
+    invariant row <= goal / lanes or (best is some(found) and beats_edge(found, corners, goal))
+
     var left = u64(contenders[row])
     while left != 0 {
+      invariant best is none or (best is some(found) and found.fits(corners))
+      invariant row < goal / lanes
+        or (row == goal / lanes and has_bit(left, goal % lanes))
+        or (best is some(found) and beats_edge(found, corners, goal))
+
       at = row * lanes + masks.first_set_bit(left)
-      best = better(rectangle.around(corners, lowest_terms(edge(corners, at))), best)
+      proof edges.about_edge(corners, at)
+      candidate = fit(corners, edge(corners, at))
+      winner = if best is some(rival) {
+        better(candidate, rival, proof_only(corners))
+      } else {
+        candidate
+      }
+
+      proof stays_as_tight(winner, candidate, corners, edge_at(corners, at))
+      proof if best is some(rival) {
+        stays_as_tight(winner, rival, corners, edge_at(corners, goal))
+      }
+
+      best = winner
       left = masks.clear_first_set_bit(left)
     }
   }
 
-  best else panic("some edge has the least estimate")
+  proof if best is some(found) {
+    beats_all_through(corners, found.direction.vector(), edge_at(corners, goal))
+  }
+
+  best
 }
 
 // Does tightest's job for a hull of any size.
 fn rotate(corners: [Point]) -> Rectangle {
   require corners.size >= 2
+  proved require has_edges(corners)
+  claim result.fits(corners) and beats_every_edge(corners, result.direction.vector())
 
   // The markers only ever move forward, so they count on into a second lap.
   var ahead: Size = 0, opposite: Size = 0, behind: Size = 0
-  var best: Rectangle? = none, limit = F64.infinity()
+  var best = rectangle.around(corners, level), limit = exact_area(best).whole
+  proof headings.starts_behind(corners, 0, 1)
   for at in 0..corners.size {
+    invariant best.fits(corners) and is_under(best, limit + 1)
+    invariant every done in 0..at { beats_edge(best, corners, done) }
+    invariant ahead >= at and is_not_past(corners, at, 1, ahead)
+    invariant is_not_past(corners, at, 2, opposite) and is_not_past(corners, at, 3, behind)
+
     side = edge(corners, at)
-    while side.dot(edge(corners, ahead)) > 0 { ahead += 1 }
-    opposite = max(opposite, ahead)
-    while side.cross(edge(corners, opposite)) > 0 { opposite += 1 }
-    behind = max(behind, opposite)
-    while side.dot(edge(corners, behind)) < 0 { behind += 1 }
+    ahead = climb(corners, ahead, side, proof_only(at), proof_only(1))
+    proof hands_on(corners, at, 1, ahead, opposite)
+    opposite =
+      climb(corners, max(opposite, ahead), side.turned_left(), proof_only(at), proof_only(2))
+    proof hands_on(corners, at, 2, opposite, behind)
+    behind = climb(
+      corners,
+      max(behind, opposite),
+      side.turned_left().turned_left(),
+      proof_only(at),
+      proof_only(3),
+    )
+    proof hands_on(corners, at, 3, behind, behind)
 
     (bottom, top) = (corners[at], corner(corners, opposite))
     (back, front) = (corner(corners, behind), corner(corners, ahead))
-    area = roughly(side.dot(between(back, front))) * roughly(side.cross(between(bottom, top)))
-      / roughly(side.dot(side))
-    if area > limit { continue }
+    proof markers_touch(corners, at, ahead, opposite, behind)
+    if is_over(
+      side.dot(between(back, front)),
+      side.cross(between(bottom, top)),
+      side.dot(side),
+      limit,
+    ) {
+      proof loses_to(best, corners, side.vector(), limit + 1)
+      continue
+    }
 
-    limit = min(limit, area * tolerance)
-    best = better(rectangle.around([bottom, front, top, back], side), best)
+    candidate = rectangle.around([bottom, front, top, back], side)
+    proof fits_them_all(candidate, corners, [bottom, front, top, back], side)
+    spec rival = best
+    best = better(candidate, best, proof_only(corners))
+    limit = exact_area(best).whole
+    proof stays_as_tight(best, candidate, corners, side.vector())
+    prove every done in 0..at { beats_edge(best, corners, done) } by {
+      stays_as_tight(best, rival, corners, edge_at(corners, done))
+    }
   }
 
-  winner = best else panic("the first edge is under the limit")
-  rectangle.around(corners, lowest_terms(winner.direction))
+  found = fit(corners, best.direction)
+  proof beats_all_through(corners, found.direction.vector(), best.direction.vector())
+  found
 }
 
-// Converting all 128 bits is slow, and seldom needed.
-inline fn roughly(number: i128) -> F64 {
-  if Int.of(number) is some(narrow) { F64(narrow) } else { F64(number) }
+// Moves a marker on for as long as that takes it farther in a direction.
+inline fn climb(
+  corners: [Point],
+  from: Size,
+  way: Direction,
+  at: ProofOnly<Int>,
+  side: ProofOnly<Int>,
+) -> Size {
+  proved require has_edges(corners) and 0 <= at < corners.size and 1 <= side <= 3
+  proved require can_climb(corners, at, side, from) and way.vector() == facing(corners, at, side)
+  claim is_in_place(corners, at, side, result)
+
+  var marker = from
+  loop {
+    decreases 2 * corners.size - marker
+    invariant can_climb(corners, at, side, marker)
+
+    proof headings.climbs(corners, at, side, marker)
+    if way.dot(edge(corners, marker)) <= 0 { return marker }
+    marker += 1
+  }
+}
+
+// Whether `width * height / norm` is surely over `limit + 1`. Only the few edges that are over 2^30
+// long are too large to tell.
+inline fn is_over(width: i128, height: i128, norm: i128, limit: Whole) -> Bool {
+  claim if result { width * height > (limit + 1) * norm }
+
+  Int.of(width) is some(narrow_width)
+    and Int.of(height) is some(narrow_height)
+    and 0 <= norm < 1 << 61
+    and i128(narrow_width) * narrow_height > (limit + 1) * Int(norm)
 }
 
 inline fn corner(corners: [Point], at: Size) -> Point {
+  require not corners.is_empty()
+  claim result == corner_at(corners, at)
+
   lapped = if at < corners.size { at } else { at - corners.size }
+  prove lapped % corners.size == at % corners.size
   corners[if lapped < corners.size { lapped } else { lapped % corners.size }]
 }
 
 inline fn edge(corners: [Point], at: Size) -> Direction {
+  require not corners.is_empty()
+  claim result.vector() == edge_at(corners, at)
+
   between(corner(corners, at), corner(corners, at + 1))
 }
 
@@ -82,14 +203,46 @@ inline fn between(start: Point, end: Point) -> Direction {
   Direction { x: Int(end.x) - start.x, y: Int(end.y) - start.y }
 }
 
-fn better(candidate: Rectangle, best: Rectangle?) -> Rectangle {
-  rival = best else return candidate
+// The rectangle along a side, with its direction in lowest terms.
+fn fit(corners: [Point], side: Direction) -> Rectangle {
+  require not corners.is_empty(), side.x != 0 or side.y != 0
+  claim result.fits(corners) and is_as_tight(corners, result.direction.vector(), side.vector())
+
+  factor = side.x.gcd(side.y)
+  lowest = Direction { x: side.x / factor, y: side.y / factor }
+  prove lowest.vector().times(factor) == side.vector()
+  proof {
+    measure.parallels_tie(corners, lowest.vector(), side.vector())
+    rectangle.level_side_ties(corners, lowest)
+    measure.tight_through(
+      corners,
+      lowest.nearest_to_level().vector(),
+      lowest.vector(),
+      side.vector(),
+    )
+  }
+
+  rectangle.around(corners, lowest)
+}
+
+fn better(candidate: Rectangle, rival: Rectangle, corners: ProofOnly<List<Point>>) -> Rectangle {
+  proved require candidate.fits(corners) and rival.fits(corners)
+  claim result == candidate or result == rival
+  claim is_as_tight(corners, result.direction.vector(), candidate.direction.vector())
+  claim is_as_tight(corners, result.direction.vector(), rival.direction.vector())
+
+  proof rectangle.has_its_area(candidate, corners)
+  proof rectangle.has_its_area(rival, corners)
   if candidate.direction != rival.direction and beats(candidate, rival) { candidate } else { rival }
 }
 
 // Symmetric artwork has several tightest rectangles. The one that's nearest to level wins, and of
 // two that are as near, the one that's tilted counterclockwise.
 fn beats(a: Rectangle, b: Rectangle) -> Bool {
+  spec a_scaled = product(a) * b.direction.vector().norm()
+  spec b_scaled = product(b) * a.direction.vector().norm()
+  claim if result { a_scaled <= b_scaled } else { b_scaled <= a_scaled }
+
   (a_area, b_area) = (exact_area(a), exact_area(b))
   if a_area.is_less(b_area) { return true }
   if b_area.is_less(a_area) { return false }
@@ -99,22 +252,26 @@ fn beats(a: Rectangle, b: Rectangle) -> Bool {
 }
 
 fn exact_area(candidate: Rectangle) -> Area {
+  claim result.numerator() == product(candidate)
+    and result.divisor == candidate.direction.vector().norm()
+  claim product(candidate) < (result.whole + 1) * result.divisor
+
   (along, across) = (candidate.along.size(), candidate.across.size())
   divisor = candidate.direction.dot(candidate.direction)
+  prove divisor == candidate.direction.vector().norm() and 0 < divisor < 1 << 65
+  proof area_is_in_range(along, across, candidate.direction.vector())
   whole = along.mul_div(across, divisor, :floor) else panic("no area is over 2^65")
 
   // The products can pass 128 bits, but their difference is less than the divisor.
+  prove 0 <= along * across - whole * divisor < divisor
   Area { whole, remainder: along *% across -% whole *% divisor, divisor }
 }
 
 fn Area.is_less(self, other: Area) -> Bool {
-  if @whole != other.whole { return @whole < other.whole }
-  scaled =
-    @remainder.mul_div(other.divisor, @divisor, :floor) else panic("it's less than a divisor")
-  scaled < other.remainder
-}
+  claim result == (@numerator() * other.divisor < other.numerator() * @divisor)
 
-fn lowest_terms(direction: Direction) -> Direction {
-  factor = direction.x.gcd(direction.y)
-  Direction { x: direction.x / factor, y: direction.y / factor }
+  proof areas_compare(self, other)
+  if @whole != other.whole { return @whole < other.whole }
+  scaled = other.divisor.mul_div(@remainder, @divisor, :floor) else never
+  scaled < other.remainder
 }

@@ -161,6 +161,8 @@ internal inline fn Direction.cross(self, other: Direction) -> i128 {
   i128(@x) * other.y - i128(@y) * other.x
 }
 
+internal inline fn Direction.turned_left(self) -> Direction { Direction { x: -@y, y: @x } }
+
 fn Direction.length(self) -> F64 { F64(@x).hypot(F64(@y)) }
 
 // Turns by right angles until the angle is more than -45 degrees, and at most 45.
