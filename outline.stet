@@ -6,6 +6,7 @@
 pub module
 
 import ./core/calipers
+import ./core/cover
 import ./core/finish
 import ./core/batch
 import ./core/layers as stages
@@ -159,9 +160,23 @@ inline fn ask<E>(rest: [Point], corners: Int, should_peel: fn([Point]) -> Bool f
 pub fn tightest_rectangle(edit points: [Point]) -> Rectangle? {
   claim is_permutation(points, old points)
   claim never allocates
-  tested claim (result is none) == points.is_empty()
-  tested claim if result is some(found) { points.all(each_point => found.contains(each_point)) }
+  claim (result is none) == points.is_empty()
+  claim if result is some(found) { found.frame().is_tightest(points) }
+  claim if result is some(found) { points.all(each_point => found.contains(each_point)) }
+  claim any corners in 0..=points.size { rules.is_hull(points[..corners], points) }
 
-  corners = if finish.is_finished(points) { points.size } else { hull(edit points) }
-  if corners == 0 { none } else { calipers.tightest(points[..corners]) }
+  proof cover.covers_members(points[..points.size], points)
+  prove points[..points.size] == points
+  corners = if finish.is_finished(points) {
+    points.size
+  } else {
+    finish.sweep_and_finish(edit points)
+  }
+
+  proof polygon.keeps_the_rules(points, corners)
+  if corners == 0 { return none }
+
+  found = calipers.tightest(points[..corners])
+  proof rectangle.keeps_the_rules(found, points, corners)
+  found
 }

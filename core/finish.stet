@@ -119,26 +119,44 @@ pub fn encloses<T: Located + Plain>(corners: [T], point: Point) -> Bool {
 // Whether the points are already just a hull's corners, as `hull` would arrange them. It says no
 // for a hull that has no area, or that has an edge longer than 32 bits can hold.
 pub simd fn is_finished(points: [Point]) -> Bool {
+  claim if result { points.size >= 3 and is_polygon(points) }
+
   simd512.enable()
 
   if points.size < 3 { return false }
   last = points.size - 1
-  height(points[last], points[1], points[0]) > 0
+  goes_round = height(points[last], points[1], points[0]) > 0
     and is_later_corner(points[last - 1], points[last], points[0])
     and marks.first_where(
       0,
       last - 1,
       at => not is_later_corner(points[at], points[at + 1], points[at + 2]),
     ) == last - 1
+  proof if goes_round {
+    prove every at in 2..points.size { is_later_corner(points[at - 2], points[at - 1], points[at]) }
+    polygon.goes_once_round(points)
+  }
+
+  goes_round
 }
 
 // Whether a path turns left at b, and doesn't begin a lap there by turning from leftward to
 // rightward.
 inline fn is_later_corner(a: Point, b: Point, c: Point) -> Bool {
+  claim if result { polygon.goes_on_round(a, b, c) }
+
   (in_x, in_y, out_x, out_y) = (b.x -% a.x, b.y -% a.y, c.x -% b.x, c.y -% b.y)
   wraps = wrap_bit(b.x, a.x) | wrap_bit(b.y, a.y) | wrap_bit(c.x, b.x) | wrap_bit(c.y, b.y)
+  prove if wraps >= 0 {
+    in_x == b.x - a.x and in_y == b.y - a.y and out_x == c.x - b.x and out_y == c.y - b.y
+  }
+
   (wraps >= 0) & ((in_x > 0) | (out_x <= 0)) & (Int(in_x) * out_y > Int(in_y) * out_x)
 }
 
 // Negative if `a - b` doesn't fit.
-inline fn wrap_bit(a: i32, b: i32) -> i32 { (a ^ b) & (a ^ (a -% b)) }
+inline fn wrap_bit(a: i32, b: i32) -> i32 {
+  claim (result >= 0) == (a -% b == a - b)
+
+  (a ^ b) & (a ^ (a -% b))
+}

@@ -349,3 +349,107 @@ pub proof fn halves_join(corners: [Point], middle: Int) {
 
   unfold is_polygon(corners)
 }
+
+// Once a convex path stops getting farther outside the edge that joins its ends, it comes nearer.
+proof fn comes_back(points: [Point], way: Bool, at: Int) {
+  require is_convex(points, way), 0 < at < points.size - 1
+
+  spec (first, last) = (points[0], points[points.size - 1])
+
+  require turn(first, last, points[at - 1]) <= turn(first, last, points[at])
+  decreases points.size - at
+
+  claim turn(first, last, points[at]) < 0
+
+  progress_grows(points, way, 0, points.size - 1)
+  keeps_turning(way, first, last, points[at - 1], points[at], points[at + 1])
+  chain.turns_agree(first, last, last)
+  if at + 2 < points.size { comes_back(points, way, at + 1) }
+}
+
+proof fn bulges(points: [Point], way: Bool, at: Int) {
+  require is_convex(points, way), 0 < at < points.size - 1
+
+  spec (first, last) = (points[0], points[points.size - 1])
+
+  decreases at
+
+  claim is_beyond(points[at], first, last)
+
+  progress_grows(points, way, 0, at)
+  progress_grows(points, way, at, points.size - 1)
+  chain.turns_agree(first, last, last)
+  if at > 1 { bulges(points, way, at - 1) }
+  if turn(first, last, points[at - 1]) <= turn(first, last, points[at]) {
+    comes_back(points, way, at)
+  }
+}
+
+// Whether a path turns left at b, and doesn't turn there from leftward to rightward.
+pub spec fn goes_on_round(a: Point, b: Point, c: Point) -> Bool {
+  turn(a, b, c) > 0 and (a.x < b.x or c.x <= b.x)
+}
+
+proof fn keeps_falling(a: Point, b: Point, c: Point) {
+  require goes_on_round(a, b, c)
+  claim a != b and b != c and (rises(a, b) or rises(c, b))
+
+  chain.turns_agree(a, b, c)
+  chain.turns_agree(a, c, c)
+  if not rises(a, b) and b.x == c.x { prove turn(a, b, c) == (Int(b.x) - a.x) * (Int(c.y) - b.y) }
+}
+
+// How many steps a path rises for.
+spec fn rising_steps(ring: [Point], count: Int) -> Int {
+  require 0 <= count < ring.size
+  claim 0 <= result <= count and every at in 0..result { rises(ring[at], ring[at + 1]) }
+  claim result == count or not rises(ring[result], ring[result + 1])
+
+  if count == 0 { return 0 }
+  earlier = rising_steps(ring, count - 1)
+  if earlier == count - 1 and rises(ring[earlier], ring[count]) { count } else { earlier }
+}
+
+// A path that goes on round until it's back at its start is a polygon.
+pub proof fn goes_once_round(corners: [Point]) {
+  require corners.size >= 3
+
+  spec size = corners.size
+
+  require every at in 2..size { goes_on_round(corners[at - 2], corners[at - 1], corners[at]) }
+  require goes_on_round(corners[size - 2], corners[size - 1], corners[0])
+
+  claim is_polygon(corners)
+
+  ring = corners + [corners[0]]
+  middle = rising_steps(ring, size)
+  prove every at in 2..size + 1 { goes_on_round(ring[at - 2], ring[at - 1], ring[at]) }
+  prove every at in 1..size {
+    ring[at - 1] != ring[at]
+      and ring[at] != ring[at + 1]
+      and (rises(ring[at - 1], ring[at]) or rises(ring[at + 1], ring[at]))
+  } by {
+    keeps_falling(ring[at - 1], ring[at], ring[at + 1])
+  }
+
+  prove every at in middle..size { rises(ring[at + 1], ring[at]) }
+
+  (out, home) = (ring[..middle + 1], ring[middle..])
+  prove is_convex(out, true) and is_convex(home, false)
+  if middle > 0 { progress_grows(out, true, 0, middle) }
+  if middle < size { progress_grows(home, false, 0, size - middle) }
+  prove 0 < middle < size
+
+  (first, last, lower, upper) =
+    (corners[0], corners[middle], corners[1..middle], corners[middle + 1..])
+  prove path(first, lower, last) == out and path(last, upper, first) == home
+  prove every at in 0..lower.size { is_beyond(lower[at], first, last) } by {
+    bulges(out, true, at + 1)
+  }
+
+  prove every at in 0..upper.size { is_beyond(upper[at], last, first) } by {
+    bulges(home, false, at + 1)
+  }
+
+  halves_join(corners, middle)
+}
