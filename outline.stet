@@ -5,6 +5,8 @@
 
 pub module
 
+must only panic explicitly
+
 import ./core/calipers
 import ./core/cover
 import ./core/finish
@@ -42,6 +44,8 @@ pub type Layers = rules.Layers
 pub fn hull(edit points: [Point]) -> Size {
   claim is_permutation(points, old points)
   claim never allocates
+  claim terminates
+  claim never panics except ["deep recursion"]
   claim result <= points.size and rules.is_hull(points[..result], points)
 
   corners = finish.sweep_and_finish(edit points)
@@ -58,6 +62,8 @@ pub fn hull(edit points: [Point]) -> Size {
 pub fn peel(edit points: [Point], layers: Size) -> Size {
   claim is_permutation(points, old points)
   claim never allocates
+  claim terminates
+  claim never panics except ["deep recursion"]
 
   // Each layer is the hull of what was left, and there are as many as were asked for.
   claim any found: Layers {
@@ -107,7 +113,7 @@ pub fn peel_while<E>(edit points: [Point], should_peel: fn([Point]) -> Bool fail
   claim if succeeds { (result < points.size) == ask returned false }
 
   // Layers are peeled ahead in batches, but never many more than have been accepted.
-  var sizes = [0; batch.max_layers], peeled: Size = 0, accepted: Size = 0
+  var sizes = [0; batch.max_layers], peeled: Size = 0, accepted = 0
   spec var all: [Int] = []
   proof stages.none_yet(points, all)
   while peeled < points.size {
@@ -132,9 +138,14 @@ pub fn peel_while<E>(edit points: [Point], should_peel: fn([Point]) -> Bool fail
       invariant ask.calls.size == accepted and not ask returned false
 
       proof stages.next_layer(points, ahead, accepted)
-      if peeled == points.size or not ask(points[peeled..], corners, should_peel) { return peeled }
+      layer = front(points[peeled..], corners)
+      if layer.is_empty() or not ask(layer, proof_only(points[peeled..]), should_peel) {
+        return peeled
+      }
+
       spec all = ahead[..accepted + 1]
-      (peeled, accepted) = (peeled + corners, accepted + 1)
+      peeled += layer.size
+      accepted += 1
     }
 
     prove all == ahead
@@ -144,12 +155,23 @@ pub fn peel_while<E>(edit points: [Point], should_peel: fn([Point]) -> Bool fail
   peeled
 }
 
-// Shows the caller the next layer, which is at the front of the points that are left.
-inline fn ask<E>(rest: [Point], corners: Int, should_peel: fn([Point]) -> Bool fails E) -> Bool
-    fails E {
-  proved require 0 < corners <= rest.size and rules.is_hull(rest[..corners], rest)
+fn front(points: [Point], size: Int) -> [Point] {
+  proved require 0 <= size <= points.size
+  claim result.size <= points.size
+  claim result == points[..size]
 
-  should_peel(rest[..corners])
+  points[..size]
+}
+
+// Shows the caller a layer, which has to be the hull of the points that are left.
+inline fn ask<E>(
+  layer: [Point],
+  rest: ProofOnly<List<Point>>,
+  should_peel: fn([Point]) -> Bool fails E,
+) -> Bool fails E {
+  proved require not layer.is_empty() and layer.is_prefix_of(rest) and rules.is_hull(layer, rest)
+
+  should_peel(layer)
 }
 
 // Returns the rectangle of least area that holds all the points, at any tilt, or none if there are
@@ -160,6 +182,8 @@ inline fn ask<E>(rest: [Point], corners: Int, should_peel: fn([Point]) -> Bool f
 pub fn tightest_rectangle(edit points: [Point]) -> Rectangle? {
   claim is_permutation(points, old points)
   claim never allocates
+  claim terminates
+  claim never panics except ["deep recursion"]
   claim (result is none) == points.is_empty()
   claim if result is some(found) { found.frame().is_tightest(points) }
   claim if result is some(found) { points.all(each_point => found.contains(each_point)) }

@@ -75,11 +75,11 @@ fn peel_outside_fence(edit points: [Point], edit sizes: [Int], depth: Size) -> (
 
   spec swept = points
   peeled = pool.peel(edit points[..candidates], finish.rough_center(posts), edit sizes)
-  count = count_around(posts, points[..candidates], sizes[..peeled])
+  (count, size) = count_around(posts, points[..candidates], sizes[..peeled])
   proof reorder.in_part(points, swept, 0, candidates)
   proof fence_holds(points, candidates, posts, sizes[..peeled], count)
   prove sizes[..peeled][..count] == sizes[..count]
-  (count, sizes[..count].sum())
+  (count, size)
 }
 
 // Grows a fence, and sweeps aside points that are within it. Returns how many are left.
@@ -114,11 +114,13 @@ fn sweep_behind(edit around_all: Fence, edit points: [Point], depth: Size) -> Si
   candidates
 }
 
-// Counts the layers that enclose the posts, and so are right. Each layer encloses the next one.
-fn count_around(posts: [Point], points: [Point], sizes: [Int]) -> Size {
+// Counts the layers that enclose the posts, and so are right, and the points in them. Each layer
+// encloses the next one.
+fn count_around(posts: [Point], points: [Point], sizes: [Int]) -> (Size, Size) {
   proved require starts_with_layers(points, sizes)
-  claim result <= sizes.size
-  claim result == 0 or covers(points[start_of(sizes, result - 1)..], posts)
+  claim result.0 <= sizes.size and result.1 <= points.size
+  claim result.1 == start_of(sizes, result.0)
+  claim result.0 == 0 or covers(points[start_of(sizes, result.0 - 1)..], posts)
 
   proof layers.are_in_range(points, sizes)
   var end = sizes.sum()
@@ -130,11 +132,11 @@ fn count_around(posts: [Point], points: [Point], sizes: [Int]) -> Size {
     prove points_of(layer) == layer and layer == points[end - size..][..size]
     if posts.all(post => finish.encloses(layer, post)) {
       proof cover.covers_more(points[end - size..], layer, posts)
-      return number + 1
+      return (number + 1, end)
     }
 
     end -= size
   }
 
-  0
+  (0, 0)
 }

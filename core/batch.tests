@@ -46,5 +46,6 @@ test "only the layers that enclose every post are counted" {
     (i32(-r), i32(r)),
   ]))
   (x, count) = each((0, 3), (10, 3), (11, 2), (20, 2), (21, 1), (31, 0))
-  expect count_around(samples.points([(0, 5), (i32(x), 0)]), squares, [4, 4, 4]) == count
+  expect count_around(samples.points([(0, 5), (i32(x), 0)]), squares, [4, 4, 4])
+    == (count, 4 * count)
 }

@@ -194,6 +194,7 @@ inline fn corner(corners: [Point], at: Size) -> Point {
 
 inline fn edge(corners: [Point], at: Size) -> Direction {
   require not corners.is_empty()
+  proved require at < 3 * corners.size + lanes
   claim result.vector() == edge_at(corners, at)
 
   between(corner(corners, at), corner(corners, at + 1))
@@ -260,10 +261,14 @@ fn exact_area(candidate: Rectangle) -> Area {
   divisor = candidate.direction.dot(candidate.direction)
   prove divisor == candidate.direction.vector().norm() and 0 < divisor < 1 << 65
   proof area_is_in_range(along, across, candidate.direction.vector())
-  whole = along.mul_div(across, divisor, :floor) else panic("no area is over 2^65")
+  (quotient, rest) = (along / divisor, along % divisor)
+  part = across.mul_div(rest, divisor, :floor) else never
+  proof divides_in_two(along, across, divisor, quotient, rest, part)
+  whole = quotient * across + part
 
   // The products can pass 128 bits, but their difference is less than the divisor.
   prove 0 <= along * across - whole * divisor < divisor
+  proof wrapping_cancels(along, across, whole, divisor)
   Area { whole, remainder: along *% across -% whole *% divisor, divisor }
 }
 

@@ -55,6 +55,9 @@ fn is_dense_hull(corners: Size, sample_size: Size) -> Bool { corners > 64 + samp
 // One layer of a traced curve's sample is all of it, so there only the specks and the sharp corners
 // are taken off. This moves the ends of a hull's long edges to the front, and counts them.
 fn drop_spikes(edit corners: [Point]) -> Size {
+  require corners.size >= 12
+  claim result <= corners.size
+
   long = extent(corners) / min(64, corners.size / 12)
   var dropped: Size = 0, was_long = distance(corners[corners.size - 1], corners[0]) > long
   first = corners[0]
@@ -76,12 +79,14 @@ fn drop_spikes(edit corners: [Point]) -> Size {
 fn around(corners: [Point], is_dense: Bool) -> Fence {
   if corners.size < 3 { return Fence { is_dense } }
 
-  // A hull's edges add up to at most four times its extent.
+  // A hull's edges add up to at most four times its extent, so these posts should fit. If they
+  // didn't, the fence would only be smaller.
   spacing = if corners.size <= max_posts { 0 } else { extent(corners) / (max_posts / 4) + 1 }
   center = finish.rough_center(corners)
   var fence = Fence { is_dense }, last = corners[0]
   for at, corner in corners {
     if at > 0 and distance(last, corner) < spacing { continue }
+    if fence.size == fence.room.size { break }
     last = corner
     fence.room[fence.size] = if is_dense { drawn_in(corner, center) } else { corner }
     fence.size += 1
@@ -120,6 +125,8 @@ pub fn Fence.take_in(edit self, other: Fence) -> Bool {
 
 // The longer side of the box around some points.
 fn extent(points: [Point]) -> Int {
+  require not points.is_empty()
+
   var low = points[0], high = points[0]
   for point in points {
     low = Point { x: min(low.x, point.x), y: min(low.y, point.y) }

@@ -462,6 +462,7 @@ fn Peeler.take_out(
 
 // Forgets a point, and returns its place in the slab.
 inline fn Slab.take_out(edit self, number: Size) -> Size {
+  proved require @listing is :due | :unlistable or number < thin.max_listed
   claim result == place_in(number, (old self).numbering()) and self == (old self).without(number)
 
   @count = 0

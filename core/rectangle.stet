@@ -150,7 +150,11 @@ simd fn extents_in_64_bits(points: [Point], direction: Direction) -> (Extent, Ex
   (Extent { low: left, high: right }, Extent { low: bottom, high: top })
 }
 
-internal fn Extent.size(self) -> i128 { @high - @low }
+internal fn Extent.size(self) -> i128 {
+  proved require -(1 << 64) <= @low <= @high <= 1 << 64
+
+  @high - @low
+}
 
 internal inline fn Direction.dot(self, other: Direction) -> i128 {
   i128(@x) * other.x + i128(@y) * other.y

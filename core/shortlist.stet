@@ -32,7 +32,8 @@ type Listed = Int where 0 <= it <= max_listed
 pub fn Shortlist.new() -> Shortlist { Shortlist {} }
 
 pub inline fn Shortlist.point(self, number: Size) -> Point {
-  claim if @is_tidy() and number < @size { result == @points()[number] }
+  proved require @is_tidy() and number < @size
+  claim result == @points()[number]
 
   offset = @offsets[number]
   Point { x: @anchor.x + x_of(offset), y: @anchor.y + y_of(offset) }
@@ -40,6 +41,7 @@ pub inline fn Shortlist.point(self, number: Size) -> Point {
 
 // Takes a point off the list. Returns its place in the stretch, and whether the list still holds.
 pub inline fn Shortlist.take_out(edit self, number: Size) -> (Size, Bool) {
+  require number < max_listed
   claim result.0 == (old self).place_of(number) and result.1 == not (old self).is_post(number)
   claim self == (old self).without(number)
 
@@ -270,17 +272,14 @@ simd fn Bench.list_uncovered(
 
 // Has a bit for each post, in a word for each block.
 inline fn marks_at(posts: Posts) -> [u64; block_count] {
-  claim every place in posts {
-    place < max_stretch and has_bit(result[place / block_size], place % block_size)
-  }
+  proved require every place in posts { place < max_stretch }
+  claim every place in posts { has_bit(result[place / block_size], place % block_size) }
 
   var marks = [u64(0); block_count]
   for k, place in posts {
-    invariant every done in posts[..k] {
-      done < max_stretch and has_bit(marks[done / block_size], done % block_size)
-    }
+    invariant every done in posts[..k] { has_bit(marks[done / block_size], done % block_size) }
 
-    proof set_bit_if(marks[min(place / block_size, block_count - 1)], place % block_size, true)
+    proof set_bit_if(marks[place / block_size], place % block_size, true)
     marks[place / block_size] |= u64(1) << (place % block_size)
   }
 

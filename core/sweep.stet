@@ -66,7 +66,7 @@ fn sweep_by_sample(edit points: [Point], sample_size: Size) -> Size {
   for k in 0..sample_size {
     invariant every done in 0..k { is_sampled(sample[done], points, stride, sample_size) }
 
-    point = points[sampled_at(k, stride)]
+    point = points[sampled_at(k, stride, proof_only(points.size))]
     sample[k] = Tagged { x: point.x, y: point.y, tag: u32(k) }
   }
 
@@ -118,7 +118,7 @@ inline fn keep_boxed_corners(
     }
 
     if is_boxed[k] {
-      points.swap(kept, sampled_at(k, stride))
+      points.swap(kept, sampled_at(k, stride, proof_only(points.size)))
       kept += 1
     }
   }
@@ -150,12 +150,15 @@ pub fn take_sample(points: [Point], edit sample: [Point]) {
 
   stride = points.size / sample.size
   proof fits_in_strides(points.size, sample.size)
-  for k in 0..sample.size { sample[k] = points[sampled_at(k, stride)] }
+  for k in 0..sample.size {
+    sample[k] = points[sampled_at(k, stride, proof_only(points.size))]
+  }
 }
 
 // Artwork often comes row by row, where an even stride could sample only a few columns.
-inline fn sampled_at(k: Size, stride: Size) -> Size {
-  claim result == place_of(k, stride)
+inline fn sampled_at(k: Size, stride: Size, size: ProofOnly<Size>) -> Size {
+  proved require place_of(k, stride) < size
+  claim result == place_of(k, stride) and result < size
 
   k * stride + Int((u64(k) *% 0x9e37_79b9_7f4a_7c15).mul_high(u64(stride)))
 }
@@ -258,7 +261,7 @@ inline fn y_between(start: Point, end: Point, x: Int, rounding: Round) -> i32 {
 
   (up, along, across) = (Int(end.y) - start.y, x - start.x, Int(end.x) - start.x)
   prove min(up, 0) * across <= up * along <= max(up, 0) * across
-  rise = up.mul_div(along, across, rounding) else panic("it's no more than the whole edge's rise")
+  rise = up.mul_div(along, across, rounding) else never
   prove min(up, 0) <= rise <= max(up, 0)
   prove turn(start, end, Point { x: i32(x), y: i32(start.y + rise) }) == rise * across - up * along
   i32(start.y + rise)

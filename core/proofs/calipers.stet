@@ -195,3 +195,17 @@ proof fn areas_compare(a: Area, b: Area) {
   if a.whole < b.whole { mul_monotonic(a.whole + 1, b.whole, a.divisor * b.divisor) }
   if b.whole < a.whole { mul_monotonic(b.whole + 1, a.whole, a.divisor * b.divisor) }
 }
+
+proof fn wrapping_cancels(a: i128, b: i128, c: i128, d: i128) {
+  require 0 <= a * b - c * d <= i128.max_value()
+  claim a *% b -% c *% d == a * b - c * d
+}
+
+proof fn divides_in_two(a: Int, b: Int, divisor: Int, quotient: Int, rest: Int, part: Int) {
+  require a == quotient * divisor + rest, quotient >= 0, rest >= 0, b >= 0, divisor > 0
+  require part * divisor <= b * rest < (part + 1) * divisor, a * b <= divisor * (1 << 65)
+  claim 0 <= a * b - (quotient * b + part) * divisor < divisor
+  claim 0 <= quotient * b and 0 <= part and quotient * b + part <= 1 << 65
+
+  multiply_both_sides(a, quotient * divisor + rest, b)
+}
