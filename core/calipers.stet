@@ -161,15 +161,15 @@ inline fn climb(
   proved require can_climb(corners, at, side, from) and way.vector() == facing(corners, at, side)
   claim is_in_place(corners, at, side, result)
 
-  var marker = from
-  loop {
-    decreases 2 * corners.size - marker
-    invariant can_climb(corners, at, side, marker)
+  proof headings.climbs(corners, at, side, from)
+  for marker in from..2 * corners.size {
+    invariant can_climb(corners, at, side, marker) and marker < 2 * corners.size
 
     proof headings.climbs(corners, at, side, marker)
     if way.dot(edge(corners, marker)) <= 0 { return marker }
-    marker += 1
   }
+
+  never
 }
 
 // Whether `width * height / norm` is surely over `limit + 1`. Only the few edges that are over 2^30

@@ -236,8 +236,16 @@ fn Border.y_at<T: Located + Plain>(edit self, corners: [T], x: Int, rounding: Ro
   claim @is_before(points_of(corners), x) and @right_at == old @right_at
   claim is_on_border(x, result, rounding, points_of(corners))
 
-  loop {
-    decreases if @step == 1 or @corner_at == 0 { corners.size - @corner_at } else { @corner_at }
+  for walked in 0..corners.size {
+    invariant walked
+      < if @step == 1 {
+        @corner_at + 1
+      } else if @corner_at == 0 {
+        1
+      } else {
+        corners.size - @corner_at + 1
+      }
+
     invariant @is_before(points_of(corners), x) and @right_at == old @right_at
 
     stepped = @corner_at + @step
@@ -252,6 +260,8 @@ fn Border.y_at<T: Located + Plain>(edit self, corners: [T], x: Int, rounding: Ro
 
     @corner_at = next_at
   }
+
+  never
 }
 
 inline fn y_between(start: Point, end: Point, x: Int, rounding: Round) -> i32 {
