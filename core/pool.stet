@@ -57,13 +57,14 @@ pub fn peel(edit points: [Point], center: Point, edit sizes: [Int]) -> Size {
   claim result <= sizes.size
   claim starts_with_layers(points, sizes[..result])
 
-  // The room is on the stack, and clearing more than is needed would take a while.
+  // The room is on the stack, and clearing more than is needed would take a while. The largest is
+  // just under the 5 MB that README.md promises.
   if points.size <= 16_384 {
     peel_in<16_384, 8>(edit points, center, edit sizes)
   } else if points.size <= 131_072 {
     peel_in<98_304, 64>(edit points, center, edit sizes)
   } else {
-    peel_in<163_840, 1024>(edit points, center, edit sizes)
+    peel_in<160_000, 992>(edit points, center, edit sizes)
   }
 }
 
