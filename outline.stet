@@ -7,11 +7,13 @@ pub module
 
 must only panic explicitly
 
+import cost
 import ./core/calipers
 import ./core/cover
 import ./core/finish
 import ./core/batch
 import ./core/layers as stages
+import ./core/logs
 import ./core/point
 import ./core/polygon
 import ./core/rectangle
@@ -47,6 +49,7 @@ pub fn hull(edit points: [Point]) -> Size {
   claim terminates
   claim never panics except ["deep recursion"]
   claim result <= points.size and rules.is_hull(points[..result], points)
+  claim cost.steps() <= 13_000 * logs.n_log_n(points.size) + 450_000
 
   corners = finish.sweep_and_finish(edit points)
   proof polygon.keeps_the_rules(points, corners)

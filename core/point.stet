@@ -1,5 +1,6 @@
 // Points, and the exact tests on them that the rest of the package shares.
 
+import cost
 import cpu/simd512
 import ./rules { turn }
 
@@ -32,6 +33,8 @@ pub simd fn rank_range<T: Located + Plain>(points: [T]) -> (Int, Int) {
   claim every point in points { result.0 <= rank(point) <= result.1 }
   claim points.is_empty() or points.any(point => rank(point) == result.0)
   claim points.is_empty() or points.any(point => rank(point) == result.1)
+  claim not points.is_empty() or result.0 > result.1
+  claim cost.steps() <= 2 * points.size + 2
 
   simd512.enable()
 

@@ -1,7 +1,10 @@
 // Sorts points in place. The library's sort_unstable would do too, but its claim that no item is
 // lost can't be proved for points.
 
+import cost
+import ./logs { bits, eighths }
 import ./point { Located, rank }
+import ./reorder
 
 // Up to this size, insertion is quicker than dividing.
 const max_insertion_size = 12
@@ -19,6 +22,7 @@ pub fn by_rank<T: Located + Plain>(edit points: [T], was_uneven: Bool = false) {
   claim is_permutation(points, old points)
   claim is_sorted(points)
   claim terminates
+  claim cost.steps() <= 50 * visits(old points, was_uneven)
 
   if points.size <= max_insertion_size { return insert_each(edit points) }
   pivot = if was_uneven {
@@ -32,11 +36,15 @@ pub fn by_rank<T: Located + Plain>(edit points: [T], was_uneven: Bool = false) {
   lower = gather_up_to(edit points, pivot)
   is_uneven = min(lower, points.size - lower) < points.size / 8
 
+  proof parts_are_shallower(points, old points, lower, pivot, was_uneven)
   spec before = points
 
   // allow(deep-input): each level takes off an eighth, or leads to a range that's halved
   by_rank(edit points[..lower], is_uneven)
+  spec halfway = points
   by_rank(edit points[lower..], is_uneven)
+  proof reorder.in_part(halfway, before, 0, lower)
+  proof reorder.in_part(points, halfway, lower, points.size)
   proof permutation_all(points[..lower], before[..lower], item => rank(item) <= pivot)
   proof permutation_all(points[lower..], before[lower..], item => rank(item) > pivot)
   prove every at in 0..points.size { (rank(points[at]) <= pivot) == (at < lower) }
@@ -52,6 +60,7 @@ inline fn sampled_median<T: Located + Plain>(points: [T]) -> Int {
 inline fn gather_up_to<T: Located + Plain>(edit points: [T], pivot: Int) -> Size {
   claim is_permutation(points, old points)
   claim result <= points.size
+  claim cost.steps() <= 4 * points.size
   claim every at in 0..points.size { (rank(points[at]) <= pivot) == (at < result) }
 
   var size: Size = 0
@@ -70,6 +79,7 @@ inline fn gather_up_to<T: Located + Plain>(edit points: [T], pivot: Int) -> Size
 fn insert_each<T: Located + Plain>(edit points: [T]) {
   claim is_permutation(points, old points)
   claim is_sorted(points)
+  claim if points.size <= max_insertion_size { cost.steps() <= 50 * points.size }
 
   for next in 1..points.size {
     invariant is_permutation(points, old points)
@@ -87,4 +97,77 @@ fn insert_each<T: Located + Plain>(edit points: [T]) {
       points.swap(at, at + 1)
     }
   }
+}
+
+// Each level visits each point.
+spec fn visits<T: Located + Plain>(points: [T], was_uneven: Bool) -> Int {
+  opaque
+
+  claim result >= points.size
+
+  points.size * levels(points, was_uneven)
+}
+
+// The most levels of dividing that are still to come. A level takes off an eighth, or halves the
+// range of the ranks, or leads to one that does.
+spec fn levels<T: Located + Plain>(points: [T], was_uneven: Bool) -> Int {
+  claim result >= 1
+
+  1 + eighths(points.size) + 2 * bits(spread(points)) + Int(not was_uneven)
+}
+
+spec fn spread<T: Located + Plain>(points: [T]) -> Int {
+  (low, high) = point.rank_range(points)
+  high - low
+}
+
+pub proof fn levels_are_few<T: Located + Plain>(points: [T]) {
+  claim 50 * visits(points, false) <= points.size * logs.to_sort(points.size)
+
+  unfold visits(points, false)
+  logs.eighths_are_few(points.size)
+  logs.bits_below(spread(points), 64)
+}
+
+proof fn parts_are_shallower<T: Located + Plain>(
+  points: [T],
+  before: [T],
+  lower: Int,
+  pivot: Int,
+  was_uneven: Bool,
+) {
+  spec is_uneven = min(lower, points.size - lower) < points.size / 8
+  spec (low, high) = (point.rank_range(before).0, point.rank_range(before).1)
+
+  require is_permutation(points, before), 0 <= lower <= points.size, points.size >= 8
+  require every at in 0..points.size { (rank(points[at]) <= pivot) == (at < lower) }
+  require not was_uneven or (low < high and pivot == (low + high).floor_div(2))
+
+  claim visits(points[..lower], is_uneven) + visits(points[lower..], is_uneven) + points.size
+    <= visits(before, was_uneven)
+
+  unfold visits(points[..lower], is_uneven)
+  unfold visits(points[lower..], is_uneven)
+  unfold visits(before, was_uneven)
+  permutation_all(points, before, item => low <= rank(item) <= high)
+  most = if was_uneven { (high - low) / 2 } else { high - low }
+  largest = if is_uneven { points.size } else { points.size - points.size / 8 }
+  part_is_shallower(points[..lower], low, low + most, largest)
+  part_is_shallower(points[lower..], high - most, high, largest)
+  logs.eighths_grow(largest, points.size)
+  logs.shares(
+    (lower, levels(points[..lower], is_uneven)),
+    (points.size - lower, levels(points[lower..], is_uneven)),
+    points.size,
+    levels(before, was_uneven) - 1,
+  )
+}
+
+proof fn part_is_shallower<T: Located + Plain>(points: [T], low: Int, high: Int, largest: Int) {
+  require points.size <= largest, low <= high
+  require every item in points { low <= rank(item) <= high }
+  claim eighths(points.size) <= eighths(largest) and bits(spread(points)) <= bits(high - low)
+
+  logs.eighths_grow(points.size, largest)
+  logs.bits_grow(spread(points), high - low)
 }

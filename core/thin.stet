@@ -7,6 +7,7 @@
 
 part shortlist, proofs/thin, proofs/shortlist
 
+import cost
 import masks
 import cpu/simd512
 import ./cover { HalfPlane, are_places, covers, is_within, picked }
@@ -48,6 +49,7 @@ pub fn thin(edit points: [Point], center: Point) -> Size {
   claim is_permutation(points, old points)
   claim result <= points.size
   claim covers(points[..result] + [center], old points)
+  claim cost.steps() <= 5000 * points.size + 200_000
 
   var bench = Bench {}, kept: Size = 0, at: Size = 0
   while at < points.size {
@@ -55,6 +57,7 @@ pub fn thin(edit points: [Point], center: Point) -> Size {
     invariant kept <= at <= points.size and points[at..] == (old points)[at..]
     invariant is_permutation(points, old points)
     invariant covers(points[..kept] + [center], (old points)[..at])
+    invariant cost.steps() <= 5000 * at + if at < points.size { 10_000 } else { 200_000 }
 
     spec before = points
     size = bench.thin_some(points[at..], center)
@@ -95,9 +98,13 @@ pub fn Bench.thin_some(edit self, points: [Point], center: Point) -> Size {
   claim 0 < result <= points.size and result <= max_stretch
   claim are_places(@survivors(), result)
   claim covers(picked(points, @survivors(), center), points[..result])
+  claim result >= min(points.size, min_stretch)
+  claim cost.steps() <= 150_000
 
   var size = min(points.size, max_stretch)
   while size >= min_stretch {
+    invariant cost.steps() <= 40 * (max_stretch - size)
+
     if not is_near(points[size - 1], points[0]) {
       size /= 2
       continue
@@ -164,6 +171,8 @@ simd fn Bench.pack(edit self, points: [Point], anchor: Point, center: Point) -> 
     @start == first_start and @size == points.size and @lays_out(source, points.size)
   }
 
+  claim cost.steps() <= 4 * points.size
+
   simd512.enable()
 
   for next in 0..points.size by lanes {
@@ -201,6 +210,7 @@ simd fn Bench.run_passes(edit self, source: ProofOnly<Source>) {
   proved require source.has_all(@survivors(), @live_offsets())
   claim source.has_all(@survivors(), @live_offsets())
   claim source.thins_to(before, @survivors())
+  claim cost.steps() <= 60_000
 
   simd512.enable()
 

@@ -1,0 +1,127 @@
+// Logarithms, for claims about how much work a call does.
+
+// How many times a number can be halved before it's 0, which is its count of binary digits.
+pub spec fn bits(number: Int) -> Int {
+  decreases number
+  claim result >= 0
+
+  if number <= 0 { 0 } else { 1 + bits(number / 2) }
+}
+
+// How many times a size can lose an eighth.
+pub spec fn eighths(size: Int) -> Int {
+  decreases size
+  claim result >= 0
+
+  if size < 8 { 0 } else { 1 + eighths(size - size / 8) }
+}
+
+// How many times a limit can lose a quarter.
+pub spec fn quarters(limit: Int) -> Int {
+  decreases limit
+  claim result >= 0
+
+  if limit < 4 { 0 } else { 1 + quarters(limit / 4 * 3) }
+}
+
+// A size times its logarithm, with an allowance for the work that's linear.
+pub spec fn n_log_n(size: Int) -> Int {
+  opaque
+
+  claim size < 0 or result >= 8 * size
+
+  size * (bits(size) + 8)
+}
+
+pub proof fn n_log_n_grows(less: Int, more: Int) {
+  require 0 <= less <= more
+  claim n_log_n(less) <= n_log_n(more)
+
+  unfold n_log_n(less)
+  unfold n_log_n(more)
+  bits_grow(less, more)
+  shares((less, bits(less) + 8), (0, 0), more, bits(more) + 8)
+}
+
+pub proof fn bits_grow(less: Int, more: Int) {
+  require less <= more
+  decreases more
+  claim bits(less) <= bits(more)
+
+  if less > 0 { bits_grow(less / 2, more / 2) }
+}
+
+pub proof fn eighths_grow(less: Int, more: Int) {
+  require less <= more
+  decreases more
+  claim eighths(less) <= eighths(more)
+
+  if less >= 8 { eighths_grow(less - less / 8, more - more / 8) }
+}
+
+pub proof fn quarters_grow(less: Int, more: Int) {
+  require less <= more
+  decreases more
+  claim quarters(less) <= quarters(more)
+
+  if less >= 4 { quarters_grow(less / 4 * 3, more / 4 * 3) }
+}
+
+// Losing a quarter three times at least halves a limit.
+pub proof fn quarters_are_few(limit: Int) {
+  decreases limit
+  claim quarters(limit) <= 3 * bits(limit)
+
+  if limit >= 4 {
+    once = limit / 4 * 3
+    twice = once / 4 * 3
+    prove quarters(twice) <= 1 + quarters(twice / 4 * 3)
+    prove quarters(once) <= 1 + quarters(twice)
+    quarters_grow(twice / 4 * 3, limit / 2)
+    quarters_are_few(limit / 2)
+  }
+}
+
+pub proof fn bits_below(number: Int, width: Int) {
+  require 0 <= width <= 64, number < 1 << width
+  decreases width
+  claim bits(number) <= width
+
+  if number > 0 {
+    prove width > 0 and number / 2 < 1 << (width - 1) by { cases width }
+    bits_below(number / 2, width - 1)
+  }
+}
+
+// Losing an eighth 16 times at least halves a size.
+pub proof fn eighths_are_few(size: Int) {
+  decreases size
+  claim eighths(size) <= 16 * bits(size)
+
+  if size >= 8 {
+    eighths_down_to(size, max(size / 2, 7), 16)
+    eighths_are_few(size / 2)
+  }
+}
+
+proof fn eighths_down_to(size: Int, goal: Int, times: Int) {
+  require times >= 0, goal >= 7, size <= goal + times * ((goal + 1) / 8)
+  decreases times
+  claim eighths(size) <= times + eighths(goal)
+
+  if size <= goal {
+    eighths_grow(size, goal)
+  } else {
+    eighths_down_to(size - size / 8, goal, times - 1)
+  }
+}
+
+// Two parts of an array, each with a size and a cost for each point, cost no more than the whole.
+pub proof fn shares(first: (Int, Int), second: (Int, Int), size: Int, each: Int) {
+  require first.0 >= 0, second.0 >= 0, first.0 + second.0 <= size
+  require first.1 <= each, second.1 <= each, each >= 0
+  claim first.0 * first.1 + second.0 * second.1 <= size * each
+}
+
+// The most steps that sorting takes for each point.
+pub spec fn to_sort(size: Int) -> Int { 800 * bits(size) + 6600 }
