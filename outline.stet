@@ -5,6 +5,7 @@
 
 pub module
 
+must be proved
 must only panic explicitly
 
 import cost
@@ -49,6 +50,7 @@ pub fn hull(edit points: [Point]) -> Size {
   claim terminates
   claim never panics except ["deep recursion"]
   claim result <= points.size and rules.is_hull(points[..result], points)
+  claim cover.covers(points[..result], points)
   claim cost.steps() <= 13_000 * logs.n_log_n(points.size) + 450_000
 
   corners = finish.sweep_and_finish(edit points)

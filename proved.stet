@@ -1,9 +1,54 @@
-// Claims about `peel_while` that depend on its `should_peel`, which may allocate, panic or hang.
+// Claims about the package as a caller uses it, and about the rules that judge it.
 
-import ./outline { Point }
+import ./core/cover { HalfPlane }
+import ./core/reorder
+import ./core/rules { is_hull }
+import ./outline { Frame, Point, Rectangle }
 
-// With a test that does none of those, nor does `peel_while`. The test can accept or refuse any
-// layer, or fail at one.
+// A frame that's made from only the hull's corners, as in README.md, cuts off no point at all.
+pub fn frame_from_corners(edit points: [Point]) -> Rectangle? {
+  claim is_permutation(points, old points)
+  claim (result is none) == points.is_empty()
+  claim if result is some(found) { found.frame().holds_all(old points) }
+
+  corners = outline.hull(edit points)
+  spec before = points
+  frame = outline.tightest_rectangle(edit points[..corners])
+  proof reorder.in_part(points, before, 0, corners)
+  proof if frame is some(found) {
+    permutation_all(points[..corners], before[..corners], point => found.frame().holds(point))
+    holds_what_is_covered(found.frame(), before[..corners], before)
+    permutation_all(before, old points, point => found.frame().holds(point))
+  }
+
+  frame
+}
+
+proof fn holds_what_is_covered(frame: Frame, corners: [Point], points: [Point]) {
+  require frame.holds_all(corners), cover.covers(corners, points)
+  claim frame.holds_all(points)
+
+  prove every point in points { frame.holds(point) } by {
+    stays_in(HalfPlane { x: frame.x, y: frame.y, limit: frame.right }, corners, point)
+    stays_in(HalfPlane { x: -frame.x, y: -frame.y, limit: -frame.left }, corners, point)
+    stays_in(HalfPlane { x: -frame.y, y: frame.x, limit: frame.top }, corners, point)
+    stays_in(HalfPlane { x: frame.y, y: -frame.x, limit: -frame.bottom }, corners, point)
+  }
+}
+
+proof fn stays_in(half: HalfPlane, corners: [Point], point: Point) {
+  require cover.is_within(point, corners)
+  require every corner in corners { half.x * corner.x + half.y * corner.y <= half.limit }
+  claim half.x * point.x + half.y * point.y <= half.limit
+
+  prove every corner in corners { half.excess(corner) <= 0 } by { unfold half.excess(corner) }
+
+  unfold cover.is_within(point, corners)
+  unfold half.excess(point)
+}
+
+// A `should_peel` may allocate, panic or hang. With one that doesn't, nor does `peel_while`. This
+// one can accept or refuse any layer, or fail at one.
 pub fn peel_while_adds_nothing(edit points: [Point], refused: Point, fatal: Point) -> Size
     fails Stopped {
   claim is_permutation(points, old points)
@@ -18,3 +63,27 @@ pub fn peel_while_adds_nothing(edit points: [Point], refused: Point, fatal: Poin
 }
 
 pub data Stopped {}
+
+// The rules would notice each kind of wrong hull.
+pub proof fn only_one_hull_of_a_square() {
+  spec (a, b, c, d, on_edge, inside) = (at(0, 0), at(4, 0), at(4, 4), at(0, 4), at(2, 0), at(1, 2))
+  spec points = [a, b, c, d, on_edge, inside]
+  claim is_hull([a, b, c, d], points)
+  claim not is_hull([a, b, c], points)
+  claim not is_hull([a, d, c, b], points)
+  claim not is_hull([b, c, d, a], points)
+  claim not is_hull([a, on_edge, b, c, d], points)
+  claim not is_hull([a, b, c, d, inside], points)
+  claim not is_hull([a, b, c, d, a, b, c, d], points)
+}
+
+// They'd notice a frame that cuts off a point, and one that fits but is at the wrong tilt.
+pub proof fn only_one_frame_of_a_diamond() {
+  spec points = [at(0, 1), at(1, 0), at(2, 1), at(1, 2)]
+  claim not Frame { x: 1, y: 0, left: 0, right: 1, bottom: 0, top: 1 }.is_tightest(points)
+  claim not Frame { x: 1, y: 0, left: 0, right: 2, bottom: 0, top: 2 }.is_tightest(points)
+
+  prove Frame { x: 1, y: 1, left: 1, right: 3, bottom: -1, top: 1 }.holds_all(points)
+}
+
+spec fn at(x: i32, y: i32) -> Point { Point { x, y } }
