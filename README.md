@@ -35,7 +35,7 @@ A rectangle has `tilt()`, `width()`, `height()`, `area()` and `corners(clear_spa
 
 - A coordinate can be any `i32`. Directions assume that y points up, so on a screen the corners look clockwise.
 - Points that are all on one line have two corners, and points that are all equal have one.
-- Besides the array, a call uses a fixed amount of stack, and no heap or threads. That's about 150 KB for a hull, and up to 5 MB for peeling. A Stet program's stacks have 64 MB, but a library for another language may have to be given more with `--stack`.
+- Besides the array, a call uses a fixed amount of stack, and no heap or threads. That's up to 150 KB for a hull, and up to 5 MB for peeling. A Stet program's stacks have 64 MB, but a library for another language may have to be given more with `--stack`.
 - Peeling can't tell a speck from artwork. Where no speck lies beyond the artwork, a layer takes the artwork's own corners.
 
 demo/main.stet cleans and frames a speckled logo, and prints a picture of it:
@@ -70,12 +70,31 @@ bench/main.stet gave these for ten million points:
 | A ring that spans all of `i32`, in no order | 607,206 | 700 ms | 3.3 s |
 
 ## What's proved, and what's tested
-Proved, for every input on which the call returns:
-- `hull` and `tightest_rectangle` leave the array with exactly the points that it had, duplicates included.
-- `hull`, `peel` and `tightest_rectangle` never allocate on the heap.
+These are proved in exact arithmetic, for arrays of any size and coordinates anywhere in `i32`, of the tuned code itself:
+- **No point is lost.** Every call leaves the array with exactly the points that it had, duplicates included. So does a `peel_while` whose `should_peel` fails.
+- **The hull is right.** No point is outside it. Its corners run counterclockwise from the lowest leftmost, with no duplicates and none in the middle of an edge.
+- **Each layer is the hull of what was left.** `peel` takes as many as you ask for, unless the points run out. `peel_while` shows you only true layers, and returns the count of the points in those that you accepted before your first refusal.
+- **The rectangle is the tightest.** It holds every point, and no rectangle that does has less area. There's one unless there are no points, and `contains` is exact. A rectangle that's made from only the hull's corners still holds all the points.
+- **`hull` takes O(n log n) steps,** however the points are arranged.
+- **`hull`, `peel` and `tightest_rectangle` always end, and never allocate on the heap.** They can only panic by running out of stack.
+
+The claims are in outline.stet and proved.stet, and the definitions that they use are in core/rules.stet. The reasoning is in core/proofs/, and in the modules of core/ that have only lemmas.
+
+Where the proofs stop:
+- The rectangle is compared with those at every tilt whose slope is a fraction, and whose sides are anywhere. That takes in the tilt of every edge, but not an irrational slope.
+- The limit on steps is 13,000 n (b + 8) + 450,000, where n has b binary digits. That rules out quadratic growth, but is far above the real count. There's no such limit for peeling or for the rectangle.
+- `peel_while` is proved for the closures that this project passes, and a program that relies on its claims proves them again for its own. That it ends, never allocates and doesn't panic is proved for just one `should_peel`, which can accept, refuse or fail, since yours could do any of those itself.
+- The shortcuts are proved to be right whenever they're taken, but not to be taken. A change that disabled one would only show in the tests and benchmarks.
+- The proofs assume Stet's standard library, its model of steps, and that floats follow IEEE 754, since floats rule out some edges before the rest are measured exactly.
+
+Checked at run time:
+- The depth of the recursions in partitioning and sorting, against the stack that's left.
+- That `clear_space` isn't negative.
 
 Only tested:
-- `peel` and `peel_while` leave the array with exactly the points that it had.
-- No point is outside the hull, and its corners run counterclockwise with no duplicates and none in the middle of an edge. Those rules are checked in exact arithmetic, and hulls and layers are compared with gift wrapping, on inputs that are full of ties and reach both ends of `i32`. Two million points of each kind in the benchmark are compared with a textbook hull, and so is every layer of 3,000 drawings, some of them large, dusty or out of order.
-- The rectangle holds every point, and none is smaller. It's compared with an exhaustive search in big integers.
-- Every call returns without a panic, and sorting takes over when partitions go badly. Indexes and sums that aren't proved safe are checked at run time.
+- The floats that `tilt`, `width`, `height`, `area` and `corners` return.
+- Which rectangle is chosen when several have the least area. It's compared with an exhaustive search in big integers.
+- That a hull takes at most 150 KB of stack, and peeling at most 5 MB. test/stack.stet measures that on up to four million points, and needs Linux.
+- That the built vector code does what its source says. Two million points of each kind in the benchmark are compared with a textbook hull, and so is every layer of 3,000 drawings, some of them large, dusty or out of order.
+
+The times above are measured by hand, and no test holds them.
