@@ -79,9 +79,7 @@ pub fn peel(edit points: [Point], layers: Size) -> Size {
 
   var sizes = [0; batch.max_layers], peeled: Size = 0, left = layers
   spec var all: [Int] = []
-  proof stages.none_yet(points, all)
   while left > 0 and peeled < points.size {
-    invariant peeled <= points.size and is_permutation(points, old points)
     invariant all.size + left == layers
       and peeled == all.sum()
       and stages.starts_with_layers(points, all)
@@ -195,7 +193,6 @@ pub fn tightest_rectangle(edit points: [Point]) -> Rectangle? {
   claim any corners in 0..=points.size { rules.is_hull(points[..corners], points) }
 
   proof cover.covers_members(points[..points.size], points)
-  prove points[..points.size] == points
   corners = if finish.is_finished(points) {
     points.size
   } else {

@@ -14,11 +14,8 @@ pub fn frame_from_corners(edit points: [Point]) -> Rectangle? {
   corners = outline.hull(edit points)
   spec before = points
   frame = outline.tightest_rectangle(edit points[..corners])
-  proof reorder.in_part(points, before, 0, corners)
   proof if frame is some(found) {
-    permutation_all(points[..corners], before[..corners], point => found.frame().holds(point))
     holds_what_is_covered(found.frame(), before[..corners], before)
-    permutation_all(before, old points, point => found.frame().holds(point))
   }
 
   frame
@@ -40,11 +37,6 @@ proof fn stays_in(half: HalfPlane, corners: [Point], point: Point) {
   require cover.is_within(point, corners)
   require every corner in corners { half.x * corner.x + half.y * corner.y <= half.limit }
   claim half.x * point.x + half.y * point.y <= half.limit
-
-  prove every corner in corners { half.excess(corner) <= 0 } by { unfold half.excess(corner) }
-
-  unfold cover.is_within(point, corners)
-  unfold half.excess(point)
 }
 
 // A `should_peel` may allocate, panic or hang. With one that doesn't, nor does `peel_while`. This

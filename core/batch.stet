@@ -26,7 +26,6 @@ pub fn peel(edit points: [Point], edit sizes: [Int]) -> Size {
   claim result == sizes.sum() and starts_with_layers(points, sizes)
 
   var peeled: Size = 0, done: Size = 0
-  proof layers.none_yet(points, sizes[..0])
   for caution in [1, 4] {
     invariant done <= sizes.size and peeled <= points.size and is_permutation(points, old points)
     invariant peeled == sizes[..done].sum() and starts_with_layers(points, sizes[..done])
@@ -37,7 +36,6 @@ pub fn peel(edit points: [Point], edit sizes: [Int]) -> Size {
     spec (before, earlier) = (points, sizes[..done])
     (count, size) = peel_outside_fence(edit points[peeled..], edit sizes[done..], caution * left)
     proof layers.follow_in_place(points, before, earlier, sizes[done..][..count])
-    prove sizes[..done + count] == earlier + sizes[done..][..count]
     (peeled, done) = (peeled + size, done + count)
   }
 
@@ -50,11 +48,9 @@ pub fn peel(edit points: [Point], edit sizes: [Int]) -> Size {
     sizes[number] = size
     proof layers.one(points[peeled..], size)
     proof layers.follow_in_place(points, before, earlier, [size])
-    prove sizes[..number + 1] == earlier + [size]
     peeled += size
   }
 
-  prove sizes[..sizes.size] == sizes
   peeled
 }
 
@@ -70,15 +66,11 @@ fn peel_outside_fence(edit points: [Point], edit sizes: [Int], depth: Size) -> (
 
   // With no fence, the points may well be in line, and have no center to thin them around.
   posts = around_all.posts()
-  proof layers.none_yet(points, sizes[..0])
   if posts.is_empty() { return (0, 0) }
 
-  spec swept = points
   peeled = pool.peel(edit points[..candidates], finish.rough_center(posts), edit sizes)
   (count, size) = count_around(posts, points[..candidates], sizes[..peeled])
-  proof reorder.in_part(points, swept, 0, candidates)
   proof fence_holds(points, candidates, posts, sizes[..peeled], count)
-  prove sizes[..peeled][..count] == sizes[..count]
   (count, size)
 }
 
@@ -91,8 +83,6 @@ fn sweep_behind(edit around_all: Fence, edit points: [Point], depth: Size) -> Si
   var candidates = points.size
   while candidates >= min_points {
     decreases candidates
-    invariant candidates <= points.size and is_permutation(points, old points)
-    invariant covers(around_all.posts(), points[candidates..])
 
     spec (earlier, unswept) = (around_all.posts(), points)
     guess = fence.guess(points[..candidates], depth)
@@ -102,10 +92,7 @@ fn sweep_behind(edit around_all: Fence, edit points: [Point], depth: Size) -> Si
     before = candidates
     candidates = sweep.sweep_inside(edit points[..candidates], guess.posts())
     proof {
-      reorder.in_part(points, unswept, 0, before)
       cover.covers_through(around_all.posts(), earlier, unswept[before..])
-      cover.covers_through(around_all.posts(), guess.posts(), points[..before][candidates..])
-      prove points[candidates..] == points[..before][candidates..] + unswept[before..]
     }
 
     if guess.is_dense or candidates > before / 8 { break }
@@ -122,14 +109,12 @@ fn count_around(posts: [Point], points: [Point], sizes: [Int]) -> (Size, Size) {
   claim result.1 == start_of(sizes, result.0)
   claim result.0 == 0 or covers(points[start_of(sizes, result.0 - 1)..], posts)
 
-  proof layers.are_in_range(points, sizes)
   var end = sizes.sum()
   for number, size in reverse sizes {
     invariant end == start_of(sizes, number)
 
     proof layers.layer_at(points, sizes, number)
     layer = points[end - size..end]
-    prove points_of(layer) == layer and layer == points[end - size..][..size]
     if posts.all(post => finish.encloses(layer, post)) {
       proof cover.covers_more(points[end - size..], layer, posts)
       return (number + 1, end)

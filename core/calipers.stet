@@ -58,13 +58,11 @@ inline fn best_of(corners: [Point], contenders: Contenders) -> Rectangle? {
 
     var left = u64(contenders[row])
     while left != 0 {
-      invariant best is none or (best is some(found) and found.fits(corners))
       invariant row < goal / lanes
         or (row == goal / lanes and has_bit(left, goal % lanes))
         or (best is some(found) and beats_edge(found, corners, goal))
 
       at = row * lanes + masks.first_set_bit(left)
-      proof edges.about_edge(corners, at)
       candidate = fit(corners, edge(corners, at))
       winner = if best is some(rival) {
         better(candidate, rival, proof_only(corners))
@@ -72,18 +70,9 @@ inline fn best_of(corners: [Point], contenders: Contenders) -> Rectangle? {
         candidate
       }
 
-      proof stays_as_tight(winner, candidate, corners, edge_at(corners, at))
-      proof if best is some(rival) {
-        stays_as_tight(winner, rival, corners, edge_at(corners, goal))
-      }
-
       best = winner
       left = masks.clear_first_set_bit(left)
     }
-  }
-
-  proof if best is some(found) {
-    beats_all_through(corners, found.direction.vector(), edge_at(corners, goal))
   }
 
   best
@@ -98,12 +87,9 @@ fn rotate(corners: [Point]) -> Rectangle {
   // The markers only ever move forward, so they count on into a second lap.
   var ahead: Size = 0, opposite: Size = 0, behind: Size = 0
   var best = rectangle.around(corners, level), limit = exact_area(best).whole
-  proof headings.starts_behind(corners, 0, 1)
   for at in 0..corners.size {
     invariant best.fits(corners) and is_under(best, limit + 1)
     invariant every done in 0..at { beats_edge(best, corners, done) }
-    invariant ahead >= at and is_not_past(corners, at, 1, ahead)
-    invariant is_not_past(corners, at, 2, opposite) and is_not_past(corners, at, 3, behind)
 
     side = edge(corners, at)
     ahead = climb(corners, ahead, side, proof_only(at), proof_only(1))
@@ -135,18 +121,12 @@ fn rotate(corners: [Point]) -> Rectangle {
 
     candidate = rectangle.around([bottom, front, top, back], side)
     proof fits_them_all(candidate, corners, [bottom, front, top, back], side)
-    spec rival = best
     best = better(candidate, best, proof_only(corners))
     limit = exact_area(best).whole
     proof stays_as_tight(best, candidate, corners, side.vector())
-    prove every done in 0..at { beats_edge(best, corners, done) } by {
-      stays_as_tight(best, rival, corners, edge_at(corners, done))
-    }
   }
 
-  found = fit(corners, best.direction)
-  proof beats_all_through(corners, found.direction.vector(), best.direction.vector())
-  found
+  fit(corners, best.direction)
 }
 
 // Moves a marker on for as long as that takes it farther in a direction.
@@ -188,7 +168,6 @@ inline fn corner(corners: [Point], at: Size) -> Point {
   claim result == corner_at(corners, at)
 
   lapped = if at < corners.size { at } else { at - corners.size }
-  prove lapped % corners.size == at % corners.size
   corners[if lapped < corners.size { lapped } else { lapped % corners.size }]
 }
 
@@ -211,16 +190,9 @@ fn fit(corners: [Point], side: Direction) -> Rectangle {
 
   factor = side.x.gcd(side.y)
   lowest = Direction { x: side.x / factor, y: side.y / factor }
-  prove lowest.vector().times(factor) == side.vector()
   proof {
     measure.parallels_tie(corners, lowest.vector(), side.vector())
     rectangle.level_side_ties(corners, lowest)
-    measure.tight_through(
-      corners,
-      lowest.nearest_to_level().vector(),
-      lowest.vector(),
-      side.vector(),
-    )
   }
 
   rectangle.around(corners, lowest)
@@ -233,7 +205,6 @@ fn better(candidate: Rectangle, rival: Rectangle, corners: ProofOnly<List<Point>
   claim is_as_tight(corners, result.direction.vector(), rival.direction.vector())
 
   proof rectangle.has_its_area(candidate, corners)
-  proof rectangle.has_its_area(rival, corners)
   if candidate.direction != rival.direction and beats(candidate, rival) { candidate } else { rival }
 }
 
@@ -259,7 +230,6 @@ fn exact_area(candidate: Rectangle) -> Area {
 
   (along, across) = (candidate.along.size(), candidate.across.size())
   divisor = candidate.direction.dot(candidate.direction)
-  prove divisor == candidate.direction.vector().norm() and 0 < divisor < 1 << 65
   proof area_is_in_range(along, across, candidate.direction.vector())
   (quotient, rest) = (along / divisor, along % divisor)
   part = across.mul_div(rest, divisor, :floor) else never
@@ -275,7 +245,6 @@ fn exact_area(candidate: Rectangle) -> Area {
 fn Area.is_less(self, other: Area) -> Bool {
   claim result == (@numerator() * other.divisor < other.numerator() * @divisor)
 
-  proof areas_compare(self, other)
   if @whole != other.whole { return @whole < other.whole }
   scaled = other.divisor.mul_div(@remainder, @divisor, :floor) else never
   scaled < other.remainder

@@ -57,8 +57,6 @@ pub proof fn turn_along(way: Bool, start: Point, end: Point, a: Point, b: Point,
   claim turn(a, b, c) * (progress(way, end) - progress(way, start))
     == (progress(way, b) - progress(way, a)) * (turn(start, end, c) - turn(start, end, b))
       - (turn(start, end, b) - turn(start, end, a)) * (progress(way, c) - progress(way, b))
-
-  cases way
 }
 
 pub proof fn is_positive(result: Int, scale: Int, a: Int, b: Int, c: Int, d: Int) {
@@ -78,14 +76,6 @@ pub proof fn turns_at_peak(way: Bool, start: Point, end: Point, a: Point, b: Poi
   claim turn(a, b, c) >= 0 and (turn(a, b, c) > 0) == (rise > 0 or fall > 0)
 
   turn_along(way, start, end, a, b, c)
-  is_positive(
-    turn(a, b, c),
-    progress(way, end) - progress(way, start),
-    progress(way, b) - progress(way, a),
-    fall,
-    rise,
-    progress(way, c) - progress(way, b),
-  )
 }
 
 // A point that's in line with an edge, and between its ends by rank, is on it.
@@ -103,6 +93,5 @@ pub proof fn within_segment(point: Point, start: Point, end: Point, outer: [Poin
       == after * half.excess(start)
         + before * half.excess(end)
         + (half.y * (1 << 32) - half.x) * turn(start, end, point)
-    prove half.excess(start) <= 0 and half.excess(end) <= 0
   }
 }

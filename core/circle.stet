@@ -42,7 +42,6 @@ fn count_digits(points: [Point], center: Point, edit lows: Tally, edit highs: Ta
 
   var angles = [u32(0); chunk_size], from: Size = 0
   while from < points.size {
-    invariant from <= points.size
     invariant are_counts(lows, all_lows, from) and are_counts(highs, all_highs, from)
 
     count = min(points.size - from, chunk_size)
@@ -51,7 +50,6 @@ fn count_digits(points: [Point], center: Point, edit lows: Tally, edit highs: Ta
       invariant are_counts(lows, all_lows, from + k) and are_counts(highs, all_highs, from + k)
 
       prove angles[k] == angle_of(points[from + k], center)
-      proof count_one(lows, all_lows, from + k)
       proof count_one(highs, all_highs, from + k)
       lows[angles[k] % digit_count] += 1
       highs[(angles[k] >> digit_bits) % digit_count] += 1
@@ -69,10 +67,7 @@ fn counts_to_starts(edit counts: Tally, digits: ProofOnly<List<Int>>) {
   var start: u32 = 0
   for digit in 0..digit_count {
     invariant start == count_below(digits, digit)
-    invariant every done in 0..digit { counts[done] == count_below(digits, done) }
-    invariant every later in digit..digit_count { counts[later] == digits.count_of(later) }
 
-    proof count_below_next(digits, digit)
     (counts[digit], start) = (start, start + counts[digit])
   }
 }
@@ -91,10 +86,7 @@ fn deal_out(points: [Point], center: Point, edit next: Tally, edit room: [Tagged
     count = min(points.size - from, chunk_size)
     find_angles(points[from..from + count], center, edit angles[..count])
     for k in 0..count {
-      invariant is_dealt(room, next, items, digits, from + k)
-
       (point, angle) = (points[from + k], angles[k])
-      prove angle == angle_of(point, center)
       proof deal_one(room, next, items, digits, from + k)
       edit at = next[angle % digit_count]
       room[at] = Tagged { x: point.x, y: point.y, tag: angle >> digit_bits }
@@ -115,8 +107,6 @@ fn deal_back(room: [Tagged], edit next: Tally, edit points: [Point]) {
   claim is_permutation(points, items)
 
   for k, item in room {
-    invariant is_dealt(points, next, items, digits, k)
-
     proof deal_one(points, next, items, digits, k)
     edit at = next[item.tag % digit_count]
     points[at] = item.point()

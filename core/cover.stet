@@ -36,19 +36,11 @@ pub proof fn covers_itself(points: [Point]) { claim covers(points, points) }
 pub proof fn within_through(point: Point, middle: [Point], outer: [Point]) {
   require is_within(point, middle), covers(outer, middle)
   claim is_within(point, outer)
-
-  prove every half: HalfPlane {
-    if half.holds(outer) { half.holds(middle) }
-  }
 }
 
 pub proof fn covers_through(outer: [Point], middle: [Point], points: [Point]) {
   require covers(outer, middle), covers(middle, points)
   claim covers(outer, points)
-
-  prove every point in points { is_within(point, outer) } by {
-    within_through(point, middle, outer)
-  }
 }
 
 // Any point is a weighted mean of a triangle's corners, whose weights are these areas.
@@ -137,6 +129,7 @@ pub proof fn within_edges(point: Point, a: Point, b: Point, c: Point, d: Point, 
   prove every half: HalfPlane {
     if half.holds(outer) { half.excess(point) <= 0 }
   } by {
+    // The half-plane's border faces one edge or the other.
     if (a.x < b.x) == (half.y <= 0) {
       inside_edge(half, point, a, b)
     } else {
@@ -148,23 +141,16 @@ pub proof fn within_edges(point: Point, a: Point, b: Point, c: Point, d: Point, 
 pub proof fn covers_members(outer: [Point], points: [Point]) {
   require every point in points { outer.has(point) }
   claim covers(outer, points)
-
-  covers_itself(outer)
 }
 
 // What some points cover, any list that has them all covers too.
 pub proof fn covers_more(outer: [Point], middle: [Point], points: [Point]) {
   require covers(middle, points), every point in middle { outer.has(point) }
   claim covers(outer, points)
-
-  covers_members(outer, middle)
-  covers_through(outer, middle, points)
 }
 
 pub proof fn covers_reordered(outer: [Point], points: [Point], reordered: [Point]) {
   require is_permutation(points, reordered) or is_permutation(reordered, points),
     covers(outer, points)
   claim covers(outer, reordered)
-
-  permutation_all(reordered, points, point => is_within(point, outer))
 }

@@ -46,16 +46,9 @@ pub proof fn about_edge(corners: [Point], at: Int) {
   prove (at + size) % size == at % size
     and (at + size + 1) % size == (at + 1) % size
     and at % size % size == at % size
-  unfold edge_at(corners, at)
-  unfold edge_at(corners, at % size)
-  unfold edge_at(corners, at + size)
-  polygon.has_no_duplicates(corners)
-  polygon.is_on_the_left(corners, at % size, peak(corners, edge.right()))
   prove every point: Point {
     turn(start, end, point) == edge.right().level(start) - edge.right().level(point)
   }
-
-  chain.turns_agree(start, end, end)
 }
 
 // Each edge turns left from the one before, unless there are just two, and it goes straight back.
@@ -98,16 +91,12 @@ pub proof fn is_a_peak(corners: [Point], at: Int, way: Vector) {
   (arriving, leaving) = (edge_at(corners, at - 1), edge_at(corners, at))
   (corner, top) = (corner_at(corners, at), peak(corners, way))
   about_turn(corners, at - 1)
-  if corners.size == 2 {
-    climb_is_dot(corners, at, way)
-    prove top == corner or top == corner_at(corners, at + 1)
-  } else {
+  if corners.size > 2 {
     about_edge(corners, at - 1)
     about_edge(corners, at)
+
+    // The way is a positive sum of the two edges' normals, and no corner is beyond either edge.
     is_a_sum(arriving.right(), leaving.right(), way, corner, top)
-    prove way.cross(leaving.right()) == -way.dot(leaving)
-      and arriving.right().cross(way) == way.dot(arriving)
-    prove arriving.right().cross(leaving.right()) == arriving.cross(leaving)
     sum_is_not_negative(
       way.level(corner) - way.level(top),
       arriving.cross(leaving),
@@ -169,23 +158,13 @@ proof fn about_stop(corners: [Point], best: Vector, tilt: Vector, side: Int, is_
   edge = edge_at(corners, at)
   unfold stop(corners, tilt, side, is_clockwise)
   about_edge(corners, at)
-  prove corner_at(corners, top) == corners[top]
-    and corner_at(corners, top + corners.size) == corners[top]
-  prove found.turned(side) == edge.right() by { cases side }
 
   measure.turning_keeps_area(corners, edge, 3)
   measure.turning_keeps_area(corners, edge.right(), 4 - side)
-  prove is_as_tight(corners, best, edge_at(corners, at % corners.size))
   prove is_as_tight(corners, best, found)
 
   climb_is_dot(corners, at, way)
-  prove found.cross(tilt) == way.dot(edge) by { cases side }
-  if found.cross(tilt) == 0 {
-    measure.parallels_tie(corners, found, tilt)
-    measure.tight_through(corners, best, found, tilt)
-  }
-
-  unfold gap(found, tilt, is_clockwise)
+  if found.cross(tilt) == 0 { measure.parallels_tie(corners, found, tilt) }
 }
 
 // A corner that touches a side at two tilts does so at those between them.
@@ -205,16 +184,7 @@ proof fn still_shares(
 
   (first, way, last) = (far.turned(side), near.turned(side), tilt.turned(side))
   (corner, top) = (peak(corners, last), peak(corners, way))
-  prove first.cross(last) == far.cross(tilt)
-      and way.cross(last) == near.cross(tilt)
-      and first.cross(way) == far.cross(near) by {
-    cases side
-  }
 
-  unfold gap(far, tilt, is_clockwise)
-  unfold gap(near, tilt, is_clockwise)
-  unfold gap(far, near, is_clockwise)
-  is_a_sum(first, last, way, corner, top)
   sum_is_not_negative(
     way.level(corner) - way.level(top),
     first.cross(last),
@@ -260,7 +230,6 @@ proof fn about_first_stop(
       still_shares(corners, tilt, earlier, own, side, is_clockwise)
     }
   } else {
-    prove gap(own, earlier, is_clockwise) == -gap(earlier, own, is_clockwise)
     still_shares(corners, tilt, own, earlier, last, is_clockwise)
   }
 }
@@ -278,18 +247,8 @@ proof fn span_is_a_sum(corners: [Point], first: Vector, last: Vector, way: Vecto
   claim first.cross(last) * span(corners, way)
     == way.cross(last) * span(corners, first) + first.cross(way) * span(corners, last)
 
-  measure.levels_are_opposite(first)
-  measure.levels_are_opposite(last)
-  measure.levels_are_opposite(way)
-  prove span(corners, first) == first.level(front) - first.level(back) by {
-    unfold span(corners, first)
-  }
-
-  prove span(corners, last) == last.level(front) - last.level(back) by {
-    unfold span(corners, last)
-  }
-
-  prove span(corners, way) == way.level(front) - way.level(back) by { unfold span(corners, way) }
+  // The same two corners give the span in all three directions.
+  prove span(corners, way) == way.level(front) - way.level(back)
   is_a_sum(first, last, way, front, back)
 }
 
@@ -297,10 +256,6 @@ proof fn span_is_a_sum(corners: [Point], first: Vector, last: Vector, way: Vecto
 proof fn means_compare(a: Int, b: Int, root: Int) {
   require a >= 0, b >= 0, root * root <= a * b
   claim 2 * root <= a + b
-
-  prove (a - b) * (a - b) >= 0
-
-  if a + b < 2 * root { product_grows(a + b + 1, a + b + 1, 2 * root, 2 * root) }
 }
 
 // A rectangle's two spans, and its direction's norm.
@@ -335,26 +290,14 @@ proof fn between_stops(
 
   claim area * middle.norm <= middle.width * middle.height * divisor
 
-  if scale == 0 {
-    prove first.width == 0
-    prove area == 0
-    mul_nonnegative(middle.width * middle.height, divisor)
-    return
-  }
+  if scale == 0 { return }
 
   (one, other) = (first.width * last.height * divisor, last.width * first.height * divisor)
   (first_area, last_area) =
     (first.width * first.height * divisor, last.width * last.height * divisor)
   product_grows(area * first.norm, area * last.norm, first_area, last_area)
-  mul_monotonic(dot * dot, first.norm * last.norm, area * area)
-  prove (area * dot) * (area * dot) <= one * other
-  mul_nonnegative(first.width * last.height, divisor)
-  mul_nonnegative(last.width * first.height, divisor)
   means_compare(one, other, area * dot)
 
-  mul_monotonic(area * first.norm, first_area, early * early)
-  mul_monotonic(area * last.norm, last_area, late * late)
-  mul_monotonic(2 * area * dot, one + other, early * late)
   multiply_both_sides(
     scale * scale * middle.norm,
     early * early * first.norm + late * late * last.norm + 2 * early * late * dot,
@@ -369,15 +312,6 @@ proof fn between_stops(
     scale * middle.height,
     early * first.height + late * last.height,
     (early * first.width + late * last.width) * divisor,
-  )
-  prove scale * scale * (middle.width * middle.height * divisor - area * middle.norm) >= 0
-  sum_is_not_negative(
-    middle.width * middle.height * divisor - area * middle.norm,
-    scale * scale,
-    1,
-    scale * scale * (middle.width * middle.height * divisor - area * middle.norm),
-    0,
-    0,
   )
 }
 
@@ -404,14 +338,10 @@ pub proof fn edges_are_enough(corners: [Point], best: Vector, tilt: Vector) {
   about_first_stop(corners, best, tilt, 3, false)
   (first, last) = (first_stop(corners, tilt, 3, true), first_stop(corners, tilt, 3, false))
   prove shares_corner(corners, tilt, first, 0) and shares_corner(corners, tilt, first, 2)
-  prove shares_corner(corners, tilt, last, 0) and shares_corner(corners, tilt, last, 2)
   span_is_a_sum(corners, first, last, tilt)
   prove shares_corner(corners, tilt, first, 1) and shares_corner(corners, tilt, first, 3)
-  prove shares_corner(corners, tilt, last, 1) and shares_corner(corners, tilt, last, 3)
   span_is_a_sum(corners, first.left(), last.left(), tilt.left())
   norm_is_a_sum(first, last, tilt)
-  unfold gap(first, tilt, true)
-  unfold gap(last, tilt, false)
   unfold scaled_area(corners, first)
   unfold scaled_area(corners, last)
   unfold scaled_area(corners, tilt)

@@ -72,7 +72,6 @@ simd fn lay_out(corners: [Point], edit offsets: [i32], edit edges: [i32]) -> Boo
 
   var spread: i32 = 0
   for at, corner in corners {
-    invariant every later in at..offsets.size { offsets[later] == 0 }
     invariant if u32.wrap(spread) < 2 * reach {
       every done in 0..at { is_offset(offsets[done], corners[done], origin) }
     }
@@ -85,16 +84,12 @@ simd fn lay_out(corners: [Point], edit offsets: [i32], edit edges: [i32]) -> Boo
 
   if u32.wrap(spread) >= 2 * reach { return false }
 
-  prove every at in 0..offsets.size { is_short(offsets[at]) }
   for at in 0..size by lanes {
     invariant every done in 0..min(at, size) {
       is_step(edges[done], offsets[done], offsets[done + 1])
     }
 
-    invariant every edge in edges { is_edge(edge) }
-
     row = packed.minus(row_at(offsets, at + 1), row_at(offsets, at))
-    prove every k in 0..lanes { is_step(row[k], offsets[at + k], offsets[at + k + 1]) }
     for k in 0..lanes { edges[at + k] = row[k] }
   }
 
@@ -124,7 +119,6 @@ simd fn mark_contenders(
 
   rows = (size + lanes - 1) / lanes
   var areas = [[F32(0); lanes]; max_rows], least = [F32.infinity(); lanes]
-  proof starts_at_zero(corners)
   var from = markers_for(edges, 0, Markers { ahead: 0, opposite: 0, behind: 0 }, corners)
   for row in 0..rows {
     invariant from.are_not_past(corners, min(row * lanes, size - 1))
@@ -135,13 +129,9 @@ simd fn mark_contenders(
 
     at = row * lanes
     last = min(at + lanes, size) - 1
-    proof markers_stay_behind(from, corners, at, last)
     to = markers_for(edges, last, from, corners)
     area = estimates(size, offsets, edges, at, from, to, corners)
-    prove every k in 0..lanes { is_an_estimate(area[k], corners) }
     for k in 0..lanes {
-      invariant every other in least { is_an_estimate(other, corners) }
-
       least[k] = if area[k] < least[k] { area[k] } else { least[k] }
     }
 
@@ -152,8 +142,6 @@ simd fn mark_contenders(
 
   var limit = least[0]
   for area in least {
-    invariant is_an_estimate(limit, corners)
-
     limit = if area < limit { area } else { limit }
   }
 
@@ -202,7 +190,6 @@ inline fn estimates(
 
   proof markers_are_in_order(from, to, corners, at, last)
   sides = row_at(edges, at)
-  prove every k in 0..lanes { is_edge(sides[k]) }
   normals = packed.turned_left(sides)
   backward = packed.turned_left(normals)
   front = farthest(sides, offsets, from.ahead, to.ahead)
@@ -285,8 +272,6 @@ inline fn markers_for(
   edge = edges[at]
   side = row_of(_ => edge)
   normal = packed.turned_left(side)
-  proof headings.starts_behind(corners, at, 1)
-  proof headings.starts_behind(corners, at, 2)
   ahead =
     end_of_climb(edges, max(from.ahead, at + 1), side, proof_only(Climb { corners, at, side: 1 }))
   opposite = end_of_climb(
@@ -319,7 +304,6 @@ inline fn end_of_climb(edges: [i32], from: Size, direction: Row, climb: ProofOnl
   var at = from
   loop {
     decreases edges.size - at
-    invariant can_climb(climb.corners, climb.at, climb.side, at)
 
     proof headings.climbs(climb.corners, climb.at, climb.side, at)
     gains = dot(row_at(edges, at), direction)
@@ -342,8 +326,6 @@ inline fn farthest(directions: Row, offsets: [i32], first: Size, last: Size) -> 
 
   var best = [i32.min_value(); lanes]
   for at in first..last + 1 by 8 {
-    invariant every k in 0..lanes { is_farthest(best[k], directions[k], offsets, first, at) }
-
     batch = offsets[at..at + 8]
     for next in 0..8 {
       invariant every k in 0..lanes {
@@ -369,10 +351,6 @@ inline fn farthest(directions: Row, offsets: [i32], first: Size, last: Size) -> 
     } by {
       tries_fewer(best[k], directions[k], offsets, first, tried, last + 1)
     }
-  }
-
-  prove every k in 0..lanes { is_product(best[k]) } by {
-    farthest_is_small(best[k], directions[k], offsets, first, last + 1)
   }
 
   best

@@ -118,8 +118,6 @@ pub fn Fence.take_in(edit self, other: Fence) -> Bool {
   spec both = @room[..size]
   prove both == (old self).posts() + other.posts()
   @size = finish.hull(edit @room[..size])
-  prove @room[..size][..@size] == @posts()
-  proof cover.covers_reordered(@posts(), @room[..size], both)
   true
 }
 

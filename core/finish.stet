@@ -47,16 +47,10 @@ pub fn hull(edit points: [Point]) -> Size {
   proof logs.n_log_n_grows(kept, points.size)
   spec thinned = points
   corners = divide(edit points[..kept])
-  proof reorder.in_part(points, thinned, 0, kept)
-  if kept == points.size {
-    prove points[..kept] == points
-    return corners
-  }
+  if kept == points.size { return corners }
 
-  prove points_of(points[..corners]) == points[..kept][..corners]
   if encloses(points[..corners], center) {
     proof hull_of_all(points, thinned, old points, kept, corners, [center])
-    proof polygon.has_corners(points, corners)
     return corners
   }
 
@@ -88,9 +82,7 @@ inline fn divide(edit points: [Point]) -> Size {
   claim starts_with_hull(points, result)
   claim cost.steps() <= 2500 * n_log_n(points.size) + 2000
 
-  corners = partition.hull(edit points)
-  prove points_of(points) == points
-  corners
+  partition.hull(edit points)
 }
 
 // The mean of a few points.
@@ -120,8 +112,6 @@ pub fn encloses<T: Located + Plain>(corners: [T], point: Point) -> Bool {
   at = 1 + corners[2..corners.size - 1].partition_point(
     corner => height(first, corner.point(), point) <= 0
   )
-  prove turn(first, points_of(corners)[at], point) >= 0
-  prove at + 2 == corners.size or turn(first, points_of(corners)[at + 1], point) < 0
   proof within_fan(point, points_of(corners), at)
   height(corners[at].point(), corners[at + 1].point(), point) <= 0
 }

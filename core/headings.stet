@@ -35,13 +35,8 @@ proof fn slopes_compare(a: Vector, b: Vector) {
   claim if a.cross(b) >= 0 { slope(a) + Int(a.cross(b) > 0) <= slope(b) }
 
   (first, second) = (a.x + a.y, b.x + b.y)
-  unfold slope(a)
-  unfold slope(b)
   prove slope(a) * first <= quarter * a.y and quarter * b.y < (slope(b) + 1) * second
   product_grows(first, second, 1 << 33, 1 << 33)
-  mul_monotonic(slope(a) * first, quarter * a.y, second)
-  mul_monotonic(quarter * b.y + 1, (slope(b) + 1) * second, first)
-  prove (slope(b) + 1 - slope(a)) * (first * second) > quarter * a.cross(b)
   is_more(slope(b) + 1 - slope(a), first * second, a.cross(b))
 }
 
@@ -58,30 +53,15 @@ proof fn angles_compare(a: Vector, b: Vector) {
   claim (a.cross(b) < 0) == (angle_from(a, b) > 2 * quarter)
 
   (u, v) = (a.turned(4 - quadrant(a)), b.turned(4 - quadrant(b)))
-  apart = (quadrant(b) - quadrant(a)).floor_mod(4)
-  prove is_edge(u) and is_edge(v) and quadrant(u) == 0 and quadrant(v) == 0
   slopes_compare(u, v)
   slopes_compare(v, u)
   prove u.dot(v) > 0 and v.cross(u) == -u.cross(v)
-  prove a.cross(b) == match apart {
-    0 => u.cross(v)
-    1 => u.dot(v)
-    2 => -u.cross(v)
-    else => -u.dot(v)
-  } by {
-    cases quadrant(a), quadrant(b)
-  }
-
-  prove angle_from(a, b) == (apart * quarter + slope(v) - slope(u)).floor_mod(4 * quarter)
-  cases apart
 }
 
 proof fn turning_adds_angle(way: Vector, quarters: Int) {
   require is_edge(way), 0 <= quarters < 4
   claim is_edge(way.turned(quarters))
   claim angle(way.turned(quarters)) == (angle(way) + quarters * quarter).floor_mod(4 * quarter)
-
-  cases quarters, quadrant(way)
 }
 
 // An edge's angle, with a whole turn for each that the edges before it have made.
@@ -100,8 +80,6 @@ proof fn heading_is_angle(corners: [Point], at: Int) {
   claim is_edge(edge_at(corners, at))
     and heading(corners, at).floor_mod(4 * quarter) == angle(edge_at(corners, at))
 
-  edges.about_edge(corners, at)
-  unfold heading(corners, at)
   if at > 0 { heading_is_angle(corners, at - 1) }
 }
 
@@ -109,12 +87,8 @@ proof fn heading_steps(corners: [Point], at: Int) {
   require has_edges(corners), at >= 0
   claim 0 < heading(corners, at + 1) - heading(corners, at) <= 2 * quarter
 
-  heading_is_angle(corners, at)
-  heading_is_angle(corners, at + 1)
   edges.about_turn(corners, at)
   angles_compare(edge_at(corners, at), edge_at(corners, at + 1))
-  turning_adds_angle(edge_at(corners, at), 2)
-  unfold heading(corners, at + 1)
 }
 
 proof fn headings_grow(corners: [Point], earlier: Int, later: Int) {
@@ -175,11 +149,8 @@ pub proof fn climbs(corners: [Point], at: Int, side: Int, marker: Int) {
   }
 
   is_within_a_lap(corners, at, side, marker)
-  prove heading(corners, marker) > heading(corners, at) + (side - 2) * quarter by {
-    if side < 3 { headings_grow(corners, at, marker) }
-  }
+  prove heading(corners, marker) > heading(corners, at) + (side - 2) * quarter
 
-  heading_steps(corners, marker)
   if marker > 0 { heading_steps(corners, marker - 1) } else { headings_grow(corners, 0, at) }
   slope_follows_heading(corners, at, side, marker)
   if not has_reached(corners, at, side, marker) { is_within_a_lap(corners, at, side, marker + 1) }
@@ -190,12 +161,10 @@ proof fn is_within_a_lap(corners: [Point], at: Int, side: Int, marker: Int) {
   claim marker <= at + corners.size
 
   lap = at + corners.size
-  edges.about_edge(corners, at)
   heading_is_angle(corners, at)
   heading_is_angle(corners, lap)
   headings_grow(corners, at, lap)
   prove heading(corners, lap) >= heading(corners, at) + 4 * quarter
-  if marker > lap { headings_grow(corners, lap, marker - 1) }
 }
 
 proof fn slope_follows_heading(corners: [Point], at: Int, side: Int, marker: Int) {
@@ -212,7 +181,7 @@ proof fn slope_follows_heading(corners: [Point], at: Int, side: Int, marker: Int
   heading_is_angle(corners, marker)
   turning_adds_angle(edge_at(corners, at), side)
   angles_compare(edge, along)
-  prove gain == edge.cross(along) by { cases side }
+  prove gain == edge.cross(along)
 }
 
 // A marker that's in place touches its side.
@@ -224,8 +193,6 @@ pub proof fn touches(corners: [Point], at: Int, side: Int, marker: Int) {
   claim way.level(corner_at(corners, marker)) == reach(corners, way)
 
   is_within_a_lap(corners, at, side, marker)
-  if marker <= at { headings_grow(corners, marker, at) }
-  prove marker > at
   heading_steps(corners, marker - 1)
   slope_follows_heading(corners, at, side, marker - 1)
   slope_follows_heading(corners, at, side, marker)
@@ -246,8 +213,6 @@ pub proof fn stays_behind(
     side <= later_side,
     is_not_past(corners, at, side, marker)
   claim is_not_past(corners, later, later_side, marker)
-
-  headings_grow(corners, at, later)
 }
 
 // Nor is a marker past anything when it's at the edge itself, or at that edge's end.
@@ -256,8 +221,6 @@ pub proof fn starts_behind(corners: [Point], at: Int, side: Int) {
   claim is_not_past(corners, at, side, at)
     and is_not_past(corners, at, side, at + 1)
     and is_not_past(corners, at, side, 0)
-
-  if at > 0 { headings_grow(corners, at - 1, at) }
 }
 
 // What a marker has reached, it has for an earlier edge too, and so has any later marker.
@@ -288,7 +251,6 @@ pub proof fn touches_between(corners: [Point], at: Int, side: Int, from: Int, to
   spec way = facing(corners, at, side)
   claim any marker in from..to + 1 { way.level(corner_at(corners, marker)) == reach(corners, way) }
 
-  if to < from { stays_ahead(corners, at, side, to, at, from - 1) }
   if is_not_past(corners, at, side, to) {
     touches(corners, at, side, to)
   } else {

@@ -32,8 +32,6 @@ pub proof fn starts_grow(sizes: [Int], earlier: Int, later: Int) {
 pub proof fn are_in_range(points: [Point], sizes: [Int]) {
   require starts_with_layers(points, sizes)
   claim 0 <= sizes.sum() <= points.size
-
-  unfold starts_with_layers(points, sizes)
 }
 
 pub proof fn layer_at(points: [Point], sizes: [Int], k: Int) {
@@ -42,35 +40,21 @@ pub proof fn layer_at(points: [Point], sizes: [Int], k: Int) {
   spec start = start_of(sizes, k)
   claim 0 <= start and start + sizes[k] == start_of(sizes, k + 1) <= sizes.sum() <= points.size
   claim starts_with_hull(points[start..], sizes[k])
-
-  starts_grow(sizes, k, k + 1)
-  unfold starts_with_layers(points, sizes)
 }
 
 pub proof fn none_yet(points: [Point], sizes: [Int]) {
   require sizes.size == 0
   claim starts_with_layers(points, sizes)
-
-  unfold starts_with_layers(points, sizes)
 }
 
 pub proof fn one(points: [Point], size: Int) {
   require starts_with_hull(points, size)
   claim starts_with_layers(points, [size])
-
-  prove points[0..] == points
-
-  unfold starts_with_layers(points, [size])
 }
 
 pub proof fn first_few(points: [Point], sizes: [Int], count: Int) {
   require starts_with_layers(points, sizes), 0 <= count <= sizes.size
   claim starts_with_layers(points, sizes[..count])
-
-  starts_grow(sizes, count, sizes.size)
-  prove every k in 0..count { start_of(sizes[..count], k) == start_of(sizes, k) }
-  unfold starts_with_layers(points, sizes)
-  unfold starts_with_layers(points, sizes[..count])
 }
 
 // What's under the layers can change, if it stays within the last of them or what was there.
@@ -87,26 +71,11 @@ pub proof fn stay(points: [Point], before: [Point], sizes: [Int]) {
     0 <= start_of(sizes, k) <= points.size
       and starts_with_hull(points[start_of(sizes, k)..], sizes[k])
   } by {
-    layer_at(before, sizes, k)
-    starts_grow(sizes, k, sizes.size - 1)
     start = start_of(sizes, k)
     layer = before[start..][..sizes[k]]
-    prove points[start..][..sizes[k]] == layer
-    prove every at in start..before.size { is_within(before[at], layer) } by {
-      prove before[at] == before[start..][at - start]
-    }
 
     cover.covers_through(layer, before[last..], points[end..])
-    prove every at in start..points.size { is_within(points[at], layer) } by {
-      if at < end {
-        prove points[at] == before[at]
-      } else {
-        prove points[at] == points[end..][at - end]
-      }
-    }
   }
-
-  unfold starts_with_layers(points, sizes)
 }
 
 // More layers are peeled off what the first ones left.
@@ -120,28 +89,8 @@ pub proof fn follow(points: [Point], before: [Point], sizes: [Int], more: [Int])
   claim starts_with_layers(points, sizes + more) and (sizes + more).sum() == end + more.sum()
 
   last = start_of(sizes, max(sizes.size - 1, 0))
-  starts_grow(sizes, max(sizes.size - 1, 0), sizes.size)
-  prove every at in end..before.size { before[last..][at - last] == before[end..][at - end] }
   cover.covers_more(before[last..], before[end..], points[end..])
   stay(points, before, sizes)
-  are_in_range(points[end..], more)
-
-  all = sizes + more
-  prove every k in 0..all.size {
-    0 <= start_of(all, k) <= points.size and starts_with_hull(points[start_of(all, k)..], all[k])
-  } by {
-    if k < sizes.size {
-      prove all[..k] == sizes[..k]
-      layer_at(points, sizes, k)
-    } else {
-      prove all[..k] == sizes + more[..k - sizes.size]
-      prove start_of(all, k) == end + start_of(more, k - sizes.size)
-      layer_at(points[end..], more, k - sizes.size)
-      prove points[start_of(all, k)..] == points[end..][start_of(more, k - sizes.size)..]
-    }
-  }
-
-  unfold starts_with_layers(points, all)
 }
 
 // The same, where what was left has only been reordered.
@@ -156,9 +105,6 @@ pub proof fn follow_in_place(points: [Point], before: [Point], sizes: [Int], mor
   claim is_permutation(points, before)
 
   cover.covers_itself(before[end..])
-  cover.covers_reordered(before[end..], before[end..], points[end..])
-  follow(points, before, sizes, more)
-  reorder.in_part(points, before, end, points.size)
 }
 
 pub proof fn keep_the_rules(points: [Point], sizes: [Int]) {
@@ -166,10 +112,7 @@ pub proof fn keep_the_rules(points: [Point], sizes: [Int]) {
   claim rules.Layers { sizes }.are_first_in(points)
 
   prove every k in 0..sizes.size { rules.is_layer(points, start_of(sizes, k), sizes[k]) } by {
-    layer_at(points, sizes, k)
     polygon.keeps_the_rules(points[start_of(sizes, k)..], sizes[k])
-    prove points[start_of(sizes, k)..][..sizes[k]]
-      == points[start_of(sizes, k)..start_of(sizes, k) + sizes[k]]
   }
 }
 
@@ -183,9 +126,5 @@ pub proof fn next_layer(points: [Point], sizes: [Int], count: Int) {
   claim (sizes[count] == 0) == (start == points.size) and sizes[count] >= 0
   claim rules.is_hull(points[start..][..sizes[count]], points[start..])
 
-  first_few(points, sizes, count)
-  keep_the_rules(points, sizes[..count])
-  layer_at(points, sizes, count)
-  polygon.has_corners(points[start..], sizes[count])
   polygon.keeps_the_rules(points[start..], sizes[count])
 }

@@ -37,10 +37,7 @@ pub proof fn n_log_n_grows(less: Int, more: Int) {
   require 0 <= less <= more
   claim n_log_n(less) <= n_log_n(more)
 
-  unfold n_log_n(less)
-  unfold n_log_n(more)
   bits_grow(less, more)
-  shares((less, bits(less) + 8), (0, 0), more, bits(more) + 8)
 }
 
 pub proof fn bits_grow(less: Int, more: Int) {
@@ -75,8 +72,6 @@ pub proof fn quarters_are_few(limit: Int) {
   if limit >= 4 {
     once = limit / 4 * 3
     twice = once / 4 * 3
-    prove quarters(twice) <= 1 + quarters(twice / 4 * 3)
-    prove quarters(once) <= 1 + quarters(twice)
     quarters_grow(twice / 4 * 3, limit / 2)
     quarters_are_few(limit / 2)
   }
@@ -87,10 +82,7 @@ pub proof fn bits_below(number: Int, width: Int) {
   decreases width
   claim bits(number) <= width
 
-  if number > 0 {
-    prove width > 0 and number / 2 < 1 << (width - 1) by { cases width }
-    bits_below(number / 2, width - 1)
-  }
+  if number > 0 { bits_below(number / 2, width - 1) }
 }
 
 // Losing an eighth 16 times at least halves a size.

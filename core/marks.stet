@@ -61,7 +61,6 @@ pub inline fn keep<T: Plain>(edit items: [T], kept: Size, at: Size, marks: u64) 
     invariant kept <= size <= next and at <= next <= end
     invariant every k in 0..run_size { has_bit(left, k) == (at + k >= next and has_bit(marks, k)) }
     invariant is_permutation(items, old items)
-    invariant is_divided(items, old items, kept, size, next, at, marks)
 
     spec found = at + masks.first_set_bit(left)
     proof pass_over(items, old items, kept, size, next, found, at, marks)
@@ -72,7 +71,6 @@ pub inline fn keep<T: Plain>(edit items: [T], kept: Size, at: Size, marks: u64) 
     left = masks.clear_first_set_bit(left)
   }
 
-  proof pass_over(items, old items, kept, size, next, end, at, marks)
   size
 }
 

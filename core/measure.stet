@@ -101,36 +101,17 @@ pub proof fn levels_are_opposite(way: Vector) {
 pub proof fn tight_through(points: [Point], first: Vector, second: Vector, third: Vector) {
   require is_as_tight(points, first, second), is_as_tight(points, second, third)
   claim is_as_tight(points, first, third)
-
-  fractions_in_order(
-    scaled_area(points, first),
-    first.norm(),
-    scaled_area(points, second),
-    second.norm(),
-    scaled_area(points, third),
-    third.norm(),
-  )
 }
 
 pub proof fn fractions_in_order(a: Int, b: Int, c: Int, d: Int, e: Int, f: Int) {
   require a * d <= c * b, c * f <= e * d, b > 0, d > 0, f > 0
   claim a * f <= e * b
-
-  mul_monotonic(a * d, c * b, f)
-  mul_monotonic(c * f, e * d, b)
-  prove (e * b - a * f) * d >= 0
 }
 
 // Each of a rectangle's sides gives the same one.
 pub proof fn turning_keeps_area(points: [Point], side: Vector, quarters: Int) {
   claim scaled_area(points, side.turned(quarters)) == scaled_area(points, side)
   claim side.turned(quarters).norm() == side.norm()
-
-  prove span(points, side.back()) == span(points, side)
-    and span(points, side.right()) == span(points, side.left())
-
-  unfold scaled_area(points, side.turned(quarters))
-  unfold scaled_area(points, side)
 }
 
 proof fn reach_scales(points: [Point], way: Vector, factor: Int) {
@@ -140,7 +121,6 @@ proof fn reach_scales(points: [Point], way: Vector, factor: Int) {
   (top, other) = (peak(points, way), peak(points, way.times(factor)))
   prove way.times(factor).level(top) == factor * way.level(top)
   prove way.times(factor).level(other) == factor * way.level(other)
-  mul_monotonic(way.level(other), way.level(top), factor)
 }
 
 proof fn span_scales(points: [Point], way: Vector, factor: Int) {
@@ -148,26 +128,13 @@ proof fn span_scales(points: [Point], way: Vector, factor: Int) {
 
   reach_scales(points, way, factor.abs())
   reach_scales(points, way.back(), factor.abs())
-  unfold span(points, way.times(factor))
-  unfold span(points, way)
-  if factor >= 0 {
-    prove way.times(factor).back() == way.back().times(factor)
-  } else {
-    prove way.times(factor) == way.back().times(-factor)
-      and way.times(factor).back() == way.times(-factor)
-  }
 }
 
 proof fn area_scales(points: [Point], side: Vector, factor: Int) {
   claim scaled_area(points, side.times(factor)) == factor * factor * scaled_area(points, side)
   claim side.times(factor).norm() == factor * factor * side.norm()
 
-  span_scales(points, side, factor)
   span_scales(points, side.left(), factor)
-  prove side.times(factor).left() == side.left().times(factor)
-  prove factor.abs() * factor.abs() == factor * factor
-  unfold scaled_area(points, side.times(factor))
-  unfold scaled_area(points, side)
 }
 
 // A side's length makes no difference.
@@ -176,9 +143,6 @@ pub proof fn parallels_tie(points: [Point], side: Vector, other: Vector) {
   claim is_as_tight(points, side, other)
 
   (long, along) = (side.norm(), side.dot(other))
-  unfold side.norm()
-  prove other.x * long - side.x * along == -side.y * side.cross(other)
-  prove other.y * long - side.y * along == side.x * side.cross(other)
   prove other.times(long) == side.times(along)
   area_scales(points, other, long)
   area_scales(points, side, along)
@@ -195,10 +159,6 @@ pub proof fn parallels_tie(points: [Point], side: Vector, other: Vector) {
 proof fn same_ratio(a: Int, b: Int, c: Int, d: Int, first: Int, second: Int) {
   require first * a == second * c, first * b == second * d, second > 0
   claim a * d == c * b
-
-  multiply_both_sides(first * a, second * c, b)
-  multiply_both_sides(first * b, second * d, a)
-  prove (a * d - c * b) * second == 0
 }
 
 // No point reaches farther than the ones that it's within.

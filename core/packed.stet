@@ -91,8 +91,6 @@ pub inline fn cross(a: Row, b: Row) -> Row {
     if is_edge(b[k]) {
       turned[2 * k] == y_of(b[k]) and turned[2 * k + 1] == -x_of(b[k])
     }
-  } by {
-    cases k
   }
 
   pair_sums(halves(a), turned)

@@ -46,16 +46,10 @@ fn hull_within<T: Located + Plain>(edit points: [T], limit: Int) -> Size {
   claim starts_with_hull(points_of(points), result)
   claim cost.steps() <= work(points.size, next_limit(limit)) + 300 * points.size + 2000
 
-  if points.is_empty() {
-    proof polygon.small_polygon(points_of(points)[..0])
-    return 0
-  }
+  if points.is_empty() { return 0 }
 
   (first_at, last_at) = find_ends(points)
-  if first_at == last_at {
-    proof all_are_equal(points_of(points), first_at)
-    return 1
-  }
+  if first_at == last_at { return 1 }
 
   // The hull is one chain that goes from the first point to the last and back again.
   apex_at = start_at(edit points, first_at, last_at) - 1
@@ -74,7 +68,6 @@ fn hull_within<T: Located + Plain>(edit points: [T], limit: Int) -> Size {
   corners = split(edit points[1..], edge, apex_at, limit)
 
   prove points_of(points[1..]) == points_of(points)[1..]
-  proof point.same_points(points[1..], started[1..])
   proof closes(points_of(points), points_of(started[1..]), corners, apex)
   1 + corners
 }
@@ -164,7 +157,6 @@ fn chain<T: Located + Plain>(edit points: [T], edge: Edge, limit: Int) -> Size {
 
   // allow(deep-input): the limit falls at each level, and keeps the depth to about 80 for a billion points
   corners = split(edit points, edge, apex_at, limit)
-  proof point.same_points(points, old points)
   proof joins_at_apex(points_of(points), points_of(old points), corners, edge, apex)
   corners
 }
@@ -208,13 +200,6 @@ fn split<T: Located + Plain>(edit points: [T], edge: Edge, apex_at: Size, limit:
       points_of(divided),
       edge,
     )
-    is_split_in_any_order(
-      points_of(points)[..corners_before + 1 + corners_after],
-      edge,
-      apex,
-      points_of(divided),
-      all,
-    )
   }
 
   corners_before + 1 + corners_after
@@ -237,9 +222,6 @@ inline fn divide<T: Located + Plain>(edit points: [T], edge: Edge, apex_at: Size
 
   spec swapped = points
   prove is_permutation(swapped, old points)
-  prove every at in 0..points.size {
-    (turn(edge.start, apex, points[at].point()) < 0) == (at < before)
-  }
 
   after = gather(edit points[before + 1..], Edge { start: apex, end: edge.end })
   proof {
@@ -249,8 +231,6 @@ inline fn divide<T: Located + Plain>(edit points: [T], edge: Edge, apex_at: Size
       item => turn(edge.start, apex, item.point()) >= 0,
     )
     reorder.in_part(points, swapped, before + 1, points.size)
-    permutation_transitive(points, swapped, old points)
-    point.same_points(points, old points)
     divides_in_any_order(apex, edge, all, points_of(points))
   }
 
@@ -279,8 +259,6 @@ inline fn move_down<T: Located + Plain>(edit points: [T], from: Size, to: Size, 
 
   if to == from { return }
   for k in 0..count {
-    invariant is_permutation(points, old points)
-    invariant every at in to..to + k { identical(points[at], (old points)[at - to + from]) }
     invariant every at in 0..points.size {
       to <= at < from + k or identical(points[at], (old points)[at])
     }
@@ -300,7 +278,6 @@ simd fn gather<T: Located + Plain>(edit points: [T], edge: Edge) -> Size {
 
   if normal_of(edge) is some(normal) {
     level = normal.dot(edge.start)
-    proof normal_measures_turns(normal, edge)
     gather_by(edit points, proof_only(edge), point => normal.dot(point) > level)
   } else {
     gather_by(edit points, proof_only(edge), point => height(edge.start, edge.end, point) > 0)
@@ -341,7 +318,6 @@ simd fn find_apex<T: Located + Plain>(points: [T], edge: Edge) -> Size {
   simd512.enable()
 
   if normal_of(edge) is some(normal) {
-    proof normal_measures_turns(normal, edge)
     find_highest(points, point => normal.dot(point))
   } else {
     find_highest(points, point => height(edge.start, edge.end, point))
@@ -385,9 +361,7 @@ inline fn find_highest<T: Located + Plain, H: Number>(
     first = min(first, if is_top { rank(item) } else { Int.max_value() })
   }
 
-  found = find_rank(points, 0, first)
-  prove points[found].point() == points[top_at].point()
-  found
+  find_rank(points, 0, first)
 }
 
 // Points straight out from an edge.

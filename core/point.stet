@@ -40,7 +40,6 @@ pub simd fn rank_range<T: Located + Plain>(points: [T]) -> (Int, Int) {
 
   var low = Int.max_value(), high = Int.min_value()
   for at, point in points {
-    invariant every done in points[..at] { low <= rank(done) <= high }
     invariant if at == 0 {
       low == Int.max_value() and high == Int.min_value()
     } else {
@@ -75,8 +74,4 @@ pub spec fn points_of<T: Located + Plain>(items: [T]) -> [Point] {
 pub proof fn same_points<T: Located + Plain>(items: [T], others: [T]) {
   require is_permutation(items, others)
   claim is_permutation(points_of(items), points_of(others))
-
-  permutation_map(items, others, item => item.point())
-  unfold points_of(items)
-  unfold points_of(others)
 }

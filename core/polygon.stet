@@ -21,8 +21,6 @@ pub spec fn starts_with_hull(points: [Point], size: Int) -> Bool {
 pub proof fn small_polygon(corners: [Point]) {
   require corners.size <= 1
   claim is_polygon(corners)
-
-  unfold is_polygon(corners)
 }
 
 // What's within some points is on the left of any line that they're all on the left of.
@@ -71,16 +69,11 @@ pub spec fn corner_at(corners: [Point], at: Int) -> Point {
 pub proof fn turns_left(corners: [Point], at: Int) {
   require is_polygon(corners), corners.size >= 3, 0 <= at < corners.size
   claim turn(corners[at], corner_at(corners, at + 1), corner_at(corners, at + 2)) > 0
-
-  unfold is_polygon(corners)
 }
 
 pub proof fn is_on_the_left(corners: [Point], at: Int, corner: Point) {
   require is_polygon(corners), 0 <= at < corners.size, corners.has(corner)
   claim turn(corners[at], corner_at(corners, at + 1), corner) >= 0
-
-  unfold is_polygon(corners)
-  chain.turns_agree(corners[at], corner_at(corners, at + 1), corner)
 }
 
 pub proof fn has_no_duplicates(corners: [Point]) {
@@ -88,34 +81,23 @@ pub proof fn has_no_duplicates(corners: [Point]) {
   claim every later in 0..corners.size {
     every earlier in 0..later { corners[earlier] != corners[later] }
   }
-
-  unfold is_polygon(corners)
 }
 
 proof fn encloses_what_it_covers(corners: [Point], point: Point) {
   require is_polygon(corners), is_within(point, corners)
   claim rules.encloses(corners, point)
 
-  unfold is_polygon(corners)
   nothing_is_within_nothing(point, corners)
   if corners.size <= 2 {
     (a, b) = (corners[0], corners[corners.size - 1])
-    chain.turns_agree(a, b, point)
     chain.turns_agree(b, a, point)
     stays_left(point, corners, a, b)
-    stays_left(point, corners, b, a)
     stays_in_box(
       point,
       corners,
       Point { x: min(a.x, b.x), y: min(a.y, b.y) },
       Point { x: max(a.x, b.x), y: max(a.y, b.y) },
     )
-  } else {
-    prove every i in 0..corners.size {
-      turn(corners[i], corners[(i + 1) % corners.size], point) >= 0
-    } by {
-      stays_left(point, corners, corners[i], corners[(i + 1) % corners.size])
-    }
   }
 }
 
@@ -127,8 +109,6 @@ pub proof fn keeps_the_rules(points: [Point], size: Int) {
   prove every point in points { rules.encloses(points[..size], point) } by {
     encloses_what_it_covers(points[..size], point)
   }
-
-  unfold is_polygon(points[..size])
 }
 
 proof fn progress_grows(points: [Point], way: Bool, earlier: Int, later: Int) {
@@ -149,19 +129,6 @@ proof fn keeps_turning(way: Bool, start: Point, end: Point, a: Point, b: Point, 
   claim if turn(start, end, c) <= turn(start, end, b) { turn(start, end, b) < turn(start, end, a) }
 
   chain.turn_along(way, start, end, a, b, c)
-  has_a_positive_part(
-    turn(a, b, c),
-    progress(way, end) - progress(way, start),
-    progress(way, b) - progress(way, a),
-    turn(start, end, c) - turn(start, end, b),
-    turn(start, end, a) - turn(start, end, b),
-    progress(way, c) - progress(way, b),
-  )
-}
-
-proof fn has_a_positive_part(result: Int, scale: Int, a: Int, b: Int, c: Int, d: Int) {
-  require result * scale == a * b + c * d, result > 0, scale > 0, a > 0, d > 0
-  claim b > 0 or c > 0
 }
 
 // A convex path only gets deeper inside each of its edges, as it leaves either end of it.
@@ -180,7 +147,6 @@ proof fn deepens(points: [Point], way: Bool, edge: Int, at: Int) {
     turn(start, end, points[at + 1]) <= turn(start, end, points[at])
   }
 
-  chain.turns_agree(start, end, end)
   if at > edge + 1 {
     deepens(points, way, edge, at - 1)
     keeps_turning(way, start, end, points[at - 2], points[at - 1], points[at])
@@ -204,8 +170,6 @@ proof fn holds_the_other_half(points: [Point], way: Bool, edge: Int, point: Poin
   (start, end) = (points[edge], points[edge + 1])
   deepens(points, way, edge, 0)
   deepens(points, way, edge, points.size - 1)
-  chain.turns_agree(first, last, point)
-  chain.turn_along(way, start, end, first, point, last)
   is_not_negative(
     turn(start, end, point),
     turn(start, end, first),
@@ -264,9 +228,6 @@ proof fn turns_at_end(first: Point, last: Point, before: Point, after: Point) {
   claim turn(before, last, after) > 0
 
   way = rises(first, last)
-  chain.turns_agree(first, last, before)
-  chain.turns_agree(first, last, after)
-  chain.turn_along(way, first, last, before, last, after)
   chain.is_positive(
     turn(before, last, after),
     progress(way, last) - progress(way, first),
@@ -292,15 +253,9 @@ pub proof fn halves_join(corners: [Point], middle: Int) {
   claim is_polygon(corners)
 
   (size, out, home) = (corners.size, path(first, lower, last), path(last, upper, first))
-  prove every at in 0..middle + 1 { corners[at] == out[at] }
-  prove every at in middle..size { corners[at] == home[at - middle] }
-  prove every at in 1..middle { is_beyond(corners[at], first, last) } by {
-    prove corners[at] == lower[at - 1]
-  }
+  prove every at in 1..middle { is_beyond(corners[at], first, last) }
 
-  prove every at in middle + 1..size { is_beyond(corners[at], last, first) } by {
-    prove corners[at] == upper[at - middle - 1]
-  }
+  prove every at in middle + 1..size { is_beyond(corners[at], last, first) }
 
   prove every later in 0..size {
     every earlier in 0..later { corners[later] != corners[earlier] }
@@ -318,15 +273,10 @@ pub proof fn halves_join(corners: [Point], middle: Int) {
     prove every at in 0..size {
       every point in corners { turn(corners[at], corners[(at + 1) % size], point) >= 0 }
     } by {
-      prove out.has(point) or upper.has(point)
-      prove home.has(point) or lower.has(point)
       if at < middle {
         half_holds_all(first, lower, last, upper, at, point)
-        prove (at + 1) % size == at + 1
       } else {
         half_holds_all(last, upper, first, lower, at - middle, point)
-        prove (at + 1) % size == if at + 1 == size { 0 } else { at + 1 }
-        prove corners[(at + 1) % size] == home[at - middle + 1]
       }
     }
 
@@ -335,19 +285,13 @@ pub proof fn halves_join(corners: [Point], middle: Int) {
     prove every at in 0..size {
       turn(corners[at], corners[(at + 1) % size], corners[(at + 2) % size]) > 0
     } by {
-      prove (at + 1) % size == if at + 1 == size { 0 } else { at + 1 }
-      prove (at + 2) % size == if at + 2 >= size { at + 2 - size } else { at + 2 }
       if at + 2 <= middle {
         prove turn(out[at], out[at + 1], out[at + 2]) > 0
       } else if middle <= at < size - 1 {
         prove turn(home[at - middle], home[at - middle + 1], home[at - middle + 2]) > 0
       }
     }
-  } else {
-    chain.turns_agree(first, last, last)
   }
-
-  unfold is_polygon(corners)
 }
 
 // Once a convex path stops getting farther outside the edge that joins its ends, it comes nearer.
@@ -361,9 +305,7 @@ proof fn comes_back(points: [Point], way: Bool, at: Int) {
 
   claim turn(first, last, points[at]) < 0
 
-  progress_grows(points, way, 0, points.size - 1)
   keeps_turning(way, first, last, points[at - 1], points[at], points[at + 1])
-  chain.turns_agree(first, last, last)
   if at + 2 < points.size { comes_back(points, way, at + 1) }
 }
 
@@ -376,9 +318,7 @@ proof fn bulges(points: [Point], way: Bool, at: Int) {
 
   claim is_beyond(points[at], first, last)
 
-  progress_grows(points, way, 0, at)
   progress_grows(points, way, at, points.size - 1)
-  chain.turns_agree(first, last, last)
   if at > 1 { bulges(points, way, at - 1) }
   if turn(first, last, points[at - 1]) <= turn(first, last, points[at]) {
     comes_back(points, way, at)
@@ -394,8 +334,6 @@ proof fn keeps_falling(a: Point, b: Point, c: Point) {
   require goes_on_round(a, b, c)
   claim a != b and b != c and (rises(a, b) or rises(c, b))
 
-  chain.turns_agree(a, b, c)
-  chain.turns_agree(a, c, c)
   if not rises(a, b) and b.x == c.x { prove turn(a, b, c) == (Int(b.x) - a.x) * (Int(c.y) - b.y) }
 }
 
@@ -436,13 +374,10 @@ pub proof fn goes_once_round(corners: [Point]) {
 
   (out, home) = (ring[..middle + 1], ring[middle..])
   prove is_convex(out, true) and is_convex(home, false)
-  if middle > 0 { progress_grows(out, true, 0, middle) }
   if middle < size { progress_grows(home, false, 0, size - middle) }
-  prove 0 < middle < size
 
   (first, last, lower, upper) =
     (corners[0], corners[middle], corners[1..middle], corners[middle + 1..])
-  prove path(first, lower, last) == out and path(last, upper, first) == home
   prove every at in 0..lower.size { is_beyond(lower[at], first, last) } by {
     bulges(out, true, at + 1)
   }

@@ -90,7 +90,6 @@ fn peel_through(
   claim result <= sizes.size
   claim starts_with_layers(points, sizes[..result])
 
-  proof layers.none_yet(points, sizes[..0])
   if points.size > u32.max_value() or pool.is_empty() { return 0 }
 
   var peeler = Peeler { center }
@@ -101,14 +100,8 @@ fn peel_through(
   // The array as it was when it last had no holes.
   spec var whole = points
   var start: Size = 0, done: Size = 0, last_pooled: Size = 0
-  proof starts_afresh(slabs, points[start..], pool[..0], center)
-  proof layers.none_yet(view(points, start, pool[..0]), sizes[..0])
   while done < sizes.size {
     decreases 2 * (sizes.size - done) + Int(peeler.waiting > 0)
-    invariant done <= sizes.size
-      and start <= points.size
-      and peeler.waiting <= pool.size
-      and peeler.center == center
     invariant is_permutation(whole, old points)
       and whole.size == points.size
       and whole[..start] == points[..start]
@@ -130,7 +123,6 @@ fn peel_through(
       if peeler.waiting == 0 { break }
       closed =
         peeler.close_holes(edit slabs, edit points[start..], pool, proof_only(whole[start..]))
-      proof reorder.in_part(points, whole, start, points.size)
       proof closing_keeps_layers(points, before, start, waiting, found)
       spec whole = points
       start += closed
@@ -138,7 +130,6 @@ fn peel_through(
       continue
     }
 
-    prove pool[peeler.waiting..][..size] == pool[peeler.waiting..peeler.waiting + size]
     corners = peeler.take_layer(
       edit pool[peeler.waiting..peeler.waiting + size],
       edit slabs,
@@ -162,7 +153,6 @@ fn peel_through(
     )
     peeler.waiting += corners
     sizes[done] = corners
-    prove sizes[..done + 1] == found + [corners]
     (done, last_pooled) = (done + 1, size)
   }
 
@@ -179,12 +169,8 @@ fn arrange(edit points: [Point], center: Point, edit pool: [Tagged]) {
   claim is_permutation(points, old points)
 
   for at in 0..points.size by pool.size {
-    invariant is_permutation(points, old points)
-
-    spec before = points
     end = min(at + pool.size, points.size)
     circle.arrange(edit points[at..end], center, edit pool)
-    proof reorder.in_part(points, before, at, end)
   }
 }
 
@@ -211,10 +197,8 @@ fn Peeler.take_layer(
 
   corners = pooled[..partition.hull(edit pooled)]
   prove points_of(corners) == points_of(pooled)[..corners.size]
-  prove waiting + points_of(pooled)[..0] == waiting
   if not finish.encloses(corners, @center) { return 0 }
 
-  proof corners_are_pooled(pooled, old pooled, corners.size, slabs, points, @center)
   @take_out(edit slabs, edit points, corners, waiting, whole)
   proof layer_is_right(pooled, old pooled, corners.size, old slabs, points, old points, @center)
   corners.size
@@ -250,7 +234,6 @@ fn Peeler.fill(edit self, edit pool: [Tagged], edit slabs: [Slab], points: [Poin
   }
 
   var size: Size = 0
-  proof starts_filled(pool[..0], slabs, points, @center)
   for start in 0..points.size by slab_size {
     invariant size <= pool.size and describe(slabs, points, @center)
     invariant is_filled(pool[..size], slabs, points, @center, min(start, points.size))
@@ -268,7 +251,6 @@ fn Peeler.fill(edit self, edit pool: [Tagged], edit slabs: [Slab], points: [Poin
     }
 
     count = try added
-    prove pool[..size + count] == earlier + pool[size..][..count]
     proof fills_one_more(earlier, pool[size..][..count], slabs, before, points, @center, index)
     size += count
   }
@@ -292,7 +274,6 @@ inline fn Peeler.fill_from_slab(
     size <= pool.size and stand_for(pool[..size], slab.numbering(), points, start, @center)
   }
 
-  proof unfold slab.describes(points, @center)
   if slab.count > 0 {
     return slab.copy_out(
       edit pool,
@@ -308,7 +289,6 @@ inline fn Peeler.fill_from_slab(
     slab.listing = if is_listed { :listed } else { :unlistable }
   }
 
-  prove slab.describes(points, @center)
   size = try if slab.listing is :listed {
     @bench.thin_listed(slab.list)
     proof thin.survivors_cover(slab.list, points, @center, @bench.survivors())
@@ -337,13 +317,8 @@ inline fn Slab.remember(
     and stand_for(survivors, @numbering(), points, start, center)
   claim @describes(points, center) and @numbering() == (old self).numbering()
 
-  proof unfold @describes(points, center)
   @count = u16(survivors.size)
-  for k, survivor in survivors {
-    invariant every done in 0..k { @survivors[done] == survivors[done].tag % slab_size }
-
-    @survivors[k] = i32(survivor.tag % slab_size)
-  }
+  for k, survivor in survivors { @survivors[k] = i32(survivor.tag % slab_size) }
 
   proof numbers_survive(@survivors[..@count], survivors, @numbering(), points, start, center)
 }
@@ -375,7 +350,6 @@ inline fn Slab.copy_out(
     pool[k] = Tagged { x: point.x, y: point.y, tag: u32(start + number) }
   }
 
-  proof copies_stand_for(pool[..numbers.size], numbers, @numbering(), points, start, center)
   numbers.size
 }
 
@@ -387,27 +361,16 @@ fn Peeler.fill_by_thinning(edit self, edit pool: [Tagged], points: [Point], star
 
   var size: Size = 0, at: Size = 0
   while at < points.size {
-    invariant at <= points.size and size <= pool.size
     invariant every k in 0..size { is_copy(pool[k], none, points, start, @center) }
-    invariant covers(with_center(pool[..size], @center), points[..at])
 
     spec earlier = pool[..size]
     thinned = @bench.thin_some(points[at..], @center)
     survivors = @bench.survivors()
     if size + survivors.size > pool.size { return none }
-    for k, place in survivors {
-      invariant earlier.size <= size <= earlier.size + k
-      invariant every done in 0..earlier.size { pool[done] == earlier[done] }
-      invariant every done in 0..size { is_copy(pool[done], none, points, start, @center) }
-      invariant every done in survivors[..k] {
-        points[at + done] == @center
-          or any found in 0..size { pool[found].point() == points[at + done] }
-      }
-
+    for place in survivors {
       // Thinning can leave a hole, which mustn't be taken for a corner.
       point = points[at + place]
       pool[size] = Tagged { x: point.x, y: point.y, tag: u32(start + at + place) }
-      prove pool[size].point() == point
       size += Int(rank(point) != rank(@center))
     }
 
@@ -415,7 +378,6 @@ fn Peeler.fill_by_thinning(edit self, edit pool: [Tagged], points: [Point], star
     at += thinned
   }
 
-  prove points[..at] == points
   size
 }
 
@@ -433,11 +395,8 @@ fn Peeler.take_out(
     and has_holes(points, waiting + points_of(corners), whole, @center)
   claim every at in 0..points.size { points[at] == (old points)[at] or points[at] == @center }
 
-  prove waiting + points_of(corners)[..0] == waiting and corners[0..] == corners
   for k, corner in corners {
-    invariant describe(slabs, points, @center) and are_pooled(corners[k..], slabs, points, @center)
     invariant has_holes(points, waiting + points_of(corners)[..k], whole, @center)
-    invariant every at in 0..points.size { points[at] == (old points)[at] or points[at] == @center }
 
     if corners.get(k + corners_ahead) is some(ahead)
         and slabs.get(ahead.tag / slab_size) is some(later) {
@@ -449,16 +408,11 @@ fn Peeler.take_out(
     (index, number) = (Int(corner.tag) / slab_size, Int(corner.tag) % slab_size)
     at = index * slab_size + if index < slabs.size { slabs[index].take_out(number) } else { number }
     proof takes_one_out(corners[k..], slabs, before, points, @center)
-    proof makes_a_hole(points, waiting + points_of(corners)[..k], whole, @center, at)
-    prove corners[k..][1..] == corners[k + 1..]
-    prove waiting + points_of(corners)[..k] + [points[at]] == waiting + points_of(corners)[..k + 1]
 
     // A prefetch doesn't wait its turn as a store does.
     points.prefetch(at)
     points[at] = @center
   }
-
-  prove points_of(corners)[..corners.size] == points_of(corners)
 }
 
 // Forgets a point, and returns its place in the slab.
@@ -496,7 +450,6 @@ fn Peeler.close_holes(
   gap = shift_others_back(edit points, @center)
   points[corners..gap].fill(@center)
   for at, corner in pool[..corners] { points[at] = corner.point() }
-  prove every at in 0..corners { points[at] == pool[at].point() }
   proof holes_close(points, old points, points_of(pool[..corners]), whole, @center, gap)
 
   for edit slab in slabs { (slab.listing, slab.count) = (:due, 0) }
@@ -519,13 +472,9 @@ simd fn shift_others_back(edit points: [Point], hole: Point) -> Size {
     points.prefetch(at - prefetch_distance + 8)
 
     kept = masks.bitmask_x16(k => (points[at + k].x != hole.x) | (points[at + k].y != hole.y))
-    prove every k in 0..16 { has_bit(kept, k) == ((old points)[at + k] != hole) }
     for half in reverse 0..2 {
-      invariant is_shifted(points, old points, hole, at + 8 * half, to)
-
       spec before = points
       bits = u8.wrap(kept >> (8 * half))
-      prove every k in 0..8 { has_bit(bits, k) == has_bit(kept, 8 * half + k) }
       shift_eight(edit points, at + 8 * half, to, bits)
       proof shifts_eight(points, before, old points, hole, at + 8 * half, to, bits)
       to -= bits.count_ones()
@@ -537,14 +486,12 @@ simd fn shift_others_back(edit points: [Point], hole: Point) -> Size {
   for at in reverse 0..end {
     invariant is_shifted(points, old points, hole, at, to)
 
-    proof others_from(old points, hole, at)
     if points[at] != hole {
       to -= 1
       points[to] = points[at]
     }
   }
 
-  prove (old points)[0..] == old points
   to
 }
 
@@ -557,12 +504,6 @@ inline fn shift_eight(edit points: [Point], from: Size, to: Size, bits: u8) {
 
   proof table_is_right(bits)
   for k in reverse 0..8 {
-    invariant every done in k..8 {
-      points[to - 8 + done] == (old points)[from + last_bit(bits, done)]
-    }
-
-    invariant every at in 0..points.size { to - 8 + k <= at < to or points[at] == (old points)[at] }
-
     points[to - 8 + k] = points[from + set_bits_last[bits][k] % 8]
   }
 }

@@ -94,7 +94,6 @@ internal fn around(points: [Point], side: Direction) -> Rectangle {
   }
 
   proof extent_is_in_range(along, points, direction, direction.vector())
-  proof extent_is_in_range(across, points, direction, direction.vector().left())
   Rectangle { direction, along, across }
 }
 
@@ -106,10 +105,7 @@ fn extents(points: [Point], direction: Direction) -> (Extent, Extent) {
 
   var left = i128.max_value(), right = i128.min_value()
   var bottom = i128.max_value(), top = i128.min_value()
-  for at, point in points {
-    invariant has_range(left, right, i128.max_value(), points, at, direction.vector())
-    invariant has_range(bottom, top, i128.max_value(), points, at, direction.vector().left())
-
+  for point in points {
     (along, across) = (direction.dot(from_origin(point)), direction.cross(from_origin(point)))
     prove along == direction.vector().level(point)
       and across == direction.vector().left().level(point)
@@ -139,8 +135,6 @@ simd fn extents_in_64_bits(points: [Point], direction: Direction) -> (Extent, Ex
 
     along = Int(x) * point.x + Int(y) * point.y
     across = Int(x) * point.y - Int(y) * point.x
-    prove along == direction.vector().level(point)
-      and across == direction.vector().left().level(point)
     (left, right) = (min(left, along), max(right, along))
     (bottom, top) = (min(bottom, across), max(top, across))
   }

@@ -6,7 +6,4 @@ pub proof fn in_part<T: Exact>(items: [T], before: [T], from: Int, to: Int) {
   require is_permutation(items[from..to], before[from..to])
   require identical(items[..from], before[..from]), identical(items[to..], before[to..])
   claim is_permutation(items, before)
-
-  prove identical(items, items[..from] + items[from..to] + items[to..])
-  prove identical(before, items[..from] + before[from..to] + items[to..])
 }

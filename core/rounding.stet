@@ -34,13 +34,15 @@ pub proof fn keeps_order(
     (rough_area(width, height, norm), rough_area(other_width, other_height, other_norm))
   claim rough <= other_rough * tolerance
 
+  // An area of 0 is estimated exactly.
   if width == 0 or height == 0 {
     is_finite(other_width, other_height, other_norm)
     zero_is_least(width, height, norm, other_rough)
     return
   }
 
-  prove product > 0 and other_product > 0 and other_width > 0 and other_height > 0
+  // Each estimate is close to a finer one, the finer ones are nearly in order, and the tolerance
+  // covers all three errors.
   is_close(width, height, norm)
   is_close(other_width, other_height, other_norm)
   ratios_keep_order(product, norm, other_product, other_norm)
@@ -57,7 +59,6 @@ proof fn zero_is_least(width: i32, height: i32, norm: i32, other: F32) {
   claim rough_area(width, height, norm) <= other * tolerance
 
   prove rough_area(width, height, norm) <= 0.0 by { cases width == 0 }
-  prove 0.0 <= other * tolerance
 }
 
 proof fn is_close(width: i32, height: i32, norm: i32) {
@@ -93,7 +94,7 @@ proof fn ratios_keep_order(
   if other_product >= other_norm {
     large_ratios_keep_order(product, norm, other_product, other_norm)
   } else {
-    prove product < norm
+    // Fractions below 1 are scaled up first.
     large_ratios_keep_order(product * (1 << 31), norm, other_product * (1 << 31), other_norm)
     scales(product, norm)
     scales(other_product, other_norm)

@@ -108,18 +108,17 @@ inline fn scan_by<T: Located + Plain>(
     proof stack_is_between(stack, all, at, start, end)
     while not turns_left(previous, last, next, is_narrow) {
       decreases corners
-      invariant 1 <= corners <= at
       invariant stack.size == corners + 1
         and last == stack[corners]
         and previous == stack[corners - 1]
       invariant every k in 0..corners { points[k].point() == stack[k + 1] }
-      invariant is_scanned(stack, all, at, start, end)
       invariant is_between_in_x(previous, start, end) and is_between_in_x(last, start, end)
+
+      // Pushing a corner pays for popping it.
       invariant cost.steps() + 4 * corners <= 10 * at + 2
 
       proof pop(stack, all, at, start, end)
       spec stack = stack[..corners]
-      proof stack_is_between(stack, all, at, start, end)
       corners -= 1
       last = previous
       if corners == 0 { break }
@@ -133,7 +132,6 @@ inline fn scan_by<T: Located + Plain>(
     (previous, last, corners) = (last, next, corners + 1)
   }
 
-  proof point.same_points(points, old points)
   proof last_push(stack, all, points_of(points), start, end)
   corners
 }

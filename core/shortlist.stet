@@ -123,7 +123,6 @@ simd fn Bench.find_posts(self, first: Place, last: Place) -> Posts {
   (posts[0], posts[block_count + 1]) = (u16(first), u16(last))
   outwards = outwards_of(offsets, first, last)
   for block in 0..block_count {
-    invariant posts[0] == first and posts[block_count + 1] == last
     invariant every done in 0..block { posts[done + 1] / block_size == done }
 
     at = block * block_size
@@ -223,8 +222,6 @@ simd fn Bench.list_uncovered(
   spec var chosen: [Int] = []
   var size: Size = 0
   for block in 0..block_count {
-    invariant size == chosen.size and size <= max_listed
-    invariant source.is_listed_up_to(posts, chosen, block * block_size)
     invariant @has_gathered(all, posts, chosen)
 
     (before, post, after) = (posts[block], posts[block + 1], posts[block + 2])
@@ -238,12 +235,9 @@ simd fn Bench.list_uncovered(
       @offsets[first_start + after],
     )
     for row in 0..block_rows {
-      invariant size == chosen.size
       invariant source.is_listed_up_to(posts, chosen, block * block_size + row * lanes)
-      invariant @has_gathered(all, posts, chosen)
 
       at = block * block_size + row * lanes
-      proof listed_is_behind(source, posts, chosen, at)
       offsets = row_at(@offsets, first_start + at)
       prove every k in 0..lanes { offsets[k] == all[at + k] }
       keep = cover.keeps(offsets, u16.wrap(forced[block] >> (row * lanes)))
@@ -264,7 +258,6 @@ simd fn Bench.list_uncovered(
     if size > max_listed { return false }
   }
 
-  proof listed_has_ends(source, posts, chosen)
   @copy_to_list(size, edit list)
   proof copied_list_is_right(list, source, all, posts, chosen)
   true
@@ -276,12 +269,7 @@ inline fn marks_at(posts: Posts) -> [u64; block_count] {
   claim every place in posts { has_bit(result[place / block_size], place % block_size) }
 
   var marks = [u64(0); block_count]
-  for k, place in posts {
-    invariant every done in posts[..k] { has_bit(marks[done / block_size], done % block_size) }
-
-    proof set_bit_if(marks[place / block_size], place % block_size, true)
-    marks[place / block_size] |= u64(1) << (place % block_size)
-  }
+  for place in posts { marks[place / block_size] |= u64(1) << (place % block_size) }
 
   marks
 }

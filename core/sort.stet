@@ -47,7 +47,6 @@ pub fn by_rank<T: Located + Plain>(edit points: [T], was_uneven: Bool = false) {
   proof reorder.in_part(points, halfway, lower, points.size)
   proof permutation_all(points[..lower], before[..lower], item => rank(item) <= pivot)
   proof permutation_all(points[lower..], before[lower..], item => rank(item) > pivot)
-  prove every at in 0..points.size { (rank(points[at]) <= pivot) == (at < lower) }
 }
 
 inline fn sampled_median<T: Located + Plain>(points: [T]) -> Int {
@@ -65,7 +64,7 @@ inline fn gather_up_to<T: Located + Plain>(edit points: [T], pivot: Int) -> Size
 
   var size: Size = 0
   for at in 0..points.size {
-    invariant size <= at and is_permutation(points, old points)
+    // Of the points so far, the first `size` are the lower ones.
     invariant every done in 0..at { (rank(points[done]) <= pivot) == (done < size) }
 
     is_lower = rank(points[at]) <= pivot
@@ -82,11 +81,6 @@ fn insert_each<T: Located + Plain>(edit points: [T]) {
   claim if points.size <= max_insertion_size { cost.steps() <= 50 * points.size }
 
   for next in 1..points.size {
-    invariant is_permutation(points, old points)
-    invariant every later in 0..min(next, points.size) {
-      every earlier in 0..later { rank(points[earlier]) <= rank(points[later]) }
-    }
-
     for at in reverse 0..next {
       invariant is_permutation(points, old points)
       invariant every later in 0..next + 1 {
@@ -124,7 +118,6 @@ spec fn spread<T: Located + Plain>(points: [T]) -> Int {
 pub proof fn levels_are_few<T: Located + Plain>(points: [T]) {
   claim 50 * visits(points, false) <= points.size * logs.to_sort(points.size)
 
-  unfold visits(points, false)
   logs.eighths_are_few(points.size)
   logs.bits_below(spread(points), 64)
 }
@@ -146,15 +139,11 @@ proof fn parts_are_shallower<T: Located + Plain>(
   claim visits(points[..lower], is_uneven) + visits(points[lower..], is_uneven) + points.size
     <= visits(before, was_uneven)
 
-  unfold visits(points[..lower], is_uneven)
-  unfold visits(points[lower..], is_uneven)
-  unfold visits(before, was_uneven)
   permutation_all(points, before, item => low <= rank(item) <= high)
   most = if was_uneven { (high - low) / 2 } else { high - low }
   largest = if is_uneven { points.size } else { points.size - points.size / 8 }
   part_is_shallower(points[..lower], low, low + most, largest)
   part_is_shallower(points[lower..], high - most, high, largest)
-  logs.eighths_grow(largest, points.size)
   logs.shares(
     (lower, levels(points[..lower], is_uneven)),
     (points.size - lower, levels(points[lower..], is_uneven)),

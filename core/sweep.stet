@@ -48,10 +48,7 @@ pub fn sweep(edit points: [Point]) -> Size {
   claim covers(points[..result], points)
   claim cost.steps() <= 6000 * n_log_n(points.size)
 
-  if points.size < min_points {
-    proof cover.covers_members(points[..points.size], points)
-    return points.size
-  }
+  if points.size < min_points { return points.size }
 
   // `isqrt` would give the same, but no limit on its steps can be proved.
   root = F64(points.size).sqrt().floor().to_int(1, max_sample / 4) else max_sample / 4
@@ -67,19 +64,14 @@ fn sweep_by_sample(edit points: [Point], sample_size: Size) -> Size {
 
   proof logs.n_log_n_grows(sample_size, points.size)
   stride = points.size / sample_size
-  proof fits_in_strides(points.size, sample_size)
   var room = [Tagged { x: 0, y: 0, tag: 0 }; max_sample]
   edit sample = room[..sample_size]
   for k in 0..sample_size {
-    invariant every done in 0..k { is_sampled(sample[done], points, stride, sample_size) }
-
     point = points[sampled_at(k, stride, proof_only(points.size))]
     sample[k] = Tagged { x: point.x, y: point.y, tag: u32(k) }
   }
 
-  spec unordered = sample
   corners = sample[..partition.hull(edit sample)]
-  proof permutation_all(sample, unordered, item => is_sampled(item, points, stride, sample_size))
   boxes = boxes_inside(corners)
 
   kept = keep_boxed_corners(edit points, corners, boxes, stride, sample_size)
@@ -145,7 +137,6 @@ pub fn sweep_inside(edit points: [Point], fence: [Point]) -> Size {
 
   boxes = boxes_inside(fence)
   kept = keep_unboxed(edit points, boxes)
-  prove points_of(fence) == fence
   prove every point in points[kept..] { is_within(point, fence) } by {
     within_boxes(point, boxes, fence)
   }
@@ -158,7 +149,6 @@ pub fn take_sample(points: [Point], edit sample: [Point]) {
   require 0 < sample.size <= points.size
 
   stride = points.size / sample.size
-  proof fits_in_strides(points.size, sample.size)
   for k in 0..sample.size {
     sample[k] = points[sampled_at(k, stride, proof_only(points.size))]
   }
@@ -264,8 +254,6 @@ fn Border.y_at<T: Located + Plain>(edit self, corners: [T], x: Int, rounding: Ro
     (start, end) = (corners[@corner_at].point(), corners[next_at].point())
     if start.x < end.x and x <= end.x {
       y = y_between(start, end, x, rounding)
-      prove points_of(corners)[@corner_at] == start and points_of(corners)[next_at] == end
-      prove is_border(x, y, rounding, (start, end), points_of(corners))
       return y
     }
 
@@ -281,10 +269,7 @@ inline fn y_between(start: Point, end: Point, x: Int, rounding: Round) -> i32 {
   claim is_rounded(x, result, rounding, start, end)
 
   (up, along, across) = (Int(end.y) - start.y, x - start.x, Int(end.x) - start.x)
-  prove min(up, 0) * across <= up * along <= max(up, 0) * across
   rise = up.mul_div(along, across, rounding) else never
-  prove min(up, 0) <= rise <= max(up, 0)
-  prove turn(start, end, Point { x: i32(x), y: i32(start.y + rise) }) == rise * across - up * along
   i32(start.y + rise)
 }
 
@@ -301,7 +286,6 @@ simd fn keep_unboxed(edit points: [Point], boxes: Boxes) -> Size {
 
   var kept: Size = 0, at: Size = 0
   while at + run_size <= points.size {
-    invariant kept <= at <= points.size and is_permutation(points, old points)
     invariant every swept in kept..at { boxes.surround(points[swept]) }
 
     for line in 0..run_size by points_in_line { points.prefetch(at + line + prefetch_distance) }
@@ -312,16 +296,11 @@ simd fn keep_unboxed(edit points: [Point], boxes: Boxes) -> Size {
         invariant every k in 0..block { has_bit(unboxed, k) or boxes.has(points[at + k]) }
 
         row = unboxed_in_block(points, at + block, boxes)
-        proof marks.add_row(unboxed, row, 0, block)
         unboxed |= u64(row) << block
       }
 
       prove every place in kept..at + run_size {
         has_bit(unboxed, place - at) or boxes.surround(points[place])
-      } by {
-        if place >= at and boxes.has(points[place]) {
-          is_surrounded(boxes, points[place], points[place], points[place])
-        }
       }
 
       kept = marks.keep(edit points, kept, at, unboxed)
@@ -331,9 +310,6 @@ simd fn keep_unboxed(edit points: [Point], boxes: Boxes) -> Size {
   }
 
   for last in at..points.size {
-    invariant kept <= last and is_permutation(points, old points)
-    invariant every swept in kept..last { boxes.surround(points[swept]) }
-
     points.swap(kept, last)
     kept += 1
   }
@@ -361,29 +337,12 @@ inline fn is_run_boxed(points: [Point], at: Size, boxes: Boxes) -> Bool {
       coordinates[k] = if k % 2 == 0 { point.x } else { point.y }
     }
 
-    prove every k in 0..points_in_line {
-      points[at + line * points_in_line + k]
-        == Point { x: coordinates[2 * k], y: coordinates[2 * k + 1] }
-    }
-
-    spec (old_lows, old_highs) = (lows, highs)
     for k in 0..16 { lows[k] = min(lows[k], coordinates[k]) }
     for k in 0..16 { highs[k] = max(highs[k], coordinates[k]) }
-    prove every k in 0..16 {
-      lows[k] == min(old_lows[k], coordinates[k]) and highs[k] == max(old_highs[k], coordinates[k])
-    }
   }
 
   (low, high) = bounds_of(lows, highs)
-  is_boxed = boxes.has_side(low.x, low.y, high.y) & boxes.has_side(high.x, low.y, high.y)
-  prove every place in at..at + run_size { is_in_box(points[place], low, high) }
-  prove every place in at..at + run_size {
-    if is_boxed { boxes.surround(points[place]) }
-  } by {
-    is_surrounded(boxes, points[place], low, high)
-  }
-
-  is_boxed
+  boxes.has_side(low.x, low.y, high.y) & boxes.has_side(high.x, low.y, high.y)
 }
 
 inline fn bounds_of(lows: [i32; 16], highs: [i32; 16]) -> (Point, Point) {

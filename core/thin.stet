@@ -54,9 +54,6 @@ pub fn thin(edit points: [Point], center: Point) -> Size {
   var bench = Bench {}, kept: Size = 0, at: Size = 0
   while at < points.size {
     decreases points.size - at
-    invariant kept <= at <= points.size and points[at..] == (old points)[at..]
-    invariant is_permutation(points, old points)
-    invariant covers(points[..kept] + [center], (old points)[..at])
     invariant cost.steps() <= 5000 * at + if at < points.size { 10_000 } else { 200_000 }
 
     spec before = points
@@ -78,9 +75,7 @@ inline fn move_down(edit points: [Point], from: Size, places: [i32]) {
   claim every k, place in places { points[k] == (old points)[from + place] }
 
   for k, place in places {
-    invariant is_permutation(points, old points)
     invariant k == 0 or k - 1 <= places[k - 1]
-    invariant every done in 0..k { points[done] == (old points)[from + places[done]] }
     invariant every later in k..places.size {
       points[from + places[later]] == (old points)[from + places[later]]
     }
@@ -127,8 +122,6 @@ pub fn Bench.thin_some(edit self, points: [Point], center: Point) -> Size {
   unthinned = min(points.size, 2 * min_stretch)
   for place in 0..unthinned { @places[place] = i32(place) }
   (@start, @size) = (0, unthinned)
-  prove every at in 0..unthinned { picked(points, @survivors(), center)[at] == points[at] }
-  proof cover.covers_itself(picked(points, @survivors(), center))
   unthinned
 }
 
@@ -138,7 +131,6 @@ inline fn anchor_for(first: Point, last: Point, center: Point) -> Point {
   claim is_within(result, [first, last, center])
   claim result != last or result == first or result == center
 
-  proof cover.covers_itself([first, last, center])
   if is_near(first, center) and is_near(last, center) { return center }
 
   (x, y) = ((Int(first.x) + last.x) / 2, (Int(first.y) + last.y) / 2)
@@ -190,7 +182,6 @@ simd fn Bench.pack(edit self, points: [Point], anchor: Point, center: Point) -> 
     if far != 0 { return at + masks.first_set_bit(far) }
 
     prove every k in 0..lanes { source.has_at(at + k, packed.pack(across[k], up[k])) } by {
-      prove not has_bit(far, k)
       is_exact_in_reach(points[at + k], anchor, center, across[k], up[k])
     }
 
@@ -216,13 +207,10 @@ simd fn Bench.run_passes(edit self, source: ProofOnly<Source>) {
 
   proof thins_to_itself(source, before)
   while @start > lanes {
-    invariant source.has_all(@survivors(), @live_offsets())
     invariant source.thins_to(before, @survivors())
 
-    spec middle = @survivors()
     size = @size
     (@start, @size) = (@start - lanes, @pass(@start, size, source))
-    proof thins_twice(source, before, middle, @survivors())
     if (size - @size) * 32 <= size + 32 { break }
   }
 }
@@ -293,7 +281,6 @@ inline fn Bench.store_kept(edit self, from: Size, offsets: Row, places: Row, kee
   store_picked(edit @places, from, places, 0, low)
   store_picked(edit @offsets, middle, offsets, 1, high)
   store_picked(edit @places, middle, places, 1, high)
-  proof unfold marked(keep, 0)
   middle + high.count_ones()
 }
 

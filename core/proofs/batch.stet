@@ -10,17 +10,9 @@ proof fn fence_holds(points: [Point], candidates: Int, posts: [Point], sizes: [I
       and covers(points[..candidates][start_of(sizes, count - 1)..], posts))
   claim starts_with_layers(points, sizes[..count]) and 0 <= sizes[..count].sum() <= points.size
 
-  if count == 0 {
-    layers.none_yet(points, sizes[..count])
-    return
-  }
+  if count == 0 { return }
 
-  (front, last, end) = (points[..candidates], start_of(sizes, count - 1), start_of(sizes, count))
-  layers.layer_at(front, sizes, count - 1)
-  layers.first_few(front, sizes, count)
+  (front, last) = (points[..candidates], start_of(sizes, count - 1))
   cover.covers_through(front[last..], posts, points[candidates..])
-  cover.covers_itself(front[last..])
-  prove points[end..] == front[last..][end - last..] + points[candidates..]
-  prove start_of(sizes[..count], count - 1) == last
   layers.stay(points, front, sizes[..count])
 }

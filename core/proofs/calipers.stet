@@ -23,9 +23,7 @@ proof fn a_point_has_no_area(corners: [Point], way: Vector) {
   require corners.size == 1, not way.is_zero()
   claim every tilt: Vector { tilt.is_zero() or is_as_tight(corners, way, tilt) }
 
-  measure.levels_are_opposite(way)
-  prove span(corners, way) == 0 by { unfold span(corners, way) }
-  prove scaled_area(corners, way) == 0
+  prove span(corners, way) == 0
 }
 
 proof fn beats_every_tilt(corners: [Point], best: Vector) {
@@ -35,21 +33,10 @@ proof fn beats_every_tilt(corners: [Point], best: Vector) {
   }
 }
 
-proof fn beats_all_through(corners: [Point], best: Vector, other: Vector) {
-  require is_as_tight(corners, best, other), beats_every_edge(corners, other)
-  claim beats_every_edge(corners, best)
-
-  prove every at in 0..corners.size { is_as_tight(corners, best, edge_at(corners, at)) } by {
-    measure.tight_through(corners, best, other, edge_at(corners, at))
-  }
-}
-
 proof fn stays_as_tight(winner: Rectangle, loser: Rectangle, corners: [Point], way: Vector) {
   require is_as_tight(corners, winner.direction.vector(), loser.direction.vector())
   claim if is_as_tight(corners, loser.direction.vector(), way) {
     is_as_tight(corners, winner.direction.vector(), way)
-  } by {
-    measure.tight_through(corners, winner.direction.vector(), loser.direction.vector(), way)
   }
 }
 
@@ -77,12 +64,6 @@ proof fn about_tightest_edge(corners: [Point], count: Int) {
   edges.about_edge(corners, count - 1)
   if count == 1 { return }
   about_tightest_edge(corners, count - 1)
-  earlier = tightest_edge(corners, count - 1)
-  edges.about_edge(corners, earlier)
-  prove is_as_tight(corners, best, edge_at(corners, earlier))
-  prove every at in 0..count - 1 { is_as_tight(corners, best, edge_at(corners, at)) } by {
-    measure.tight_through(corners, best, edge_at(corners, earlier), edge_at(corners, at))
-  }
 }
 
 // A marker that's in place is a start for the next side's, and for its own on the next edge.
@@ -92,9 +73,6 @@ proof fn hands_on(corners: [Point], at: Int, side: Int, marker: Int, next: Int) 
   claim marker > at and is_not_past(corners, at + 1, side, marker)
   claim side == 3 or can_climb(corners, at, side + 1, max(marker, next))
 
-  headings.touches(corners, at, side, marker)
-  headings.stays_behind(corners, at, side, marker, at + 1, side)
-  headings.stays_behind(corners, at, side, marker, at, side + 1)
   headings.stays_ahead(corners, at, side, marker, at, max(marker, next))
 }
 
@@ -130,9 +108,6 @@ proof fn markers_touch(corners: [Point], at: Int, ahead: Int, opposite: Int, beh
   prove way.dot(between(back, front).vector()) == way.level(front) + way.back().level(back)
   prove way.cross(between(bottom, top).vector())
     == way.left().level(top) + way.right().level(bottom)
-  unfold span(corners, way)
-  unfold span(corners, way.left())
-  unfold scaled_area(corners, way)
 }
 
 proof fn loses_to(best: Rectangle, corners: [Point], way: Vector, limit: Int) {
@@ -142,7 +117,6 @@ proof fn loses_to(best: Rectangle, corners: [Point], way: Vector, limit: Int) {
     scaled_area(corners, way) > limit * way.norm()
   claim is_as_tight(corners, best.direction.vector(), way)
 
-  rectangle.has_its_area(best, corners)
   measure.fractions_in_order(
     product(best),
     best.direction.vector().norm(),
@@ -164,10 +138,6 @@ proof fn fits_them_all(candidate: Rectangle, corners: [Point], four: [Point], si
   claim candidate.fits(corners) and is_as_tight(corners, candidate.direction.vector(), way)
 
   rectangle.level_side_ties(corners, side)
-  prove reach(four, way) == reach(corners, way)
-    and reach(four, way.left()) == reach(corners, way.left())
-  prove reach(four, way.back()) == reach(corners, way.back())
-    and reach(four, way.right()) == reach(corners, way.right())
 }
 
 proof fn area_is_in_range(along: Int, across: Int, way: Vector) {
@@ -178,22 +148,6 @@ proof fn area_is_in_range(along: Int, across: Int, way: Vector) {
   claim 0 <= along * across <= way.norm() * (1 << 65)
 
   product_grows(along, across, steps * (1 << 32), steps * (1 << 32))
-  prove (way.x - way.y) * (way.x - way.y) >= 0 and (way.x + way.y) * (way.x + way.y) >= 0
-  prove steps * steps <= 2 * way.norm() by { cases way.x >= 0, way.y >= 0 }
-}
-
-proof fn areas_compare(a: Area, b: Area) {
-  claim (a.numerator() * b.divisor < b.numerator() * a.divisor)
-    == if a.whole != b.whole {
-      a.whole < b.whole
-    } else {
-      a.remainder * b.divisor < b.remainder * a.divisor
-    }
-
-  mul_monotonic(a.remainder + 1, a.divisor, b.divisor)
-  mul_monotonic(b.remainder + 1, b.divisor, a.divisor)
-  if a.whole < b.whole { mul_monotonic(a.whole + 1, b.whole, a.divisor * b.divisor) }
-  if b.whole < a.whole { mul_monotonic(b.whole + 1, a.whole, a.divisor * b.divisor) }
 }
 
 proof fn wrapping_cancels(a: i128, b: i128, c: i128, d: i128) {
@@ -206,6 +160,4 @@ proof fn divides_in_two(a: Int, b: Int, divisor: Int, quotient: Int, rest: Int, 
   require part * divisor <= b * rest < (part + 1) * divisor, a * b <= divisor * (1 << 65)
   claim 0 <= a * b - (quotient * b + part) * divisor < divisor
   claim 0 <= quotient * b and 0 <= part and quotient * b + part <= 1 << 65
-
-  multiply_both_sides(a, quotient * divisor + rest, b)
 }

@@ -79,34 +79,21 @@ proof fn count_one(counts: [u32], digits: [Int], done: Int) {
   )
 }
 
-proof fn count_below_next(digits: [Int], digit: Int) {
-  claim count_below(digits, digit + 1) == count_below(digits, digit) + digits.count_of(digit)
-}
-
 proof fn place_is_in_bucket(digits: [Int], at: Int) {
   require 0 <= at < digits.size
   claim count_below(digits, digits[at])
     <= place_of(digits, at)
     < count_below(digits, digits[at] + 1)
   claim 0 <= place_of(digits, at) < digits.size
-
-  count_below_next(digits, digits[at])
-  count_of_concat(digits[..at], digits[at..], digits[at])
-  count_of_positive(digits[at..], digits[at])
 }
 
 proof fn places_differ(digits: [Int], first: Int, second: Int) {
   require 0 <= first < second < digits.size
   claim place_of(digits, first) != place_of(digits, second)
 
-  place_is_in_bucket(digits, first)
   place_is_in_bucket(digits, second)
   if digits[first] == digits[second] {
     count_of_concat(digits[..first], digits[first..second], digits[first])
-    count_of_positive(digits[first..second], digits[first])
-  } else {
-    prove count_below(digits, min(digits[first], digits[second]) + 1)
-      <= count_below(digits, max(digits[first], digits[second]))
   }
 }
 
@@ -125,7 +112,6 @@ proof fn deal_one<T: Exact>(out: [T], next: [u32], items: [T], digits: [Int], do
   )
 
   place_is_in_bucket(digits, done)
-  prove next[digit] == place_of(digits, done)
   prove every at in 0..done { place_of(digits, at) != next[digit] } by {
     places_differ(digits, at, done)
   }
@@ -162,23 +148,11 @@ proof fn scattered<T: Exact>(out: [T], items: [T], places: [Int]) {
   rest = places[..last].map(place => if place == last { gap } else { place })
   swapped = out.with_item_at(gap, out[last]).with_item_at(last, out[gap])
   scattered(swapped[..last], items[..last], rest)
-  prove is_permutation(out, swapped)
-  prove identical(swapped, swapped[..last] + [items[last]])
-  prove identical(items, items[..last] + [items[last]])
-  prove is_permutation(swapped, items)
 }
 
 proof fn same_counts(counts: [u32], items: [Tagged], dealt: [Tagged]) {
   require is_permutation(dealt, items), are_counts(counts, high_digits(items), items.size)
   claim are_counts(counts, high_digits(dealt), dealt.size)
-
-  permutation_map(dealt, items, item => Int(item.tag % digit_count))
-  prove is_permutation(high_digits(dealt), high_digits(items))
-  prove every digit in 0..digit_count {
-    high_digits(dealt).count_of(digit) == high_digits(items).count_of(digit)
-  } by {
-    permutation_count_of(high_digits(dealt), high_digits(items), digit)
-  }
 }
 
 proof fn same_points(before: [Point], items: [Tagged], dealt: [Tagged], after: [Point]) {
@@ -186,6 +160,5 @@ proof fn same_points(before: [Point], items: [Tagged], dealt: [Tagged], after: [
   require is_permutation(dealt, items), is_permutation(after, dealt.map(item => item.point()))
   claim is_permutation(after, before)
 
-  permutation_map(dealt, items, item => item.point())
   prove items.map(item => item.point()) == before
 }

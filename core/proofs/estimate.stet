@@ -46,10 +46,6 @@ proof fn spread_shows_reach(spread: i32, corner: Point, origin: Point) {
   claim if u32.wrap(spread | ((x +% reach) | (y +% reach))) < 2 * reach {
     u32.wrap(spread) < 2 * reach and is_offset(packed.pack(x, y), corner, origin)
   }
-
-  prove if u32.wrap(spread | ((x +% reach) | (y +% reach))) < 2 * reach {
-    -reach <= x < reach and -reach <= y < reach
-  }
 }
 
 proof fn in_two_laps(corners: [Point], at: Int) {
@@ -58,8 +54,6 @@ proof fn in_two_laps(corners: [Point], at: Int) {
   spec size = corners.size
   claim corner_at(corners, at)
     == corners[if at < size { at } else if at < 2 * size { at - size } else { 0 }]
-
-  prove at % size == if at < size { at } else if at < 2 * size { at - size } else { 0 }
 }
 
 proof fn laps_repeat(
@@ -88,19 +82,6 @@ proof fn laps_repeat(
   }
 
   claim is_laid_out(corners, offsets, edges)
-
-  prove every at in 0..offsets.size {
-    is_offset(offsets[at], corner_for(corners, at), corners[0])
-  } by {
-    unfold corner_for(corners, at)
-    if at < 2 * size { in_two_laps(corners, at) }
-  }
-
-  prove every at in 0..2 * size { vector(edges[at]) == edge_at(corners, at) } by {
-    in_two_laps(corners, at)
-    in_two_laps(corners, at + 1)
-    unfold edge_at(corners, at)
-  }
 }
 
 spec fn Markers.are_not_past(self, corners: [Point], at: Int) -> Bool {
@@ -113,11 +94,6 @@ spec fn Markers.are_in_place(self, corners: [Point], at: Int) -> Bool {
   is_in_place(corners, at, 1, @ahead)
     and is_in_place(corners, at, 2, @opposite)
     and is_in_place(corners, at, 3, @behind)
-}
-
-proof fn starts_at_zero(corners: [Point]) {
-  require has_edges(corners)
-  claim Markers { ahead: 0, opposite: 0, behind: 0 }.are_not_past(corners, 0)
 }
 
 proof fn markers_stay_behind(markers: Markers, corners: [Point], at: Int, later: Int) {
@@ -220,8 +196,6 @@ proof fn tries_one_more(best: Int, direction: i32, offsets: [i32], first: Int, e
     first,
     end + 1,
   )
-
-  product_is_small(direction, offsets[end])
 }
 
 proof fn tries_fewer(
@@ -234,18 +208,6 @@ proof fn tries_fewer(
 ) {
   require is_farthest(best, direction, offsets, first, end), first < earlier <= end
   claim is_farthest(best, direction, offsets, first, earlier)
-}
-
-proof fn farthest_is_small(best: Int, direction: i32, offsets: [i32], first: Int, end: Int) {
-  require is_farthest(best, direction, offsets, first, end),
-    first < end,
-    is_edge(direction),
-    every offset in offsets { is_short(offset) }
-  claim is_product(best)
-
-  prove every offset in offsets { is_product(exact_dot(direction, offset)) } by {
-    product_is_small(direction, offset)
-  }
 }
 
 proof fn dot_is_level(direction: i32, offset: i32, point: Point, origin: Point) {
@@ -285,18 +247,10 @@ proof fn finds_reach(
   headings.touches_between(corners, at, side, from, to)
   prove every k in 0..offsets.size {
     exact_dot(direction, offsets[k]) == way.level(corner_for(corners, k)) - way.level(corners[0])
-  } by {
-    dot_is_level(direction, offsets[k], corner_for(corners, k), corners[0])
   }
 
   unfold is_farthest(best, direction, offsets, from, to + 1)
   prove best <= measure.reach(corners, way) - way.level(corners[0])
-  prove every k in from..to + 1 {
-    way.level(corner_at(corners, k)) - way.level(corners[0]) <= best
-  } by {
-    unfold corner_for(corners, k)
-    prove exact_dot(direction, offsets[k]) <= best
-  }
 }
 
 proof fn finds_spans(corners: [Point], offsets: [i32], edges: [i32], at: Int, normal: i32) {
@@ -353,10 +307,7 @@ proof fn span_is_narrow(corners: [Point], offsets: [i32], edges: [i32], way: Vec
   (front, back) = (measure.peak_at(corners, way), measure.peak_at(corners, way.back()))
   in_two_laps(corners, front)
   in_two_laps(corners, back)
-  unfold corner_for(corners, front)
   unfold corner_for(corners, back)
-  prove is_offset(offsets[front], corners[front], corners[0])
-    and is_offset(offsets[back], corners[back], corners[0])
   (across, up) = (Int(corners[front].x) - corners[back].x, Int(corners[front].y) - corners[back].y)
   prove across.abs() < 2 * reach and up.abs() < 2 * reach
   prove span(corners, way) == way.x * across + way.y * up
@@ -369,11 +320,9 @@ proof fn edge_is_narrow(corners: [Point], offsets: [i32], edges: [i32], at: Int)
   claim span(corners, edge) <= i32.max_value() and span(corners, edge.left()) <= i32.max_value()
   claim 0 < edge.norm() <= i32.max_value()
 
-  hull.about_edge(corners, at)
   prove is_edge(edges[at]) and vector(edges[at]) == edge
   span_is_narrow(corners, offsets, edges, edge)
   span_is_narrow(corners, offsets, edges, edge.left())
-  unfold edge.norm()
 }
 
 proof fn tightest_is_near_least(
@@ -396,7 +345,6 @@ proof fn tightest_is_near_least(
   } by {
     rival = edge_at(corners, other)
     edge_is_narrow(corners, offsets, edges, other)
-    prove is_as_tight(corners, edge, rival)
     unfold measure.scaled_area(corners, edge)
     unfold measure.scaled_area(corners, rival)
     rounding.keeps_order(

@@ -17,12 +17,7 @@ proof fn hull_of_all(
   require covers(before[..kept] + more, original), covers(points[..size], more)
   claim is_permutation(points, before) and starts_with_hull(points, size)
 
-  reorder.in_part(points, before, 0, kept)
-  prove points[..kept][..size] == points[..size]
-  cover.covers_reordered(points[..size], points[..kept], before[..kept])
   cover.covers_through(points[..size], before[..kept] + more, original)
-  cover.covers_reordered(points[..size], original, before)
-  cover.covers_reordered(points[..size], before, points)
 }
 
 proof fn first_stays(points: [Point], original: [Point], kept: Int) {
@@ -30,11 +25,6 @@ proof fn first_stays(points: [Point], original: [Point], kept: Int) {
   require is_permutation(points[1..], original[1..]),
     covers(points[1..][..kept - 1] + [points[0]], original[1..])
   claim is_permutation(points, original) and covers(points[..kept], original)
-
-  reorder.in_part(points, original, 1, points.size)
-  cover.covers_more(points[..kept], points[1..][..kept - 1] + [points[0]], original[1..])
-  cover.covers_itself(points[..kept])
-  prove every at in 1..original.size { original[at] == original[1..][at - 1] }
 }
 
 proof fn within_fan(point: Point, corners: [Point], at: Int) {
@@ -52,10 +42,6 @@ proof fn within_fan(point: Point, corners: [Point], at: Int) {
   (b, c) = (corners[at], corners[at + 1])
   if is_polygon(corners) and turn(b, c, point) >= 0 {
     chain.turns_agree(first, c, point)
-    chain.turns_agree(first, b, c)
-    prove turn(first, b, c) == turn(first, b, point) + turn(b, c, point) + turn(c, first, point)
-    polygon.turns_left(corners, at)
-    cover.covers_itself(corners)
     cover.within_triangle(point, first, b, c, corners)
   }
 }

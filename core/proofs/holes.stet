@@ -18,16 +18,6 @@ spec fn has_holes(points: [Point], waiting: [Point], whole: [Point], center: Poi
 proof fn starts_afresh(slabs: [Slab], points: [Point], waiting: [Tagged], center: Point) {
   require waiting.size == 0, every slab in slabs { slab.is_fresh() }
   claim describe(slabs, points, center) and has_holes(points, points_of(waiting), points, center)
-
-  unfold has_holes(points, points_of(waiting), points, center)
-}
-
-proof fn makes_a_hole(points: [Point], waiting: [Point], whole: [Point], center: Point, at: Int) {
-  require has_holes(points, waiting, whole, center), 0 <= at < points.size, points[at] != center
-  claim has_holes(points.with_item_at(at, center), waiting + [points[at]], whole, center)
-
-  unfold has_holes(points, waiting, whole, center)
-  unfold has_holes(points.with_item_at(at, center), waiting + [points[at]], whole, center)
 }
 
 spec fn place_in(number: Int, numbering: Shortlist?) -> Int {
@@ -50,25 +40,6 @@ spec fn are_pooled(items: [Tagged], slabs: [Slab], points: [Point], center: Poin
     }
 }
 
-proof fn corners_are_pooled(
-  items: [Tagged],
-  before: [Tagged],
-  size: Int,
-  slabs: [Slab],
-  points: [Point],
-  center: Point,
-) {
-  require is_filled(before, slabs, points, center, points.size), is_permutation(items, before)
-  require polygon.starts_with_hull(points_of(items), size)
-  claim are_pooled(items[..size], slabs, points, center)
-
-  unfold is_filled(before, slabs, points, center, points.size)
-  permutation_all(items, before, item => is_pooled(item, slabs, points, center))
-  polygon.has_no_duplicates(points_of(items)[..size])
-  prove every at in 0..size { items[..size][at].point() == points_of(items)[..size][at] }
-  unfold are_pooled(items[..size], slabs, points, center)
-}
-
 proof fn copy_is_there(item: Tagged, slabs: [Slab], points: [Point], center: Point) {
   require is_pooled(item, slabs, points, center), describe(slabs, points, center)
 
@@ -76,12 +47,6 @@ proof fn copy_is_there(item: Tagged, slabs: [Slab], points: [Point], center: Poi
   spec place = place_in(item.tag % slab_size, numbering_at(slabs, index))
   claim 0 <= place < stretch(points, index).size and 0 <= position_of(item, slabs) < points.size
   claim points[position_of(item, slabs)] == item.point() and item.point() != center
-
-  if index < slabs.size {
-    unfold slabs[index].describes(stretch(points, index), center)
-  }
-
-  prove 0 <= place < stretch(points, index).size and stretch(points, index)[place] == item.point()
 }
 
 proof fn pooled_is_there(items: [Tagged], slabs: [Slab], points: [Point], center: Point) {
@@ -89,9 +54,6 @@ proof fn pooled_is_there(items: [Tagged], slabs: [Slab], points: [Point], center
   claim is_pooled(items[0], slabs, points, center)
     and 0 <= position_of(items[0], slabs) < points.size
   claim points[position_of(items[0], slabs)] == items[0].point() and items[0].point() != center
-
-  unfold are_pooled(items, slabs, points, center)
-  copy_is_there(items[0], slabs, points, center)
 }
 
 spec fn Slab.without(self, number: Int) -> Slab {
@@ -109,36 +71,7 @@ proof fn still_describes(slab: Slab, points: [Point], center: Point, number: Int
 
   claim slab.without(number).describes(points.with_item_at(place, center), center)
 
-  unfold slab.describes(points, center)
   if slab.listing is :listed | :spent { thin.taken_out(slab.list, points, center, number) }
-  unfold slab.without(number).describes(points.with_item_at(place, center), center)
-}
-
-// Taking one point out of a slab leaves its other points' numbers as they were.
-proof fn still_a_copy(
-  item: Tagged,
-  taken: Tagged,
-  slab: Slab,
-  points: [Point],
-  start: Int,
-  center: Point,
-) {
-  spec number = taken.tag - start
-  spec place = place_in(number, slab.numbering())
-
-  require is_copy(item, slab.numbering(), points, start, center),
-    is_copy(taken, slab.numbering(), points, start, center)
-  require item.point() != taken.point(), 0 <= place < points.size
-
-  claim is_copy(
-    item,
-    slab.without(number).numbering(),
-    points.with_item_at(place, center),
-    start,
-    center,
-  )
-
-  prove item.tag != taken.tag
 }
 
 proof fn takes_one_out(
@@ -167,37 +100,11 @@ proof fn takes_one_out(
   spec holed = points.with_item_at(at, center)
   claim describe(slabs, holed, center) and are_pooled(items[1..], slabs, holed, center)
 
-  unfold are_pooled(items, before, points, center)
-  copy_is_there(items[0], before, points, center)
-  place = place_in(number, numbering_at(before, index))
-  prove stretch(holed, index) == stretch(points, index).with_item_at(place, center)
   prove every other in 0..slabs.size { slabs[other].describes(stretch(holed, other), center) } by {
     if other == index {
       still_describes(before[index], stretch(points, index), center, number)
-    } else {
-      prove stretch(holed, other) == stretch(points, other)
     }
   }
-
-  prove every k in 1..items.size { is_pooled(items[k], slabs, holed, center) } by {
-    other = Int(items[k].tag) / slab_size
-    prove is_pooled(items[k], before, points, center) and items[k].point() != items[0].point()
-    if other != index {
-      prove stretch(holed, other) == stretch(points, other)
-      prove numbering_at(slabs, other) == numbering_at(before, other)
-    } else if index < slabs.size {
-      still_a_copy(
-        items[k],
-        items[0],
-        before[index],
-        stretch(points, index),
-        index * slab_size,
-        center,
-      )
-    }
-  }
-
-  unfold are_pooled(items[1..], slabs, holed, center)
 }
 
 spec fn others(points: [Point], hole: Point) -> [Point] { points.filter(point => point != hole) }
@@ -210,10 +117,6 @@ proof fn others_from(points: [Point], hole: Point, at: Int) {
     } else {
       [points[at]] + others(points[at + 1..], hole)
     }
-
-  prove points[at..] == [points[at]] + points[at + 1..]
-
-  filter_join([points[at]], points[at + 1..], point => point != hole)
 }
 
 proof fn others_count(points: [Point], hole: Point, point: Point) {
@@ -275,8 +178,6 @@ proof fn shifts_eight(
   require every at in 0..points.size { to - 8 <= at < to or points[at] == before[at] }
   claim bits.count_ones() <= 8 and is_shifted(points, original, hole, from, to - bits.count_ones())
 
-  table_is_right(bits)
-  prove points[to..] == before[to..]
   shifts_from(points, original, hole, from, to, bits, 0)
 }
 
@@ -301,21 +202,12 @@ proof fn shifts_from(
   table_is_right(bits)
   shifts_from(points, original, hole, from, to, bits, k + 1)
   others_from(original, hole, from + k)
-  if has_bit(bits, k) {
-    at = to - bits_from(bits, k)
-    prove points[to - 8 + (8 - bits_from(bits, k))] == original[from + k]
-    prove points[at..] == [points[at]] + points[at + 1..]
-  }
 }
 
 proof fn holes_are_there(points: [Point], waiting: [Point], whole: [Point], center: Point) {
   require has_holes(points, waiting, whole, center)
   claim waiting.size <= points.size - others(points, center).size
   claim if waiting.size == 0 { is_permutation(points, whole) }
-
-  unfold has_holes(points, waiting, whole, center)
-  others_count(points, center, center)
-  prove waiting.count_of(center) == 0
 }
 
 proof fn holes_close(
@@ -334,19 +226,11 @@ proof fn holes_close(
   claim is_permutation(points, whole)
   claim every point in points[waiting.size..] { holed.has(point) }
 
-  unfold has_holes(holed, waiting, whole, center)
   middle = points[waiting.size..gap]
-  prove points == waiting + middle + others(holed, center)
   others_count(holed, center, center)
   prove every point: Point { points.count_of(point) == whole.count_of(point) } by {
-    others_count(holed, center, point)
     count_of_copies(middle, center, point)
-    count_of_concat(waiting, middle, point)
-    count_of_concat(waiting + middle, others(holed, center), point)
   }
-
-  prove every point in others(holed, center) { holed.has(point) }
-  prove gap == 0 or holed.has(center)
 }
 
 proof fn count_of_copies(points: [Point], center: Point, point: Point) {

@@ -48,9 +48,6 @@ proof fn take_next<T: Exact>(
 
   spec swapped = items.with_item_at(size, items[end]).with_item_at(end, items[size])
   claim is_divided(swapped, before, kept, size + 1, end + 1, at, marks)
-
-  prove identical(swapped[end], items[size]) and identical(swapped[size], before[end])
-  prove every k in kept..end { k == size or identical(swapped[k], items[k]) }
 }
 
 proof fn runs_divide<T: Exact>(items: [T], before: [T], kept: Int, at: Int) {
@@ -64,16 +61,7 @@ proof fn runs_divide<T: Exact>(items: [T], before: [T], kept: Int, at: Int) {
   claim is_divided(items, before, kept, kept + run_size, at + run_size, at, u64.max_value())
   claim is_permutation(items, before)
 
-  prove every k in kept..kept + run_size {
-    identical(items[k], before[k + at - kept]) and identical(items[k + at - kept], before[k])
-  }
-
-  prove every k in at..at + run_size {
-    identical(items[k], before[k - at + kept]) and has_bit(u64.max_value(), k - at)
-  }
-
   (front, middle, back) = (before[..kept], before[kept + run_size..at], before[at + run_size..])
   (first, second) = (before[kept..kept + run_size], before[at..at + run_size])
-  prove identical(before, front + first + middle + second + back)
   prove identical(items, front + second + middle + first + back)
 }

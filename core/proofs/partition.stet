@@ -7,13 +7,6 @@ spec fn Normal.is_of(self, edge: Edge) -> Bool {
   @x == Int(edge.end.y) - edge.start.y and @y == Int(edge.start.x) - edge.end.x
 }
 
-proof fn normal_measures_turns(normal: Normal, edge: Edge) {
-  require normal.is_of(edge)
-  claim every point: Point {
-    turn(edge.start, edge.end, point) == normal.dot(edge.start) - normal.dot(point)
-  }
-}
-
 // Of the items before `end`, the first `size` are those outside the edge. None of the others has
 // moved toward the front.
 spec fn is_gathered<T: Located + Plain>(
@@ -54,15 +47,6 @@ proof fn gathers_run<T: Located + Plain>(
   }
 
   claim is_gathered(items, original, edge, size, end)
-
-  prove every at in kept..end {
-    has_bit(outside, at - run) == (turn(edge.start, edge.end, before[at].point()) < 0)
-  }
-
-  prove every from in 0..end {
-    turn(edge.start, edge.end, original[from].point()) < 0
-      or any at in max(from, kept)..end { identical(before[at], original[from]) }
-  }
 }
 
 // No point is farther outside the edge, and of those that are as far, it's the first by rank.
@@ -96,8 +80,6 @@ spec fn divides(apex: Point, edge: Edge, points: [Point]) -> Bool {
 proof fn divides_in_any_order(apex: Point, edge: Edge, points: [Point], reordered: [Point]) {
   require divides(apex, edge, points), is_permutation(reordered, points)
   claim divides(apex, edge, reordered)
-
-  permutation_all(reordered, points, point => has_a_side(point, edge, apex))
 }
 
 proof fn finds_a_side(point: Point, edge: Edge, apex: Point) {
@@ -108,10 +90,7 @@ proof fn finds_a_side(point: Point, edge: Edge, apex: Point) {
   (start, end, way) = (edge.start, edge.end, rises(edge.start, edge.end))
   (depth, peak) = (-turn(start, end, point), -turn(start, end, apex))
   span = progress(way, end) - progress(way, start)
-  chains.turns_agree(start, end, apex)
-  chains.turns_agree(start, end, point)
   if turn(start, apex, point) < 0 {
-    chains.turn_along(way, start, end, start, apex, point)
     is_nearer(
       turn(start, apex, point),
       span,
@@ -121,7 +100,6 @@ proof fn finds_a_side(point: Point, edge: Edge, apex: Point) {
       progress(way, apex) - progress(way, start),
     )
   } else if turn(apex, end, point) < 0 {
-    chains.turn_along(way, start, end, apex, end, point)
     is_nearer(
       turn(apex, end, point),
       span,
@@ -131,11 +109,8 @@ proof fn finds_a_side(point: Point, edge: Edge, apex: Point) {
       progress(way, end) - progress(way, apex),
     )
   } else {
-    cover.covers_itself([start, apex, end])
     cover.within_triangle(point, start, apex, end, [start, apex, end])
   }
-
-  unfold has_a_side(point, edge, apex)
 }
 
 // A point that's outside a side, and no farther out than the apex, is nearer to that side's foot.
@@ -165,15 +140,11 @@ proof fn ends_divide(rest: [Point], points: [Point], original: [Point], first: P
   spec edge = Edge { start: first, end: first }
   claim divides(last, edge, rest)
 
-  permutation_all(points, original, point => not rises(point, first) and not rises(last, point))
-  cover.covers_itself([first, last, first])
   prove every point in points { has_a_side(point, edge, last) } by {
     chains.turns_agree(first, last, point)
     if turn(first, last, point) == 0 {
       chains.within_segment(point, first, last, [first, last, first])
     }
-
-    unfold has_a_side(point, edge, last)
   }
 }
 
@@ -197,16 +168,6 @@ proof fn sides_are_beyond(points: [Point], first: [Point], second: [Point], edge
 
   spec apex = points[first.size]
   claim are_beyond(first, edge.start, apex) and are_beyond(second, apex, edge.end)
-
-  prove every at in 0..first.size { is_beyond(points[at], edge.start, apex) } by {
-    unfold has_a_side(points[at], edge, apex)
-  }
-
-  prove every at in first.size + 1..first.size + 1 + second.size {
-    is_beyond(points[at], apex, edge.end)
-  } by {
-    unfold has_a_side(points[at], edge, apex)
-  }
 }
 
 proof fn sides_are_reordered<T: Located + Plain>(
@@ -261,19 +222,6 @@ spec fn is_split(corners: [Point], edge: Edge, apex: Point, points: [Point]) -> 
   }
 }
 
-proof fn is_split_in_any_order(
-  corners: [Point],
-  edge: Edge,
-  apex: Point,
-  points: [Point],
-  reordered: [Point],
-) {
-  require is_split(corners, edge, apex, points), is_permutation(points, reordered)
-  claim is_split(corners, edge, apex, reordered)
-
-  cover.covers_reordered(path(edge.start, corners, edge.end), points, reordered)
-}
-
 // The points that were outside one of the apex's edges, with their corners at the front.
 spec data Side { points: List<Point>, corners: Int }
 
@@ -310,23 +258,10 @@ proof fn sides_cover(corners: [Point], first: Side, second: Side, divided: [Poin
   whole = path(edge.start, corners, edge.end)
   out = path(edge.start, first.points[..first.corners], apex)
   home = path(apex, second.points[..second.corners], edge.end)
-  prove every at in 0..out.size { out[at] == whole[at] }
-  prove every at in 0..home.size { home[at] == whole[at + first.corners + 1] }
   cover.covers_more(whole, out, first.points)
   cover.covers_more(whole, home, second.points)
-  cover.covers_reordered(whole, first.points, divided[..before])
-  cover.covers_reordered(whole, second.points, divided[before + 1..end])
-  prove whole[0] == edge.start
-    and whole[first.corners + 1] == apex
-    and whole[corners.size + 1] == edge.end
-  cover.covers_members(whole, [edge.start, apex, edge.end])
   prove every at in 0..divided.size { is_within(divided[at], whole) } by {
-    if at < before {
-      prove divided[at] == divided[..before][at]
-    } else if before < at < end {
-      prove divided[at] == divided[before + 1..end][at - before - 1]
-    } else if at >= end {
-      unfold has_a_side(divided[at], edge, apex)
+    if at >= end {
       cover.within_through(divided[at], [edge.start, apex, edge.end], whole)
     }
   }
@@ -336,9 +271,6 @@ proof fn short_chain(points: [Point], edge: Edge) {
   require points.size <= 1, are_beyond(points, edge.start, edge.end), edge.start != edge.end
   claim is_chain(edge.start, points[..points.size], edge.end, points)
 
-  prove points[..points.size] == points
-
-  cover.covers_members(path(edge.start, points, edge.end), points)
   if points.size == 1 { chains.turns_agree(edge.start, edge.end, points[0]) }
 }
 
@@ -353,9 +285,6 @@ proof fn joins_at_apex(points: [Point], original: [Point], size: Int, edge: Edge
   claim is_chain(edge.start, points[..size], edge.end, points)
 
   corners = points[..size]
-  cover.covers_reordered(path(edge.start, corners, edge.end), original, points)
-  prove every point in points { original.has(point) }
-  prove is_apex(apex, edge, corners)
   prove every middle in 0..size {
     if corners[middle] == apex and has_two_chains(corners, edge, middle) {
       is_convex(path(edge.start, corners, edge.end), rises(edge.start, edge.end))
@@ -378,11 +307,7 @@ proof fn turns_at_apex(corners: [Point], edge: Edge, middle: Int) {
   prove every at in 0..middle + 2 { whole[at] == out[at] }
   prove every at in middle + 1..whole.size { whole[at] == home[at - middle - 1] }
   prove is_convex(out, way) and is_convex(home, way)
-  prove every at in 1..whole.size { progress(way, whole[at - 1]) < progress(way, whole[at]) } by {
-    if at > middle + 1 {
-      prove progress(way, home[at - middle - 2]) < progress(way, home[at - middle - 1])
-    }
-  }
+  prove every at in 1..whole.size { progress(way, whole[at - 1]) < progress(way, whole[at]) }
 
   chains.turns_agree(edge.start, edge.end, apex)
   prove progress(way, whole[middle])
@@ -394,14 +319,6 @@ proof fn turns_at_apex(corners: [Point], edge: Edge, middle: Int) {
       prove turn(home[at - middle - 3], home[at - middle - 2], home[at - middle - 1]) > 0
     }
   }
-}
-
-proof fn all_are_equal(points: [Point], at: Int) {
-  require 0 <= at < points.size, every point in points { point == points[at] }
-  claim starts_with_hull(points, 1)
-
-  polygon.small_polygon(points[..1])
-  cover.covers_members(points[..1], points)
 }
 
 // The first split's two chains go there and back, and so are the whole hull.
@@ -416,20 +333,12 @@ proof fn closes(points: [Point], rest: [Point], size: Int, last: Point) {
 
   (others, corners) = (points[1..][..size], points[..size + 1])
   ring = path(points[0], others, points[0])
-  prove every at in 0..size + 1 { ring[at] == corners[at] }
   cover.covers_more(corners, ring, rest)
-  cover.covers_reordered(corners, rest, points[1..])
-  cover.covers_itself(corners)
-  prove every at in 1..points.size { points[at] == points[1..][at - 1] }
-  prove covers(corners, points)
   prove every middle in 0..size {
     if others[middle] == last and has_two_chains(others, edge, middle) {
       polygon.is_polygon(corners)
     }
   } by {
-    unfold has_two_chains(others, edge, middle)
-    prove corners[1..middle + 1] == others[..middle]
-      and corners[middle + 2..] == others[middle + 1..]
     polygon.halves_join(corners, middle + 1)
   }
 }

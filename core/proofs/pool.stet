@@ -40,21 +40,12 @@ proof fn layer_is_right(
 
   claim is_peeled(layer, points, before)
 
-  unfold is_filled(filled, slabs, before, center, before.size)
-  point.same_points(pooled, filled)
-  cover.covers_reordered(layer, points_of(pooled), points_of(filled))
-  prove every at in 0..filled.size { with_center(filled, center)[at] == points_of(filled)[at] }
   cover.covers_through(layer, with_center(filled, center), before[..before.size])
-  prove before[..before.size] == before
-  cover.covers_itself(layer)
   prove (layer + points)[..size] == layer and covers(layer, layer + points)
 
-  permutation_all(pooled, filled, item => is_pooled(item, slabs, before, center))
   prove every at in 0..size { before.has(layer[at]) } by {
     copy_is_there(pooled[at], slabs, before, center)
   }
-
-  cover.covers_more(before, layer, layer + points)
 }
 
 proof fn adds_a_layer(
@@ -73,11 +64,7 @@ proof fn adds_a_layer(
     is_peeled(layer, points[start..], before[start..])
   claim has_peeled(points, start, more, sizes + [layer.size])
 
-  (now, earlier, end) = (view(points, start, more), view(before, start, waiting), sizes.sum())
-  prove now[..end] == earlier[..end]
-  prove now[end..] == layer + points[start..] and earlier[end..] == before[start..]
-  layers.one(now[end..], layer.size)
-  layers.follow(now, earlier, sizes, [layer.size])
+  layers.follow(view(points, start, more), view(before, start, waiting), sizes, [layer.size])
 }
 
 proof fn closing_keeps_layers(
@@ -98,11 +85,5 @@ proof fn closing_keeps_layers(
   claim starts_with_layers(points, sizes) and has_peeled(points, end, waiting[..0], sizes)
 
   earlier = view(before, start, waiting)
-  prove points[..end] == points[..start] + points[start..][..waiting.size]
-  prove points[..end] == earlier[..end]
-  prove earlier[end..] == before[start..] and points[end..] == points[start..][waiting.size..]
-  cover.covers_members(earlier[end..], points[end..])
-  layers.none_yet(points[end..], [])
   layers.follow(points, earlier, sizes, [])
-  prove sizes + [] == sizes and view(points, end, waiting[..0]) == points
 }

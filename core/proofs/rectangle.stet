@@ -41,22 +41,16 @@ spec fn has_range(
 proof fn range_fits(low: Int, high: Int, most: Int, points: [Point], way: Vector) {
   require points.size > 0, has_range(low, high, most, points, points.size, way)
   claim low == -reach(points, way.back()) and high == reach(points, way)
-
-  measure.levels_are_opposite(way)
 }
 
 proof fn level_is_in_range(way: Vector, point: Point) {
   claim way.level(point).abs() <= (way.x.abs() + way.y.abs()) * (1 << 31)
-
-  prove (way.x * point.x).abs() <= way.x.abs() * (1 << 31) by { cases way.x >= 0 }
-  prove (way.y * point.y).abs() <= way.y.abs() * (1 << 31) by { cases way.y >= 0 }
 }
 
 proof fn extent_is_in_range(extent: Extent, points: [Point], direction: Direction, way: Vector) {
   require extent.fits(points, way), way == direction.vector() or way == direction.vector().left()
   claim extent.is_within_range(direction)
 
-  measure.levels_are_opposite(way)
   level_is_in_range(way, measure.peak(points, way))
   level_is_in_range(way, measure.peak(points, way.back()))
 }
@@ -68,10 +62,6 @@ internal proof fn has_its_area(rectangle: Rectangle, points: [Point]) {
   claim (rectangle.along.high - rectangle.along.low)
       * (rectangle.across.high - rectangle.across.low)
     == measure.scaled_area(points, way)
-
-  unfold measure.scaled_area(points, way)
-  unfold measure.span(points, way)
-  unfold measure.span(points, way.left())
 }
 
 // Bringing a side near to level leaves its rectangle as it was.
@@ -87,25 +77,16 @@ internal proof fn level_side_ties(points: [Point], side: Direction) {
   measure.turning_keeps_area(points, way, 3)
 }
 
-proof fn frame_has_levels(frame: Frame, point: Point) {
-  spec way = Vector { x: frame.x, y: frame.y }
-  claim frame.holds(point)
-    == (frame.left <= way.level(point) <= frame.right
-      and frame.bottom <= way.left().level(point) <= frame.top)
-}
-
 proof fn holds_what_is_within(rectangle: Rectangle, corners: [Point], point: Point) {
   require rectangle.fits(corners), cover.is_within(point, corners)
   claim rectangle.frame().holds(point)
 
   way = rectangle.direction.vector()
-  measure.levels_are_opposite(way)
   measure.levels_are_opposite(way.left())
   measure.within_reach(point, corners, way)
   measure.within_reach(point, corners, way.back())
   measure.within_reach(point, corners, way.left())
   measure.within_reach(point, corners, way.left().back())
-  frame_has_levels(rectangle.frame(), point)
 }
 
 proof fn beats_frame(rectangle: Rectangle, corners: [Point], other: Frame) {
@@ -115,27 +96,18 @@ proof fn beats_frame(rectangle: Rectangle, corners: [Point], other: Frame) {
 
   claim rectangle.frame().is_no_larger(other)
 
-  prove every corner in corners {
-    other.left <= way.level(corner) <= other.right
-      and other.bottom <= way.left().level(corner) <= other.top
-  } by {
-    frame_has_levels(other, corner)
-  }
-
   measure.levels_are_opposite(way)
   measure.levels_are_opposite(way.left())
   (width, height) = (measure.span(corners, way), measure.span(corners, way.left()))
   prove width <= other.right - other.left by { unfold measure.span(corners, way) }
   prove height <= other.top - other.bottom by { unfold measure.span(corners, way.left()) }
   product_grows(width, height, other.right - other.left, other.top - other.bottom)
-  prove measure.scaled_area(corners, way) <= (other.right - other.left) * (other.top - other.bottom)
   mul_monotonic(
     measure.scaled_area(corners, way),
     (other.right - other.left) * (other.top - other.bottom),
     own.norm(),
   )
   has_its_area(rectangle, corners)
-  unfold own.norm()
   unfold way.norm()
 }
 
@@ -159,11 +131,6 @@ pub proof fn keeps_the_rules(rectangle: Rectangle, points: [Point], size: Int) {
   prove every other: Frame {
     if other.holds_all(points) { rectangle.frame().is_no_larger(other) }
   } by {
-    prove measure.is_as_tight(points[..size], rectangle.direction.vector(), Vector {
-      x: other.x,
-      y: other.y,
-    })
-
     beats_frame(rectangle, points[..size], other)
   }
 }

@@ -34,9 +34,6 @@ proof fn beyond_is_ahead(point: Point, start: Point, end: Point) {
   require is_beyond(point, start, end)
   claim advance(start, start, end) < advance(point, start, end) <= advance(end, start, end)
   claim rises(start, end) == (start.x < end.x)
-
-  unfold turn(start, end, point)
-  cases rises(start, end)
 }
 
 proof fn sorted_is_in_order(points: [Point], unsorted: [Point], start: Point, end: Point) {
@@ -50,9 +47,6 @@ proof fn sorted_is_in_order(points: [Point], unsorted: [Point], start: Point, en
   }
 
   claim are_beyond(points, start, end) and goes_toward(points, start, end)
-
-  permutation_all(points, unsorted, point => is_beyond(point, start, end))
-  beyond_is_ahead(points[0], start, end)
 }
 
 proof fn stack_is_between(stack: [Point], points: [Point], at: Int, start: Point, end: Point) {
@@ -60,17 +54,11 @@ proof fn stack_is_between(stack: [Point], points: [Point], at: Int, start: Point
   claim stack.size > 0 and stack[0] == start
   claim every point in stack { is_between_in_x(point, start, end) }
   claim is_between_in_x(next_of(points, at, end), start, end)
-
-  unfold is_scanned(stack, points, at, start, end)
 }
 
 proof fn first_push(points: [Point], start: Point, end: Point) {
   require points.size > 0, are_beyond(points, start, end), goes_toward(points, start, end)
   claim is_scanned([start, points[0]], points, 1, start, end)
-
-  beyond_is_ahead(points[0], start, end)
-  cover.covers_members([start, points[0]] + [next_of(points, 1, end), end], points[..1])
-  unfold is_scanned([start, points[0]], points, 1, start, end)
 }
 
 proof fn pop(stack: [Point], points: [Point], at: Int, start: Point, end: Point) {
@@ -83,20 +71,10 @@ proof fn pop(stack: [Point], points: [Point], at: Int, start: Point, end: Point)
 
   claim is_scanned(stack[..top], points, at, start, end)
 
-  unfold is_scanned(stack, points, at, start, end)
   (previous, last, outer) = (stack[top - 1], stack[top], stack[..top] + [next, end])
-  cover.covers_itself(outer)
-  prove outer[0] == start
-    and outer[top - 1] == previous
-    and outer[top] == next
-    and outer[top + 1] == end
   popped_is_within(previous, last, next, start, end, outer)
-  prove covers(outer, stack + [next, end]) by {
-    prove every k in 0..top { stack[k] == outer[k] }
-  }
 
   cover.covers_through(outer, stack + [next, end], points[..at])
-  unfold is_scanned(stack[..top], points, at, start, end)
 }
 
 // It's between the edge from start to end, and the one that passes it by.
@@ -118,12 +96,9 @@ proof fn popped_is_within(
   claim is_within(last, outer)
 
   beyond_is_ahead(last, start, end)
-  chain.turns_agree(start, end, last)
-  chain.turns_agree(previous, last, next)
   if previous.x != next.x {
     cover.within_edges(last, previous, next, end, start, outer)
   } else {
-    prove previous.x == last.x
     prove turn(start, previous, last) == (Int(previous.x) - start.x) * (Int(last.y) - previous.y)
     cover.within_edges(last, start, previous, end, start, outer)
   }
@@ -139,13 +114,10 @@ proof fn extends(stack: [Point], points: [Point], at: Int, start: Point, end: Po
 
   claim is_convex(stack + [next], rises(start, end))
 
-  unfold is_scanned(stack, points, at, start, end)
   beyond_is_ahead(points[0], start, end)
   if top > 0 and stack[top].x == next.x {
     (previous, last) = (stack[top - 1], stack[top])
     prove turn(previous, last, next) == (Int(last.x) - previous.x) * (Int(next.y) - last.y)
-    prove advance(previous, start, end) <= advance(last, start, end)
-    prove if start.x < end.x { last.y < next.y } else { last.y > next.y }
   }
 
   prove progress(rises(start, end), stack[top]) < progress(rises(start, end), next)
@@ -161,12 +133,9 @@ proof fn push(stack: [Point], points: [Point], at: Int, start: Point, end: Point
 
   extends(stack, points, at, start, end)
   unfold is_scanned(stack, points, at, start, end)
-  beyond_is_ahead(points[at], start, end)
   outer = stack + [points[at]] + [next_of(points, at + 1, end), end]
   cover.covers_more(outer, stack + [points[at], end], points[..at])
   cover.covers_members(outer, [points[at]])
-  prove covers(outer, points[..at + 1])
-  unfold is_scanned(stack + [points[at]], points, at + 1, start, end)
 }
 
 proof fn last_push(stack: [Point], points: [Point], after: [Point], start: Point, end: Point) {
@@ -179,8 +148,6 @@ proof fn last_push(stack: [Point], points: [Point], after: [Point], start: Point
   claim is_chain(start, after[..top], end, after)
 
   extends(stack, points, points.size, start, end)
-  unfold is_scanned(stack, points, points.size, start, end)
-  prove chain.path(start, after[..top], end) == stack + [end]
   cover.covers_more(stack + [end], stack + [end, end], points)
   cover.covers_reordered(stack + [end], points, after)
 }

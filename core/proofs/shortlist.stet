@@ -106,28 +106,10 @@ proof fn listed_thins(list: Shortlist, chosen: [Int], numbers: [i32], survivors:
   claim list.thins_to(survivors)
 
   all = picked(list.points(), numbers, list.anchor)
-  cover.covers_itself(all)
   prove every k, number in chosen { all[k] == list.points()[number] }
-  prove every number in 0..list.size { is_within(list.points()[number], all) } by {
-    if list.has(number) {
-      prove chosen.has(number)
-    } else {
-      prove list.points()[number] == all[chosen.size]
-    }
-  }
+  prove every number in 0..list.size { is_within(list.points()[number], all) }
 
   cover.covers_through(picked(list.points(), survivors, list.anchor), all, list.points())
-  prove every number in numbers { list.has(number) }
-  if list.has(0) {
-    prove chosen.has(0)
-    prove chosen[0] == 0
-  }
-
-  if list.has(list.size - 1) {
-    prove chosen.has(list.size - 1)
-    prove chosen[chosen.size - 1] == list.size - 1
-    prove list.points()[list.size - 1] != list.anchor
-  }
 }
 
 // A list's survivors cover its whole stretch, with the center.
@@ -135,16 +117,12 @@ pub proof fn survivors_cover(list: Shortlist, points: [Point], center: Point, su
   require list.is_of(points, center), list.holds(points, center), list.thins_to(survivors)
   claim covers(picked(list.points(), survivors, center), points)
 
-  unfold list.holds(points, center)
   (outer, thinned) =
     (picked(list.points(), survivors, center), picked(list.points(), survivors, list.anchor))
   ends = [list.points()[0], list.points()[list.size - 1], center]
-  cover.covers_itself(outer)
   prove ends[0] == outer[0]
     and ends[1] == outer[survivors.size - 1]
     and ends[2] == outer[survivors.size]
-  cover.within_through(list.anchor, ends, outer)
-  prove every k in 0..thinned.size { thinned[k] == outer[k] or thinned[k] == list.anchor }
   cover.covers_through(outer, thinned, list.points())
   prove covers(outer, list.posts(center))
   prove every place, point in points { is_within(point, outer) } by {
@@ -170,10 +148,6 @@ pub proof fn taken_out(list: Shortlist, points: [Point], center: Point, number: 
     unfold rest.holds(holed, center)
     prove rest.posts(center) == list.posts(center)
     cover.covers_itself(list.posts(center))
-    prove is_within(list.posts(center)[list.size], list.posts(center))
-    prove every place in 0..points.size {
-      if list.has_place(place) and place != list.place_of(number) { rest.has_place(place) }
-    }
   }
 }
 
@@ -243,7 +217,6 @@ proof fn listed_is_behind(source: Source, posts: Posts, chosen: [Int], end: Int)
   require source.has_posts(posts), source.is_listed_up_to(posts, chosen, end)
   claim chosen.size <= end and chosen.size <= posts[block_count + 1] + 1
 
-  unfold source.is_listed_up_to(posts, chosen, end)
   choice_is_short(chosen, end)
   choice_is_short(chosen, posts[block_count + 1] + 1)
 }
@@ -253,10 +226,6 @@ proof fn listed_has_ends(source: Source, posts: Posts, chosen: [Int]) {
   claim chosen.size > 0
     and chosen[0] == posts[0]
     and chosen[chosen.size - 1] == posts[block_count + 1]
-
-  unfold source.is_listed_up_to(posts, chosen, max_stretch)
-  prove chosen.has(posts[0]) and chosen.has(posts[block_count + 1])
-  prove every place in chosen { posts[0] <= place <= posts[block_count + 1] }
 }
 
 spec fn Cover.has(self, offset: Packed) -> Bool {
@@ -345,10 +314,8 @@ proof fn list_one_row(
   claim source.is_listed_up_to(posts, chosen + marked(keep, at), at + lanes)
 
   (more, outer) = (chosen + marked(keep, at), source.at_posts(posts))
-  unfold source.is_listed_up_to(posts, chosen, at)
   unfold source.is_listed_up_to(posts, more, at + lanes)
   choose_more(chosen, keep, at, max_stretch)
-  cover.covers_itself(outer)
   prove is_within(outer[block_count + 2], outer)
   prove every k in 0..lanes {
     has_bit(u16.wrap(forced >> (row * lanes)), k) == has_bit(forced, row * lanes + k)
@@ -433,7 +400,6 @@ proof fn copied_list_is_right(
   claim list.is_made_from(source, posts)
 
   prove every k, place in chosen { list.place_of(k) == place }
-  prove list.all_places() == chosen
 }
 
 proof fn new_list_holds(list: Shortlist, points: [Point], center: Point, posts: Posts) {
@@ -444,9 +410,8 @@ proof fn new_list_holds(list: Shortlist, points: [Point], center: Point, posts: 
 
   claim list.is_of(points, center) and list.holds(points, center)
 
-  (chosen, outer, last) = (list.all_places(), list.posts(center), list.size - 1)
+  (chosen, outer) = (list.all_places(), list.posts(center))
   listed_has_ends(source, posts, chosen)
-  unfold source.is_listed_up_to(posts, chosen, max_stretch)
   prove every number, place in chosen {
     list.has(number)
       and list.points()[number] == source.points[place]
@@ -454,11 +419,7 @@ proof fn new_list_holds(list: Shortlist, points: [Point], center: Point, posts: 
       and points[place] != center
   }
 
-  prove list.is_of(points, center)
-
   ends = [points[posts[0]], points[posts[block_count + 1]], center]
-  cover.covers_itself(outer)
-  prove ends[0] == outer[0] and ends[1] == outer[last] and ends[2] == outer[list.size]
   cover.within_through(list.anchor, ends, outer)
   prove every k in 0..block_count + 3 { is_within(source.at_posts(posts)[k], outer) } by {
     if 0 < k <= block_count and source.points[posts[k]] != list.anchor {
@@ -472,6 +433,4 @@ proof fn new_list_holds(list: Shortlist, points: [Point], center: Point, posts: 
       cover.within_through(source.points[place], source.at_posts(posts), outer)
     }
   }
-
-  unfold list.holds(points, center)
 }

@@ -113,13 +113,6 @@ spec fn is_filled(
     and covers(with_center(items, center), points[..end])
 }
 
-proof fn starts_filled(items: [Tagged], slabs: [Slab], points: [Point], center: Point) {
-  require items.size == 0
-  claim is_filled(items, slabs, points, center, 0)
-
-  unfold is_filled(items, slabs, points, center, 0)
-}
-
 proof fn fills_one_more(
   earlier: [Tagged],
   added: [Tagged],
@@ -139,40 +132,9 @@ proof fn fills_one_more(
 
   claim is_filled(earlier + added, slabs, points, center, end)
 
-  unfold is_filled(earlier, before, points, center, start)
   outer = with_center(earlier + added, center)
-  prove every at in 0..earlier.size { with_center(earlier, center)[at] == outer[at] }
-  prove every at in 0..added.size + 1 { with_center(added, center)[at] == outer[earlier.size + at] }
   cover.covers_more(outer, with_center(earlier, center), points[..start])
   cover.covers_more(outer, with_center(added, center), stretch(points, index))
-  prove points[..end] == points[..start] + stretch(points, index)
-  prove every item in earlier { is_pooled(item, slabs, points, center) } by {
-    prove numbering_at(slabs, item.tag / slab_size) == numbering_at(before, item.tag / slab_size)
-  }
-
-  prove every item in added {
-    item.tag / slab_size == index and is_pooled(item, slabs, points, center)
-  }
-
-  unfold is_filled(earlier + added, slabs, points, center, end)
-}
-
-proof fn copies_stand_for(
-  items: [Tagged],
-  numbers: [i32],
-  numbering: Shortlist?,
-  points: [Point],
-  start: Int,
-  center: Point,
-) {
-  require are_survivors(numbers, numbering, points, center), items.size == numbers.size
-  require every k, number in numbers {
-    items[k].tag == start + number and numbered(numbering, points).get(number) == items[k].point()
-  }
-
-  claim stand_for(items, numbering, points, start, center)
-
-  prove with_center(items, center) == picked(numbered(numbering, points), numbers, center)
 }
 
 proof fn numbers_survive(
@@ -189,9 +151,6 @@ proof fn numbers_survive(
     start >= 0
   require every k, item in items { numbers[k] == item.tag % slab_size }
   claim are_survivors(numbers, numbering, points, center)
-
-  prove every k, item in items { numbers[k] == item.tag - start }
-  prove with_center(items, center) == picked(numbered(numbering, points), numbers, center)
 }
 
 proof fn covers_one_more(
@@ -213,11 +172,4 @@ proof fn covers_one_more(
   }
 
   claim covers(with_center(items, center), points[..at + size])
-
-  outer = with_center(items, center)
-  prove every k in 0..earlier.size { with_center(earlier, center)[k] == outer[k] }
-  prove outer.has(center) and every k in 0..items.size { outer.has(items[k].point()) }
-  cover.covers_more(outer, with_center(earlier, center), points[..at])
-  cover.covers_more(outer, picked(points[at..], survivors, center), points[at..][..size])
-  prove points[..at + size] == points[..at] + points[at..][..size]
 }

@@ -19,25 +19,6 @@ spec fn has_strides(size: Int, stride: Int, sample_size: Int) -> Bool {
   }
 }
 
-proof fn fits_in_strides(size: Int, sample_size: Int) {
-  require 0 < sample_size <= size
-
-  spec stride = size / sample_size
-  claim stride > 0 and sample_size * stride <= size and has_strides(size, stride, sample_size)
-
-  prove stride > 0 and sample_size * stride <= size
-  prove every k in 0..sample_size { k <= place_of(k, stride) < size } by {
-    mul_monotonic(k + 1, sample_size, stride)
-    mul_monotonic(1, stride, k)
-  }
-
-  prove every k in 0..sample_size {
-    every earlier in 0..k { place_of(earlier, stride) < place_of(k, stride) }
-  } by {
-    mul_monotonic(earlier + 1, k, stride)
-  }
-}
-
 spec fn is_sampled(item: Tagged, points: [Point], stride: Int, sample_size: Int) -> Bool {
   item.tag < sample_size and points.get(place_of(item.tag, stride)) == item.point()
 }
@@ -108,13 +89,6 @@ spec fn is_in_lanes(point: Point, lows: [i32; 16], highs: [i32; 16], pair: Int) 
     and lows[2 * pair + 1] <= point.y <= highs[2 * pair + 1]
 }
 
-proof fn is_surrounded(boxes: Boxes, point: Point, low: Point, high: Point) {
-  require is_in_box(point, low, high), boxes.have_corners(low, high)
-  claim boxes.surround(point)
-
-  unfold boxes.surround(point)
-}
-
 // The walk is at a corner that's left of x, and hasn't yet reached the rightmost one.
 spec fn Border.is_before(self, corners: [Point], x: Int) -> Bool {
   0 < @right_at < corners.size
@@ -161,13 +135,6 @@ proof fn between_edges(
     corners.has(upper.1)
   claim is_within(point, corners)
 
-  cover.covers_itself(corners)
-  prove turn(lower.0, lower.1, point)
-    == turn(lower.0, lower.1, Point { x: point.x, y: bottom })
-      + (Int(lower.1.x) - lower.0.x) * (Int(point.y) - bottom)
-  prove turn(upper.1, upper.0, point)
-    == (Int(upper.1.x) - upper.0.x) * (Int(top) - point.y)
-      - turn(upper.0, upper.1, Point { x: point.x, y: top })
   cover.within_edges(point, lower.0, lower.1, upper.1, upper.0, corners)
 }
 
@@ -197,8 +164,6 @@ proof fn between_borders(box: Bounds, corners: [Point], bottoms: (i32, i32), top
   require box.bottom == max(bottoms.0, bottoms.1), box.top == min(tops.0, tops.1)
   claim is_inside(box, corners)
 
-  prove i32.min_value() <= box.first_x <= i32.max_value()
-    and i32.min_value() <= box.last_x <= i32.max_value()
   prove every point: Point {
     if box.first_x <= point.x <= box.last_x and box.bottom <= point.y < box.top {
       is_within(point, corners)
@@ -208,30 +173,6 @@ proof fn between_borders(box: Bounds, corners: [Point], bottoms: (i32, i32), top
       (Point { x: i32(box.first_x), y: point.y }, Point { x: i32(box.last_x), y: point.y })
     side_is_within(left, bottoms.0, tops.0, corners)
     side_is_within(right, bottoms.1, tops.1, corners)
-    if left != right {
-      prove turn(left, right, point) == 0 and turn(right, left, point) == 0
-      cover.within_edges(point, left, right, right, left, corners)
-    }
-  }
-
-  unfold is_inside(box, corners)
-}
-
-// A coordinate that wraps can't pass for one that's in a box.
-proof fn boxed_is_in_box(boxes: Boxes, point: Point) {
-  spec column = boxes.column_of(point.x)
-  spec box = boxes.box(column)
-
-  require boxes.has(point),
-    column < column_count - 1,
-    box.last_x <= i32.max_value(),
-    box.top <= i32.max_value()
-
-  claim box.first_x <= point.x <= box.last_x and box.bottom <= point.y < box.top
-
-  offset = Int(u32.wrap(point.x) -% boxes.left)
-  prove column << boxes.shift <= offset < (column << boxes.shift) + (1 << boxes.shift) by {
-    cases boxes.shift
   }
 }
 
@@ -242,15 +183,6 @@ proof fn columns_are_inside(boxes: Boxes, corners: [Point]) {
   }
 
   claim boxes.are_inside(corners)
-
-  prove every point: Point {
-    if boxes.has(point) { is_within(point, corners) }
-  } by {
-    unfold is_inside(boxes.box(boxes.column_of(point.x)), corners)
-    boxed_is_in_box(boxes, point)
-  }
-
-  unfold boxes.are_inside(corners)
 }
 
 // The corner of an upright rectangle that's farthest outside a half-plane.
@@ -266,11 +198,6 @@ proof fn outermost_is_farthest(half: HalfPlane, point: Point, low: Point, high: 
   claim if half.x != 0 and half.y != 0 and point != corner {
     half.excess(point) < half.excess(corner)
   }
-
-  (across, up) = (Int(corner.x) - point.x, Int(corner.y) - point.y)
-  prove half.excess(corner) - half.excess(point) == half.x * across + half.y * up
-  prove half.x * across >= 0 and (half.x * across > 0 or half.x == 0 or across == 0)
-  prove half.y * up >= 0 and (half.y * up > 0 or half.y == 0 or up == 0)
 }
 
 // A point that the boxes surround is in any half-plane that holds their hull. It's only on the edge
@@ -290,11 +217,7 @@ proof fn surrounded_is_held(half: HalfPlane, point: Point, boxes: Boxes, corners
     outermost_is_farthest(half, point, low, high)
     prove boxes.has(outermost(half, low, high))
     unfold boxes.are_inside(corners)
-    prove is_within(outermost(half, low, high), corners)
-    prove half.excess(outermost(half, low, high)) <= 0
   }
-
-  unfold boxes.surround(point)
 }
 
 proof fn within_boxes(point: Point, boxes: Boxes, corners: [Point]) {
@@ -303,8 +226,6 @@ proof fn within_boxes(point: Point, boxes: Boxes, corners: [Point]) {
 
   prove every half: HalfPlane {
     if half.holds(corners) { half.excess(point) <= 0 }
-  } by {
-    surrounded_is_held(half, point, boxes, corners)
   }
 }
 
@@ -348,24 +269,7 @@ proof fn corners_stay(
     tilted = slanted(half)
     top = corners[tilted.first_farthest(corners)]
     touching = HalfPlane { ..tilted, limit: tilted.limit + tilted.excess(top) }
-    prove every point: Point {
-      touching.excess(point) == tilted.excess(point) - tilted.excess(top)
-    }
 
-    prove points.has(top)
     if not points[..kept].has(top) { surrounded_is_held(touching, top, boxes, corners) }
-    prove tilted.excess(top) <= 0
-  }
-
-  prove covers(points[..kept], corners)
-
-  cover.covers_itself(points[..kept])
-  prove every at in 0..points.size { is_within(points[at], points[..kept]) } by {
-    if at < kept {
-      prove points[at] == points[..kept][at]
-    } else {
-      within_boxes(points[at], boxes, corners)
-      cover.within_through(points[at], corners, points[..kept])
-    }
   }
 }

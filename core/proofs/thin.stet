@@ -64,7 +64,6 @@ proof fn is_exact_in_reach(point: Point, anchor: Point, center: Point, x: i32, y
   claim is_offset(packed.pack(x, y), if point == center { anchor } else { point }, anchor)
 
   prove -reach <= x < reach and -reach <= y < reach
-  prove ((point.x ^ center.x) | (point.y ^ center.y) == 0) == (point == center)
 }
 
 proof fn cross_is_small(a: Packed, b: Packed) {
@@ -77,7 +76,6 @@ proof fn within_either_way(point: Point, a: Point, b: Point, c: Point) {
     or (turn(a, b, point) < 0 and turn(b, c, point) < 0 and turn(c, a, point) < 0)
   claim is_within(point, [a, b, c]) and point != b
 
-  cover.covers_itself([a, b, c])
   if turn(a, b, point) > 0 {
     cover.within_triangle(point, a, b, c, [a, b, c])
   } else {
@@ -183,7 +181,6 @@ proof fn choose_more(chosen: [Int], keep: u16, at: Int, size: Int) {
   claim every k in chosen.size..more.size { more[k] == at + marked(keep, 0)[k - chosen.size] }
 
   marked_is_right(keep, at)
-  prove every index in at..at + lanes { marked(keep, at).has(index) == has_bit(keep, index - at) }
 }
 
 // `uncovered`'s rule, in exact arithmetic.
@@ -225,10 +222,8 @@ proof fn covered_is_not_first(
         + from_before * (top - half.excess(after))
         + slack * (top - half.excess(anchor))
       == 0 by {
-    unfold half.excess(before)
     unfold half.excess(point)
     unfold half.excess(after)
-    unfold half.excess(anchor)
   }
 }
 
@@ -280,43 +275,18 @@ proof fn pass_thins(
     if half.holds(kept) { half.holds(all) }
   } by {
     top = half.first_farthest(all)
-    prove half.excess(kept[chosen.size]) <= 0
-    if half.excess(all[top]) > 0 {
-      farthest_stays(half, source, places, offsets)
-      prove chosen.has(top)
-    }
+    if half.excess(all[top]) > 0 { farthest_stays(half, source, places, offsets) }
   }
 
   prove covers(kept, all)
   if places.size > 0 {
     last = places.size - 1
     prove chosen.has(0)
-    prove chosen[0] == 0
-    if source.points[places[last]] != source.anchor {
-      prove offsets[last] != 0
-      prove stays(offsets, last)
-      prove chosen.has(last)
-      prove chosen[chosen.size - 1] == last
-    }
+    if source.points[places[last]] != source.anchor { prove stays(offsets, last) }
   }
 }
 
-proof fn thins_to_itself(source: Source, places: [i32]) {
-  claim source.thins_to(places, places)
-
-  cover.covers_itself(picked(source.points, places, source.anchor))
-}
-
-proof fn thins_twice(source: Source, first: [i32], second: [i32], third: [i32]) {
-  require source.thins_to(first, second), source.thins_to(second, third)
-  claim source.thins_to(first, third)
-
-  cover.covers_through(
-    picked(source.points, third, source.anchor),
-    picked(source.points, second, source.anchor),
-    picked(source.points, first, source.anchor),
-  )
-}
+proof fn thins_to_itself(source: Source, places: [i32]) { claim source.thins_to(places, places) }
 
 // The stretch's ends stay, so with the center they cover the anchor, and whatever it covers.
 proof fn center_stands_in(
@@ -340,15 +310,8 @@ proof fn center_stands_in(
 
   outer = picked(points, kept, center)
   (thinned, whole) = (picked(source.points, kept, anchor), picked(source.points, all, anchor))
-  cover.covers_itself(outer)
-  prove is_within(outer[0], outer)
-    and is_within(outer[kept.size - 1], outer)
-    and is_within(outer[kept.size], outer)
-  prove covers(outer, ends)
   cover.within_through(anchor, ends, outer)
-  prove every k in 0..thinned.size { thinned[k] == outer[k] or thinned[k] == anchor }
   cover.covers_through(outer, thinned, whole)
-  prove every place in 0..size { points[place] == whole[place] or points[place] == center }
 }
 
 // A stretch's survivors join those that were kept before it.
@@ -375,11 +338,5 @@ proof fn gathered(
   claim covers(after[..kept + places.size] + [center], original[..at + size])
 
   outer = after[..kept + places.size] + [center]
-  survivors = picked(before[at..], places, center)
   cover.covers_itself(outer)
-  prove every k in 0..survivors.size { survivors[k] == outer[kept + k] }
-  prove every k in 0..kept { before[k] == outer[k] }
-  cover.covers_through(outer, before[..kept] + [center], original[..at])
-  cover.covers_through(outer, survivors, before[at..][..size])
-  prove every k in at..at + size { original[k] == before[at..][..size][k - at] }
 }

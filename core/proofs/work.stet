@@ -21,9 +21,6 @@ proof fn work_covers_a_level(size: Int, limit: Int) {
   claim work(size, limit) >= size * logs.to_sort(size) + 400 * size
   claim work(size, limit) >= 400 * size
   claim limit < 4 or work(size, limit) >= work(size, limit / 4 * 3) + 400 * size
-
-  unfold work(size, limit)
-  unfold work(size, limit / 4 * 3)
 }
 
 proof fn parts_take_less(first: Int, second: Int, size: Int, limit: Int) {
@@ -35,23 +32,13 @@ proof fn parts_take_less(first: Int, second: Int, size: Int, limit: Int) {
   unfold work(size, limit)
   logs.bits_grow(first, size)
   logs.bits_grow(second, size)
-  logs.shares(
-    (first, work_for_each(first, limit)),
-    (second, work_for_each(second, limit)),
-    size,
-    work_for_each(size, limit),
-  )
 }
 
 proof fn work_is_n_log_n(size: Int) {
   require size >= 0
   claim work(size, 6 * size) + 300 * size <= 2500 * n_log_n(size)
 
-  unfold work(size, 6 * size)
-  unfold n_log_n(size)
   logs.quarters_are_few(6 * size)
   logs.bits_grow(6 * size / 2 / 2 / 2, size)
-  prove bits(6 * size / 2 / 2) <= 1 + bits(size)
-  prove bits(6 * size / 2) <= 2 + bits(size)
   logs.shares((size, work_for_each(size, 6 * size) + 300), (0, 0), size, 2500 * (bits(size) + 8))
 }
