@@ -35,7 +35,7 @@ A rectangle has `tilt()`, `width()`, `height()`, `area()` and `corners(clear_spa
 
 - A coordinate can be any `i32`. Directions assume that y points up, so on a screen the corners look clockwise.
 - Points that are all on one line have two corners, and points that are all equal have one.
-- Besides the array, a call uses a fixed amount of stack, and no heap or threads. That's up to 150 KB for a hull, and up to 5 MB for peeling. A Stet program's stacks have 64 MB, but a library for another language may have to be given more with `--stack`.
+- Besides the array, a call uses a fixed amount of stack, and no heap or threads. That's up to 150 KB for a hull, and up to 5 MB for peeling, or about 1 MB more in a development build. A Stet program's stacks have 64 MB, but a library for another language may have to be given more with `--stack`.
 - Peeling can't tell a speck from artwork. Where no speck lies beyond the artwork, a layer takes the artwork's own corners.
 
 demo/main.stet cleans and frames a speckled logo, and prints a picture of it:
@@ -94,7 +94,7 @@ Checked at run time:
 Only tested:
 - The floats that `tilt`, `width`, `height`, `area` and `corners` return.
 - Which rectangle is chosen when several have the least area. It's compared with an exhaustive search in big integers.
-- That a hull takes at most 150 KB of stack, and peeling at most 5 MB. test/stack.stet measures that on up to four million points, and needs Linux.
+- That a hull takes at most 150 KB of stack, and peeling at most 5 MB. test/stack.sh measures an optimized build on up to four million points, and needs Linux.
 - That the built vector code does what its source says. Two million points of each kind in the benchmark are compared with a textbook hull, and so is every layer of 3,000 drawings, some of them large, dusty or out of order.
 
 The times above are measured by hand, and no test holds them.

@@ -3,7 +3,7 @@
 
 import io
 import outline { Point }
-import ../bench/inputs { Input }
+import ./inputs { Input }
 
 const hull_limit = 150_000
 const peel_limit = 5_000_000
