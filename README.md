@@ -75,17 +75,17 @@ These are proved in exact arithmetic, for arrays of any size and coordinates any
 - **The hull is right.** No point is outside it. Its corners run counterclockwise from the lowest leftmost, with no duplicates and none in the middle of an edge.
 - **Each layer is the hull of what was left.** `peel` takes as many as you ask for, unless the points run out. `peel_while` shows you only true layers, and returns the count of the points in those that you accepted before your first refusal.
 - **The rectangle is the tightest.** It holds every point, and no rectangle that does has less area. There's one unless there are no points, and `contains` is exact. A rectangle that's made from only the hull's corners still holds all the points.
-- **`hull` takes O(n log n) steps,** however the points are arranged.
+- **Partitioning and sorting each go only O(log n) levels deep,** however the points are arranged.
 - **`hull`, `peel` and `tightest_rectangle` always end, and never allocate on the heap.** They can only panic by running out of stack.
 
 The claims are in outline.stet and proved.stet, and the definitions that they use are in core/rules.stet. The reasoning is in core/proofs/, and in the modules of core/ that have only lemmas.
 
 Where the proofs stop:
 - The rectangle is compared with those at every tilt whose slope is a fraction, and whose sides are anywhere. That takes in the tilt of every edge, but not an irrational slope.
-- The limit on steps is 13,000 n (b + 8) + 450,000, where n has b binary digits. That rules out quadratic growth, but is far above the real count. There's no such limit for peeling or for the rectangle.
+- Where n has b binary digits, the limit is 3b + 9 levels of partitioning, and 16b + 130 of sorting. No proof counts the work that a level does, or the work of sweeping, thinning, peeling or the rectangle.
 - `peel_while` is proved for the closures that this project passes, and a program that relies on its claims proves them again for its own. That it ends, never allocates and doesn't panic is proved for just one `should_peel`, which can accept, refuse or fail, since yours could do any of those itself.
 - The shortcuts are proved to be right whenever they're taken, but not to be taken. A change that disabled one would only show in the tests and benchmarks.
-- The proofs assume Stet's standard library, its model of steps, and that floats follow IEEE 754, since floats rule out some edges before the rest are measured exactly.
+- The proofs assume Stet's standard library, and that floats follow IEEE 754, since floats rule out some edges before the rest are measured exactly.
 
 Checked at run time:
 - The depth of the recursions in partitioning and sorting, against the stack that's left.
@@ -97,4 +97,4 @@ Only tested:
 - That a hull takes at most 150 KB of stack, and peeling at most 5 MB. test/stack.sh measures an optimized build on up to four million points, and needs Linux.
 - That the built vector code does what its source says. Two million points of each kind in the benchmark are compared with a textbook hull, and so is every layer of 3,000 drawings, some of them large, dusty or out of order.
 
-The times above are measured by hand, and no test holds them.
+The times above are measured by hand, and no test holds them. That each level takes linear time, and so a hull O(n log n), rests on those measures and on reading the code.

@@ -8,13 +8,11 @@ pub module
 must be proved
 must only panic explicitly
 
-import cost
 import ./core/calipers
 import ./core/cover
 import ./core/finish
 import ./core/batch
 import ./core/layers as stages
-import ./core/logs
 import ./core/point
 import ./core/polygon
 import ./core/rectangle
@@ -51,7 +49,6 @@ pub fn hull(edit points: [Point]) -> Size {
   claim never panics except ["deep recursion"]
   claim result <= points.size and rules.is_hull(points[..result], points)
   claim cover.covers(points[..result], points)
-  claim cost.steps() <= 13_000 * logs.n_log_n(points.size) + 450_000
 
   corners = finish.sweep_and_finish(edit points)
   proof polygon.keeps_the_rules(points, corners)

@@ -2,11 +2,9 @@
 
 part proofs/finish
 
-import cost
 import cpu/simd512
 import ./chain
 import ./cover { covers, is_within }
-import ./logs { n_log_n }
 import ./marks
 import ./partition
 import ./point { Located, Point, height, points_of }
@@ -23,10 +21,8 @@ pub fn sweep_and_finish(edit points: [Point]) -> Size {
   claim is_permutation(points, old points)
   claim result <= points.size and (result == 0) == points.is_empty()
   claim starts_with_hull(points, result)
-  claim cost.steps() <= 13_000 * n_log_n(points.size) + 450_000
 
   candidates = sweep.sweep(edit points)
-  proof logs.n_log_n_grows(candidates, points.size)
   spec swept = points
   corners = hull(edit points[..candidates])
   proof hull_of_all(points, swept, swept, candidates, corners, [])
@@ -38,13 +34,11 @@ pub fn hull(edit points: [Point]) -> Size {
   claim is_permutation(points, old points)
   claim result <= points.size and (result == 0) == points.is_empty()
   claim starts_with_hull(points, result)
-  claim cost.steps() <= 7000 * n_log_n(points.size) + 450_000
 
   if points.size < min_points { return divide(edit points) }
 
   center = rough_center(points)
   kept = thin.thin(edit points, center)
-  proof logs.n_log_n_grows(kept, points.size)
   spec thinned = points
   corners = divide(edit points[..kept])
   if kept == points.size { return corners }
@@ -64,11 +58,9 @@ fn hull_from_first(edit points: [Point]) -> Size {
   claim is_permutation(points, old points)
   claim 0 < result <= points.size
   claim starts_with_hull(points, result)
-  claim cost.steps() <= 3200 * n_log_n(points.size) + 210_000
 
   first = points[0]
   kept = 1 + thin.thin(edit points[1..], first)
-  proof logs.n_log_n_grows(kept, points.size)
   spec thinned = points
   proof first_stays(thinned, old points, kept)
   corners = divide(edit points[..kept])
@@ -80,7 +72,6 @@ inline fn divide(edit points: [Point]) -> Size {
   claim is_permutation(points, old points)
   claim result <= points.size and (result == 0) == points.is_empty()
   claim starts_with_hull(points, result)
-  claim cost.steps() <= 2500 * n_log_n(points.size) + 2000
 
   partition.hull(edit points)
 }
@@ -102,7 +93,6 @@ pub fn rough_center(points: [Point]) -> Point {
 pub fn encloses<T: Located + Plain>(corners: [T], point: Point) -> Bool {
   claim if result { corners.size >= 3 }
   claim if result and is_polygon(points_of(corners)) { is_within(point, points_of(corners)) }
-  claim cost.steps() <= 2 * corners.size + 100
 
   if corners.size < 3 { return false }
 

@@ -1,4 +1,4 @@
-// Logarithms, for claims about how much work a call does.
+// Logarithms, for claims about how deep a recursion goes.
 
 // How many times a number can be halved before it's 0, which is its count of binary digits.
 pub spec fn bits(number: Int) -> Int {
@@ -22,22 +22,6 @@ pub spec fn quarters(limit: Int) -> Int {
   claim result >= 0
 
   if limit < 4 { 0 } else { 1 + quarters(limit / 4 * 3) }
-}
-
-// A size times its logarithm, with an allowance for the work that's linear.
-pub spec fn n_log_n(size: Int) -> Int {
-  opaque
-
-  claim size < 0 or result >= 8 * size
-
-  size * (bits(size) + 8)
-}
-
-pub proof fn n_log_n_grows(less: Int, more: Int) {
-  require 0 <= less <= more
-  claim n_log_n(less) <= n_log_n(more)
-
-  bits_grow(less, more)
 }
 
 pub proof fn bits_grow(less: Int, more: Int) {
@@ -107,13 +91,3 @@ proof fn eighths_down_to(size: Int, goal: Int, times: Int) {
     eighths_down_to(size - size / 8, goal, times - 1)
   }
 }
-
-// Two parts of an array, each with a size and a cost for each point, cost no more than the whole.
-pub proof fn shares(first: (Int, Int), second: (Int, Int), size: Int, each: Int) {
-  require first.0 >= 0, second.0 >= 0, first.0 + second.0 <= size
-  require first.1 <= each, second.1 <= each, each >= 0
-  claim first.0 * first.1 + second.0 * second.1 <= size * each
-}
-
-// The most steps that sorting takes for each point.
-pub spec fn to_sort(size: Int) -> Int { 800 * bits(size) + 6600 }

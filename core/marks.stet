@@ -2,7 +2,6 @@
 
 part proofs/marks
 
-import cost
 import masks
 
 pub const run_size = 64
@@ -40,7 +39,6 @@ pub inline fn keep<T: Plain>(edit items: [T], kept: Size, at: Size, marks: u64) 
   claim is_permutation(items, old items)
   claim kept <= result <= end
   claim is_divided(items, old items, kept, result, end, at, marks)
-  claim cost.steps() <= 300
 
   var size = kept, left = marks
   spec var next = at

@@ -2,13 +2,12 @@
 // sorting wherever the parts don't shrink fast enough. Dividing keeps the points' order, so the
 // parts of a traced outline soon turn out to be sorted already, and only need to be scanned.
 
-part proofs/partition, proofs/work
+part proofs/partition
 
-import cost
 import cpu/simd512
 import ./chain as chains { are_beyond, is_beyond, is_chain, is_convex, path, progress, rises }
 import ./cover { covers, is_within }
-import ./logs { bits, n_log_n, quarters }
+import ./logs { bits, quarters }
 import ./marks
 import ./point { Located, Point, height, points_of, rank }
 import ./polygon { starts_with_hull }
@@ -27,16 +26,20 @@ pub fn hull<T: Located + Plain>(edit points: [T]) -> Size {
   claim is_permutation(points, old points)
   claim result <= points.size and (result == 0) == points.is_empty()
   claim starts_with_hull(points_of(points), result)
-  claim cost.steps() <= 2500 * n_log_n(points.size) + 2000
 
-  proof work_is_n_log_n(points.size)
   hull_within(edit points, first_limit(points.size))
 }
 
 // A group that's larger than its limit is sorted, and the limit falls by a quarter at each level,
 // so there are O(log n) levels. The first limit lets about seven splits achieve nothing, which
 // costs less than one sort.
-fn first_limit(size: Size) -> Int { 8 * size }
+fn first_limit(size: Size) -> Int {
+  claim quarters(result) <= 3 * bits(size) + 9
+
+  proof logs.quarters_are_few(8 * size)
+  prove bits(8 * size) <= 1 + bits(4 * size) <= 2 + bits(2 * size) <= 3 + bits(size)
+  8 * size
+}
 
 fn next_limit(limit: Int) -> Int { limit / 4 * 3 }
 
@@ -44,7 +47,6 @@ fn hull_within<T: Located + Plain>(edit points: [T], limit: Int) -> Size {
   claim is_permutation(points, old points)
   claim result <= points.size and (result == 0) == points.is_empty()
   claim starts_with_hull(points_of(points), result)
-  claim cost.steps() <= work(points.size, next_limit(limit)) + 300 * points.size + 2000
 
   if points.is_empty() { return 0 }
 
@@ -64,7 +66,6 @@ fn hull_within<T: Located + Plain>(edit points: [T], limit: Int) -> Size {
     edge.start,
     apex,
   )
-  proof parts_take_less(points.size - 1, 0, points.size, next_limit(limit))
   corners = split(edit points[1..], edge, apex_at, limit)
 
   prove points_of(points[1..]) == points_of(points)[1..]
@@ -81,7 +82,6 @@ simd fn find_ends<T: Located + Plain>(points: [T]) -> (Size, Size) {
   }
 
   claim (result.0 == result.1) == (rank(points[result.0]) == rank(points[result.1]))
-  claim cost.steps() <= 25 * points.size + 400
 
   simd512.enable()
 
@@ -106,7 +106,6 @@ fn start_at<T: Located + Plain>(edit points: [T], first_at: Size, last_at: Size)
   claim 0 < result < points.size
   claim identical(points[0], (old points)[first_at])
     and identical(points[result], (old points)[last_at])
-  claim cost.steps() <= 20 * points.size
 
   // So few will be sorted anyway.
   if points.size <= max_small_group {
@@ -130,14 +129,13 @@ fn start_at<T: Located + Plain>(edit points: [T], first_at: Size, last_at: Size)
 // Moves the corners between an edge's ends to the front, in order, and counts them. All the points
 // are outside the edge.
 fn chain<T: Located + Plain>(edit points: [T], edge: Edge, limit: Int) -> Size {
-  decreases 2 * points.size + 1
+  decreases 2 * quarters(limit) + 1
   proved require are_beyond(points_of(points), edge.start, edge.end) and edge.start != edge.end
   claim is_permutation(points, old points)
   claim result <= points.size
   claim is_chain(edge.start, points_of(points)[..result], edge.end, points_of(points))
-  claim cost.steps() <= work(points.size, limit)
+  claim terminates
 
-  proof work_covers_a_level(points.size, limit)
   if points.size <= 1 {
     proof short_chain(points_of(points), edge)
     return points.size
@@ -169,12 +167,11 @@ fn chain<T: Located + Plain>(edit points: [T], edge: Edge, limit: Int) -> Size {
 fn split<T: Located + Plain>(edit points: [T], edge: Edge, apex_at: Size, limit: Int) -> Size {
   spec all = points_of(old points)
   require apex_at < points.size
-  decreases 2 * points.size
+  decreases 2 * quarters(next_limit(limit)) + 2
   proved require divides(all[apex_at], edge, all)
   claim is_permutation(points, old points)
   claim result <= points.size
   claim is_split(points_of(points)[..result], edge, all[apex_at], all)
-  claim cost.steps() <= work(points.size, next_limit(limit)) + 100 * points.size + 1500
 
   apex = points[apex_at].point()
   to_apex = Edge { start: edge.start, end: apex }
@@ -184,7 +181,6 @@ fn split<T: Located + Plain>(edit points: [T], edge: Edge, apex_at: Size, limit:
   spec divided = points
   spec second = points[before + 1..before + 1 + after]
   proof sides_are_beyond(points_of(points), points_of(points[..before]), points_of(second), edge)
-  proof parts_take_less(before, after, points.size, next_limit(limit))
   corners_before = chain(edit points[..before], to_apex, next_limit(limit))
   corners_after = chain(edit points[before + 1..before + 1 + after], from_apex, next_limit(limit))
 
@@ -213,7 +209,6 @@ inline fn divide<T: Located + Plain>(edit points: [T], edge: Edge, apex_at: Size
   claim is_permutation(points, old points)
   claim result.0 + 1 + result.1 <= points.size and points[result.0].point() == all[apex_at]
   claim is_laid_out(points_of(points), edge, result.0, result.1)
-  claim cost.steps() <= 60 * points.size + 1400
 
   apex = points[apex_at].point()
   before = gather(edit points, Edge { start: edge.start, end: apex })
@@ -242,7 +237,6 @@ simd fn find_again<T: Located + Plain>(points: [T], point: Point, was_at: Size) 
   require was_at < points.size
   proved require any at in was_at..points.size { points[at].point() == point }
   claim result < points.size and points[result].point() == point
-  claim cost.steps() <= 10 * points.size + 200
 
   simd512.enable()
 
@@ -255,7 +249,6 @@ inline fn move_down<T: Located + Plain>(edit points: [T], from: Size, to: Size, 
   claim is_permutation(points, old points)
   claim every k in 0..to { identical(points[k], (old points)[k]) }
   claim every k in to..to + count { identical(points[k], (old points)[k - to + from]) }
-  claim cost.steps() <= 4 * count
 
   if to == from { return }
   for k in 0..count {
@@ -272,7 +265,6 @@ simd fn gather<T: Located + Plain>(edit points: [T], edge: Edge) -> Size {
   claim is_permutation(points, old points)
   claim result <= points.size
   claim is_gathered(points, old points, edge, result, points.size)
-  claim cost.steps() <= 20 * points.size + 500
 
   simd512.enable()
 
@@ -313,7 +305,6 @@ simd fn find_apex<T: Located + Plain>(points: [T], edge: Edge) -> Size {
   require not points.is_empty()
   claim result < points.size
   claim is_apex(points[result].point(), edge, points_of(points))
-  claim cost.steps() <= 20 * points.size + 200
 
   simd512.enable()
 

@@ -1,6 +1,5 @@
 // Points, and the exact tests on them that the rest of the package shares.
 
-import cost
 import cpu/simd512
 import ./rules { turn }
 
@@ -34,7 +33,6 @@ pub simd fn rank_range<T: Located + Plain>(points: [T]) -> (Int, Int) {
   claim points.is_empty() or points.any(point => rank(point) == result.0)
   claim points.is_empty() or points.any(point => rank(point) == result.1)
   claim not points.is_empty() or result.0 > result.1
-  claim cost.steps() <= 2 * points.size + 2
 
   simd512.enable()
 

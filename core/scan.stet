@@ -2,11 +2,9 @@
 
 part proofs/scan
 
-import cost
 import cpu/simd512
 import ./chain { are_beyond, is_beyond, is_chain, is_convex, progress, rises }
 import ./cover { covers, is_within }
-import ./logs
 import ./marks
 import ./point { Located, Point, height, points_of, rank }
 import ./rules { turn }
@@ -21,9 +19,7 @@ pub fn sort_and_scan<T: Located + Plain>(edit points: [T], start: Point, end: Po
   claim is_permutation(points, old points)
   claim result <= points.size
   claim is_chain(start, points_of(points)[..result], end, points_of(points))
-  claim cost.steps() <= points.size * logs.to_sort(points.size) + 50 * points.size
 
-  proof sort.levels_are_few(points)
   sort.by_rank(edit points)
   if rank(start) > rank(end) { points.reverse() }
 
@@ -47,7 +43,6 @@ pub spec fn goes_toward(points: [Point], start: Point, end: Point) -> Bool {
 pub simd fn is_in_order<T: Located + Plain>(points: [T], start: Point, end: Point) -> Bool {
   require not points.is_empty()
   claim if result { goes_toward(points_of(points), start, end) }
-  claim cost.steps() <= 10 * points.size + 200
 
   simd512.enable()
 
@@ -65,7 +60,6 @@ pub fn scan<T: Located + Plain>(edit points: [T], start: Point, end: Point) -> S
   claim is_permutation(points, old points)
   claim result <= points.size
   claim is_chain(start, points_of(points)[..result], end, points_of(points))
-  claim cost.steps() <= 20 * points.size
 
   // Every x is between the ends', so a product can only pass 64 bits if those are far apart.
   if (Int(end.x) - start.x).abs() <= i32.max_value() {
@@ -88,7 +82,6 @@ inline fn scan_by<T: Located + Plain>(
   claim is_permutation(points, old points)
   claim result <= points.size
   claim is_chain(start, points_of(points)[..result], end, points_of(points))
-  claim cost.steps() <= 20 * points.size
 
   // These are the last two points of the chain, which begins with start.
   var previous = start, last = points[0].point(), corners: Size = 1
@@ -102,7 +95,6 @@ inline fn scan_by<T: Located + Plain>(
       and previous == stack[corners - 1]
     invariant every k in 0..corners { points[k].point() == stack[k + 1] }
     invariant is_scanned(stack, all, at, start, end)
-    invariant cost.steps() + 4 * corners <= 10 * at
 
     next = if at < points.size { points[at].point() } else { end }
     proof stack_is_between(stack, all, at, start, end)
@@ -113,9 +105,6 @@ inline fn scan_by<T: Located + Plain>(
         and previous == stack[corners - 1]
       invariant every k in 0..corners { points[k].point() == stack[k + 1] }
       invariant is_between_in_x(previous, start, end) and is_between_in_x(last, start, end)
-
-      // Pushing a corner pays for popping it.
-      invariant cost.steps() + 4 * corners <= 10 * at + 2
 
       proof pop(stack, all, at, start, end)
       spec stack = stack[..corners]

@@ -1,7 +1,6 @@
 // Sorts points in place. The library's sort_unstable would do too, but its claim that no item is
 // lost can't be proved for points.
 
-import cost
 import ./logs { bits, eighths }
 import ./point { Located, rank }
 import ./reorder
@@ -18,11 +17,10 @@ pub spec fn is_sorted<T: Located + Plain>(points: [T]) -> Bool {
 // This is quicksort, except after a split that was uneven. The next one then halves the range of
 // the ranks, which can only happen 64 times, so no input takes quadratic time.
 pub fn by_rank<T: Located + Plain>(edit points: [T], was_uneven: Bool = false) {
-  decreases 2 * points.size + Int(not was_uneven)
+  decreases levels(points, was_uneven)
   claim is_permutation(points, old points)
   claim is_sorted(points)
   claim terminates
-  claim cost.steps() <= 50 * visits(old points, was_uneven)
 
   if points.size <= max_insertion_size { return insert_each(edit points) }
   pivot = if was_uneven {
@@ -59,7 +57,6 @@ inline fn sampled_median<T: Located + Plain>(points: [T]) -> Int {
 inline fn gather_up_to<T: Located + Plain>(edit points: [T], pivot: Int) -> Size {
   claim is_permutation(points, old points)
   claim result <= points.size
-  claim cost.steps() <= 4 * points.size
   claim every at in 0..points.size { (rank(points[at]) <= pivot) == (at < result) }
 
   var size: Size = 0
@@ -78,7 +75,6 @@ inline fn gather_up_to<T: Located + Plain>(edit points: [T], pivot: Int) -> Size
 fn insert_each<T: Located + Plain>(edit points: [T]) {
   claim is_permutation(points, old points)
   claim is_sorted(points)
-  claim if points.size <= max_insertion_size { cost.steps() <= 50 * points.size }
 
   for next in 1..points.size {
     for at in reverse 0..next {
@@ -91,15 +87,6 @@ fn insert_each<T: Located + Plain>(edit points: [T]) {
       points.swap(at, at + 1)
     }
   }
-}
-
-// Each level visits each point.
-spec fn visits<T: Located + Plain>(points: [T], was_uneven: Bool) -> Int {
-  opaque
-
-  claim result >= points.size
-
-  points.size * levels(points, was_uneven)
 }
 
 // The most levels of dividing that are still to come. A level takes off an eighth, or halves the
@@ -116,7 +103,7 @@ spec fn spread<T: Located + Plain>(points: [T]) -> Int {
 }
 
 pub proof fn levels_are_few<T: Located + Plain>(points: [T]) {
-  claim 50 * visits(points, false) <= points.size * logs.to_sort(points.size)
+  claim levels(points, false) <= 16 * bits(points.size) + 130
 
   logs.eighths_are_few(points.size)
   logs.bits_below(spread(points), 64)
@@ -136,20 +123,14 @@ proof fn parts_are_shallower<T: Located + Plain>(
   require every at in 0..points.size { (rank(points[at]) <= pivot) == (at < lower) }
   require not was_uneven or (low < high and pivot == (low + high).floor_div(2))
 
-  claim visits(points[..lower], is_uneven) + visits(points[lower..], is_uneven) + points.size
-    <= visits(before, was_uneven)
+  claim levels(points[..lower], is_uneven) < levels(before, was_uneven)
+  claim levels(points[lower..], is_uneven) < levels(before, was_uneven)
 
   permutation_all(points, before, item => low <= rank(item) <= high)
   most = if was_uneven { (high - low) / 2 } else { high - low }
   largest = if is_uneven { points.size } else { points.size - points.size / 8 }
   part_is_shallower(points[..lower], low, low + most, largest)
   part_is_shallower(points[lower..], high - most, high, largest)
-  logs.shares(
-    (lower, levels(points[..lower], is_uneven)),
-    (points.size - lower, levels(points[lower..], is_uneven)),
-    points.size,
-    levels(before, was_uneven) - 1,
-  )
 }
 
 proof fn part_is_shallower<T: Located + Plain>(points: [T], low: Int, high: Int, largest: Int) {

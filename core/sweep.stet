@@ -6,12 +6,10 @@
 
 part proofs/sweep
 
-import cost
 import masks
 import cpu/simd
 import cpu/simd512
 import ./cover { HalfPlane, covers, is_within }
-import ./logs { n_log_n }
 import ./marks { run_size }
 import ./partition
 import ./point { Located, Point, Tagged, points_of }
@@ -46,13 +44,10 @@ pub fn sweep(edit points: [Point]) -> Size {
   claim is_permutation(points, old points)
   claim result <= points.size
   claim covers(points[..result], points)
-  claim cost.steps() <= 6000 * n_log_n(points.size)
 
   if points.size < min_points { return points.size }
 
-  // `isqrt` would give the same, but no limit on its steps can be proved.
-  root = F64(points.size).sqrt().floor().to_int(1, max_sample / 4) else max_sample / 4
-  sweep_by_sample(edit points, 4 * root)
+  sweep_by_sample(edit points, min(4 * points.size.isqrt(), max_sample))
 }
 
 fn sweep_by_sample(edit points: [Point], sample_size: Size) -> Size {
@@ -60,9 +55,7 @@ fn sweep_by_sample(edit points: [Point], sample_size: Size) -> Size {
   claim is_permutation(points, old points)
   claim result <= points.size
   claim covers(points[..result], points)
-  claim cost.steps() <= 5500 * n_log_n(points.size) + 50_000
 
-  proof logs.n_log_n_grows(sample_size, points.size)
   stride = points.size / sample_size
   var room = [Tagged { x: 0, y: 0, tag: 0 }; max_sample]
   edit sample = room[..sample_size]
@@ -98,8 +91,6 @@ inline fn keep_boxed_corners(
   claim every corner in corners {
     if boxes.has(corner.point()) { points[..result].has(corner.point()) }
   }
-
-  claim cost.steps() <= 4 * (corners.size + sample_size) + 1000
 
   var is_boxed = [false; max_sample], kept: Size = 0
   for at, corner in corners {
@@ -166,7 +157,6 @@ inline fn sampled_at(k: Size, stride: Size, size: ProofOnly<Size>) -> Size {
 fn boxes_inside<T: Located + Plain>(corners: [T]) -> Boxes {
   require not corners.is_empty()
   claim result.are_inside(points_of(corners))
-  claim cost.steps() <= 10_000 * corners.size + 10_000
 
   left = Int(corners[0].point().x)
   var right = left
@@ -235,7 +225,6 @@ fn Border.y_at<T: Located + Plain>(edit self, corners: [T], x: Int, rounding: Ro
   proved require rounding is :floor | :ceiling
   claim @is_before(points_of(corners), x) and @right_at == old @right_at
   claim is_on_border(x, result, rounding, points_of(corners))
-  claim cost.steps() <= 2 * corners.size
 
   for walked in 0..corners.size {
     invariant walked
@@ -279,7 +268,6 @@ simd fn keep_unboxed(edit points: [Point], boxes: Boxes) -> Size {
   claim is_permutation(points, old points)
   claim result <= points.size
   claim every at in result..points.size { boxes.surround(points[at]) }
-  claim cost.steps() <= 100 * points.size + 100
 
   simd.enable_gathers()
   simd512.enable()

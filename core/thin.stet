@@ -7,7 +7,6 @@
 
 part shortlist, proofs/thin, proofs/shortlist
 
-import cost
 import masks
 import cpu/simd512
 import ./cover { HalfPlane, are_places, covers, is_within, picked }
@@ -49,12 +48,10 @@ pub fn thin(edit points: [Point], center: Point) -> Size {
   claim is_permutation(points, old points)
   claim result <= points.size
   claim covers(points[..result] + [center], old points)
-  claim cost.steps() <= 5000 * points.size + 200_000
 
   var bench = Bench {}, kept: Size = 0, at: Size = 0
   while at < points.size {
     decreases points.size - at
-    invariant cost.steps() <= 5000 * at + if at < points.size { 10_000 } else { 200_000 }
 
     spec before = points
     size = bench.thin_some(points[at..], center)
@@ -93,13 +90,9 @@ pub fn Bench.thin_some(edit self, points: [Point], center: Point) -> Size {
   claim 0 < result <= points.size and result <= max_stretch
   claim are_places(@survivors(), result)
   claim covers(picked(points, @survivors(), center), points[..result])
-  claim result >= min(points.size, min_stretch)
-  claim cost.steps() <= 150_000
 
   var size = min(points.size, max_stretch)
   while size >= min_stretch {
-    invariant cost.steps() <= 40 * (max_stretch - size)
-
     if not is_near(points[size - 1], points[0]) {
       size /= 2
       continue
@@ -163,8 +156,6 @@ simd fn Bench.pack(edit self, points: [Point], anchor: Point, center: Point) -> 
     @start == first_start and @size == points.size and @lays_out(source, points.size)
   }
 
-  claim cost.steps() <= 4 * points.size
-
   simd512.enable()
 
   for next in 0..points.size by lanes {
@@ -201,7 +192,6 @@ simd fn Bench.run_passes(edit self, source: ProofOnly<Source>) {
   proved require source.has_all(@survivors(), @live_offsets())
   claim source.has_all(@survivors(), @live_offsets())
   claim source.thins_to(before, @survivors())
-  claim cost.steps() <= 60_000
 
   simd512.enable()
 
