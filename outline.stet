@@ -5,7 +5,6 @@
 
 pub module
 
-must be proved
 must only panic explicitly
 
 import ./core/calipers

@@ -1,5 +1,7 @@
 // Claims about the package as a caller uses it, and about the rules that judge it.
 
+must be proved
+
 import ./core/cover { HalfPlane }
 import ./core/reorder
 import ./core/rules { is_hull }
