@@ -1,0 +1,25 @@
+#!/bin/sh
+# Adds the package to a new program, releases README.md's example, and runs it. That release proves
+# many of the package's claims again, and a proof that only just passes here can be lost there.
+set -eu
+
+package=$PWD
+folder=$(mktemp -d)
+trap 'rm -rf "$folder"' EXIT
+
+stet new "$folder/app" tool empty > /dev/null
+cd "$folder/app"
+stet add "$package" logo/outline
+awk '/^```/ { fences++; next } fences == 1' "$package/README.md" > src/main.stet
+stet release
+
+out/main > "$folder/printed"
+diff - "$folder/printed" << END
+4 specks, 4 corners
+100 by 50
+36.9 degrees
+-1, -7
+87, 59
+51, 107
+-37, 41
+END
