@@ -2,7 +2,7 @@
 
 A package that rearranges an array of integer points, in place, so that the corners of their convex hull come first. It can then peel off further layers, such as stray specks around a traced logo, or find the tightest rectangle, which gives the logo's natural tilt and its clear space.
 
-Add it to a program with `stet add DIR logo/outline`, where DIR is this folder.
+Add it to a program with `stet add DIR logo/outline`, where DIR is this folder. That program's first `stet release` takes a minute or so, since it proves many of the package's claims again.
 
 ```
 import logo/outline { Point }
@@ -92,6 +92,7 @@ Checked at run time:
 - That `clear_space` isn't negative.
 
 Only tested:
+- That a program that imports the package can be released. test/importer.sh tries the example above. After changing a proof, or `stet prove --prune`, also run slow/fresh_proofs.sh, which tries each call with no cache.
 - The floats that `tilt`, `width`, `height`, `area` and `corners` return.
 - Which rectangle is chosen when several have the least area. It's compared with an exhaustive search in big integers.
 - That a hull takes at most 150 KB of stack, and peeling at most 5 MB. test/stack.sh measures an optimized build on up to four million points, and needs Linux.

@@ -119,7 +119,8 @@ proof fn parts_are_shallower<T: Located + Plain>(
   spec is_uneven = min(lower, points.size - lower) < points.size / 8
   spec (low, high) = (point.rank_range(before).0, point.rank_range(before).1)
 
-  require is_permutation(points, before), 0 <= lower <= points.size, points.size >= 8
+  require is_permutation(points, before), 0 <= lower <= points.size
+  require 8 <= points.size <= Size.max_items()
   require every at in 0..points.size { (rank(points[at]) <= pivot) == (at < lower) }
   require not was_uneven or (low < high and pivot == (low + high).floor_div(2))
 
@@ -134,7 +135,7 @@ proof fn parts_are_shallower<T: Located + Plain>(
 }
 
 proof fn part_is_shallower<T: Located + Plain>(points: [T], low: Int, high: Int, largest: Int) {
-  require points.size <= largest, low <= high
+  require points.size <= largest <= Size.max_items(), low <= high
   require every item in points { low <= rank(item) <= high }
   claim eighths(points.size) <= eighths(largest) and bits(spread(points)) <= bits(high - low)
 

@@ -311,6 +311,16 @@ proof fn span_is_narrow(corners: [Point], offsets: [i32], edges: [i32], way: Vec
   (across, up) = (Int(corners[front].x) - corners[back].x, Int(corners[front].y) - corners[back].y)
   prove across.abs() < 2 * reach and up.abs() < 2 * reach
   prove span(corners, way) == way.x * across + way.y * up
+
+  // The prover can do without this here, but not in an importer's program.
+  products_are_narrow(way, across, up)
+}
+
+proof fn products_are_narrow(way: Vector, across: Int, up: Int) {
+  require way.x.abs() < 2 * reach, across.abs() < 2 * reach
+  require way.y.abs() < 2 * reach, up.abs() < 2 * reach
+  claim way.x * across < 1 << 30
+  claim way.y * up < 1 << 30
 }
 
 proof fn edge_is_narrow(corners: [Point], offsets: [i32], edges: [i32], at: Int) {
