@@ -6,7 +6,9 @@ import outline { Point }
 import ./inputs { Input }
 
 const hull_limit = 150_000
-const peel_limit = 5_000_000
+
+// A call from another language needs about twice this, out of the usual 8 MiB.
+const peel_limit = 4_000_000
 
 // These reach each size of room that peeling takes, and go far beyond the largest.
 const sizes = [100, 8192, 16_384, 131_072, 150_000, 4_000_000]
