@@ -35,7 +35,8 @@ A rectangle has `tilt()`, `width()`, `height()`, `area()` and `corners(clear_spa
 
 - A coordinate can be any `i32`. Directions assume that y points up, so on a screen the corners look clockwise.
 - Points that are all on one line have two corners, and points that are all equal have one.
-- Besides the array, a call uses a fixed amount of stack, and no heap or threads. That's up to 150 KB for a hull, and up to 5 MB for peeling, or about 1 MB more in a development build. A Stet program's stacks have 64 MB, but a library for another language may have to be given more with `--stack`.
+- Besides the array, a call uses a fixed amount of stack, and no heap or threads. That's up to 150 KB for a hull, and up to 4 MB for peeling, or about 1 MB more in a development build. A Stet program's stacks have 64 MB.
+- If you peel in a library for another language, the calling thread needs 8 MiB of stack, since the library keeps as much in reserve as it uses. That's usual for a main thread on Linux or macOS, but other threads often get less, and `--stack` doesn't change them.
 - Peeling can't tell a speck from artwork. Where no speck lies beyond the artwork, a layer takes the artwork's own corners.
 
 demo/main.stet cleans and frames a speckled logo, and prints a picture of it:
@@ -49,7 +50,7 @@ A hull is found in four steps, and takes O(n log n) time at worst.
 3. The rest are partitioned around extreme points (core/partition.stet).
 4. A part that's already in order is scanned. One that's tiny, or that doesn't shrink fast enough, is sorted first (core/scan.stet).
 
-Layers are peeled in batches of up to 64 (core/batch.stet). A batch sweeps once, behind a fence that it guesses from a sample and checks afterward (core/fence.stet). For each layer it then thins only the parts of the array that have lost a point (core/pool.stet), and mostly only their outermost points (core/shortlist.stet). Where that doesn't apply, as for a layer of over 160,000 corners, each layer costs another hull.
+Layers are peeled in batches of up to 64 (core/batch.stet). A batch sweeps once, behind a fence that it guesses from a sample and checks afterward (core/fence.stet). For each layer it then thins only the parts of the array that have lost a point (core/pool.stet), and mostly only their outermost points (core/shortlist.stet). Where that doesn't apply, as for a layer of over 72,000 corners, each layer costs another hull.
 
 bench/batch.stet gave about these times for a logo tool's batch, on one core of a Xeon server with AVX-512. With only AVX2, it takes about a quarter longer.
 
@@ -95,7 +96,7 @@ Only tested:
 - That a program that imports the package can be released. test/importer.sh tries the example above. After changing a proof, or `stet prove --prune`, also run slow/fresh_proofs.sh, which tries each call with no cache.
 - The floats that `tilt`, `width`, `height`, `area` and `corners` return.
 - Which rectangle is chosen when several have the least area. It's compared with an exhaustive search in big integers.
-- That a hull takes at most 150 KB of stack, and peeling at most 5 MB. test/stack.sh measures an optimized build on up to four million points, and needs Linux.
+- That a hull takes at most 150 KB of stack, and peeling at most 4 MB. test/stack.sh measures an optimized build on up to four million points, and needs Linux. test/host.sh peels from Python, on 8 MiB.
 - That the built vector code does what its source says. Two million points of each kind in the benchmark are compared with a textbook hull, and so is every layer of 3,000 drawings, some of them large, dusty or out of order.
 
 The times above are measured by hand, and no test holds them. That each level takes linear time, and so a hull O(n log n), rests on those measures and on reading the code.

@@ -58,13 +58,13 @@ pub fn peel(edit points: [Point], center: Point, edit sizes: [Int]) -> Size {
   claim starts_with_layers(points, sizes[..result])
 
   // The room is on the stack, and clearing more than is needed would take a while. The largest is
-  // just under the 5 MB that README.md promises.
+  // just under the 4 MB that README.md promises, and most of it goes to the slabs.
   if points.size <= 16_384 {
     peel_in<16_384, 8>(edit points, center, edit sizes)
   } else if points.size <= 131_072 {
     peel_in<98_304, 64>(edit points, center, edit sizes)
   } else {
-    peel_in<160_000, 992>(edit points, center, edit sizes)
+    peel_in<72_000, 992>(edit points, center, edit sizes)
   }
 }
 
