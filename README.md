@@ -97,6 +97,7 @@ Only tested:
 - The floats that `tilt`, `width`, `height`, `area` and `corners` return.
 - Which rectangle is chosen when several have the least area. It's compared with an exhaustive search in big integers.
 - That a hull takes at most 150 KB of stack, and peeling at most 4 MB. test/stack.sh measures an optimized build on up to four million points, and needs Linux. test/host.sh peels from Python, on 8 MiB.
-- That the built vector code does what its source says. Two million points of each kind in the benchmark are compared with a textbook hull, and so is every layer of 3,000 drawings, some of them large, dusty or out of order.
+- That the built vector code does what its source says. Two million points of each kind in the benchmark are compared with a textbook hull, and so is every layer of 3,000 drawings, some of them large, dusty or out of order, and of the lines, duplicates and other odd inputs in bench/awkward.stet. test/optimized.sh does that with and without AVX-512.
+- That no arrangement makes a hull or a rectangle take quadratic time. Two million points of each odd kind have a time limit.
 
 The times above are measured by hand, and no test holds them. That each level takes linear time, and so a hull O(n log n), rests on those measures and on reading the code.

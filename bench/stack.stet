@@ -3,6 +3,7 @@
 
 import io
 import outline { Point }
+import ./awkward { Awkward }
 import ./inputs { Input }
 
 const hull_limit = 150_000
@@ -35,6 +36,11 @@ fn check(calls: Str, limit: Int, call: fn(edit [Point])) {
       var points = input.points(size)
       call(edit points)
     }
+  }
+
+  for input in Awkward.all {
+    var points = input.points(500_000)
+    call(edit points)
   }
 
   bytes = stack_used()

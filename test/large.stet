@@ -1,5 +1,5 @@
-// Runs millions of points through the built package, where its vector code is real, and compares
-// the answers with a textbook monotone chain's.
+// Runs millions of points through the built package, and compares the answers with a textbook
+// monotone chain's.
 
 import outline { Point }
 import ../bench/inputs { Input }
