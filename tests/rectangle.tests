@@ -1,3 +1,4 @@
+import random
 import ../outline { Direction, Point, Rectangle }
 import ./plain { Fit }
 import ./samples { Grid, Shape, Step, high, low }
@@ -76,5 +77,17 @@ test "no rectangle at another tilt is smaller" (shape: Shape, seed: Int) {
     along = offsets.map(((x, y)) => x * cos + y * sin).sorted()
     across = offsets.map(((x, y)) => y * cos - x * sin).sorted()
     expect found.area() <= (along[29] - along[0]) * (across[29] - across[0]) + 1e-6
+  }
+}
+
+// Mirroring makes rectangles tie. The larger radii are too wide to be estimated.
+test "symmetric shapes have the plain version's rectangle" (size: Step, seed: Int) {
+  for radius in [3, 200, 8000, 1_000_000, high] {
+    var rng = random.new(seed)
+    half = List.filled_by(1 + size, _ => {
+      Point { x: i32(rng.between(0, radius)), y: i32(rng.between(-radius, radius)) }
+    })
+
+    expect_plain_rectangle(half + half.map(point => Point { x: -point.x, y: point.y }))
   }
 }
