@@ -2,7 +2,7 @@
 
 import math { pi }
 import ../outline { Point, Position, Rectangle }
-import ./samples { Shape }
+import ./samples { Shape, high, low }
 
 // This is about twenty of a float's steps, at the ends of the range.
 const tolerance = 1e-5
@@ -53,4 +53,8 @@ test "at its tilt, the points are as wide and as high as it says" (shape: Shape,
 test "the corners leave just the clear space that's asked for" (shape: Shape, seed: Int) {
   points = samples.scatter(shape, samples.radius_for(seed), 12, seed)
   for space in [0.0, 0.25, 30.0, 1e9] { expect_clear_space(points, space) }
+}
+
+test "a vast clear space around the longest rectangle has corners" {
+  expect_clear_space(samples.points([(low, low), (high, high - 1)]), 1e290)
 }
