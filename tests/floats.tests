@@ -1,6 +1,8 @@
 // A rectangle's floats are checked against the points, and not against its exact parts.
 
 import math { pi }
+import sim
+import tasks
 import ../outline { Point, Position, Rectangle }
 import ./samples { Shape, high, low }
 
@@ -57,4 +59,18 @@ test "the corners leave just the clear space that's asked for" (shape: Shape, se
 
 test "a vast clear space around the longest rectangle has corners" {
   expect_clear_space(samples.points([(low, low), (high, high - 1)]), 1e290)
+}
+
+test "any clear space is either refused or left" (shape: Shape, seed: Int, space: F64) {
+  points = samples.scatter(shape, samples.radius_for(seed), 12, seed)
+  if space < 0.0 or not space.is_finite() {
+    sim.allow_panics(1)
+    expect tasks.isolated(() => frame_of(points).corners(space)) fails _
+  } else {
+    // A corner is farther out than a side, so near the largest float it may round to infinity.
+    expect frame_of(points)
+      .corners(space)
+      .all(corner => not corner.x.is_nan() and not corner.y.is_nan())
+    expect_clear_space(points, space / 2.0)
+  }
 }
