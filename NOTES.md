@@ -19,4 +19,4 @@
 - A tilt is more than -45 degrees and at most 45. A rectangle's width is along that tilt, so it can be less than its height.
 - Points that are all on one line have a rectangle with no area, and a single point has a level one.
 - Asking for more layers than there are peels all the points, and isn't an error.
-- Negative clear space is a caller's mistake, and panics.
+- Clear space that's negative, infinite or NaN is a caller's mistake, and panics.

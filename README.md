@@ -90,7 +90,7 @@ Where the proofs stop:
 
 Checked at run time:
 - The depth of the recursions in partitioning and sorting, against the stack that's left.
-- That `clear_space` isn't negative.
+- That `clear_space` is finite, and isn't negative.
 
 Only tested:
 - That a program that imports the package can be released. test/importer.sh tries the example above. After changing a proof, or `stet prove --prune`, also run slow/fresh_proofs.sh, which tries each call with no cache.

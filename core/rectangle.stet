@@ -67,18 +67,31 @@ pub fn Rectangle.area(self) -> F64 {
 
 // The corners, counterclockwise from the bottom left, after moving each side out by `clear_space`.
 pub fn Rectangle.corners(self, clear_space: F64 = 0.0) -> [Position; 4] {
-  require clear_space >= 0.0
+  require clear_space >= 0.0, clear_space.is_finite()
 
-  margin = clear_space * @direction.length()
-  (left, right) = (F64(@along.low) - margin, F64(@along.high) + margin)
-  (bottom, top) = (F64(@across.low) - margin, F64(@across.high) + margin)
-  [@at(left, bottom), @at(right, bottom), @at(right, top), @at(left, top)]
+  (left, right, bottom, top) = (@along.low, @along.high, @across.low, @across.high)
+  [
+    @moved(@at(left, bottom), -clear_space, -clear_space),
+    @moved(@at(right, bottom), clear_space, -clear_space),
+    @moved(@at(right, top), clear_space, clear_space),
+    @moved(@at(left, top), -clear_space, clear_space),
+  ]
 }
 
-fn Rectangle.at(self, along: F64, across: F64) -> Position {
+fn Rectangle.at(self, along: i128, across: i128) -> Position {
   (x, y) = (F64(@direction.x), F64(@direction.y))
   scale = F64(@direction.dot(@direction))
-  Position { x: (along * x - across * y) / scale, y: (along * y + across * x) / scale }
+  Position {
+    x: (F64(along) * x - F64(across) * y) / scale,
+    y: (F64(along) * y + F64(across) * x) / scale,
+  }
+}
+
+// Moves a position by some distances along the bottom side and across it.
+fn Rectangle.moved(self, from: Position, along: F64, across: F64) -> Position {
+  length = @direction.length()
+  (cos, sin) = (F64(@direction.x) / length, F64(@direction.y) / length)
+  Position { x: from.x + (along * cos - across * sin), y: from.y + (along * sin + across * cos) }
 }
 
 // The least rectangle that holds the points and has a side in this direction.
