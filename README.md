@@ -75,7 +75,7 @@ These are proved in exact arithmetic, for arrays of any size and coordinates any
 - **No point is lost.** Every call leaves the array with exactly the points that it had, duplicates included. For `peel_while`, that holds whatever `should_peel` answers, and if it fails.
 - **The hull is right.** No point is outside it. Its corners run counterclockwise from the lowest leftmost, with no duplicates and none in the middle of an edge.
 - **Each layer is the hull of what was left.** `peel` takes as many as you ask for, unless the points run out. `peel_while` shows you only true layers, and returns the count of the points in those that you accepted before your first refusal.
-- **The rectangle is the tightest.** It holds every point, and no rectangle that does has less area. There's one unless there are no points, and `contains` is exact. A rectangle that's made from only the hull's corners still holds all the points.
+- **The rectangle is the tightest.** It holds every point, each of its sides touches one, and no rectangle that holds them has less area. There's one unless there are no points, and `contains` is exact. A rectangle that's made from only the hull's corners still holds all the points.
 - **Partitioning and sorting each go only O(log n) levels deep,** however the points are arranged.
 - **`hull`, `peel` and `tightest_rectangle` always end, and never allocate on the heap.** They can only panic by running out of stack.
 

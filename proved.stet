@@ -80,4 +80,11 @@ pub proof fn only_one_frame_of_a_diamond() {
   prove Frame { x: 1, y: 1, left: 1, right: 3, bottom: -1, top: 1 }.holds_all(points)
 }
 
+// A frame with no area can still be too long.
+pub proof fn only_one_frame_of_a_line() {
+  spec points = [at(0, 0), at(2, 0)]
+  claim not Frame { x: 1, y: 0, left: 0, right: 9, bottom: 0, top: 0 }.is_tightest(points)
+  claim not Frame { x: 0, y: 1, left: 0, right: 0, bottom: -9, top: 0 }.is_tightest(points)
+}
+
 spec fn at(x: i32, y: i32) -> Point { Point { x, y } }

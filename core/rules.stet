@@ -48,9 +48,18 @@ pub spec fn Frame.is_no_larger(self, other: Frame) -> Bool {
     <= (other.right - other.left) * (other.top - other.bottom) * (@x * @x + @y * @y)
 }
 
-// Whether it holds all the points, and no smaller rectangle does, at any tilt.
+// Whether there's a point on each of its sides.
+pub spec fn Frame.touches(self, points: [Point]) -> Bool {
+  (any point in points { @x * point.x + @y * point.y == @left })
+    and (any point in points { @x * point.x + @y * point.y == @right })
+    and (any point in points { @x * point.y - @y * point.x == @bottom })
+    and (any point in points { @x * point.y - @y * point.x == @top })
+}
+
+// Whether it holds all the points, and no smaller rectangle does, at any tilt. Area alone would let
+// one around a line be of any length.
 pub spec fn Frame.is_tightest(self, points: [Point]) -> Bool {
-  @holds_all(points) and every other: Frame {
+  @holds_all(points) and @touches(points) and every other: Frame {
     if other.holds_all(points) { @is_no_larger(other) }
   }
 }

@@ -111,6 +111,17 @@ proof fn beats_frame(rectangle: Rectangle, corners: [Point], other: Frame) {
   unfold way.norm()
 }
 
+proof fn sides_touch(rectangle: Rectangle, corners: [Point]) {
+  require rectangle.fits(corners)
+  claim rectangle.frame().touches(corners)
+
+  way = rectangle.direction.vector()
+  unfold way.level(measure.peak(corners, way))
+  unfold way.back().level(measure.peak(corners, way.back()))
+  unfold way.left().level(measure.peak(corners, way.left()))
+  unfold way.left().back().level(measure.peak(corners, way.left().back()))
+}
+
 // Whether it fits the points, and the rectangle that fits them at any other tilt is no smaller.
 pub spec fn is_best_fit(rectangle: Rectangle, points: [Point]) -> Bool {
   rectangle.fits(points) and every tilt: Vector {
@@ -124,6 +135,7 @@ pub proof fn keeps_the_rules(rectangle: Rectangle, points: [Point], size: Int) {
     is_best_fit(rectangle, points[..size])
   claim rectangle.frame().is_tightest(points)
 
+  prove rectangle.frame().touches(points) by { sides_touch(rectangle, points[..size]) }
   prove every point in points { rectangle.frame().holds(point) } by {
     holds_what_is_within(rectangle, points[..size], point)
   }
