@@ -26,6 +26,7 @@ pub fn hull<T: Located + Plain>(edit points: [T]) -> Size {
   claim is_permutation(points, old points)
   claim result <= points.size and (result == 0) == points.is_empty()
   claim starts_with_hull(points_of(points), result)
+  claim before hull_within(_, limit) { quarters(limit) <= 3 * bits((old points).size) + 9 }
 
   hull_within(edit points, first_limit(points.size))
 }
