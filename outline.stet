@@ -107,6 +107,12 @@ pub fn peel_while<E>(edit points: [Point], should_peel: fn([Point]) -> Bool fail
     }
   }
 
+  // Each layer is shown in its turn, and one that's refused is at the front of what remains.
+  claim before ask(_, rest, _) { is_what_is_left(rest, old points) }
+  claim every ask(layer, _, _) returned agreed {
+    agreed or (succeeds and result <= points.size and layer.is_prefix_of(points[result..]))
+  }
+
   // It stops at the first refusal, or else when the points run out.
   claim before ask(_, _, _) { not ask returned false }
   claim if succeeds { (result < points.size) == ask returned false }
@@ -122,6 +128,7 @@ pub fn peel_while<E>(edit points: [Point], should_peel: fn([Point]) -> Bool fail
       and peeled == all.sum()
       and stages.starts_with_layers(points, all)
     invariant ask.calls.size == accepted and not ask returned false
+    invariant is_what_is_left(points[peeled..], old points)
 
     spec (before, earlier, start) = (points, all, peeled)
     count = accepted.clamp(1, batch.max_layers)
@@ -135,6 +142,7 @@ pub fn peel_while<E>(edit points: [Point], should_peel: fn([Point]) -> Bool fail
         and peeled == all.sum()
       invariant start + number <= peeled <= points.size
       invariant ask.calls.size == accepted and not ask returned false
+      invariant is_what_is_left(points[peeled..], old points)
 
       proof stages.next_layer(points, ahead, accepted)
       layer = front(points[peeled..], corners)
@@ -171,6 +179,14 @@ inline fn ask<E>(
   proved require not layer.is_empty() and layer.is_prefix_of(rest) and rules.is_hull(layer, rest)
 
   should_peel(layer)
+}
+
+// Whether these are the points that remain without the layers that have been accepted so far.
+spec fn is_what_is_left(rest: [Point], original: [Point]) -> Bool {
+  (ask never called and is_permutation(rest, original))
+    or (last ask(layer, earlier, _) returned true
+      and layer.size <= earlier.size
+      and is_permutation(rest, earlier[layer.size..]))
 }
 
 // Returns the rectangle of least area that holds all the points, at any tilt, or none if there are
