@@ -74,7 +74,7 @@ bench/main.stet gave these for ten million points:
 These are proved in exact arithmetic, for arrays of any size and coordinates anywhere in `i32`, of the tuned code itself:
 - **No point is lost.** Every call leaves the array with exactly the points that it had, duplicates included. For `peel_while`, that holds whatever `should_peel` answers, and if it fails.
 - **The hull is right.** No point is outside it. Its corners run counterclockwise from the lowest leftmost, with no duplicates and none in the middle of an edge.
-- **Each layer is the hull of what was left.** `peel` takes as many as you ask for, unless the points run out. `peel_while` shows you only true layers, and returns the count of the points in those that you accepted before your first refusal.
+- **Each layer is the hull of what was left.** `peel` takes as many as you ask for, unless the points run out. `peel_while` asks about each layer in turn, and returns the count of the points in those that were accepted before the first refusal. The refused layer comes next in the array.
 - **The rectangle is the tightest.** It holds every point, each of its sides touches one, and no rectangle that holds them has less area. There's one unless there are no points, and `contains` is exact. A rectangle that's made from only the hull's corners still holds all the points.
 - **Partitioning and sorting each go only O(log n) levels deep,** however the points are arranged.
 - **`hull`, `peel` and `tightest_rectangle` always end, and never allocate on the heap.** They can only panic by running out of stack.
@@ -84,7 +84,7 @@ The claims are in outline.stet and proved.stet, and the definitions that they us
 Where the proofs stop:
 - The rectangle is compared with those at every tilt whose slope is a fraction. That takes in the tilt of every edge, but not an irrational slope.
 - Where n has b binary digits, the limit is 3b + 9 levels of partitioning, and 16b + 130 of sorting. No proof counts the work that a level does, or the work of sweeping, thinning, peeling or the rectangle.
-- A program that relies on the claims of `peel_while` proves them again for its own `should_peel`. That it ends, never allocates and doesn't panic is proved for just one `should_peel`, which can accept, refuse or fail, since yours could do any of those itself.
+- A program that relies on the claims of `peel_while` proves them again for its own `should_peel`. That it ends, never allocates and doesn't panic is proved for just one `should_peel`, which can accept, refuse or fail, since yours could do any of those itself. That the answers and failures which it acts on are the closure's own is also proved for just that one.
 - The shortcuts are proved to be right whenever they're taken, but not to be taken. A change that disabled one would only show in the tests and benchmarks.
 - The proofs assume Stet's standard library, and that floats follow IEEE 754, since floats rule out some edges before the rest are measured exactly.
 

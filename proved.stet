@@ -50,10 +50,24 @@ pub fn peel_while_adds_nothing(edit points: [Point], refused: Point, fatal: Poin
   claim terminates
   claim never panics except ["deep recursion"]
 
-  outline.peel_while(edit points, layer => {
-    if layer.has(fatal) { fail Stopped {} }
-    not layer.has(refused)
-  })
+  outline.peel_while(edit points, layer => judge(layer, refused, fatal))
+}
+
+// The claims of `peel_while` are about its helper `ask`. These say that its answers and its
+// failures are the closure's own.
+pub fn peel_while_obeys(edit points: [Point], refused: Point, fatal: Point) -> Size fails Stopped {
+  claim every outline.ask(layer, _, _) returned agreed {
+    judge(layer, refused, fatal) returns agreed
+  }
+
+  claim fails == judge failed _
+
+  outline.peel_while(edit points, layer => judge(layer, refused, fatal))
+}
+
+fn judge(layer: [Point], refused: Point, fatal: Point) -> Bool fails Stopped {
+  if layer.has(fatal) { fail Stopped {} }
+  not layer.has(refused)
 }
 
 pub data Stopped {}
