@@ -37,6 +37,7 @@ A rectangle has `tilt()`, `width()`, `height()`, `area()` and `corners(clear_spa
 - Points that are all on one line have two corners, and points that are all equal have one.
 - Besides the array, a call uses a fixed amount of stack, and no heap or threads. That's up to 150 KB for a hull, and up to 4 MB for peeling, or about 1 MB more in a development build. A Stet program's stacks have 64 MB.
 - If you peel in a library for another language, the calling thread needs 8 MiB of stack, since the library keeps as much in reserve as it uses. That's usual for a main thread on Linux or macOS, but other threads often get less, and `--stack` doesn't change them.
+- A program that peels in a task gets a `task-stack` warning, since that stack counts toward the task's memory limits.
 - Peeling can't tell a speck from artwork. Where no speck lies beyond the artwork, a layer takes the artwork's own corners.
 
 demo/main.stet cleans and frames a speckled logo, and prints a picture of it:
@@ -50,7 +51,7 @@ A hull is found in four steps, and takes O(n log n) time at worst.
 3. The rest are partitioned around extreme points (core/partition.stet).
 4. A part that's already in order is scanned. One that's tiny, or that doesn't shrink fast enough, is sorted first (core/scan.stet).
 
-Layers are peeled in batches of up to 64 (core/batch.stet). A batch sweeps once, behind a fence that it guesses from a sample and checks afterward (core/fence.stet). For each layer it then thins only the parts of the array that have lost a point (core/pool.stet), and mostly only their outermost points (core/shortlist.stet). Where that doesn't apply, as for a layer of over 72,000 corners, each layer costs another hull.
+Layers are peeled in batches of up to 64 (core/batch.stet). A batch sweeps once, behind a fence that it guesses from a sample and checks afterward (core/fence.stet). For each layer it then thins only the parts of the array that have lost a point (core/pool.stet), and mostly only their outermost points (core/shortlist.stet). Where that doesn't apply, as for a layer of over 72,000 corners, each layer costs another hull. So peeling every layer off points that are all in line, or all duplicates, takes quadratic time: about 2 s for 40,000 of them. Limit the layers if you don't control the input.
 
 bench/batch.stet gave about these times for a logo tool's batch, on one core of a Xeon server with AVX-512. With only AVX2, it takes about a quarter longer.
 
@@ -82,7 +83,7 @@ These are proved in exact arithmetic, for arrays of any size and coordinates any
 The claims are in outline.stet and proved.stet, and the definitions that they use are in core/rules.stet. The reasoning is in core/proofs/, and in the modules of core/ that have only lemmas.
 
 Where the proofs stop:
-- The rectangle is compared with those at every tilt whose slope is a fraction. That takes in the tilt of every edge, but not an irrational slope.
+- The rectangle is compared with those at every tilt whose slope is a fraction. That takes in the tilt of every edge, but not an irrational slope. None of those can be tighter, since the area changes continuously with the tilt, but that step isn't proved.
 - Where n has b binary digits, the limit is 3b + 9 levels of partitioning, and 16b + 130 of sorting. No proof counts the work that a level does, or the work of sweeping, thinning, peeling or the rectangle.
 - A program that relies on the claims of `peel_while` proves them again for its own `should_peel`. That it ends, never allocates and doesn't panic is proved for just one `should_peel`, which can accept, refuse or fail, since yours could do any of those itself. That the answers and failures which it acts on are the closure's own is also proved for just that one.
 - The shortcuts are proved to be right whenever they're taken, but not to be taken. A change that disabled one would only show in the tests and benchmarks.
@@ -100,4 +101,4 @@ Only tested:
 - That the built vector code does what its source says. Two million points of each kind in the benchmark are compared with a textbook hull, and so is every layer of 3,000 drawings, some of them large, dusty or out of order, and of the lines, duplicates and other odd inputs in bench/awkward.stet. test/optimized.sh does that with and without AVX-512.
 - That no arrangement makes a hull or a rectangle take quadratic time. Two million points of each odd kind have a time limit.
 
-The times above are measured by hand, and no test holds them. That each level takes linear time, and so a hull O(n log n), rests on those measures and on reading the code.
+The times above are measured by hand, and no test holds them. That each level takes linear time, and so a hull O(n log n), rests on those measures, on that time limit and on reading the code.

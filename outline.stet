@@ -59,7 +59,7 @@ pub fn hull(edit points: [Point]) -> Size {
 // remains. It stops early if the points run out.
 //
 // A layer is only corners: their duplicates, and points in the middle of its edges, are left for
-// the next one. This is much quicker than calling `hull` for each layer.
+// the next one. For artwork, this is much quicker than calling `hull` for each layer.
 pub fn peel(edit points: [Point], layers: Size) -> Size {
   claim is_permutation(points, old points)
   claim never allocates
