@@ -135,7 +135,9 @@ pub proof fn keeps_the_rules(rectangle: Rectangle, points: [Point], size: Int) {
     is_best_fit(rectangle, points[..size])
   claim rectangle.frame().is_tightest(points)
 
+  // Each side touches the corner that's farthest its way.
   prove rectangle.frame().touches(points) by { sides_touch(rectangle, points[..size]) }
+
   prove every point in points { rectangle.frame().holds(point) } by {
     holds_what_is_within(rectangle, points[..size], point)
   }
