@@ -94,10 +94,10 @@ Checked at run time:
 - That `clear_space` is finite, and isn't negative.
 
 Only tested:
-- That a program that imports the package can be released. test/importer.sh tries the example above. After changing a proof, or `stet prove --prune`, also run slow/fresh_proofs.sh, which tries each call with no cache.
+- That a program that imports the package can be released. slow/importer.sh tries the example above, and slow/fresh_proofs.sh tries each call with no cache. The gate doesn't run slow/, so run those after any change to the code or its proofs, including `stet prove --prune`.
 - The floats that `tilt`, `width`, `height`, `area` and `corners` return. They're compared with the points themselves, at random tilts and places.
 - Which rectangle is chosen when several have the least area. It's compared with an exhaustive search in big integers.
-- That a hull takes at most 150 KB of stack, and peeling at most 4 MB. test/stack.sh measures an optimized build on up to four million points, and needs Linux. test/host.sh peels from Python, on 8 MiB.
+- That a hull takes at most 150 KB of stack, and peeling at most 4 MB. test/stack.sh measures an optimized build on up to four million points, and needs Linux. slow/host.sh peels from Python, on 8 MiB.
 - That the built vector code does what its source says. Two million points of each kind in the benchmark are compared with a textbook hull, and so is every layer of 3,000 drawings, some of them large, dusty or out of order, and of the lines, duplicates and other odd inputs in bench/awkward.stet. test/optimized.sh does that with and without AVX-512.
 - That no arrangement makes a hull or a rectangle take quadratic time. Two million points of each odd kind have a time limit.
 

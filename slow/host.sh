@@ -4,11 +4,11 @@
 set -eu
 
 if ! python3 -c 'import sys; sys.exit(sys.version_info < (3, 11))' 2> /dev/null; then
-  echo "calling from another language needs Python 3.11" > "$SKIP_FILE"
-  exit 0
+  echo "calling from another language needs Python 3.11" >&2
+  exit 1
 fi
 
-package=$PWD
+package=$(cd "$(dirname "$0")/.." && pwd)
 folder=$(mktemp -d)
 trap 'rm -rf "$folder"' EXIT
 

@@ -3,7 +3,7 @@
 # many of the package's claims again, and a proof that only just passes here can be lost there.
 set -eu
 
-package=$PWD
+package=$(cd "$(dirname "$0")/.." && pwd)
 folder=$(mktemp -d)
 trap 'rm -rf "$folder"' EXIT
 
