@@ -9,7 +9,7 @@ import ./chain as chains { are_beyond, is_beyond, is_chain, is_convex, path, pro
 import ./cover { covers, is_within }
 import ./logs { bits, quarters }
 import ./marks
-import ./point { Located, Point, height, points_of, rank }
+import ./point { ByRank, Located, Point, height, points_of, rank }
 import ./polygon { starts_with_hull }
 import ./reorder
 import ./rules { turn }
@@ -86,7 +86,7 @@ simd fn find_ends<T: Located + Plain>(points: [T]) -> (Size, Size) {
 
   simd512.enable()
 
-  (first, last) = point.rank_range(points)
+  (first, last) = point.key_range(points, ByRank {})
   (find_rank(points, 0, first), find_rank(points, 0, last))
 }
 

@@ -27,11 +27,27 @@ pub inline fn rank<T: Located>(item: T) -> Int {
   Int.wrap((u64(u32.wrap(point.x)) << 32) ^ u64(u32.wrap(point.y)) ^ 0x8000_0000)
 }
 
-// The least and the greatest rank.
-pub simd fn rank_range<T: Located + Plain>(points: [T]) -> (Int, Int) {
-  claim every point in points { result.0 <= rank(point) <= result.1 }
-  claim points.is_empty() or points.any(point => rank(point) == result.0)
-  claim points.is_empty() or points.any(point => rank(point) == result.1)
+// Points come in the order of their keys.
+pub trait Order { key(self, point: Point) -> Int }
+
+pub data ByRank {}
+pub data ByY {}
+
+pub ByRank is Order {
+  inline fn key(self, point: Point) -> Int { rank(point) }
+}
+
+pub ByY is Order {
+  inline fn key(self, point: Point) -> Int { point.y }
+}
+
+pub inline fn key<T: Located, O: Order>(item: T, order: O) -> Int { order.key(item.point()) }
+
+// The least and the greatest key.
+pub simd fn key_range<T: Located + Plain, O: Order + Plain>(points: [T], order: O) -> (Int, Int) {
+  claim every point in points { result.0 <= key(point, order) <= result.1 }
+  claim points.is_empty() or points.any(point => key(point, order) == result.0)
+  claim points.is_empty() or points.any(point => key(point, order) == result.1)
   claim not points.is_empty() or result.0 > result.1
 
   simd512.enable()
@@ -41,10 +57,10 @@ pub simd fn rank_range<T: Located + Plain>(points: [T]) -> (Int, Int) {
     invariant if at == 0 {
       low == Int.max_value() and high == Int.min_value()
     } else {
-      points.any(item => rank(item) == low) and points.any(item => rank(item) == high)
+      points.any(item => key(item, order) == low) and points.any(item => key(item, order) == high)
     }
 
-    (low, high) = (min(low, rank(point)), max(high, rank(point)))
+    (low, high) = (min(low, key(point, order)), max(high, key(point, order)))
   }
 
   (low, high)

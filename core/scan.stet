@@ -6,7 +6,7 @@ import cpu/simd512
 import ./chain { are_beyond, is_beyond, is_chain, is_convex, progress, rises }
 import ./cover { covers, is_within }
 import ./marks
-import ./point { Located, Point, height, points_of, rank }
+import ./point { ByRank, Located, Point, height, points_of, rank }
 import ./rules { turn }
 import ./sort
 
@@ -20,7 +20,7 @@ pub fn sort_and_scan<T: Located + Plain>(edit points: [T], start: Point, end: Po
   claim result <= points.size
   claim is_chain(start, points_of(points)[..result], end, points_of(points))
 
-  sort.by_rank(edit points)
+  sort.by_key(edit points, ByRank {})
   if rank(start) > rank(end) { points.reverse() }
 
   proof point.same_points(points, old points)

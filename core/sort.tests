@@ -1,15 +1,20 @@
-import ./point { Point }
+import ./point { ByRank, ByY, Point }
+import ../tests/plain
 import ../tests/samples { Grid, Shape, Step }
 
 fn expect_sorted(original: [Point]) {
   for was_uneven in [false, true] {
     var points = copy original
-    by_rank(edit points, was_uneven)
+    by_key(edit points, ByRank {}, was_uneven)
     expect points == original.sorted_by(point => (point.x, point.y))
+
+    points = copy original
+    by_key(edit points, ByY {}, was_uneven)
+    expect points.map(point => point.y).is_sorted() and plain.has_same_points(points, original)
   }
 }
 
-test "shapes are sorted by x and then y" (shape: Shape, size: u8, seed: Int) {
+test "shapes are sorted by x and then y, or by y" (shape: Shape, size: u8, seed: Int) {
   expect_sorted(samples.scatter(shape, samples.radius_for(seed), size, seed))
 }
 
