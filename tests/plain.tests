@@ -65,6 +65,10 @@ pub fn encloses(corners: [Point], point: Point) -> Bool {
   corners.size >= 3
 }
 
+pub fn touch(a: Point, b: Point, gap: Int) -> Bool {
+  (Int(a.x) - b.x).abs() <= gap and (Int(a.y) - b.y).abs() <= gap
+}
+
 pub fn has_same_points(a: [Point], b: [Point]) -> Bool {
   a.sorted_by(point => (point.x, point.y)) == b.sorted_by(point => (point.x, point.y))
 }

@@ -28,6 +28,21 @@ fn grid_line(grid: Grid, step: Step) -> i32 {
   }
 }
 
+// A gap that just joins, or just misses, some lines of a grid.
+pub fn gap_for(seed: Int) -> Int {
+  distances: List<Int> = [
+    1,
+    2,
+    715_827_882,
+    1_431_655_764,
+    (1 << 31) - 1,
+    1 << 31,
+    (1 << 32) - 2,
+    (1 << 32) - 1,
+  ]
+  distances[seed.floor_div(2).floor_mod(distances.size)] - seed.floor_mod(2)
+}
+
 // One of the 512 subsets of a 3 by 3 grid.
 pub fn subset(grid: Grid, bits: Int) -> List<Point> {
   var steps = List<(Step, Step)>()
