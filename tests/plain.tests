@@ -69,6 +69,25 @@ pub fn touch(a: Point, b: Point, gap: Int) -> Bool {
   (Int(a.x) - b.x).abs() <= gap and (Int(a.y) - b.y).abs() <= gap
 }
 
+// Grows each piece by trying every other point against each of its own.
+pub fn specks(points: [Point], gap: Int, speck_size: Int, marks: [Point]) -> List<Point> {
+  var rest = copy points, found = List<Point>()
+  while rest.pop() is some(first) {
+    var piece: List<Point> = [first], done = 0
+    while done < piece.size {
+      member = piece[done]
+      piece.extend(rest.filter(point => touch(member, point, gap)))
+      rest.retain(point => not touch(member, point, gap))
+      done += 1
+    }
+
+    is_saved = marks.any(mark => piece.any(point => touch(mark, point, gap)))
+    if not is_saved and Set.of(piece).size <= speck_size { found.append(piece) }
+  }
+
+  found
+}
+
 pub fn has_same_points(a: [Point], b: [Point]) -> Bool {
   a.sorted_by(point => (point.x, point.y)) == b.sorted_by(point => (point.x, point.y))
 }

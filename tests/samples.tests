@@ -88,6 +88,27 @@ fn scaled(unit: F64, radius: Int) -> Int {
   (unit * F64(radius)).round().to_int() else panic("it's finite")
 }
 
+// Points and a few marks, which are crowded enough to make pieces of many sizes. Some points are
+// equal, and some crowd into blots.
+pub fn dusty_page(gap: Int, size: Size, seed: Int) -> (List<Point>, List<Point>) {
+  var rng = random.new(seed)
+  reach = (2 * gap + 1) * size.isqrt() / rng.between(3, 8)
+  var dust = List<Point>()
+  for _ in 0..size + rng.below(4) {
+    (near, within) = if rng.below(3) == 0 and dust.last() is some(last) {
+      (last, rng.between(0, gap))
+    } else {
+      (Point { x: 0, y: 0 }, reach)
+    }
+
+    (x, y) = (near.x + rng.between(-within, within), near.y + rng.between(-within, within))
+    dust.push(Point { x: i32(x), y: i32(y) })
+  }
+
+  marks = dust.split_off(size)
+  (dust, marks)
+}
+
 // A crowd at the tip of a parabola, and a few points ever farther up it. Each of the first splits
 // takes off just one of those.
 pub fn lopsided(crowd: Size) -> List<Point> {
