@@ -10,12 +10,14 @@ must only panic explicitly
 import ./core/calipers
 import ./core/cover
 import ./core/finish
+import ./core/grid
 import ./core/batch
 import ./core/layers as stages
 import ./core/point
 import ./core/polygon
 import ./core/rectangle
 import ./core/rules
+import ./core/specks
 
 // A point is written `Point { x, y }`, and its coordinates can be any i32.
 pub type Point = point.Point
@@ -31,6 +33,13 @@ pub type Position = rectangle.Position
 pub type Direction = rectangle.Direction
 pub type Extent = rectangle.Extent
 pub type Offset = rectangle.Offset
+
+// The settings for cleaning. A gap is from 0 to 4,294,967,295, and a speck size from 0 to 1,000.
+pub type Gap = grid.Gap
+pub type SpeckSize = specks.SpeckSize
+
+// How many points the specks have, duplicates included, and how many corners the artwork has.
+pub data Cleaned { specks: Size, corners: Size }
 
 // For claims: any rectangle at all, and the sizes of some layers.
 pub type Frame = rules.Frame
@@ -52,6 +61,27 @@ pub fn hull(edit points: [Point]) -> Size {
   corners = finish.sweep_and_finish(edit points)
   proof polygon.keeps_the_rules(points, corners)
   corners
+}
+
+// Cleans the dust off a scan. The specks' points come first, then the corners of the artwork's hull
+// as `hull` gives them, and then the rest of the artwork. So `points[result.specks..]` is the
+// artwork, which may be empty.
+//
+// Two points touch when their x differ by at most the gap, and so do their y. A piece is all the
+// points that chains of touching points join. It's a speck if it has at most `speck_size` different
+// points, and none of them touches a mark. Everything else is artwork.
+//
+// It panics, before it moves any point, if a setting is out of range or there are over 100 marks.
+pub fn clean(
+  edit points: [Point],
+  gap: Gap,
+  speck_size: SpeckSize,
+  marks: [Point] = [],
+) -> Cleaned {
+  require marks.size <= specks.max_marks
+
+  dust = specks.set_aside(edit points, gap, speck_size, marks)
+  Cleaned { specks: dust, corners: hull(edit points[dust..]) }
 }
 
 // Peels off layers, each of which is the hull of the points that are left, and returns how many
