@@ -11,7 +11,10 @@ const hull_limit = 150_000
 // A call from another language needs about twice this, out of the usual 8 MiB.
 const peel_limit = 4_000_000
 
-// These reach each size of room that peeling takes, and go far beyond the largest.
+// Cleaning may take no more than peeling does, which is about 3.9 MB.
+const clean_limit = 3_500_000
+
+// These reach each size of room that a call takes, and go far beyond the largest.
 const sizes = [100, 8192, 16_384, 131_072, 150_000, 4_000_000]
 
 data TooMuch { calls: Text, bytes: Int, limit: Int }
@@ -55,6 +58,11 @@ fn main() {
   check("hull and tightest_rectangle", hull_limit, (edit points) => {
     _ = outline.hull(edit points)
     _ = outline.tightest_rectangle(edit points)
+  })
+
+  // The measure only grows, so this has to come before peeling.
+  check("clean", clean_limit, (edit points) => {
+    _ = outline.clean(edit points, 1, 1000, [Point { x: 0, y: 0 }])
   })
 
   check("peel and peel_while", peel_limit, (edit points) => {

@@ -1,4 +1,5 @@
-// Compares every layer that the built package peels with a textbook monotone chain's.
+// Compares every layer that the built package peels with a textbook monotone chain's, and the
+// specks that it finds with a flood fill's.
 
 import outline { Point }
 
@@ -84,5 +85,50 @@ pub fn check(input: Str, original: [Point], layers: Size) {
       or points[..peeled + next.size] != shown.flatten()
       or in_order(points[peeled + next.size..]) != rest {
     fail Mismatch { input, what: "peel_while" }
+  }
+}
+
+// Looks up every place that's within the gap of each point, so it's only for narrow gaps.
+fn flood_specks(points: [Point], gap: Int, speck_size: Int, marks: [Point]) -> Set<Point> {
+  var unseen = Set.of(points), specks = Set<Point>()
+  for first in points {
+    if not unseen.swap_remove(first) { continue }
+    var piece: List<Point> = [first], done = 0
+    while done < piece.size {
+      member = piece[done]
+      for x in member.x - gap..=member.x + gap {
+        for y in member.y - gap..=member.y + gap {
+          near = Point { x: i32(x), y: i32(y) }
+          if unseen.swap_remove(near) { piece.push(near) }
+        }
+      }
+
+      done += 1
+    }
+
+    if piece.size <= speck_size and not marks.any(mark => is_near(mark, piece, gap)) {
+      specks.extend(piece)
+    }
+  }
+
+  specks
+}
+
+fn is_near(mark: Point, piece: [Point], gap: Int) -> Bool {
+  piece.any(point => (point.x - mark.x).abs() <= gap and (point.y - mark.y).abs() <= gap)
+}
+
+pub fn check_cleaning(input: Str, original: [Point], gap: Int, speck_size: Int, marks: [Point]) {
+  specks = flood_specks(original, gap, speck_size, marks)
+  var points = copy original
+  found = outline.clean(edit points, gap, speck_size, marks)
+  if in_order(points[..found.specks]) != in_order(original.filter(point => specks.has(point))) {
+    fail Mismatch { input, what: "the specks" }
+  }
+
+  var artwork = in_order(original.filter(point => not specks.has(point)))
+  if in_order(points[found.specks..]) != artwork { fail Mismatch { input, what: "the artwork" } }
+  if points[found.specks..][..found.corners] != take_layer(edit artwork) {
+    fail Mismatch { input, what: "the artwork's hull" }
   }
 }
