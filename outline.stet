@@ -16,6 +16,7 @@ import ./core/layers as stages
 import ./core/point
 import ./core/polygon
 import ./core/rectangle
+import ./core/reorder
 import ./core/rules
 import ./core/specks
 
@@ -41,9 +42,11 @@ pub type SpeckSize = specks.SpeckSize
 // How many points the specks have, duplicates included, and how many corners the artwork has.
 pub data Cleaned { specks: Size, corners: Size }
 
-// For claims: any rectangle at all, and the sizes of some layers.
+// For claims: any rectangle at all, the sizes of some layers, a scan, and a chain of its points.
 pub type Frame = rules.Frame
 pub type Layers = rules.Layers
+pub type Scan = rules.Scan
+pub type Chain = rules.Chain
 
 // Rearranges the points so that the corners of their convex hull come first, and returns how many
 // corners there are. They run counterclockwise from the leftmost point, or the lowest of those if
@@ -78,10 +81,22 @@ pub fn clean(
   speck_size: SpeckSize,
   marks: [Point] = [],
 ) -> Cleaned {
+  spec scan = Scan { points: old points, gap, speck_size, marks }
   require marks.size <= specks.max_marks
+  claim is_permutation(points, old points)
+  claim never allocates
+  claim terminates
+  claim never panics except ["deep recursion"]
+  claim result.specks + result.corners <= points.size
+  claim every at, each_point in points { scan.is_speck(each_point) == (at < result.specks) }
+  claim rules.is_hull(points[result.specks..][..result.corners], points[result.specks..])
 
   dust = specks.set_aside(edit points, gap, speck_size, marks)
-  Cleaned { specks: dust, corners: hull(edit points[dust..]) }
+  spec before = points
+  corners = hull(edit points[dust..])
+  proof reorder.in_part(points, before, dust, points.size)
+  proof permutation_all(points[dust..], before[dust..], each_point => not scan.is_speck(each_point))
+  Cleaned { specks: dust, corners }
 }
 
 // Peels off layers, each of which is the hull of the points that are left, and returns how many

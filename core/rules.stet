@@ -30,6 +30,47 @@ pub spec fn start_of(sizes: [Int], layer: Int) -> Int {
   sizes[..layer].sum()
 }
 
+// Some points, and the settings that they're cleaned with.
+pub spec data Scan { points: List<Point>, gap: Int, speck_size: Int, marks: List<Point> }
+
+pub spec data Chain { links: List<Point> }
+pub spec data Piece { members: List<Point> }
+
+pub spec fn touch(a: Point, b: Point, gap: Int) -> Bool {
+  -gap <= Int(a.x) - b.x <= gap and -gap <= Int(a.y) - b.y <= gap
+}
+
+pub spec fn Scan.is_chain(self, chain: Chain, first: Point, last: Point) -> Bool {
+  chain.links.size > 0
+    and chain.links[0] == first
+    and chain.links[chain.links.size - 1] == last
+    and (every link in chain.links { @points.has(link) })
+    and every at in 1..chain.links.size { touch(chain.links[at - 1], chain.links[at], @gap) }
+}
+
+// Whether two points are in the same piece.
+pub spec fn Scan.joins(self, first: Point, last: Point) -> Bool {
+  opaque
+
+  any chain: Chain { @is_chain(chain, first, last) }
+}
+
+// Whether a point's piece touches no mark, and fits in a list of the speck size. That list needs
+// only one of several equal points.
+pub spec fn Scan.is_speck(self, point: Point) -> Bool {
+  opaque
+
+  any piece: Piece {
+    piece.members.size <= @speck_size and every other in @points {
+      if @joins(point, other) { piece.members.has(other) and not @is_marked(other) }
+    }
+  }
+}
+
+pub spec fn Scan.is_marked(self, point: Point) -> Bool {
+  any mark in @marks { touch(mark, point, @gap) }
+}
+
 // Any rectangle, with a side in the direction (x, y). Its sides' places are measured along and
 // across that, in units of one over its length, so they can be as fine as you like.
 pub spec data Frame { x: Int, y: Int, left: Int, right: Int, bottom: Int, top: Int }

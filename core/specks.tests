@@ -37,7 +37,14 @@ test "specks that are found in rounds are the plain version's" (gap: Step, size:
   var known = [Block.new(); 1]
   grid.arrange(edit points, gap)
   grid.arrange(edit marks, gap)
-  artwork = sift(edit known, edit points, gap, size % 40, marks)
+  artwork = sift(
+    edit known,
+    edit points,
+    gap,
+    size % 40,
+    marks,
+    proof_only(Scan { points, gap, speck_size: size % 40, marks }),
+  )
   expect plain.has_same_points(points[artwork..], expected)
 }
 
