@@ -3,9 +3,10 @@
 must be proved
 
 import ./core/cover { HalfPlane }
+import ./core/pieces
 import ./core/reorder
-import ./core/rules { is_hull }
-import ./outline { Frame, Point, Rectangle }
+import ./core/rules { encloses, is_hull, touch }
+import ./outline { Cleaned, Frame, Gap, Point, Rectangle, Scan, SpeckSize }
 
 // A frame that's made from only the hull's corners, as in README.md, cuts off no point at all.
 pub fn frame_from_corners(edit points: [Point]) -> Rectangle? {
@@ -71,6 +72,87 @@ fn judge(layer: [Point], refused: Point, fatal: Point) -> Bool fails Stopped {
 }
 
 pub data Stopped {}
+
+// What cleaning must never do to a designer's work.
+pub fn clean_harms_no_artwork(
+  edit points: [Point],
+  gap: Gap,
+  speck_size: SpeckSize,
+  marks: [Point],
+) -> Cleaned {
+  spec scan = Scan { points: old points, gap, speck_size, marks }
+  require marks.size <= 100
+  claim result.specks + result.corners <= points.size
+
+  // It never cuts a piece in two, or takes a point that a designer clicked on.
+  claim every speck in points[..result.specks] {
+    (every kept in points[result.specks..] { not touch(speck, kept, gap) })
+      and every mark in marks { not touch(mark, speck, gap) }
+  }
+
+  claim if speck_size == 0 { result.specks == 0 }
+  claim every point in old points {
+    points[..result.specks].has(point) or encloses(points[result.specks..][..result.corners], point)
+  }
+
+  found = outline.clean(edit points, gap, speck_size, marks)
+  proof permutation_has_same_items(points, old points)
+  prove every speck in points[..found.specks] { speck_size > 0 and not scan.is_marked(speck) } by {
+    pieces.joins_itself(scan, speck)
+  }
+
+  prove every speck in points[..found.specks] {
+    every kept in points[found.specks..] { not touch(speck, kept, gap) }
+  } by {
+    if touch(speck, kept, gap) { pieces.speck_spreads(scan, speck, kept) }
+  }
+
+  found
+}
+
+// Nor does it avoid that by keeping everything.
+pub proof fn lone_point_is_speck(scan: Scan, lone: Point) {
+  require scan.points.has(lone), scan.speck_size > 0, not scan.is_marked(lone)
+  require every point in scan.points { point == lone or not touch(lone, point, scan.gap) }
+  claim scan.is_speck(lone)
+
+  pieces.joins_itself(scan, lone)
+  pieces.small_is_speck(scan, lone, [lone])
+}
+
+// Cleaning the artwork again removes nothing.
+pub fn clean_twice(edit points: [Point], gap: Gap, speck_size: SpeckSize, marks: [Point]) -> Size {
+  require marks.size <= 100
+  claim result == 0
+
+  spec scan = Scan { points, gap, speck_size, marks }
+  first = outline.clean(edit points, gap, speck_size, marks)
+  proof permutation_has_same_items(points, scan.points)
+
+  edit artwork = points[first.specks..]
+  spec cleaned = Scan { points: artwork, gap, speck_size, marks }
+  prove every point in cleaned.points { not cleaned.is_speck(point) } by {
+    pieces.stays_artwork(scan, cleaned, point)
+  }
+
+  second = outline.clean(edit artwork, gap, speck_size, marks)
+  proof permutation_all(artwork, cleaned.points, point => not cleaned.is_speck(point))
+  prove artwork.is_empty() or not cleaned.is_speck(artwork[0])
+  second.specks
+}
+
+// Which points are specks doesn't depend on their order.
+pub proof fn specks_ignore_order(scan: Scan, shuffled: [Point], point: Point) {
+  spec other = Scan { ..scan, points: shuffled }
+
+  require is_permutation(shuffled, scan.points)
+
+  claim other.is_speck(point) == scan.is_speck(point)
+
+  permutation_has_same_items(shuffled, scan.points)
+  if not scan.is_speck(point) { pieces.stays_artwork(scan, other, point) }
+  if not other.is_speck(point) { pieces.stays_artwork(other, scan, point) }
+}
 
 // The rules would notice each kind of wrong hull.
 pub proof fn only_one_hull_of_a_square() {

@@ -69,7 +69,7 @@ proof fn joins_earlier(scan: Scan, earlier: Point, first: Point, last: Point) {
 }
 
 // What touches a speck is part of it.
-proof fn speck_spreads(scan: Scan, speck: Point, point: Point) {
+pub proof fn speck_spreads(scan: Scan, speck: Point, point: Point) {
   require scan.points.has(speck), scan.points.has(point), rules.touch(speck, point, scan.gap)
   claim if scan.is_speck(speck) { scan.is_speck(point) }
 
@@ -167,5 +167,34 @@ proof fn closed_is_speck(scan: Scan, first: Point, piece: Piece) {
     if scan.joins(first, other) { piece.members.has(other) }
   } by {
     stays_in(scan, piece.members, first, other)
+  }
+}
+
+pub spec fn have_same_settings(a: Scan, b: Scan) -> Bool {
+  a.gap == b.gap and a.speck_size == b.speck_size and a.marks == b.marks
+}
+
+// A piece is no speck in another scan that has all of the artwork.
+pub proof fn stays_artwork(scan: Scan, other: Scan, first: Point) {
+  require have_same_settings(scan, other), not scan.is_speck(first)
+  require every point in scan.points { scan.is_speck(point) or other.points.has(point) }
+  claim not other.is_speck(first)
+
+  prove every chain: Chain {
+    every last in scan.points {
+      if scan.is_chain(chain, first, last) { other.joins(first, last) }
+    }
+  } by {
+    prove every at in 0..chain.links.size { other.points.has(chain.links[at]) } by {
+      chain_shares_verdict(scan, chain, first, last, at)
+    }
+
+    prove other.is_chain(chain, first, last)
+  }
+
+  prove every last in scan.points {
+    if scan.joins(first, last) { other.points.has(last) and other.joins(first, last) }
+  } by {
+    share_verdict(scan, first, last)
   }
 }
