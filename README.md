@@ -1,6 +1,6 @@
 # outline
 
-A package that rearranges an array of integer points, in place, so that the corners of their convex hull come first. It can then peel off further layers, such as stray specks around a traced logo, or find the tightest rectangle, which gives the logo's natural tilt and its clear space.
+A package that rearranges an array of integer points, in place, so that the corners of their convex hull come first. It can clean the dust off a scanned logo, peel off further layers, or find the tightest rectangle, which gives the logo's natural tilt and its clear space.
 
 Add it to a program with `stet add DIR logo/outline`, where DIR is this folder. That program's first `stet release` takes a minute or so, since it proves many of the package's claims again.
 
@@ -8,16 +8,21 @@ Add it to a program with `stet add DIR logo/outline`, where DIR is this folder. 
 import logo/outline { Point }
 
 fn main() {
-  bar: List<(i32, i32)> = [(0, 0), (80, 60), (50, 100), (-30, 40), (20, 50)]
-  dust: List<(i32, i32)> = [(-900, 0), (900, 0), (0, -900), (0, 900)]
-  var points = (bar + dust).map(((x, y)) => Point { x, y })
+  // A slanted bar of dots that are 4 apart, and some dust.
+  var points = List<Point>()
+  for along in 0..=20 {
+    for up in 0..=10 {
+      points.push(Point { x: i32(4 * along - 3 * up), y: i32(3 * along + 4 * up) })
+    }
+  }
 
-  specks = outline.peel(edit points, 1)
-  edit logo = points[specks..]
-  corners = outline.hull(edit logo)
-  Console.print("{specks} specks, {corners} corners")  // 4 specks, 4 corners
+  points.extend([Point { x: -900, y: 0 }, Point { x: -899, y: 1 }, Point { x: 70, y: 10 }])
 
-  frame = outline.tightest_rectangle(edit logo[..corners]) else return
+  found = outline.clean(edit points, gap: 4, speck_size: 9)
+  Console.print("{found.specks} points of dust, {found.corners} corners")  // 3 and 4
+
+  edit logo = points[found.specks..]
+  frame = outline.tightest_rectangle(edit logo[..found.corners]) else return
   Console.print("{frame.width()} by {frame.height()}")  // 100 by 50
   Console.print("{frame.tilt().to_degrees().to_fixed(1)} degrees")  // 36.9 degrees
   for corner in frame.corners(clear_space: 5.0) { Console.print("{corner.x}, {corner.y}") }
@@ -26,6 +31,7 @@ fn main() {
 
 | Call | What it does |
 |-|-|
+| `clean(edit points, gap, speck_size, marks)` | Moves the specks' points to the front, and the corners of the artwork's hull after them, and returns both counts. You can leave out the marks. |
 | `hull(edit points)` | Moves the hull's corners to the front, counterclockwise from the lowest leftmost point, and returns how many there are. |
 | `peel(edit points, layers)` | Moves that many hulls to the front, outermost first, and returns how many points they have in all. |
 | `peel_while(edit points, should_peel)` | The same, but shows you each layer, and stops at the first that you refuse. |
@@ -35,16 +41,29 @@ A rectangle has `tilt()`, `width()`, `height()`, `area()` and `corners(clear_spa
 
 - A coordinate can be any `i32`. Directions assume that y points up, so on a screen the corners look clockwise.
 - Points that are all on one line have two corners, and points that are all equal have one.
-- Besides the array, a call uses a fixed amount of stack, and no heap or threads. That's up to 150 KB for a hull, and up to 4 MB for peeling, or about 1 MB more in a development build. A Stet program's stacks have 64 MB.
-- If you peel in a library for another language, the calling thread needs 8 MiB of stack, since the library keeps as much in reserve as it uses. That's usual for a main thread on Linux or macOS, but other threads often get less, and `--stack` doesn't change them.
-- A program that peels in a task gets a `task-stack` warning, since that stack counts toward the task's memory limits.
-- Peeling can't tell a speck from artwork. Where no speck lies beyond the artwork, a layer takes the artwork's own corners.
+- Besides the array, a call uses a fixed amount of stack, and no heap or threads. That's up to 150 KB for a hull, 3.5 MB for cleaning and 4 MB for peeling, or about 1 MB more in a development build. A Stet program's stacks have 64 MB.
+- If you clean or peel in a library for another language, the calling thread needs 8 MiB of stack, since the library keeps as much in reserve as it uses. That's usual for a main thread on Linux or macOS, but other threads often get less, and `--stack` doesn't change them.
+- A program that cleans or peels in a task gets a `task-stack` warning, since that stack counts toward the task's memory limits.
+- Peeling can't tell a speck from artwork. Where no speck lies beyond the artwork, a layer takes the artwork's own corners. Use `clean` for dust.
 
 demo/main.stet cleans and frames a speckled logo, and prints a picture of it:
 
     stet build demo/main.stet -o tmp/demo && tmp/demo > tmp/logo.svg
 
+## Choosing the gap and the speck size
+Two points touch when their x differ by at most the gap, and so do their y. A piece is all the points that chains of touching points join. It's a speck if it has at most `speck_size` different points and no mark saves it, even if it's inside the artwork's hull. Everything else is artwork.
+
+- **Start with a gap that's the distance between neighboring points of ink.** That's 1 for pixels, or a tracer's longest step. With less, the artwork falls apart into specks. Widen it to join small parts to large ones, such as the dot of an i to its stem, but no more than that takes, since dust within the gap of the artwork stays too.
+- **Choose a speck size that's at least the points in the largest bit of dust, and less than those in the smallest piece of artwork.** Dust of 3 by 3 pixels needs 9. Leave some room for specks that land together, and remember that doubling the resolution gives each four times the pixels. A size of 0 removes nothing.
+- **Where no size is between the two, add a mark,** as in `marks: [Point { x: 26, y: 2 }]` for a click on a full stop. It saves every piece that has a point within the gap of it, and never becomes a point itself.
+
+If every piece is a speck, there are no corners, and no rectangle. That usually means that the gap is too narrow.
+
+A gap can be from 0 to 4,294,967,295, a speck size from 0 to 1,000, and there can be 100 marks. Anything else panics before the array changes, so test settings that a person types, with `outline.Gap.of(n)` and `outline.SpeckSize.of(n)`.
+
 ## How it works, and how fast
+Cleaning sorts the points into cells as wide as the gap (core/grid.stet), and follows touching cells until it has a whole speck or meets artwork (core/specks.stet). A dusty scan of five million points takes about 0.3 s, and the slowest five million that we've found, which are all separate specks, about 2 s. Over 12.8 million points are judged in rounds, and a speck is followed again in each round that it reaches into. A search never goes beyond the speck size, so for any gap the time is O(n log n).
+
 A hull is found in four steps, and takes O(n log n) time at worst.
 1. One vector pass sweeps aside the points that are inside the hull of a small sample (core/sweep.stet).
 2. Points that their neighbors in the array cover are swept aside too, which leaves little but corners of a traced outline (core/thin.stet).

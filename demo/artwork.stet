@@ -5,9 +5,12 @@ import random
 
 pub const width = 900
 pub const height = 640
+pub const dot_spacing = 5
+
+// The fish's pupil is a few dots that touch nothing else, just as a speck is.
+pub const pupil = Point { x: 602, y: 387 }
 
 const slant_in_degrees = 17.0
-const dot_spacing = 5
 const speck_count = 22
 
 pub fn trace_logo() -> List<Point> {
@@ -33,7 +36,7 @@ pub fn trace_logo() -> List<Point> {
 fn is_fish(x: F64, y: F64) -> Bool {
   is_body = ((x - 50.0) / 190.0).hypot(y / 90.0) <= 1.0
   is_tail = x >= -240.0 + 0.5 * (90.0 - y.abs()) and y.abs() <= min(-0.75 * (x + 110.0), 90.0)
-  is_eye = (x - 165.0).hypot(y - 20.0) <= 15.0
+  is_eye = 5.0 < (x - 165.0).hypot(y - 20.0) <= 15.0
   is_gill = 92.0 <= (x - 190.0).hypot(y) <= 102.0 and y.abs() <= 55.0
   (is_body or is_tail) and not is_eye and not is_gill
 }

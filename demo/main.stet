@@ -2,36 +2,32 @@
 // prints a picture of all that as SVG.
 
 import markup
-import outline { Point, Position }
+import outline { Cleaned, Point, Position }
 import ./artwork
 
-const speck_layers = 3
+// The gap joins each of the tracer's dots to its neighbors, and no dust is larger than this size.
+const gap = artwork.dot_spacing
+const speck_size = 9
 const clear_space = 28.0
 
 fn main() {
   var points = artwork.trace_logo()
-  var shapes = List<Html>()
-
-  // With no picture to draw, this would be `outline.peel(edit points, speck_layers)`.
-  specks = outline.peel_while(edit points, layer => {
-    if shapes.size == speck_layers { return false }
-    shapes.push(polygon("layer", positions(layer)))
-    true
-  })
+  marks = [artwork.pupil]
+  Cleaned { specks, corners } = outline.clean(edit points, gap, speck_size, marks)
 
   edit logo = points[specks..]
-  corners = outline.hull(edit logo)
-  frame =
-    outline.tightest_rectangle(edit logo[..corners]) else panic("the logo outlasts its specks")
+  frame = outline.tightest_rectangle(edit logo[..corners]) else panic("the fish is no speck")
 
+  var shapes = List<Html>()
   shapes.push(polygon("clear-space", frame.corners(clear_space)))
   shapes.push(polygon("frame", frame.corners()))
   shapes.push(polygon("hull", positions(logo[..corners])))
+  shapes.push(dots("marks", marks))
   shapes.push(dots("logo", logo))
   shapes.push(dots("specks", points[..specks]))
 
   size = "{frame.width().to_fixed(0)} by {frame.height().to_fixed(0)}"
-  caption = "{specks} points peeled, {corners} corners, {size}, tilted {frame.tilt().to_degrees().to_fixed(1)} degrees"
+  caption = "{specks} points of dust, {corners} corners, {size}, tilted {frame.tilt().to_degrees().to_fixed(1)} degrees"
   Console.print(picture(shapes, caption).text())
 }
 

@@ -29,6 +29,7 @@ END
   out/main
 }
 
+clean='_ = outline.clean(edit points, 1, 9, [Point { x: 0, y: 0 }])'
 hull='_ = outline.hull(edit points)'
 peel='_ = outline.peel(edit points, 3)'
 rectangle='_ = outline.tightest_rectangle(edit points).map(frame => frame.corners(1.0))'
@@ -41,5 +42,5 @@ closure_with_effects='var shown = List<List<Point>>()
     shown.size < 3
   })'
 
-for call in "$hull" "$peel" "$rectangle" "$closure_with_effects"; do release "$call"; done
-release "$hull" "$peel" "$rectangle" "$pure_closure" "$closure_with_effects"
+for call in "$clean" "$hull" "$peel" "$rectangle" "$closure_with_effects"; do release "$call"; done
+release "$clean" "$hull" "$peel" "$rectangle" "$pure_closure" "$closure_with_effects"

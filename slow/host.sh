@@ -1,6 +1,6 @@
 #!/bin/sh
-# Wraps the package in a library for Python, and peels from a thread that has the usual 8 MiB of
-# stack. Such a library keeps as much again in reserve as its deepest call takes.
+# Wraps the package in a library for Python, and peels and cleans from a thread that has the usual
+# 8 MiB of stack. Such a library keeps as much again in reserve as its deepest call takes.
 set -eu
 
 if ! python3 -c 'import sys; sys.exit(sys.version_info < (3, 11))' 2> /dev/null; then
@@ -29,6 +29,11 @@ export fn peel_by_hulls(xs: [i32], ys: [i32], layers: u8) -> Int {
   for _ in 0..layers { peeled += outline.hull(edit points[peeled..]) }
   peeled
 }
+
+export fn count_dust(xs: [i32], ys: [i32], gap: u32) -> Int {
+  var points = List.filled_by(xs.size, at => Point { x: xs[at], y: ys[at] })
+  outline.clean(edit points, gap, 9).specks
+}
 END
 stet build --lib python badge.stet -o wheel
 python3 -m zipfile -e wheel/*.whl unpacked
@@ -46,4 +51,5 @@ with ThreadPoolExecutor(1) as thread:
         ys = [round(1e6 * math.sin(math.tau * at / size)) for at in range(size)]
         peeled = thread.submit(stet_badge.peel, xs, ys, 5).result()
         assert peeled == thread.submit(stet_badge.peel_by_hulls, xs, ys, 5).result(), size
+        assert thread.submit(stet_badge.count_dust, xs + [0], ys + [0], 70_000).result() == 1, size
 END

@@ -15,7 +15,7 @@ stet release
 
 out/main > "$folder/printed"
 diff - "$folder/printed" << END
-4 specks, 4 corners
+3 points of dust, 4 corners
 100 by 50
 36.9 degrees
 -1, -7
