@@ -1,7 +1,8 @@
 # Notes
 
 ## Open questions
-None.
+- **May one move carry many points through the working space?** Here it may, as a swap carries one through a register, provided that nothing can stop the move halfway. Peeling has two such moves: one brings its corners to the front, and one reorders a stretch. At all other times every point is in the array. Doing them by swaps alone would slow peeling, and the ticket keeps its speed.
+- **Does the 4 MB hold for development builds?** Here it's for optimized builds, which are what ships. A development build's frames take about 0.8 MB more, which brings peeling to 4.7 MB and cleaning to 4.1 MB.
 
 ## Rules that must always hold
 1. No point lies outside the reported hull, as judged by exact integer arithmetic.

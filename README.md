@@ -70,7 +70,7 @@ A hull is found in four steps, and takes O(n log n) time at worst.
 3. The rest are partitioned around extreme points (core/partition.stet).
 4. A part that's already in order is scanned. One that's tiny, or that doesn't shrink fast enough, is sorted first (core/scan.stet).
 
-Layers are peeled in batches of up to 64 (core/batch.stet). A batch sweeps once, behind a fence that it guesses from a sample and checks afterward (core/fence.stet). For each layer it then thins only the parts of the array that have lost a point (core/pool.stet), and mostly only their outermost points (core/shortlist.stet). Where that doesn't apply, as for a layer of over 72,000 corners, each layer costs another hull. So peeling every layer off points that are all in line, or all duplicates, takes quadratic time: about 2 s for 40,000 of them. Limit the layers if you don't control the input.
+Layers are peeled in batches of up to 64 (core/batch.stet). A batch sweeps once, behind a fence that it guesses from a sample and checks afterward (core/fence.stet). For each layer it then thins only the parts of the array that have lost a point (core/pool.stet), and mostly only their outermost points (core/shortlist.stet). Its corners stay where they are until many can be moved at once (core/taken.stet). Where that doesn't apply, as for a layer of over 72,000 corners, each layer costs another hull. So peeling every layer off points that are all in line, or all duplicates, takes quadratic time: about 2 s for 40,000 of them. Limit the layers if you don't control the input.
 
 bench/batch.stet gave about these times for a logo tool's batch, on one core of a Xeon server with AVX-512. With only AVX2, it takes about a quarter longer.
 
@@ -92,7 +92,7 @@ bench/main.stet gave these for ten million points:
 
 ## What's proved, and what's tested
 These are proved in exact arithmetic, for arrays of any size and coordinates anywhere in `i32`, of the tuned code itself:
-- **No point is lost.** Every call leaves the array with exactly the points that it had, duplicates included. For `peel_while`, that holds whatever `should_peel` answers, and if it fails.
+- **No point is lost.** Every call leaves the array with exactly the points that it had, duplicates included. For `peel_while`, that holds whatever `should_peel` answers, and if it fails. The array is whole while each layer is being found, too, and the two moves that carry points through peeling's working space always finish, with no panic.
 - **The hull is right.** No point is outside it. Its corners run counterclockwise from the lowest leftmost, with no duplicates and none in the middle of an edge.
 - **Each layer is the hull of what was left.** `peel` takes as many as you ask for, unless the points run out. `peel_while` asks about each layer in turn, and returns the count of the points in those that were accepted before the first refusal. The refused layer comes next in the array.
 - **The rectangle is the tightest.** It holds every point, each of its sides touches one, and no rectangle that holds them has less area. There's one unless there are no points, and `contains` is exact. A rectangle that's made from only the hull's corners still holds all the points.

@@ -20,6 +20,10 @@ pub fn arrange(edit points: [Point], center: Point, edit room: [Tagged]) {
   require points.size <= room.size, points.size <= u32.max_value()
   claim is_permutation(points, old points)
 
+  // Nothing can stop it while some of the points are only in the room.
+  claim never panics
+  claim terminates
+
   spec items = tagged(points, center)
   edit dealt = room[..points.size]
   var lows = [u32(0); digit_count], highs = [u32(0); digit_count]

@@ -1,8 +1,9 @@
 // Peels layers off points that are roughly in order, without spoiling that order.
 //
 // For each layer, the points that survive thinning are copied to a pool, and the hull is found
-// there. Its corners wait in the pool, and leave holes in the array, which are only closed when the
-// pool is full. Until then nothing moves. So a slab of the array that has lost no point isn't
+// there. Its corners wait where they are in the array, and are only moved to the front when the
+// pool is full of notes about them. Until then the array is only read, and a slab that has lost
+// corners is seen through a copy with holes in their places. So a slab that has lost no point isn't
 // thinned again, and one that has lost some only needs its shortlist thinned.
 
 part proofs/slabs, proofs/holes, proofs/pool
@@ -17,6 +18,7 @@ import ./partition
 import ./point { Located, Point, Tagged, points_of, rank }
 import ./polygon
 import ./reorder
+import ./taken { Lists, are_noted }
 import ./thin { Bench, Shortlist }
 
 const slab_size = thin.max_stretch
@@ -44,9 +46,16 @@ type Peeler {
   // A hole is a point at the center, and never enters the pool.
   center: Point,
   bench: Bench = Bench.new(),
+}
 
-  // The pool starts with this many corners, each of which has left a hole.
-  waiting: Size = 0,
+// The corners that are waiting to be moved. The pool starts with a note for each.
+type Waiting {
+  size: Size = 0,
+  lists: Lists = Lists.new(),
+  corners: ProofOnly<List<Point>> = proof_only([]),
+
+  // The points as the next layer sees them.
+  holed: ProofOnly<List<Point>>,
 }
 
 // Moves layers to the front, at most one for each of `sizes`, says there how many points each has,
@@ -85,6 +94,7 @@ fn peel_through(
   center: Point,
   edit sizes: [Int],
 ) -> Size {
+  require pool.size <= i32.max_value()
   proved require every slab in slabs { slab.is_fresh() }
   claim is_permutation(points, old points)
   claim result <= sizes.size
@@ -97,69 +107,57 @@ fn peel_through(
     arrange(edit points, center, edit pool)
   }
 
-  // The array as it was when it last had no holes.
-  spec var whole = points
+  var waiting = Waiting { holed: proof_only(points) }
   var start: Size = 0, done: Size = 0, last_pooled: Size = 0
+  proof starts_afresh(slabs, waiting, pool, points, center)
   while done < sizes.size {
-    decreases 2 * (sizes.size - done) + Int(peeler.waiting > 0)
-    invariant is_permutation(whole, old points)
-      and whole.size == points.size
-      and whole[..start] == points[..start]
-    invariant has_holes(points[start..], points_of(pool[..peeler.waiting]), whole[start..], center)
-    invariant describe(slabs, points[start..], center)
-    invariant has_peeled(points, start, pool[..peeler.waiting], sizes[..done])
+    decreases 2 * (sizes.size - done) + Int(waiting.size > 0)
+
+    // The array has all of its points while each layer is being found.
+    invariant is_permutation(points, old points) and start <= points.size
+    invariant waiting.is_in(pool, points[start..], center)
+      and describe(slabs, waiting.holed, center)
+    invariant has_peeled(points[..start], waiting, sizes[..done])
 
     spec (before, found) = (points, sizes[..done])
-    spec waiting = pool[..peeler.waiting]
-    has_room = peeler.waiting + last_pooled + last_pooled / 16 <= pool.size
-    pooled = if has_room or peeler.waiting == 0 {
-      peeler.fill(edit pool[peeler.waiting..], edit slabs, points[start..])
+    spec (earlier, notes) = (waiting, pool[..waiting.size])
+    has_room = waiting.size + last_pooled + last_pooled / 16 <= pool.size
+    pooled = if has_room or waiting.size == 0 {
+      peeler.fill(
+        edit pool[waiting.size..],
+        edit slabs,
+        points[start..],
+        waiting,
+        pool[..waiting.size],
+      )
     } else {
       none
     }
 
-    prove pool[..peeler.waiting] == waiting
+    prove pool[..waiting.size] == notes
     size = pooled else {
-      if peeler.waiting == 0 { break }
-      closed =
-        peeler.close_holes(edit slabs, edit points[start..], pool, proof_only(whole[start..]))
-      proof closing_keeps_layers(points, before, start, waiting, found)
-      spec whole = points
-      start += closed
-      proof starts_afresh(slabs, points[start..], pool[..0], center)
+      if waiting.size == 0 { break }
+      waiting.move_to_front(edit pool, edit points[start..], center)
+      proof moving_keeps_layers(points, before, start, waiting, found)
+      start += waiting.size
+      waiting = Waiting { holed: proof_only(points[start..]) }
+      for edit slab in slabs { (slab.listing, slab.count) = (:due, 0) }
+      proof starts_afresh(slabs, waiting, pool, points[start..], center)
       continue
     }
 
-    corners = peeler.take_layer(
-      edit pool[peeler.waiting..peeler.waiting + size],
-      edit slabs,
-      edit points[start..],
-      proof_only(points_of(waiting)),
-      proof_only(whole[start..]),
-    )
-    prove pool[..peeler.waiting] == waiting
+    corners =
+      peeler.take_layer(edit waiting, edit pool, size, edit slabs, proof_only(points[start..]))
     if corners == 0 { break }
 
-    prove points_of(pool[..peeler.waiting + corners])
-      == points_of(waiting) + points_of(pool[peeler.waiting..peeler.waiting + size])[..corners]
-    proof adds_a_layer(
-      points,
-      before,
-      start,
-      waiting,
-      pool[..peeler.waiting + corners],
-      points_of(pool[peeler.waiting..peeler.waiting + size])[..corners],
-      found,
-    )
-    peeler.waiting += corners
+    proof adds_a_layer(points[..start], waiting, earlier, corners, found)
     sizes[done] = corners
     (done, last_pooled) = (done + 1, size)
   }
 
-  spec (before, waiting) = (points, pool[..peeler.waiting])
-  _ = peeler.close_holes(edit slabs, edit points[start..], pool, proof_only(whole[start..]))
-  proof closing_keeps_layers(points, before, start, waiting, sizes[..done])
-  proof reorder.in_part(points, whole, start, points.size)
+  spec before = points
+  waiting.move_to_front(edit pool, edit points[start..], center)
+  proof moving_keeps_layers(points, before, start, waiting, sizes[..done])
   done
 }
 
@@ -174,34 +172,36 @@ fn arrange(edit points: [Point], center: Point, edit pool: [Tagged]) {
   }
 }
 
-// Moves the hull of what was pooled to its front, takes those corners out of the array, and counts
-// them. It takes none if they don't enclose the center.
+// Finds the hull of what was pooled, adds its corners to those that are waiting, and counts them.
+// It takes none if they don't enclose the center.
 fn Peeler.take_layer(
   self,
-  edit pooled: [Tagged],
+  edit waiting: Waiting,
+  edit pool: [Tagged],
+  size: Size,
   edit slabs: [Slab],
-  edit points: [Point],
-  waiting: ProofOnly<List<Point>>,
-  whole: ProofOnly<List<Point>>,
+  points: ProofOnly<List<Point>>,
 ) -> Size {
-  proved require describe(slabs, points, @center)
-    and is_filled(pooled, slabs, points, @center, points.size)
-  proved require has_holes(points, waiting, whole, @center)
-  claim result <= pooled.size and describe(slabs, points, @center)
-  claim has_holes(points, waiting + points_of(pooled)[..result], whole, @center)
-  claim if result == 0 {
-    points == old points
-  } else {
-    is_peeled(points_of(pooled)[..result], points, old points)
-  }
+  spec before = old waiting
+  require waiting.size + size <= pool.size <= i32.max_value()
+  proved require waiting.is_in(pool, points, @center) and points.size <= u32.max_value()
+  proved require describe(slabs, waiting.holed, @center)
+    and is_filled(pool[waiting.size..][..size], slabs, waiting.holed, @center, points.size)
+  claim waiting.is_in(pool, points, @center) and describe(slabs, waiting.holed, @center)
+  claim if result == 0 { waiting == before } else { waiting.has_layer_after(before, result) }
 
-  corners = pooled[..partition.hull(edit pooled)]
-  prove points_of(corners) == points_of(pooled)[..corners.size]
-  if not finish.encloses(corners, @center) { return 0 }
+  from = waiting.size
+  spec filled = pool[from..from + size]
+  corners = partition.hull(edit pool[from..from + size])
+  spec pooled = pool[from..from + size]
+  prove pool[..from] == (old pool)[..from]
+  prove points_of(pool[from..from + corners]) == points_of(pooled)[..corners]
+  if not finish.encloses(pool[from..from + corners], @center) { return 0 }
 
-  @take_out(edit slabs, edit points, corners, waiting, whole)
-  proof layer_is_right(pooled, old pooled, corners.size, old slabs, points, old points, @center)
-  corners.size
+  proof corners_are_pooled(pooled, filled, corners, slabs, waiting.holed, @center)
+  @take_out(edit waiting, edit pool[..from + corners], edit slabs, points)
+  proof layer_is_right(pooled, filled, corners, old slabs, waiting.holed, before.holed, @center)
+  corners
 }
 
 // Whether most of a few slabs have few survivors. A wobbly outline only thins well from a
@@ -225,38 +225,70 @@ fn seems_in_order(points: [Point], center: Point, edit bench: Bench) -> Bool {
 
 // Copies the survivors of every slab to the pool and counts them, or returns none if they don't
 // fit. Each is tagged with its slab's start plus its number.
-fn Peeler.fill(edit self, edit pool: [Tagged], edit slabs: [Slab], points: [Point]) -> Size? {
+fn Peeler.fill(
+  edit self,
+  edit pool: [Tagged],
+  edit slabs: [Slab],
+  points: [Point],
+  waiting: Waiting,
+  notes: [Tagged],
+) -> Size? {
+  spec holed = waiting.holed
   require points.size <= u32.max_value()
-  proved require describe(slabs, points, @center)
-  claim describe(slabs, points, @center)
+  proved require waiting.lists.are_of(notes)
+    and are_noted(notes, waiting.corners, points, holed, @center)
+  proved require describe(slabs, holed, @center)
+  claim describe(slabs, holed, @center)
   claim if result is some(size) {
-    size <= pool.size and is_filled(pool[..size], slabs, points, @center, points.size)
+    size <= pool.size and is_filled(pool[..size], slabs, holed, @center, points.size)
   }
 
-  var size: Size = 0
+  var size: Size = 0, room = [@center; slab_size]
   for start in 0..points.size by slab_size {
-    invariant size <= pool.size and describe(slabs, points, @center)
-    invariant is_filled(pool[..size], slabs, points, @center, min(start, points.size))
+    invariant size <= pool.size and describe(slabs, holed, @center)
+    invariant is_filled(pool[..size], slabs, holed, @center, min(start, points.size))
 
     index = start / slab_size
     if slabs.get(index + 1) is some(next) and next.count == 0 { next.list.prefetch_offsets() }
 
+    length = min(slab_size, points.size - start)
+    is_copied = (index >= slabs.size or slabs[index].reads_all())
+      and waiting.lists.copy_with_holes(
+        notes,
+        points,
+        u32(start),
+        @center,
+        edit room[..length],
+        waiting.corners,
+        waiting.holed,
+      )
+    in_slab = if is_copied { room[..length] } else { points[start..start + length] }
+
     spec (earlier, before) = (pool[..size], slabs)
-    in_slab = points[start..min(start + slab_size, points.size)]
-    prove start == index * slab_size and in_slab == stretch(points, index)
+    prove start == index * slab_size and stretch(holed, index) == holed[start..start + length]
+    prove shows(in_slab, stretch(holed, index), @center)
     added = if index < slabs.size {
-      @fill_from_slab(edit pool[size..], edit slabs[index], in_slab, start)
+      @fill_from_slab(
+        edit pool[size..],
+        edit slabs[index],
+        in_slab,
+        start,
+        proof_only(stretch(holed, index)),
+      )
     } else {
       @fill_by_thinning(edit pool[size..], in_slab, start)
     }
 
     count = try added
-    proof fills_one_more(earlier, pool[size..][..count], slabs, before, points, @center, index)
+    proof fills_one_more(earlier, pool[size..][..count], slabs, before, holed, @center, index)
     size += count
   }
 
   size
 }
+
+// Whether the next layer has to look at all of the slab's points, and so needs to see its holes.
+inline fn Slab.reads_all(self) -> Bool { @count == 0 and @listing is not :listed }
 
 inline fn Peeler.fill_from_slab(
   edit self,
@@ -264,14 +296,16 @@ inline fn Peeler.fill_from_slab(
   edit slab: Slab,
   points: [Point],
   start: Size,
+  holed: ProofOnly<List<Point>>,
 ) -> Size? {
   proved require points.size <= slab_size
     and start % slab_size == 0
     and start + points.size <= u32.max_value()
-  proved require slab.describes(points, @center)
-  claim slab.describes(points, @center)
+  proved require shows(points, holed, @center) and (not slab.reads_all() or points == holed)
+  proved require slab.describes(holed, @center)
+  claim slab.describes(holed, @center)
   claim if result is some(size) {
-    size <= pool.size and stand_for(pool[..size], slab.numbering(), points, start, @center)
+    size <= pool.size and stand_for(pool[..size], slab.numbering(), holed, start, @center)
   }
 
   if slab.count > 0 {
@@ -280,6 +314,7 @@ inline fn Peeler.fill_from_slab(
       slab.survivors[..slab.count],
       points,
       start,
+      holed,
       proof_only(@center),
     )
   }
@@ -291,14 +326,14 @@ inline fn Peeler.fill_from_slab(
 
   size = try if slab.listing is :listed {
     @bench.thin_listed(slab.list)
-    proof thin.survivors_cover(slab.list, points, @center, @bench.survivors())
-    slab.copy_out(edit pool, @bench.survivors(), points, start, proof_only(@center))
+    proof thin.survivors_cover(slab.list, holed, @center, @bench.survivors())
+    slab.copy_out(edit pool, @bench.survivors(), points, start, holed, proof_only(@center))
   } else {
     @fill_by_thinning(edit pool, points, start)
   }
 
   if size <= max_remembered {
-    slab.remember(pool[..size], proof_only(points), proof_only(start), proof_only(@center))
+    slab.remember(pool[..size], holed, proof_only(start), proof_only(@center))
   }
 
   size
@@ -329,21 +364,23 @@ inline fn Slab.copy_out(
   numbers: [i32],
   points: [Point],
   start: Size,
+  holed: ProofOnly<List<Point>>,
   center: ProofOnly<Point>,
 ) -> Size? {
   proved require @listing is :listed | :unlistable
-    and are_survivors(numbers, @numbering(), points, center)
-  proved require @listing is :unlistable or @list.is_of(points, center)
+    and are_survivors(numbers, @numbering(), holed, center)
+  proved require @listing is :unlistable or @list.is_of(holed, center)
+  proved require shows(points, holed, center)
   proved require points.size <= slab_size and start % slab_size == 0 and start <= u32.max_value()
   claim if result is some(size) {
-    size <= pool.size and stand_for(pool[..size], @numbering(), points, start, center)
+    size <= pool.size and stand_for(pool[..size], @numbering(), holed, start, center)
   }
 
   if numbers.size > pool.size { return none }
   for k, number in numbers {
     invariant every done in 0..k {
       pool[done].tag == start + numbers[done]
-        and numbered(@numbering(), points).get(numbers[done]) == pool[done].point()
+        and numbered(@numbering(), holed).get(numbers[done]) == pool[done].point()
     }
 
     point = if @listing is :listed { @list.point(number) } else { points[number] }
@@ -381,38 +418,56 @@ fn Peeler.fill_by_thinning(edit self, edit pool: [Tagged], points: [Point], star
   size
 }
 
+// Takes the corners that follow the notes out of their slabs, and turns them into notes too.
 fn Peeler.take_out(
   self,
+  edit waiting: Waiting,
+  edit pool: [Tagged],
   edit slabs: [Slab],
-  edit points: [Point],
-  corners: [Tagged],
-  waiting: ProofOnly<List<Point>>,
-  whole: ProofOnly<List<Point>>,
+  points: ProofOnly<List<Point>>,
 ) {
-  proved require describe(slabs, points, @center) and are_pooled(corners, slabs, points, @center)
-  proved require has_holes(points, waiting, whole, @center)
-  claim describe(slabs, points, @center)
-    and has_holes(points, waiting + points_of(corners), whole, @center)
-  claim every at in 0..points.size { points[at] == (old points)[at] or points[at] == @center }
+  spec before = old waiting
+  spec items = old pool
+  require waiting.size <= pool.size <= i32.max_value()
+  proved require waiting.is_in(pool, points, @center) and points.size <= u32.max_value()
+  proved require describe(slabs, waiting.holed, @center)
+    and are_pooled(pool[waiting.size..], slabs, waiting.holed, @center)
+  claim waiting.is_in(pool, points, @center) and describe(slabs, waiting.holed, @center)
+  claim waiting.size == pool.size
+    and waiting.corners == before.corners + points_of(items[before.size..])
+  claim shows(before.holed, waiting.holed, @center)
 
-  for k, corner in corners {
-    invariant has_holes(points, waiting + points_of(corners)[..k], whole, @center)
+  from = waiting.size
+  spec var corners = before.corners
+  spec var holed = before.holed
+  for k in from..pool.size {
+    invariant pool[..from] == items[..from] and pool[k..] == items[k..]
+    invariant corners == before.corners + points_of(items[from..k])
+    invariant describe(slabs, holed, @center) and are_pooled(items[k..], slabs, holed, @center)
+    invariant has_holes(holed, corners, points, @center) and shows(before.holed, holed, @center)
+    invariant are_noted(pool[..k], corners, points, holed, @center)
 
-    if corners.get(k + corners_ahead) is some(ahead)
+    if pool.get(k + corners_ahead) is some(ahead)
         and slabs.get(ahead.tag / slab_size) is some(later) {
       later.list.prefetch(ahead.tag % slab_size)
     }
 
-    spec before = slabs
-    proof pooled_is_there(corners[k..], slabs, points, @center)
-    (index, number) = (Int(corner.tag) / slab_size, Int(corner.tag) % slab_size)
+    spec (earlier, notes) = (slabs, pool[..k])
+    proof pooled_is_there(items[k..], slabs, holed, @center)
+    (index, number) = (Int(pool[k].tag) / slab_size, Int(pool[k].tag) % slab_size)
     at = index * slab_size + if index < slabs.size { slabs[index].take_out(number) } else { number }
-    proof takes_one_out(corners[k..], slabs, before, points, @center)
+    proof takes_one_out(items[k..], slabs, earlier, holed, @center)
 
-    // A prefetch doesn't wait its turn as a store does.
-    points.prefetch(at)
-    points[at] = @center
+    pool[k].tag = u32(at)
+    proof notes_one_more(pool[..k + 1], notes, corners, points, holed, @center, at)
+    spec corners = corners + [holed[at]]
+    spec holed = holed.with_item_at(at, @center)
   }
+
+  waiting.lists.add(edit pool, from)
+  waiting.size = pool.size
+  waiting.corners = proof_only(corners)
+  waiting.holed = proof_only(holed)
 }
 
 // Forgets a point, and returns its place in the slab.
@@ -427,34 +482,27 @@ inline fn Slab.take_out(edit self, number: Size) -> Size {
   place
 }
 
-// Puts the corners that are waiting at the front of the array, and counts them.
-fn Peeler.close_holes(
-  edit self,
-  edit slabs: [Slab],
-  edit points: [Point],
-  pool: [Tagged],
-  whole: ProofOnly<List<Point>>,
-) -> Size {
-  require @waiting <= pool.size
-  proved require has_holes(points, points_of(pool[..@waiting]), whole, @center)
-  claim result == old @waiting and result <= points.size and @waiting == 0
-  claim is_permutation(points, whole) and points[..result] == points_of(pool[..result])
-  claim every point in points[result..] { (old points).has(point) }
-  claim result == 0 or every slab in slabs { slab.is_fresh() }
+// Moves the corners to the front of the array, and keeps the other points in order. The corners
+// pass through the pool as a swap's item passes through a register, and nothing can stop that
+// halfway.
+fn Waiting.move_to_front(self, edit pool: [Tagged], edit points: [Point], center: Point) {
+  require @size <= pool.size
+  proved require @is_in(pool, points, center)
+  claim is_permutation(points, old points)
+  claim @size <= points.size and points[..@size] == @corners
+  claim every point in points[@size..] { @holed.has(point) }
+  claim never panics
+  claim terminates
 
-  corners = @waiting
-  proof holes_are_there(points, points_of(pool[..corners]), whole, @center)
-  if corners == 0 { return 0 }
+  proof holes_are_there(@holed, @corners, points, center)
+  if @size == 0 { return }
 
   // Some of the points may really have been at the center.
-  gap = shift_others_back(edit points, @center)
-  points[corners..gap].fill(@center)
-  for at, corner in pool[..corners] { points[at] = corner.point() }
-  proof holes_close(points, old points, points_of(pool[..corners]), whole, @center, gap)
-
-  for edit slab in slabs { (slab.listing, slab.count) = (:due, 0) }
-  @waiting = 0
-  corners
+  taken.lift(edit pool[..@size], edit points, center, @corners, @holed)
+  gap = shift_others_back(edit points, center)
+  points[@size..gap].fill(center)
+  for at, corner in pool[..@size] { points[at] = corner.point() }
+  proof holes_close(points, @holed, @corners, old points, center, gap)
 }
 
 // Moves the points that aren't holes to the back, in order, and returns where they start.

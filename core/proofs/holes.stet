@@ -1,5 +1,5 @@
-// Why peeling loses no point: each hole was made where a waiting corner was, and closing the holes
-// puts those corners back.
+// Why peeling loses no point: each hole stands for a waiting corner, and moving those to the front
+// closes the holes.
 
 part of pool
 
@@ -15,9 +15,50 @@ spec fn has_holes(points: [Point], waiting: [Point], whole: [Point], center: Poi
   }
 }
 
-proof fn starts_afresh(slabs: [Slab], points: [Point], waiting: [Tagged], center: Point) {
-  require waiting.size == 0, every slab in slabs { slab.is_fresh() }
-  claim describe(slabs, points, center) and has_holes(points, points_of(waiting), points, center)
+// Whether the points are right wherever there's no hole.
+spec fn shows(points: [Point], holed: [Point], center: Point) -> Bool {
+  points.size == holed.size
+    and every at in 0..points.size { holed[at] == points[at] or holed[at] == center }
+}
+
+// Whether the pool starts with notes of where the corners are among the points.
+spec fn Waiting.is_in(self, pool: [Tagged], points: [Point], center: Point) -> Bool {
+  @size <= pool.size
+    and @lists.are_of(pool[..@size])
+    and are_noted(pool[..@size], @corners, points, @holed, center)
+    and has_holes(@holed, @corners, points, center)
+}
+
+proof fn starts_afresh(
+  slabs: [Slab],
+  waiting: Waiting,
+  pool: [Tagged],
+  points: [Point],
+  center: Point,
+) {
+  require waiting.size == 0, waiting.corners.size == 0, waiting.holed == points
+  require waiting.lists.are_of([]), every slab in slabs { slab.is_fresh() }
+  claim describe(slabs, points, center) and waiting.is_in(pool, points, center)
+
+  prove pool[..0] == []
+}
+
+proof fn notes_one_more(
+  notes: [Tagged],
+  earlier: [Tagged],
+  corners: [Point],
+  points: [Point],
+  holed: [Point],
+  center: Point,
+  at: Int,
+) {
+  require are_noted(earlier, corners, points, holed, center),
+    has_holes(holed, corners, points, center)
+  require notes.size == earlier.size + 1, every k in 0..earlier.size { notes[k] == earlier[k] }
+  require notes[earlier.size].tag == at, 0 <= at < holed.size, holed[at] != center
+
+  spec (more, next) = (corners + [holed[at]], holed.with_item_at(at, center))
+  claim are_noted(notes, more, points, next, center) and has_holes(next, more, points, center)
 }
 
 spec fn place_in(number: Int, numbering: Shortlist?) -> Int {
@@ -38,6 +79,19 @@ spec fn are_pooled(items: [Tagged], slabs: [Slab], points: [Point], center: Poin
     and every later in 0..items.size {
       every earlier in 0..later { items[earlier].point() != items[later].point() }
     }
+}
+
+proof fn corners_are_pooled(
+  pooled: [Tagged],
+  filled: [Tagged],
+  size: Int,
+  slabs: [Slab],
+  points: [Point],
+  center: Point,
+) {
+  require is_filled(filled, slabs, points, center, points.size), is_permutation(pooled, filled)
+  require 0 <= size <= pooled.size, polygon.starts_with_hull(points_of(pooled), size)
+  claim are_pooled(pooled[..size], slabs, points, center)
 }
 
 proof fn copy_is_there(item: Tagged, slabs: [Slab], points: [Point], center: Point) {

@@ -2,18 +2,18 @@
 
 part of pool
 
-// The array with the corners that are waiting put in. The holes are still there too, but they're at
-// the center, and so are inside every layer.
-spec fn view(points: [Point], start: Int, waiting: [Tagged]) -> [Point] {
-  require 0 <= start <= points.size
-
-  points[..start] + points_of(waiting) + points[start..]
+// Whether the front and the waiting corners are these layers. The holes come after them, but
+// they're at the center, and so are inside every layer.
+spec fn has_peeled(front: [Point], waiting: Waiting, sizes: [Int]) -> Bool {
+  sizes.sum() == front.size + waiting.corners.size
+    and starts_with_layers(front + waiting.corners + waiting.holed, sizes)
 }
 
-spec fn has_peeled(points: [Point], start: Int, waiting: [Tagged], sizes: [Int]) -> Bool {
-  0 <= start <= points.size
-    and sizes.sum() == start + waiting.size
-    and starts_with_layers(view(points, start, waiting), sizes)
+spec fn Waiting.has_layer_after(self, before: Waiting, size: Int) -> Bool {
+  0 <= size
+    and @corners.size == before.corners.size + size
+    and @corners[..before.corners.size] == before.corners
+    and is_peeled(@corners[before.corners.size..], @holed, before.holed)
 }
 
 // Whether the layer is the hull of itself and the rest, and nothing has been added beyond it.
@@ -48,42 +48,37 @@ proof fn layer_is_right(
   }
 }
 
-proof fn adds_a_layer(
-  points: [Point],
-  before: [Point],
-  start: Int,
-  waiting: [Tagged],
-  more: [Tagged],
-  layer: [Point],
-  sizes: [Int],
-) {
-  require has_peeled(before, start, waiting, sizes),
-    points.size == before.size,
-    points[..start] == before[..start]
-  require points_of(more) == points_of(waiting) + layer,
-    is_peeled(layer, points[start..], before[start..])
-  claim has_peeled(points, start, more, sizes + [layer.size])
+proof fn adds_a_layer(front: [Point], waiting: Waiting, before: Waiting, size: Int, sizes: [Int]) {
+  require has_peeled(front, before, sizes), waiting.has_layer_after(before, size)
+  claim has_peeled(front, waiting, sizes + [size])
 
-  layers.follow(view(points, start, more), view(before, start, waiting), sizes, [layer.size])
+  (now, earlier) = (front + waiting.corners + waiting.holed, front + before.corners + before.holed)
+  prove now[sizes.sum()..] == waiting.corners[before.corners.size..] + waiting.holed
+  prove earlier[sizes.sum()..] == before.holed
+  layers.one(now[sizes.sum()..], size)
+  layers.follow(now, earlier, sizes, [size])
 }
 
-proof fn closing_keeps_layers(
+proof fn moving_keeps_layers(
   points: [Point],
   before: [Point],
   start: Int,
-  waiting: [Tagged],
+  waiting: Waiting,
   sizes: [Int],
 ) {
-  spec end = start + waiting.size
+  spec end = start + waiting.corners.size
 
-  require has_peeled(before, start, waiting, sizes),
-    end <= points.size,
-    points[..start] == before[..start]
-  require points[start..][..waiting.size] == points_of(waiting)
-  require every point in points[start..][waiting.size..] { before[start..].has(point) }
+  require 0 <= start, end <= points.size, points.size == before.size
+  require has_peeled(before[..start], waiting, sizes), points[..start] == before[..start]
+  require is_permutation(points[start..], before[start..])
+  require points[start..][..waiting.corners.size] == waiting.corners
+  require every point in points[start..][waiting.corners.size..] { waiting.holed.has(point) }
 
-  claim starts_with_layers(points, sizes) and has_peeled(points, end, waiting[..0], sizes)
+  claim starts_with_layers(points, sizes) and sizes.sum() == end and is_permutation(points, before)
 
-  earlier = view(before, start, waiting)
+  reorder.in_part(points, before, start, points.size)
+  earlier = before[..start] + waiting.corners + waiting.holed
+  prove earlier[end..] == waiting.holed and earlier[..end] == points[..end]
+  cover.covers_members(waiting.holed, points[end..])
   layers.follow(points, earlier, sizes, [])
 }

@@ -1,0 +1,175 @@
+// Keeps track of the corners that peeling has taken, while they're still where they were.
+//
+// Each has a note in the pool, whose tag is its position. The notes of a slab are linked, so that
+// a copy of the slab can be given holes, which hide those corners from the next layers. A note has
+// no room for that link, so it takes the place of the x, which the array still has.
+
+import ./point { Point, Tagged, points_of }
+import ./thin
+
+const slab_size = thin.max_stretch
+
+// A longer array's slabs share these lists.
+const list_count = 1024
+
+const notes_ahead = 64
+
+// A link is one more than a note's position in the pool, or 0 for none.
+pub type Lists { latest: [i32; list_count] = [0; list_count] }
+
+pub fn Lists.new() -> Lists {
+  claim result.are_of([])
+
+  Lists {}
+}
+
+// Whether the notes say where some corners are among the points, and `holed` has the center there.
+pub spec fn are_noted(
+  notes: [Tagged],
+  corners: [Point],
+  points: [Point],
+  holed: [Point],
+  center: Point,
+) -> Bool {
+  notes.size == corners.size
+    and holed.size == points.size
+    and (every k, note in notes {
+      note.tag < points.size and points[note.tag] == corners[k] and holed[note.tag] == center
+    })
+    and (every later in 0..notes.size {
+      every earlier in 0..later { notes[earlier].tag != notes[later].tag }
+    })
+    and every at in 0..points.size {
+      holed[at] == points[at] or any k in 0..notes.size { notes[k].tag == at }
+    }
+}
+
+// Whether following a list's links visits just its notes, from the latest back.
+pub spec fn Lists.are_of(self, notes: [Tagged]) -> Bool {
+  opaque
+
+  (every list in 0..list_count { is_link(@latest[list], notes, notes.size, list) })
+    and every k, note in notes { is_link(note.x, notes, k, list_of(note.tag)) }
+}
+
+// Whether a link is to a list's last note before `end`.
+spec fn is_link(link: Int, notes: [Tagged], end: Int, list: Int) -> Bool {
+  0 <= link <= end <= notes.size
+    and (link == 0 or list_of(notes[link - 1].tag) == list)
+    and every k in link..end { list_of(notes[k].tag) != list }
+}
+
+// Whether the room has a copy of the slab at `start`, with the holes of the notes from some place
+// on.
+spec fn has_holes_from(
+  room: [Point],
+  notes: [Tagged],
+  from: Int,
+  points: [Point],
+  start: Int,
+  center: Point,
+) -> Bool {
+  0 <= start <= start + room.size <= points.size
+    and 0 <= from
+    and (every k in from..notes.size {
+      if start <= notes[k].tag < start + room.size { room[notes[k].tag - start] == center }
+    })
+    and every place in 0..room.size {
+      room[place] == points[start + place]
+        or any k in 0..notes.size { notes[k].tag == start + place and room[place] == center }
+    }
+}
+
+inline fn list_of(position: u32) -> Size { position / slab_size % list_count }
+
+// Links the notes from some place on.
+pub fn Lists.add(edit self, edit notes: [Tagged], from: Size) {
+  require from <= notes.size <= i32.max_value()
+  proved require @are_of(notes[..from])
+  claim @are_of(notes) and every k, note in notes { note.tag == (old notes)[k].tag }
+
+  for k in from..notes.size {
+    invariant @are_of(notes[..k])
+
+    list = list_of(notes[k].tag)
+    notes[k].x = @latest[list]
+    @latest[list] = i32(k + 1)
+  }
+}
+
+// Copies the slab at `start` to the room and makes its holes there, unless it has none.
+pub fn Lists.copy_with_holes(
+  self,
+  notes: [Tagged],
+  points: [Point],
+  start: u32,
+  center: Point,
+  edit room: [Point],
+  corners: ProofOnly<List<Point>>,
+  holed: ProofOnly<List<Point>>,
+) -> Bool {
+  require start + room.size <= points.size
+  proved require start % slab_size == 0 and room.size <= slab_size
+  proved require @are_of(notes) and are_noted(notes, corners, points, holed, center)
+  claim holed[start..start + room.size]
+    == if result { room } else { points[start..start + room.size] }
+
+  var link = @latest[list_of(start)]
+  if link == 0 { return false }
+
+  room.copy_from(points[start..start + room.size])
+  while link > 0 {
+    decreases link
+    invariant link <= notes.size and has_holes_from(room, notes, link, points, start, center)
+    invariant link == 0 or (link > 0 and list_of(notes[link - 1].tag) == list_of(start))
+
+    // A layer's notes for one slab are mostly together, and stepping is quicker than a link.
+    var next = link
+    while next > 0 and start <= notes[next - 1].tag < start + room.size {
+      decreases next
+      invariant 0 <= next <= link and has_holes_from(room, notes, next, points, start, center)
+      invariant next == link or list_of(notes[next].tag) == list_of(start)
+
+      next -= 1
+      room[notes[next].tag - start] = center
+    }
+
+    link = notes[min(next, link - 1)].x
+  }
+
+  true
+}
+
+// Picks the corners up into their notes, and leaves the center in their places. It's the first
+// half of moving them, so the caller has to put them down again at once.
+pub fn lift(
+  edit notes: [Tagged],
+  edit points: [Point],
+  center: Point,
+  corners: ProofOnly<List<Point>>,
+  holed: ProofOnly<List<Point>>,
+) {
+  proved require are_noted(notes, corners, points, holed, center)
+  claim points == holed and points_of(notes) == corners
+
+  for k in 0..notes.size {
+    invariant every other, note in notes {
+      note.tag == (old notes)[other].tag
+        and if other < k {
+          note.point() == corners[other] and points[note.tag] == center
+        } else {
+          points[note.tag] == corners[other]
+        }
+    }
+
+    invariant every at in 0..points.size {
+      points[at] == (old points)[at] or points[at] == holed[at]
+    }
+
+    if notes.get(k + notes_ahead) is some(ahead) { points.prefetch(ahead.tag) }
+    at = notes[k].tag
+    notes[k].x = points[at].x
+    notes[k].y = points[at].y
+    points[at] = center
+  }
+}
