@@ -96,7 +96,6 @@ pub fn clean_harms_no_artwork(
   }
 
   found = outline.clean(edit points, gap, speck_size, marks)
-  proof permutation_has_same_items(points, old points)
   prove every speck in points[..found.specks] { speck_size > 0 and not scan.is_marked(speck) } by {
     pieces.joins_itself(scan, speck)
   }
@@ -127,7 +126,6 @@ pub fn clean_twice(edit points: [Point], gap: Gap, speck_size: SpeckSize, marks:
 
   spec scan = Scan { points, gap, speck_size, marks }
   first = outline.clean(edit points, gap, speck_size, marks)
-  proof permutation_has_same_items(points, scan.points)
 
   edit artwork = points[first.specks..]
   spec cleaned = Scan { points: artwork, gap, speck_size, marks }
@@ -136,8 +134,6 @@ pub fn clean_twice(edit points: [Point], gap: Gap, speck_size: SpeckSize, marks:
   }
 
   second = outline.clean(edit artwork, gap, speck_size, marks)
-  proof permutation_all(artwork, cleaned.points, point => not cleaned.is_speck(point))
-  prove artwork.is_empty() or not cleaned.is_speck(artwork[0])
   second.specks
 }
 
@@ -149,7 +145,6 @@ pub proof fn specks_ignore_order(scan: Scan, shuffled: [Point], point: Point) {
 
   claim other.is_speck(point) == scan.is_speck(point)
 
-  permutation_has_same_items(shuffled, scan.points)
   if not scan.is_speck(point) { pieces.stays_artwork(scan, other, point) }
   if not other.is_speck(point) { pieces.stays_artwork(other, scan, point) }
 }

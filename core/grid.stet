@@ -7,7 +7,6 @@
 part proofs/grid
 
 import ./point { ByRank, ByY, Point, rank }
-import ./reorder
 import ./rules { touch }
 import ./sort
 
@@ -88,15 +87,10 @@ pub fn arrange(edit points: [Point], gap: Gap) {
 
     top = band(points[start].y, gap) + gap
     var end = start + 1
-    while end < points.size and points[end].y <= top {
-      invariant start < end <= points.size and points[end - 1].y <= top
-
-      end += 1
-    }
+    while end < points.size and points[end].y <= top { end += 1 }
 
     spec before = points
     sort.by_key(edit points[start..end], ByRank {})
-    proof reorder.in_part(points, before, start, end)
     proof adds_a_row(points, before, start, end, gap)
     start = end
   }
@@ -113,12 +107,7 @@ pub fn cell_end(points: [Point], start: Size, gap: Gap) -> Size {
 
   (right, top) = (band(points[start].x, gap) + gap, band(points[start].y, gap) + gap)
   var end = start + 1
-  while end < points.size and points[end].x <= right and points[end].y <= top {
-    invariant start < end <= points.size
-    invariant every at in start..end { share_cell(points[at], points[start], gap) }
-
-    end += 1
-  }
+  while end < points.size and points[end].x <= right and points[end].y <= top { end += 1 }
 
   end
 }
@@ -151,6 +140,8 @@ pub fn next_touching(points: [Point], from: Size, cell: [Point], gap: Gap) -> Si
   var at = from
   while at < points.size and points[at].y <= top {
     decreases points.size - at
+
+    // Only whole cells are skipped, and none of their points touches this one.
     invariant from <= at <= points.size and is_start(points, at, gap)
     invariant every skipped in from..at { not is_near(points[skipped], cell, gap) }
 
@@ -177,7 +168,6 @@ inline fn seek(points: [Point], left: Border, bottom: Border, gap: Gap) -> Size 
   claim result <= points.size and is_start(points, result, gap)
   claim every at in 0..points.size { is_before(points[at], left, bottom, gap) == (at < result) }
 
-  proof before_comes_first(points, left, bottom, gap)
   points.partition_point(point => is_before(point, left, bottom, gap))
 }
 
@@ -190,7 +180,6 @@ inline fn cells_touch(a: [Point], b: [Point], gap: Gap) -> Bool {
   proved require is_cell(a, gap) and is_cell(b, gap)
   claim result == any point in b { is_near(point, a, gap) }
 
-  proof nearness_is_mutual(a, b, gap)
   if a[0].x <= b[0].x { reaches(a, b, gap) } else { reaches(b, a, gap) }
 }
 
@@ -209,9 +198,6 @@ fn reaches(left: [Point], right: [Point], gap: Gap) -> Bool {
     }
 
     while reached < right.size and right[reached].x <= point.x + gap {
-      invariant spans(right, reached, low, high)
-      invariant reached == 0 or right[reached - 1].x <= point.x + gap
-
       (low, high) = (min(low, right[reached].y), max(high, right[reached].y))
       reached += 1
     }
@@ -227,11 +213,7 @@ pub fn count_different(cell: [Point]) -> Size {
   claim result == without_repeats(cell).size
 
   var count: Size = 0
-  for at in 0..cell.size {
-    invariant count == without_repeats(cell[..at]).size
-
-    count += Int(at == 0 or cell[at - 1] != cell[at])
-  }
+  for at in 0..cell.size { count += Int(at == 0 or cell[at - 1] != cell[at]) }
 
   count
 }

@@ -88,6 +88,8 @@ proof fn chain_shares_verdict(scan: Scan, chain: Chain, first: Point, last: Poin
   if at == 0 { return }
   chain_shares_verdict(scan, chain, first, last, at - 1)
   speck_spreads(scan, chain.links[at - 1], chain.links[at])
+
+  // Touching goes both ways.
   speck_spreads(scan, chain.links[at], chain.links[at - 1])
 }
 
@@ -106,8 +108,6 @@ pub proof fn share_verdict(scan: Scan, first: Point, last: Point) {
 pub proof fn marked_is_artwork(scan: Scan, first: Point, marked: Point) {
   require scan.joins(first, marked), scan.is_marked(marked)
   claim not scan.is_speck(first)
-
-  share_verdict(scan, first, marked)
 }
 
 // Whether these are different points of one piece.
@@ -118,10 +118,6 @@ pub spec fn are_in_piece(scan: Scan, first: Point, members: [Point]) -> Bool {
 pub proof fn large_is_artwork(scan: Scan, first: Point, members: [Point]) {
   require are_in_piece(scan, first, members), members.size > scan.speck_size
   claim not scan.is_speck(first)
-
-  prove every member in members { scan.points.has(member) } by {
-    share_verdict(scan, first, member)
-  }
 
   prove every piece: Piece {
     if members.all(member => piece.members.has(member)) { piece.members.size >= members.size }
@@ -188,13 +184,5 @@ pub proof fn stays_artwork(scan: Scan, other: Scan, first: Point) {
     prove every at in 0..chain.links.size { other.points.has(chain.links[at]) } by {
       chain_shares_verdict(scan, chain, first, last, at)
     }
-
-    prove other.is_chain(chain, first, last)
-  }
-
-  prove every last in scan.points {
-    if scan.joins(first, last) { other.points.has(last) and other.joins(first, last) }
-  } by {
-    share_verdict(scan, first, last)
   }
 }

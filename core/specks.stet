@@ -13,7 +13,6 @@ part proofs/specks
 import ./grid { Gap, is_arranged, is_cell, is_near, is_start, precedes, share_cell }
 import ./pieces { are_in_piece, is_contained }
 import ./point { Point }
-import ./reorder
 import ./rules { Scan, touch }
 import ./verdicts { Block }
 
@@ -111,7 +110,6 @@ fn sift(
       scan,
     }
 
-    proof round_is_fair(round, points, kept, judged)
     size = round.judge(edit known)
     kept = keep_artwork(edit points, kept, judged, judged + size, known, gap, scan)
     judged += size
@@ -164,12 +162,13 @@ fn Round.search(self, first: Size, known: [Block], edit trail: Trail) -> Bool {
   (trail.size, trail.different) = (0, 0)
   trail.members = proof_only([])
   proof pieces.joins_itself(@scan, seed)
-  proof trail_starts_empty(trail, self, seed)
   if not @add_cell(first, @cell_at(first), edit trail, proof_only(seed)) { return false }
 
   var done: Size = 0
   while done < trail.size {
     decreases max_speck_size - done
+
+    // The trail is within the seed's piece, and has all that its first few cells touch.
     invariant done <= trail.size and trail.is_of(self, seed) and trail.members.has(seed)
     invariant trail.is_spread(self, done)
 
@@ -202,7 +201,6 @@ fn Round.spread(
   claim if result { @is_cell_contained(start, trail.members) } else { not @scan.is_speck(seed) }
 
   cell = @cell_at(start)
-  proof cell_is_joined(self, seed, start, cell)
   if grid.any_touches(@marks, cell, @gap) or grid.any_touches(@artwork, cell, @gap) {
     proof touches_artwork(self, seed, cell)
     return false
@@ -211,6 +209,8 @@ fn Round.spread(
   var at = grid.next_touching(@points, 0, cell, @gap)
   while at < @points.size {
     decreases @points.size - at
+
+    // The trail has every point so far that touches the cell.
     invariant is_start(@points, at, @gap) and @is_touching(at, cell)
     invariant trail.is_of(self, seed) and trail.extends(old trail)
     invariant @has_near(trail.members, cell, at)

@@ -8,9 +8,6 @@ spec fn is_border(coordinate: Int, gap: Gap) -> Bool { band_of(coordinate, gap) 
 proof fn bands_are_apart(a: Int, b: Int, gap: Gap) {
   about band_of(a, gap), band_of(b, gap)
   claim band_of(a, gap) <= band_of(b, gap) or band_of(a, gap) > band_of(b, gap) + gap
-
-  side = gap + 1
-  prove band_of(a, gap) == a.floor_div(side) * side and band_of(b, gap) == b.floor_div(side) * side
 }
 
 // Whether the points before `start` are whole rows that are arranged, and the rest are sorted by y.
@@ -39,20 +36,6 @@ proof fn adds_a_row(points: [Point], before: [Point], start: Int, end: Int, gap:
   require sort.is_sorted(points[start..end], ByRank {})
 
   claim has_rows(points, end, gap)
-
-  permutation_all(points[start..end], before[start..end], point => band_of(point.y, gap) == row)
-  prove every at in start..end { band_of(points[at].y, gap) == row }
-  prove every at in 0..start { band_of(points[at].y, gap) < row }
-  prove every at in end..points.size { band_of(points[at].y, gap) > row }
-}
-
-proof fn before_comes_first(points: [Point], left: Border, bottom: Border, gap: Gap) {
-  require is_arranged(points, gap), is_border(bottom, gap)
-  claim points.is_partitioned(point => is_before(point, left, bottom, gap))
-}
-
-proof fn nearness_is_mutual(a: [Point], b: [Point], gap: Gap) {
-  claim (any point in a { is_near(point, b, gap) }) == any point in b { is_near(point, a, gap) }
 }
 
 // Whether these are the lowest and the highest y of the first few points.

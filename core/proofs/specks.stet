@@ -49,16 +49,6 @@ spec fn Round.is_fair(self) -> Bool {
     }
 }
 
-proof fn round_is_fair(round: Round, points: [Point], kept: Int, judged: Int) {
-  require is_permutation(points, round.scan.points), is_sifted(points, kept, judged, round.scan)
-  require is_in_order(points, kept, judged, round.gap)
-  require are_settings(round.scan, round.gap, round.speck_size, round.marks)
-  require round.points == points[judged..], round.artwork == points[..kept]
-  claim round.is_fair()
-
-  permutation_has_same_items(points, round.scan.points)
-}
-
 spec fn are_right(known: [Block], points: [Point], scan: Scan) -> Bool {
   every at in 0..points.size { not verdicts.has(known, at, not scan.is_speck(points[at])) }
 }
@@ -90,8 +80,6 @@ proof fn cell_has_one_verdict(
 
   claim end <= limit and is_start(points, end, gap)
   claim every at in start..end { scan.is_speck(points[at]) == scan.is_speck(points[start]) } by {
-    pieces.joins_itself(scan, points[start])
-    pieces.joins_next(scan, points[start], points[start], points[at])
     pieces.share_verdict(scan, points[start], points[at])
   }
 }
@@ -167,11 +155,6 @@ spec fn Trail.is_spread(self, round: Round, done: Int) -> Bool {
   done <= @size and every k in 0..done { round.is_cell_contained(@starts[k], @members) }
 }
 
-proof fn trail_starts_empty(trail: Trail, round: Round, seed: Point) {
-  require trail.size == 0, trail.different == 0, trail.members.size == 0
-  claim trail.is_of(round, seed)
-}
-
 proof fn trail_is_joined(trail: Trail, round: Round, seed: Point) {
   require trail.is_of(round, seed)
   claim every k in 0..trail.size {
@@ -244,7 +227,6 @@ proof fn neighbor_is_joined(round: Round, seed: Point, cell: [Point], at: Int) {
       scan.joins(seed, round.points[at])
     }
   } by {
-    near_is_joined(scan, seed, cell, gap, point)
     pieces.joins_next(scan, seed, point, round.points[at])
   }
 
@@ -260,11 +242,6 @@ proof fn cell_is_new(trail: Trail, round: Round, seed: Point, start: Int, cell: 
   cell_is_joined(round, seed, start, cell)
   prove every k in 0..trail.size {
     not share_cell(round.points[trail.starts[k]], round.points[start], round.gap)
-  }
-
-  prove every member in trail.members { not share_cell(member, round.points[start], round.gap) }
-  prove every point in grid.without_repeats(cell) {
-    share_cell(point, round.points[start], round.gap)
   }
 }
 
@@ -310,9 +287,6 @@ proof fn cell_is_contained(round: Round, start: Int, cell: [Point], members: [Po
   require every mark in round.marks { not is_near(mark, cell, round.gap) }
   require every point in round.artwork { not is_near(point, cell, round.gap) }
   claim round.is_cell_contained(start, members)
-
-  permutation_has_same_items(round.marks, round.scan.marks)
-  prove every member in cell { is_contained(round.scan, member, members) }
 }
 
 proof fn spreads_one_more(trail: Trail, before: Trail, round: Round, seed: Point, done: Int) {
