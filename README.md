@@ -95,15 +95,16 @@ These are proved in exact arithmetic, for arrays of any size and coordinates any
 - **No point is lost.** Every call leaves the array with exactly the points that it had, duplicates included. For `peel_while`, that holds whatever `should_peel` answers, and if it fails. The array is whole while each layer is being found, too, and the two moves that carry points through peeling's working space always finish, with no panic.
 - **The hull is right.** No point is outside it. Its corners run counterclockwise from the lowest leftmost, with no duplicates and none in the middle of an edge.
 - **Each layer is the hull of what was left.** `peel` takes as many as you ask for, unless the points run out. `peel_while` asks about each layer in turn, and returns the count of the points in those that were accepted before the first refusal. The refused layer comes next in the array.
+- **Cleaning sets aside every point of every speck, and no other,** and what follows is the hull of the artwork, so no point of artwork is outside it. No piece is cut in two, nothing that touches a mark is set aside, and a speck size of 0 removes nothing. Which points are specks doesn't depend on their order, and cleaning the artwork again removes nothing.
 - **The rectangle is the tightest.** It holds every point, each of its sides touches one, and no rectangle that holds them has less area. There's one unless there are no points, and `contains` is exact. A rectangle that's made from only the hull's corners still holds all the points.
 - **Partitioning and sorting each go only O(log n) levels deep,** however the points are arranged.
-- **`hull`, `peel` and `tightest_rectangle` always end, and never allocate on the heap.** They can only panic by running out of stack.
+- **`clean`, `hull`, `peel` and `tightest_rectangle` always end, and never allocate on the heap.** They can only panic by running out of stack, or if `clean` refuses its settings.
 
 The claims are in outline.stet and proved.stet, and the definitions that they use are in core/rules.stet. The reasoning is in core/proofs/, and in the modules of core/ that have only lemmas.
 
 Where the proofs stop:
 - The rectangle is compared with those at every tilt whose slope is a fraction. That takes in the tilt of every edge, but not an irrational slope. None of those can be tighter, since the area changes continuously with the tilt, but that step isn't proved.
-- Where n has b binary digits, the limit is 3b + 9 levels of partitioning, and 16b + 130 of sorting. No proof counts the work that a level does, or the work of sweeping, thinning, peeling or the rectangle.
+- Where n has b binary digits, the limit is 3b + 9 levels of partitioning, and 16b + 130 of sorting. No proof counts the work that a level does, or the work of sweeping, thinning, peeling, cleaning or the rectangle.
 - A program that relies on the claims of `peel_while` proves them again for its own `should_peel`. That it ends, never allocates and doesn't panic is proved for just one `should_peel`, which can accept, refuse or fail, since yours could do any of those itself. That the answers and failures which it acts on are the closure's own is also proved for just that one.
 - The shortcuts are proved to be right whenever they're taken, but not to be taken. A change that disabled one would only show in the tests and benchmarks.
 - The proofs assume Stet's standard library, and that floats follow IEEE 754, since floats rule out some edges before the rest are measured exactly.
@@ -111,13 +112,16 @@ Where the proofs stop:
 Checked at run time:
 - The depth of the recursions in partitioning and sorting, against the stack that's left.
 - That `clear_space` is finite, and isn't negative.
+- That the gap, the speck size and the number of marks are in range.
 
 Only tested:
 - That a program that imports the package can be released. slow/importer.sh tries the example above, and slow/fresh_proofs.sh tries each call with no cache. The gate doesn't run slow/, so run those after any change to the code or its proofs, including `stet prove --prune`.
 - The floats that `tilt`, `width`, `height`, `area` and `corners` return. They're compared with the points themselves, at random tilts and places.
 - Which rectangle is chosen when several have the least area. It's compared with an exhaustive search in big integers.
-- That a hull takes at most 150 KB of stack, and peeling at most 4 MB. test/stack.sh measures an optimized build on up to four million points, and needs Linux. slow/host.sh peels from Python, on 8 MiB.
+- That a hull takes at most 150 KB of stack, cleaning 3.5 MB and peeling 4 MB. test/stack.sh measures an optimized build on up to four million points, and needs Linux. slow/host.sh cleans and peels from Python, on 8 MiB.
 - That the built vector code does what its source says. Two million points of each kind in the benchmark are compared with a textbook hull, and so is every layer of 3,000 drawings, some of them large, dusty or out of order, and of the lines, duplicates and other odd inputs in bench/awkward.stet. test/optimized.sh does that with and without AVX-512.
 - That no arrangement makes a hull or a rectangle take quadratic time. Two million points of each odd kind have a time limit.
+- That cleaning is quick. test/optimized/cleaning.stet has a time limit for a scan of five million points, and for a million of each odd kind, with narrow and wide gaps. It also compares the built code with a flood fill.
+- That shuffling the points leaves cleaning's corners the same. They're proved to be the artwork's hull in any order, but it isn't proved that there's only one such list.
 
-The times above are measured by hand, and no test holds them. That each level takes linear time, and so a hull O(n log n), rests on those measures, on that time limit and on reading the code.
+The times above are measured by hand, and no test holds them. That a hull and cleaning take O(n log n) time rests on those measures, on those time limits and on reading the code.
