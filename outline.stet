@@ -24,7 +24,8 @@ import ./core/specks
 pub type Point = point.Point
 
 // A rectangle at any tilt. It has `tilt`, `width`, `height`, `area` and `corners`, which are
-// rounded to floats, and `contains`, which is exact.
+// rounded to floats, `whole_corners`, which are rounded outward to points, and `contains`, which is
+// exact.
 pub type Rectangle = rectangle.Rectangle
 
 // A rectangle's corner, whose `x` and `y` are floats.

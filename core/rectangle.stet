@@ -5,6 +5,7 @@ part proofs/rectangle
 
 import cpu/simd512
 import ./cover
+import ./crop
 import ./measure { Vector, reach }
 import ./point { Point }
 import ./rules { Frame }
@@ -75,6 +76,29 @@ pub fn Rectangle.corners(self, clear_space: F64 = 0.0) -> [Position; 4] {
     @moved(@at(right, bottom), clear_space, -clear_space),
     @moved(@at(right, top), clear_space, clear_space),
     @moved(@at(left, top), -clear_space, clear_space),
+  ]
+}
+
+// The same corners as whole points, to crop along, or none if one wouldn't fit in a Point. Each is
+// rounded outward, by less than 2, so that the crop loses no point and none of the clear space.
+//
+// With no clear space, a corner that's already whole stays where it is. So do those of a level
+// rectangle whose clear space is a whole number.
+pub fn Rectangle.whole_corners(self, clear_space: F64 = 0.0) -> [Point; 4]? {
+  require clear_space >= 0.0, clear_space.is_finite()
+
+  if clear_space > crop.max_space { return none }
+
+  // How far each side is from the origin, in the direction that it faces.
+  margin = crop.margin(@direction, clear_space)
+  (left, right) = (margin - @along.low, margin + @along.high)
+  (bottom, top) = (margin - @across.low, margin + @across.high)
+  (x, y) = (@direction.x, @direction.y)
+  [
+    try crop.round_out(Direction { x: -x, y: -y }, left, bottom),
+    try crop.round_out(Direction { x: y, y: -x }, bottom, right),
+    try crop.round_out(Direction { x, y }, right, top),
+    try crop.round_out(Direction { x: -y, y: x }, top, left),
   ]
 }
 

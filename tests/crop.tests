@@ -1,0 +1,91 @@
+import sim
+import tasks
+import ../outline { Point, Rectangle }
+import ./plain
+import ./samples { high, low }
+
+fn frame_of(take points: List<Point>) -> Rectangle {
+  outline.tightest_rectangle(edit points) else panic("there are points")
+}
+
+fn crop(points: [Point], space: F64 = 0.0) -> List<(i32, i32)>? {
+  corners = try frame_of(points).whole_corners(space)
+  corners.map(corner => (corner.x, corner.y))
+}
+
+fn block() -> List<Point> {
+  List.filled_by(200, at => Point { x: i32(at % 20), y: i32(at / 20) })
+}
+
+fn expect_near(points: [Point], space: F64, exact: [(F64, F64)]) {
+  corners = crop(points, space) else panic("they're in range")
+  for at, (x, y) in corners {
+    expect (F64(x) - exact[at].0).hypot(F64(y) - exact[at].1) < 2.0
+  }
+}
+
+test "a level rectangle's corners stay where they are" {
+  expect crop(block()) == [(0, 0), (19, 0), (19, 9), (0, 9)]
+  expect crop(block(), 5.0) == [(-5, -5), (24, -5), (24, 14), (-5, 14)]
+}
+
+test "a tilted rectangle's whole corners stay where they are" {
+  points = samples.points([(20, 50), (50, 100), (0, 0), (-30, 40), (80, 60)])
+  expect crop(points) == [(0, 0), (80, 60), (50, 100), (-30, 40)]
+}
+
+test "a fraction of clear space is rounded up" {
+  expect_near(block(), 4.75, [(-4.75, -4.75), (23.75, -4.75), (23.75, 13.75), (-4.75, 13.75)])
+  expect crop(block(), each(4.0.nextafter(5.0), 4.25, 4.75)) == crop(block(), 5.0)
+  expect crop(block(), 5e-324) == crop(block(), 1.0)
+}
+
+test "a tilted rectangle has clear space" {
+  points = samples.points([(0, 0), (100, 10), (97, 40), (-3, 30)])
+  exact = [(-8.955, -10.945), (110.945, 1.045), (105.955, 50.945), (-13.945, 38.955)]
+  expect_near(points, 10.0, exact)
+}
+
+test "points with no area have a crop with none" {
+  expect crop(samples.points([(7, -3)])) == [(7, -3), (7, -3), (7, -3), (7, -3)]
+  expect crop(samples.points([(0, 0), (3, 1), (6, 2)])) == [(0, 0), (6, 2), (6, 2), (0, 0)]
+}
+
+test "the whole range fits, but not with any clear space" {
+  ends = [(low, low), (high, low), (high, high), (low, high)]
+  expect crop(samples.points(ends)) == copy ends[..]
+  expect crop(samples.points(ends), each(1.0, 1e-9)) is none
+}
+
+test "one side that's out of range leaves no answer" {
+  dot = samples.points([each((low + 1, 0), (high - 1, 0), (0, low + 1), (0, high - 1))])
+  expect crop(dot, 1.0) is not none
+  expect crop(dot, 2.0) is none
+}
+
+test "a tilted corner can be out of range though every point is in it" {
+  expect crop(samples.points([(low, low), (high, high), (0, 9)])) is none
+}
+
+test "the widest clear space that fits has an answer" {
+  dot = samples.points([(0, 0)])
+  expect crop(dot, F64(high)) == [(-high, -high), (high, -high), (high, high), (-high, high)]
+  expect crop(dot, F64(high) + each(0.5, 1.0, 1.5)) is none
+}
+
+test "a vast clear space has no answer, and isn't refused" {
+  expect crop(block(), each(1e12, F64.max_value())) is none
+}
+
+test "a negative, infinite or NaN clear space is refused, but not minus zero" {
+  expect crop(block(), -0.0) == crop(block())
+  space = each(-1.0, -5e-324, F64.infinity(), -F64.infinity(), F64.nan())
+  sim.allow_panics(1)
+  expect tasks.isolated(() => crop(block(), space)) fails _
+}
+
+test "a crop holds the points that the nearest whole corners would cut off" {
+  points = samples.points([(0, 0), (100, 10), (50, 9)])
+  corners = frame_of(points).whole_corners() else panic("they're in range")
+  expect points.all(point => plain.encloses(corners, point))
+}
