@@ -1,8 +1,9 @@
+import random
 import sim
 import tasks
 import ../outline { Point, Rectangle }
 import ./plain
-import ./samples { high, low }
+import ./samples { Grid, Shape, Step, high, low }
 
 fn frame_of(take points: List<Point>) -> Rectangle {
   outline.tightest_rectangle(edit points) else panic("there are points")
@@ -85,7 +86,83 @@ test "a negative, infinite or NaN clear space is refused, but not minus zero" {
 }
 
 test "a crop holds the points that the nearest whole corners would cut off" {
-  points = samples.points([(0, 0), (100, 10), (50, 9)])
+  points = samples.points([(0, 0), (100, 10), (45, 8)])
+  nearest = samples.points([(0, 0), (100, 10), (100, 13), (0, 3)])
+  for at, corner in frame_of(points).corners() {
+    expect corner.x.round() == F64(nearest[at].x) and corner.y.round() == F64(nearest[at].y)
+  }
+
+  expect not plain.encloses(nearest, points[2])
   corners = frame_of(points).whole_corners() else panic("they're in range")
   expect points.all(point => plain.encloses(corners, point))
+}
+
+fn expect_good_crop(points: [Point], space: F64) {
+  frame = frame_of(points)
+  floats = frame.corners(space)
+  corners = frame.whole_corners(space) else {
+    expect floats.any(corner => max(corner.x.abs(), corner.y.abs()) > F64(high - 2))
+    return
+  }
+
+  (x, y) = (i128(frame.direction.x), i128(frame.direction.y))
+  for at, corner in corners {
+    (along, across) = (x * corner.x + y * corner.y, x * corner.y - y * corner.x)
+    first = if at is 0 | 3 { frame.along.low - along } else { along - frame.along.high }
+    second = if at is 0 | 1 { frame.across.low - across } else { across - frame.across.high }
+    expect plain.is_just_outside(first, second, x * x + y * y, space)
+    expect (F64(corner.x) - floats[at].x).hypot(F64(corner.y) - floats[at].y) < 2.0
+  }
+
+  expect points.all(point => plain.encloses(corners, point))
+  if space == 0.0 {
+    for at, (along, across) in [
+      (frame.along.low, frame.across.low),
+      (frame.along.high, frame.across.low),
+      (frame.along.high, frame.across.high),
+      (frame.along.low, frame.across.high),
+    ] {
+      (exact_x, exact_y, norm) = (along * x - across * y, along * y + across * x, x * x + y * y)
+      if exact_x % norm == 0 and exact_y % norm == 0 {
+        expect corners[at].x == exact_x / norm and corners[at].y == exact_y / norm
+      }
+    }
+  }
+}
+
+// A short direction has the coarsest steps between whole points.
+test "thin triangles at every small tilt have a good crop" {
+  (x, y) = (each(1..7), each(-6..7))
+  for tip in samples.points([(0, 0), (1, 0), (0, 1), (2, -1), (1, 3)]) {
+    points = samples.points([(0, 0), (i32(5 * x), i32(5 * y))]) + [tip]
+    for space in [0.0, 1e-9, 0.2, 0.5, 0.707, 0.708, 1.0, 1.415, 5.0] {
+      expect_good_crop(points, space)
+    }
+  }
+}
+
+test "shapes have a good crop" (shape: Shape, seed: Int) {
+  var rng = random.new(seed)
+  for radius in samples.radii {
+    points = samples.scatter(shape, radius, 8, seed)
+    for most in [0.0, 3.0, 1e9] { expect_good_crop(points, most * rng.float()) }
+  }
+}
+
+test "any clear space has a good crop" (
+  grid: Grid,
+  first: (Step, Step),
+  rest: List<(Step, Step)>,
+  space: F64,
+) {
+  // The other clear spaces are refused, which is tested above.
+  if space.is_finite() {
+    expect_good_crop(samples.on_grid(grid, [first] + rest), space.abs())
+  }
+}
+
+test "a long direction keeps a wide clear space exactly" {
+  points = samples.points([(-1_000_000_000, -999_999_999), (1_000_000_001, 1_000_000_000), (0, 9)])
+  expect crop(points, 8e8) is not none
+  expect_good_crop(points, each(0.0, 0.001, 799_999_999.999))
 }

@@ -138,3 +138,21 @@ fn scaled_area(a: Fit, other: Fit) -> Integer {
     .mul(Integer.from_i128(a.across.1 - a.across.0))
     .mul(Integer.from_i128(i128(other.x) * other.x + i128(other.y) * other.y))
 }
+
+// Whether a point is on or beyond two sides that clear space has moved out, and less than 2 from
+// where they meet. `first` and `second` are how far it's beyond them before they move, times their
+// direction's length, and `norm` is the square of that length. This is exact for any float.
+pub fn is_just_outside(first: i128, second: i128, norm: i128, space: F64) -> Bool {
+  // Everything is scaled by the power of two that makes the clear space whole.
+  (fraction, exponent) = space.frexp()
+  shift = Size(53 - exponent)
+  s = Integer.from_float(fraction.ldexp(53)) else panic("it's finite")
+  (a, b) = (Integer.from_i128(first).shl(shift), Integer.from_i128(second).shl(shift))
+  n = Integer.from_i128(norm)
+  moved = s.pow(2).mul(n)
+  if [a, b].any(gap => gap.sign() < 0 or gap.pow(2).compare(moved) < 0) { return false }
+
+  // (a - s√n)² + (b - s√n)² < 4n, with the root taken to the right side and squared away.
+  left = a.pow(2).add(b.pow(2)).add(moved.mul_int(2)).sub(n.shl(2 * shift + 2))
+  left.sign() < 0 or left.pow(2).compare(a.add(b).pow(2).mul(moved).mul_int(4)) < 0
+}
