@@ -3,33 +3,56 @@
 //
 // Distances from the origin are multiplied by the direction's length, as they are in a rectangle.
 
+part proofs/crop
+
 import ./point { Point }
 import ./rectangle { Direction }
+import ./rules { Corner, Frame, Pixel, corner_of, is_at_most, is_under_two, pixel }
 
 // With more clear space than this, a rectangle is wider than the whole range of coordinates.
 pub const max_space = F64(1 << 31)
 
 // Clear space, in 256ths.
-type Steps = Int where 0 <= it <= 1 << 39
+pub type Steps = Int where 0 <= it <= 1 << 39
+
+// How far a side is from the origin, in the direction that it faces.
+pub type Reach = i128 where -(1 << 66) <= it <= 1 << 66
+
+pub fn steps_in(clear_space: F64) -> Steps {
+  proved require 0.0 <= clear_space <= max_space
+  claim result == rules.in_steps(clear_space)
+  claim if clear_space == 0.0 { result == 0 }
+
+  (clear_space * 256.0).ceil().to_int() else panic("the clear space is in range")
+}
 
 // How far a side has to move to leave some clear space. It's never too little.
-pub fn margin(direction: Direction, clear_space: F64) -> i128 {
-  proved require -direction.x < direction.y <= direction.x, 0.0 <= clear_space <= max_space
-
-  steps: Steps = (clear_space * 256.0).ceil().to_int() else panic("the clear space is in range")
+pub fn margin(direction: Direction, steps: Steps) -> i128 {
+  proved require -direction.x < direction.y <= direction.x
+  claim 0 <= result <= 1 << 65
+  claim is_margin(result, direction.x, direction.y, steps)
+  claim if steps == 0 { result == 0 }
+  claim if direction.y == 0 and steps % 256 == 0 { result == steps / 256 * direction.x }
 
   // The length is seldom whole, so it's scaled up to about 40 bits before it's rounded.
   scale = (1 << 40) / direction.x
+  proof scale_fits(direction.x, direction.y, scale)
   length = root_up(direction.dot(direction) * scale * scale)
-  (i128(steps) * length + 256 * scale - 1) / (256 * scale)
+  found = (i128(steps) * length + 256 * scale - 1) / (256 * scale)
+  proof margin_fits(direction.x, direction.y, steps, scale, length, found)
+  found
 }
 
 // The square root, rounded up.
 fn root_up(square: i128) -> Int {
   proved require 0 < square <= 1 << 82
+  claim 0 < result <= 1 << 41 and (result - 1) * (result - 1) < square <= result * result
 
   var low = 0, high = 1 << 41
   while high - low > 1 {
+    decreases high - low
+    invariant 0 <= low < high <= 1 << 41 and low * low < square <= high * high
+
     middle = (low + high) / 2
     if i128(middle) * middle < square { low = middle } else { high = middle }
   }
@@ -39,26 +62,54 @@ fn root_up(square: i128) -> Int {
 
 // Rounds the corner where two sides meet, or returns none if that point is out of range. The first
 // side faces `way`, and the second faces to the left of that.
-pub fn round_out(way: Direction, first: i128, second: i128) -> Point? {
-  proved require way.x != 0 or way.y != 0, first.abs() <= 1 << 66, second.abs() <= 1 << 66
+pub fn round_out(way: Direction, first: Reach, second: Reach) -> Point? {
+  spec corner = Corner { x: way.x, y: way.y, first, second }
+  proved require way.x != 0 or way.y != 0
+  claim if result is some(point) { is_rounded(corner, pixel(point)) }
+  claim if result is none { overflows(corner) }
+  claim every point: Point {
+    if corner.is_at(pixel(point)) { result == point }
+  }
+
+  (x, y) = wide_point(way, first, second)
+  spec to = Pixel { x, y }
+  prove is_rounded(corner, to)
+  Point { x: try i32.of(x), y: try i32.of(y) }
+}
+
+fn wide_point(way: Direction, first: Reach, second: Reach) -> (i128, i128) {
+  spec corner = Corner { x: way.x, y: way.y, first, second }
+  proved require way.x != 0 or way.y != 0
+  claim is_rounded(corner, Pixel { x: result.0, y: result.1 })
+  claim every to: Pixel {
+    if corner.is_at(to) { result.0 == to.x and result.1 == to.y }
+  }
 
   norm = way.dot(way)
   (x, y) = (first * way.x - second * way.y, first * way.y + second * way.x)
-  if x % norm == 0 and y % norm == 0 {
-    return Point { x: try i32.of(x / norm), y: try i32.of(y / norm) }
-  }
+  proof whole_stays(corner, x, y, norm)
+  if x % norm == 0 and y % norm == 0 { return (x / norm, y / norm) }
 
   // Taking the nearest point can lose half of |way.x| + |way.y|, so each side is first pushed out
   // by that. Whole points are at whole distances, so it can be pushed 7/8 less. This is in eighths.
   push = 4 * (way.x.abs() + way.y.abs()) - 7
-  Point {
-    x: try i32.of(nearest(8 * x + i128(push) * (way.x - way.y), 8 * norm)),
-    y: try i32.of(nearest(8 * y + i128(push) * (way.x + way.y), 8 * norm)),
-  }
+  (pushed_x, pushed_y) =
+    (8 * x + i128(push) * (way.x - way.y), 8 * y + i128(push) * (way.x + way.y))
+  found = (nearest(pushed_x, 8 * norm), nearest(pushed_y, 8 * norm))
+  proof nearest_is_rounded(
+    corner,
+    norm,
+    push,
+    Pixel { x: found.0, y: found.1 },
+    8 * norm * found.0 - pushed_x,
+    8 * norm * found.1 - pushed_y,
+  )
+  found
 }
 
 fn nearest(numerator: i128, denominator: i128) -> i128 {
   proved require denominator > 0
+  claim -denominator <= 2 * (result * denominator - numerator) <= denominator
 
   numerator.div_round(denominator, :half_even) else never
 }

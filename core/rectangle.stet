@@ -86,11 +86,32 @@ pub fn Rectangle.corners(self, clear_space: F64 = 0.0) -> [Position; 4] {
 // rectangle whose clear space is a whole number.
 pub fn Rectangle.whole_corners(self, clear_space: F64 = 0.0) -> [Point; 4]? {
   require clear_space >= 0.0, clear_space.is_finite()
+  spec frame = @frame()
+  spec steps = rules.in_steps(clear_space)
+  claim never allocates
+  claim terminates
+  claim never panics
+
+  // With a clear space of over 2^31, the rectangle is too wide for any four points.
+  claim if result is some(corners) {
+    clear_space <= 2_147_483_648.0 and frame.rounds_to(corners, steps)
+  }
+
+  claim if result is none {
+    clear_space > 2_147_483_648.0 or frame.rounds_out_of_range(steps)
+  }
+
+  claim if result is some(corners) and clear_space == 0.0 { frame.keeps_whole_corners(corners, 0) }
+  claim if result is some(corners) and frame.y == 0 and steps % 256 == 0 {
+    frame.keeps_whole_corners(corners, steps / 256 * frame.x)
+  }
 
   if clear_space > crop.max_space { return none }
 
+  margin = crop.margin(@direction, crop.steps_in(clear_space))
+  proof crop.keeps_the_rules(frame, margin, steps)
+
   // How far each side is from the origin, in the direction that it faces.
-  margin = crop.margin(@direction, clear_space)
   (left, right) = (margin - @along.low, margin + @along.high)
   (bottom, top) = (margin - @across.low, margin + @across.high)
   (x, y) = (@direction.x, @direction.y)

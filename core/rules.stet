@@ -105,6 +105,95 @@ pub spec fn Frame.is_tightest(self, points: [Point]) -> Bool {
   }
 }
 
+// Clear space in 256ths, rounded up. Multiplying a float by 256 is exact.
+pub spec fn in_steps(clear_space: F64) -> Int { (clear_space * 256.0).ceil().to_int() else 0 }
+
+// Whether these are its corners with some clear space, each rounded outward by less than 2.
+pub spec fn Frame.rounds_to(self, corners: [Point], steps: Int) -> Bool {
+  corners.size == 4
+    and every at in 0..4 { corner_of(self, at).rounds_to(pixel(corners[at]), steps) }
+}
+
+// Whether one of its corners can be rounded in that way to somewhere out of range.
+pub spec fn Frame.rounds_out_of_range(self, steps: Int) -> Bool {
+  any at in 0..4 {
+    any to: Pixel {
+      corner_of(self, at).rounds_to(to, steps) and not to.is_in_range()
+    }
+  }
+}
+
+// Whether these include, in its place, each corner that's whole once the sides have moved out.
+pub spec fn Frame.keeps_whole_corners(self, corners: [Point], margin: Int) -> Bool {
+  corners.size == 4 and every at in 0..4 {
+    every point: Point {
+      if corner_of(self, at).grown(margin).is_at(pixel(point)) { corners[at] == point }
+    }
+  }
+}
+
+// Where two of a frame's sides meet. The first faces the direction (x, y), and the second faces to
+// the left of that. Each one's place is measured the way that it faces.
+pub spec data Corner { x: Int, y: Int, first: Int, second: Int }
+
+// A whole point, which may be out of range.
+pub spec data Pixel { x: Int, y: Int }
+
+pub spec fn pixel(point: Point) -> Pixel { Pixel { x: point.x, y: point.y } }
+
+pub spec fn Pixel.is_in_range(self) -> Bool {
+  -(1 << 31) <= @x < 1 << 31 and -(1 << 31) <= @y < 1 << 31
+}
+
+// They run counterclockwise from the bottom left.
+pub spec fn corner_of(frame: Frame, at: Int) -> Corner {
+  Frame { x, y, left, right, bottom, top } = frame
+  match at {
+    0 => Corner { x: -x, y: -y, first: -left, second: -bottom }
+    1 => Corner { x: y, y: -x, first: -bottom, second: right }
+    2 => Corner { x, y, first: right, second: top }
+    else => Corner { x: -y, y: x, first: top, second: -left }
+  }
+}
+
+// How far a pixel is beyond a side, times the direction's length.
+pub spec fn Corner.past_first(self, to: Pixel) -> Int { @x * to.x + @y * to.y - @first }
+pub spec fn Corner.past_second(self, to: Pixel) -> Int { @x * to.y - @y * to.x - @second }
+
+pub spec fn Corner.is_at(self, to: Pixel) -> Bool { @past_first(to) == 0 and @past_second(to) == 0 }
+
+pub spec fn Corner.grown(self, margin: Int) -> Corner {
+  Corner { ..self, first: @first + margin, second: @second + margin }
+}
+
+// Whether a pixel is on or beyond both sides once they've moved out, and less than 2 from where
+// they then meet. That holds for every clear space that rounds up to this many 256ths. The exact
+// move is seldom a fraction, so the distance is taken after a shorter move, which only makes it
+// longer.
+pub spec fn Corner.rounds_to(self, to: Pixel, steps: Int) -> Bool {
+  opaque
+
+  (first, second, norm) = (256 * @past_first(to), 256 * @past_second(to), @x * @x + @y * @y)
+  first >= 0
+    and first * first >= steps * steps * norm
+    and second >= 0
+    and second * second >= steps * steps * norm
+    and any moved: i128 {
+      is_at_most(moved, max(steps - 1, 0), norm)
+        and is_under_two(first - moved, second - moved, norm)
+    }
+}
+
+// Whether a distance that's been multiplied by the root of `norm` is at most some steps.
+pub spec fn is_at_most(distance: Int, steps: Int, norm: Int) -> Bool {
+  distance >= 0 and distance * distance <= steps * steps * norm
+}
+
+// The same for an offset in 256ths, and whether it's shorter than 2.
+pub spec fn is_under_two(first: Int, second: Int, norm: Int) -> Bool {
+  first * first + second * second < 512 * 512 * norm
+}
+
 // Whether a point is in or on a convex polygon, which may be only a segment or a point.
 pub spec fn encloses(corners: [Point], point: Point) -> Bool {
   if corners.size == 0 { return false }
