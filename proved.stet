@@ -4,8 +4,9 @@ must be proved
 
 import ./core/cover { HalfPlane }
 import ./core/pieces
+import ./core/quarters
 import ./core/reorder
-import ./core/rules { encloses, is_hull, touch }
+import ./core/rules { encloses, is_hull, is_in_box, touch }
 import ./outline { Cleaned, Frame, Gap, Point, Rectangle, Scan, SpeckSize }
 
 // A frame that's made from only the hull's corners, as in README.md, cuts off no point at all.
@@ -40,6 +41,24 @@ proof fn stays_in(half: HalfPlane, corners: [Point], point: Point) {
   require cover.is_within(point, corners)
   require every corner in corners { half.x * corner.x + half.y * corner.y <= half.limit }
   claim half.x * point.x + half.y * point.y <= half.limit
+}
+
+// Cropping along the whole corners, as in README.md, cuts off no point. Each is on or to the left
+// of every edge, and since that says little of a crop with no area, it's in the corners' box too.
+pub fn crop_cuts_off_nothing(edit points: [Point], clear_space: F64) -> [Point; 4]? {
+  require clear_space >= 0.0, clear_space.is_finite()
+  claim if result is some(corners) {
+    every point in old points { encloses(corners, point) and is_in_box(corners, point) }
+  }
+
+  spec before = points
+  frame = try frame_from_corners(edit points)
+  corners = try frame.whole_corners(clear_space)
+  prove every point in before { encloses(corners, point) and is_in_box(corners, point) } by {
+    quarters.crop_holds(frame.frame(), corners, rules.in_steps(clear_space), point)
+  }
+
+  corners
 }
 
 // A `should_peel` may allocate, panic or hang. With one that doesn't, nor does `peel_while`. This

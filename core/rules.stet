@@ -206,6 +206,14 @@ pub spec fn encloses(corners: [Point], point: Point) -> Bool {
   }
 }
 
+// Whether a point is in or on the level rectangle around some corners.
+pub spec fn is_in_box(corners: [Point], point: Point) -> Bool {
+  (any corner in corners { corner.x <= point.x })
+    and (any corner in corners { corner.x >= point.x })
+    and (any corner in corners { corner.y <= point.y })
+    and any corner in corners { corner.y >= point.y }
+}
+
 spec fn has_no_duplicates(corners: [Point]) -> Bool {
   every i in 0..corners.size {
     every j in 0..i { corners[i] != corners[j] }
