@@ -1,6 +1,6 @@
 # outline
 
-A package that rearranges an array of integer points, in place, so that the corners of their convex hull come first. It can clean the dust off a scanned logo, peel off further layers, or find the tightest rectangle, which gives the logo's natural tilt and its clear space.
+A package that rearranges an array of integer points, in place, so that the corners of their convex hull come first. It can clean the dust off a scanned logo, peel off further layers, or find the tightest rectangle, which gives the logo's natural tilt, its clear space and the whole pixels to crop along.
 
 Add it to a program with `stet add DIR logo/outline`, where DIR is this folder. That program's first `stet release` takes a minute or so, since it proves many of the package's claims again.
 
@@ -25,7 +25,10 @@ fn main() {
   frame = outline.tightest_rectangle(edit logo[..found.corners]) else return
   Console.print("{frame.width()} by {frame.height()}")  // 100 by 50
   Console.print("{frame.tilt().to_degrees().to_fixed(1)} degrees")  // 36.9 degrees
-  for corner in frame.corners(clear_space: 5.0) { Console.print("{corner.x}, {corner.y}") }
+
+  // Whole pixels to crop along. There are none if one would be out of range.
+  crop = frame.whole_corners(clear_space: 2.5) else return
+  for corner in crop { Console.print("{corner.x}, {corner.y}") }
 }
 ```
 
@@ -38,6 +41,8 @@ fn main() {
 | `tightest_rectangle(edit points)` | Returns the rectangle of least area, or none if there are no points. It rearranges them as `hull` does. |
 
 A rectangle has `tilt()`, `width()`, `height()`, `area()` and `corners(clear_space)`, which are rounded to floats, and `contains(point)`, which is exact.
+
+To crop, use `whole_corners(clear_space)`, and don't round the floats yourself, since the nearest pixels can cut into the artwork. It gives four `Point`s, counterclockwise from the bottom left, or none if one wouldn't fit in `i32`. Each is rounded outward, to less than 2 from the exact corner, so the crop keeps every point and all of the clear space, but its angles may not be quite right angles. With no clear space, a corner that's already whole stays where it is, and so do those of a level rectangle whose clear space is a whole number.
 
 - A coordinate can be any `i32`. Directions assume that y points up, so on a screen the corners look clockwise.
 - Points that are all on one line have two corners, and points that are all equal have one.
@@ -97,13 +102,15 @@ These are proved in exact arithmetic, for arrays of any size and coordinates any
 - **Each layer is the hull of what was left.** `peel` takes as many as you ask for, unless the points run out. `peel_while` asks about each layer in turn, and returns the count of the points in those that were accepted before the first refusal. The refused layer comes next in the array.
 - **Cleaning sets aside every point of every speck, and no other,** and what follows is the hull of the artwork, so no point of artwork is outside it. No piece is cut in two, nothing that touches a mark is set aside, and a speck size of 0 removes nothing. Which points are specks doesn't depend on their order, and cleaning the artwork again removes nothing.
 - **The rectangle is the tightest.** It holds every point, each of its sides touches one, and no rectangle that holds them has less area. There's one unless there are no points, and `contains` is exact. A rectangle that's made from only the hull's corners still holds all the points.
+- **Cropping along the whole corners cuts off no point.** Each is on or beyond both of its sides, once the clear space has moved them out, and is less than 2 from the exact corner, so none is wrapped around or clamped. There's no answer only if a point that's rounded in that way would be out of range, or the clear space is over 2^31. In an answer, a corner that's already whole stays where it is, if there's no clear space, or the rectangle is level and its clear space is whole. `whole_corners` always ends, never allocates, and only panics if it refuses the clear space.
 - **Partitioning and sorting each go only O(log n) levels deep,** however the points are arranged.
 - **`clean`, `hull`, `peel` and `tightest_rectangle` always end, and never allocate on the heap.** They can only panic by running out of stack, or if `clean` refuses its settings.
 
-The claims are in outline.stet and proved.stet, and the definitions that they use are in core/rules.stet. The reasoning is in core/proofs/, and in the modules of core/ that have only lemmas.
+The claims are in outline.stet, core/rectangle.stet and proved.stet, and the definitions that they use are in core/rules.stet. The reasoning is in core/proofs/, and in the modules of core/ that have only lemmas.
 
 Where the proofs stop:
 - The rectangle is compared with those at every tilt whose slope is a fraction. That takes in the tilt of every edge, but not an irrational slope. None of those can be tighter, since the area changes continuously with the tilt, but that step isn't proved.
+- The claims about whole corners count the clear space in 256ths, rounded up, and cover every clear space that gives that count. That multiplying a float by 256 is exact, and that a clear space of over 2^31 can never fit, aren't proved.
 - Where n has b binary digits, the limit is 3b + 9 levels of partitioning, and 16b + 130 of sorting. No proof counts the work that a level does, or the work of sweeping, thinning, peeling, cleaning or the rectangle.
 - A program that relies on the claims of `peel_while` proves them again for its own `should_peel`. That it ends, never allocates and doesn't panic is proved for just one `should_peel`, which can accept, refuse or fail, since yours could do any of those itself. That the answers and failures which it acts on are the closure's own is also proved for just that one.
 - The shortcuts are proved to be right whenever they're taken, but not to be taken. A change that disabled one would only show in the tests and benchmarks.
@@ -117,6 +124,7 @@ Checked at run time:
 Only tested:
 - That a program that imports the package can be released. slow/importer.sh tries the example above, and slow/fresh_proofs.sh tries each call with no cache. The gate doesn't run slow/, so run those after any change to the code or its proofs, including `stet prove --prune`.
 - The floats that `tilt`, `width`, `height`, `area` and `corners` return. They're compared with the points themselves, at random tilts and places.
+- That there are whole corners when an exact one is within 2 of the range's end, as for a level rectangle that fills the range. The claims would allow no answer there.
 - Which rectangle is chosen when several have the least area. It's compared with an exhaustive search in big integers.
 - That a hull takes at most 150 KB of stack, cleaning 3.5 MB and peeling 4 MB. test/stack.sh measures an optimized build on up to four million points, and needs Linux. slow/host.sh cleans and peels from Python, on 8 MiB.
 - That the built vector code does what its source says. Two million points of each kind in the benchmark are compared with a textbook hull, and so is every layer of 3,000 drawings, some of them large, dusty or out of order, and of the lines, duplicates and other odd inputs in bench/awkward.stet. test/optimized.sh does that with and without AVX-512.

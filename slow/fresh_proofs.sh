@@ -33,6 +33,7 @@ clean='_ = outline.clean(edit points, 1, 9, [Point { x: 0, y: 0 }])'
 hull='_ = outline.hull(edit points)'
 peel='_ = outline.peel(edit points, 3)'
 rectangle='_ = outline.tightest_rectangle(edit points).map(frame => frame.corners(1.0))'
+crop='_ = outline.tightest_rectangle(edit points).map(frame => frame.whole_corners(1.5) is none)'
 pure_closure='_ = outline.peel_while(edit points, layer => layer.size < 9)'
 closure_with_effects='var shown = List<List<Point>>()
   _ = outline.peel_while(edit points, layer => {
@@ -42,5 +43,7 @@ closure_with_effects='var shown = List<List<Point>>()
     shown.size < 3
   })'
 
-for call in "$clean" "$hull" "$peel" "$rectangle" "$closure_with_effects"; do release "$call"; done
-release "$clean" "$hull" "$peel" "$rectangle" "$pure_closure" "$closure_with_effects"
+for call in "$clean" "$hull" "$peel" "$rectangle" "$crop" "$closure_with_effects"; do
+  release "$call"
+done
+release "$clean" "$hull" "$peel" "$rectangle" "$crop" "$pure_closure" "$closure_with_effects"

@@ -18,8 +18,8 @@ diff - "$folder/printed" << END
 3 points of dust, 4 corners
 100 by 50
 36.9 degrees
--1, -7
-87, 59
-51, 107
--37, 41
+-1, -4
+84, 59
+51, 104
+-34, 41
 END
