@@ -1,7 +1,7 @@
 // Runs millions of points through the built package, and compares the answers with a textbook
 // monotone chain's.
 
-import outline { Point }
+import outline { Point, Rectangle }
 import ../bench/inputs { Input }
 
 const size = 2_000_000
@@ -41,6 +41,17 @@ fn plain_hull(points: [Point]) -> List<Point> {
   half_hull(ordered) + half_hull(ordered.reversed())
 }
 
+fn crop_holds(frame: Rectangle, points: [Point]) -> Bool {
+  corners = frame.whole_corners() else return frame.corners()
+    .any(corner => max(corner.x.abs(), corner.y.abs()) > F64(i32.max_value() - 2))
+
+  for at, corner in corners {
+    if points.any(point => turns_left(corners[(at + 1) % 4], corner, point)) { return false }
+  }
+
+  true
+}
+
 fn check(input: Input) {
   original = input.points(size)
   var points = copy original
@@ -62,6 +73,8 @@ fn check(input: Input) {
   if not original.all(point => frame.contains(point)) {
     fail Mismatch { input: input.name, what: "the rectangle" }
   }
+
+  if not crop_holds(frame, original) { fail Mismatch { input: input.name, what: "the crop" } }
 
   if in_order(points) != in_order(original) {
     fail Mismatch { input: input.name, what: "the points" }
