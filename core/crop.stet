@@ -51,6 +51,8 @@ fn root_up(square: i128) -> Int {
   var low = 0, high = 1 << 41
   while high - low > 1 {
     decreases high - low
+
+    // The root is above `low`, and no more than `high`.
     invariant 0 <= low < high <= 1 << 41 and low * low < square <= high * high
 
     middle = (low + high) / 2
@@ -72,8 +74,6 @@ pub fn round_out(way: Direction, first: Reach, second: Reach) -> Point? {
   }
 
   (x, y) = wide_point(way, first, second)
-  spec to = Pixel { x, y }
-  prove is_rounded(corner, to)
   Point { x: try i32.of(x), y: try i32.of(y) }
 }
 

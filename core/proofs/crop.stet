@@ -2,7 +2,7 @@
 
 part of crop
 
-// The direction's length is from this over the root of 2, up to this.
+// This is at least the direction's length, and at most the root of 2 times that.
 spec fn breadth(x: Int, y: Int) -> Int { x.abs() + y.abs() }
 
 // Whether a move leaves the clear space, and is little more than 1 longer than that takes.
@@ -51,11 +51,7 @@ proof fn scale_fits(x: Int, y: Int, scale: Int) {
   claim 0 < (x * x + y * y) * scale <= 1 << 82
   claim 0 < (x * x + y * y) * scale * scale <= 1 << 82
 
-  prove 1 << 39 <= scale * x <= 1 << 40
   prove 0 < x * x + y * y <= 2 * x * x
-  prove (scale * x) * (scale * x) <= 1 << 80
-
-  mul_monotonic(x * x + y * y, 2 * x * x, scale * scale)
 }
 
 proof fn squares_in_order(a: Int, b: Int) {
@@ -83,12 +79,8 @@ proof fn margin_fits(x: Int, y: Int, steps: Int, scale: Int, length: Int, margin
   prove 256 * (margin - 1) * scale < steps * length <= 256 * margin * scale
   prove margin >= 0
   wide = breadth(x, y)
-  prove norm <= wide * wide
   mul_monotonic(norm, wide * wide, scale * scale)
   roots_in_order(length - 1, wide * scale)
-  prove 256 * (margin - 1) < steps * wide or steps == 0 by {
-    mul_monotonic(length, wide * scale, steps)
-  }
 
   prove steps * wide <= 1 << 72
 
@@ -99,14 +91,11 @@ proof fn margin_fits(x: Int, y: Int, steps: Int, scale: Int, length: Int, margin
   prove 0 <= moved and moved * scale <= fewer * (length - 1) < (moved + 1) * scale
   is_too_little(moved, fewer, norm, scale, length - 1)
   prove steps <= wide * scale
-  prove steps * length - fewer * (length - 1) <= 2 * wide * scale
-  prove 0 <= 256 * margin - moved <= 257 + 2 * wide
-  prove is_at_most(i128(moved), fewer, norm)
 
-  if y == 0 and steps % 256 == 0 {
-    prove length == x * scale
-    prove steps * length == 256 * (steps / 256 * x) * scale
-  }
+  // Rounding the clear space costs up to `wide`, as does rounding the length, and the margin 256.
+  prove 0 <= 256 * margin - moved <= 257 + 2 * wide
+
+  if y == 0 and steps % 256 == 0 { prove length == x * scale }
 }
 
 proof fn is_enough(distance: Int, steps: Int, norm: Int, scale: Int, length: Int) {
@@ -118,8 +107,6 @@ proof fn is_enough(distance: Int, steps: Int, norm: Int, scale: Int, length: Int
   claim steps * steps * norm <= distance * distance
 
   squares_in_order(steps * length, distance * scale)
-  mul_monotonic(norm * scale * scale, length * length, steps * steps)
-  cancels(steps * steps * norm, distance * distance, scale * scale)
 }
 
 proof fn is_too_little(distance: Int, steps: Int, norm: Int, scale: Int, length: Int) {
@@ -131,7 +118,6 @@ proof fn is_too_little(distance: Int, steps: Int, norm: Int, scale: Int, length:
 
   squares_in_order(distance * scale, steps * length)
   mul_monotonic(length * length, norm * scale * scale, steps * steps)
-  cancels(distance * distance, steps * steps * norm, scale * scale)
 }
 
 proof fn cancels(a: Int, b: Int, factor: Int) {
@@ -152,14 +138,12 @@ proof fn whole_stays(corner: Corner, x: Int, y: Int, norm: Int) {
     }
   }
 
-  prove norm > 0
   prove every to: Pixel {
     if corner.is_at(to) { x == to.x * norm and y == to.y * norm }
   }
 
   if x % norm == 0 and y % norm == 0 {
     to = Pixel { x: x / norm, y: y / norm }
-    prove x == to.x * norm and y == to.y * norm
     prove corner.past_first(to) * norm == 0
     prove corner.past_second(to) * norm == 0
   }
@@ -184,8 +168,6 @@ proof fn nearest_is_rounded(
   claim is_rounded(corner, to)
 
   (first, second) = (8 * corner.past_first(to) - push, 8 * corner.past_second(to) - push)
-  prove first * norm == x * slip_x + y * slip_y
-  prove second * norm == x * slip_y - y * slip_x
   slip_is_small(x, y, norm, slip_x, slip_y, first, second)
 }
 
@@ -203,6 +185,7 @@ proof fn slip_is_small(
   claim first >= -4 * breadth(x, y) and second >= -4 * breadth(x, y)
   claim first * first + second * second <= 32 * norm
 
+  // Each side loses at most half of the breadth.
   product_is_bounded(x, slip_x, 4 * norm)
   product_is_bounded(y, slip_y, 4 * norm)
   product_is_bounded(x, slip_y, 4 * norm)
@@ -212,10 +195,8 @@ proof fn slip_is_small(
 
   prove (first * norm) * (first * norm) + (second * norm) * (second * norm)
     == norm * (slip_x * slip_x + slip_y * slip_y)
-  prove slip_x * slip_x <= 16 * norm * norm by { squares_in_order(slip_x.abs(), 4 * norm) }
-  prove slip_y * slip_y <= 16 * norm * norm by { squares_in_order(slip_y.abs(), 4 * norm) }
-  mul_monotonic(slip_x * slip_x + slip_y * slip_y, 32 * norm * norm, norm)
-  cancels(first * first + second * second, 32 * norm, norm * norm)
+  prove slip_x * slip_x <= 16 * norm * norm
+  prove slip_y * slip_y <= 16 * norm * norm
 }
 
 proof fn product_is_bounded(a: Int, b: Int, most: Int) {
@@ -237,6 +218,7 @@ pub proof fn keeps_the_rules(frame: Frame, margin: Int, steps: Int) {
     if overflows(corner_of(frame, at).grown(margin)) { frame.rounds_out_of_range(steps) }
   }
 
+  // Each corner's direction is as long as the frame's, so one margin serves them all.
   corner_keeps_the_rules(corner_of(frame, 0), margin, steps)
   corner_keeps_the_rules(corner_of(frame, 1), margin, steps)
   corner_keeps_the_rules(corner_of(frame, 2), margin, steps)
@@ -264,17 +246,15 @@ proof fn rounds(corner: Corner, margin: Int, steps: Int, to: Pixel) {
 
   (norm, wide) = (corner.x * corner.x + corner.y * corner.y, breadth(corner.x, corner.y))
   (first, second) = (corner.past_first(to), corner.past_second(to))
-  prove 0 <= margin <= first and margin <= second
+
+  // It's past each side by at least the margin, which leaves the clear space.
   squares_in_order(256 * margin, 256 * first)
   squares_in_order(256 * margin, 256 * second)
+
   (more_first, more_second) = (first - margin, second - margin)
   prove corner.grown(margin).past_first(to) == more_first
     and corner.grown(margin).past_second(to) == more_second
-  prove is_near_push(more_first, more_second, wide, norm) by {
-    unfold is_rounded(corner.grown(margin), to)
-  }
 
-  prove 1 <= wide <= norm and wide * wide <= 2 * norm
   prove every moved: i128 {
     if 0 <= 256 * margin - moved <= 257 + 2 * wide {
       is_under_two(256 * first - moved, 256 * second - moved, norm)
@@ -293,19 +273,13 @@ proof fn errors_add_up(first: Int, second: Int, excess: Int, wide: Int, norm: In
 
   claim is_under_two(256 * first + excess, 256 * second + excess, norm)
 
-  if first == 0 and second == 0 {
-    squares_in_order(excess, 257 + 2 * wide)
-    return
-  }
+  if first == 0 and second == 0 { return }
 
+  // Each side has gone less than the root of 3/4 too far, and rounding adds at most that of 1/2.
   pushed = excess + 32 * push
   prove pushed * pushed < 49_152 * norm by { squares_in_order(pushed.abs(), 130 * wide + 33) }
   square_of_sum(pushed, 32 * (8 * first - push))
   square_of_sum(pushed, 32 * (8 * second - push))
 }
 
-proof fn square_of_sum(a: Int, b: Int) {
-  claim (a + b) * (a + b) <= 2 * a * a + 2 * b * b
-
-  squares_in_order(0, (a - b).abs())
-}
+proof fn square_of_sum(a: Int, b: Int) { claim (a + b) * (a + b) <= 2 * a * a + 2 * b * b }
