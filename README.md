@@ -47,7 +47,7 @@ To crop, use `whole_corners(clear_space)`, and don't round the floats yourself, 
 - A coordinate can be any `i32`. Directions assume that y points up, so on a screen the corners look clockwise.
 - Points that are all on one line have two corners, and points that are all equal have one.
 - Besides the array, a call uses a fixed amount of stack, and no heap or threads. That's up to 150 KB for a hull, 3.5 MB for cleaning and 4 MB for peeling, or about 1 MB more in a development build. A Stet program's stacks have 64 MB.
-- If you clean or peel in a library for another language, the calling thread needs 8 MiB of stack, since the library keeps as much in reserve as it uses. That's usual for a main thread on Linux or macOS, but other threads often get less, and `--stack` doesn't change them.
+- If you clean or peel in a library for another language, the calling thread needs 8 MiB of stack, even for a call that only finds a hull, since the library keeps as much in reserve as it uses. That's usual for a main thread on Linux or macOS, but other threads often get less, and `--stack` doesn't change them.
 - A program that cleans or peels in a task gets a `task-stack` warning, since that stack counts toward the task's memory limits.
 - Peeling can't tell a speck from artwork. Where no speck lies beyond the artwork, a layer takes the artwork's own corners. Use `clean` for dust.
 
@@ -97,22 +97,24 @@ bench/main.stet gave these for ten million points:
 
 ## What's proved, and what's tested
 These are proved in exact arithmetic, for arrays of any size and coordinates anywhere in `i32`, of the tuned code itself:
-- **No point is lost.** Every call leaves the array with exactly the points that it had, duplicates included. For `peel_while`, that holds whatever `should_peel` answers, and if it fails. The array is whole while each layer is being found, too, and the two moves that carry points through peeling's working space always finish, with no panic.
+- **No point is lost.** Every call leaves the array with exactly the points that it had, duplicates included. For `peel_while`, that holds whatever `should_peel` answers, and if it fails.
 - **The hull is right.** No point is outside it. Its corners run counterclockwise from the lowest leftmost, with no duplicates and none in the middle of an edge.
-- **Each layer is the hull of what was left.** `peel` takes as many as you ask for, unless the points run out. `peel_while` asks about each layer in turn, and returns the count of the points in those that were accepted before the first refusal. The refused layer comes next in the array.
-- **Cleaning sets aside every point of every speck, and no other,** and what follows is the hull of the artwork, so no point of artwork is outside it. No piece is cut in two, nothing that touches a mark is set aside, and a speck size of 0 removes nothing. Which points are specks doesn't depend on their order, and cleaning the artwork again removes nothing.
-- **The rectangle is the tightest.** It holds every point, each of its sides touches one, and no rectangle that holds them has less area. There's one unless there are no points, and `contains` is exact. A rectangle that's made from only the hull's corners still holds all the points.
-- **Cropping along the whole corners cuts off no point.** Each is on or beyond both of its sides, once the clear space has moved them out, and is less than 2 from the exact corner, so none is wrapped around or clamped. There's no answer only if a point that's rounded in that way would be out of range, or the clear space is over 2^31. In an answer, a corner that's already whole stays where it is, if there's no clear space, or the rectangle is level and its clear space is whole. `whole_corners` always ends, never allocates, and only panics if it refuses the clear space.
-- **Partitioning and sorting each go only O(log n) levels deep,** however the points are arranged.
-- **`clean`, `hull`, `peel` and `tightest_rectangle` always end, and never allocate on the heap.** They can only panic by running out of stack, or if `clean` refuses its settings.
+- **Each layer is the hull of what was left.** `peel` takes as many as you ask for, unless the points run out. `peel_while` shows you each in turn, stops at the first that you refuse, and counts the points of those before it. The refused layer comes next in the array.
+- **Cleaning sets aside every point of every speck, and no other.** The artwork's hull comes next, so no point of artwork is outside it. No piece is cut in two, nothing that touches a mark is set aside, and a speck size of 0 removes nothing. Which points are specks doesn't depend on their order, and cleaning the artwork again with the same settings and marks removes nothing.
+- **The rectangle is the tightest.** It holds every point, each of its sides touches one, and no rectangle that holds them has less area. There's one unless there are no points, and `contains` is exact. A rectangle that's made from only the hull's corners still holds all the points. The floats that it gives you, such as its tilt, are only tested.
+- **Cropping along the whole corners cuts off no point, and none of the clear space.** Each is less than 2 from the exact corner, so none is wrapped around or clamped. There's an answer whenever the exact corners are all at least 2 inside the range of `i32`.
+- **A corner that's already whole stays where it is** in a crop with no clear space, and in a level one whose clear space is a whole number.
+- **Partitioning and sorting each go only O(log n) levels deep,** however the points are arranged. The time that a call takes isn't proved.
+- **`clean`, `hull`, `peel`, `tightest_rectangle` and `whole_corners` always end, and never allocate on the heap.** They can only panic by running out of stack, or by refusing a setting or a clear space.
 
 The claims are in outline.stet, core/rectangle.stet and proved.stet, and the definitions that they use are in core/rules.stet. The reasoning is in core/proofs/, and in the modules of core/ that have only lemmas.
 
 Where the proofs stop:
+- They don't say what the array holds after a panic, whether from a lack of stack or from your `should_peel`. Peeling has two moves that carry many points through its working space, and it's proved that neither can stop halfway.
 - The rectangle is compared with those at every tilt whose slope is a fraction. That takes in the tilt of every edge, but not an irrational slope. None of those can be tighter, since the area changes continuously with the tilt, but that step isn't proved.
-- The claims about whole corners count the clear space in 256ths, rounded up, and cover every clear space that gives that count. That multiplying a float by 256 is exact, and that a clear space of over 2^31 can never fit, aren't proved.
+- The proofs about whole corners count the clear space in 256ths. They assume that multiplying a float by 256 is exact, and that a clear space of over 2^31 can never fit.
 - Where n has b binary digits, the limit is 3b + 9 levels of partitioning, and 16b + 130 of sorting. No proof counts the work that a level does, or the work of sweeping, thinning, peeling, cleaning or the rectangle.
-- A program that relies on the claims of `peel_while` proves them again for its own `should_peel`. That it ends, never allocates and doesn't panic is proved for just one `should_peel`, which can accept, refuse or fail, since yours could do any of those itself. That the answers and failures which it acts on are the closure's own is also proved for just that one.
+- Your `should_peel` could hang, allocate or panic. So it's proved for just one sample closure that `peel_while` does none of those, and that it acts on the closure's own answers and failures. A program that relies on its other claims proves them again for its own closure.
 - The shortcuts are proved to be right whenever they're taken, but not to be taken. A change that disabled one would only show in the tests and benchmarks.
 - The proofs assume Stet's standard library, and that floats follow IEEE 754, since floats rule out some edges before the rest are measured exactly.
 
@@ -124,7 +126,7 @@ Checked at run time:
 Only tested:
 - That a program that imports the package can be released. slow/importer.sh tries the example above, and slow/fresh_proofs.sh tries each call with no cache. The gate doesn't run slow/, so run those after any change to the code or its proofs, including `stet prove --prune`.
 - The floats that `tilt`, `width`, `height`, `area` and `corners` return. They're compared with the points themselves, at random tilts and places.
-- That there are whole corners when an exact one is within 2 of the range's end, as for a level rectangle that fills the range. The claims would allow no answer there.
+- That a level rectangle which reaches the very end of the range has whole corners. Within 2 of that end, a tilted one may have none, even if its exact corners fit.
 - Which rectangle is chosen when several have the least area. It's compared with an exhaustive search in big integers.
 - That a hull takes at most 150 KB of stack, cleaning 3.5 MB and peeling 4 MB. test/stack.sh measures an optimized build on up to four million points, and needs Linux. slow/host.sh cleans and peels from Python, on 8 MiB.
 - That the built vector code does what its source says. Two million points of each kind in the benchmark are compared with a textbook hull, and so is every layer of 3,000 drawings, some of them large, dusty or out of order, and of the lines, duplicates and other odd inputs in bench/awkward.stet. test/optimized.sh does that with and without AVX-512.
