@@ -18,3 +18,22 @@ README.md or NOTES.md allows each of these, but a user could be hurt by it.
 3. **A library that cleans or peels refuses calls from a small thread.** From a Python thread with 2 MiB of stack, each call on 25 points raised `TooDeepStop`, even an export that only calls `hull`. With 8 MiB they all worked.
 4. **Cleaning many large specks stretches "a few seconds".** Take 5,000 separate blocks of 40 by 25 points, with a speck size of 1,000. With the points 100 apart and a gap of 100, cleaning took 7.6 s, against 4.5 s with both at 2, and 0.65 s for a solid scan of as many points. Other times here were about twice README.md's, so that's still slower than the slowest case that it gives.
 5. **There can be no crop though all four exact corners are in range.** With M = 2147483647, the points (M-14, M-13), (M-4, M-16), (M-4, M-2) and (M-8, M-1) have no whole corners with no clear space, since rounding outward passes M. The nearest whole points would fit. It only happens within 2 of the range's end.
+
+## 2027-01-08, of e8cf8ad: one bug
+
+### The bug: canceling a peel loses points
+- **Input.** In a package that imports this one, write `export fn peel(edit points: [Point], layers: Size) -> Size { outline.peel(edit points, layers) }`, and release it with `--lib c --cancelable`. From C, peel 40 layers off n = 2,000,000 points, where point k is (1e6 cos(2πk/n), 1e6 sin(2πk/n)), rounded. Name a word with `lib_cancel_when`, make the call inside `lib_TRY`, and have another thread call `lib_cancel` partway through, as a tool's Cancel button would. I tried 100 evenly spaced moments in the call's 70 ms, each on a fresh array.
+- **Right answer.** The call is canceled, and the array has its points in some order. SPEC.md says that it "always retains every original point". The owner allowed a move through the working space only "provided that nothing can stop it halfway" (NOTES.md, rule 3), and README.md says that's proved.
+- **What it did.** After 27 of the 100 canceled calls, points were gone from the caller's array. At worst 63,616 were lost, and 61,085 places held a point that had never been in it. The status was the same `lib_CANCELED` as when the array was whole. `peel_while` lost points after 2 of 100, and it also happens with 20,000 points, and with shuffled ones. `hull`, `clean` and `tightest_rectangle` lost none in over 500 canceled calls each.
+- **How far it reaches.** I saw it only from C, with `--cancelable`. Stet's guide to C says not to rely on what a stopped call was editing, but README.md excepts only a panic, and says of these moves that nothing stops them. From Python, with the points in a handle, Ctrl-C left them whole and a time limit closed the handle.
+
+### What else I tried
+None of this found a bug.
+
+- **Other stops:** 182 calls that were left from inside `should_peel`, and 192 that ran out of stack. The array was whole after each.
+- **Other builds:** a release, and builds with `--min`, `--dev` and `--no-avx512`, agreed on 3,200 calls from C, with the array against unreadable pages or aligned to only 4 bytes. On those, which included shapes meant to recurse deeply, the stack peaked at 119 KB for a hull, 3.21 MB for cleaning and 3.91 MB for peeling in the optimized builds. The tests pass with `--js` and `--wasm`.
+- **Rectangles and crops:** 500 symmetric hulls, 399 with tied areas and 235 with over 496 corners, matched an exhaustive search. Of 2.85 million crops of tiny triangles and lines, none was concave, cut off a point or had a corner 2 away.
+- **Size and callers:** 100 million points, a `should_peel` that itself peels and cleans, 0 and 2^56 layers, and `Gap.of` and `SpeckSize.of` at their limits.
+
+### For the owner to decide
+1. **`peel_while` can be 12 times slower than `peel`.** For 40 layers of the circle above, it took 0.95 s, where `peel` took 0.08 s and 40 calls of `hull` took 0.7 s. The layers were the same. README.md calls it "the same" as `peel`, and gives no time for it.
