@@ -6,7 +6,7 @@ None.
 ## Rules that must always hold
 1. No point lies outside the reported hull, as judged by exact integer arithmetic.
 2. The hull's corners run counterclockwise, with no duplicates and no point in the middle of an edge.
-3. The array always keeps every point that it had, as many times as it had it. One move may carry many points through the working space, provided that nothing can stop it halfway.
+3. The array always keeps every point that it had, as many times as it had it, even if the call is canceled. One move may carry many points through the working space only if nothing can stop it halfway, and a cancel can stop any loop.
 4. Each peeled layer is the hull of the points that the layers before it left.
 5. The tightest rectangle holds every point, and no rectangle of smaller area does.
 6. No copy of the points is made. Fixed working space of up to 4 MB, which doesn't grow with the array, isn't a copy, but nothing more is allowed. That size is for optimized builds.

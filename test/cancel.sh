@@ -11,6 +11,10 @@ fi
 folder=$(mktemp -d)
 trap 'rm -rf "$folder"' EXIT
 stet build test/cancel/tool.stet --lib c --cancelable -o "$folder/tool"
-cc -O2 -iquote "$folder/tool" test/cancel/button.c "$folder/tool/tool_rt.c" \
-  "$folder/tool/libtool.a" -pthread -lm -o "$folder/button"
+for host in anywhere button; do
+  cc -O2 -iquote "$folder/tool" "test/cancel/$host.c" "$folder/tool/tool_rt.c" \
+    "$folder/tool/libtool.a" -pthread -lm -o "$folder/$host"
+done
+
+"$folder/anywhere"
 "$folder/button" 10000 20000 "$@"
