@@ -4,6 +4,7 @@
 part proofs/circle
 
 import cpu/simd512
+import ./homes
 import ./point { Point, Tagged }
 
 const digit_bits = 10
@@ -15,12 +16,11 @@ const chunk_size = 256
 // A count or a position for each value of a digit.
 type Tally = [u32; digit_count]
 
-// This is a radix sort on two digits of the angle, which goes into the room and back.
+// This is a radix sort on two digits of the angle. It sorts the points' positions in the room, and
+// then swaps the points into that order.
 pub fn arrange(edit points: [Point], center: Point, edit room: [Tagged]) {
-  require points.size <= room.size, points.size <= u32.max_value()
+  require points.size <= room.size, points.size <= i32.max_value()
   claim is_permutation(points, old points)
-
-  // Nothing can stop it while some of the points are only in the room.
   claim never panics
   claim terminates
 
@@ -33,14 +33,15 @@ pub fn arrange(edit points: [Point], center: Point, edit room: [Tagged]) {
 
   proof same_counts(highs, items, dealt)
   counts_to_starts(edit highs, proof_only(high_digits(dealt)))
-  deal_back(dealt, edit highs, edit points)
-  proof same_points(old points, items, dealt, points)
+  proof permutation_all(dealt, items, item => 0 <= item.x < items.size and item.y == 0)
+  deal_homes(edit dealt, edit highs)
+  homes.send(edit points, edit dealt, proof_only([]))
 }
 
 fn count_digits(points: [Point], center: Point, edit lows: Tally, edit highs: Tally) {
   spec all_lows = low_digits(points, center)
   spec all_highs = high_digits(tagged(points, center))
-  proved require points.size <= u32.max_value()
+  proved require points.size <= i32.max_value()
   proved require every digit in 0..digit_count { lows[digit] == 0 and highs[digit] == 0 }
   claim are_counts(lows, all_lows, points.size) and are_counts(highs, all_highs, points.size)
 
@@ -64,7 +65,7 @@ fn count_digits(points: [Point], center: Point, edit lows: Tally, edit highs: Ta
 }
 
 fn counts_to_starts(edit counts: Tally, digits: ProofOnly<List<Int>>) {
-  proved require are_digits(digits) and digits.size <= u32.max_value()
+  proved require are_digits(digits) and digits.size <= i32.max_value()
   proved require are_counts(counts, digits, digits.size)
   claim every digit in 0..digit_count { counts[digit] == count_below(digits, digit) }
 
@@ -76,10 +77,11 @@ fn counts_to_starts(edit counts: Tally, digits: ProofOnly<List<Int>>) {
   }
 }
 
+// Deals by the low digit. An item has a position in its x, and the high digit in its tag.
 fn deal_out(points: [Point], center: Point, edit next: Tally, edit room: [Tagged]) {
   spec items = tagged(points, center)
   spec digits = low_digits(points, center)
-  proved require room.size == points.size and points.size <= u32.max_value()
+  proved require room.size == points.size and points.size <= i32.max_value()
   proved require every digit in 0..digit_count { next[digit] == count_below(digits, digit) }
   claim is_permutation(room, items)
 
@@ -90,10 +92,10 @@ fn deal_out(points: [Point], center: Point, edit next: Tally, edit room: [Tagged
     count = min(points.size - from, chunk_size)
     find_angles(points[from..from + count], center, edit angles[..count])
     for k in 0..count {
-      (point, angle) = (points[from + k], angles[k])
+      angle = angles[k]
       proof deal_one(room, next, items, digits, from + k)
       edit at = next[angle % digit_count]
-      room[at] = Tagged { x: point.x, y: point.y, tag: angle >> digit_bits }
+      room[at] = Tagged { x: i32(from + k), y: 0, tag: angle >> digit_bits }
       at += 1
     }
 
@@ -103,21 +105,24 @@ fn deal_out(points: [Point], center: Point, edit next: Tally, edit room: [Tagged
   proof all_dealt(room, next, items, digits)
 }
 
-fn deal_back(room: [Tagged], edit next: Tally, edit points: [Point]) {
-  spec items = room.map(item => item.point())
-  spec digits = high_digits(room)
-  proved require room.size == points.size and points.size <= u32.max_value()
+// Deals by the high digit, and notes where each point would land.
+fn deal_homes(edit room: [Tagged], edit next: Tally) {
+  spec digits = high_digits(old room)
+  proved require room.size <= i32.max_value() and homes.are_in_range(room)
   proved require every digit in 0..digit_count { next[digit] == count_below(digits, digit) }
-  claim is_permutation(points, items)
+  claim homes.are_in_range(room)
 
-  for k, item in room {
-    proof deal_one(points, next, items, digits, k)
-    edit at = next[item.tag % digit_count]
-    points[at] = item.point()
-    at += 1
+  for k in 0..room.size {
+    invariant homes.are_in_range(room) and every at, item in room { item.tag == (old room)[at].tag }
+    invariant every digit in 0..digit_count {
+      next[digit] == count_below(digits, digit) + digits[..k].count_of(digit)
+    }
+
+    proof place_is_in_bucket(digits, k)
+    edit home = next[room[k].tag % digit_count]
+    room[room[k].x].y = i32(home)
+    home += 1
   }
-
-  proof all_dealt(points, next, items, digits)
 }
 
 simd fn find_angles(points: [Point], center: Point, edit angles: [u32]) {

@@ -163,7 +163,7 @@ fn peel_through(
 
 // Arranges each poolful by itself.
 fn arrange(edit points: [Point], center: Point, edit pool: [Tagged]) {
-  require not pool.is_empty(), points.size <= u32.max_value()
+  require not pool.is_empty(), pool.size <= i32.max_value()
   claim is_permutation(points, old points)
 
   for at in 0..points.size by pool.size {

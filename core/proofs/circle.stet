@@ -14,12 +14,14 @@ spec fn low_digits(points: [Point], center: Point) -> [Int] {
 spec fn tagged(points: [Point], center: Point) -> [Tagged] {
   opaque
 
+  require points.size <= i32.max_value()
   claim result.size == points.size
   claim every at, point in points {
-    result[at] == Tagged { x: point.x, y: point.y, tag: angle_of(point, center) >> digit_bits }
+    result[at] == Tagged { x: i32(at), y: 0, tag: angle_of(point, center) >> digit_bits }
   }
 
-  points.map(point => Tagged { x: point.x, y: point.y, tag: angle_of(point, center) >> digit_bits })
+  range_list(0, points.size)
+    .map(at => Tagged { x: i32(at), y: 0, tag: angle_of(points[at], center) >> digit_bits })
 }
 
 spec fn high_digits(items: [Tagged]) -> [Int] {
@@ -153,12 +155,4 @@ proof fn scattered<T: Exact>(out: [T], items: [T], places: [Int]) {
 proof fn same_counts(counts: [u32], items: [Tagged], dealt: [Tagged]) {
   require is_permutation(dealt, items), are_counts(counts, high_digits(items), items.size)
   claim are_counts(counts, high_digits(dealt), dealt.size)
-}
-
-proof fn same_points(before: [Point], items: [Tagged], dealt: [Tagged], after: [Point]) {
-  require items.size == before.size, every at, item in items { item.point() == before[at] }
-  require is_permutation(dealt, items), is_permutation(after, dealt.map(item => item.point()))
-  claim is_permutation(after, before)
-
-  prove items.map(item => item.point()) == before
 }
