@@ -8,8 +8,6 @@
 
 part proofs/slabs, proofs/holes, proofs/pool
 
-import masks
-import cpu/simd512
 import ./circle
 import ./cover { covers, is_within, picked }
 import ./finish
@@ -18,12 +16,12 @@ import ./partition
 import ./point { Located, Point, Tagged, points_of, rank }
 import ./polygon
 import ./reorder
+import ./snowball
 import ./taken { Lists, are_noted }
 import ./thin { Bench, Shortlist }
 
 const slab_size = thin.max_stretch
 const max_remembered = 48
-const prefetch_distance = 512
 const corners_ahead = 24
 
 // What's known about a slab of the array. A number stands for one of its points, and is a position
@@ -137,7 +135,7 @@ fn peel_through(
     prove pool[..waiting.size] == notes
     size = pooled else {
       if waiting.size == 0 { break }
-      waiting.move_to_front(edit pool, edit points[start..], center)
+      waiting.move_to_front(edit pool, edit points[start..], proof_only(center))
       proof moving_keeps_layers(points, before, start, waiting, found)
       start += waiting.size
       waiting = Waiting { holed: proof_only(points[start..]) }
@@ -156,7 +154,7 @@ fn peel_through(
   }
 
   spec before = points
-  waiting.move_to_front(edit pool, edit points[start..], center)
+  waiting.move_to_front(edit pool, edit points[start..], proof_only(center))
   proof moving_keeps_layers(points, before, start, waiting, sizes[..done])
   done
 }
@@ -482,94 +480,24 @@ inline fn Slab.take_out(edit self, number: Size) -> Size {
   place
 }
 
-// Moves the corners to the front of the array, and keeps the other points in order. The corners
-// pass through the pool as a swap's item passes through a register, and nothing can stop that
-// halfway.
-fn Waiting.move_to_front(self, edit pool: [Tagged], edit points: [Point], center: Point) {
-  require @size <= pool.size
-  proved require @is_in(pool, points, center)
+// Moves the corners to the front of the array, and keeps the other points in order.
+fn Waiting.move_to_front(
+  self,
+  edit pool: [Tagged],
+  edit points: [Point],
+  center: ProofOnly<Point>,
+) {
+  require @size <= pool.size <= i32.max_value()
+  proved require @is_in(pool, points, center) and points.size <= u32.max_value()
   claim is_permutation(points, old points)
   claim @size <= points.size and points[..@size] == @corners
   claim every point in points[@size..] { @holed.has(point) }
   claim never panics
   claim terminates
 
-  proof holes_are_there(@holed, @corners, points, center)
-  if @size == 0 { return }
-
-  // Some of the points may really have been at the center.
-  taken.lift(edit pool[..@size], edit points, center, @corners, @holed)
-  gap = shift_others_back(edit points, center)
-  points[@size..gap].fill(center)
-  for at, corner in pool[..@size] { points[at] = corner.point() }
-  proof holes_close(points, @holed, @corners, old points, center, gap)
-}
-
-// Moves the points that aren't holes to the back, in order, and returns where they start.
-simd fn shift_others_back(edit points: [Point], hole: Point) -> Size {
-  claim result <= points.size and points[result..] == others(old points, hole)
-
-  simd512.enable()
-
-  var to = points.size, end = points.size
-  while end >= 16 {
-    invariant is_shifted(points, old points, hole, end, to)
-
-    at = end - 16
-    points.prefetch(at - prefetch_distance)
-    points.prefetch(at - prefetch_distance + 8)
-
-    kept = masks.bitmask_x16(k => (points[at + k].x != hole.x) | (points[at + k].y != hole.y))
-    for half in reverse 0..2 {
-      spec before = points
-      bits = u8.wrap(kept >> (8 * half))
-      shift_eight(edit points, at + 8 * half, to, bits)
-      proof shifts_eight(points, before, old points, hole, at + 8 * half, to, bits)
-      to -= bits.count_ones()
-    }
-
-    end = at
+  if @size > 0 {
+    snowball.gather(edit points, edit pool[..@size], @lists, @corners)
   }
 
-  for at in reverse 0..end {
-    invariant is_shifted(points, old points, hole, at, to)
-
-    if points[at] != hole {
-      to -= 1
-      points[to] = points[at]
-    }
-  }
-
-  to
-}
-
-// Of eight points, copies those that have a bit to just before `to`. This has no branch to
-// mispredict, and what's copied too many lands in the gap.
-inline fn shift_eight(edit points: [Point], from: Size, to: Size, bits: u8) {
-  require from + 8 <= to <= points.size
-  claim every k in 0..8 { points[to - 8 + k] == (old points)[from + last_bit(bits, k)] }
-  claim every at in 0..points.size { to - 8 <= at < to or points[at] == (old points)[at] }
-
-  proof table_is_right(bits)
-  for k in reverse 0..8 {
-    points[to - 8 + k] = points[from + set_bits_last[bits][k] % 8]
-  }
-}
-
-// For each byte, the positions of its set bits, at the end of a list of eight.
-const set_bits_last = list_set_bits()
-
-fn list_set_bits() -> [[u8; 8]; 256] {
-  var lists = [[u8(0); 8]; 256]
-  for bits in 0..256 {
-    var to = 8
-    for k in reverse 0..8 {
-      if (bits >> k) & 1 == 1 {
-        to -= 1
-        lists[bits][to] = u8(k)
-      }
-    }
-  }
-
-  lists
+  proof rest_was_seen(points, @holed, @corners, old points, center)
 }

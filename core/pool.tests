@@ -53,19 +53,6 @@ test "peeling stops at the first layer that leaves out the center" {
   expect expect_plain_layers(squares, 99, Point { x: 50, y: 50 }) == 1
 }
 
-test "holes close up, and the other points keep their order" (gaps: List<u8>) {
-  hole = Point { x: -1, y: 0 }
-  var original = List<Point>()
-  for gap in gaps {
-    for _ in 0..gap % 70 { original.push(Point { x: i32(original.size), y: 0 }) }
-    original.grow_by(1 + gap / 70 * 9, hole)
-  }
-
-  var points = copy original
-  start = shift_others_back(edit points, hole)
-  expect points[start..] == original.filter(point => point != hole)
-}
-
 // Both slabs are listed, and the lists wear out and are made again.
 test "a dense arc's layers are the plain version's" {
   arc = samples.arc(each(1, 4), each(0, 2), 2 * slab_size, 1)

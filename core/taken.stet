@@ -4,15 +4,13 @@
 // a copy of the slab can be given holes, which hide those corners from the next layers. A note has
 // no room for that link, so it takes the place of the x, which the array still has.
 
-import ./point { Point, Tagged, points_of }
+import ./point { Point, Tagged }
 import ./thin
 
-const slab_size = thin.max_stretch
+pub const slab_size = thin.max_stretch
 
 // A longer array's slabs share these lists.
 const list_count = 1024
-
-const notes_ahead = 64
 
 // A link is one more than a note's position in the pool, or 0 for none.
 pub type Lists { latest: [i32; list_count] = [0; list_count] }
@@ -21,6 +19,34 @@ pub fn Lists.new() -> Lists {
   claim result.are_of([])
 
   Lists {}
+}
+
+// Where one slab's corners are. A row has a bit for each of 64 places, from the last to the first,
+// and a place that has a corner has the number of its note.
+pub type Chart {
+  pub readonly rows: [u64; slab_size / 64] = [0; slab_size / 64],
+  pub readonly numbers: [i32; slab_size] = [0; slab_size],
+}
+
+pub fn Chart.new() -> Chart { Chart {} }
+
+pub spec fn Chart.has(self, place: Int) -> Bool {
+  0 <= place < slab_size and has_bit(@rows[place / 64], 63 - place % 64)
+}
+
+pub spec fn Chart.is_of(self, notes: [Tagged], start: Int) -> Bool {
+  @has_notes_from(notes, 0, start)
+}
+
+spec fn Chart.has_notes_from(self, notes: [Tagged], from: Size, start: Int) -> Bool {
+  (every k in from..notes.size {
+    if start <= notes[k].tag < start + slab_size { @has(notes[k].tag - start) }
+  })
+    and every place in 0..slab_size {
+      if @has(place) {
+        0 <= @numbers[place] < notes.size and notes[@numbers[place]].tag == start + place
+      }
+    }
 }
 
 // Whether the notes say where some corners are among the points, and `holed` has the center there.
@@ -140,36 +166,32 @@ pub fn Lists.copy_with_holes(
   true
 }
 
-// Picks the corners up into their notes, and leaves the center in their places. It's the first
-// half of moving them, so the caller has to put them down again at once.
-pub fn lift(
-  edit notes: [Tagged],
-  edit points: [Point],
-  center: Point,
-  corners: ProofOnly<List<Point>>,
-  holed: ProofOnly<List<Point>>,
-) {
-  proved require are_noted(notes, corners, points, holed, center)
-  claim points == holed and points_of(notes) == corners
+// Charts the slab at `start`.
+pub fn Lists.draw(self, edit chart: Chart, notes: [Tagged], start: u32) {
+  proved require start % slab_size == 0 and @are_of(notes)
+  claim chart.is_of(notes, start)
 
-  for k in 0..notes.size {
-    invariant every other, note in notes {
-      note.tag == (old notes)[other].tag
-        and if other < k {
-          note.point() == corners[other] and points[note.tag] == center
-        } else {
-          points[note.tag] == corners[other]
-        }
-    }
+  chart.rows.fill(0)
+  var link = @latest[list_of(start)]
+  while link > 0 {
+    decreases link
+    invariant 0 <= link <= notes.size and chart.has_notes_from(notes, link, start)
+    invariant link == 0 or list_of(notes[link - 1].tag) == list_of(start)
 
-    invariant every at in 0..points.size {
-      points[at] == (old points)[at] or points[at] == holed[at]
-    }
-
-    if notes.get(k + notes_ahead) is some(ahead) { points.prefetch(ahead.tag) }
-    at = notes[k].tag
-    notes[k].x = points[at].x
-    notes[k].y = points[at].y
-    points[at] = center
+    note = notes[link - 1]
+    place = Int(note.tag) - start
+    if 0 <= place < slab_size { chart.add(place, link - 1) }
+    link = note.x
   }
+}
+
+inline fn Chart.add(edit self, place: Size, number: i32) {
+  require place < slab_size
+  claim every other in 0..slab_size { @has(other) == (other == place or (old self).has(other)) }
+  claim every other in 0..slab_size {
+    @numbers[other] == if other == place { number } else { (old @numbers)[other] }
+  }
+
+  @rows[place / 64] |= u64(1) << (63 - place % 64)
+  @numbers[place] = number
 }

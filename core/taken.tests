@@ -4,12 +4,12 @@ const center = Point { x: -1, y: -1 }
 const slabs = [0, 1, list_count]
 const size = list_count * slab_size + 5
 
-test "a slab's copy has holes for just its own corners" {
+test "a slab's holes and its chart are for just its own corners" {
   points = List.filled_by(size, at => Point { x: i32(at), y: 7 })
   last = list_count * slab_size
   layers: List<List<Int>> = [[3, 4, last + 4, 2047], [last, 2048, 0], [last + 1, last + 2, 9]]
 
-  var lists = Lists.new(), notes = List<Tagged>(), holed = copy points
+  var lists = Lists.new(), notes = List<Tagged>(), holed = copy points, chart = Chart.new()
   for layer in layers {
     notes.extend(layer.map(at => Tagged { x: i32(at), y: 7, tag: u32(at) }))
     lists.add(edit notes, notes.size - layer.size)
@@ -28,11 +28,13 @@ test "a slab's copy has holes for just its own corners" {
         proof_only([]),
       )
       expect holed[start..end] == if is_copied { room[..] } else { points[start..end] }
+
+      lists.draw(edit chart, notes, u32(start))
+      expect chart.rows.sum(row => row.count_ones())
+        == holed[start..end].count(point => point == center)
+      for number, note in notes {
+        if start <= note.tag < end { expect chart.numbers[note.tag - start] == number }
+      }
     }
   }
-
-  var lifted = copy points
-  lift(edit notes, edit lifted, center, proof_only([]), proof_only([]))
-  expect lifted == holed
-    and notes.map(note => note.point()) == layers.flatten().map(at => points[at])
 }

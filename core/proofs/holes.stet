@@ -1,5 +1,4 @@
-// Why peeling loses no point: each hole stands for a waiting corner, and moving those to the front
-// closes the holes.
+// Why each layer sees just the points that are left: each hole stands for a waiting corner.
 
 part of pool
 
@@ -161,133 +160,18 @@ proof fn takes_one_out(
   }
 }
 
-spec fn others(points: [Point], hole: Point) -> [Point] { points.filter(point => point != hole) }
-
-proof fn others_from(points: [Point], hole: Point, at: Int) {
-  require 0 <= at < points.size
-  claim others(points[at..], hole)
-    == if points[at] == hole {
-      others(points[at + 1..], hole)
-    } else {
-      [points[at]] + others(points[at + 1..], hole)
-    }
-}
-
-proof fn others_count(points: [Point], hole: Point, point: Point) {
-  claim others(points, hole).count_of(point)
-    == if point == hole { 0 } else { points.count_of(point) }
-  claim others(points, hole).size == points.size - points.count_of(hole)
-}
-
-// The points from `end` on that aren't holes now start at `to`, and the earlier ones are untouched.
-spec fn is_shifted(points: [Point], original: [Point], hole: Point, end: Int, to: Int) -> Bool {
-  0 <= end <= to <= points.size
-    and points.size == original.size
-    and (every at in 0..end { points[at] == original[at] })
-    and points[to..] == others(original[end..], hole)
-}
-
-spec fn last_bit(bits: u8, k: Int) -> Int {
-  require 0 <= k < 8
-  claim 0 <= result < 8
-
-  set_bits_last[bits][k] % 8
-}
-
-// How many bits are set from bit k up.
-spec fn bits_from(bits: u8, k: Int) -> Int {
-  require 0 <= k <= 8
-
-  if k == 8 { 0 } else { (bits >> k).count_ones() }
-}
-
-proof fn table_is_right(bits: u8) {
-  claim every k in 0..8 { last_bit(bits, k) <= k } by { cases bits }
-  claim every k in 0..8 {
-    bits_from(bits, k) == bits_from(bits, k + 1) + Int(has_bit(bits, k)) and bits_from(bits, k) <= 8
-  } by {
-    cases bits
-  }
-
-  claim every k in 0..8 {
-    not has_bit(bits, k)
-      or (0 < bits_from(bits, k) <= 8 and last_bit(bits, 8 - bits_from(bits, k)) == k)
-  } by {
-    cases bits
-  }
-}
-
-proof fn shifts_eight(
-  points: [Point],
-  before: [Point],
-  original: [Point],
-  hole: Point,
-  from: Int,
-  to: Int,
-  bits: u8,
-) {
-  require 0 <= from, is_shifted(before, original, hole, from + 8, to), points.size == before.size
-  require every k in 0..8 { has_bit(bits, k) == (original[from + k] != hole) }
-  require every k in 0..8 { points[to - 8 + k] == before[from + last_bit(bits, k)] }
-  require every at in 0..points.size { to - 8 <= at < to or points[at] == before[at] }
-  claim bits.count_ones() <= 8 and is_shifted(points, original, hole, from, to - bits.count_ones())
-
-  shifts_from(points, original, hole, from, to, bits, 0)
-}
-
-proof fn shifts_from(
-  points: [Point],
-  original: [Point],
-  hole: Point,
-  from: Int,
-  to: Int,
-  bits: u8,
-  k: Int,
-) {
-  require 0 <= from, from + 8 <= to <= points.size, points.size == original.size, 0 <= k <= 8
-  require points[to..] == others(original[from + 8..], hole)
-  require every bit in 0..8 { has_bit(bits, bit) == (original[from + bit] != hole) }
-  require every bit in 0..8 { points[to - 8 + bit] == original[from + last_bit(bits, bit)] }
-  decreases 8 - k
-  claim 0 <= bits_from(bits, k) <= 8
-    and points[to - bits_from(bits, k)..] == others(original[from + k..], hole)
-
-  if k == 8 { return }
-  table_is_right(bits)
-  shifts_from(points, original, hole, from, to, bits, k + 1)
-  others_from(original, hole, from + k)
-}
-
-proof fn holes_are_there(points: [Point], waiting: [Point], whole: [Point], center: Point) {
-  require has_holes(points, waiting, whole, center)
-  claim waiting.size <= points.size - others(points, center).size
-  claim if waiting.size == 0 { is_permutation(points, whole) }
-}
-
-proof fn holes_close(
+// Once the corners are at the front, what follows them is what the next layer would have seen.
+proof fn rest_was_seen(
   points: [Point],
   holed: [Point],
   waiting: [Point],
   whole: [Point],
   center: Point,
-  gap: Int,
 ) {
-  require has_holes(holed, waiting, whole, center),
-    waiting.size <= gap <= points.size,
-    points.size == holed.size
-  require points[..waiting.size] == waiting, points[gap..] == others(holed, center)
-  require every at in waiting.size..gap { points[at] == center }
-  claim is_permutation(points, whole)
-  claim every point in points[waiting.size..] { holed.has(point) }
-
-  middle = points[waiting.size..gap]
-  others_count(holed, center, center)
-  prove every point: Point { points.count_of(point) == whole.count_of(point) } by {
-    count_of_copies(middle, center, point)
+  require has_holes(holed, waiting, whole, center), is_permutation(points, whole)
+  require waiting.size <= points.size, points[..waiting.size] == waiting
+  claim every point in points[waiting.size..] { holed.has(point) } by {
+    permutation_count_of(points, whole, point)
+    count_of_concat(waiting, points[waiting.size..], point)
   }
-}
-
-proof fn count_of_copies(points: [Point], center: Point, point: Point) {
-  require every other in points { other == center }
-  claim points.count_of(point) == if point == center { points.size } else { 0 }
 }

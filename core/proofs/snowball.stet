@@ -1,0 +1,213 @@
+// Why the ball ends up with every corner, and the ring says which is which.
+
+part of snowball
+
+// Whether the notes are for different positions, and the corners before `end` are still at those.
+pub spec fn are_waiting(notes: [Tagged], corners: [Point], points: [Point], end: Int) -> Bool {
+  notes.size == corners.size
+    and (every k, note in notes {
+      note.tag < points.size and (note.tag >= end or points[note.tag] == corners[k])
+    })
+    and are_apart(notes)
+}
+
+spec fn are_apart(notes: [Tagged]) -> Bool {
+  every later in 0..notes.size {
+    every earlier in 0..later { notes[earlier].tag != notes[later].tag }
+  }
+}
+
+spec fn count_from(notes: [Tagged], start: Int) -> Int { notes.count(note => note.tag >= start) }
+
+// Whether the ball has met just the corners from some position on.
+spec fn Ball.is_past(self, noted: [Tagged], position: Int) -> Bool {
+  every note in noted { (note.tag >= position) == (note.tag >= @start) }
+}
+
+// The ball as it was some steps ago.
+spec fn Ball.back(self, steps: Int) -> Ball {
+  require 0 <= steps, max(@first, max(@start, @end)) + steps <= u32.max_value()
+
+  Ball { start: @start + steps, end: @end + steps, first: @first + steps }
+}
+
+// Where the ring has the number of the corner at some position.
+spec fn Ball.slot(self, at: Int, ring_size: Int) -> Int {
+  beyond = @first + at - @start
+  if beyond < ring_size { beyond } else { beyond - ring_size }
+}
+
+// Whether the ball has just the corners that it has met, and the ring has their numbers. `noted` is
+// the notes as they were at first.
+spec fn Ball.holds(
+  self,
+  points: [Point],
+  notes: [Tagged],
+  noted: [Tagged],
+  corners: [Point],
+) -> Bool {
+  opaque
+
+  claim if result { @fits(points, notes) and noted.size == notes.size }
+
+  @fits(points, notes)
+    and noted.size == notes.size
+    and (every k, note in notes { note.x == noted[k].x and note.tag == noted[k].tag })
+    and are_waiting(noted, corners, points, @start)
+    and @end - @start == count_from(noted, @start)
+    and (every at in @start..@end { corners.get(@number_at(notes, at)) == points[at] })
+    and every k, note in noted {
+      note.tag < @start or any at in @start..@end { @number_at(notes, at) == k }
+    }
+}
+
+spec fn Ball.number_at(self, notes: [Tagged], at: Int) -> Int {
+  opaque
+
+  if notes.get(@slot(at, notes.size)) is some(note) { note.y } else { -1 }
+}
+
+spec fn Ball.fits(self, points: [Point], notes: [Tagged]) -> Bool {
+  @start <= @end <= points.size <= u32.max_value()
+    and 0 < notes.size <= i32.max_value()
+    and max(@first, @end - @start) <= notes.size
+}
+
+proof fn starts_empty(ball: Ball, points: [Point], notes: [Tagged], corners: [Point]) {
+  require ball.start == points.size, ball.fits(points, notes)
+  require are_waiting(notes, corners, points, points.size)
+  claim ball.holds(points, notes, notes, corners)
+}
+
+proof fn links_stay(
+  lists: Lists,
+  ball: Ball,
+  points: [Point],
+  notes: [Tagged],
+  noted: [Tagged],
+  corners: [Point],
+) {
+  require lists.are_of(noted), ball.holds(points, notes, noted, corners)
+  claim lists.are_of(notes)
+}
+
+proof fn wraps_around(
+  ball: Ball,
+  points: [Point],
+  notes: [Tagged],
+  noted: [Tagged],
+  corners: [Point],
+  first: Size,
+) {
+  require ball.holds(points, notes, noted, corners)
+  require first == if ball.first == 0 { notes.size } else { ball.first }
+
+  spec wrapped = Ball { ..ball, first }
+  claim wrapped.holds(points, notes, noted, corners)
+
+  prove every at in ball.start..ball.end {
+    wrapped.number_at(notes, at) == ball.number_at(notes, at)
+  }
+}
+
+proof fn passes_one(
+  ball: Ball,
+  points: [Point],
+  earlier: [Point],
+  notes: [Tagged],
+  ring: [Tagged],
+  noted: [Tagged],
+  corners: [Point],
+) {
+  require max(ball.first, max(ball.start, ball.end)) < u32.max_value()
+
+  spec before = ball.back(1)
+
+  require before.holds(earlier, ring, noted, corners), before.is_past(noted, ball.start)
+  require points == earlier
+    .with_item_at(ball.start, earlier[ball.end])
+    .with_item_at(ball.end, earlier[ball.start])
+  require notes == with_number(ring, ball.first, ring[ball.slot(ball.end, ring.size)].y)
+
+  claim ball.holds(points, notes, noted, corners)
+
+  prove count_from(noted, ball.start) == count_from(noted, before.start)
+  prove every at in before.start..before.end {
+    before.number_at(ring, at)
+      == ball.number_at(notes, if at == ball.end { ball.start } else { at })
+  }
+
+  prove every at in ball.start..ball.end {
+    ball.number_at(notes, at)
+      == before.number_at(ring, if at == ball.start { ball.end } else { at })
+  }
+}
+
+spec fn with_number(ring: [Tagged], slot: Int, number: i32) -> [Tagged] {
+  require 0 <= slot < ring.size
+
+  ring.with_item_at(slot, Tagged { ..ring[slot], y: number })
+}
+
+proof fn picks_one_up(
+  ball: Ball,
+  before: Ball,
+  points: [Point],
+  notes: [Tagged],
+  ring: [Tagged],
+  noted: [Tagged],
+  corners: [Point],
+  number: i32,
+) {
+  require before.holds(points, ring, noted, corners)
+  require ball.start == before.start - 1, ball.end == before.end
+  require ball.first + 1 == if before.first == 0 { ring.size } else { before.first }
+  require 0 <= number < noted.size, noted[number].tag == ball.start
+  require notes == with_number(ring, ball.first, number)
+  claim ball.holds(points, notes, noted, corners)
+
+  counts_one_more(noted, number)
+  prove ball.fits(points, notes) and ball.number_at(notes, ball.start) == number
+  prove every at in before.start..before.end {
+    ball.number_at(notes, at) == before.number_at(ring, at)
+  }
+}
+
+proof fn counts_one_more(notes: [Tagged], number: Int) {
+  require are_apart(notes), 0 <= number < notes.size
+  decreases notes.size
+  claim count_from(notes, notes[number].tag) == count_from(notes, notes[number].tag + 1) + 1
+
+  if number < notes.size - 1 { counts_one_more(notes[..notes.size - 1], number) }
+}
+
+proof fn has_them_all(
+  ball: Ball,
+  points: [Point],
+  notes: [Tagged],
+  noted: [Tagged],
+  corners: [Point],
+) {
+  require ball.holds(points, notes, noted, corners), ball.start == 0
+  claim ball.end == notes.size
+}
+
+proof fn lines_up(
+  lists: Lists,
+  ball: Ball,
+  front: [Point],
+  points: [Point],
+  notes: [Tagged],
+  noted: [Tagged],
+  corners: [Point],
+) {
+  require lists.are_of(noted), ball.holds(points, notes, noted, corners)
+  require ball.start == 0, ball.end == notes.size
+  require front == points[ball.end - ball.first..ball.end] + points[..ball.end - ball.first]
+  claim homes.lead_to(notes, front, corners) and homes.are_in_range(notes)
+
+  prove every slot, note in notes { corners.get(note.y) == front[slot] } by {
+    at = slot - ball.first + if slot < ball.first { notes.size } else { 0 }
+    prove ball.number_at(notes, at) == note.y and points[at] == front[slot]
+  }
+}
