@@ -1,0 +1,86 @@
+// Checks that showing each layer costs little more than peeling by count. test/optimized.sh runs
+// it.
+
+import outline { Point }
+import ../../bench/inputs { Input }
+import ../support/textbook { Mismatch, check }
+
+// The aims are about four times and about three, and these leave a little for a busy machine.
+const max_peels = 5.0
+const max_hulls = 4.0
+
+const max_rounds = 20
+
+data TooSlow { input: Text, ratio: F64 }
+
+fn accept(edit points: [Point], layers: Size) -> Size {
+  var shown = 0
+  outline.peel_while(edit points, _ => {
+    shown += 1
+    shown <= layers
+  })
+}
+
+fn seconds_for(original: [Point], call: fn(edit [Point]) -> Size) -> F64 {
+  var points = copy original
+  start = Clock.monotonic()
+  _ = call(edit points)
+  (Clock.monotonic() - start).float_seconds()
+}
+
+// Compares the best times of several, since other work can only make a call slower.
+fn expect_ratio(
+  input: Str,
+  original: [Point],
+  limit: F64,
+  call: fn(edit [Point]) -> Size,
+  baseline: fn(edit [Point]) -> Size,
+) {
+  var time = F64.infinity(), base = F64.infinity()
+  for round in 0..max_rounds {
+    time = min(time, seconds_for(original, call))
+    base = min(base, seconds_for(original, baseline))
+    if round > 0 and time <= limit * base { return }
+  }
+
+  fail TooSlow { input, ratio: time / base }
+}
+
+fn check_accepting(input: Str, original: [Point], layers: Size) {
+  expect_ratio(
+    "accepting {layers} layers of {input}",
+    original,
+    max_peels,
+    (edit points) => accept(edit points, layers),
+    (edit points) => outline.peel(edit points, layers),
+  )
+}
+
+fn check_refusing(input: Str, original: [Point]) {
+  expect_ratio(
+    "refusing the first layer of {input}",
+    original,
+    max_hulls,
+    (edit points) => accept(edit points, 0),
+    (edit points) => outline.hull(edit points),
+  )
+}
+
+fn check_circle() {
+  (input, circle) = ("the circle", Input.traced.points(2_000_000))
+  check(input, circle, 40)
+  check(input, circle, 0)
+
+  var points = copy circle, sizes = List<Size>()
+  peeled = outline.peel_while(edit points, layer => {
+    sizes.push(layer.size)
+    sizes.size <= 40
+  })
+
+  if (sizes[0], peeled) != (18_664, 1_150_648) { fail Mismatch { input, what: "the counts" } }
+
+  check_accepting(input, circle, 40)
+  check_refusing(input, circle)
+}
+
+fn main() { check_circle() }
