@@ -20,6 +20,7 @@ None.
 ## Other rules
 - A coordinate has 32 bits.
 - A layer is only corners. A corner's duplicates, and the points in the middle of an edge, are left for the next.
+- For tens of layers of a large traced outline or scan, accepting them one by one takes at most about four times as long as peeling by count. Refusing the first layer costs at most about three hulls.
 - Peeling thousands of layers may be slow.
 - Tightest means least area.
 - Of rectangles with the same least area, the one nearest to level is chosen, and of two that are as near, the one that's tilted counterclockwise.

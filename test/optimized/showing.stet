@@ -1,7 +1,8 @@
-// Checks that showing each layer costs little more than peeling by count. test/optimized.sh runs
-// it.
+// Checks that showing each layer keeps the speed of peeling by count. test/optimized.sh runs it.
 
 import outline { Point }
+import random { Rng }
+import ../../bench/artwork { Logo }
 import ../../bench/inputs { Input }
 import ../support/textbook { Mismatch, check }
 
@@ -83,4 +84,29 @@ fn check_circle() {
   check_refusing(input, circle)
 }
 
-fn main() { check_circle() }
+// Peeling ahead wastes the most at some depths, so these are drawn from all over the tens.
+fn check_artwork(input: Str, points: [Point], edit rng: Rng) {
+  check_refusing(input, points)
+  for (fewest, most) in [(10, 19), (20, 39), (40, 99)] {
+    check_accepting(input, points, rng.between(fewest, most))
+  }
+}
+
+fn main() {
+  var rng = random.new(5)
+  for logo in Logo.all {
+    scan = logo.on_page(3000, edit rng).scan()
+    check_artwork("a scanned {logo.title}", scan, edit rng)
+    check_artwork("a dusty scanned {logo.title}", scan + artwork.dust(3000, edit rng), edit rng)
+
+    trace = logo.on_page(1_200_000, edit rng).trace(2_000_000)
+    check_artwork("a traced {logo.title}", trace, edit rng)
+    check_artwork(
+      "a dusty traced {logo.title}",
+      trace + artwork.dust(1_200_000, edit rng),
+      edit rng,
+    )
+  }
+
+  check_circle()
+}
