@@ -11,7 +11,7 @@ import ./core/calipers
 import ./core/cover
 import ./core/finish
 import ./core/grid
-import ./core/batch
+import ./core/batch { Budget }
 import ./core/layers as stages
 import ./core/point
 import ./core/polygon
@@ -128,7 +128,9 @@ pub fn peel(edit points: [Point], layers: Size) -> Size {
 
     spec before = points
     count = min(left, batch.max_layers)
-    peeled += batch.peel(edit points[peeled..], edit sizes[..count])
+    unlimited = Budget { points: points.size, hulls: count }
+    (_, size) = batch.peel(edit points[peeled..], edit sizes[..count], unlimited)
+    peeled += size
     proof stages.follow_in_place(points, before, all, sizes[..count])
     spec all = all + sizes[..count]
     left -= count
@@ -163,7 +165,6 @@ pub fn peel_while<E>(edit points: [Point], should_peel: fn([Point]) -> Bool fail
   claim before ask(_, _, _) { not ask returned false }
   claim if succeeds { (result < points.size) == ask returned false }
 
-  // Layers are peeled ahead in batches, but never many more than have been accepted.
   var sizes = [0; batch.max_layers], peeled: Size = 0, accepted = 0
   spec var all: [Int] = []
   proof stages.none_yet(points, all)
@@ -177,8 +178,8 @@ pub fn peel_while<E>(edit points: [Point], should_peel: fn([Point]) -> Bool fail
     invariant is_what_is_left(points[peeled..], old points)
 
     spec (before, earlier, start) = (points, all, peeled)
-    count = accepted.clamp(1, batch.max_layers)
-    _ = batch.peel(edit points[peeled..], edit sizes[..count])
+    (most, budget) = batch.plan_ahead(accepted, peeled, points.size)
+    (count, _) = batch.peel(edit points[peeled..], edit sizes[..most], budget)
     spec ahead = earlier + sizes[..count]
     proof stages.follow_in_place(points, before, earlier, sizes[..count])
     prove ahead[..accepted] == all

@@ -17,13 +17,38 @@ pub const max_layers = 64
 // Below this, finding each hull afresh is as quick.
 const min_points = 8192
 
-// Moves a layer to the front for each of `sizes`, says there how many points each has, and returns
-// their total. Once the points have run out, a layer has none.
-pub fn peel(edit points: [Point], edit sizes: [Int]) -> Size {
+// How much work a batch may do. It ends once its layers have more than this many points, or once
+// this many of them have each cost a whole hull.
+pub data Budget { points: Size, hulls: Size }
+
+// Starting a batch costs about as much as this many thin layers, or as peeling one point in this
+// many.
+const cheap_layers = 14
+const cheap_share = 32
+
+// The most layers and the budget for the next batch of a caller who may refuse any of them. It has
+// accepted some layers, which have `peeled` of the points. The batch may cost about as much as
+// those did, or as starting it does, so a refusal never wastes much.
+pub fn plan_ahead(accepted: Size, peeled: Size, size: Size) -> (Size, Budget) {
+  claim 0 < result.0 <= max_layers and result.1.hulls > 0
+
+  // This peels just one layer. With room for only one, it would find a plain hull, which spoils the
+  // order that the later batches rely on.
+  if accepted == 0 { return (2, Budget { points: 0, hulls: 1 }) }
+
+  budget = Budget { points: max(peeled, size / cheap_share), hulls: accepted }
+  (min(accepted + cheap_layers, max_layers), budget)
+}
+
+// Moves layers to the front, at most one for each of `sizes`, and says there how many points each
+// has. Returns how many layers came off, and their total. Once the points have run out, a layer has
+// none.
+pub fn peel(edit points: [Point], edit sizes: [Int], budget: Budget) -> (Size, Size) {
   require sizes.size <= max_layers
   claim is_permutation(points, old points)
-  claim result <= points.size
-  claim result == sizes.sum() and starts_with_layers(points, sizes)
+  claim result.0 <= sizes.size and result.1 <= points.size
+  claim result.1 == sizes[..result.0].sum() and starts_with_layers(points, sizes[..result.0])
+  claim result.0 == sizes.size or result.1 > budget.points or result.0 >= budget.hulls
 
   var peeled: Size = 0, done: Size = 0
   for caution in [1, 4] {
@@ -34,12 +59,19 @@ pub fn peel(edit points: [Point], edit sizes: [Int]) -> Size {
     if left < 2 or points.size - peeled < min_points { break }
 
     spec (before, earlier) = (points, sizes[..done])
-    (count, size) = peel_outside_fence(edit points[peeled..], edit sizes[done..], caution * left)
+    (count, size) = peel_outside_fence(
+      edit points[peeled..],
+      edit sizes[done..],
+      caution * left,
+      budget.points - peeled,
+    )
     proof layers.follow_in_place(points, before, earlier, sizes[done..][..count])
     (peeled, done) = (peeled + size, done + count)
+    if peeled > budget.points { return (done, peeled) }
   }
 
-  for number in done..sizes.size {
+  end = min(done + budget.hulls, sizes.size)
+  for number in done..end {
     invariant peeled <= points.size and is_permutation(points, old points)
     invariant peeled == sizes[..number].sum() and starts_with_layers(points, sizes[..number])
 
@@ -51,12 +83,17 @@ pub fn peel(edit points: [Point], edit sizes: [Int]) -> Size {
     peeled += size
   }
 
-  peeled
+  (end, peeled)
 }
 
 // Sweeps aside the points that seem to be deeper than some layers, and peels the others for as long
 // as that holds. Returns how many layers came off, and how many points they have.
-fn peel_outside_fence(edit points: [Point], edit sizes: [Int], depth: Size) -> (Size, Size) {
+fn peel_outside_fence(
+  edit points: [Point],
+  edit sizes: [Int],
+  depth: Size,
+  enough: Size,
+) -> (Size, Size) {
   claim is_permutation(points, old points)
   claim result.0 <= sizes.size and result.1 <= points.size
   claim result.1 == sizes[..result.0].sum() and starts_with_layers(points, sizes[..result.0])
@@ -68,7 +105,7 @@ fn peel_outside_fence(edit points: [Point], edit sizes: [Int], depth: Size) -> (
   posts = around_all.posts()
   if posts.is_empty() { return (0, 0) }
 
-  peeled = pool.peel(edit points[..candidates], finish.rough_center(posts), edit sizes)
+  peeled = pool.peel(edit points[..candidates], finish.rough_center(posts), edit sizes, enough)
   (count, size) = count_around(posts, points[..candidates], sizes[..peeled])
   proof fence_holds(points, candidates, posts, sizes[..peeled], count)
   (count, size)

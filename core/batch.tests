@@ -3,7 +3,7 @@ import ../tests/samples { Shape, Trace }
 
 fn expect_plain_layers(original: [Point], layers: Size) {
   var points = copy original, sizes = List.filled(layers, 0)
-  peeled = peel(edit points, edit sizes)
+  (count, peeled) = peel(edit points, edit sizes, Budget { points: original.size, hulls: layers })
 
   var at: Size = 0
   for size in sizes {
@@ -11,7 +11,7 @@ fn expect_plain_layers(original: [Point], layers: Size) {
     at += size
   }
 
-  expect at == peeled and plain.has_same_points(points, original)
+  expect (count, at) == (layers, peeled) and plain.has_same_points(points, original)
 }
 
 test "a large shape's layers are the plain version's" {
@@ -48,4 +48,21 @@ test "only the layers that enclose every post are counted" {
   (x, count) = each((0, 3), (10, 3), (11, 2), (20, 2), (21, 1), (31, 0))
   expect count_around(samples.points([(0, 5), (i32(x), 0)]), squares, [4, 4, 4])
     == (count, 4 * count)
+}
+
+test "a batch ends with the layer that passes its budget" {
+  original = samples.scatter(:disc, 300, min_points, 1)
+  var points = copy original, sizes = [0; 9]
+  _ = peel(edit points, edit sizes, Budget { points: original.size, hulls: 9 })
+
+  paid_for = each(0, 1, 3)
+  (enough, expected) = (sizes[..paid_for].sum(), sizes[..paid_for + 1].sum())
+  points = original
+  expect peel(edit points, edit sizes, Budget { points: enough, hulls: 9 })
+    == (paid_for + 1, expected)
+}
+
+test "a batch finds no more hulls than its budget has" {
+  var points = List.filled_by(30, k => Point { x: i32(k / 2), y: i32(k % 2) }), sizes = [0; 9]
+  expect peel(edit points, edit sizes, Budget { points: 30, hulls: 2 }) == (2, 8)
 }
