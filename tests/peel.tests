@@ -42,6 +42,16 @@ test "a corner's duplicate and the middle of an edge are left for the next layer
   expect plain.has_same_points(points[3..], samples.points([(2, 0), (0, 4)]))
 }
 
+test "duplicates on a slant come off from both ends, and then singly" {
+  var points = samples.points([(2, -1), (4, -2), (0, 0), (2, -1), (0, 0), (2, -1), (2, -1)])
+  expect_plain_layers(points)
+
+  (layers, size) = each((1, 2), (2, 4), (3, 5), (4, 6), (5, 7), (99, 7))
+  expect outline.peel(edit points, layers) == size
+  expect points[..size]
+    == samples.points([(0, 0), (4, -2), (0, 0), (2, -1), (2, -1), (2, -1), (2, -1)])[..size]
+}
+
 test "the layer that's refused is at the front of the rest" {
   var points = square_and_specks()
   expect outline.peel_while(edit points, layer => layer.any(point => point.x > 9)) == 3
