@@ -7,7 +7,7 @@ None.
 1. No point lies outside the reported hull, as judged by exact integer arithmetic.
 2. The hull's corners run counterclockwise, with no duplicates and no point in the middle of an edge.
 3. The array always keeps every point that it had, as many times as it had it, even if the call is canceled. One move may carry many points through the working space only if nothing can stop it halfway, and a cancel can stop any loop.
-4. Each peeled layer is the hull of the points that the layers before it left.
+4. Each peeled layer is the hull of the points that the layers before it left, however it's peeled.
 5. The tightest rectangle holds every point, and no rectangle of smaller area does.
 6. No copy of the points is made. Fixed working space of up to 4 MB, which doesn't grow with the array, isn't a copy, but nothing more is allowed. That size is for optimized builds.
 7. No arrangement of the points makes a hull take quadratic time, and no arrangement or gap makes cleaning do so.
@@ -21,7 +21,7 @@ None.
 - A coordinate has 32 bits.
 - A layer is only corners. A corner's duplicates, and the points in the middle of an edge, are left for the next.
 - For tens of layers of a large traced outline or scan, accepting them one by one takes at most about four times as long as peeling by count. Refusing the first layer costs at most about three hulls.
-- Peeling thousands of layers may be slow.
+- Once the points that are left are all on one line, at any tilt, in any order and with any duplicates, peeling them doesn't take quadratic time, by count or one by one. Other peels of thousands of layers may be slow.
 - Tightest means least area.
 - Of rectangles with the same least area, the one nearest to level is chosen, and of two that are as near, the one that's tilted counterclockwise.
 - A tilt is more than -45 degrees and at most 45. A rectangle's width is along that tilt, so it can be less than its height.

@@ -86,3 +86,21 @@ test "some layers are the plain version's first" (
 test "all of a shape's layers are the plain version's" (shape: Shape, seed: Int) {
   expect_plain_layers(samples.scatter(shape, samples.radius_for(seed), 40, seed))
 }
+
+test "all of a line's layers are the plain version's" (
+  grid: Grid,
+  steps: List<Step>,
+  specks: List<(Step, Step)>,
+  tilt: Step,
+  count: u8,
+) {
+  in_line: List<(Step, Step)> = steps.first_items(20)
+    .map(step => [(step, 2), (6, step), (step, step), (step, 6 - step)][tilt % 4])
+  original = samples.on_grid(grid, in_line.repeat(6) + specks.first_items(2))
+  expect_plain_layers(original)
+
+  var points = copy original
+  peeled = outline.peel(edit points, count)
+  expect points[..peeled] == plain.layers(original).first_items(count).flatten()
+  expect plain.has_same_points(points, original)
+}

@@ -5,7 +5,7 @@ import outline { Point }
 
 pub data Mismatch { input: Text, what: Text }
 
-fn in_order(points: [Point]) -> List<Point> {
+pub fn in_order(points: [Point]) -> List<Point> {
   var ordered = copy points
   ordered.sort_by_int(point => Int(point.x) * (1 << 32) + (Int(point.y) + (1 << 31)))
   ordered
@@ -37,7 +37,7 @@ fn half_hull(points: [Point], is_upper: Bool) -> List<Size> {
 }
 
 // Takes the hull out of points that are in order.
-fn take_layer(edit points: List<Point>) -> List<Point> {
+pub fn take_layer(edit points: List<Point>) -> List<Point> {
   if points.is_empty() { return [] }
   corners: List<Size> = if points[0] == points[points.size - 1] {
     [0]
