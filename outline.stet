@@ -13,6 +13,7 @@ import ./core/finish
 import ./core/grid
 import ./core/batch { Budget }
 import ./core/layers as stages
+import ./core/line
 import ./core/point
 import ./core/polygon
 import ./core/rectangle
@@ -119,17 +120,18 @@ pub fn peel(edit points: [Point], layers: Size) -> Size {
       and (found.sizes.size == layers or (found.sizes.size < layers and result == points.size))
   }
 
-  var sizes = [0; batch.max_layers], peeled: Size = 0, left = layers
+  var sizes = [0; batch.max_layers], peeled: Size = 0, left = layers, is_folded = false
   spec var all: [Int] = []
   while left > 0 and peeled < points.size {
     invariant all.size + left == layers
       and peeled == all.sum()
       and stages.starts_with_layers(points, all)
+    invariant not is_folded or line.is_folded(points[peeled..])
 
     spec before = points
     count = min(left, batch.max_layers)
     unlimited = Budget { points: points.size, hulls: count }
-    (_, size) = batch.peel(edit points[peeled..], edit sizes[..count], unlimited)
+    (_, size) = batch.peel(edit points[peeled..], edit sizes[..count], unlimited, edit is_folded)
     peeled += size
     proof stages.follow_in_place(points, before, all, sizes[..count])
     spec all = all + sizes[..count]
@@ -165,7 +167,7 @@ pub fn peel_while<E>(edit points: [Point], should_peel: fn([Point]) -> Bool fail
   claim before ask(_, _, _) { not ask returned false }
   claim if succeeds { (result < points.size) == ask returned false }
 
-  var sizes = [0; batch.max_layers], peeled: Size = 0, accepted = 0
+  var sizes = [0; batch.max_layers], peeled: Size = 0, accepted = 0, is_folded = false
   spec var all: [Int] = []
   proof stages.none_yet(points, all)
   while peeled < points.size {
@@ -174,12 +176,13 @@ pub fn peel_while<E>(edit points: [Point], should_peel: fn([Point]) -> Bool fail
     invariant all.size == accepted
       and peeled == all.sum()
       and stages.starts_with_layers(points, all)
+    invariant not is_folded or line.is_folded(points[peeled..])
     invariant ask.calls.size == accepted and not ask returned false
     invariant is_what_is_left(points[peeled..], old points)
 
     spec (before, earlier, start) = (points, all, peeled)
     (most, budget) = batch.plan_ahead(accepted, peeled, points.size)
-    (count, _) = batch.peel(edit points[peeled..], edit sizes[..most], budget)
+    (count, _) = batch.peel(edit points[peeled..], edit sizes[..most], budget, edit is_folded)
     spec ahead = earlier + sizes[..count]
     proof stages.follow_in_place(points, before, earlier, sizes[..count])
     prove ahead[..accepted] == all

@@ -6,7 +6,9 @@ import ./cover { covers, is_within }
 import ./fence { Fence }
 import ./finish
 import ./layers { starts_with_layers }
+import ./line
 import ./point { Point, points_of }
+import ./polygon { starts_with_hull }
 import ./pool
 import ./reorder
 import ./rules { start_of }
@@ -16,6 +18,9 @@ pub const max_layers = 64
 
 // Below this, finding each hull afresh is as quick.
 const min_points = 8192
+
+// Folding a line costs about as much as finding this many of its hulls.
+const hulls_in_fold = 6
 
 // How much work a batch may do. It ends once its layers have more than this many points, or once
 // this many of them have each cost a whole hull.
@@ -43,20 +48,30 @@ pub fn plan_ahead(accepted: Size, peeled: Size, size: Size) -> (Size, Budget) {
 // Moves layers to the front, at most one for each of `sizes`, and says there how many points each
 // has. Returns how many layers came off, and their total. Once the points have run out, a layer has
 // none.
-pub fn peel(edit points: [Point], edit sizes: [Int], budget: Budget) -> (Size, Size) {
+//
+// `is_folded` tells the next batch that what's left is a line whose layers are already in place.
+pub fn peel(
+  edit points: [Point],
+  edit sizes: [Int],
+  budget: Budget,
+  edit is_folded: Bool,
+) -> (Size, Size) {
   require sizes.size <= max_layers
+  proved require not is_folded or line.is_folded(points)
   claim is_permutation(points, old points)
   claim result.0 <= sizes.size and result.1 <= points.size
   claim result.1 == sizes[..result.0].sum() and starts_with_layers(points, sizes[..result.0])
   claim result.0 == sizes.size or result.1 > budget.points or result.0 >= budget.hulls
+  claim not is_folded or line.is_folded(points[result.1..])
 
   var peeled: Size = 0, done: Size = 0
   for caution in [1, 4] {
     invariant done <= sizes.size and peeled <= points.size and is_permutation(points, old points)
     invariant peeled == sizes[..done].sum() and starts_with_layers(points, sizes[..done])
+    invariant not is_folded or line.is_folded(points[peeled..])
 
     left = sizes.size - done
-    if left < 2 or points.size - peeled < min_points { break }
+    if is_folded or left < 2 or points.size - peeled < min_points { break }
 
     spec (before, earlier) = (points, sizes[..done])
     (count, size) = peel_outside_fence(
@@ -74,9 +89,10 @@ pub fn peel(edit points: [Point], edit sizes: [Int], budget: Budget) -> (Size, S
   for number in done..end {
     invariant peeled <= points.size and is_permutation(points, old points)
     invariant peeled == sizes[..number].sum() and starts_with_layers(points, sizes[..number])
+    invariant not is_folded or line.is_folded(points[peeled..])
 
     spec (before, earlier) = (points, sizes[..number])
-    size = finish.sweep_and_finish(edit points[peeled..])
+    size = peel_one(edit points[peeled..], end - number, edit is_folded)
     sizes[number] = size
     proof layers.one(points[peeled..], size)
     proof layers.follow_in_place(points, before, earlier, [size])
@@ -84,6 +100,30 @@ pub fn peel(edit points: [Point], edit sizes: [Int], budget: Budget) -> (Size, S
   }
 
   (end, peeled)
+}
+
+// Peels the first of some layers by itself. If it leaves a line, that's folded for the others.
+fn peel_one(edit points: [Point], wanted: Size, edit is_folded: Bool) -> Size {
+  proved require not is_folded or line.is_folded(points)
+  claim is_permutation(points, old points)
+  claim result <= points.size
+  claim starts_with_hull(points, result)
+  claim not is_folded or line.is_folded(points[result..])
+
+  if is_folded { return line.first_layer(points) }
+
+  size = finish.sweep_and_finish(edit points)
+  if 0 < size <= 2 and wanted > hulls_in_fold {
+    spec before = points
+    proof line.is_left_by(points, size)
+    line.fold(edit points[size..])
+    is_folded = true
+    proof reorder.in_part(points, before, size, points.size)
+    prove points[..size] == before[..size]
+    proof cover.covers_reordered(before[..size], before, points)
+  }
+
+  size
 }
 
 // Sweeps aside the points that seem to be deeper than some layers, and peels the others for as long

@@ -2,8 +2,9 @@ import ../tests/plain
 import ../tests/samples { Shape, Trace }
 
 fn expect_plain_layers(original: [Point], layers: Size) {
-  var points = copy original, sizes = List.filled(layers, 0)
-  (count, peeled) = peel(edit points, edit sizes, Budget { points: original.size, hulls: layers })
+  var points = copy original, sizes = List.filled(layers, 0), is_folded = false
+  (count, peeled) =
+    peel(edit points, edit sizes, Budget { points: original.size, hulls: layers }, edit is_folded)
 
   var at: Size = 0
   for size in sizes {
@@ -52,17 +53,28 @@ test "only the layers that enclose every post are counted" {
 
 test "a batch ends with the layer that passes its budget" {
   original = samples.scatter(:disc, 300, min_points, 1)
-  var points = copy original, sizes = [0; 9]
-  _ = peel(edit points, edit sizes, Budget { points: original.size, hulls: 9 })
+  var points = copy original, sizes = [0; 9], is_folded = false
+  _ = peel(edit points, edit sizes, Budget { points: original.size, hulls: 9 }, edit is_folded)
 
   paid_for = each(0, 1, 3)
   (enough, expected) = (sizes[..paid_for].sum(), sizes[..paid_for + 1].sum())
   points = original
-  expect peel(edit points, edit sizes, Budget { points: enough, hulls: 9 })
+  expect peel(edit points, edit sizes, Budget { points: enough, hulls: 9 }, edit is_folded)
     == (paid_for + 1, expected)
 }
 
 test "a batch finds no more hulls than its budget has" {
-  var points = List.filled_by(30, k => Point { x: i32(k / 2), y: i32(k % 2) }), sizes = [0; 9]
-  expect peel(edit points, edit sizes, Budget { points: 30, hulls: 2 }) == (2, 8)
+  var points = List.filled_by(30, k => Point { x: i32(k / 2), y: i32(k % 2) })
+  var sizes = [0; 9]
+  var is_folded = false
+  expect peel(edit points, edit sizes, Budget { points: 30, hulls: 2 }, edit is_folded) == (2, 8)
+}
+
+test "a line is only folded for enough layers to pay for it" {
+  hulls = each(hulls_in_fold, hulls_in_fold + 1)
+  var points = List.filled_by(99, k => Point { x: i32(k), y: 0 })
+  var sizes = [0; max_layers], is_folded = false
+  expect peel(edit points, edit sizes, Budget { points: 99, hulls }, edit is_folded)
+    == (hulls, 2 * hulls)
+  expect is_folded == (hulls > hulls_in_fold)
 }
