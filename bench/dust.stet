@@ -11,6 +11,7 @@ pub table Dust | title: Str                                | gap: Int | is_artwo
   tall_lines   | "upright lines of 1,000 points"           | 1        | false
   taller_lines | "upright lines of 1,250 points"           | 1        | true
   checkers     | "dots of 1,000 points, each in a cell"    | 2        | false
+  large_specks | "dots of 1,000 points, 100 apart"         | 100      | false
 }
 
 // The size is a multiple of 5,000.
@@ -25,6 +26,7 @@ pub fn Dust.points(self, size: Size) -> List<Point> {
       :tall_lines => (2 * piece, k)
       :taller_lines => (2 * (at / 1250), at % 1250)
       :checkers => (90 * (piece % 70) + 2 * (k % 40), 60 * (piece / 70) + 2 * (k / 40))
+      :large_specks => (100 * (42 * (piece % 100) + k % 40), 100 * (27 * (piece / 100) + k / 40))
     }
 
     Point { x: i32(x), y: i32(y) }
