@@ -2,10 +2,12 @@
 // seconds, it fails if one takes longer.
 
 import outline { Point }
+import random
 import ./dust { Dust }
 
 const size = 5_000_000
 const rounds = 3
+const title_width = 42
 
 data WrongAnswer { input: Text }
 data TooSlow { time: Duration, limit: Duration }
@@ -28,12 +30,27 @@ fn timed(input: Dust, original: [Point], marks: [Point]) -> Duration {
   best
 }
 
+// Marks that have to be searched, but save nothing. They run up beside the points, on their left.
+fn idle_marks(points: [Point], gap: Int) -> List<Point> {
+  top = points.max_by(point => point.y)?.y else panic("every input has points")
+  List.filled_by(100, k => Point { x: i32(-gap - 1), y: i32(Int(top) * k / 100) })
+}
+
 fn in_seconds(time: Duration) -> Text { "{time.float_seconds().to_fixed(1)} s" }
 
 fn main() {
-  input = Dust.large_specks
-  slowest = timed(input, input.points(size), [])
-  Console.print("{input.title.pad_end(42)}{in_seconds(slowest)}")
+  Console.print("{"".pad_end(title_width)}{"as given".pad_end(10)}shuffled, with 100 marks")
+  var rng = random.new(1), slowest = 0s
+  for input in Dust.all {
+    var points = input.points(size)
+    plain = timed(input, points, [])
+    rng.shuffle(edit points)
+    hard = timed(input, points, idle_marks(points, input.gap))
+
+    slowest = max(slowest, max(plain, hard))
+    times = "{in_seconds(plain).pad_end(10)}{in_seconds(hard)}"
+    Console.print("{input.title.pad_end(title_width)}{times}")
+  }
 
   if Env.args() is [arg] {
     limit = Duration.from_seconds(arg.to_int() else panic("a limit is a whole number"))
