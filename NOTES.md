@@ -38,4 +38,4 @@ None.
 - Cleaning puts the specks' points first, then the corners of the artwork's hull, then the rest of the artwork. If every piece is a speck, there are no corners, and that isn't an error.
 - What cleaning finds doesn't depend on the array's order, and cleaning the artwork again removes nothing.
 - A gap outside 0 to 4,294,967,295, a speck size outside 0 to 1,000 or more than 100 marks is a caller's mistake, and panics before the array changes.
-- Cleaning a dusty scan of five million points takes a few seconds at most. It needs no heap, and no more working space than peeling.
+- Cleaning a dusty scan of five million points takes a few seconds at most, and README.md gives the slowest case that's known, with its time. Cleaning needs no heap, and no more working space than peeling.

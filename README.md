@@ -67,7 +67,7 @@ If every piece is a speck, there are no corners, and no rectangle. That usually 
 A gap can be from 0 to 4,294,967,295, a speck size from 0 to 1,000, and there can be 100 marks. Anything else panics before the array changes, so test settings that a person types, with `outline.Gap.of(n)` and `outline.SpeckSize.of(n)`.
 
 ## How it works, and how fast
-Cleaning sorts the points into cells as wide as the gap (core/grid.stet), and follows touching cells until it has a whole speck or meets artwork (core/specks.stet). A dusty scan of five million points takes about 0.3 s, and the slowest five million that we've found, which are all separate specks, about 2 s. Over 12.8 million points are judged in rounds, and a speck is followed again in each round that it reaches into. A search never goes beyond the speck size, so for any gap the time is O(n log n).
+Cleaning sorts the points into cells as wide as the gap (core/grid.stet), and follows touching cells until it has a whole speck or meets artwork (core/specks.stet). A dusty scan of five million points takes about 0.3 s. The slowest five million that we've found take about 5 s, and on a busy machine up to 8 s. They're 5,000 specks of 40 by 25 points that are 100 apart, with a gap of 100 and a speck size of 1,000. That's a measure and not a bound, so run bench/cleaning.stet on your own machine before you set a time limit. Over 12.8 million points are judged in rounds, and a speck is followed again in each round that it reaches into. A search never goes beyond the speck size, so for any gap the time is O(n log n).
 
 A hull is found in four steps, and takes O(n log n) time at worst.
 1. One vector pass sweeps aside the points that are inside the hull of a small sample (core/sweep.stet).
@@ -134,4 +134,4 @@ Only tested:
 - That cleaning is quick. test/optimized/cleaning.stet has a time limit for a scan of five million points, and for a million of each odd kind, with narrow and wide gaps. It also compares the built code with a flood fill.
 - That shuffling the points leaves cleaning's corners the same. They're proved to be the artwork's hull in any order, but it isn't proved that there's only one such list.
 
-The times above are measured by hand, and no test holds them. That a hull and cleaning take O(n log n) time rests on those measures, on those time limits and on reading the code.
+The times above are measured by hand. slow/cleaning_time.sh holds the slowest one for cleaning, and no test holds those in the tables. That a hull and cleaning take O(n log n) time rests on those measures, on those time limits and on reading the code.

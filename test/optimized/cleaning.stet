@@ -7,7 +7,7 @@ import ../../bench/awkward { Awkward }
 import ../../bench/dust { Dust }
 import ../support/textbook { Mismatch, check_cleaning }
 
-// Each timed call takes under half a second, and would take minutes or hours in quadratic time.
+// Each timed call takes about a second at most, and would take minutes or hours in quadratic time.
 const time_limit = 5s
 const timed_size = 1_000_000
 const widest_gap = 4_294_967_295
