@@ -87,8 +87,9 @@ static int count_harmful_calls(Shape shape, size_t size, bool is_shuffled) {
   for (size_t at = 0; at < size; at++) points.data[at] = draw_point(shape, at, size);
   if (is_shuffled) shuffle(points);
 
-  // The smallest inputs lose every layer.
-  int64_t layers = size < 1000 ? size : 2 + random_below(6);
+  // The lines and the smallest inputs lose every layer.
+  bool is_line = shape == LINE || shape == LINE_AND_SPECK;
+  int64_t layers = is_line || size < 1000 ? size : 2 + random_below(6);
   int harmful = 0;
   for (Call call = 0; call < CALL_COUNT; call++) {
     if (keeps_points(call, points, layers)) continue;
