@@ -55,6 +55,12 @@ demo/main.stet cleans and frames a speckled logo, and prints a picture of it:
 
     stet build demo/main.stet -o tmp/demo && tmp/demo > tmp/logo.svg
 
+## Canceling a call
+In a library that's built with `--cancelable`, a host can stop any call partway. The array that it lent then has exactly the points that it had, each as many times, in no particular order. Nothing else is promised, so don't look for a hull or layers at its front. You can make the call again on the same array, and get the same answer.
+
+- **Proved:** every call that ends by itself keeps the points. Peeling has two moves that reorder many points from notes in its working space, and the array has all of its points after each swap that those make.
+- **Only tested:** what a canceled call leaves, since no claim can speak of one. The package only swaps, reverses and rotates the array, and relies on Stet never stopping one of those with a point out of it, which Stet doesn't promise. test/cancel.sh cancels each call from C, at about 30,000 places in all, and from another thread. slow/cancel.sh does the latter for two million points. Run them again when you change to another version of Stet.
+
 ## Choosing the gap and the speck size
 Two points touch when their x differ by at most the gap, and so do their y. A piece is all the points that chains of touching points join. It's a speck if it has at most `speck_size` different points and no mark saves it, even if it's inside the artwork's hull. Everything else is artwork.
 
@@ -75,14 +81,18 @@ A hull is found in four steps, and takes O(n log n) time at worst.
 3. The rest are partitioned around extreme points (core/partition.stet).
 4. A part that's already in order is scanned. One that's tiny, or that doesn't shrink fast enough, is sorted first (core/scan.stet).
 
-Layers are peeled in batches of up to 64 (core/batch.stet). A batch sweeps once, behind a fence that it guesses from a sample and checks afterward (core/fence.stet). For each layer it then thins only the parts of the array that have lost a point (core/pool.stet), and mostly only their outermost points (core/shortlist.stet). Its corners stay where they are until many can be moved at once (core/taken.stet). Where that doesn't apply, as for a layer of over 72,000 corners, each layer costs another hull. So peeling every layer off points that are all in line, or all duplicates, takes quadratic time: about 2 s for 40,000 of them. Limit the layers if you don't control the input.
+Layers are peeled in batches of up to 64 (core/batch.stet). A batch sweeps once, behind a fence that it guesses from a sample and checks afterward (core/fence.stet). For each layer it then thins only the parts of the array that have lost a point (core/pool.stet), and mostly only their outermost points (core/shortlist.stet). Its corners stay where they are until many can be moved at once (core/taken.stet, core/snowball.stet). Where that doesn't apply, as for a layer of over 72,000 corners, each layer costs another hull.
+
+`peel_while` peels ahead in smaller batches. For tens of layers of a large scan or traced outline, it takes up to about four times as long as `peel`, and 1.5 times for 40 layers of a traced circle of two million points. Refusing the first layer costs from one to about three hulls.
+
+Once the points that are left are all on one line, or all equal, they're sorted once, and that gives every layer (core/line.stet). Peeling all of 320,000 takes under 0.1 s, by count or one by one. **Other peels of thousands of layers can take quadratic time,** such as 0.5 s for two rows of 40,000 points each, and four times that for each doubling. Limit the layers if you don't control the input.
 
 bench/batch.stet gave about these times for a logo tool's batch, on one core of a Xeon server with AVX-512. With only AVX2, it takes about a quarter longer.
 
 | Artwork | Work | Time |
 |-|-|-:|
 | Six scans, of 2.5 to 5 million points each | 40 layers, a hull and a rectangle | 50 ms |
-| Six traced logos, of 2 million points each | The same | 200 ms |
+| Six traced logos, of 2 million points each | The same | 240 ms |
 | 20,000 outlines, of 50 to 2,000 points each | A hull and a rectangle | 120 ms |
 
 bench/main.stet gave these for ten million points:
@@ -90,14 +100,14 @@ bench/main.stet gave these for ten million points:
 | Points | Corners | `hull` | Five layers |
 |-|-:|-:|-:|
 | Scattered in a square or a disc | 39 to 740 | 10 ms | 15 ms |
-| A traced circle, with nothing inside | 25,032 | 25 ms | 100 ms |
+| A traced circle, with nothing inside | 25,032 | 25 ms | 130 ms |
 | Made to partition badly | 27 | 35 ms | 150 ms |
 | All on one line | 2 | 70 ms | 0.4 s |
 | A ring that spans all of `i32`, in no order | 607,206 | 700 ms | 3.3 s |
 
 ## What's proved, and what's tested
 These are proved in exact arithmetic, for arrays of any size and coordinates anywhere in `i32`, of the tuned code itself:
-- **No point is lost.** Every call leaves the array with exactly the points that it had, duplicates included. For `peel_while`, that holds whatever `should_peel` answers, and if it fails.
+- **No point is lost.** Every call that isn't stopped leaves the array with exactly the points that it had, duplicates included. For `peel_while`, that holds whatever `should_peel` answers, and if it fails.
 - **The hull is right.** No point is outside it. Its corners run counterclockwise from the lowest leftmost, with no duplicates and none in the middle of an edge.
 - **Each layer is the hull of what was left.** `peel` takes as many as you ask for, unless the points run out. `peel_while` shows you each in turn, stops at the first that you refuse, and counts the points of those before it. The refused layer comes next in the array.
 - **Cleaning sets aside every point of every speck, and no other.** The artwork's hull comes next, so no point of artwork is outside it. No piece is cut in two, nothing that touches a mark is set aside, and a speck size of 0 removes nothing. Which points are specks doesn't depend on their order, and cleaning the artwork again with the same settings and marks removes nothing.
@@ -110,7 +120,7 @@ These are proved in exact arithmetic, for arrays of any size and coordinates any
 The claims are in outline.stet, core/rectangle.stet and proved.stet, and the definitions that they use are in core/rules.stet. The reasoning is in core/proofs/, and in the modules of core/ that have only lemmas.
 
 Where the proofs stop:
-- They don't say what the array holds after a panic, whether from a lack of stack or from your `should_peel`. Peeling has two moves that carry many points through its working space, and it's proved that neither can stop halfway.
+- They don't say what the array holds after a cancel (see above), or after a panic, whether from a lack of stack or from your `should_peel`.
 - The rectangle is compared with those at every tilt whose slope is a fraction. That takes in the tilt of every edge, but not an irrational slope. None of those can be tighter, since the area changes continuously with the tilt, but that step isn't proved.
 - The proofs about whole corners count the clear space in 256ths. They assume that multiplying a float by 256 is exact, and that a clear space of over 2^31 can never fit.
 - Where n has b binary digits, the limit is 3b + 9 levels of partitioning, and 16b + 130 of sorting. No proof counts the work that a level does, or the work of sweeping, thinning, peeling, cleaning or the rectangle.
@@ -119,7 +129,7 @@ Where the proofs stop:
 - The proofs assume Stet's standard library, and that floats follow IEEE 754, since floats rule out some edges before the rest are measured exactly.
 
 Checked at run time:
-- The depth of the recursions in partitioning and sorting, against the stack that's left.
+- The depth of the recursions in partitioning, sorting and laying out a line's layers, against the stack that's left.
 - That `clear_space` is finite, and isn't negative.
 - That the gap, the speck size and the number of marks are in range.
 
@@ -131,6 +141,8 @@ Only tested:
 - That a hull takes at most 150 KB of stack, cleaning 3.5 MB and peeling 4 MB. test/stack.sh measures an optimized build on up to four million points, and needs Linux. slow/host.sh cleans and peels from Python, on 8 MiB.
 - That the built vector code does what its source says. Two million points of each kind in the benchmark are compared with a textbook hull, and so is every layer of 3,000 drawings, some of them large, dusty or out of order, and of the lines, duplicates and other odd inputs in bench/awkward.stet. test/optimized.sh does that with and without AVX-512.
 - That no arrangement makes a hull or a rectangle take quadratic time. Two million points of each odd kind have a time limit.
+- That peeling a line doesn't take quadratic time. test/optimized/lines.stet has a time limit for 320,000 points, at several tilts, in and out of order, and with duplicates and specks.
+- That `peel_while` keeps up with `peel`. test/optimized/showing.stet compares their times on scanned and traced logos, and allows five times as long, or four hulls for a refusal, since machines get busy.
 - That cleaning is quick. test/optimized/cleaning.stet has a time limit for a scan of five million points, and for a million of each odd kind, with narrow and wide gaps. It also compares the built code with a flood fill.
 - That shuffling the points leaves cleaning's corners the same. They're proved to be the artwork's hull in any order, but it isn't proved that there's only one such list.
 

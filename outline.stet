@@ -2,6 +2,9 @@
 //
 // Directions assume that y points up. Where it points down, as on a screen, "counterclockwise"
 // looks clockwise.
+//
+// A host may cancel a call in any loop. So the caller's array is only ever changed by swapping,
+// reversing or rotating, and no point is held outside it while a loop runs.
 
 pub module
 

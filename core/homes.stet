@@ -34,7 +34,9 @@ pub fn send(edit points: [Point], edit notes: [Tagged], wanted: ProofOnly<List<P
   }
 
   for at in 0..notes.size {
-    invariant is_permutation(points, old points) and are_in_range(notes)
+    // A cancel may come between any two swaps.
+    invariant is_permutation(points, old points)
+    invariant are_in_range(notes)
     invariant if is_planned { are_home(notes, points, wanted, at) }
 
     (from, home) = (notes[at].x, notes[at].y)

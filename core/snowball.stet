@@ -138,7 +138,9 @@ inline fn Ball.roll_to(
     proof wraps_around(self, points, notes, noted, corners, first)
     self = Ball { start: @start - steps, end: @end - steps, first: first - steps }
     for k in reverse 0..steps {
-      invariant is_permutation(points, old points) and @back(k).holds(points, notes, noted, corners)
+      // A cancel may come between any two swaps.
+      invariant is_permutation(points, old points)
+      invariant @back(k).holds(points, notes, noted, corners)
 
       spec (earlier, ring) = (points, notes)
       points.prefetch(@start + k - prefetch_distance)
