@@ -114,13 +114,9 @@ fn peel_one(edit points: [Point], wanted: Size, edit is_folded: Bool) -> Size {
 
   size = finish.sweep_and_finish(edit points)
   if 0 < size <= 2 and wanted > hulls_in_fold {
-    spec before = points
     proof line.is_left_by(points, size)
     line.fold(edit points[size..])
     is_folded = true
-    proof reorder.in_part(points, before, size, points.size)
-    prove points[..size] == before[..size]
-    proof cover.covers_reordered(before[..size], before, points)
   }
 
   size

@@ -27,7 +27,6 @@ pub fn send(edit points: [Point], edit notes: [Tagged], wanted: ProofOnly<List<P
   claim if is_planned { points == wanted }
 
   for at in 0..notes.size {
-    invariant are_in_range(notes) and every k, note in notes { note.y == (old notes)[k].y }
     invariant every done in 0..at { notes[notes[notes[done].y].x].y == notes[done].y }
 
     notes[notes[at].y].x = i32(at)

@@ -9,7 +9,6 @@ import ./chain { progress }
 import ./cover
 import ./point { ByRank, Point }
 import ./polygon { starts_with_hull }
-import ./reorder
 import ./rules { turn }
 import ./sort
 
@@ -69,14 +68,8 @@ fn alternate_ends(edit points: [Point]) {
   // The first quarter and the last make the first half.
   quarter = (points.size + 1) / 4
   points[quarter..].rotate_right(quarter)
-  spec halved = points
 
   // allow(deep-input): each level halves the points
   alternate_ends(edit points[..2 * quarter])
-  spec halfway = points
   alternate_ends(edit points[2 * quarter..])
-  proof reorder.in_part(halved, old points, quarter, points.size)
-  proof reorder.in_part(halfway, halved, 0, 2 * quarter)
-  proof reorder.in_part(points, halfway, 2 * quarter, points.size)
-  proof halves_alternate(points, halved, old points, quarter)
 }

@@ -31,13 +31,13 @@ pub fn gather(
 
   spec noted = notes
   var chart = Chart.new(), ball = Ball { start: points.size, end: points.size, first: 0 }
-  proof starts_empty(ball, points, notes, corners)
   for index in reverse 0..points.size.ceil_div(slab_size) {
     invariant is_permutation(points, old points) and ball.holds(points, notes, noted, corners)
+
+    // The ball has the corners of the slabs that it has crossed, and no others.
     invariant ball.is_past(noted, index * slab_size)
 
     start = index * slab_size
-    proof links_stay(lists, ball, points, notes, noted, corners)
     lists.draw(edit chart, notes, u32(start))
     prove chart.is_of(noted, start)
     ball.cross_slab(edit points, edit notes, chart, start, proof_only(noted), corners)
@@ -47,7 +47,6 @@ pub fn gather(
 
   // This lines each corner up with its number.
   spec rolled = points
-  proof has_them_all(ball, points, notes, noted, corners)
   edit front = points[..notes.size]
   front.rotate_right(ball.first)
   proof lines_up(lists, ball, front, rolled, notes, noted, corners)
@@ -127,7 +126,6 @@ inline fn Ball.roll_to(
 
   while @start > to {
     decreases @start
-    invariant is_permutation(points, old points) and @holds(points, notes, noted, corners)
     invariant to <= @start <= old @start
 
     // Each run of steps ends where the ring wraps around, so the inner loop has no test for that.

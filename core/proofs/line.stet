@@ -14,30 +14,11 @@ spec fn alternates(points: [Point], before: [Point]) -> Bool {
     and every at in 0..points.size { points[at] == before[source_of(at, points.size)] }
 }
 
-proof fn halves_alternate(points: [Point], halved: [Point], before: [Point], quarter: Int) {
-  spec (size, half) = (points.size, 2 * quarter)
-
-  require 0 <= half <= size, before.size == size
-  require halved == before[..quarter] + before[size - quarter..] + before[quarter..size - quarter]
-  require alternates(points[..half], halved[..half]), alternates(points[half..], halved[half..])
-
-  claim alternates(points, before)
-
-  prove every at in 0..size { points[at] == before[source_of(at, size)] } by {
-    if at < half {
-      prove points[..half][at] == halved[source_of(at, half)]
-    } else {
-      prove points[half..][at - half] == halved[half + source_of(at - half, size - half)]
-    }
-  }
-}
-
 proof fn sorted_folds(points: [Point], sorted: [Point], before: [Point]) {
   require is_straight(before), is_permutation(points, before)
   require sort.is_sorted(sorted, ByRank {}), alternates(points, sorted)
   claim is_folded(points)
 
-  prove is_straight(points)
   prove every pair in 0..points.size / 2 {
     every at in 2 * pair..points.size {
       precedes(points[2 * pair], points[at]) and precedes(points[at], points[2 * pair + 1])
@@ -45,7 +26,6 @@ proof fn sorted_folds(points: [Point], sorted: [Point], before: [Point]) {
   } by {
     (from, last) = (source_of(at, points.size), points.size - 1 - pair)
     prove points[2 * pair] == sorted[pair] and points[2 * pair + 1] == sorted[last]
-    prove points[at] == sorted[from] and pair <= from <= last
   }
 }
 
@@ -93,15 +73,9 @@ proof fn ends_are_hull(points: [Point], size: Int) {
   claim starts_with_hull(points, size)
 
   ends = points[..size]
-  cover.covers_itself(ends)
   if points.size >= 2 { is_between_ends(points) }
-  if size < 2 {
-    polygon.small_polygon(ends)
-    return
-  }
+  if size < 2 { return }
 
-  chain.turns_agree(ends[0], ends[1], ends[0])
-  prove polygon.is_polygon(ends)
   prove every point in points { cover.is_within(point, ends) } by {
     never_turns(points, ends[0], ends[1], point)
     chain.within_segment(point, ends[0], ends[1], ends)
@@ -114,18 +88,9 @@ proof fn rest_is_folded(points: [Point], size: Int) {
 
   rest = points[size..]
   if points.size >= 2 { is_between_ends(points) }
-  prove is_straight(rest)
   prove every pair in 0..rest.size / 2 {
     every at in 2 * pair..rest.size {
       precedes(rest[2 * pair], rest[at]) and precedes(rest[at], rest[2 * pair + 1])
-    }
-  } by {
-    if size == 2 {
-      next = pair + 1
-      prove precedes(points[2 * next], points[at + 2])
-        and precedes(points[at + 2], points[2 * next + 1])
-    } else {
-      prove every point in points { point == points[0] }
     }
   }
 }

@@ -73,24 +73,6 @@ spec fn Ball.fits(self, points: [Point], notes: [Tagged]) -> Bool {
     and max(@first, @end - @start) <= notes.size
 }
 
-proof fn starts_empty(ball: Ball, points: [Point], notes: [Tagged], corners: [Point]) {
-  require ball.start == points.size, ball.fits(points, notes)
-  require are_waiting(notes, corners, points, points.size)
-  claim ball.holds(points, notes, notes, corners)
-}
-
-proof fn links_stay(
-  lists: Lists,
-  ball: Ball,
-  points: [Point],
-  notes: [Tagged],
-  noted: [Tagged],
-  corners: [Point],
-) {
-  require lists.are_of(noted), ball.holds(points, notes, noted, corners)
-  claim lists.are_of(notes)
-}
-
 proof fn wraps_around(
   ball: Ball,
   points: [Point],
@@ -104,10 +86,6 @@ proof fn wraps_around(
 
   spec wrapped = Ball { ..ball, first }
   claim wrapped.holds(points, notes, noted, corners)
-
-  prove every at in ball.start..ball.end {
-    wrapped.number_at(notes, at) == ball.number_at(notes, at)
-  }
 }
 
 proof fn passes_one(
@@ -131,15 +109,9 @@ proof fn passes_one(
 
   claim ball.holds(points, notes, noted, corners)
 
-  prove count_from(noted, ball.start) == count_from(noted, before.start)
   prove every at in before.start..before.end {
     before.number_at(ring, at)
       == ball.number_at(notes, if at == ball.end { ball.start } else { at })
-  }
-
-  prove every at in ball.start..ball.end {
-    ball.number_at(notes, at)
-      == before.number_at(ring, if at == ball.start { ball.end } else { at })
   }
 }
 
@@ -168,9 +140,6 @@ proof fn picks_one_up(
 
   counts_one_more(noted, number)
   prove ball.fits(points, notes) and ball.number_at(notes, ball.start) == number
-  prove every at in before.start..before.end {
-    ball.number_at(notes, at) == before.number_at(ring, at)
-  }
 }
 
 proof fn counts_one_more(notes: [Tagged], number: Int) {
@@ -179,17 +148,6 @@ proof fn counts_one_more(notes: [Tagged], number: Int) {
   claim count_from(notes, notes[number].tag) == count_from(notes, notes[number].tag + 1) + 1
 
   if number < notes.size - 1 { counts_one_more(notes[..notes.size - 1], number) }
-}
-
-proof fn has_them_all(
-  ball: Ball,
-  points: [Point],
-  notes: [Tagged],
-  noted: [Tagged],
-  corners: [Point],
-) {
-  require ball.holds(points, notes, noted, corners), ball.start == 0
-  claim ball.end == notes.size
 }
 
 proof fn lines_up(
