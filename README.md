@@ -59,7 +59,7 @@ demo/main.stet cleans and frames a speckled logo, and prints a picture of it:
 In a library that's built with `--cancelable`, a host can stop any call partway. The array that it lent then has exactly the points that it had, each as many times, in no particular order. Nothing else is promised, so don't look for a hull or layers at its front. You can make the call again on the same array, and get the same answer.
 
 - **Proved:** every call that ends by itself keeps the points. Peeling has two moves that reorder many points from notes in its working space, and the array has all of its points after each swap that those make.
-- **Only tested:** what a canceled call leaves, since no claim can speak of one. The package only swaps, reverses and rotates the array, and relies on Stet never stopping one of those with a point out of it, which Stet doesn't promise. test/cancel.sh cancels each call from C, at about 30,000 places in all, and from another thread. slow/cancel.sh does the latter for two million points. Run them again when you change to another version of Stet.
+- **Only tested:** what a canceled call leaves, since no claim can speak of one. The package only swaps, reverses and rotates the array, and relies on Stet never stopping one of those with a point out of it, which Stet doesn't promise. test/cancel_anywhere.sh cancels each call from C, at about 30,000 places in all. test/cancel_button.sh cancels from another thread, and slow/cancel.sh does that for two million points. Run them again when you change to another version of Stet.
 
 ## Choosing the gap and the speck size
 Two points touch when their x differ by at most the gap, and so do their y. A piece is all the points that chains of touching points join. It's a speck if it has at most `speck_size` different points and no mark saves it, even if it's inside the artwork's hull. Everything else is artwork.
@@ -141,8 +141,8 @@ Only tested:
 - That a hull takes at most 150 KB of stack, cleaning 3.5 MB and peeling 4 MB. test/stack.sh measures an optimized build on up to four million points, and needs Linux. slow/host.sh cleans and peels from Python, on 8 MiB.
 - That the built vector code does what its source says. Two million points of each kind in the benchmark are compared with a textbook hull, and so is every layer of 3,000 drawings, some of them large, dusty or out of order, and of the lines, duplicates and other odd inputs in bench/awkward.stet. test/optimized.sh does that with and without AVX-512.
 - That no arrangement makes a hull or a rectangle take quadratic time. Two million points of each odd kind have a time limit.
-- That peeling a line doesn't take quadratic time. test/optimized/lines.stet has a time limit for 320,000 points, at several tilts, in and out of order, and with duplicates and specks.
-- That `peel_while` keeps up with `peel`. test/optimized/showing.stet compares their times on scanned and traced logos, and allows five times as long, or four hulls for a refusal, since machines get busy.
+- That peeling a line doesn't take quadratic time. test/timed/lines.stet has a time limit for 320,000 points, at several tilts, in and out of order, and with duplicates and specks.
+- That `peel_while` keeps up with `peel`. test/timed/showing.stet compares their times on scanned and traced logos, and allows five times as long, or four hulls for a refusal, since machines get busy.
 - That cleaning is quick. test/optimized/cleaning.stet has a time limit for a scan of five million points, and for a million of each odd kind, with narrow and wide gaps. It also compares the built code with a flood fill.
 - That shuffling the points leaves cleaning's corners the same. They're proved to be the artwork's hull in any order, but it isn't proved that there's only one such list.
 

@@ -1,4 +1,4 @@
-// A logo tool's library, which lends the package its host's own array. test/cancel.sh builds it.
+// A logo tool's library, which lends the package its host's own array. run.sh builds it.
 
 import outline { Point }
 

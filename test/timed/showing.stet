@@ -1,4 +1,4 @@
-// Checks that showing each layer keeps the speed of peeling by count. test/optimized.sh runs it.
+// Checks that showing each layer keeps the speed of peeling by count. test/timed.sh runs it.
 
 import outline { Point }
 import random { Rng }

@@ -1,4 +1,4 @@
-// Checks the answers and the time for peeling long lines. test/optimized.sh runs it.
+// Checks the answers and the time for peeling long lines. test/timed.sh runs it.
 
 import outline { Point }
 import random { Rng }
