@@ -73,6 +73,21 @@ test "a mark saves every piece that it touches, but another mark doesn't extend 
   expect_cleaned(scan, 1, 4, [(1, 3)], [(0, 0), (2, 0)], marks: [(1, 0), (1, 1)])
 }
 
+test "with a gap of 0, a mark saves only the points that it's on" {
+  var points = samples.points([(0, 0), (1, 0), (5, 5), (0, 0)])
+  found = outline.clean(edit points, 0, 1, samples.points([(0, 0), (5, 5)]))
+  expect found == Cleaned { specks: 1, corners: 2 }
+  expect points == samples.points([(1, 0), (0, 0), (5, 5), (0, 0)])
+}
+
+test "peeling takes artwork, and cleaning doesn't" {
+  scan = block() + [(-50, 4)]
+  var points = samples.points(scan)
+  expect outline.peel(edit points, 1) == 5
+  expect points[..5] == samples.points([(-50, 4), (0, 0), (19, 0), (19, 9), (0, 9)])
+  expect_cleaned(scan, 1, 1, [(-50, 4)], block_corners)
+}
+
 test "the last of a hundred marks counts" {
   marks = List.filled_by(100, k => (i32(990 - 10 * k), i32(0)))
   expect_cleaned([(0, 0), (5, 0)], 1, 1, [(5, 0)], [(0, 0)], marks)
@@ -86,6 +101,13 @@ test "only the widest gap joins the ends of the range" {
 
 test "an empty array has no specks and no corners" {
   expect_cleaned([], 1, 4, [], [], marks: [(0, 0)])
+}
+
+test "a typed setting can be tested first" {
+  for gap in [0, 4_294_967_295] { expect outline.Gap.of(gap) == gap }
+  for gap in [-1, 4_294_967_296] { expect outline.Gap.of(gap) is none }
+  for size in [0, 1000] { expect outline.SpeckSize.of(size) == size }
+  for size in [-1, 1001] { expect outline.SpeckSize.of(size) is none }
 }
 
 test "a setting that's out of range is refused" {

@@ -68,6 +68,18 @@ test "a tilted corner can be out of range though every point is in it" {
   expect crop(samples.points([(low, low), (high, high), (0, 9)])) is none
 }
 
+test "rounding outward can leave the range though every exact corner is in it" {
+  points = samples.points([
+    (high - 14, high - 13),
+    (high - 4, high - 16),
+    (high - 4, high - 2),
+    (high - 8, high - 1),
+  ])
+  margins = frame_of(points).corners().map(corner => F64(high) - max(corner.x, corner.y)).sorted()
+  expect (margins[0] - 0.147).abs() < 0.001
+  expect crop(points) is none
+}
+
 test "the widest clear space that fits has an answer" {
   dot = samples.points([(0, 0)])
   expect crop(dot, F64(high)) == [(-high, -high), (high, -high), (high, high), (-high, high)]

@@ -58,6 +58,39 @@ test "the layer that's refused is at the front of the rest" {
   expect points[3..7] == samples.points([(0, 0), (9, 0), (9, 9), (0, 9)])
 }
 
+test "an empty array has no layer to show" {
+  var points = List<Point>(), shown = 0
+  peeled = outline.peel_while(edit points, _ => {
+    shown += 1
+    true
+  })
+
+  expect peeled == 0 and shown == 0
+}
+
+test "peeling can go on after a refusal" {
+  var points = List.filled_by(100, k => Point { x: i32(k), y: 0 }), shown = 0
+  peeled = outline.peel_while(edit points, _ => {
+    shown += 1
+    shown <= 30
+  })
+
+  expect peeled == 60 and points[60..62] == samples.points([(30, 0), (69, 0)])
+  expect outline.peel(edit points[60..], 2) == 4
+  expect points[60..64] == samples.points([(30, 0), (69, 0), (31, 0), (68, 0)])
+}
+
+test "should_peel can call the package" {
+  var points = [i32(5), 15, 10].flat_map(r => samples.points([(r, r), (r, -r), (-r, r), (-r, -r)]))
+  peeled = outline.peel_while(edit points, layer => {
+    var corners = copy layer
+    frame = outline.tightest_rectangle(edit corners) else panic("there are points")
+    frame.area() > 100.0
+  })
+
+  expect peeled == 8 and points[8..] == samples.points([(-5, -5), (5, -5), (5, 5), (-5, 5)])
+}
+
 data Enough {}
 
 test "a failure stops the peeling, and loses no point" {

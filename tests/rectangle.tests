@@ -26,6 +26,13 @@ test "a tilted bar gets its own tilt" {
   expect found.width() == 10.0 and found.height() == 5.0
 }
 
+test "a rectangle leaves the hull in front" {
+  var points = samples.points([(5, 10), (0, 0), (2, 5), (8, 6), (-3, 4)])
+  found = outline.tightest_rectangle(edit points) else panic("there are points")
+  expect found.width() == 10.0 and found.height() == 5.0
+  expect points == samples.points([(-3, 4), (0, 0), (8, 6), (5, 10), (2, 5)])
+}
+
 test "of rectangles that tie, the nearest to level wins, and then the counterclockwise one" {
   expect tightest([(0, 0), (4, 0), (0, 3)]).direction == Direction { x: 1, y: 0 }
   expect tightest([(0, 5), (-1, 0), (0, -5), (1, 0)]).direction == Direction { x: 5, y: 1 }
