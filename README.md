@@ -117,7 +117,7 @@ These are proved in exact arithmetic, for arrays of any size and coordinates any
 - **Partitioning and sorting each go only O(log n) levels deep,** however the points are arranged. The time that a call takes isn't proved.
 - **`clean`, `hull`, `peel`, `tightest_rectangle` and `whole_corners` always end, and never allocate on the heap.** They can only panic by running out of stack, or by refusing a setting or a clear space.
 
-The claims are in outline.stet, core/rectangle.stet and proved.stet, and the definitions that they use are in core/rules.stet. The reasoning is in core/proofs/, and in the modules of core/ that have only lemmas.
+The claims are in outline.stet, core/rectangle.stet and proved.stet, and the definitions that they use are in core/proofs/rules.stet. The reasoning is in the rest of core/proofs/.
 
 Where the proofs stop:
 - They don't say what the array holds after a cancel (see above), or after a panic, whether from a lack of stack or from your `should_peel`.

@@ -11,17 +11,17 @@ pub module
 must only panic explicitly
 
 import ./core/calipers
-import ./core/cover
+import ./core/proofs/cover
 import ./core/finish
 import ./core/grid
 import ./core/batch { Budget }
-import ./core/layers as stages
+import ./core/proofs/layering
 import ./core/line
 import ./core/point
-import ./core/polygon
+import ./core/proofs/polygon
 import ./core/rectangle
-import ./core/reorder
-import ./core/rules
+import ./core/proofs/reorder
+import ./core/proofs/rules
 import ./core/specks
 
 // A point is written `Point { x, y }`, and its coordinates can be any i32.
@@ -128,7 +128,7 @@ pub fn peel(edit points: [Point], layers: Size) -> Size {
   while left > 0 and peeled < points.size {
     invariant all.size + left == layers
       and peeled == all.sum()
-      and stages.starts_with_layers(points, all)
+      and layering.starts_with_layers(points, all)
     invariant not is_folded or line.is_folded(points[peeled..])
 
     spec before = points
@@ -136,12 +136,12 @@ pub fn peel(edit points: [Point], layers: Size) -> Size {
     unlimited = Budget { points: points.size, hulls: count }
     (_, size) = batch.peel(edit points[peeled..], edit sizes[..count], unlimited, edit is_folded)
     peeled += size
-    proof stages.follow_in_place(points, before, all, sizes[..count])
+    proof layering.follow_in_place(points, before, all, sizes[..count])
     spec all = all + sizes[..count]
     left -= count
   }
 
-  proof stages.keep_the_rules(points, all)
+  proof layering.keep_the_rules(points, all)
   peeled
 }
 
@@ -172,13 +172,13 @@ pub fn peel_while<E>(edit points: [Point], should_peel: fn([Point]) -> Bool fail
 
   var sizes = [0; batch.max_layers], peeled: Size = 0, accepted = 0, is_folded = false
   spec var all: [Int] = []
-  proof stages.none_yet(points, all)
+  proof layering.none_yet(points, all)
   while peeled < points.size {
     decreases points.size - peeled
     invariant accepted <= peeled <= points.size and is_permutation(points, old points)
     invariant all.size == accepted
       and peeled == all.sum()
-      and stages.starts_with_layers(points, all)
+      and layering.starts_with_layers(points, all)
     invariant not is_folded or line.is_folded(points[peeled..])
     invariant ask.calls.size == accepted and not ask returned false
     invariant is_what_is_left(points[peeled..], old points)
@@ -187,7 +187,7 @@ pub fn peel_while<E>(edit points: [Point], should_peel: fn([Point]) -> Bool fail
     (most, budget) = batch.plan_ahead(accepted, peeled, points.size)
     (count, _) = batch.peel(edit points[peeled..], edit sizes[..most], budget, edit is_folded)
     spec ahead = earlier + sizes[..count]
-    proof stages.follow_in_place(points, before, earlier, sizes[..count])
+    proof layering.follow_in_place(points, before, earlier, sizes[..count])
     prove ahead[..accepted] == all
     for number, corners in sizes[..count] {
       invariant accepted == earlier.size + number
@@ -197,7 +197,7 @@ pub fn peel_while<E>(edit points: [Point], should_peel: fn([Point]) -> Bool fail
       invariant ask.calls.size == accepted and not ask returned false
       invariant is_what_is_left(points[peeled..], old points)
 
-      proof stages.next_layer(points, ahead, accepted)
+      proof layering.next_layer(points, ahead, accepted)
       layer = front(points[peeled..], corners)
       if layer.is_empty() or not ask(layer, proof_only(points[peeled..]), should_peel) {
         return peeled
@@ -211,7 +211,7 @@ pub fn peel_while<E>(edit points: [Point], should_peel: fn([Point]) -> Bool fail
     prove all == ahead
   }
 
-  proof stages.keep_the_rules(points, all)
+  proof layering.keep_the_rules(points, all)
   peeled
 }
 

@@ -2,11 +2,11 @@
 
 must be proved
 
-import ./core/cover { HalfPlane }
-import ./core/pieces
-import ./core/quarters
-import ./core/reorder
-import ./core/rules { encloses, is_hull, is_in_box, touch }
+import ./core/proofs/cover { HalfPlane }
+import ./core/proofs/pieces
+import ./core/proofs/quarters
+import ./core/proofs/reorder
+import ./core/proofs/rules { encloses, is_hull, is_in_box, touch }
 import ./outline { Cleaned, Frame, Gap, Point, Rectangle, Scan, SpeckSize }
 
 // A frame that's made from only the hull's corners, as in README.md, cuts off no point at all.

@@ -2,16 +2,16 @@
 
 part proofs/batch
 
-import ./cover { covers, is_within }
+import ./proofs/cover { covers, is_within }
 import ./fence { Fence }
 import ./finish
-import ./layers { starts_with_layers }
+import ./proofs/layering { starts_with_layers }
 import ./line
 import ./point { Point, points_of }
-import ./polygon { starts_with_hull }
+import ./proofs/polygon { starts_with_hull }
 import ./pool
-import ./reorder
-import ./rules { start_of }
+import ./proofs/reorder
+import ./proofs/rules { start_of }
 import ./sweep
 
 pub const max_layers = 64
@@ -80,7 +80,7 @@ pub fn peel(
       caution * left,
       budget.points - peeled,
     )
-    proof layers.follow_in_place(points, before, earlier, sizes[done..][..count])
+    proof layering.follow_in_place(points, before, earlier, sizes[done..][..count])
     (peeled, done) = (peeled + size, done + count)
     if peeled > budget.points { return (done, peeled) }
   }
@@ -94,8 +94,8 @@ pub fn peel(
     spec (before, earlier) = (points, sizes[..number])
     size = peel_one(edit points[peeled..], end - number, edit is_folded)
     sizes[number] = size
-    proof layers.one(points[peeled..], size)
-    proof layers.follow_in_place(points, before, earlier, [size])
+    proof layering.one(points[peeled..], size)
+    proof layering.follow_in_place(points, before, earlier, [size])
     peeled += size
   }
 
@@ -186,7 +186,7 @@ fn count_around(posts: [Point], points: [Point], sizes: [Int]) -> (Size, Size) {
   for number, size in reverse sizes {
     invariant end == start_of(sizes, number)
 
-    proof layers.layer_at(points, sizes, number)
+    proof layering.layer_at(points, sizes, number)
     layer = points[end - size..end]
     if posts.all(post => finish.encloses(layer, post)) {
       proof cover.covers_more(points[end - size..], layer, posts)

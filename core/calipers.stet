@@ -6,13 +6,13 @@
 part proofs/calipers
 
 import masks
-import ./edges { beats_every_edge, edge_at, has_edges }
+import ./proofs/edges { beats_every_edge, edge_at, has_edges }
 import ./estimate { Contenders }
-import ./headings { can_climb, facing, is_in_place, is_not_past }
-import ./measure { Vector, is_as_tight, reach, scaled_area, span }
+import ./proofs/headings { can_climb, facing, is_in_place, is_not_past }
+import ./proofs/measure { Vector, is_as_tight, reach, scaled_area, span }
 import ./packed { lanes }
 import ./point { Point }
-import ./polygon { corner_at, is_polygon }
+import ./proofs/polygon { corner_at, is_polygon }
 import ./rectangle { Direction, Rectangle }
 
 // An exact area, which is `whole + remainder / divisor`.

@@ -7,7 +7,7 @@ part proofs/crop
 
 import ./point { Point }
 import ./rectangle { Direction }
-import ./rules { Corner, Frame, Pixel, corner_of, is_at_most, is_under_two, pixel }
+import ./proofs/rules { Corner, Frame, Pixel, corner_of, is_at_most, is_under_two, pixel }
 
 // With more clear space than this, a rectangle is wider than the whole range of coordinates.
 pub const max_space = F64(1 << 31)

@@ -2,7 +2,7 @@
 // swept aside until they've been peeled. A wrong guess only costs time, since each layer is
 // checked.
 
-import ./cover { covers }
+import ./proofs/cover { covers }
 import ./finish
 import ./point { Point }
 import ./sweep { max_sample }

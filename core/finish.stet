@@ -3,14 +3,14 @@
 part proofs/finish
 
 import cpu/simd512
-import ./chain
-import ./cover { covers, is_within }
+import ./proofs/chain
+import ./proofs/cover { covers, is_within }
 import ./marks
 import ./partition
 import ./point { Located, Point, height, points_of }
-import ./polygon { is_polygon, starts_with_hull }
-import ./reorder
-import ./rules { turn }
+import ./proofs/polygon { is_polygon, starts_with_hull }
+import ./proofs/reorder
+import ./proofs/rules { turn }
 import ./sweep
 import ./thin
 

@@ -7,7 +7,7 @@
 part proofs/grid
 
 import ./point { ByRank, ByY, Point, rank }
-import ./rules { touch }
+import ./proofs/rules { touch }
 import ./sort
 
 pub type Gap = Int where 0 <= it <= u32.max_value()

@@ -5,11 +5,11 @@
 
 part proofs/line
 
-import ./chain { progress }
-import ./cover
+import ./proofs/chain { progress }
+import ./proofs/cover
 import ./point { ByRank, Point }
-import ./polygon { starts_with_hull }
-import ./rules { turn }
+import ./proofs/polygon { starts_with_hull }
+import ./proofs/rules { turn }
 import ./sort
 
 pub spec fn is_straight(points: [Point]) -> Bool {

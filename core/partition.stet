@@ -5,14 +5,16 @@
 part proofs/partition
 
 import cpu/simd512
-import ./chain as chains { are_beyond, is_beyond, is_chain, is_convex, path, progress, rises }
-import ./cover { covers, is_within }
-import ./logs { bits, quarters }
+import ./proofs/chain as chains {
+  are_beyond, is_beyond, is_chain, is_convex, path, progress, rises,
+}
+import ./proofs/cover { covers, is_within }
+import ./proofs/logs { bits, quarters }
 import ./marks
 import ./point { ByRank, Located, Point, height, points_of, rank }
-import ./polygon { starts_with_hull }
-import ./reorder
-import ./rules { turn }
+import ./proofs/polygon { starts_with_hull }
+import ./proofs/reorder
+import ./proofs/rules { turn }
 import ./scan
 
 // A directed edge between two corners of the same half of the hull.

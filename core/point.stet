@@ -1,7 +1,7 @@
 // Points, and the exact tests on them that the rest of the package shares.
 
 import cpu/simd512
-import ./rules { turn }
+import ./proofs/rules { turn }
 
 pub data Point { x: i32, y: i32 }
 

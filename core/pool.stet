@@ -9,13 +9,13 @@
 part proofs/slabs, proofs/holes, proofs/pool
 
 import ./circle
-import ./cover { covers, is_within, picked }
+import ./proofs/cover { covers, is_within, picked }
 import ./finish
-import ./layers { starts_with_layers }
+import ./proofs/layering { starts_with_layers }
 import ./partition
 import ./point { Located, Point, Tagged, points_of, rank }
-import ./polygon
-import ./reorder
+import ./proofs/polygon
+import ./proofs/reorder
 import ./snowball
 import ./taken { Lists, are_noted }
 import ./thin { Bench, Shortlist }

@@ -4,11 +4,11 @@
 part proofs/rectangle
 
 import cpu/simd512
-import ./cover
+import ./proofs/cover
 import ./crop
-import ./measure { Vector, reach }
+import ./proofs/measure { Vector, reach }
 import ./point { Point }
-import ./rules { Frame }
+import ./proofs/rules { Frame }
 
 // The difference between two coordinates.
 pub type Offset = Int where -(1 << 32) < it < 1 << 32

@@ -1,6 +1,6 @@
 // An area in floats, and how far rounding can take it.
 
-import ./measure
+import ./proofs/measure
 
 // An estimate is five roundings from its area, each of which is at most one part in 2^24.
 pub const tolerance: F32 = 1.0 + 1.0 / 1_048_576.0

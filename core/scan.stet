@@ -3,11 +3,11 @@
 part proofs/scan
 
 import cpu/simd512
-import ./chain { are_beyond, is_beyond, is_chain, is_convex, progress, rises }
-import ./cover { covers, is_within }
+import ./proofs/chain { are_beyond, is_beyond, is_chain, is_convex, progress, rises }
+import ./proofs/cover { covers, is_within }
 import ./marks
 import ./point { ByRank, Located, Point, height, points_of, rank }
-import ./rules { turn }
+import ./proofs/rules { turn }
 import ./sort
 
 // Moves the hull's corners between start and end to the front, in order, and counts them. Start and

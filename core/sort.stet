@@ -1,9 +1,9 @@
 // Sorts points in place. The library's sort_unstable would do too, but its claim that no item is
 // lost can't be proved for points.
 
-import ./logs { bits, eighths }
+import ./proofs/logs { bits, eighths }
 import ./point { Located, Order, key }
-import ./reorder
+import ./proofs/reorder
 
 // Up to this size, insertion is quicker than dividing.
 const max_insertion_size = 12

@@ -11,9 +11,9 @@
 part proofs/specks
 
 import ./grid { Gap, is_arranged, is_cell, is_near, is_start, precedes, share_cell }
-import ./pieces { are_in_piece, is_contained }
+import ./proofs/pieces { are_in_piece, is_contained }
 import ./point { Point }
-import ./rules { Scan, touch }
+import ./proofs/rules { Scan, touch }
 import ./verdicts { Block }
 
 pub const max_speck_size = 1000

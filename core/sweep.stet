@@ -9,12 +9,12 @@ part proofs/sweep
 import masks
 import cpu/simd
 import cpu/simd512
-import ./cover { HalfPlane, covers, is_within }
+import ./proofs/cover { HalfPlane, covers, is_within }
 import ./marks { run_size }
 import ./partition
 import ./point { Located, Point, Tagged, points_of }
-import ./reorder
-import ./rules { turn }
+import ./proofs/reorder
+import ./proofs/rules { turn }
 
 const column_count = 1024
 const block_size = 16

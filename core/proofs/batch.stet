@@ -14,5 +14,5 @@ proof fn fence_holds(points: [Point], candidates: Int, posts: [Point], sizes: [I
 
   (front, last) = (points[..candidates], start_of(sizes, count - 1))
   cover.covers_through(front[last..], posts, points[candidates..])
-  layers.stay(points, front, sizes[..count])
+  layering.stay(points, front, sizes[..count])
 }

@@ -55,8 +55,8 @@ proof fn adds_a_layer(front: [Point], waiting: Waiting, before: Waiting, size: I
   (now, earlier) = (front + waiting.corners + waiting.holed, front + before.corners + before.holed)
   prove now[sizes.sum()..] == waiting.corners[before.corners.size..] + waiting.holed
   prove earlier[sizes.sum()..] == before.holed
-  layers.one(now[sizes.sum()..], size)
-  layers.follow(now, earlier, sizes, [size])
+  layering.one(now[sizes.sum()..], size)
+  layering.follow(now, earlier, sizes, [size])
 }
 
 proof fn moving_keeps_layers(
@@ -80,5 +80,5 @@ proof fn moving_keeps_layers(
   earlier = before[..start] + waiting.corners + waiting.holed
   prove earlier[end..] == waiting.holed and earlier[..end] == points[..end]
   cover.covers_members(waiting.holed, points[end..])
-  layers.follow(points, earlier, sizes, [])
+  layering.follow(points, earlier, sizes, [])
 }

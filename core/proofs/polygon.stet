@@ -3,7 +3,7 @@
 
 import ./chain { are_beyond, is_beyond, is_convex, path, progress, rises }
 import ./cover { HalfPlane, covers, is_within }
-import ./point { Point }
+import ../point { Point }
 import ./rules { turn }
 
 // Whether these are the corners of their own hull, in order.

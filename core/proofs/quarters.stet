@@ -1,6 +1,6 @@
 // Why cropping along corners that were rounded outward cuts off nothing that the frame holds.
 
-import ./point { Point }
+import ../point { Point }
 import ./rules { Frame, encloses, is_in_box }
 
 // Seen from the point, each corner is in its own quarter of the plane.

@@ -3,7 +3,7 @@
 
 import ./chain
 import ./measure { Vector, is_as_tight, peak, peak_at, reach, scaled_area, span }
-import ./point { Point }
+import ../point { Point }
 import ./polygon { corner_at, is_polygon }
 import ./rules { turn }
 

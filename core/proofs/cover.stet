@@ -1,7 +1,7 @@
 // What it means for a point to be within the hull of some others, for claims about the steps that
 // set points aside. Such a point can go, since the others have the same hull without it.
 
-import ./point { Point }
+import ../point { Point }
 import ./rules { turn }
 
 // The points p where `x * p.x + y * p.y <= limit`.

@@ -1,6 +1,6 @@
 // Facts about pieces and specks, for claims about cleaning.
 
-import ./point { Point }
+import ../point { Point }
 import ./rules { Chain, Piece, Scan }
 
 pub proof fn joins_itself(scan: Scan, point: Point) {

@@ -1,7 +1,7 @@
 // The spec's rules, as definitions for claims. Their arithmetic is exact, and they call none of the
 // code that they judge.
 
-import ./point { Point }
+import ../point { Point }
 
 // Whether these are the corners of the points' hull, given that each is one of the points.
 pub spec fn is_hull(corners: [Point], points: [Point]) -> Bool {

@@ -3,7 +3,7 @@
 
 import ./edges { edge_at, has_edges }
 import ./measure { Vector, reach }
-import ./point { Point }
+import ../point { Point }
 import ./polygon { corner_at }
 
 // A right angle. Two edges that aren't parallel differ by at least one part in this many.

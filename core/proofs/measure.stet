@@ -2,7 +2,7 @@
 // for claims about the tightest one.
 
 import ./cover { HalfPlane, is_within }
-import ./point { Point }
+import ../point { Point }
 
 // A direction, of any length.
 pub spec data Vector { x: Int, y: Int }
