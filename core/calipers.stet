@@ -34,7 +34,12 @@ pub fn tightest(corners: [Point]) -> Rectangle {
     return rectangle.around(corners, level)
   }
 
-  best = if estimate.contenders(corners) is some(marks) { best_of(corners, marks) } else { none }
+  best = if estimate.contenders(corners) is some(contending) {
+    best_of(corners, contending)
+  } else {
+    none
+  }
+
   found = best else rotate(corners)
   proof beats_every_tilt(corners, found.direction.vector())
   found

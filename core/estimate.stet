@@ -36,7 +36,7 @@ pub inline fn contenders(corners: [Point]) -> Contenders? {
   require corners.size >= 2
   proved require has_edges(corners)
   claim result is none or corners.size <= max_corners
-  claim if result is some(marks) { has_the_tightest(marks, corners) }
+  claim if result is some(contending) { has_the_tightest(contending, corners) }
 
   if corners.size <= 96 {
     contenders_in<224>(corners)
@@ -51,11 +51,11 @@ inline fn contenders_in<room>(corners: [Point]) -> Contenders? {
   proved require has_edges(corners)
     and corners.size <= max_corners
     and 2 * (corners.size + lanes) <= room
-  claim if result is some(marks) { has_the_tightest(marks, corners) }
+  claim if result is some(contending) { has_the_tightest(contending, corners) }
 
   var offsets = [i32(0); room], edges = [i32(0); room]
   if not lay_out(corners, edit offsets, edit edges) { return none }
-  mark_contenders(corners.size, offsets, edges, proof_only(corners))
+  find_contenders(corners.size, offsets, edges, proof_only(corners))
 }
 
 // Lays out two laps of the corners' offsets from the first one, and of the edges that leave them.
@@ -103,7 +103,7 @@ simd fn lay_out(corners: [Point], edit offsets: [i32], edit edges: [i32]) -> Boo
 // The corners that touch the three sides of a rectangle that aren't on its edge.
 data Markers { ahead: Size, opposite: Size, behind: Size }
 
-simd fn mark_contenders(
+simd fn find_contenders(
   size: Size,
   offsets: [i32],
   edges: [i32],
@@ -145,26 +145,26 @@ simd fn mark_contenders(
     limit = if area < limit { area } else { limit }
   }
 
-  var marks = [u16(0); max_rows]
+  var contending = [u16(0); max_rows]
   for row in 0..rows {
     invariant every done in 0..row {
       every k in 0..lanes {
-        has_bit(marks[done], k) == (areas[done][k] <= limit * tolerance)
+        has_bit(contending[done], k) == (areas[done][k] <= limit * tolerance)
       }
     }
 
-    marks[row] = masks.bitmask_x16(k => areas[row][k] <= limit * tolerance)
+    contending[row] = masks.bitmask_x16(k => areas[row][k] <= limit * tolerance)
   }
 
   prove every at in 0..size {
     if hull.beats_every_edge(corners, edge_at(corners, at)) {
-      has_bit(marks[at / lanes], at % lanes)
+      has_bit(contending[at / lanes], at % lanes)
     }
   } by {
     tightest_is_near_least(corners, offsets, edges, at, limit)
   }
 
-  marks
+  contending
 }
 
 // Estimates the areas for a row of edges, whose markers are between these. It's infinite for a lane

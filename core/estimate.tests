@@ -13,12 +13,12 @@ fn plain_area(corners: [Point], at: Size) -> F64 {
 fn length(numbers: [Int]) -> F64 { F64((numbers.max() else 0) - (numbers.min() else 0)) }
 
 fn expect_only_the_tightest_contend(corners: [Point]) {
-  marks = contenders(corners) else panic("the hull is small and narrow")
+  contending = contenders(corners) else panic("the hull is small and narrow")
 
   areas = List.filled_by(corners.size, at => plain_area(corners, at))
   least = areas.min() else panic("there are corners")
   for at, area in areas {
-    contends = (marks[at / lanes] >> (at % lanes)) & 1 == 1
+    contends = (contending[at / lanes] >> (at % lanes)) & 1 == 1
     if area <= least * (1.0 + 1e-12) { expect contends }
     if area > least * 1.000_01 { expect not contends }
   }

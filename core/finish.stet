@@ -5,7 +5,7 @@ part proofs/finish
 import cpu/simd512
 import ./proofs/chain
 import ./proofs/cover { covers, is_within }
-import ./marks
+import ./bitmask
 import ./partition
 import ./point { Located, Point, height, points_of }
 import ./proofs/polygon { is_polygon, starts_with_hull }
@@ -117,7 +117,7 @@ pub simd fn is_finished(points: [Point]) -> Bool {
   last = points.size - 1
   goes_round = height(points[last], points[1], points[0]) > 0
     and is_later_corner(points[last - 1], points[last], points[0])
-    and marks.first_where(
+    and bitmask.first_where(
       0,
       last - 1,
       at => not is_later_corner(points[at], points[at + 1], points[at + 2]),

@@ -10,7 +10,7 @@ import ./proofs/chain as chains {
 }
 import ./proofs/cover { covers, is_within }
 import ./proofs/logs { bits, quarters }
-import ./marks
+import ./bitmask
 import ./point { ByRank, Located, Point, height, points_of, rank }
 import ./proofs/polygon { starts_with_hull }
 import ./proofs/reorder
@@ -98,7 +98,7 @@ inline fn find_rank<T: Located + Plain>(points: [T], from: Size, wanted: Int) ->
   claim from <= result < points.size and rank(points[result]) == wanted
   claim every at in from..result { rank(points[at]) != wanted }
 
-  marks.first_where(from, points.size, at => rank(points[at]) == wanted)
+  bitmask.first_where(from, points.size, at => rank(points[at]) == wanted)
 }
 
 // Brings the first point to the front, so that an outline goes counterclockwise from there if it's
@@ -290,13 +290,13 @@ inline fn gather_by<T: Located + Plain>(
   claim is_gathered(points, old points, edge, result, points.size)
 
   var size: Size = 0
-  for run in 0..points.size by marks.run_size {
+  for run in 0..points.size by bitmask.run_size {
     invariant size <= min(run, points.size) and is_permutation(points, old points)
     invariant is_gathered(points, old points, edge, size, min(run, points.size))
 
     spec (before, kept) = (points, size)
-    outside = marks.of_run(run, points.size, at => is_outside(points[at].point()))
-    size = marks.keep(edit points, size, run, outside)
+    outside = bitmask.of_run(run, points.size, at => is_outside(points[at].point()))
+    size = bitmask.keep(edit points, size, run, outside)
     proof gathers_run(points, before, old points, edge, kept, size, run, outside)
   }
 

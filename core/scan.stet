@@ -5,7 +5,7 @@ part proofs/scan
 import cpu/simd512
 import ./proofs/chain { are_beyond, is_beyond, is_chain, is_convex, progress, rises }
 import ./proofs/cover { covers, is_within }
-import ./marks
+import ./bitmask
 import ./point { ByRank, Located, Point, height, points_of, rank }
 import ./proofs/rules { turn }
 import ./sort
@@ -48,7 +48,7 @@ pub simd fn is_in_order<T: Located + Plain>(points: [T], start: Point, end: Poin
 
   flip: i32 = if start.x > end.x { -1 } else { 0 }
   pairs = points.size - 1
-  marks.first_where(0, pairs, at => points[at].point().x ^ flip > points[at + 1].point().x ^ flip)
+  bitmask.first_where(0, pairs, at => points[at].point().x ^ flip > points[at + 1].point().x ^ flip)
     == pairs
 }
 

@@ -73,7 +73,7 @@ pub simd fn Bench.thin_listed(edit self, list: Shortlist) {
     prove every k in 0..lanes { at + k < list.size or list.offsets[at + k] == 0 }
     prove every k in 0..lanes { has_bit(keep, k) == list.has(at + k) }
     proof choose_more(chosen, keep, at, list.size)
-    spec chosen = chosen + marked(keep, at)
+    spec chosen = chosen + set_lanes(keep, at)
     to = @store_kept(to, offsets, row_of(k => i32(at) + i32(k)), keep)
   }
 
@@ -216,7 +216,7 @@ simd fn Bench.list_uncovered(
 
   simd512.enable()
 
-  forced = marks_at(posts)
+  forced = post_bits(posts)
 
   // The list is gathered at the bench's start, and never catches up with the points that it's from.
   spec var chosen: [Int] = []
@@ -252,7 +252,7 @@ simd fn Bench.list_uncovered(
         proof_only(posts),
         proof_only(chosen),
       )
-      spec chosen = chosen + marked(keep, at)
+      spec chosen = chosen + set_lanes(keep, at)
     }
 
     if size > max_listed { return false }
@@ -264,14 +264,14 @@ simd fn Bench.list_uncovered(
 }
 
 // Has a bit for each post, in a word for each block.
-inline fn marks_at(posts: Posts) -> [u64; block_count] {
+inline fn post_bits(posts: Posts) -> [u64; block_count] {
   proved require every place in posts { place < max_stretch }
   claim every place in posts { has_bit(result[place / block_size], place % block_size) }
 
-  var marks = [u64(0); block_count]
-  for place in posts { marks[place / block_size] |= u64(1) << (place % block_size) }
+  var words = [u64(0); block_count]
+  for place in posts { words[place / block_size] |= u64(1) << (place % block_size) }
 
-  marks
+  words
 }
 
 inline fn Bench.gather_row(
@@ -288,13 +288,13 @@ inline fn Bench.gather_row(
   proved require size == chosen.size and size <= at and at % lanes == 0 and at < max_stretch
   proved require @has_gathered(all, posts, chosen) and post == posts[at / block_size + 1]
   proved require every k in 0..lanes { offsets[k] == all[at + k] }
-  claim result == (chosen + marked(keep, at)).size
-    and @has_gathered(all, posts, chosen + marked(keep, at))
+  claim result == (chosen + set_lanes(keep, at)).size
+    and @has_gathered(all, posts, chosen + set_lanes(keep, at))
 
   places = row_of(k => i32(at) + i32(k))
   flagged = row_of(k => if places[k] == post { places[k] | post_flag } else { places[k] })
   prove every k in 0..lanes { flagged[k] == entry_for(posts, at + k) }
-  proof marked_is_right(keep, at)
+  proof set_lanes_are_right(keep, at)
   @store_kept(size, offsets, flagged, keep)
 }
 

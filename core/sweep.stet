@@ -10,7 +10,7 @@ import masks
 import cpu/simd
 import cpu/simd512
 import ./proofs/cover { HalfPlane, covers, is_within }
-import ./marks { run_size }
+import ./bitmask { run_size }
 import ./partition
 import ./point { Located, Point, Tagged, points_of }
 import ./proofs/reorder
@@ -291,7 +291,7 @@ simd fn keep_unboxed(edit points: [Point], boxes: Boxes) -> Size {
         has_bit(unboxed, place - at) or boxes.surround(points[place])
       }
 
-      kept = marks.keep(edit points, kept, at, unboxed)
+      kept = bitmask.keep(edit points, kept, at, unboxed)
     }
 
     at += run_size

@@ -242,7 +242,7 @@ inline fn Bench.pass(edit self, start: Size, size: Size, source: ProofOnly<Sourc
     keep = uncovered(row_at(@offsets, at - 1), offsets, row_at(@offsets, at + 1)) | first_lane
     prove every k in 0..lanes { has_bit(keep, k) == stays(all_offsets, at - start + k) }
     proof choose_more(chosen, keep, at - start, size)
-    spec chosen = chosen + marked(keep, at - start)
+    spec chosen = chosen + set_lanes(keep, at - start)
     to = @store_kept(to, offsets, row_at(@places, at), keep)
     first_lane = 0
   }
@@ -254,8 +254,8 @@ inline fn Bench.pass(edit self, start: Size, size: Size, source: ProofOnly<Sourc
 // Stores the lanes that have a bit, and returns where the next would go.
 inline fn Bench.store_kept(edit self, from: Size, offsets: Row, places: Row, keep: u16) -> Size {
   proved require from + lanes <= bench_size
-  claim result == from + marked(keep, 0).size
-  claim every k, lane in marked(keep, 0) {
+  claim result == from + set_lanes(keep, 0).size
+  claim every k, lane in set_lanes(keep, 0) {
     @offsets[from + k] == offsets[lane] and @places[from + k] == places[lane]
   }
 

@@ -38,10 +38,10 @@ proof fn gathers_run<T: Located + Plain>(
   run: Int,
   outside: u64,
 ) {
-  spec end = min(run + marks.run_size, items.size)
+  spec end = min(run + bitmask.run_size, items.size)
 
   require is_gathered(before, original, edge, kept, run),
-    marks.is_divided(items, before, kept, size, end, run, outside)
+    bitmask.is_divided(items, before, kept, size, end, run, outside)
   require every at in run..end {
     has_bit(outside, at - run) == (turn(edge.start, edge.end, before[at].point()) < 0)
   }

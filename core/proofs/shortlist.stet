@@ -311,9 +311,9 @@ proof fn list_one_row(
         and (has_bit(u16.wrap(forced >> (row * lanes)), k) or not under.has(all[at + k])))
   }
 
-  claim source.is_listed_up_to(posts, chosen + marked(keep, at), at + lanes)
+  claim source.is_listed_up_to(posts, chosen + set_lanes(keep, at), at + lanes)
 
-  (more, outer) = (chosen + marked(keep, at), source.at_posts(posts))
+  (more, outer) = (chosen + set_lanes(keep, at), source.at_posts(posts))
   unfold source.is_listed_up_to(posts, more, at + lanes)
   choose_more(chosen, keep, at, max_stretch)
   prove is_within(outer[block_count + 2], outer)

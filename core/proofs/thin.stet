@@ -120,7 +120,7 @@ spec fn bits_below(bits: u8, bit: Int) -> Int {
 }
 
 // The lanes that have a bit, as indexes in a list whose row starts at `at`.
-spec fn marked(keep: u16, at: Int) -> [Int] {
+spec fn set_lanes(keep: u16, at: Int) -> [Int] {
   opaque
 
   claim result.size <= lanes
@@ -147,29 +147,29 @@ proof fn choice_is_short(chosen: [Int], limit: Int) {
   prove every k in 0..chosen.size { k <= chosen[k] }
 }
 
-proof fn marked_is_right(keep: u16, at: Int) {
+proof fn set_lanes_are_right(keep: u16, at: Int) {
   require at >= 0
-  claim is_choice(marked(keep, at), at + lanes)
-  claim every lane in 0..lanes { marked(keep, at).has(at + lane) == has_bit(keep, lane) }
-  claim marked(keep, at).size == marked(keep, 0).size
-  claim every k, lane in marked(keep, 0) { marked(keep, at)[k] == at + lane }
+  claim is_choice(set_lanes(keep, at), at + lanes)
+  claim every lane in 0..lanes { set_lanes(keep, at).has(at + lane) == has_bit(keep, lane) }
+  claim set_lanes(keep, at).size == set_lanes(keep, 0).size
+  claim every k, lane in set_lanes(keep, 0) { set_lanes(keep, at)[k] == at + lane }
 
   (low, high) = (u8.wrap(keep), u8.wrap(keep >> 8))
   table_is_right(low)
   table_is_right(high)
-  unfold marked(keep, at)
-  unfold marked(keep, 0)
+  unfold set_lanes(keep, at)
+  unfold set_lanes(keep, 0)
   prove every lane in 0..8 { has_bit(keep, lane) == has_bit(low, lane) }
   prove every lane in 8..lanes { has_bit(keep, lane) == has_bit(high, lane - 8) }
-  prove every k in 0..low.count_ones() { marked(keep, at)[k] == at + set_bit(low, k) }
+  prove every k in 0..low.count_ones() { set_lanes(keep, at)[k] == at + set_bit(low, k) }
   prove every k in 0..high.count_ones() {
-    marked(keep, at)[low.count_ones() + k] == at + 8 + set_bit(high, k)
+    set_lanes(keep, at)[low.count_ones() + k] == at + 8 + set_bit(high, k)
   }
 }
 
 // One more row is added to a choice among `size` items.
 proof fn choose_more(chosen: [Int], keep: u16, at: Int, size: Int) {
-  spec more = chosen + marked(keep, at)
+  spec more = chosen + set_lanes(keep, at)
 
   require 0 <= at <= size, is_choice(chosen, at)
   require every lane in 0..lanes { at + lane < size or not has_bit(keep, lane) }
@@ -177,10 +177,10 @@ proof fn choose_more(chosen: [Int], keep: u16, at: Int, size: Int) {
   claim is_choice(more, min(at + lanes, size))
   claim every index in 0..at { more.has(index) == chosen.has(index) }
   claim every index in at..at + lanes { more.has(index) == has_bit(keep, index - at) }
-  claim more.size == chosen.size + marked(keep, 0).size
-  claim every k in chosen.size..more.size { more[k] == at + marked(keep, 0)[k - chosen.size] }
+  claim more.size == chosen.size + set_lanes(keep, 0).size
+  claim every k in chosen.size..more.size { more[k] == at + set_lanes(keep, 0)[k - chosen.size] }
 
-  marked_is_right(keep, at)
+  set_lanes_are_right(keep, at)
 }
 
 // `uncovered`'s rule, in exact arithmetic.

@@ -1,13 +1,14 @@
-// Moves marked items to the front of an array, keeping their order.
+// Tests items in runs of 64, with a bit for each. A run's mask can then find the first that passed,
+// or move all of those to the front of an array, keeping their order.
 
-part proofs/marks
+part proofs/bitmask
 
 import masks
 
 pub const run_size = 64
 
-// Whether the items from `kept` to `end` now have the marked ones first, up to `size`, and then the
-// others, none of which has moved toward the front. The marks count from `at`.
+// Whether the items from `kept` to `end` now have the chosen ones first, up to `size`, and then the
+// others, none of which has moved toward the front. The mask's bits count from `at`.
 pub spec fn is_divided<T: Exact>(
   items: [T],
   before: [T],
@@ -15,54 +16,54 @@ pub spec fn is_divided<T: Exact>(
   size: Int,
   end: Int,
   at: Int,
-  marks: u64,
+  mask: u64,
 ) -> Bool {
   0 <= kept <= size <= end <= items.size
     and items.size == before.size
     and (every k in 0..items.size { kept <= k < end or identical(items[k], before[k]) })
     and (every k in kept..end {
       any from in kept..end {
-        identical(items[k], before[from]) and has_bit(marks, from - at) == (k < size)
+        identical(items[k], before[from]) and has_bit(mask, from - at) == (k < size)
       }
     })
     and every from in kept..end {
-      has_bit(marks, from - at) or any k in from..end { identical(items[k], before[from]) }
+      has_bit(mask, from - at) or any k in from..end { identical(items[k], before[from]) }
     }
 }
 
 // Moves the items of the run at `at` that have a bit down to follow the first `kept`, and counts
 // them all.
-pub inline fn keep<T: Plain>(edit items: [T], kept: Size, at: Size, marks: u64) -> Size {
+pub inline fn keep<T: Plain>(edit items: [T], kept: Size, at: Size, mask: u64) -> Size {
   spec end = min(at + run_size, old items.size)
   require kept <= at <= items.size
-  proved require every k in 0..run_size { at + k < items.size or not has_bit(marks, k) }
+  proved require every k in 0..run_size { at + k < items.size or not has_bit(mask, k) }
   claim is_permutation(items, old items)
   claim kept <= result <= end
-  claim is_divided(items, old items, kept, result, end, at, marks)
+  claim is_divided(items, old items, kept, result, end, at, mask)
 
-  var size = kept, left = marks
+  var size = kept, left = mask
   spec var next = at
   if kept == at {
     // Those before the first gap are in place.
-    size += (~marks).trailing_zeros()
-    left &= marks +% 1
+    size += (~mask).trailing_zeros()
+    left &= mask +% 1
     spec next = size
-    proof first_gap(marks)
-  } else if marks == u64.max_value() and kept + run_size <= at {
+    proof first_gap(mask)
+  } else if mask == u64.max_value() and kept + run_size <= at {
     swap_runs(edit items[..at][kept..kept + run_size], edit items[at..at + run_size])
     proof runs_divide(items, old items, kept, at)
     return kept + run_size
   }
 
-  prove is_divided(items, old items, kept, size, next, at, marks)
+  prove is_divided(items, old items, kept, size, next, at, mask)
   while left != 0 {
     invariant kept <= size <= next and at <= next <= end
-    invariant every k in 0..run_size { has_bit(left, k) == (at + k >= next and has_bit(marks, k)) }
+    invariant every k in 0..run_size { has_bit(left, k) == (at + k >= next and has_bit(mask, k)) }
     invariant is_permutation(items, old items)
 
     spec found = at + masks.first_set_bit(left)
-    proof pass_over(items, old items, kept, size, next, found, at, marks)
-    proof take_next(items, old items, kept, size, found, at, marks)
+    proof pass_over(items, old items, kept, size, next, found, at, mask)
+    proof take_next(items, old items, kept, size, found, at, mask)
     spec next = found + 1
     items.swap(size, at + masks.first_set_bit(left))
     size += 1
@@ -85,43 +86,43 @@ pub inline fn of_run(at: Size, end: Size, test: fn(Size) -> Bool) -> u64 {
   require at < end
   claim every k in 0..run_size { has_bit(result, k) == (at + k < end and test(at + k)) }
 
-  var marks: u64 = 0
+  var mask: u64 = 0
   if end < 16 {
     for k in 0..end - at {
-      invariant every bit in 0..run_size { has_bit(marks, bit) == (bit < k and test(at + bit)) }
+      invariant every bit in 0..run_size { has_bit(mask, bit) == (bit < k and test(at + bit)) }
 
       passes = test(at + k)
-      proof set_bit_if(marks, k, passes)
-      marks |= u64(passes) << k
+      proof set_bit_if(mask, k, passes)
+      mask |= u64(passes) << k
     }
 
-    return marks
+    return mask
   }
 
   if at + run_size <= end {
     for k in 0..run_size by 16 {
-      invariant every bit in 0..run_size { has_bit(marks, bit) == (bit < k and test(at + bit)) }
+      invariant every bit in 0..run_size { has_bit(mask, bit) == (bit < k and test(at + bit)) }
 
       row = masks.bitmask_x16(lane => test(at + k + lane))
-      proof add_row(marks, row, 0, k)
-      marks |= u64(row) << k
+      proof add_row(mask, row, 0, k)
+      mask |= u64(row) << k
     }
 
-    return marks
+    return mask
   }
 
   for k in 0..end - at by 16 {
     invariant every bit in 0..run_size {
-      has_bit(marks, bit) == (bit < k and at + bit < end and test(at + bit))
+      has_bit(mask, bit) == (bit < k and at + bit < end and test(at + bit))
     }
 
     from = min(at + k, end - 16)
     row = masks.bitmask_x16(lane => test(from + lane))
-    proof add_row(marks, row, at + k - from, k)
-    marks |= (u64(row) >> (at + k - from)) <<% k
+    proof add_row(mask, row, at + k - from, k)
+    mask |= (u64(row) >> (at + k - from)) <<% k
   }
 
-  marks
+  mask
 }
 
 // The first place from `at` that's below `end` and passes a test, or else `end`.
@@ -132,12 +133,12 @@ pub inline fn first_where(at: Size, end: Size, test: fn(Size) -> Bool) -> Size {
   for from in at..end by run_size {
     invariant every place in at..min(from, end) { not test(place) }
 
-    marks = of_run(from, end, test)
+    mask = of_run(from, end, test)
     prove every place in from..min(from + run_size, end) {
-      has_bit(marks, place - from) == test(place)
+      has_bit(mask, place - from) == test(place)
     }
 
-    if marks != 0 { return from + masks.first_set_bit(marks) }
+    if mask != 0 { return from + masks.first_set_bit(mask) }
   }
 
   end

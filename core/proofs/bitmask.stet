@@ -1,20 +1,20 @@
 // The steps that divide a run, and the bits that describe it.
 
-part of marks
+part of bitmask
 
-pub proof fn add_row(marks: u64, row: u16, skipped: Int, at: Int) {
+pub proof fn add_row(mask: u64, row: u16, skipped: Int, at: Int) {
   require 0 <= skipped < 16, 0 <= at < run_size
   claim every bit in 0..run_size {
-    has_bit(marks | ((u64(row) >> skipped) <<% at), bit)
-      == (has_bit(marks, bit) or (bit >= at and has_bit(row, bit - at + skipped)))
+    has_bit(mask | ((u64(row) >> skipped) <<% at), bit)
+      == (has_bit(mask, bit) or (bit >= at and has_bit(row, bit - at + skipped)))
   }
 }
 
-proof fn first_gap(marks: u64) {
-  spec gap = (~marks).trailing_zeros()
-  claim every k in 0..gap { has_bit(marks, k) }
+proof fn first_gap(mask: u64) {
+  spec gap = (~mask).trailing_zeros()
+  claim every k in 0..gap { has_bit(mask, k) }
   claim every k in 0..run_size {
-    has_bit(marks & (marks +% 1), k) == (k >= gap and has_bit(marks, k))
+    has_bit(mask & (mask +% 1), k) == (k >= gap and has_bit(mask, k))
   }
 }
 
@@ -26,11 +26,11 @@ proof fn pass_over<T: Exact>(
   end: Int,
   later: Int,
   at: Int,
-  marks: u64,
+  mask: u64,
 ) {
-  require is_divided(items, before, kept, size, end, at, marks), end <= later <= items.size
-  require every k in end..later { not has_bit(marks, k - at) }
-  claim is_divided(items, before, kept, size, later, at, marks)
+  require is_divided(items, before, kept, size, end, at, mask), end <= later <= items.size
+  require every k in end..later { not has_bit(mask, k - at) }
+  claim is_divided(items, before, kept, size, later, at, mask)
 }
 
 proof fn take_next<T: Exact>(
@@ -40,14 +40,14 @@ proof fn take_next<T: Exact>(
   size: Int,
   end: Int,
   at: Int,
-  marks: u64,
+  mask: u64,
 ) {
-  require is_divided(items, before, kept, size, end, at, marks),
+  require is_divided(items, before, kept, size, end, at, mask),
     end < items.size,
-    has_bit(marks, end - at)
+    has_bit(mask, end - at)
 
   spec swapped = items.with_item_at(size, items[end]).with_item_at(end, items[size])
-  claim is_divided(swapped, before, kept, size + 1, end + 1, at, marks)
+  claim is_divided(swapped, before, kept, size + 1, end + 1, at, mask)
 }
 
 proof fn runs_divide<T: Exact>(items: [T], before: [T], kept: Int, at: Int) {
