@@ -10,19 +10,19 @@ pub module
 
 must only panic explicitly
 
+import ./core/batch { Budget }
 import ./core/calipers
-import ./core/proofs/cover
 import ./core/finish
 import ./core/grid
-import ./core/batch { Budget }
-import ./core/proofs/layering
 import ./core/line
 import ./core/point
-import ./core/proofs/polygon
 import ./core/rectangle
+import ./core/specks
+import ./core/proofs/cover
+import ./core/proofs/layering
+import ./core/proofs/polygon
 import ./core/proofs/reorder
 import ./core/proofs/rules
-import ./core/specks
 
 // A point is written `Point { x, y }`, and its coordinates can be any i32.
 pub type Point = point.Point

@@ -2,12 +2,12 @@
 
 must be proved
 
+import ./outline { Cleaned, Frame, Gap, Point, Rectangle, Scan, SpeckSize }
 import ./core/proofs/cover { HalfPlane }
 import ./core/proofs/pieces
 import ./core/proofs/quarters
 import ./core/proofs/reorder
 import ./core/proofs/rules { encloses, is_hull, is_in_box, touch }
-import ./outline { Cleaned, Frame, Gap, Point, Rectangle, Scan, SpeckSize }
 
 // A frame that's made from only the hull's corners, as in README.md, cuts off no point at all.
 pub fn frame_from_corners(edit points: [Point]) -> Rectangle? {

@@ -2,17 +2,17 @@
 
 part proofs/batch
 
-import ./proofs/cover { covers, is_within }
 import ./fence { Fence }
 import ./finish
-import ./proofs/layering { starts_with_layers }
 import ./line
 import ./point { Point, points_of }
-import ./proofs/polygon { starts_with_hull }
 import ./pool
+import ./sweep
+import ./proofs/cover { covers, is_within }
+import ./proofs/layering { starts_with_layers }
+import ./proofs/polygon { starts_with_hull }
 import ./proofs/reorder
 import ./proofs/rules { start_of }
-import ./sweep
 
 pub const max_layers = 64
 

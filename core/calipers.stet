@@ -6,14 +6,14 @@
 part proofs/calipers
 
 import masks
-import ./proofs/edges { beats_every_edge, edge_at, has_edges }
 import ./estimate { Contenders }
-import ./proofs/headings { can_climb, facing, is_in_place, is_not_past }
-import ./proofs/measure { Vector, is_as_tight, reach, scaled_area, span }
 import ./packed { lanes }
 import ./point { Point }
-import ./proofs/polygon { corner_at, is_polygon }
 import ./rectangle { Direction, Rectangle }
+import ./proofs/edges { beats_every_edge, edge_at, has_edges }
+import ./proofs/headings { can_climb, facing, is_in_place, is_not_past }
+import ./proofs/measure { Vector, is_as_tight, reach, scaled_area, span }
+import ./proofs/polygon { corner_at, is_polygon }
 
 // An exact area, which is `whole + remainder / divisor`.
 type Area { whole: Whole, remainder: i128, divisor: i128 } where 0 <= remainder < divisor

@@ -8,13 +8,13 @@ part proofs/estimate
 
 import masks
 import cpu/simd512
+import ./packed { Row, dot, exact_dot, is_edge, is_short, lanes, reach, row_at, row_of, x_of, y_of }
+import ./point { Point }
+import ./rounding { rough_area, tolerance }
 import ./proofs/edges as hull { edge_at, has_edges }
 import ./proofs/headings { can_climb, facing, has_reached, is_in_place, is_not_past }
 import ./proofs/measure { Vector, is_as_tight, span }
-import ./packed { Row, dot, exact_dot, is_edge, is_short, lanes, reach, row_at, row_of, x_of, y_of }
-import ./point { Point }
 import ./proofs/polygon { corner_at }
-import ./rounding { rough_area, tolerance }
 
 const max_corners = 496
 const max_rows = 32

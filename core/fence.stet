@@ -2,10 +2,10 @@
 // swept aside until they've been peeled. A wrong guess only costs time, since each layer is
 // checked.
 
-import ./proofs/cover { covers }
 import ./finish
 import ./point { Point }
 import ./sweep { max_sample }
+import ./proofs/cover { covers }
 
 const max_posts = 256
 

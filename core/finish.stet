@@ -3,16 +3,16 @@
 part proofs/finish
 
 import cpu/simd512
-import ./proofs/chain
-import ./proofs/cover { covers, is_within }
 import ./bitmask
 import ./partition
 import ./point { Located, Point, height, points_of }
+import ./sweep
+import ./thin
+import ./proofs/chain
+import ./proofs/cover { covers, is_within }
 import ./proofs/polygon { is_polygon, starts_with_hull }
 import ./proofs/reorder
 import ./proofs/rules { turn }
-import ./sweep
-import ./thin
 
 // Below this, thinning costs more than it saves.
 const min_points = 32

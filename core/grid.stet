@@ -7,8 +7,8 @@
 part proofs/grid
 
 import ./point { ByRank, ByY, Point, rank }
-import ./proofs/rules { touch }
 import ./sort
+import ./proofs/rules { touch }
 
 pub type Gap = Int where 0 <= it <= u32.max_value()
 

@@ -5,12 +5,12 @@
 
 part proofs/line
 
+import ./point { ByRank, Point }
+import ./sort
 import ./proofs/chain { progress }
 import ./proofs/cover
-import ./point { ByRank, Point }
 import ./proofs/polygon { starts_with_hull }
 import ./proofs/rules { turn }
-import ./sort
 
 pub spec fn is_straight(points: [Point]) -> Bool {
   opaque

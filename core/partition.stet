@@ -5,17 +5,17 @@
 part proofs/partition
 
 import cpu/simd512
+import ./bitmask
+import ./point { ByRank, Located, Point, height, points_of, rank }
+import ./scan
 import ./proofs/chain as chains {
   are_beyond, is_beyond, is_chain, is_convex, path, progress, rises,
 }
 import ./proofs/cover { covers, is_within }
 import ./proofs/logs { bits, quarters }
-import ./bitmask
-import ./point { ByRank, Located, Point, height, points_of, rank }
 import ./proofs/polygon { starts_with_hull }
 import ./proofs/reorder
 import ./proofs/rules { turn }
-import ./scan
 
 // A directed edge between two corners of the same half of the hull.
 data Edge { start: Point, end: Point }

@@ -9,16 +9,16 @@
 part proofs/slabs, proofs/holes, proofs/pool
 
 import ./circle
-import ./proofs/cover { covers, is_within, picked }
 import ./finish
-import ./proofs/layering { starts_with_layers }
 import ./partition
 import ./point { Located, Point, Tagged, points_of, rank }
-import ./proofs/polygon
-import ./proofs/reorder
 import ./snowball
 import ./taken { Lists, are_noted }
 import ./thin { Bench, Shortlist }
+import ./proofs/cover { covers, is_within, picked }
+import ./proofs/layering { starts_with_layers }
+import ./proofs/polygon
+import ./proofs/reorder
 
 const slab_size = thin.max_stretch
 const max_remembered = 48

@@ -4,10 +4,10 @@
 part proofs/rectangle
 
 import cpu/simd512
-import ./proofs/cover
 import ./crop
-import ./proofs/measure { Vector, reach }
 import ./point { Point }
+import ./proofs/cover
+import ./proofs/measure { Vector, reach }
 import ./proofs/rules { Frame }
 
 // The difference between two coordinates.

@@ -3,12 +3,12 @@
 part proofs/scan
 
 import cpu/simd512
-import ./proofs/chain { are_beyond, is_beyond, is_chain, is_convex, progress, rises }
-import ./proofs/cover { covers, is_within }
 import ./bitmask
 import ./point { ByRank, Located, Point, height, points_of, rank }
-import ./proofs/rules { turn }
 import ./sort
+import ./proofs/chain { are_beyond, is_beyond, is_chain, is_convex, progress, rises }
+import ./proofs/cover { covers, is_within }
+import ./proofs/rules { turn }
 
 // Moves the hull's corners between start and end to the front, in order, and counts them. Start and
 // end are corners of the same half of the hull, and all the points are outside the edge that joins

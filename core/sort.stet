@@ -1,8 +1,8 @@
 // Sorts points in place. The library's sort_unstable would do too, but its claim that no item is
 // lost can't be proved for points.
 
-import ./proofs/logs { bits, eighths }
 import ./point { Located, Order, key }
+import ./proofs/logs { bits, eighths }
 import ./proofs/reorder
 
 // Up to this size, insertion is quicker than dividing.

@@ -11,10 +11,10 @@
 part proofs/specks
 
 import ./grid { Gap, is_arranged, is_cell, is_near, is_start, precedes, share_cell }
-import ./proofs/pieces { are_in_piece, is_contained }
 import ./point { Point }
-import ./proofs/rules { Scan, touch }
 import ./verdicts { Block }
+import ./proofs/pieces { are_in_piece, is_contained }
+import ./proofs/rules { Scan, touch }
 
 pub const max_speck_size = 1000
 pub const max_marks = 100

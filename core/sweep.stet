@@ -9,10 +9,10 @@ part proofs/sweep
 import masks
 import cpu/simd
 import cpu/simd512
-import ./proofs/cover { HalfPlane, covers, is_within }
 import ./bitmask { run_size }
 import ./partition
 import ./point { Located, Point, Tagged, points_of }
+import ./proofs/cover { HalfPlane, covers, is_within }
 import ./proofs/reorder
 import ./proofs/rules { turn }
 

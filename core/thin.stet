@@ -9,11 +9,11 @@ part shortlist, proofs/thin, proofs/shortlist
 
 import masks
 import cpu/simd512
-import ./proofs/cover { HalfPlane, are_places, covers, is_within, picked }
 import ./packed {
   Packed, Row, cross, exact_cross, is_short, lanes, reach, row_at, row_of, x_of, y_of,
 }
 import ./point { Point, height }
+import ./proofs/cover { HalfPlane, are_places, covers, is_within, picked }
 import ./proofs/rules { turn }
 
 pub const max_stretch = 2048

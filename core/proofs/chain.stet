@@ -2,8 +2,8 @@
 //
 // The lower half rises in rank from the first corner to the last, and the upper half falls back.
 
-import ./cover { HalfPlane, covers, is_inside_edge, is_within }
 import ../point { Point }
+import ./cover { HalfPlane, covers, is_inside_edge, is_within }
 import ./rules { turn }
 
 // A number that grows along a rising chain, or else along a falling one.

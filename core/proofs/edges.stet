@@ -1,9 +1,9 @@
 // A hull's edges, and the theorem that rotating calipers rest on: no rectangle around a hull is
 // smaller than the least of those that have a side on one of its edges.
 
+import ../point { Point }
 import ./chain
 import ./measure { Vector, is_as_tight, peak, peak_at, reach, scaled_area, span }
-import ../point { Point }
 import ./polygon { corner_at, is_polygon }
 import ./rules { turn }
 

@@ -1,9 +1,9 @@
 // Where the calipers' markers belong. Each edge gets a heading, which is a whole number that grows
 // with its angle, so that a marker's place is a matter of comparing those.
 
+import ../point { Point }
 import ./edges { edge_at, has_edges }
 import ./measure { Vector, reach }
-import ../point { Point }
 import ./polygon { corner_at }
 
 // A right angle. Two edges that aren't parallel differ by at least one part in this many.

@@ -1,7 +1,7 @@
 // Hulls that follow one another, for claims about peeling.
 
-import ./cover { covers, is_within }
 import ../point { Point }
+import ./cover { covers, is_within }
 import ./polygon { starts_with_hull }
 import ./reorder
 import ./rules { start_of }

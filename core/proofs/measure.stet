@@ -1,8 +1,8 @@
 // How far some points reach in a direction, and the area of the rectangle that has a side that way,
 // for claims about the tightest one.
 
-import ./cover { HalfPlane, is_within }
 import ../point { Point }
+import ./cover { HalfPlane, is_within }
 
 // A direction, of any length.
 pub spec data Vector { x: Int, y: Int }

@@ -1,9 +1,9 @@
 // Whole hulls, for claims about the code that finds them: how two chains make one, and why that is
 // what the spec's rules ask for.
 
+import ../point { Point }
 import ./chain { are_beyond, is_beyond, is_convex, path, progress, rises }
 import ./cover { HalfPlane, covers, is_within }
-import ../point { Point }
 import ./rules { turn }
 
 // Whether these are the corners of their own hull, in order.
