@@ -117,6 +117,7 @@ spec fn spread<T: Located + Plain, O: Order + Plain>(points: [T], order: O) -> I
   high - low
 }
 
+// Nothing calls this. It proves the limit that README.md gives for the depth of sorting.
 pub proof fn levels_are_few<T: Located + Plain, O: Order + Plain>(points: [T], order: O) {
   claim levels(points, order, false) <= 16 * bits(points.size) + 130
 

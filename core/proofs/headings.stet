@@ -215,14 +215,6 @@ pub proof fn stays_behind(
   claim is_not_past(corners, later, later_side, marker)
 }
 
-// Nor is a marker past anything when it's at the edge itself, or at that edge's end.
-pub proof fn starts_behind(corners: [Point], at: Int, side: Int) {
-  require has_edges(corners), at >= 0, side >= 1
-  claim is_not_past(corners, at, side, at)
-    and is_not_past(corners, at, side, at + 1)
-    and is_not_past(corners, at, side, 0)
-}
-
 // What a marker has reached, it has for an earlier edge too, and so has any later marker.
 pub proof fn stays_ahead(
   corners: [Point],

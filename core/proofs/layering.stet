@@ -20,15 +20,6 @@ pub spec fn starts_with_layers(points: [Point], sizes: [Int]) -> Bool {
   }
 }
 
-pub proof fn starts_grow(sizes: [Int], earlier: Int, later: Int) {
-  require every size in sizes { size >= 0 }, 0 <= earlier <= later <= sizes.size
-  claim 0 <= start_of(sizes, earlier) <= start_of(sizes, later) <= sizes.sum()
-  claim earlier == later
-    or start_of(sizes, earlier) + sizes[earlier]
-      == start_of(sizes, earlier + 1)
-      <= start_of(sizes, later)
-}
-
 pub proof fn are_in_range(points: [Point], sizes: [Int]) {
   require starts_with_layers(points, sizes)
   claim 0 <= sizes.sum() <= points.size
@@ -50,11 +41,6 @@ pub proof fn none_yet(points: [Point], sizes: [Int]) {
 pub proof fn one(points: [Point], size: Int) {
   require starts_with_hull(points, size)
   claim starts_with_layers(points, [size])
-}
-
-pub proof fn first_few(points: [Point], sizes: [Int], count: Int) {
-  require starts_with_layers(points, sizes), 0 <= count <= sizes.size
-  claim starts_with_layers(points, sizes[..count])
 }
 
 // What's under the layers can change, if it stays within the last of them or what was there.

@@ -98,11 +98,6 @@ pub proof fn levels_are_opposite(way: Vector) {
   claim every point: Point { way.back().level(point) == -way.level(point) }
 }
 
-pub proof fn tight_through(points: [Point], first: Vector, second: Vector, third: Vector) {
-  require is_as_tight(points, first, second), is_as_tight(points, second, third)
-  claim is_as_tight(points, first, third)
-}
-
 pub proof fn fractions_in_order(a: Int, b: Int, c: Int, d: Int, e: Int, f: Int) {
   require a * d <= c * b, c * f <= e * d, b > 0, d > 0, f > 0
   claim a * f <= e * b

@@ -18,11 +18,6 @@ pub spec fn starts_with_hull(points: [Point], size: Int) -> Bool {
   0 <= size <= points.size and is_polygon(points[..size]) and covers(points[..size], points)
 }
 
-pub proof fn small_polygon(corners: [Point]) {
-  require corners.size <= 1
-  claim is_polygon(corners)
-}
-
 // What's within some points is on the left of any line that they're all on the left of.
 pub proof fn stays_left(point: Point, outer: [Point], start: Point, end: Point) {
   require is_within(point, outer), every other in outer { turn(start, end, other) >= 0 }
@@ -69,11 +64,6 @@ pub spec fn corner_at(corners: [Point], at: Int) -> Point {
 pub proof fn turns_left(corners: [Point], at: Int) {
   require is_polygon(corners), corners.size >= 3, 0 <= at < corners.size
   claim turn(corners[at], corner_at(corners, at + 1), corner_at(corners, at + 2)) > 0
-}
-
-pub proof fn is_on_the_left(corners: [Point], at: Int, corner: Point) {
-  require is_polygon(corners), 0 <= at < corners.size, corners.has(corner)
-  claim turn(corners[at], corner_at(corners, at + 1), corner) >= 0
 }
 
 pub proof fn has_no_duplicates(corners: [Point]) {
