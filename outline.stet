@@ -10,11 +10,11 @@ pub module
 
 must only panic explicitly
 
-import ./core/batch { Budget }
+import ./core/batch { Peeler, Plan }
+import ./core/budget { Peeled }
 import ./core/calipers
 import ./core/finish
 import ./core/grid
-import ./core/line
 import ./core/point
 import ./core/rectangle
 import ./core/specks
@@ -123,21 +123,19 @@ pub fn peel(edit points: [Point], layers: Size) -> Size {
       and (found.sizes.size == layers or (found.sizes.size < layers and result == points.size))
   }
 
-  var sizes = [0; batch.max_layers], peeled: Size = 0, left = layers, is_folded = false
+  var peeler = Peeler.new(), peeled: Size = 0, left = layers
   spec var all: [Int] = []
   while left > 0 and peeled < points.size {
     invariant all.size + left == layers
       and peeled == all.sum()
       and layering.starts_with_layers(points, all)
-    invariant not is_folded or line.is_folded(points[peeled..])
+    invariant peeler.is_ready_for(points[peeled..])
 
     spec before = points
     count = min(left, batch.max_layers)
-    unlimited = Budget { points: points.size, hulls: count }
-    (_, size) = batch.peel(edit points[peeled..], edit sizes[..count], unlimited, edit is_folded)
-    peeled += size
-    proof layering.follow_in_place(points, before, all, sizes[..count])
-    spec all = all + sizes[..count]
+    peeled += peeler.peel(edit points[peeled..], Plan { layers: count }).points
+    proof layering.follow_in_place(points, before, all, peeler.sizes[..count])
+    spec all = all + peeler.sizes[..count]
     left -= count
   }
 
@@ -170,7 +168,7 @@ pub fn peel_while<E>(edit points: [Point], should_peel: fn([Point]) -> Bool fail
   claim before ask(_, _, _) { not ask returned false }
   claim if succeeds { (result < points.size) == ask returned false }
 
-  var sizes = [0; batch.max_layers], peeled: Size = 0, accepted = 0, is_folded = false
+  var peeler = Peeler.new(), peeled: Size = 0, accepted = 0
   spec var all: [Int] = []
   proof layering.none_yet(points, all)
   while peeled < points.size {
@@ -179,17 +177,17 @@ pub fn peel_while<E>(edit points: [Point], should_peel: fn([Point]) -> Bool fail
     invariant all.size == accepted
       and peeled == all.sum()
       and layering.starts_with_layers(points, all)
-    invariant not is_folded or line.is_folded(points[peeled..])
+    invariant peeler.is_ready_for(points[peeled..])
     invariant ask.calls.size == accepted and not ask returned false
     invariant is_what_is_left(points[peeled..], old points)
 
     spec (before, earlier, start) = (points, all, peeled)
-    (most, budget) = batch.plan_ahead(accepted, peeled, points.size)
-    (count, _) = batch.peel(edit points[peeled..], edit sizes[..most], budget, edit is_folded)
-    spec ahead = earlier + sizes[..count]
-    proof layering.follow_in_place(points, before, earlier, sizes[..count])
+    plan = batch.plan_ahead(Peeled { layers: accepted, points: peeled }, points.size)
+    count = peeler.peel(edit points[peeled..], plan).layers
+    spec ahead = earlier + peeler.sizes[..count]
+    proof layering.follow_in_place(points, before, earlier, peeler.sizes[..count])
     prove ahead[..accepted] == all
-    for number, corners in sizes[..count] {
+    for number, corners in peeler.sizes[..count] {
       invariant accepted == earlier.size + number
         and all == ahead[..accepted]
         and peeled == all.sum()

@@ -2,6 +2,7 @@
 
 part proofs/batch
 
+import ./budget { Budget, Peeled }
 import ./fence { Fence }
 import ./finish
 import ./line
@@ -22,129 +23,180 @@ const min_points = 8192
 // Folding a line costs about as much as finding this many of its hulls.
 const hulls_in_fold = 6
 
-// How much work a batch may do. It ends once its layers have more than this many points, or once
-// this many of them have each cost a whole hull.
-pub data Budget { points: Size, hulls: Size }
+// A fence only pays for itself over at least this many layers.
+const min_depth = 2
+
+// A fence is guessed for the layers that are wanted, times one of these. The first leaves the
+// fewest points to peel. If a layer gets past it, the others try one that's much deeper, which
+// still costs less than a hull for each of them.
+const depth_factors = [1, 4]
 
 // Starting a batch costs about as much as this many thin layers, or as peeling one point in this
 // many.
 const cheap_layers = 14
 const cheap_share = 32
 
-// The most layers and the budget for the next batch of a caller who may refuse any of them. It has
-// accepted some layers, which have `peeled` of the points. The batch may cost about as much as
-// those did, or as starting it does, so a refusal never wastes much.
-pub fn plan_ahead(accepted: Size, peeled: Size, size: Size) -> (Size, Budget) {
-  claim 0 < result.0 <= max_layers and result.1.hulls > 0
+// What a batch is to do. It peels all of these layers, unless a budget ends it sooner.
+pub data Plan {
+  layers: Size,
 
-  // This peels just one layer. With room for only one, it would find a plain hull, which spoils the
-  // order that the later batches rely on.
-  if accepted == 0 { return (2, Budget { points: 0, hulls: 1 }) }
+  // Whether even a lone layer goes through the pool. A plain hull would be quicker, but it spoils
+  // the order that later batches rely on.
+  keeps_order: Bool = false,
 
-  budget = Budget { points: max(peeled, size / cheap_share), hulls: accepted }
-  (min(accepted + cheap_layers, max_layers), budget)
+  // The batch ends with the layer that takes its points over this.
+  point_budget: Budget = :unlimited,
+
+  // How many of its layers may each cost a whole hull.
+  hull_budget: Budget = :unlimited,
 }
 
-// Moves layers to the front, at most one for each of `sizes`, and says there how many points each
-// has. Returns how many layers came off, and their total. Once the points have run out, a layer has
-// none.
-//
-// `is_folded` tells the next batch that what's left is a line whose layers are already in place.
-pub fn peel(
-  edit points: [Point],
-  edit sizes: [Int],
-  budget: Budget,
-  edit is_folded: Bool,
-) -> (Size, Size) {
-  require sizes.size <= max_layers
-  proved require not is_folded or line.is_folded(points)
-  claim is_permutation(points, old points)
-  claim result.0 <= sizes.size and result.1 <= points.size
-  claim result.1 == sizes[..result.0].sum() and starts_with_layers(points, sizes[..result.0])
-  claim result.0 == sizes.size or result.1 > budget.points or result.0 >= budget.hulls
-  claim not is_folded or line.is_folded(points[result.1..])
+// Plans the next batch of a caller who may refuse any layer, and has accepted some out of `size`
+// points. The batch may cost about as much as those did, or as starting it does, so a refusal never
+// wastes much.
+pub fn plan_ahead(accepted: Peeled, size: Size) -> Plan {
+  claim 0 < result.layers <= max_layers and result.hull_budget.allows(1)
 
-  var peeled: Size = 0, done: Size = 0
-  for caution in [1, 4] {
-    invariant done <= sizes.size and peeled <= points.size and is_permutation(points, old points)
-    invariant peeled == sizes[..done].sum() and starts_with_layers(points, sizes[..done])
-    invariant not is_folded or line.is_folded(points[peeled..])
+  if accepted.layers == 0 { return Plan { layers: 1, keeps_order: true } }
 
-    left = sizes.size - done
-    if is_folded or left < 2 or points.size - peeled < min_points { break }
-
-    spec (before, earlier) = (points, sizes[..done])
-    (count, size) = peel_outside_fence(
-      edit points[peeled..],
-      edit sizes[done..],
-      caution * left,
-      budget.points - peeled,
-    )
-    proof layering.follow_in_place(points, before, earlier, sizes[done..][..count])
-    (peeled, done) = (peeled + size, done + count)
-    if peeled > budget.points { return (done, peeled) }
+  Plan {
+    layers: min(accepted.layers + cheap_layers, max_layers),
+    point_budget: :up_to(max(accepted.points, size / cheap_share)),
+    hull_budget: :up_to(accepted.layers),
   }
+}
 
-  end = min(done + budget.hulls, sizes.size)
-  for number in done..end {
+// Peels one batch after another, each off the points that the last one left.
+pub type Peeler {
+  // This starts with how many points each layer of the latest batch has.
+  pub readonly sizes: [Int; max_layers] = [0; max_layers],
+
+  // Whether what's left is a line whose layers are already in place.
+  is_folded: Bool = false,
+}
+
+pub fn Peeler.new() -> Peeler { Peeler {} }
+
+// Whether what the peeler remembers is true of the points that are left.
+pub spec fn Peeler.is_ready_for(self, points: [Point]) -> Bool {
+  not @is_folded or line.is_folded(points)
+}
+
+// Moves a batch of layers to the front. Once the points have run out, a layer has none.
+pub fn Peeler.peel(edit self, edit points: [Point], plan: Plan) -> Peeled {
+  require plan.layers <= max_layers
+  proved require @is_ready_for(points)
+  claim is_permutation(points, old points)
+  claim result.layers <= plan.layers and result.points <= points.size
+  claim result.points == @sizes[..result.layers].sum()
+    and starts_with_layers(points, @sizes[..result.layers])
+  claim result.layers >= plan.hull_budget.cap(plan.layers)
+    or not plan.point_budget.allows(result.points)
+  claim @is_ready_for(points[result.points..])
+
+  together = if @is_folded { Peeled {} } else { peel_together(edit points, edit @sizes, plan) }
+  if not plan.point_budget.allows(together.points) { return together }
+
+  var peeled = together.points
+  end = together.layers + plan.hull_budget.cap(plan.layers - together.layers)
+  for number in together.layers..end {
     invariant peeled <= points.size and is_permutation(points, old points)
-    invariant peeled == sizes[..number].sum() and starts_with_layers(points, sizes[..number])
-    invariant not is_folded or line.is_folded(points[peeled..])
+    invariant peeled == @sizes[..number].sum() and starts_with_layers(points, @sizes[..number])
+    invariant @is_ready_for(points[peeled..])
 
-    spec (before, earlier) = (points, sizes[..number])
-    size = peel_one(edit points[peeled..], end - number, edit is_folded)
-    sizes[number] = size
+    spec (before, earlier) = (points, @sizes[..number])
+    size = @peel_one(edit points[peeled..], end - number)
+    @sizes[number] = size
     proof layering.one(points[peeled..], size)
     proof layering.follow_in_place(points, before, earlier, [size])
     peeled += size
   }
 
-  (end, peeled)
+  Peeled { layers: end, points: peeled }
 }
 
 // Peels the first of some layers by itself. If it leaves a line, that's folded for the others.
-fn peel_one(edit points: [Point], wanted: Size, edit is_folded: Bool) -> Size {
-  proved require not is_folded or line.is_folded(points)
+fn Peeler.peel_one(edit self, edit points: [Point], wanted: Size) -> Size {
+  proved require @is_ready_for(points)
   claim is_permutation(points, old points)
   claim result <= points.size
   claim starts_with_hull(points, result)
-  claim not is_folded or line.is_folded(points[result..])
+  claim @is_ready_for(points[result..])
 
-  if is_folded { return line.first_layer(points) }
+  if @is_folded { return line.first_layer(points) }
 
   size = finish.sweep_and_finish(edit points)
   if 0 < size <= 2 and wanted > hulls_in_fold {
     proof line.is_left_by(points, size)
     line.fold(edit points[size..])
-    is_folded = true
+    @is_folded = true
   }
 
   size
 }
 
+// Peels as many of a plan's layers as can share a fence.
+fn peel_together(edit points: [Point], edit sizes: [Int], plan: Plan) -> Peeled {
+  require plan.layers <= sizes.size <= max_layers
+  claim is_permutation(points, old points)
+  claim result.layers <= plan.layers and result.points <= points.size
+  claim result.points == sizes[..result.layers].sum()
+    and starts_with_layers(points, sizes[..result.layers])
+
+  var done = Peeled {}
+  for factor in depth_factors {
+    invariant done.layers <= plan.layers and done.points <= points.size
+    invariant plan.point_budget.allows(done.points) and is_permutation(points, old points)
+    invariant done.points == sizes[..done.layers].sum()
+      and starts_with_layers(points, sizes[..done.layers])
+
+    left = plan.layers - done.layers
+    depth = if plan.keeps_order { max(left, min_depth) } else { left }
+    if left == 0 or depth < min_depth or points.size - done.points < min_points { break }
+
+    // Each layer but the last takes at least one point out of the budget.
+    point_budget = plan.point_budget.after(done.points)
+    most = point_budget.cap(left - 1) + 1
+
+    spec (before, earlier) = (points, sizes[..done.layers])
+    more = peel_outside_fence(
+      edit points[done.points..],
+      edit sizes[done.layers..done.layers + most],
+      factor * depth,
+      point_budget,
+    )
+    proof layering.follow_in_place(points, before, earlier, sizes[done.layers..][..more.layers])
+    done = Peeled { layers: done.layers + more.layers, points: done.points + more.points }
+    if not plan.point_budget.allows(done.points) { break }
+  }
+
+  done
+}
+
 // Sweeps aside the points that seem to be deeper than some layers, and peels the others for as long
-// as that holds. Returns how many layers came off, and how many points they have.
+// as that holds.
 fn peel_outside_fence(
   edit points: [Point],
   edit sizes: [Int],
   depth: Size,
-  enough: Size,
-) -> (Size, Size) {
+  point_budget: Budget,
+) -> Peeled {
   claim is_permutation(points, old points)
-  claim result.0 <= sizes.size and result.1 <= points.size
-  claim result.1 == sizes[..result.0].sum() and starts_with_layers(points, sizes[..result.0])
+  claim result.layers <= sizes.size and result.points <= points.size
+  claim result.points == sizes[..result.layers].sum()
+    and starts_with_layers(points, sizes[..result.layers])
 
   var around_all = Fence.new()
   candidates = sweep_behind(edit around_all, edit points, depth)
 
   // With no fence, the points may well be in line, and have no center to thin them around.
   posts = around_all.posts()
-  if posts.is_empty() { return (0, 0) }
+  if posts.is_empty() { return Peeled {} }
 
-  peeled = pool.peel(edit points[..candidates], finish.rough_center(posts), edit sizes, enough)
-  (count, size) = count_around(posts, points[..candidates], sizes[..peeled])
-  proof fence_holds(points, candidates, posts, sizes[..peeled], count)
-  (count, size)
+  found = pool.peel(edit points[..candidates], finish.rough_center(posts), edit sizes, point_budget)
+  right = count_around(posts, points[..candidates], sizes[..found])
+  proof fence_holds(points, candidates, posts, sizes[..found], right.layers)
+  right
 }
 
 // Grows a fence, and sweeps aside points that are within it. Returns how many are left.
@@ -176,11 +228,11 @@ fn sweep_behind(edit around_all: Fence, edit points: [Point], depth: Size) -> Si
 
 // Counts the layers that enclose the posts, and so are right, and the points in them. Each layer
 // encloses the next one.
-fn count_around(posts: [Point], points: [Point], sizes: [Int]) -> (Size, Size) {
+fn count_around(posts: [Point], points: [Point], sizes: [Int]) -> Peeled {
   proved require starts_with_layers(points, sizes)
-  claim result.0 <= sizes.size and result.1 <= points.size
-  claim result.1 == start_of(sizes, result.0)
-  claim result.0 == 0 or covers(points[start_of(sizes, result.0 - 1)..], posts)
+  claim result.layers <= sizes.size and result.points <= points.size
+  claim result.points == start_of(sizes, result.layers)
+  claim result.layers == 0 or covers(points[start_of(sizes, result.layers - 1)..], posts)
 
   var end = sizes.sum()
   for number, size in reverse sizes {
@@ -190,11 +242,11 @@ fn count_around(posts: [Point], points: [Point], sizes: [Int]) -> (Size, Size) {
     layer = points[end - size..end]
     if posts.all(post => finish.encloses(layer, post)) {
       proof cover.covers_more(points[end - size..], layer, posts)
-      return (number + 1, end)
+      return Peeled { layers: number + 1, points: end }
     }
 
     end -= size
   }
 
-  (0, 0)
+  Peeled {}
 }

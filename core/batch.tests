@@ -2,17 +2,16 @@ import ../tests/plain
 import ../tests/samples { Shape, Trace }
 
 fn expect_plain_layers(original: [Point], layers: Size) {
-  var points = copy original, sizes = List.filled(layers, 0), is_folded = false
-  (count, peeled) =
-    peel(edit points, edit sizes, Budget { points: original.size, hulls: layers }, edit is_folded)
+  var points = copy original, peeler = Peeler.new()
+  peeled = peeler.peel(edit points, Plan { layers })
 
   var at: Size = 0
-  for size in sizes {
+  for size in peeler.sizes[..layers] {
     expect points[at..at + size] == plain.sorted_hull(points[at..])
     at += size
   }
 
-  expect (count, at) == (layers, peeled) and plain.has_same_points(points, original)
+  expect peeled == Peeled { layers, points: at } and plain.has_same_points(points, original)
 }
 
 test "a large shape's layers are the plain version's" {
@@ -48,33 +47,44 @@ test "only the layers that enclose every post are counted" {
   ]))
   (x, count) = each((0, 3), (10, 3), (11, 2), (20, 2), (21, 1), (31, 0))
   expect count_around(samples.points([(0, 5), (i32(x), 0)]), squares, [4, 4, 4])
-    == (count, 4 * count)
+    == Peeled { layers: count, points: 4 * count }
 }
 
 test "a batch ends with the layer that passes its budget" {
   original = samples.scatter(:disc, 300, min_points, 1)
-  var points = copy original, sizes = [0; 9], is_folded = false
-  _ = peel(edit points, edit sizes, Budget { points: original.size, hulls: 9 }, edit is_folded)
+  var points = copy original, peeler = Peeler.new()
+  _ = peeler.peel(edit points, Plan { layers: 9 })
 
   paid_for = each(0, 1, 3)
-  (enough, expected) = (sizes[..paid_for].sum(), sizes[..paid_for + 1].sum())
+  (cost, expected) = (peeler.sizes[..paid_for].sum(), peeler.sizes[..paid_for + 1].sum())
   points = original
-  expect peel(edit points, edit sizes, Budget { points: enough, hulls: 9 }, edit is_folded)
-    == (paid_for + 1, expected)
+  expect peeler.peel(edit points, Plan { layers: 9, point_budget: :up_to(cost) })
+    == Peeled { layers: paid_for + 1, points: expected }
+}
+
+test "the first batch that may be refused has one layer, and keeps the other points in order" {
+  original = samples.arc(380, 0, min_points + 75, 1)
+  var points = copy original, peeler = Peeler.new()
+  peeled = peeler.peel(edit points, plan_ahead(Peeled {}, points.size))
+
+  corners = plain.sorted_hull(original)
+  expect peeled == Peeled { layers: 1, points: corners.size } and points.starts_with(corners)
+
+  taken = Set.of(corners)
+  expect points[corners.size..] == original.filter(point => not taken.has(point))
 }
 
 test "a batch finds no more hulls than its budget has" {
   var points = List.filled_by(30, k => Point { x: i32(k / 2), y: i32(k % 2) })
-  var sizes = [0; 9]
-  var is_folded = false
-  expect peel(edit points, edit sizes, Budget { points: 30, hulls: 2 }, edit is_folded) == (2, 8)
+  var peeler = Peeler.new()
+  expect peeler.peel(edit points, Plan { layers: 9, hull_budget: :up_to(2) })
+    == Peeled { layers: 2, points: 8 }
 }
 
 test "a line is only folded for enough layers to pay for it" {
   hulls = each(hulls_in_fold, hulls_in_fold + 1)
-  var points = List.filled_by(99, k => Point { x: i32(k), y: 0 })
-  var sizes = [0; max_layers], is_folded = false
-  expect peel(edit points, edit sizes, Budget { points: 99, hulls }, edit is_folded)
-    == (hulls, 2 * hulls)
-  expect is_folded == (hulls > hulls_in_fold)
+  var points = List.filled_by(99, k => Point { x: i32(k), y: 0 }), peeler = Peeler.new()
+  expect peeler.peel(edit points, Plan { layers: max_layers, hull_budget: :up_to(hulls) })
+    == Peeled { layers: hulls, points: 2 * hulls }
+  expect peeler.is_folded == (hulls > hulls_in_fold)
 }

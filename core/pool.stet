@@ -8,6 +8,7 @@
 
 part proofs/slabs, proofs/holes, proofs/pool
 
+import ./budget { Budget }
 import ./circle
 import ./finish
 import ./partition
@@ -57,9 +58,9 @@ type Waiting {
 }
 
 // Moves layers to the front, at most one for each of `sizes`, says there how many points each has,
-// and counts them. It stops once they have more than enough points, or short of a layer that's too
+// and counts them. It stops once their points are over the budget, or short of a layer that's too
 // large for the pool, or that doesn't enclose the center.
-pub fn peel(edit points: [Point], center: Point, edit sizes: [Int], enough: Size) -> Size {
+pub fn peel(edit points: [Point], center: Point, edit sizes: [Int], point_budget: Budget) -> Size {
   claim is_permutation(points, old points)
   claim result <= sizes.size
   claim starts_with_layers(points, sizes[..result])
@@ -67,11 +68,11 @@ pub fn peel(edit points: [Point], center: Point, edit sizes: [Int], enough: Size
   // The room is on the stack, and clearing more than is needed would take a while. The largest is
   // just under the 4 MB that README.md promises, and most of it goes to the slabs.
   if points.size <= 16_384 {
-    peel_in<16_384, 8>(edit points, center, edit sizes, enough)
+    peel_in<16_384, 8>(edit points, center, edit sizes, point_budget)
   } else if points.size <= 131_072 {
-    peel_in<98_304, 64>(edit points, center, edit sizes, enough)
+    peel_in<98_304, 64>(edit points, center, edit sizes, point_budget)
   } else {
-    peel_in<72_000, 992>(edit points, center, edit sizes, enough)
+    peel_in<72_000, 992>(edit points, center, edit sizes, point_budget)
   }
 }
 
@@ -79,14 +80,14 @@ fn peel_in<pool_size, slab_count>(
   edit points: [Point],
   center: Point,
   edit sizes: [Int],
-  enough: Size,
+  point_budget: Budget,
 ) -> Size {
   claim is_permutation(points, old points)
   claim result <= sizes.size
   claim starts_with_layers(points, sizes[..result])
 
   var pool = [Tagged { x: 0, y: 0, tag: 0 }; pool_size], slabs = [Slab {}; slab_count]
-  peel_through(edit pool, edit slabs, edit points, center, edit sizes, enough)
+  peel_through(edit pool, edit slabs, edit points, center, edit sizes, point_budget)
 }
 
 // Nothing is remembered about the slabs that there's no room for.
@@ -96,7 +97,7 @@ fn peel_through(
   edit points: [Point],
   center: Point,
   edit sizes: [Int],
-  enough: Size,
+  point_budget: Budget,
 ) -> Size {
   require pool.size <= i32.max_value()
   proved require every slab in slabs { slab.is_fresh() }
@@ -108,14 +109,14 @@ fn peel_through(
 
   // Arranging costs more than it saves on just one layer.
   var peeler = Peeler { center }
-  if enough > 0 and not seems_in_order(points, center, edit peeler.bench) {
+  if sizes.size > 1 and not seems_in_order(points, center, edit peeler.bench) {
     arrange(edit points, center, edit pool)
   }
 
   var waiting = Waiting { holed: proof_only(points) }
   var start: Size = 0, done: Size = 0, last_pooled: Size = 0
   proof starts_afresh(slabs, waiting, pool, points, center)
-  while done < sizes.size and start + waiting.size <= enough {
+  while done < sizes.size and point_budget.allows(start + waiting.size) {
     decreases 2 * (sizes.size - done) + Int(waiting.size > 0)
 
     // The array has all of its points while each layer is being found.
