@@ -5,7 +5,8 @@ part proofs/circle
 
 import cpu/simd512
 import ./homes
-import ./point { Point, Tagged }
+import ./point { Point }
+import ./slot { Card, Slot }
 
 const digit_bits = 10
 const digit_count = 1 << digit_bits
@@ -18,13 +19,13 @@ type Tally = [u32; digit_count]
 
 // This is a radix sort on two digits of the angle. It sorts the points' positions in the room, and
 // then swaps the points into that order.
-pub fn arrange(edit points: [Point], center: Point, edit room: [Tagged]) {
+pub fn arrange(edit points: [Point], center: Point, edit room: [Slot]) {
   require points.size <= room.size, points.size <= i32.max_value()
   claim is_permutation(points, old points)
   claim never panics
   claim terminates
 
-  spec items = tagged(points, center)
+  spec items = cards_of(points, center)
   edit dealt = room[..points.size]
   var lows = [u32(0); digit_count], highs = [u32(0); digit_count]
   count_digits(points, center, edit lows, edit highs)
@@ -33,14 +34,18 @@ pub fn arrange(edit points: [Point], center: Point, edit room: [Tagged]) {
 
   proof same_counts(highs, items, dealt)
   counts_to_starts(edit highs, proof_only(high_digits(dealt)))
-  proof permutation_all(dealt, items, item => 0 <= item.x < items.size and item.y == 0)
+  proof permutation_all(
+    dealt,
+    items,
+    item => 0 <= item.point_at() < items.size and item.home() == 0,
+  )
   deal_homes(edit dealt, edit highs)
   homes.send(edit points, edit dealt, proof_only([]))
 }
 
 fn count_digits(points: [Point], center: Point, edit lows: Tally, edit highs: Tally) {
   spec all_lows = low_digits(points, center)
-  spec all_highs = high_digits(tagged(points, center))
+  spec all_highs = high_digits(cards_of(points, center))
   proved require points.size <= i32.max_value()
   proved require every digit in 0..digit_count { lows[digit] == 0 and highs[digit] == 0 }
   claim are_counts(lows, all_lows, points.size) and are_counts(highs, all_highs, points.size)
@@ -77,9 +82,9 @@ fn counts_to_starts(edit counts: Tally, digits: ProofOnly<List<Int>>) {
   }
 }
 
-// Deals by the low digit. An item has a position in its x, and the high digit in its tag.
-fn deal_out(points: [Point], center: Point, edit next: Tally, edit room: [Tagged]) {
-  spec items = tagged(points, center)
+// Deals a card for each point, by the low digit.
+fn deal_out(points: [Point], center: Point, edit next: Tally, edit room: [Card]) {
+  spec items = cards_of(points, center)
   spec digits = low_digits(points, center)
   proved require room.size == points.size and points.size <= i32.max_value()
   proved require every digit in 0..digit_count { next[digit] == count_below(digits, digit) }
@@ -95,7 +100,7 @@ fn deal_out(points: [Point], center: Point, edit next: Tally, edit room: [Tagged
       angle = angles[k]
       proof deal_one(room, next, items, digits, from + k)
       edit at = next[angle % digit_count]
-      room[at] = Tagged { x: i32(from + k), y: 0, tag: angle >> digit_bits }
+      room[at] = Slot.card(i32(from + k), angle >> digit_bits)
       at += 1
     }
 
@@ -105,22 +110,24 @@ fn deal_out(points: [Point], center: Point, edit next: Tally, edit room: [Tagged
   proof all_dealt(room, next, items, digits)
 }
 
-// Deals by the high digit, and notes where each point would land.
-fn deal_homes(edit room: [Tagged], edit next: Tally) {
+// Works out where each card would land if they were dealt by the high digit, and makes that its
+// point's home. So the room starts with cards, and ends with moves.
+fn deal_homes(edit room: [Slot], edit next: Tally) {
   spec digits = high_digits(old room)
   proved require room.size <= i32.max_value() and homes.are_in_range(room)
   proved require every digit in 0..digit_count { next[digit] == count_below(digits, digit) }
   claim homes.are_in_range(room)
 
   for k in 0..room.size {
-    invariant homes.are_in_range(room) and every at, item in room { item.tag == (old room)[at].tag }
+    invariant homes.are_in_range(room)
+      and every at, item in room { item.high_digit() == (old room)[at].high_digit() }
     invariant every digit in 0..digit_count {
       next[digit] == count_below(digits, digit) + digits[..k].count_of(digit)
     }
 
     proof place_is_in_bucket(digits, k)
-    edit home = next[room[k].tag % digit_count]
-    room[room[k].x].y = i32(home)
+    edit home = next[room[k].high_digit() % digit_count]
+    room[room[k].point_at()].home() = i32(home)
     home += 1
   }
 }

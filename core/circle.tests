@@ -2,7 +2,7 @@ import ../tests/plain
 import ../tests/samples { Shape }
 
 fn arranged(original: [Point], center: Point) -> List<Point> {
-  var points = copy original, room = List.filled(original.size, Tagged { x: 0, y: 0, tag: 0 })
+  var points = copy original, room = List.filled(original.size, Slot.blank())
   arrange(edit points, center, edit room)
   points
 }

@@ -1,60 +1,67 @@
 // Puts points in an order that has been worked out beforehand. It only swaps them, so the array has
 // all of its points wherever the call is canceled.
 //
-// There's a note for each position. Its y is the home of the point that's there, which is where
-// that point has to go, and its x is room to say where the point is whose home that position is.
+// There's a move for each position. The caller gives their homes, and their sources are worked out
+// here.
 
-import ./point { Point, Tagged }
+import ./point { Point }
+import ./slot { Move }
 
-pub spec fn are_in_range(notes: [Tagged]) -> Bool {
-  every note in notes { 0 <= note.x < notes.size and 0 <= note.y < notes.size }
+pub spec fn are_in_range(moves: [Move]) -> Bool {
+  every move in moves {
+    0 <= move.source() < moves.size and 0 <= move.home() < moves.size
+  }
 }
 
 // Whether every position is some point's home, and sending them there would give the wanted list.
-pub spec fn lead_to(notes: [Tagged], points: [Point], wanted: [Point]) -> Bool {
-  notes.size == points.size
-    and notes.size == wanted.size
-    and (every at, note in notes { 0 <= note.y < notes.size and points[at] == wanted[note.y] })
-    and every home in 0..notes.size {
-      any at in 0..notes.size { notes[at].y == home }
+pub spec fn lead_to(moves: [Move], points: [Point], wanted: [Point]) -> Bool {
+  moves.size == points.size
+    and moves.size == wanted.size
+    and (every at, move in moves {
+      0 <= move.home() < moves.size and points[at] == wanted[move.home()]
+    })
+    and every home in 0..moves.size {
+      any at in 0..moves.size { moves[at].home() == home }
     }
 }
 
-pub fn send(edit points: [Point], edit notes: [Tagged], wanted: ProofOnly<List<Point>>) {
-  spec is_planned = lead_to(old notes, old points, wanted)
-  proved require notes.size == points.size <= i32.max_value() and are_in_range(notes)
+pub fn send(edit points: [Point], edit moves: [Move], wanted: ProofOnly<List<Point>>) {
+  spec is_planned = lead_to(old moves, old points, wanted)
+  proved require moves.size == points.size <= i32.max_value() and are_in_range(moves)
   claim is_permutation(points, old points)
   claim if is_planned { points == wanted }
 
-  for at in 0..notes.size {
-    invariant every done in 0..at { notes[notes[notes[done].y].x].y == notes[done].y }
+  for at in 0..moves.size {
+    invariant every done in 0..at {
+      moves[moves[moves[done].home()].source()].home() == moves[done].home()
+    }
 
-    notes[notes[at].y].x = i32(at)
+    moves[moves[at].home()].source() = i32(at)
   }
 
-  for at in 0..notes.size {
+  for at in 0..moves.size {
     // A cancel may come between any two swaps.
     invariant is_permutation(points, old points)
-    invariant are_in_range(notes)
-    invariant if is_planned { are_home(notes, points, wanted, at) }
+    invariant are_in_range(moves)
+    invariant if is_planned { are_home(moves, points, wanted, at) }
 
-    (from, home) = (notes[at].x, notes[at].y)
+    (from, home) = (moves[at].source(), moves[at].home())
     points.swap(at, from)
-    notes[from].y = home
-    notes[home].x = from
+    moves[from].home() = home
+    moves[home].source() = from
   }
 }
 
-// Whether the first few points are home, and the notes are right about the others.
-spec fn are_home(notes: [Tagged], points: [Point], wanted: [Point], count: Int) -> Bool {
-  0 <= count <= notes.size
-    and notes.size == points.size
-    and notes.size == wanted.size
+// Whether the first few points are home, and the moves are right about the others.
+spec fn are_home(moves: [Move], points: [Point], wanted: [Point], count: Int) -> Bool {
+  0 <= count <= moves.size
+    and moves.size == points.size
+    and moves.size == wanted.size
     and (every at in 0..count { points[at] == wanted[at] })
-    and (every at in count..notes.size {
-      0 <= notes[at].y < notes.size and points[at] == wanted[notes[at].y]
+    and (every at in count..moves.size {
+      0 <= moves[at].home() < moves.size and points[at] == wanted[moves[at].home()]
     })
-    and every home in count..notes.size {
-      count <= notes[home].x < notes.size and notes[notes[home].x].y == home
+    and every home in count..moves.size {
+      count <= moves[home].source() < moves.size and moves[moves[home].source()].home() == home
     }
 }

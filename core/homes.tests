@@ -1,11 +1,11 @@
 import random
 
 test "each point goes to its home" (wanted: List<Point>, seed: Int) {
-  var notes = List.filled_by(wanted.size, home => Tagged { x: 0, y: i32(home), tag: 0 })
-  var rng = random.new(seed)
-  rng.shuffle(edit notes)
+  var moves = List.filled(wanted.size, Move.blank()), rng = random.new(seed)
+  for at in 0..moves.size { moves[at].home() = i32(at) }
+  rng.shuffle(edit moves)
 
-  var points = notes.map(note => wanted[note.y])
-  send(edit points, edit notes, proof_only(wanted))
+  var points = moves.map(move => wanted[move.home()])
+  send(edit points, edit moves, proof_only(wanted))
   expect points == wanted
 }

@@ -12,13 +12,6 @@ pub Point is Located {
   inline fn point(self) -> Point { self }
 }
 
-// A copy of a point, with a number that says where it's from or where it goes.
-pub data Tagged { x: i32, y: i32, tag: u32 }
-
-pub Tagged is Located {
-  inline fn point(self) -> Point { Point { x: @x, y: @y } }
-}
-
 // Orders points by x, and then by y, in one comparison.
 pub inline fn rank<T: Located>(item: T) -> Int {
   claim result == Int(item.point().x) * (1 << 32) + item.point().y + (1 << 31)

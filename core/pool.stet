@@ -12,7 +12,8 @@ import ./budget { Budget }
 import ./circle
 import ./finish
 import ./partition
-import ./point { Located, Point, Tagged, points_of, rank }
+import ./point { Located, Point, points_of, rank }
+import ./slot { Note, Slot, Survivor }
 import ./snowball
 import ./taken { Lists, are_noted }
 import ./thin { Bench, Shortlist }
@@ -86,13 +87,13 @@ fn peel_in<pool_size, slab_count>(
   claim result <= sizes.size
   claim starts_with_layers(points, sizes[..result])
 
-  var pool = [Tagged { x: 0, y: 0, tag: 0 }; pool_size], slabs = [Slab {}; slab_count]
+  var pool = [Slot.blank(); pool_size], slabs = [Slab {}; slab_count]
   peel_through(edit pool, edit slabs, edit points, center, edit sizes, point_budget)
 }
 
 // Nothing is remembered about the slabs that there's no room for.
 fn peel_through(
-  edit pool: [Tagged],
+  edit pool: [Slot],
   edit slabs: [Slab],
   edit points: [Point],
   center: Point,
@@ -168,7 +169,7 @@ fn peel_through(
 }
 
 // Arranges each poolful by itself.
-fn arrange(edit points: [Point], center: Point, edit pool: [Tagged]) {
+fn arrange(edit points: [Point], center: Point, edit pool: [Slot]) {
   require not pool.is_empty(), pool.size <= i32.max_value()
   claim is_permutation(points, old points)
 
@@ -183,7 +184,7 @@ fn arrange(edit points: [Point], center: Point, edit pool: [Tagged]) {
 fn Peeler.take_layer(
   self,
   edit waiting: Waiting,
-  edit pool: [Tagged],
+  edit pool: [Slot],
   size: Size,
   edit slabs: [Slab],
   points: ProofOnly<List<Point>>,
@@ -230,14 +231,14 @@ fn seems_in_order(points: [Point], center: Point, edit bench: Bench) -> Bool {
 }
 
 // Copies the survivors of every slab to the pool and counts them, or returns none if they don't
-// fit. Each is tagged with its slab's start plus its number.
+// fit.
 fn Peeler.fill(
   edit self,
-  edit pool: [Tagged],
+  edit pool: [Survivor],
   edit slabs: [Slab],
   points: [Point],
   waiting: Waiting,
-  notes: [Tagged],
+  notes: [Note],
 ) -> Size? {
   spec holed = waiting.holed
   require points.size <= u32.max_value()
@@ -298,7 +299,7 @@ inline fn Slab.reads_all(self) -> Bool { @count == 0 and @listing is not :listed
 
 inline fn Peeler.fill_from_slab(
   edit self,
-  edit pool: [Tagged],
+  edit pool: [Survivor],
   edit slab: Slab,
   points: [Point],
   start: Size,
@@ -347,7 +348,7 @@ inline fn Peeler.fill_from_slab(
 
 inline fn Slab.remember(
   edit self,
-  survivors: [Tagged],
+  survivors: [Survivor],
   points: ProofOnly<List<Point>>,
   start: ProofOnly<Size>,
   center: ProofOnly<Point>,
@@ -359,14 +360,14 @@ inline fn Slab.remember(
   claim @describes(points, center) and @numbering() == (old self).numbering()
 
   @count = u16(survivors.size)
-  for k, survivor in survivors { @survivors[k] = i32(survivor.tag % slab_size) }
+  for k, survivor in survivors { @survivors[k] = i32(survivor.origin() % slab_size) }
 
   proof numbers_survive(@survivors[..@count], survivors, @numbering(), points, start, center)
 }
 
 inline fn Slab.copy_out(
   self,
-  edit pool: [Tagged],
+  edit pool: [Survivor],
   numbers: [i32],
   points: [Point],
   start: Size,
@@ -385,18 +386,23 @@ inline fn Slab.copy_out(
   if numbers.size > pool.size { return none }
   for k, number in numbers {
     invariant every done in 0..k {
-      pool[done].tag == start + numbers[done]
+      pool[done].origin() == start + numbers[done]
         and numbered(@numbering(), holed).get(numbers[done]) == pool[done].point()
     }
 
     point = if @listing is :listed { @list.point(number) } else { points[number] }
-    pool[k] = Tagged { x: point.x, y: point.y, tag: u32(start + number) }
+    pool[k] = Slot.survivor(point, u32(start + number))
   }
 
   numbers.size
 }
 
-fn Peeler.fill_by_thinning(edit self, edit pool: [Tagged], points: [Point], start: Size) -> Size? {
+fn Peeler.fill_by_thinning(
+  edit self,
+  edit pool: [Survivor],
+  points: [Point],
+  start: Size,
+) -> Size? {
   require points.size <= slab_size, start + points.size <= u32.max_value()
   claim if result is some(size) {
     size <= pool.size and stand_for(pool[..size], none, points, start, @center)
@@ -413,7 +419,7 @@ fn Peeler.fill_by_thinning(edit self, edit pool: [Tagged], points: [Point], star
     for place in survivors {
       // Thinning can leave a hole, which mustn't be taken for a corner.
       point = points[at + place]
-      pool[size] = Tagged { x: point.x, y: point.y, tag: u32(start + at + place) }
+      pool[size] = Slot.survivor(point, u32(start + at + place))
       size += Int(rank(point) != rank(@center))
     }
 
@@ -428,7 +434,7 @@ fn Peeler.fill_by_thinning(edit self, edit pool: [Tagged], points: [Point], star
 fn Peeler.take_out(
   self,
   edit waiting: Waiting,
-  edit pool: [Tagged],
+  edit pool: [Slot],
   edit slabs: [Slab],
   points: ProofOnly<List<Point>>,
 ) {
@@ -454,17 +460,17 @@ fn Peeler.take_out(
     invariant are_noted(pool[..k], corners, points, holed, @center)
 
     if pool.get(k + corners_ahead) is some(ahead)
-        and slabs.get(ahead.tag / slab_size) is some(later) {
-      later.list.prefetch(ahead.tag % slab_size)
+        and slabs.get(ahead.origin() / slab_size) is some(later) {
+      later.list.prefetch(ahead.origin() % slab_size)
     }
 
     spec (earlier, notes) = (slabs, pool[..k])
     proof pooled_is_there(items[k..], slabs, holed, @center)
-    (index, number) = (Int(pool[k].tag) / slab_size, Int(pool[k].tag) % slab_size)
+    (index, number) = (Int(pool[k].origin()) / slab_size, Int(pool[k].origin()) % slab_size)
     at = index * slab_size + if index < slabs.size { slabs[index].take_out(number) } else { number }
     proof takes_one_out(items[k..], slabs, earlier, holed, @center)
 
-    pool[k].tag = u32(at)
+    pool[k] = Slot.note(u32(at))
     proof notes_one_more(pool[..k + 1], notes, corners, points, holed, @center, at)
     spec corners = corners + [holed[at]]
     spec holed = holed.with_item_at(at, @center)
@@ -489,12 +495,7 @@ inline fn Slab.take_out(edit self, number: Size) -> Size {
 }
 
 // Moves the corners to the front of the array, and keeps the other points in order.
-fn Waiting.move_to_front(
-  self,
-  edit pool: [Tagged],
-  edit points: [Point],
-  center: ProofOnly<Point>,
-) {
+fn Waiting.move_to_front(self, edit pool: [Slot], edit points: [Point], center: ProofOnly<Point>) {
   require @size <= pool.size <= i32.max_value()
   proved require @is_in(pool, points, center) and points.size <= u32.max_value()
   claim is_permutation(points, old points)

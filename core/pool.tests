@@ -4,7 +4,7 @@ import ../tests/samples { Grid, Step, Trace }
 // Peels through a pool of some size, and returns how many layers came off.
 fn expect_plain_layers(original: [Point], room: Size, center: Point) -> Size {
   var points = copy original, sizes = [0; 6]
-  var pool = List.filled(room, Tagged { x: 0, y: 0, tag: 0 })
+  var pool = List.filled(room, Slot.blank())
   var slabs = List.filled(2, Slab {})
   done = peel_through(edit pool, edit slabs, edit points, center, edit sizes, :unlimited)
 

@@ -3,13 +3,14 @@
 //
 // A ball of corners rolls from the back, and picks up each corner that it meets. To pass any other
 // point, it swaps that with its own last corner. That shuffles the ball, so its corners' numbers
-// are kept in a ring, which is the y of each note.
+// are kept in a ring, which has an entry in each note.
 
 part proofs/snowball
 
 import masks
 import ./homes
-import ./point { Point, Tagged }
+import ./point { Point }
+import ./slot { Note }
 import ./taken { Chart, Lists, slab_size }
 
 const prefetch_distance = 512
@@ -20,7 +21,7 @@ data Ball { start: Size, end: Size, first: Size }
 // Moves the corners to the front, in the order of their notes. That uses the notes up.
 pub fn gather(
   edit points: [Point],
-  edit notes: [Tagged],
+  edit notes: [Note],
   lists: Lists,
   corners: ProofOnly<List<Point>>,
 ) {
@@ -45,7 +46,7 @@ pub fn gather(
 
   ball.roll_to(0, edit points, edit notes, proof_only(noted), corners)
 
-  // This lines each corner up with its number.
+  // This lines each corner up with its number, which is its home, so the notes become moves.
   spec rolled = points
   edit front = points[..notes.size]
   front.rotate_right(ball.first)
@@ -57,10 +58,10 @@ pub fn gather(
 inline fn Ball.cross_slab(
   edit self,
   edit points: [Point],
-  edit notes: [Tagged],
+  edit notes: [Note],
   chart: Chart,
   start: Size,
-  noted: ProofOnly<List<Tagged>>,
+  noted: ProofOnly<List<Note>>,
   corners: ProofOnly<List<Point>>,
 ) {
   proved require @holds(points, notes, noted, corners) and @is_past(noted, start + slab_size)
@@ -96,18 +97,18 @@ inline fn Ball.cross_slab(
 inline fn Ball.pick_up(
   edit self,
   number: i32,
-  edit notes: [Tagged],
+  edit notes: [Note],
   points: ProofOnly<List<Point>>,
-  noted: ProofOnly<List<Tagged>>,
+  noted: ProofOnly<List<Note>>,
   corners: ProofOnly<List<Point>>,
 ) {
   proved require @holds(points, notes, noted, corners)
-  proved require 0 <= number < noted.size and noted[number].tag == @start - 1
+  proved require 0 <= number < noted.size and noted[number].position() == @start - 1
   claim @holds(points, notes, noted, corners) and @start == old @start - 1
 
   if @first == 0 { @first = notes.size }
   (@start, @first) = (@start - 1, @first - 1)
-  notes[@first].y = number
+  notes[@first].ring_entry() = number
   proof picks_one_up(self, old self, points, notes, old notes, noted, corners, number)
 }
 
@@ -116,8 +117,8 @@ inline fn Ball.roll_to(
   edit self,
   to: Size,
   edit points: [Point],
-  edit notes: [Tagged],
-  noted: ProofOnly<List<Tagged>>,
+  edit notes: [Note],
+  noted: ProofOnly<List<Note>>,
   corners: ProofOnly<List<Point>>,
 ) {
   proved require @holds(points, notes, noted, corners) and to <= @start and @is_past(noted, to)
@@ -143,7 +144,7 @@ inline fn Ball.roll_to(
       spec (earlier, ring) = (points, notes)
       points.prefetch(@start + k - prefetch_distance)
       points.swap(@start + k, @end + k)
-      notes[@first + k].y = notes[after - steps + k].y
+      notes[@first + k].ring_entry() = notes[after - steps + k].ring_entry()
       proof passes_one(@back(k), points, earlier, notes, ring, noted, corners)
     }
   }

@@ -1,8 +1,9 @@
 import random
+import ./slot { Slot }
 
 fn expect_gathered(original: [Point], positions: [Int]) {
   var points = copy original, lists = Lists.new()
-  var notes = positions.map(at => Tagged { x: 0, y: 0, tag: u32(at) })
+  var notes = positions.map(at => Slot.note(u32(at)))
   lists.add(edit notes, 0)
   gather(edit points, edit notes, lists, proof_only([]))
 

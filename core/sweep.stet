@@ -11,7 +11,8 @@ import cpu/simd
 import cpu/simd512
 import ./bitmask { run_size }
 import ./partition
-import ./point { Located, Point, Tagged, points_of }
+import ./point { Located, Point, points_of }
+import ./slot { Sampled, Slot }
 import ./proofs/cover { HalfPlane, covers, is_within }
 import ./proofs/reorder
 import ./proofs/rules { turn }
@@ -57,11 +58,11 @@ fn sweep_by_sample(edit points: [Point], sample_size: Size) -> Size {
   claim covers(points[..result], points)
 
   stride = points.size / sample_size
-  var room = [Tagged { x: 0, y: 0, tag: 0 }; max_sample]
+  var room = [Slot.blank(); max_sample]
   edit sample = room[..sample_size]
   for k in 0..sample_size {
     point = points[sampled_at(k, stride, proof_only(points.size))]
-    sample[k] = Tagged { x: point.x, y: point.y, tag: u32(k) }
+    sample[k] = Slot.sampled(point, u32(k))
   }
 
   corners = sample[..partition.hull(edit sample)]
@@ -78,7 +79,7 @@ fn sweep_by_sample(edit points: [Point], sample_size: Size) -> Size {
 // A sample's corner can be on a box's edge, so it's moved to the front, where it isn't tested.
 inline fn keep_boxed_corners(
   edit points: [Point],
-  corners: [Tagged],
+  corners: [Sampled],
   boxes: Boxes,
   stride: Size,
   sample_size: Size,
@@ -94,9 +95,12 @@ inline fn keep_boxed_corners(
 
   var is_boxed = [false; max_sample], kept: Size = 0
   for at, corner in corners {
-    invariant every done in corners[..at] { is_boxed[done.tag] == boxes.has(done.point()) }
+    invariant every done in corners[..at] {
+      is_boxed[done.sample_number()] == boxes.has(done.point())
+    }
 
-    is_boxed[corner.tag] = boxes.has_side(corner.x, corner.y, corner.y)
+    point = corner.point()
+    is_boxed[corner.sample_number()] = boxes.has_side(point.x, point.y, point.y)
   }
 
   for k in 0..sample_size {

@@ -1,10 +1,10 @@
 // Keeps track of the corners that peeling has taken, while they're still where they were.
 //
-// Each has a note in the pool, whose tag is its position. The notes of a slab are linked, so that
-// a copy of the slab can be given holes, which hide those corners from the next layers. A note has
-// no room for that link, so it takes the place of the x, which the array still has.
+// Each has a note in the pool. The notes of a slab are linked, so that a copy of the slab can be
+// given holes, which hide those corners from the next layers.
 
-import ./point { Point, Tagged }
+import ./point { Point }
+import ./slot { Note }
 import ./thin
 
 pub const slab_size = thin.max_stretch
@@ -34,24 +34,24 @@ pub spec fn Chart.has(self, place: Int) -> Bool {
   0 <= place < slab_size and has_bit(@rows[place / 64], 63 - place % 64)
 }
 
-pub spec fn Chart.is_of(self, notes: [Tagged], start: Int) -> Bool {
+pub spec fn Chart.is_of(self, notes: [Note], start: Int) -> Bool {
   @has_notes_from(notes, 0, start)
 }
 
-spec fn Chart.has_notes_from(self, notes: [Tagged], from: Size, start: Int) -> Bool {
+spec fn Chart.has_notes_from(self, notes: [Note], from: Size, start: Int) -> Bool {
   (every k in from..notes.size {
-    if start <= notes[k].tag < start + slab_size { @has(notes[k].tag - start) }
+    if start <= notes[k].position() < start + slab_size { @has(notes[k].position() - start) }
   })
     and every place in 0..slab_size {
       if @has(place) {
-        0 <= @numbers[place] < notes.size and notes[@numbers[place]].tag == start + place
+        0 <= @numbers[place] < notes.size and notes[@numbers[place]].position() == start + place
       }
     }
 }
 
 // Whether the notes say where some corners are among the points, and `holed` has the center there.
 pub spec fn are_noted(
-  notes: [Tagged],
+  notes: [Note],
   corners: [Point],
   points: [Point],
   holed: [Point],
@@ -60,36 +60,38 @@ pub spec fn are_noted(
   notes.size == corners.size
     and holed.size == points.size
     and (every k, note in notes {
-      note.tag < points.size and points[note.tag] == corners[k] and holed[note.tag] == center
+      note.position() < points.size
+        and points[note.position()] == corners[k]
+        and holed[note.position()] == center
     })
     and (every later in 0..notes.size {
-      every earlier in 0..later { notes[earlier].tag != notes[later].tag }
+      every earlier in 0..later { notes[earlier].position() != notes[later].position() }
     })
     and every at in 0..points.size {
-      holed[at] == points[at] or any k in 0..notes.size { notes[k].tag == at }
+      holed[at] == points[at] or any k in 0..notes.size { notes[k].position() == at }
     }
 }
 
 // Whether following a list's links visits just its notes, from the latest back.
-pub spec fn Lists.are_of(self, notes: [Tagged]) -> Bool {
+pub spec fn Lists.are_of(self, notes: [Note]) -> Bool {
   opaque
 
   (every list in 0..list_count { is_link(@latest[list], notes, notes.size, list) })
-    and every k, note in notes { is_link(note.x, notes, k, list_of(note.tag)) }
+    and every k, note in notes { is_link(note.link(), notes, k, list_of(note.position())) }
 }
 
 // Whether a link is to a list's last note before `end`.
-spec fn is_link(link: Int, notes: [Tagged], end: Int, list: Int) -> Bool {
+spec fn is_link(link: Int, notes: [Note], end: Int, list: Int) -> Bool {
   0 <= link <= end <= notes.size
-    and (link == 0 or list_of(notes[link - 1].tag) == list)
-    and every k in link..end { list_of(notes[k].tag) != list }
+    and (link == 0 or list_of(notes[link - 1].position()) == list)
+    and every k in link..end { list_of(notes[k].position()) != list }
 }
 
 // Whether the room has a copy of the slab at `start`, with the holes of the notes from some place
 // on.
 spec fn has_holes_from(
   room: [Point],
-  notes: [Tagged],
+  notes: [Note],
   from: Int,
   points: [Point],
   start: Int,
@@ -98,27 +100,30 @@ spec fn has_holes_from(
   0 <= start <= start + room.size <= points.size
     and 0 <= from
     and (every k in from..notes.size {
-      if start <= notes[k].tag < start + room.size { room[notes[k].tag - start] == center }
+      if start <= notes[k].position() < start + room.size {
+        room[notes[k].position() - start] == center
+      }
     })
     and every place in 0..room.size {
-      room[place] == points[start + place]
-        or any k in 0..notes.size { notes[k].tag == start + place and room[place] == center }
+      room[place] == points[start + place] or any k in 0..notes.size {
+        notes[k].position() == start + place and room[place] == center
+      }
     }
 }
 
 inline fn list_of(position: u32) -> Size { position / slab_size % list_count }
 
 // Links the notes from some place on.
-pub fn Lists.add(edit self, edit notes: [Tagged], from: Size) {
+pub fn Lists.add(edit self, edit notes: [Note], from: Size) {
   require from <= notes.size <= i32.max_value()
   proved require @are_of(notes[..from])
-  claim @are_of(notes) and every k, note in notes { note.tag == (old notes)[k].tag }
+  claim @are_of(notes) and every k, note in notes { note.position() == (old notes)[k].position() }
 
   for k in from..notes.size {
     invariant @are_of(notes[..k])
 
-    list = list_of(notes[k].tag)
-    notes[k].x = @latest[list]
+    list = list_of(notes[k].position())
+    notes[k].link() = @latest[list]
     @latest[list] = i32(k + 1)
   }
 }
@@ -126,7 +131,7 @@ pub fn Lists.add(edit self, edit notes: [Tagged], from: Size) {
 // Copies the slab at `start` to the room and makes its holes there, unless it has none.
 pub fn Lists.copy_with_holes(
   self,
-  notes: [Tagged],
+  notes: [Note],
   points: [Point],
   start: u32,
   center: Point,
@@ -147,27 +152,27 @@ pub fn Lists.copy_with_holes(
   while link > 0 {
     decreases link
     invariant link <= notes.size and has_holes_from(room, notes, link, points, start, center)
-    invariant link == 0 or (link > 0 and list_of(notes[link - 1].tag) == list_of(start))
+    invariant link == 0 or (link > 0 and list_of(notes[link - 1].position()) == list_of(start))
 
     // A layer's notes for one slab are mostly together, and stepping is quicker than a link.
     var next = link
-    while next > 0 and start <= notes[next - 1].tag < start + room.size {
+    while next > 0 and start <= notes[next - 1].position() < start + room.size {
       decreases next
       invariant 0 <= next <= link and has_holes_from(room, notes, next, points, start, center)
-      invariant next == link or list_of(notes[next].tag) == list_of(start)
+      invariant next == link or list_of(notes[next].position()) == list_of(start)
 
       next -= 1
-      room[notes[next].tag - start] = center
+      room[notes[next].position() - start] = center
     }
 
-    link = notes[min(next, link - 1)].x
+    link = notes[min(next, link - 1)].link()
   }
 
   true
 }
 
 // Charts the slab at `start`.
-pub fn Lists.draw(self, edit chart: Chart, notes: [Tagged], start: u32) {
+pub fn Lists.draw(self, edit chart: Chart, notes: [Note], start: u32) {
   proved require start % slab_size == 0 and @are_of(notes)
   claim chart.is_of(notes, start)
 
@@ -176,12 +181,12 @@ pub fn Lists.draw(self, edit chart: Chart, notes: [Tagged], start: u32) {
   while link > 0 {
     decreases link
     invariant 0 <= link <= notes.size and chart.has_notes_from(notes, link, start)
-    invariant link == 0 or list_of(notes[link - 1].tag) == list_of(start)
+    invariant link == 0 or list_of(notes[link - 1].position()) == list_of(start)
 
     note = notes[link - 1]
-    place = Int(note.tag) - start
+    place = Int(note.position()) - start
     if 0 <= place < slab_size { chart.add(place, link - 1) }
-    link = note.x
+    link = note.link()
   }
 }
 

@@ -1,3 +1,5 @@
+import ./slot { Slot }
+
 const center = Point { x: -1, y: -1 }
 
 // The first and the last of these slabs share a list, and the last is short.
@@ -9,9 +11,9 @@ test "a slab's holes and its chart are for just its own corners" {
   last = list_count * slab_size
   layers: List<List<Int>> = [[3, 4, last + 4, 2047], [last, 2048, 0], [last + 1, last + 2, 9]]
 
-  var lists = Lists.new(), notes = List<Tagged>(), holed = copy points, chart = Chart.new()
+  var lists = Lists.new(), notes = List<Note>(), holed = copy points, chart = Chart.new()
   for layer in layers {
-    notes.extend(layer.map(at => Tagged { x: i32(at), y: 7, tag: u32(at) }))
+    notes.extend(layer.map(at => Slot.note(u32(at))))
     lists.add(edit notes, notes.size - layer.size)
     for at in layer { holed[at] = center }
 
@@ -33,7 +35,9 @@ test "a slab's holes and its chart are for just its own corners" {
       expect chart.rows.sum(row => row.count_ones())
         == holed[start..end].count(point => point == center)
       for number, note in notes {
-        if start <= note.tag < end { expect chart.numbers[note.tag - start] == number }
+        if start <= note.position() < end {
+          expect chart.numbers[note.position() - start] == number
+        }
       }
     }
   }

@@ -11,26 +11,26 @@ spec fn low_digits(points: [Point], center: Point) -> [Int] {
   points.map(point => Int(angle_of(point, center) % digit_count))
 }
 
-spec fn tagged(points: [Point], center: Point) -> [Tagged] {
+spec fn cards_of(points: [Point], center: Point) -> [Card] {
   opaque
 
   require points.size <= i32.max_value()
   claim result.size == points.size
   claim every at, point in points {
-    result[at] == Tagged { x: i32(at), y: 0, tag: angle_of(point, center) >> digit_bits }
+    result[at] == Slot.card(i32(at), angle_of(point, center) >> digit_bits)
   }
 
   range_list(0, points.size)
-    .map(at => Tagged { x: i32(at), y: 0, tag: angle_of(points[at], center) >> digit_bits })
+    .map(at => Slot.card(i32(at), angle_of(points[at], center) >> digit_bits))
 }
 
-spec fn high_digits(items: [Tagged]) -> [Int] {
+spec fn high_digits(items: [Card]) -> [Int] {
   opaque
 
   claim result.size == items.size and are_digits(result)
-  claim every at in 0..items.size { result[at] == items[at].tag % digit_count }
+  claim every at in 0..items.size { result[at] == items[at].high_digit() % digit_count }
 
-  items.map(item => Int(item.tag % digit_count))
+  items.map(item => Int(item.high_digit() % digit_count))
 }
 
 spec fn are_digits(digits: [Int]) -> Bool {
@@ -152,7 +152,7 @@ proof fn scattered<T: Exact>(out: [T], items: [T], places: [Int]) {
   scattered(swapped[..last], items[..last], rest)
 }
 
-proof fn same_counts(counts: [u32], items: [Tagged], dealt: [Tagged]) {
+proof fn same_counts(counts: [u32], items: [Card], dealt: [Card]) {
   require is_permutation(dealt, items), are_counts(counts, high_digits(items), items.size)
   claim are_counts(counts, high_digits(dealt), dealt.size)
 }

@@ -21,7 +21,7 @@ spec fn shows(points: [Point], holed: [Point], center: Point) -> Bool {
 }
 
 // Whether the pool starts with notes of where the corners are among the points.
-spec fn Waiting.is_in(self, pool: [Tagged], points: [Point], center: Point) -> Bool {
+spec fn Waiting.is_in(self, pool: [Slot], points: [Point], center: Point) -> Bool {
   @size <= pool.size
     and @lists.are_of(pool[..@size])
     and are_noted(pool[..@size], @corners, points, @holed, center)
@@ -31,7 +31,7 @@ spec fn Waiting.is_in(self, pool: [Tagged], points: [Point], center: Point) -> B
 proof fn starts_afresh(
   slabs: [Slab],
   waiting: Waiting,
-  pool: [Tagged],
+  pool: [Slot],
   points: [Point],
   center: Point,
 ) {
@@ -43,8 +43,8 @@ proof fn starts_afresh(
 }
 
 proof fn notes_one_more(
-  notes: [Tagged],
-  earlier: [Tagged],
+  notes: [Note],
+  earlier: [Note],
   corners: [Point],
   points: [Point],
   holed: [Point],
@@ -54,7 +54,7 @@ proof fn notes_one_more(
   require are_noted(earlier, corners, points, holed, center),
     has_holes(holed, corners, points, center)
   require notes.size == earlier.size + 1, every k in 0..earlier.size { notes[k] == earlier[k] }
-  require notes[earlier.size].tag == at, 0 <= at < holed.size, holed[at] != center
+  require notes[earlier.size].position() == at, 0 <= at < holed.size, holed[at] != center
 
   spec (more, next) = (corners + [holed[at]], holed.with_item_at(at, center))
   claim are_noted(notes, more, points, next, center) and has_holes(next, more, points, center)
@@ -65,13 +65,13 @@ spec fn place_in(number: Int, numbering: Shortlist?) -> Int {
 }
 
 // Where in the array an item of the pool was copied from.
-spec fn position_of(item: Tagged, slabs: [Slab]) -> Int {
-  index = Int(item.tag) / slab_size
-  index * slab_size + place_in(item.tag % slab_size, numbering_at(slabs, index))
+spec fn position_of(item: Survivor, slabs: [Slab]) -> Int {
+  index = Int(item.origin()) / slab_size
+  index * slab_size + place_in(item.origin() % slab_size, numbering_at(slabs, index))
 }
 
 // Whether the items are copies of points in the array, and are all different.
-spec fn are_pooled(items: [Tagged], slabs: [Slab], points: [Point], center: Point) -> Bool {
+spec fn are_pooled(items: [Survivor], slabs: [Slab], points: [Point], center: Point) -> Bool {
   opaque
 
   (every item in items { is_pooled(item, slabs, points, center) })
@@ -81,8 +81,8 @@ spec fn are_pooled(items: [Tagged], slabs: [Slab], points: [Point], center: Poin
 }
 
 proof fn corners_are_pooled(
-  pooled: [Tagged],
-  filled: [Tagged],
+  pooled: [Survivor],
+  filled: [Survivor],
   size: Int,
   slabs: [Slab],
   points: [Point],
@@ -93,16 +93,16 @@ proof fn corners_are_pooled(
   claim are_pooled(pooled[..size], slabs, points, center)
 }
 
-proof fn copy_is_there(item: Tagged, slabs: [Slab], points: [Point], center: Point) {
+proof fn copy_is_there(item: Survivor, slabs: [Slab], points: [Point], center: Point) {
   require is_pooled(item, slabs, points, center), describe(slabs, points, center)
 
-  spec index = Int(item.tag) / slab_size
-  spec place = place_in(item.tag % slab_size, numbering_at(slabs, index))
+  spec index = Int(item.origin()) / slab_size
+  spec place = place_in(item.origin() % slab_size, numbering_at(slabs, index))
   claim 0 <= place < stretch(points, index).size and 0 <= position_of(item, slabs) < points.size
   claim points[position_of(item, slabs)] == item.point() and item.point() != center
 }
 
-proof fn pooled_is_there(items: [Tagged], slabs: [Slab], points: [Point], center: Point) {
+proof fn pooled_is_there(items: [Survivor], slabs: [Slab], points: [Point], center: Point) {
   require are_pooled(items, slabs, points, center), describe(slabs, points, center), items.size > 0
   claim is_pooled(items[0], slabs, points, center)
     and 0 <= position_of(items[0], slabs) < points.size
@@ -128,7 +128,7 @@ proof fn still_describes(slab: Slab, points: [Point], center: Point, number: Int
 }
 
 proof fn takes_one_out(
-  items: [Tagged],
+  items: [Survivor],
   slabs: [Slab],
   before: [Slab],
   points: [Point],
@@ -138,8 +138,8 @@ proof fn takes_one_out(
     are_pooled(items, before, points, center),
     describe(before, points, center)
 
-  spec index = Int(items[0].tag) / slab_size
-  spec number = Int(items[0].tag) % slab_size
+  spec index = Int(items[0].origin()) / slab_size
+  spec number = Int(items[0].origin()) % slab_size
 
   require slabs.size == before.size
   require every other in 0..slabs.size {

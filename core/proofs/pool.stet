@@ -22,8 +22,8 @@ spec fn is_peeled(layer: [Point], rest: [Point], before: [Point]) -> Bool {
 }
 
 proof fn layer_is_right(
-  pooled: [Tagged],
-  filled: [Tagged],
+  pooled: [Survivor],
+  filled: [Survivor],
   size: Int,
   slabs: [Slab],
   points: [Point],

@@ -57,19 +57,19 @@ spec fn describe(slabs: [Slab], points: [Point], center: Point) -> Bool {
   every index in 0..slabs.size { slabs[index].describes(stretch(points, index), center) }
 }
 
-// Whether an item of the pool is a copy of the point that its tag stands for, in a slab at `start`.
+// Whether a survivor is a copy of the point that its origin stands for, in a slab at `start`.
 spec fn is_copy(
-  item: Tagged,
+  item: Survivor,
   numbering: Shortlist?,
   points: [Point],
   start: Int,
   center: Point,
 ) -> Bool {
-  is_number(item.tag - start, numbering, points, center)
-    and numbered(numbering, points)[item.tag - start] == item.point()
+  is_number(item.origin() - start, numbering, points, center)
+    and numbered(numbering, points)[item.origin() - start] == item.point()
 }
 
-spec fn with_center(items: [Tagged], center: Point) -> [Point] {
+spec fn with_center(items: [Survivor], center: Point) -> [Point] {
   opaque
 
   claim result.size == items.size + 1 and result[items.size] == center
@@ -80,7 +80,7 @@ spec fn with_center(items: [Tagged], center: Point) -> [Point] {
 
 // Whether the items are copies from one slab, and cover it with the center.
 spec fn stand_for(
-  items: [Tagged],
+  items: [Survivor],
   numbering: Shortlist?,
   points: [Point],
   start: Int,
@@ -91,14 +91,14 @@ spec fn stand_for(
 }
 
 // Whether an item is a copy of a point that's somewhere in the array.
-spec fn is_pooled(item: Tagged, slabs: [Slab], points: [Point], center: Point) -> Bool {
-  index = Int(item.tag) / slab_size
+spec fn is_pooled(item: Survivor, slabs: [Slab], points: [Point], center: Point) -> Bool {
+  index = Int(item.origin()) / slab_size
   is_copy(item, numbering_at(slabs, index), stretch(points, index), index * slab_size, center)
 }
 
 // Whether the items stand for the slabs before `end`.
 spec fn is_filled(
-  items: [Tagged],
+  items: [Survivor],
   slabs: [Slab],
   points: [Point],
   center: Point,
@@ -108,14 +108,14 @@ spec fn is_filled(
 
   0 <= end <= points.size
     and (every item in items {
-      item.tag / slab_size * slab_size < end and is_pooled(item, slabs, points, center)
+      item.origin() / slab_size * slab_size < end and is_pooled(item, slabs, points, center)
     })
     and covers(with_center(items, center), points[..end])
 }
 
 proof fn fills_one_more(
-  earlier: [Tagged],
-  added: [Tagged],
+  earlier: [Survivor],
+  added: [Survivor],
   slabs: [Slab],
   before: [Slab],
   points: [Point],
@@ -139,7 +139,7 @@ proof fn fills_one_more(
 
 proof fn numbers_survive(
   numbers: [i32],
-  items: [Tagged],
+  items: [Survivor],
   numbering: Shortlist?,
   points: [Point],
   start: Int,
@@ -149,13 +149,13 @@ proof fn numbers_survive(
     items.size == numbers.size,
     start % slab_size == 0,
     start >= 0
-  require every k, item in items { numbers[k] == item.tag % slab_size }
+  require every k, item in items { numbers[k] == item.origin() % slab_size }
   claim are_survivors(numbers, numbering, points, center)
 }
 
 proof fn covers_one_more(
-  items: [Tagged],
-  earlier: [Tagged],
+  items: [Survivor],
+  earlier: [Survivor],
   survivors: [i32],
   points: [Point],
   at: Int,

@@ -19,8 +19,9 @@ spec fn has_strides(size: Int, stride: Int, sample_size: Int) -> Bool {
   }
 }
 
-spec fn is_sampled(item: Tagged, points: [Point], stride: Int, sample_size: Int) -> Bool {
-  item.tag < sample_size and points.get(place_of(item.tag, stride)) == item.point()
+spec fn is_sampled(item: Sampled, points: [Point], stride: Int, sample_size: Int) -> Bool {
+  item.sample_number() < sample_size
+    and points.get(place_of(item.sample_number(), stride)) == item.point()
 }
 
 // One column's box, which includes all its sides but the top.
