@@ -8,7 +8,7 @@
 
 part proofs/slabs, proofs/holes, proofs/pool
 
-import ./budget { Budget }
+import ./budget { Budget, Peeled }
 import ./circle
 import ./finish
 import ./partition
@@ -20,7 +20,6 @@ import ./thin { Bench, Shortlist }
 import ./proofs/cover { covers, is_within, picked }
 import ./proofs/layering { starts_with_layers }
 import ./proofs/polygon
-import ./proofs/reorder
 
 const slab_size = thin.max_stretch
 const max_remembered = 48
@@ -58,6 +57,9 @@ type Waiting {
   holed: ProofOnly<List<Point>>,
 }
 
+// The layers that were moved together, and whether their notes left no room for the next one.
+data Poolful { peeled: Peeled, is_full: Bool }
+
 // Moves layers to the front, at most one for each of `sizes`, says there how many points each has,
 // and counts them. It stops once their points are over the budget, or short of a layer that's too
 // large for the pool, or that doesn't enclose the center.
@@ -91,7 +93,8 @@ fn peel_in<pool_size, slab_count>(
   peel_through(edit pool, edit slabs, edit points, center, edit sizes, point_budget)
 }
 
-// Nothing is remembered about the slabs that there's no room for.
+// Peels one poolful of layers after another. Nothing is remembered about the slabs that there's no
+// room for.
 fn peel_through(
   edit pool: [Slot],
   edit slabs: [Slab],
@@ -114,58 +117,88 @@ fn peel_through(
     arrange(edit points, center, edit pool)
   }
 
+  var done = Peeled {}
+  loop {
+    decreases sizes.size - done.layers
+    invariant done.layers <= sizes.size and done.points <= points.size
+    invariant point_budget.allows(done.points) and is_permutation(points, old points)
+    invariant done.points == sizes[..done.layers].sum()
+      and starts_with_layers(points, sizes[..done.layers])
+    invariant every slab in slabs { slab.is_fresh() }
+
+    spec (before, earlier) = (points, sizes[..done.layers])
+    Poolful { peeled, is_full } = peeler.peel_poolful(
+      edit pool,
+      edit slabs,
+      edit points[done.points..],
+      edit sizes[done.layers..],
+      point_budget.after(done.points),
+    )
+    proof layering.follow_in_place(points, before, earlier, sizes[done.layers..][..peeled.layers])
+    done = Peeled { layers: done.layers + peeled.layers, points: done.points + peeled.points }
+    if not is_full { return done.layers }
+
+    // The points have moved, so the slabs start over.
+    for edit slab in slabs { (slab.listing, slab.count) = (:due, 0) }
+  }
+}
+
+// Peels layers until it has to stop, and only then moves their corners to the front.
+fn Peeler.peel_poolful(
+  edit self,
+  edit pool: [Slot],
+  edit slabs: [Slab],
+  edit points: [Point],
+  edit sizes: [Int],
+  point_budget: Budget,
+) -> Poolful {
+  proved require pool.size <= i32.max_value() and points.size <= u32.max_value()
+  proved require every slab in slabs { slab.is_fresh() }
+  claim is_permutation(points, old points)
+  claim result.peeled.layers <= sizes.size and result.peeled.points <= points.size
+  claim result.peeled.points == sizes[..result.peeled.layers].sum()
+    and starts_with_layers(points, sizes[..result.peeled.layers])
+  claim if result.is_full {
+    result.peeled.layers > 0 and point_budget.allows(result.peeled.points)
+  }
+
   var waiting = Waiting { holed: proof_only(points) }
-  var start: Size = 0, done: Size = 0, last_pooled: Size = 0
-  proof starts_afresh(slabs, waiting, pool, points, center)
-  while done < sizes.size and point_budget.allows(start + waiting.size) {
-    decreases 2 * (sizes.size - done) + Int(waiting.size > 0)
+  var done: Size = 0, last_pooled: Size = 0, is_full = false
+  proof starts_afresh(slabs, waiting, pool, points, @center)
+  while done < sizes.size and point_budget.allows(waiting.size) {
+    decreases sizes.size - done
 
     // The array has all of its points while each layer is being found.
-    invariant is_permutation(points, old points) and start <= points.size
-    invariant waiting.is_in(pool, points[start..], center)
-      and describe(slabs, waiting.holed, center)
-    invariant has_peeled(points[..start], waiting, sizes[..done])
+    invariant points == old points
+    invariant waiting.is_in(pool, points, @center) and describe(slabs, waiting.holed, @center)
+    invariant has_peeled(waiting, sizes[..done])
 
-    spec (before, found) = (points, sizes[..done])
-    spec (earlier, notes) = (waiting, pool[..waiting.size])
+    spec (earlier, notes, found) = (waiting, pool[..waiting.size], sizes[..done])
     has_room = waiting.size + last_pooled + last_pooled / 16 <= pool.size
-    pooled = if has_room or waiting.size == 0 {
-      peeler.fill(
-        edit pool[waiting.size..],
-        edit slabs,
-        points[start..],
-        waiting,
-        pool[..waiting.size],
-      )
+    pooled = if has_room {
+      @fill(edit pool[waiting.size..], edit slabs, points, waiting, pool[..waiting.size])
     } else {
       none
     }
 
     prove pool[..waiting.size] == notes
     size = pooled else {
-      if waiting.size == 0 { break }
-      waiting.move_to_front(edit pool, edit points[start..], proof_only(center))
-      proof moving_keeps_layers(points, before, start, waiting, found)
-      start += waiting.size
-      waiting = Waiting { holed: proof_only(points[start..]) }
-      for edit slab in slabs { (slab.listing, slab.count) = (:due, 0) }
-      proof starts_afresh(slabs, waiting, pool, points[start..], center)
-      continue
+      // If even an empty pool is too small, there's no use in starting over.
+      is_full = done > 0
+      break
     }
 
-    corners =
-      peeler.take_layer(edit waiting, edit pool, size, edit slabs, proof_only(points[start..]))
+    corners = @take_layer(edit waiting, edit pool, size, edit slabs, proof_only(points))
     if corners == 0 { break }
 
-    proof adds_a_layer(points[..start], waiting, earlier, corners, found)
+    proof adds_a_layer(waiting, earlier, corners, found)
     sizes[done] = corners
     (done, last_pooled) = (done + 1, size)
   }
 
-  spec before = points
-  waiting.move_to_front(edit pool, edit points[start..], proof_only(center))
-  proof moving_keeps_layers(points, before, start, waiting, sizes[..done])
-  done
+  waiting.move_to_front(edit pool, edit points, proof_only(@center))
+  proof moving_keeps_layers(points, waiting, sizes[..done])
+  Poolful { peeled: Peeled { layers: done, points: waiting.size }, is_full }
 }
 
 // Arranges each poolful by itself.

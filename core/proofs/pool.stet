@@ -2,11 +2,10 @@
 
 part of pool
 
-// Whether the front and the waiting corners are these layers. The holes come after them, but
-// they're at the center, and so are inside every layer.
-spec fn has_peeled(front: [Point], waiting: Waiting, sizes: [Int]) -> Bool {
-  sizes.sum() == front.size + waiting.corners.size
-    and starts_with_layers(front + waiting.corners + waiting.holed, sizes)
+// Whether the waiting corners are these layers. The holes come after them, but they're at the
+// center, and so are inside every layer.
+spec fn has_peeled(waiting: Waiting, sizes: [Int]) -> Bool {
+  sizes.sum() == waiting.corners.size and starts_with_layers(waiting.corners + waiting.holed, sizes)
 }
 
 spec fn Waiting.has_layer_after(self, before: Waiting, size: Int) -> Bool {
@@ -48,36 +47,26 @@ proof fn layer_is_right(
   }
 }
 
-proof fn adds_a_layer(front: [Point], waiting: Waiting, before: Waiting, size: Int, sizes: [Int]) {
-  require has_peeled(front, before, sizes), waiting.has_layer_after(before, size)
-  claim has_peeled(front, waiting, sizes + [size])
+proof fn adds_a_layer(waiting: Waiting, before: Waiting, size: Int, sizes: [Int]) {
+  require has_peeled(before, sizes), waiting.has_layer_after(before, size)
+  claim has_peeled(waiting, sizes + [size])
 
-  (now, earlier) = (front + waiting.corners + waiting.holed, front + before.corners + before.holed)
+  (now, earlier) = (waiting.corners + waiting.holed, before.corners + before.holed)
   prove now[sizes.sum()..] == waiting.corners[before.corners.size..] + waiting.holed
   prove earlier[sizes.sum()..] == before.holed
   layering.one(now[sizes.sum()..], size)
   layering.follow(now, earlier, sizes, [size])
 }
 
-proof fn moving_keeps_layers(
-  points: [Point],
-  before: [Point],
-  start: Int,
-  waiting: Waiting,
-  sizes: [Int],
-) {
-  spec end = start + waiting.corners.size
+proof fn moving_keeps_layers(points: [Point], waiting: Waiting, sizes: [Int]) {
+  spec end = waiting.corners.size
 
-  require 0 <= start, end <= points.size, points.size == before.size
-  require has_peeled(before[..start], waiting, sizes), points[..start] == before[..start]
-  require is_permutation(points[start..], before[start..])
-  require points[start..][..waiting.corners.size] == waiting.corners
-  require every point in points[start..][waiting.corners.size..] { waiting.holed.has(point) }
+  require has_peeled(waiting, sizes), end <= points.size, points[..end] == waiting.corners
+  require every point in points[end..] { waiting.holed.has(point) }
 
-  claim starts_with_layers(points, sizes) and sizes.sum() == end and is_permutation(points, before)
+  claim starts_with_layers(points, sizes) and sizes.sum() == end
 
-  reorder.in_part(points, before, start, points.size)
-  earlier = before[..start] + waiting.corners + waiting.holed
+  earlier = waiting.corners + waiting.holed
   prove earlier[end..] == waiting.holed and earlier[..end] == points[..end]
   cover.covers_members(waiting.holed, points[end..])
   layering.follow(points, earlier, sizes, [])
