@@ -3,16 +3,16 @@
 // For each layer, the points that survive thinning are copied to a pool, and the hull is found
 // there. Its corners wait where they are in the array, and are only moved to the front when the
 // pool is full of notes about them. Until then the array is only read, and a slab that has lost
-// corners is seen through a copy with holes in their places. So a slab that has lost no point isn't
-// thinned again, and one that has lost some only needs its shortlist thinned.
+// corners is seen through a copy with holes in their places.
 
-part proofs/slabs, proofs/holes, proofs/pool
+part proofs/holes, proofs/pool
 
 import ./budget { Budget, Peeled }
 import ./circle
 import ./finish
 import ./partition
 import ./point { Located, Point, points_of, rank }
+import ./slab { Slab, Thinner, are_pooled, describe, is_filled, shows, slab_size, stretch }
 import ./slot { Note, Slot, Survivor }
 import ./snowball
 import ./taken { Lists, are_noted }
@@ -21,31 +21,7 @@ import ./proofs/cover { covers, is_within, picked }
 import ./proofs/layering { starts_with_layers }
 import ./proofs/polygon
 
-const slab_size = thin.max_stretch
-const max_remembered = 48
 const corners_ahead = 24
-
-// What's known about a slab of the array. A number stands for one of its points, and is a position
-// on its list if it has one, or else in the slab.
-type Slab {
-  listing: Listing = :due,
-  list: Shortlist = Shortlist.new(),
-
-  // The survivors' numbers. If there are none, the slab is thinned again.
-  count: Remembered = 0,
-  survivors: [i32; max_remembered] = [0; max_remembered],
-}
-
-type Remembered = u16 where it <= max_remembered
-
-// A list that's spent has lost a post, but its numbers are in use until it's made again.
-type Listing = due | listed | spent | unlistable
-
-type Peeler {
-  // A hole is a point at the center, and never enters the pool.
-  center: Point,
-  bench: Bench = Bench.new(),
-}
 
 // The corners that are waiting to be moved. The pool starts with a note for each.
 type Waiting {
@@ -89,7 +65,7 @@ fn peel_in<pool_size, slab_count>(
   claim result <= sizes.size
   claim starts_with_layers(points, sizes[..result])
 
-  var pool = [Slot.blank(); pool_size], slabs = [Slab {}; slab_count]
+  var pool = [Slot.blank(); pool_size], slabs = [Slab.new(); slab_count]
   peel_through(edit pool, edit slabs, edit points, center, edit sizes, point_budget)
 }
 
@@ -112,8 +88,8 @@ fn peel_through(
   if points.size > u32.max_value() or pool.is_empty() { return 0 }
 
   // Arranging costs more than it saves on just one layer.
-  var peeler = Peeler { center }
-  if sizes.size > 1 and not seems_in_order(points, center, edit peeler.bench) {
+  var thinner = Thinner { center }
+  if sizes.size > 1 and not seems_in_order(points, center, edit thinner.bench) {
     arrange(edit points, center, edit pool)
   }
 
@@ -127,7 +103,8 @@ fn peel_through(
     invariant every slab in slabs { slab.is_fresh() }
 
     spec (before, earlier) = (points, sizes[..done.layers])
-    Poolful { peeled, is_full } = peeler.peel_poolful(
+    Poolful { peeled, is_full } = peel_poolful(
+      edit thinner,
       edit pool,
       edit slabs,
       edit points[done.points..],
@@ -139,13 +116,13 @@ fn peel_through(
     if not is_full { return done.layers }
 
     // The points have moved, so the slabs start over.
-    for edit slab in slabs { (slab.listing, slab.count) = (:due, 0) }
+    for edit slab in slabs { slab.forget() }
   }
 }
 
 // Peels layers until it has to stop, and only then moves their corners to the front.
-fn Peeler.peel_poolful(
-  edit self,
+fn peel_poolful(
+  edit thinner: Thinner,
   edit pool: [Slot],
   edit slabs: [Slab],
   edit points: [Point],
@@ -162,21 +139,29 @@ fn Peeler.peel_poolful(
     result.peeled.layers > 0 and point_budget.allows(result.peeled.points)
   }
 
+  center = thinner.center
   var waiting = Waiting { holed: proof_only(points) }
   var done: Size = 0, last_pooled: Size = 0, is_full = false
-  proof starts_afresh(slabs, waiting, pool, points, @center)
+  proof starts_afresh(slabs, waiting, pool, points, center)
   while done < sizes.size and point_budget.allows(waiting.size) {
     decreases sizes.size - done
 
     // The array has all of its points while each layer is being found.
     invariant points == old points
-    invariant waiting.is_in(pool, points, @center) and describe(slabs, waiting.holed, @center)
+    invariant waiting.is_in(pool, points, center) and describe(slabs, waiting.holed, center)
     invariant has_peeled(waiting, sizes[..done])
 
     spec (earlier, notes, found) = (waiting, pool[..waiting.size], sizes[..done])
     has_room = waiting.size + last_pooled + last_pooled / 16 <= pool.size
     pooled = if has_room {
-      @fill(edit pool[waiting.size..], edit slabs, points, waiting, pool[..waiting.size])
+      fill(
+        edit thinner,
+        edit pool[waiting.size..],
+        edit slabs,
+        points,
+        waiting,
+        pool[..waiting.size],
+      )
     } else {
       none
     }
@@ -188,7 +173,7 @@ fn Peeler.peel_poolful(
       break
     }
 
-    corners = @take_layer(edit waiting, edit pool, size, edit slabs, proof_only(points))
+    corners = take_layer(edit waiting, edit pool, size, edit slabs, center, proof_only(points))
     if corners == 0 { break }
 
     proof adds_a_layer(waiting, earlier, corners, found)
@@ -196,7 +181,7 @@ fn Peeler.peel_poolful(
     (done, last_pooled) = (done + 1, size)
   }
 
-  waiting.move_to_front(edit pool, edit points, proof_only(@center))
+  waiting.move_to_front(edit pool, edit points, proof_only(center))
   proof moving_keeps_layers(points, waiting, sizes[..done])
   Poolful { peeled: Peeled { layers: done, points: waiting.size }, is_full }
 }
@@ -214,20 +199,20 @@ fn arrange(edit points: [Point], center: Point, edit pool: [Slot]) {
 
 // Finds the hull of what was pooled, adds its corners to those that are waiting, and counts them.
 // It takes none if they don't enclose the center.
-fn Peeler.take_layer(
-  self,
+fn take_layer(
   edit waiting: Waiting,
   edit pool: [Slot],
   size: Size,
   edit slabs: [Slab],
+  center: Point,
   points: ProofOnly<List<Point>>,
 ) -> Size {
   spec before = old waiting
   require waiting.size + size <= pool.size <= i32.max_value()
-  proved require waiting.is_in(pool, points, @center) and points.size <= u32.max_value()
-  proved require describe(slabs, waiting.holed, @center)
-    and is_filled(pool[waiting.size..][..size], slabs, waiting.holed, @center, points.size)
-  claim waiting.is_in(pool, points, @center) and describe(slabs, waiting.holed, @center)
+  proved require waiting.is_in(pool, points, center) and points.size <= u32.max_value()
+  proved require describe(slabs, waiting.holed, center)
+    and is_filled(pool[waiting.size..][..size], slabs, waiting.holed, center, points.size)
+  claim waiting.is_in(pool, points, center) and describe(slabs, waiting.holed, center)
   claim if result == 0 { waiting == before } else { waiting.has_layer_after(before, result) }
 
   from = waiting.size
@@ -236,11 +221,11 @@ fn Peeler.take_layer(
   spec pooled = pool[from..from + size]
   prove pool[..from] == (old pool)[..from]
   prove points_of(pool[from..from + corners]) == points_of(pooled)[..corners]
-  if not finish.encloses(pool[from..from + corners], @center) { return 0 }
+  if not finish.encloses(pool[from..from + corners], center) { return 0 }
 
-  proof corners_are_pooled(pooled, filled, corners, slabs, waiting.holed, @center)
-  @take_out(edit waiting, edit pool[..from + corners], edit slabs, points)
-  proof layer_is_right(pooled, filled, corners, old slabs, waiting.holed, before.holed, @center)
+  proof corners_are_pooled(pooled, filled, corners, slabs, waiting.holed, center)
+  waiting.add(edit pool[..from + corners], edit slabs, points, proof_only(center))
+  proof layer_is_right(pooled, filled, corners, old slabs, waiting.holed, before.holed, center)
   corners
 }
 
@@ -265,8 +250,8 @@ fn seems_in_order(points: [Point], center: Point, edit bench: Bench) -> Bool {
 
 // Copies the survivors of every slab to the pool and counts them, or returns none if they don't
 // fit.
-fn Peeler.fill(
-  edit self,
+fn fill(
+  edit thinner: Thinner,
   edit pool: [Survivor],
   edit slabs: [Slab],
   points: [Point],
@@ -276,20 +261,20 @@ fn Peeler.fill(
   spec holed = waiting.holed
   require points.size <= u32.max_value()
   proved require waiting.lists.are_of(notes)
-    and are_noted(notes, waiting.corners, points, holed, @center)
-  proved require describe(slabs, holed, @center)
-  claim describe(slabs, holed, @center)
+    and are_noted(notes, waiting.corners, points, holed, thinner.center)
+  proved require describe(slabs, holed, thinner.center)
+  claim describe(slabs, holed, thinner.center)
   claim if result is some(size) {
-    size <= pool.size and is_filled(pool[..size], slabs, holed, @center, points.size)
+    size <= pool.size and is_filled(pool[..size], slabs, holed, thinner.center, points.size)
   }
 
-  var size: Size = 0, room = [@center; slab_size]
+  var size: Size = 0, room = [thinner.center; slab_size]
   for start in 0..points.size by slab_size {
-    invariant size <= pool.size and describe(slabs, holed, @center)
-    invariant is_filled(pool[..size], slabs, holed, @center, min(start, points.size))
+    invariant size <= pool.size and describe(slabs, holed, thinner.center)
+    invariant is_filled(pool[..size], slabs, holed, thinner.center, min(start, points.size))
 
     index = start / slab_size
-    if slabs.get(index + 1) is some(next) and next.count == 0 { next.list.prefetch_offsets() }
+    if slabs.get(index + 1) is some(next) { next.prefetch_list() }
 
     length = min(slab_size, points.size - start)
     is_copied = (index >= slabs.size or slabs[index].reads_all())
@@ -297,7 +282,7 @@ fn Peeler.fill(
         notes,
         points,
         u32(start),
-        @center,
+        thinner.center,
         edit room[..length],
         waiting.corners,
         waiting.holed,
@@ -306,9 +291,9 @@ fn Peeler.fill(
 
     spec (earlier, before) = (pool[..size], slabs)
     prove start == index * slab_size and stretch(holed, index) == holed[start..start + length]
-    prove shows(in_slab, stretch(holed, index), @center)
+    prove shows(in_slab, stretch(holed, index), thinner.center)
     added = if index < slabs.size {
-      @fill_from_slab(
+      thinner.fill_from_slab(
         edit pool[size..],
         edit slabs[index],
         in_slab,
@@ -316,215 +301,75 @@ fn Peeler.fill(
         proof_only(stretch(holed, index)),
       )
     } else {
-      @fill_by_thinning(edit pool[size..], in_slab, start)
+      thinner.fill_by_thinning(edit pool[size..], in_slab, start)
     }
 
     count = try added
-    proof fills_one_more(earlier, pool[size..][..count], slabs, before, holed, @center, index)
+    proof slab.fills_one_more(
+      earlier,
+      pool[size..][..count],
+      slabs,
+      before,
+      holed,
+      thinner.center,
+      index,
+    )
     size += count
   }
 
   size
 }
 
-// Whether the next layer has to look at all of the slab's points, and so needs to see its holes.
-inline fn Slab.reads_all(self) -> Bool { @count == 0 and @listing is not :listed }
-
-inline fn Peeler.fill_from_slab(
+// The survivors that follow the notes are a layer's corners. This takes each out of its slab, and
+// puts a note in its slot.
+fn Waiting.add(
   edit self,
-  edit pool: [Survivor],
-  edit slab: Slab,
-  points: [Point],
-  start: Size,
-  holed: ProofOnly<List<Point>>,
-) -> Size? {
-  proved require points.size <= slab_size
-    and start % slab_size == 0
-    and start + points.size <= u32.max_value()
-  proved require shows(points, holed, @center) and (not slab.reads_all() or points == holed)
-  proved require slab.describes(holed, @center)
-  claim slab.describes(holed, @center)
-  claim if result is some(size) {
-    size <= pool.size and stand_for(pool[..size], slab.numbering(), holed, start, @center)
-  }
-
-  if slab.count > 0 {
-    return slab.copy_out(
-      edit pool,
-      slab.survivors[..slab.count],
-      points,
-      start,
-      holed,
-      proof_only(@center),
-    )
-  }
-
-  if slab.listing is :due | :spent {
-    is_listed = points.size == slab_size and @bench.make_list(points, @center, edit slab.list)
-    slab.listing = if is_listed { :listed } else { :unlistable }
-  }
-
-  size = try if slab.listing is :listed {
-    @bench.thin_listed(slab.list)
-    proof thin.survivors_cover(slab.list, holed, @center, @bench.survivors())
-    slab.copy_out(edit pool, @bench.survivors(), points, start, holed, proof_only(@center))
-  } else {
-    @fill_by_thinning(edit pool, points, start)
-  }
-
-  if size <= max_remembered {
-    slab.remember(pool[..size], holed, proof_only(start), proof_only(@center))
-  }
-
-  size
-}
-
-inline fn Slab.remember(
-  edit self,
-  survivors: [Survivor],
-  points: ProofOnly<List<Point>>,
-  start: ProofOnly<Size>,
-  center: ProofOnly<Point>,
-) {
-  require survivors.size <= max_remembered
-  proved require @describes(points, center) and @listing is :listed | :unlistable
-  proved require start % slab_size == 0
-    and stand_for(survivors, @numbering(), points, start, center)
-  claim @describes(points, center) and @numbering() == (old self).numbering()
-
-  @count = u16(survivors.size)
-  for k, survivor in survivors { @survivors[k] = i32(survivor.origin() % slab_size) }
-
-  proof numbers_survive(@survivors[..@count], survivors, @numbering(), points, start, center)
-}
-
-inline fn Slab.copy_out(
-  self,
-  edit pool: [Survivor],
-  numbers: [i32],
-  points: [Point],
-  start: Size,
-  holed: ProofOnly<List<Point>>,
-  center: ProofOnly<Point>,
-) -> Size? {
-  proved require @listing is :listed | :unlistable
-    and are_survivors(numbers, @numbering(), holed, center)
-  proved require @listing is :unlistable or @list.is_of(holed, center)
-  proved require shows(points, holed, center)
-  proved require points.size <= slab_size and start % slab_size == 0 and start <= u32.max_value()
-  claim if result is some(size) {
-    size <= pool.size and stand_for(pool[..size], @numbering(), holed, start, center)
-  }
-
-  if numbers.size > pool.size { return none }
-  for k, number in numbers {
-    invariant every done in 0..k {
-      pool[done].origin() == start + numbers[done]
-        and numbered(@numbering(), holed).get(numbers[done]) == pool[done].point()
-    }
-
-    point = if @listing is :listed { @list.point(number) } else { points[number] }
-    pool[k] = Slot.survivor(point, u32(start + number))
-  }
-
-  numbers.size
-}
-
-fn Peeler.fill_by_thinning(
-  edit self,
-  edit pool: [Survivor],
-  points: [Point],
-  start: Size,
-) -> Size? {
-  require points.size <= slab_size, start + points.size <= u32.max_value()
-  claim if result is some(size) {
-    size <= pool.size and stand_for(pool[..size], none, points, start, @center)
-  }
-
-  var size: Size = 0, at: Size = 0
-  while at < points.size {
-    invariant every k in 0..size { is_copy(pool[k], none, points, start, @center) }
-
-    spec earlier = pool[..size]
-    thinned = @bench.thin_some(points[at..], @center)
-    survivors = @bench.survivors()
-    if size + survivors.size > pool.size { return none }
-    for place in survivors {
-      // Thinning can leave a hole, which mustn't be taken for a corner.
-      point = points[at + place]
-      pool[size] = Slot.survivor(point, u32(start + at + place))
-      size += Int(rank(point) != rank(@center))
-    }
-
-    proof covers_one_more(pool[..size], earlier, survivors, points, at, thinned, @center)
-    at += thinned
-  }
-
-  size
-}
-
-// Takes the corners that follow the notes out of their slabs, and turns them into notes too.
-fn Peeler.take_out(
-  self,
-  edit waiting: Waiting,
   edit pool: [Slot],
   edit slabs: [Slab],
   points: ProofOnly<List<Point>>,
+  center: ProofOnly<Point>,
 ) {
-  spec before = old waiting
+  spec before = old self
   spec items = old pool
-  require waiting.size <= pool.size <= i32.max_value()
-  proved require waiting.is_in(pool, points, @center) and points.size <= u32.max_value()
-  proved require describe(slabs, waiting.holed, @center)
-    and are_pooled(pool[waiting.size..], slabs, waiting.holed, @center)
-  claim waiting.is_in(pool, points, @center) and describe(slabs, waiting.holed, @center)
-  claim waiting.size == pool.size
-    and waiting.corners == before.corners + points_of(items[before.size..])
-  claim shows(before.holed, waiting.holed, @center)
+  require @size <= pool.size <= i32.max_value()
+  proved require @is_in(pool, points, center) and points.size <= u32.max_value()
+  proved require describe(slabs, @holed, center)
+    and are_pooled(pool[@size..], slabs, @holed, center)
+  claim @is_in(pool, points, center) and describe(slabs, @holed, center)
+  claim @size == pool.size and @corners == before.corners + points_of(items[before.size..])
+  claim shows(before.holed, @holed, center)
 
-  from = waiting.size
+  from = @size
   spec var corners = before.corners
   spec var holed = before.holed
   for k in from..pool.size {
     invariant pool[..from] == items[..from] and pool[k..] == items[k..]
     invariant corners == before.corners + points_of(items[from..k])
-    invariant describe(slabs, holed, @center) and are_pooled(items[k..], slabs, holed, @center)
-    invariant has_holes(holed, corners, points, @center) and shows(before.holed, holed, @center)
-    invariant are_noted(pool[..k], corners, points, holed, @center)
+    invariant describe(slabs, holed, center) and are_pooled(items[k..], slabs, holed, center)
+    invariant has_holes(holed, corners, points, center) and shows(before.holed, holed, center)
+    invariant are_noted(pool[..k], corners, points, holed, center)
 
     if pool.get(k + corners_ahead) is some(ahead)
         and slabs.get(ahead.origin() / slab_size) is some(later) {
-      later.list.prefetch(ahead.origin() % slab_size)
+      later.prefetch_point(ahead.origin() % slab_size)
     }
 
     spec (earlier, notes) = (slabs, pool[..k])
-    proof pooled_is_there(items[k..], slabs, holed, @center)
+    proof slab.pooled_is_there(items[k..], slabs, holed, center)
     (index, number) = (Int(pool[k].origin()) / slab_size, Int(pool[k].origin()) % slab_size)
     at = index * slab_size + if index < slabs.size { slabs[index].take_out(number) } else { number }
-    proof takes_one_out(items[k..], slabs, earlier, holed, @center)
+    proof slab.takes_one_out(items[k..], slabs, earlier, holed, center)
 
     pool[k] = Slot.note(u32(at))
-    proof notes_one_more(pool[..k + 1], notes, corners, points, holed, @center, at)
+    proof notes_one_more(pool[..k + 1], notes, corners, points, holed, center, at)
     spec corners = corners + [holed[at]]
-    spec holed = holed.with_item_at(at, @center)
+    spec holed = holed.with_item_at(at, center)
   }
 
-  waiting.lists.add(edit pool, from)
-  waiting.size = pool.size
-  waiting.corners = proof_only(corners)
-  waiting.holed = proof_only(holed)
-}
-
-// Forgets a point, and returns its place in the slab.
-inline fn Slab.take_out(edit self, number: Size) -> Size {
-  proved require @listing is :due | :unlistable or number < thin.max_listed
-  claim result == place_in(number, (old self).numbering()) and self == (old self).without(number)
-
-  @count = 0
-  if @listing is :due | :unlistable { return number }
-  (place, holds) = @list.take_out(number)
-  if not holds { @listing = :spent }
-  place
+  @lists.add(edit pool, from)
+  @size = pool.size
+  @corners = proof_only(corners)
+  @holed = proof_only(holed)
 }
 
 // Moves the corners to the front of the array, and keeps the other points in order.

@@ -5,7 +5,7 @@ import ../tests/samples { Grid, Step, Trace }
 fn expect_plain_layers(original: [Point], room: Size, center: Point) -> Size {
   var points = copy original, sizes = [0; 6]
   var pool = List.filled(room, Slot.blank())
-  var slabs = List.filled(2, Slab {})
+  var slabs = List.filled(2, Slab.new())
   done = peel_through(edit pool, edit slabs, edit points, center, edit sizes, :unlimited)
 
   var at: Size = 0

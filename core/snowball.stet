@@ -10,8 +10,9 @@ part proofs/snowball
 import masks
 import ./homes
 import ./point { Point }
+import ./slab { slab_size }
 import ./slot { Note }
-import ./taken { Chart, Lists, slab_size }
+import ./taken { Chart, Lists }
 
 const prefetch_distance = 512
 

@@ -4,10 +4,8 @@
 // given holes, which hide those corners from the next layers.
 
 import ./point { Point }
+import ./slab { slab_size }
 import ./slot { Note }
-import ./thin
-
-pub const slab_size = thin.max_stretch
 
 // A longer array's slabs share these lists.
 const list_count = 1024

@@ -39,11 +39,11 @@ proof fn layer_is_right(
 
   claim is_peeled(layer, points, before)
 
-  cover.covers_through(layer, with_center(filled, center), before[..before.size])
+  cover.covers_through(layer, slab.with_center(filled, center), before[..before.size])
   prove (layer + points)[..size] == layer and covers(layer, layer + points)
 
   prove every at in 0..size { before.has(layer[at]) } by {
-    copy_is_there(pooled[at], slabs, before, center)
+    slab.copy_is_there(pooled[at], slabs, before, center)
   }
 }
 

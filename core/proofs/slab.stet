@@ -1,13 +1,21 @@
 // Why the pool gets every corner: what's remembered about a slab stays true of its points.
 
-part of pool
+part of slab
 
 // A slab's points. There are none beyond the array's end.
-spec fn stretch(points: [Point], index: Int) -> [Point] {
+pub spec fn stretch(points: [Point], index: Int) -> [Point] {
   require index >= 0
 
   points[min(index * slab_size, points.size)..min((index + 1) * slab_size, points.size)]
 }
+
+// Whether the points are right wherever there's no hole.
+pub spec fn shows(points: [Point], holed: [Point], center: Point) -> Bool {
+  points.size == holed.size
+    and every at in 0..points.size { holed[at] == points[at] or holed[at] == center }
+}
+
+pub spec fn Slab.is_fresh(self) -> Bool { @listing is :due and @count == 0 }
 
 // The list that a slab's numbers are positions on, if there is one.
 spec fn Slab.numbering(self) -> Shortlist? {
@@ -53,7 +61,13 @@ spec fn Slab.describes(self, points: [Point], center: Point) -> Bool {
         and are_survivors(@survivors[..@count], @numbering(), points, center)))
 }
 
-spec fn describe(slabs: [Slab], points: [Point], center: Point) -> Bool {
+spec fn Slab.without(self, number: Int) -> Slab {
+  if @listing is :due | :unlistable { return Slab { ..self, count: 0 } }
+  listing = if @list.is_post(number) { Listing.spent } else { @listing }
+  Slab { ..self, count: 0, list: @list.without(number), listing }
+}
+
+pub spec fn describe(slabs: [Slab], points: [Point], center: Point) -> Bool {
   every index in 0..slabs.size { slabs[index].describes(stretch(points, index), center) }
 }
 
@@ -69,7 +83,7 @@ spec fn is_copy(
     and numbered(numbering, points)[item.origin() - start] == item.point()
 }
 
-spec fn with_center(items: [Survivor], center: Point) -> [Point] {
+pub spec fn with_center(items: [Survivor], center: Point) -> [Point] {
   opaque
 
   claim result.size == items.size + 1 and result[items.size] == center
@@ -97,7 +111,7 @@ spec fn is_pooled(item: Survivor, slabs: [Slab], points: [Point], center: Point)
 }
 
 // Whether the items stand for the slabs before `end`.
-spec fn is_filled(
+pub spec fn is_filled(
   items: [Survivor],
   slabs: [Slab],
   points: [Point],
@@ -113,7 +127,27 @@ spec fn is_filled(
     and covers(with_center(items, center), points[..end])
 }
 
-proof fn fills_one_more(
+spec fn place_in(number: Int, numbering: Shortlist?) -> Int {
+  if numbering is some(list) { list.place_of(number) } else { number }
+}
+
+// Where in the array an item of the pool was copied from.
+spec fn position_of(item: Survivor, slabs: [Slab]) -> Int {
+  index = Int(item.origin()) / slab_size
+  index * slab_size + place_in(item.origin() % slab_size, numbering_at(slabs, index))
+}
+
+// Whether the items are copies of points in the array, and are all different.
+pub spec fn are_pooled(items: [Survivor], slabs: [Slab], points: [Point], center: Point) -> Bool {
+  opaque
+
+  (every item in items { is_pooled(item, slabs, points, center) })
+    and every later in 0..items.size {
+      every earlier in 0..later { items[earlier].point() != items[later].point() }
+    }
+}
+
+pub proof fn fills_one_more(
   earlier: [Survivor],
   added: [Survivor],
   slabs: [Slab],
@@ -172,4 +206,65 @@ proof fn covers_one_more(
   }
 
   claim covers(with_center(items, center), points[..at + size])
+}
+
+pub proof fn copy_is_there(item: Survivor, slabs: [Slab], points: [Point], center: Point) {
+  require is_pooled(item, slabs, points, center), describe(slabs, points, center)
+
+  spec index = Int(item.origin()) / slab_size
+  spec place = place_in(item.origin() % slab_size, numbering_at(slabs, index))
+  claim 0 <= place < stretch(points, index).size and 0 <= position_of(item, slabs) < points.size
+  claim points[position_of(item, slabs)] == item.point() and item.point() != center
+}
+
+pub proof fn pooled_is_there(items: [Survivor], slabs: [Slab], points: [Point], center: Point) {
+  require are_pooled(items, slabs, points, center), describe(slabs, points, center), items.size > 0
+  claim is_pooled(items[0], slabs, points, center)
+    and 0 <= position_of(items[0], slabs) < points.size
+  claim points[position_of(items[0], slabs)] == items[0].point() and items[0].point() != center
+}
+
+proof fn still_describes(slab: Slab, points: [Point], center: Point, number: Int) {
+  spec place = place_in(number, slab.numbering())
+
+  require slab.describes(points, center),
+    is_number(number, slab.numbering(), points, center),
+    0 <= place < points.size
+
+  claim slab.without(number).describes(points.with_item_at(place, center), center)
+
+  if slab.listing is :listed | :spent { thin.taken_out(slab.list, points, center, number) }
+}
+
+pub proof fn takes_one_out(
+  items: [Survivor],
+  slabs: [Slab],
+  before: [Slab],
+  points: [Point],
+  center: Point,
+) {
+  require items.size > 0,
+    are_pooled(items, before, points, center),
+    describe(before, points, center)
+
+  spec index = Int(items[0].origin()) / slab_size
+  spec number = Int(items[0].origin()) % slab_size
+
+  require slabs.size == before.size
+  require every other in 0..slabs.size {
+    slabs[other] == if other == index { before[other].without(number) } else { before[other] }
+  }
+
+  spec at = position_of(items[0], before)
+
+  require 0 <= at < points.size
+
+  spec holed = points.with_item_at(at, center)
+  claim describe(slabs, holed, center) and are_pooled(items[1..], slabs, holed, center)
+
+  prove every other in 0..slabs.size { slabs[other].describes(stretch(holed, other), center) } by {
+    if other == index {
+      still_describes(before[index], stretch(points, index), center, number)
+    }
+  }
 }
