@@ -2,10 +2,9 @@
 //
 // For each layer, the points that survive thinning are copied to a pool, and the hull is found
 // there. Its corners wait where they are in the array, and are only moved to the front when the
-// pool is full of notes about them. Until then the array is only read, and a slab that has lost
-// corners is seen through a copy with holes in their places.
+// pool is full of notes about them.
 
-part proofs/holes, proofs/pool
+part proofs/pool
 
 import ./budget { Budget, Peeled }
 import ./circle
@@ -14,24 +13,12 @@ import ./partition
 import ./point { Located, Point, points_of, rank }
 import ./slab { Slab, Thinner, are_pooled, describe, is_filled, shows, slab_size, stretch }
 import ./slot { Note, Slot, Survivor }
-import ./snowball
-import ./taken { Lists, are_noted }
+import ./taken { are_noted }
 import ./thin { Bench, Shortlist }
+import ./waiting { Waiting, starts_afresh }
 import ./proofs/cover { covers, is_within, picked }
 import ./proofs/layering { starts_with_layers }
 import ./proofs/polygon
-
-const corners_ahead = 24
-
-// The corners that are waiting to be moved. The pool starts with a note for each.
-type Waiting {
-  size: Size = 0,
-  lists: Lists = Lists.new(),
-  corners: ProofOnly<List<Point>> = proof_only([]),
-
-  // The points as the next layer sees them.
-  holed: ProofOnly<List<Point>>,
-}
 
 // The layers that were moved together, and whether their notes left no room for the next one.
 data Poolful { peeled: Peeled, is_full: Bool }
@@ -140,7 +127,7 @@ fn peel_poolful(
   }
 
   center = thinner.center
-  var waiting = Waiting { holed: proof_only(points) }
+  var waiting = Waiting.new(proof_only(points))
   var done: Size = 0, last_pooled: Size = 0, is_full = false
   proof starts_afresh(slabs, waiting, pool, points, center)
   while done < sizes.size and point_budget.allows(waiting.size) {
@@ -213,7 +200,7 @@ fn take_layer(
   proved require describe(slabs, waiting.holed, center)
     and is_filled(pool[waiting.size..][..size], slabs, waiting.holed, center, points.size)
   claim waiting.is_in(pool, points, center) and describe(slabs, waiting.holed, center)
-  claim if result == 0 { waiting == before } else { waiting.has_layer_after(before, result) }
+  claim if result == 0 { waiting == before } else { has_layer_after(waiting, before, result) }
 
   from = waiting.size
   spec filled = pool[from..from + size]
@@ -318,73 +305,4 @@ fn fill(
   }
 
   size
-}
-
-// The survivors that follow the notes are a layer's corners. This takes each out of its slab, and
-// puts a note in its slot.
-fn Waiting.add(
-  edit self,
-  edit pool: [Slot],
-  edit slabs: [Slab],
-  points: ProofOnly<List<Point>>,
-  center: ProofOnly<Point>,
-) {
-  spec before = old self
-  spec items = old pool
-  require @size <= pool.size <= i32.max_value()
-  proved require @is_in(pool, points, center) and points.size <= u32.max_value()
-  proved require describe(slabs, @holed, center)
-    and are_pooled(pool[@size..], slabs, @holed, center)
-  claim @is_in(pool, points, center) and describe(slabs, @holed, center)
-  claim @size == pool.size and @corners == before.corners + points_of(items[before.size..])
-  claim shows(before.holed, @holed, center)
-
-  from = @size
-  spec var corners = before.corners
-  spec var holed = before.holed
-  for k in from..pool.size {
-    invariant pool[..from] == items[..from] and pool[k..] == items[k..]
-    invariant corners == before.corners + points_of(items[from..k])
-    invariant describe(slabs, holed, center) and are_pooled(items[k..], slabs, holed, center)
-    invariant has_holes(holed, corners, points, center) and shows(before.holed, holed, center)
-    invariant are_noted(pool[..k], corners, points, holed, center)
-
-    if pool.get(k + corners_ahead) is some(ahead)
-        and slabs.get(ahead.origin() / slab_size) is some(later) {
-      later.prefetch_point(ahead.origin() % slab_size)
-    }
-
-    spec (earlier, notes) = (slabs, pool[..k])
-    proof slab.pooled_is_there(items[k..], slabs, holed, center)
-    (index, number) = (Int(pool[k].origin()) / slab_size, Int(pool[k].origin()) % slab_size)
-    at = index * slab_size + if index < slabs.size { slabs[index].take_out(number) } else { number }
-    proof slab.takes_one_out(items[k..], slabs, earlier, holed, center)
-
-    pool[k] = Slot.note(u32(at))
-    proof notes_one_more(pool[..k + 1], notes, corners, points, holed, center, at)
-    spec corners = corners + [holed[at]]
-    spec holed = holed.with_item_at(at, center)
-  }
-
-  @lists.add(edit pool, from)
-  @size = pool.size
-  @corners = proof_only(corners)
-  @holed = proof_only(holed)
-}
-
-// Moves the corners to the front of the array, and keeps the other points in order.
-fn Waiting.move_to_front(self, edit pool: [Slot], edit points: [Point], center: ProofOnly<Point>) {
-  require @size <= pool.size <= i32.max_value()
-  proved require @is_in(pool, points, center) and points.size <= u32.max_value()
-  claim is_permutation(points, old points)
-  claim @size <= points.size and points[..@size] == @corners
-  claim every point in points[@size..] { @holed.has(point) }
-  claim never panics
-  claim terminates
-
-  if @size > 0 {
-    snowball.gather(edit points, edit pool[..@size], @lists, @corners)
-  }
-
-  proof rest_was_seen(points, @holed, @corners, old points, center)
 }

@@ -1,4 +1,4 @@
-// Keeps track of the corners that peeling has taken, while they're still where they were.
+// Finds the corners that peeling has taken from a slab, while they're still where they were.
 //
 // Each has a note in the pool. The notes of a slab are linked, so that a copy of the slab can be
 // given holes, which hide those corners from the next layers.

@@ -8,16 +8,29 @@ spec fn has_peeled(waiting: Waiting, sizes: [Int]) -> Bool {
   sizes.sum() == waiting.corners.size and starts_with_layers(waiting.corners + waiting.holed, sizes)
 }
 
-spec fn Waiting.has_layer_after(self, before: Waiting, size: Int) -> Bool {
+spec fn has_layer_after(waiting: Waiting, before: Waiting, size: Int) -> Bool {
   0 <= size
-    and @corners.size == before.corners.size + size
-    and @corners[..before.corners.size] == before.corners
-    and is_peeled(@corners[before.corners.size..], @holed, before.holed)
+    and waiting.corners.size == before.corners.size + size
+    and waiting.corners[..before.corners.size] == before.corners
+    and is_peeled(waiting.corners[before.corners.size..], waiting.holed, before.holed)
 }
 
 // Whether the layer is the hull of itself and the rest, and nothing has been added beyond it.
 spec fn is_peeled(layer: [Point], rest: [Point], before: [Point]) -> Bool {
   polygon.starts_with_hull(layer + rest, layer.size) and covers(before, layer + rest)
+}
+
+proof fn corners_are_pooled(
+  pooled: [Survivor],
+  filled: [Survivor],
+  size: Int,
+  slabs: [Slab],
+  points: [Point],
+  center: Point,
+) {
+  require is_filled(filled, slabs, points, center, points.size), is_permutation(pooled, filled)
+  require 0 <= size <= pooled.size, polygon.starts_with_hull(points_of(pooled), size)
+  claim are_pooled(pooled[..size], slabs, points, center)
 }
 
 proof fn layer_is_right(
@@ -48,7 +61,7 @@ proof fn layer_is_right(
 }
 
 proof fn adds_a_layer(waiting: Waiting, before: Waiting, size: Int, sizes: [Int]) {
-  require has_peeled(before, sizes), waiting.has_layer_after(before, size)
+  require has_peeled(before, sizes), has_layer_after(waiting, before, size)
   claim has_peeled(waiting, sizes + [size])
 
   (now, earlier) = (waiting.corners + waiting.holed, before.corners + before.holed)

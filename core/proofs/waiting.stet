@@ -1,6 +1,6 @@
 // Why each layer sees just the points that are left: each hole stands for a waiting corner.
 
-part of pool
+part of waiting
 
 // Whether the points are the whole list's, with a center in place of each one that's waiting.
 spec fn has_holes(points: [Point], waiting: [Point], whole: [Point], center: Point) -> Bool {
@@ -13,14 +13,14 @@ spec fn has_holes(points: [Point], waiting: [Point], whole: [Point], center: Poi
 }
 
 // Whether the pool starts with notes of where the corners are among the points.
-spec fn Waiting.is_in(self, pool: [Slot], points: [Point], center: Point) -> Bool {
+pub spec fn Waiting.is_in(self, pool: [Slot], points: [Point], center: Point) -> Bool {
   @size <= pool.size
     and @lists.are_of(pool[..@size])
     and are_noted(pool[..@size], @corners, points, @holed, center)
     and has_holes(@holed, @corners, points, center)
 }
 
-proof fn starts_afresh(
+pub proof fn starts_afresh(
   slabs: [Slab],
   waiting: Waiting,
   pool: [Slot],
@@ -50,19 +50,6 @@ proof fn notes_one_more(
 
   spec (more, next) = (corners + [holed[at]], holed.with_item_at(at, center))
   claim are_noted(notes, more, points, next, center) and has_holes(next, more, points, center)
-}
-
-proof fn corners_are_pooled(
-  pooled: [Survivor],
-  filled: [Survivor],
-  size: Int,
-  slabs: [Slab],
-  points: [Point],
-  center: Point,
-) {
-  require is_filled(filled, slabs, points, center, points.size), is_permutation(pooled, filled)
-  require 0 <= size <= pooled.size, polygon.starts_with_hull(points_of(pooled), size)
-  claim are_pooled(pooled[..size], slabs, points, center)
 }
 
 // Once the corners are at the front, what follows them is what the next layer would have seen.
