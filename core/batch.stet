@@ -7,8 +7,8 @@ import ./fence { Fence }
 import ./finish
 import ./line
 import ./point { Point, points_of }
-import ./pool
 import ./sweep
+import ./workspace
 import ./proofs/cover { covers, is_within }
 import ./proofs/layering { starts_with_layers }
 import ./proofs/polygon { starts_with_hull }
@@ -193,7 +193,8 @@ fn peel_outside_fence(
   posts = around_all.posts()
   if posts.is_empty() { return Peeled {} }
 
-  found = pool.peel(edit points[..candidates], finish.rough_center(posts), edit sizes, point_budget)
+  found =
+    workspace.peel(edit points[..candidates], finish.rough_center(posts), edit sizes, point_budget)
   right = count_around(posts, points[..candidates], sizes[..found])
   proof fence_holds(points, candidates, posts, sizes[..found], right.layers)
   right

@@ -7,14 +7,13 @@
 part proofs/pool
 
 import ./budget { Budget, Peeled }
-import ./circle
 import ./finish
+import ./ordering
 import ./partition
 import ./point { Located, Point, points_of, rank }
 import ./slab { Slab, Thinner, are_pooled, describe, is_filled, shows, slab_size, stretch }
 import ./slot { Note, Slot, Survivor }
 import ./taken { are_noted }
-import ./thin { Bench, Shortlist }
 import ./waiting { Waiting, starts_afresh }
 import ./proofs/cover { covers, is_within, picked }
 import ./proofs/layering { starts_with_layers }
@@ -26,39 +25,9 @@ data Poolful { peeled: Peeled, is_full: Bool }
 // Moves layers to the front, at most one for each of `sizes`, says there how many points each has,
 // and counts them. It stops once their points are over the budget, or short of a layer that's too
 // large for the pool, or that doesn't enclose the center.
-pub fn peel(edit points: [Point], center: Point, edit sizes: [Int], point_budget: Budget) -> Size {
-  claim is_permutation(points, old points)
-  claim result <= sizes.size
-  claim starts_with_layers(points, sizes[..result])
-
-  // The room is on the stack, and clearing more than is needed would take a while. The largest is
-  // just under the 4 MB that README.md promises, and most of it goes to the slabs.
-  if points.size <= 16_384 {
-    peel_in<16_384, 8>(edit points, center, edit sizes, point_budget)
-  } else if points.size <= 131_072 {
-    peel_in<98_304, 64>(edit points, center, edit sizes, point_budget)
-  } else {
-    peel_in<72_000, 992>(edit points, center, edit sizes, point_budget)
-  }
-}
-
-fn peel_in<pool_size, slab_count>(
-  edit points: [Point],
-  center: Point,
-  edit sizes: [Int],
-  point_budget: Budget,
-) -> Size {
-  claim is_permutation(points, old points)
-  claim result <= sizes.size
-  claim starts_with_layers(points, sizes[..result])
-
-  var pool = [Slot.blank(); pool_size], slabs = [Slab.new(); slab_count]
-  peel_through(edit pool, edit slabs, edit points, center, edit sizes, point_budget)
-}
-
-// Peels one poolful of layers after another. Nothing is remembered about the slabs that there's no
-// room for.
-fn peel_through(
+//
+// Nothing is remembered about the slabs that there's no room for.
+pub fn peel(
   edit pool: [Slot],
   edit slabs: [Slab],
   edit points: [Point],
@@ -76,8 +45,8 @@ fn peel_through(
 
   // Arranging costs more than it saves on just one layer.
   var thinner = Thinner { center }
-  if sizes.size > 1 and not seems_in_order(points, center, edit thinner.bench) {
-    arrange(edit points, center, edit pool)
+  if sizes.size > 1 {
+    ordering.improve(edit points, center, edit thinner.bench, edit pool)
   }
 
   var done = Peeled {}
@@ -173,17 +142,6 @@ fn peel_poolful(
   Poolful { peeled: Peeled { layers: done, points: waiting.size }, is_full }
 }
 
-// Arranges each poolful by itself.
-fn arrange(edit points: [Point], center: Point, edit pool: [Slot]) {
-  require not pool.is_empty(), pool.size <= i32.max_value()
-  claim is_permutation(points, old points)
-
-  for at in 0..points.size by pool.size {
-    end = min(at + pool.size, points.size)
-    circle.arrange(edit points[at..end], center, edit pool)
-  }
-}
-
 // Finds the hull of what was pooled, adds its corners to those that are waiting, and counts them.
 // It takes none if they don't enclose the center.
 fn take_layer(
@@ -214,25 +172,6 @@ fn take_layer(
   waiting.add(edit pool[..from + corners], edit slabs, points, proof_only(center))
   proof layer_is_right(pooled, filled, corners, old slabs, waiting.holed, before.holed, center)
   corners
-}
-
-// Whether most of a few slabs have few survivors. A wobbly outline only thins well from a
-// shortlist.
-fn seems_in_order(points: [Point], center: Point, edit bench: Bench) -> Bool {
-  var list = Shortlist.new(), votes = 0
-  for at in 0..points.size by (points.size / 8 + 1).round_up(slab_size) {
-    slab = points[at..].first_items(slab_size)
-    tried = if slab.size == slab_size and bench.make_list(slab, center, edit list) {
-      bench.thin_listed(list)
-      slab_size
-    } else {
-      bench.thin_some(slab, center)
-    }
-
-    votes += if bench.survivors().size * 24 <= tried { 1 } else { -1 }
-  }
-
-  votes > 0
 }
 
 // Copies the survivors of every slab to the pool and counts them, or returns none if they don't

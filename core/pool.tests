@@ -6,7 +6,7 @@ fn expect_plain_layers(original: [Point], room: Size, center: Point) -> Size {
   var points = copy original, sizes = [0; 6]
   var pool = List.filled(room, Slot.blank())
   var slabs = List.filled(2, Slab.new())
-  done = peel_through(edit pool, edit slabs, edit points, center, edit sizes, :unlimited)
+  done = peel(edit pool, edit slabs, edit points, center, edit sizes, :unlimited)
 
   var at: Size = 0
   for size in sizes[..done] {
