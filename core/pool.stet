@@ -10,12 +10,14 @@ import ./budget { Budget, Peeled }
 import ./finish
 import ./ordering
 import ./partition
-import ./point { Located, Point, points_of, rank }
-import ./slab { Slab, Thinner, are_pooled, describe, is_filled, shows, slab_size, stretch }
+import ./point { Point, points_of }
+import ./slab {
+  Slab, Thinner, are_pooled, describe, forget_all, is_filled, shows, slab_size, stretch,
+}
 import ./slot { Note, Slot, Survivor }
 import ./taken { are_noted }
 import ./waiting { Waiting, starts_afresh }
-import ./proofs/cover { covers, is_within, picked }
+import ./proofs/cover { covers, is_within }
 import ./proofs/layering { starts_with_layers }
 import ./proofs/polygon
 
@@ -72,7 +74,7 @@ pub fn peel(
     if not is_full { return done.layers }
 
     // The points have moved, so the slabs start over.
-    for edit slab in slabs { slab.forget() }
+    forget_all(edit slabs)
   }
 }
 

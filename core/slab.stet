@@ -42,10 +42,10 @@ pub inline fn Slab.new() -> Slab {
   Slab {}
 }
 
-pub inline fn Slab.forget(edit self) {
-  claim @is_fresh()
+pub fn forget_all(edit slabs: [Slab]) {
+  claim every slab in slabs { slab.is_fresh() }
 
-  (@listing, @count) = (:due, 0)
+  for edit slab in slabs { (slab.listing, slab.count) = (:due, 0) }
 }
 
 // Whether the next layer has to look at all of the slab's points, and so needs to see its holes.
