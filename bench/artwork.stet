@@ -3,6 +3,7 @@
 import math { tau }
 import outline { Point }
 import random { Rng }
+import ./coordinates { nearest, whole }
 
 // A closed curve, in a space where a logo reaches from about -1 to 1.
 type Contour = ellipse(Oval) | petals(Oval, Int, F64) | crescent(F64) | polygon(List<(F64, F64)>)
@@ -124,7 +125,7 @@ pub fn Drawing.trace(self, size: Size) -> List<Point> {
   for contour in @contours {
     for k in 0..each_size {
       (x, y) = @at(contour, F64(k) / F64(each_size))
-      points.push(Point { x: i32(whole(x)), y: i32(whole(y)) })
+      points.push(nearest(x, y))
     }
   }
 
@@ -165,5 +166,3 @@ pub fn dust(page: Int, edit rng: Rng) -> List<Point> {
 
   points
 }
-
-fn whole(number: F64) -> Int { number.round().to_int() else panic("a drawing is finite") }

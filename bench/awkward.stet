@@ -1,8 +1,8 @@
 // Inputs that are unlike artwork, each aimed at something that a shortcut takes for granted.
 
-import math { tau }
 import outline { Point }
 import random { Rng }
+import ./coordinates { nearest, point_at, polar }
 
 const low = Int(i32.min_value())
 const high = Int(i32.max_value())
@@ -36,17 +36,17 @@ pub fn Awkward.points(self, size: Size, seed: Int = 1) -> List<Point> {
 fn Awkward.point(self, at: Size, progress: F64, edit rng: Rng) -> Point {
   (chance, anywhere) = (rng.float(), rng.between(low, high))
   match self {
-    :all_equal => exactly(5, 5)
-    :three_places => [exactly(0, 0), exactly(1000, 0), exactly(0, 1000)][rng.below(3)]
-    :upright_line => exactly(low, anywhere)
-    :diagonal => exactly(anywhere, anywhere)
-    :nearly_in_line => exactly(anywhere, anywhere / 3 + rng.below(2))
-    :strip => exactly(rng.below(3), anywhere)
+    :all_equal => point_at(5, 5)
+    :three_places => [point_at(0, 0), point_at(1000, 0), point_at(0, 1000)][rng.below(3)]
+    :upright_line => point_at(low, anywhere)
+    :diagonal => point_at(anywhere, anywhere)
+    :nearly_in_line => point_at(anywhere, anywhere / 3 + rng.below(2))
+    :strip => point_at(rng.below(3), anywhere)
     :border_of_range => {
       end = near_an_end(1, edit rng)
-      if chance < 0.5 { exactly(end, anywhere) } else { exactly(anywhere, end) }
+      if chance < 0.5 { point_at(end, anywhere) } else { point_at(anywhere, end) }
     }
-    :corners_of_range => exactly(near_an_end(9000, edit rng), near_an_end(9000, edit rng))
+    :corners_of_range => point_at(near_an_end(9000, edit rng), near_an_end(9000, edit rng))
     :crowded_center => polar(if at % 3 == 0 { 0.0 } else { 900.0 }, F64(rng.below(4)) / 4.0)
     :stacked_ring => polar(1e5, F64(rng.below(2000)) / 2000.0)
     :close_rings => polar(1e6 - F64(at / 3000), F64(at) / 3000.0)
@@ -67,13 +67,3 @@ fn Awkward.point(self, at: Size, progress: F64, edit rng: Rng) -> Point {
 fn near_an_end(within: Size, edit rng: Rng) -> Int {
   if rng.below(2) == 0 { low + rng.below(within) } else { high - rng.below(within) }
 }
-
-fn polar(radius: F64, turns: F64) -> Point {
-  nearest(radius * (turns * tau).cos(), radius * (turns * tau).sin())
-}
-
-fn nearest(x: F64, y: F64) -> Point { exactly(whole(x), whole(y)) }
-
-fn whole(number: F64) -> Int { number.round().to_int() else panic("an input is finite") }
-
-fn exactly(x: Int, y: Int) -> Point { Point { x: i32(x), y: i32(y) } }

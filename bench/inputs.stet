@@ -1,8 +1,8 @@
 // Large inputs, from the kindest to the worst.
 
-import math { tau }
 import outline { Point }
 import random
+import ./coordinates { polar }
 
 pub table Input | title: Str {
   square        | "scattered in a square"
@@ -29,14 +29,6 @@ pub fn Input.points(self, size: Size, seed: Int = 1) -> List<Point> {
       :lopsided => on_parabola(if at < 16 { 1 << at } else { rng.between(1, 16) })
     }
   })
-}
-
-fn polar(radius: F64, turns: F64) -> Point {
-  Point { x: nearest(radius * (turns * tau).cos()), y: nearest(radius * (turns * tau).sin()) }
-}
-
-fn nearest(number: F64) -> i32 {
-  i32(number.round().to_int() else panic("a radius is finite"))
 }
 
 fn on_line(x: i32) -> Point { Point { x, y: 3 * x } }

@@ -4,6 +4,7 @@ import outline { Cleaned, Point }
 import random
 import ../../bench/artwork { Logo }
 import ../../bench/awkward { Awkward }
+import ../../bench/coordinates { point_at }
 import ../../bench/dust { Dust }
 import ../support/textbook { Mismatch, check_cleaning }
 
@@ -13,8 +14,6 @@ const timed_size = 1_000_000
 const widest_gap = 4_294_967_295
 
 data TooSlow { input: Text, time: Duration }
-
-fn at(x: Int, y: Int) -> Point { Point { x: i32(x), y: i32(y) } }
 
 fn timed_clean(input: Str, edit points: [Point], gap: Int, speck_size: Int) -> Cleaned {
   start = Clock.monotonic()
@@ -44,14 +43,14 @@ fn expect_cleaned(
 }
 
 fn check_large_scan() {
-  var scan = List.filled_by(5_000_000, k => at(k % 2500, k / 2500))
+  var scan = List.filled_by(5_000_000, k => point_at(k % 2500, k / 2500))
   for k in 0..200 {
     for j in 0..9 {
-      scan.push(at(13 * k - 50 + j % 3, -20 - 7 * (k % 9) + j / 3))
+      scan.push(point_at(13 * k - 50 + j % 3, -20 - 7 * (k % 9) + j / 3))
     }
   }
 
-  var corners = [at(0, 0), at(2499, 0), at(2499, 1999), at(0, 1999)]
+  var corners = [point_at(0, 0), point_at(2499, 0), point_at(2499, 1999), point_at(0, 1999)]
   expect_cleaned("a large scan", scan, 1, 9, 1800, corners)
 
   frame = outline.tightest_rectangle(edit corners) else panic("it has corners")
@@ -61,13 +60,13 @@ fn check_large_scan() {
 }
 
 fn check_awkward_input() {
-  line = List.filled_by(1_000_000, k => at(2 * k, 0))
+  line = List.filled_by(1_000_000, k => point_at(2 * k, 0))
   expect_cleaned("a dotted line", line, 1, 1000, line.size, [])
   for gap in [2, widest_gap] {
-    expect_cleaned("a joined line", line, gap, 1000, 0, [at(0, 0), at(1_999_998, 0)])
+    expect_cleaned("a joined line", line, gap, 1000, 0, [point_at(0, 0), point_at(1_999_998, 0)])
   }
 
-  expect_cleaned("copies", List.filled(1_000_000, at(7, 7)), 0, 1000, 1_000_000, [])
+  expect_cleaned("copies", List.filled(1_000_000, point_at(7, 7)), 0, 1000, 1_000_000, [])
 
   for input in Dust.all {
     var points = input.points(timed_size)
@@ -89,8 +88,8 @@ fn check_awkward_input() {
 // lines at odd x are specks, and the others have one point more.
 fn check_rounds() {
   lines = 13_001
-  var points = List.filled_by(1000 * lines, k => at(3 * (k % lines), k / lines))
-  for k in 0..lines by 2 { points.push(at(3 * k, 1000)) }
+  var points = List.filled_by(1000 * lines, k => point_at(3 * (k % lines), k / lines))
+  for k in 0..lines by 2 { points.push(point_at(3 * k, 1000)) }
 
   found = outline.clean(edit points, 1, 1000)
   if found != Cleaned { specks: lines / 2 * 1000, corners: 4 }
@@ -114,7 +113,7 @@ fn check_against_flood_fill() {
     (2, 1000, 160_000),
     (4, 1400, 99_000),
   ] {
-    noise = List.filled_by(size + 100, _ => at(rng.below(page) - 99, rng.below(page) - 99))
+    noise = List.filled_by(size + 100, _ => point_at(rng.below(page) - 99, rng.below(page) - 99))
     for speck_size in [7, 1000] {
       check_cleaning("noise with gap {gap}", noise[..size], gap, speck_size, noise[size..])
     }

@@ -2,6 +2,7 @@
 
 import outline { Point }
 import random { Rng }
+import ../../bench/coordinates { point_at }
 import ../support/textbook { Mismatch }
 
 // This many points take a tenth of a second or so, and would take minutes in quadratic time.
@@ -9,8 +10,6 @@ const size = 320_000
 const time_limit = 2s
 
 data TooSlow { input: Text, time: Duration }
-
-fn at(x: Int, y: Int) -> Point { Point { x: i32(x), y: i32(y) } }
 
 fn timed(input: Str, call: fn() -> Size) -> Size {
   start = Clock.monotonic()
@@ -42,16 +41,17 @@ fn check(input: Str, original: [Point], layers: Size, all: [List<Point>]) {
 }
 
 fn check_known_lines() {
-  row = List.filled_by(size, k => at(k, 0))
-  var layers: List<List<Point>> = List.filled_by(size / 2, k => [at(k, 0), at(size - 1 - k, 0)])
+  row = List.filled_by(size, k => point_at(k, 0))
+  var layers: List<List<Point>> =
+    List.filled_by(size / 2, k => [point_at(k, 0), point_at(size - 1 - k, 0)])
   check("a long line", row, size, layers)
 
-  with_speck = row + [at(5, 9)]
-  layers[0].push(at(5, 9))
+  with_speck = row + [point_at(5, 9)]
+  layers[0].push(point_at(5, 9))
   for count in [3, size] { check("a line that's left over", with_speck, count, layers) }
 
-  copies = List.filled(size, at(7, -3))
-  check("equal points", copies, 300_000, List.filled(size, List.filled(1, at(7, -3))))
+  copies = List.filled(size, point_at(7, -3))
+  check("equal points", copies, 300_000, List.filled(size, List.filled(1, point_at(7, -3))))
 }
 
 // The textbook's layers until one has no area. Each later one is the ends of what's left.
@@ -78,7 +78,7 @@ fn draw_line(places: Size, edit rng: Rng) -> List<Point> {
   (x, y) = [(across, 0), (0, across), (across, up), (across, up)][rng.below(4)]
   List.filled_by(size - rng.below(4), _ => {
     place = 2 * rng.below(places) - places
-    at(place * x, place * y)
+    point_at(place * x, place * y)
   })
 }
 
@@ -87,7 +87,7 @@ fn check_drawn_lines() {
   for number in 0..20 {
     var points = draw_line([1 << 30, size, 1000, 3, 1][number % 5], edit rng)
     for _ in 0..[0, 0, 1, 40][rng.below(4)] {
-      points.push(at(rng.between(-(1 << 30), 1 << 30), rng.between(-(1 << 30), 1 << 30)))
+      points.push(point_at(rng.between(-(1 << 30), 1 << 30), rng.between(-(1 << 30), 1 << 30)))
     }
 
     if number % 3 > 0 { points = textbook.in_order(points) }
