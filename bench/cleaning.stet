@@ -4,22 +4,21 @@
 import outline { Point }
 import random
 import ./dust { Dust }
+import ./stopwatch { TooSlow }
 
 const size = 5_000_000
 const rounds = 3
 const title_width = 42
 
 data WrongAnswer { input: Text }
-data TooSlow { time: Duration, limit: Duration }
 
 // Times the best of a few runs, each on a fresh copy.
 fn timed(input: Dust, original: [Point], marks: [Point]) -> Duration {
   var best = 24h
   for _ in 0..rounds {
     var points = copy original
-    start = Clock.monotonic()
-    found = outline.clean(edit points, input.gap, 1000, marks)
-    best = min(best, Clock.monotonic() - start)
+    (found, time) = stopwatch.time(() => outline.clean(edit points, input.gap, 1000, marks))
+    best = min(best, time)
 
     specks = if input.is_artwork { 0 } else { size }
     if found.specks != specks or (found.corners > 0) != input.is_artwork {
@@ -54,6 +53,8 @@ fn main() {
 
   if Env.args() is [arg] {
     limit = Duration.from_seconds(arg.to_int() else panic("a limit is a whole number"))
-    if slowest > limit { fail TooSlow { time: slowest, limit } }
+    if slowest > limit {
+      fail TooSlow { input: "the slowest above", time: slowest, limit }
+    }
   }
 }

@@ -3,6 +3,7 @@
 
 import outline { Point }
 import ./inputs { Input }
+import ./stopwatch
 
 const default_size = 10_000_000
 const rounds = 3
@@ -14,9 +15,11 @@ fn timed(originals: [List<Point>], work: fn(edit [Point]) -> Int) -> Text {
   var best = 24h, count = 0
   for _ in 0..rounds {
     var sets = copy originals
-    start = Clock.monotonic()
-    for edit points in sets { count = work(edit points) }
-    best = min(best, Clock.monotonic() - start)
+    (_, time) = stopwatch.time(() => {
+      for edit points in sets { count = work(edit points) }
+    })
+
+    best = min(best, time)
   }
 
   "{(best.float_seconds() * 1000.0).to_fixed(1)} ms ({count})".pad_start(cell_width)

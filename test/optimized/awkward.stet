@@ -2,6 +2,7 @@
 
 import outline
 import ../../bench/awkward as inputs { Awkward }
+import ../../bench/stopwatch
 import ../support/textbook { check }
 
 // These are on each side of where sweeping starts, and of each change of room.
@@ -14,8 +15,6 @@ const depths = [2, 9, 66]
 const timed_size = 2_000_000
 const time_limit = 10s
 
-data TooSlow { input: Text, time: Duration }
-
 fn main() {
   for input in Awkward.all {
     for size in sizes {
@@ -25,10 +24,9 @@ fn main() {
     }
 
     var points = input.points(timed_size)
-    start = Clock.monotonic()
-    corners = outline.hull(edit points)
-    _ = outline.tightest_rectangle(edit points[..corners])
-    time = Clock.monotonic() - start
-    if time > time_limit { fail TooSlow { input: input.name, time } }
+    _ = stopwatch.hold_to(time_limit, input.name, () => {
+      corners = outline.hull(edit points)
+      outline.tightest_rectangle(edit points[..corners])
+    })
   }
 }

@@ -6,6 +6,7 @@ import ../../bench/artwork { Logo }
 import ../../bench/awkward { Awkward }
 import ../../bench/coordinates { point_at }
 import ../../bench/dust { Dust }
+import ../../bench/stopwatch
 import ../support/textbook { Mismatch, check_cleaning }
 
 // Each timed call takes about a second at most, and would take minutes or hours in quadratic time.
@@ -13,14 +14,8 @@ const time_limit = 5s
 const timed_size = 1_000_000
 const widest_gap = 4_294_967_295
 
-data TooSlow { input: Text, time: Duration }
-
 fn timed_clean(input: Str, edit points: [Point], gap: Int, speck_size: Int) -> Cleaned {
-  start = Clock.monotonic()
-  found = outline.clean(edit points, gap, speck_size)
-  time = Clock.monotonic() - start
-  if time > time_limit { fail TooSlow { input, time } }
-  found
+  stopwatch.hold_to(time_limit, input, () => outline.clean(edit points, gap, speck_size))
 }
 
 // Checks some points both as they're given and shuffled.

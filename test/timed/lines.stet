@@ -3,35 +3,30 @@
 import outline { Point }
 import random { Rng }
 import ../../bench/coordinates { point_at }
+import ../../bench/stopwatch
 import ../support/textbook { Mismatch }
 
 // This many points take a tenth of a second or so, and would take minutes in quadratic time.
 const size = 320_000
 const time_limit = 2s
 
-data TooSlow { input: Text, time: Duration }
-
-fn timed(input: Str, call: fn() -> Size) -> Size {
-  start = Clock.monotonic()
-  peeled = call()
-  time = Clock.monotonic() - start
-  if time > time_limit { fail TooSlow { input, time } }
-  peeled
-}
-
 // Peels some layers by count, and then one by one. `all` is every layer that the points have.
 fn check(input: Str, original: [Point], layers: Size, all: [List<Point>]) {
   expected = all.first_items(layers).flatten()
   var points = copy original
-  peeled = timed(input, () => outline.peel(edit points, layers))
+  peeled = stopwatch.hold_to(time_limit, input, () => outline.peel(edit points, layers))
   if points[..peeled] != expected { fail Mismatch { input, what: "a layer" } }
 
   var shown = List<List<Point>>()
   points = copy original
-  accepted = timed("{input}, one by one", () => outline.peel_while(edit points, layer => {
-    shown.push(copy layer)
-    shown.size <= layers
-  }))
+  accepted = stopwatch.hold_to(
+    time_limit,
+    "{input}, one by one",
+    () => outline.peel_while(edit points, layer => {
+      shown.push(copy layer)
+      shown.size <= layers
+    }),
+  )
 
   if accepted != peeled
       or shown != all.first_items(layers + 1)

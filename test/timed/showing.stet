@@ -4,15 +4,14 @@ import outline { Point }
 import random { Rng }
 import ../../bench/artwork { Logo }
 import ../../bench/inputs { Input }
+import ../../bench/stopwatch { TooSlow }
 import ../support/textbook { Mismatch, check }
 
 // The aims are about four times and about three, and these leave a little for a busy machine.
-const max_peels = 5.0
-const max_hulls = 4.0
+const max_peels = 5
+const max_hulls = 4
 
 const max_rounds = 20
-
-data TooSlow { input: Text, ratio: F64 }
 
 fn accept(edit points: [Point], layers: Size) -> Size {
   var shown = 0
@@ -22,29 +21,28 @@ fn accept(edit points: [Point], layers: Size) -> Size {
   })
 }
 
-fn seconds_for(original: [Point], call: fn(edit [Point]) -> Size) -> F64 {
+fn time_on_copy(original: [Point], call: fn(edit [Point]) -> Size) -> Duration {
   var points = copy original
-  start = Clock.monotonic()
-  _ = call(edit points)
-  (Clock.monotonic() - start).float_seconds()
+  (_, time) = stopwatch.time(() => call(edit points))
+  time
 }
 
 // Compares the best times of several, since other work can only make a call slower.
 fn expect_ratio(
   input: Str,
   original: [Point],
-  limit: F64,
+  max_ratio: Int,
   call: fn(edit [Point]) -> Size,
   baseline: fn(edit [Point]) -> Size,
 ) {
-  var time = F64.infinity(), base = F64.infinity()
+  var time = 24h, base = 24h
   for round in 0..max_rounds {
-    time = min(time, seconds_for(original, call))
-    base = min(base, seconds_for(original, baseline))
-    if round > 0 and time <= limit * base { return }
+    time = min(time, time_on_copy(original, call))
+    base = min(base, time_on_copy(original, baseline))
+    if round > 0 and time <= base * max_ratio { return }
   }
 
-  fail TooSlow { input, ratio: time / base }
+  fail TooSlow { input, time, limit: base * max_ratio }
 }
 
 fn check_accepting(input: Str, original: [Point], layers: Size) {
