@@ -3,43 +3,10 @@
 
 import outline { Point, Rectangle }
 import ../bench/inputs { Input }
+import ./support/textbook { Mismatch, in_order, take_layer, turns_left }
 
 const size = 2_000_000
 const layers = 2
-
-data Mismatch { input: Text, what: Text }
-
-fn in_order(points: [Point]) -> List<Point> {
-  var ordered = copy points
-  ordered.sort_by_int(point => point.y)
-  ordered.sort_by_int(point => point.x)
-  ordered
-}
-
-fn turns_left(a: Point, b: Point, c: Point) -> Bool {
-  (i128(b.x) - a.x) * (i128(c.y) - a.y) > (i128(b.y) - a.y) * (i128(c.x) - a.x)
-}
-
-// Half of the hull of points that are in order, without its last corner.
-fn half_hull(points: [Point]) -> List<Point> {
-  var corners = List<Point>()
-  for point in points {
-    while corners.size >= 2
-        and not turns_left(corners[corners.size - 2], corners[corners.size - 1], point) {
-      _ = corners.pop()
-    }
-
-    corners.push(point)
-  }
-
-  _ = corners.pop()
-  corners
-}
-
-fn plain_hull(points: [Point]) -> List<Point> {
-  ordered = in_order(points)
-  half_hull(ordered) + half_hull(ordered.reversed())
-}
 
 fn crop_holds(frame: Rectangle, points: [Point]) -> Bool {
   corners = frame.whole_corners() else return frame.corners()
@@ -59,7 +26,8 @@ fn check(input: Input) {
 
   var at: Size = 0
   for _ in 0..layers {
-    expected = plain_hull(points[at..])
+    var rest = in_order(points[at..])
+    expected = take_layer(edit rest)
     if not points[at..].starts_with(expected) {
       fail Mismatch { input: input.name, what: "a layer" }
     }

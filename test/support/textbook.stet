@@ -11,7 +11,7 @@ pub fn in_order(points: [Point]) -> List<Point> {
   ordered
 }
 
-fn turns_left(a: Point, b: Point, c: Point) -> Bool {
+pub fn turns_left(a: Point, b: Point, c: Point) -> Bool {
   (i128(b.x) - a.x) * (i128(c.y) - a.y) > (i128(b.y) - a.y) * (i128(c.x) - a.x)
 }
 
