@@ -3,13 +3,11 @@ import sim
 import tasks
 import ../outline { Cleaned, Point }
 import ./plain
-import ./samples { Step, high, low }
+import ./samples { Step, block_pairs, high, low }
 
 type Pairs = List<(i32, i32)>
 
 const block_corners: Pairs = [(0, 0), (19, 0), (19, 9), (0, 9)]
-
-fn block() -> Pairs { List.filled_by(200, k => (i32(k % 20), i32(k / 20))) }
 
 // Cleans the points as they're given, and then shuffled a few times.
 fn expect_cleaned(
@@ -35,7 +33,7 @@ fn expect_cleaned(
 test "a speck's size counts equal points once" {
   singles: Pairs = [(-50, 3), (100, -7), (100, -7), (100, -7)]
   square: Pairs = [(40, 40), (40, 41), (41, 40), (41, 41)]
-  scan = block() + singles + square
+  scan = block_pairs() + singles + square
   expect_cleaned(scan, 1, 4, singles + square, block_corners)
   for size in [3, 1] {
     expect_cleaned(scan, 1, size, singles, [(0, 0), (19, 0), (41, 40), (41, 41), (40, 41), (0, 9)])
@@ -46,8 +44,8 @@ test "a speck's size counts equal points once" {
 
 test "a chain joins points to the artwork" {
   chain: Pairs = [(22, 12), (25, 15)]
-  expect_cleaned(block() + chain, 3, 4, [], [(0, 0), (19, 0), (25, 15), (0, 9)])
-  expect_cleaned(block() + chain, 2, 4, chain, block_corners)
+  expect_cleaned(block_pairs() + chain, 3, 4, [], [(0, 0), (19, 0), (25, 15), (0, 9)])
+  expect_cleaned(block_pairs() + chain, 2, 4, chain, block_corners)
 }
 
 test "a speck inside the artwork's hull is still a speck" {
@@ -62,7 +60,7 @@ test "a speck inside the artwork's hull is still a speck" {
 
 test "a mark saves the piece that it touches" {
   full_stop: Pairs = [(24, 0), (24, 1), (25, 0), (25, 1)]
-  scan = block() + full_stop + [(60, 60)]
+  scan = block_pairs() + full_stop + [(60, 60)]
   corners: Pairs = [(0, 0), (25, 0), (25, 1), (19, 9), (0, 9)]
   expect_cleaned(scan, 1, 4, [(60, 60)], corners, marks: [(26, 2)])
   expect_cleaned(scan, 1, 4, full_stop + [(60, 60)], block_corners, marks: [(27, 2)])
@@ -81,7 +79,7 @@ test "with a gap of 0, a mark saves only the points that it's on" {
 }
 
 test "peeling takes artwork, and cleaning doesn't" {
-  scan = block() + [(-50, 4)]
+  scan = block_pairs() + [(-50, 4)]
   var points = samples.points(scan)
   expect outline.peel(edit points, 1) == 5
   expect points[..5] == samples.points([(-50, 4), (0, 0), (19, 0), (19, 9), (0, 9)])
@@ -114,7 +112,7 @@ test "a setting that's out of range is refused" {
   (gap, size, marks) = each((-1, 4, 0), (1 << 32, 4, 0), (1, -1, 0), (1, 1001, 0), (1, 4, 101))
   sim.allow_panics(1)
   expect tasks.isolated(() => {
-    var points = samples.points(block())
+    var points = samples.block()
     outline.clean(edit points, gap, size, List.filled(marks, Point { x: 0, y: 0 }))
   }) fails _
 }

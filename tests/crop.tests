@@ -1,21 +1,13 @@
 import random
 import sim
 import tasks
-import ../outline { Point, Rectangle }
+import ../outline { Point }
 import ./plain
-import ./samples { Grid, Shape, Step, high, low }
-
-fn frame_of(take points: List<Point>) -> Rectangle {
-  outline.tightest_rectangle(edit points) else panic("there are points")
-}
+import ./samples { Grid, Shape, Step, block, frame_of, high, low }
 
 fn crop(points: [Point], space: F64 = 0.0) -> List<(i32, i32)>? {
   corners = try frame_of(points).whole_corners(space)
   corners.map(corner => (corner.x, corner.y))
-}
-
-fn block() -> List<Point> {
-  List.filled_by(200, at => Point { x: i32(at % 20), y: i32(at / 20) })
 }
 
 fn expect_near(points: [Point], space: F64, exact: [(F64, F64)]) {

@@ -3,17 +3,13 @@
 import math { pi }
 import sim
 import tasks
-import ../outline { Point, Position, Rectangle }
-import ./samples { Shape, high, low }
+import ../outline { Point, Position }
+import ./samples { Shape, frame_of, high, low }
 
 // This is about twenty of a float's steps, at the ends of the range.
 const tolerance = 1e-5
 
 data Sides { left: F64, right: F64, bottom: F64, top: F64 }
-
-fn frame_of(take points: List<Point>) -> Rectangle {
-  outline.tightest_rectangle(edit points) else panic("there are points")
-}
 
 // Where a position is once the page has been turned to undo a tilt.
 fn leveled(position: Position, tilt: F64) -> Position {

@@ -3,10 +3,7 @@ import ../outline { Direction, Point, Rectangle }
 import ./plain { Fit }
 import ./samples { Grid, Shape, Step, high, low }
 
-fn tightest(pairs: [(i32, i32)]) -> Rectangle {
-  var points = samples.points(pairs)
-  outline.tightest_rectangle(edit points) else panic("there are points")
-}
+fn tightest(pairs: [(i32, i32)]) -> Rectangle { samples.frame_of(samples.points(pairs)) }
 
 fn expect_plain_rectangle(original: [Point]) {
   var points = copy original

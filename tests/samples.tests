@@ -1,13 +1,22 @@
-// Points for the tests to work on.
+// Points and rectangles for the tests to work on.
 
 import math { tau }
 import random
-import ../outline { Point }
+import ../outline { Point, Rectangle }
 
 pub const low = i32.min_value()
 pub const high = i32.max_value()
 
 pub fn points(pairs: [(i32, i32)]) -> List<Point> { pairs.map(((x, y)) => Point { x, y }) }
+
+// A solid block of 20 by 10 points.
+pub fn block() -> List<Point> { points(block_pairs()) }
+
+pub fn block_pairs() -> List<(i32, i32)> { List.filled_by(200, k => (i32(k % 20), i32(k / 20))) }
+
+pub fn frame_of(take inside: List<Point>) -> Rectangle {
+  outline.tightest_rectangle(edit inside) else panic("there are points")
+}
 
 // With so few values, generated points are often equal or in line.
 pub type Step = Int where 0 <= it <= 6
