@@ -1,25 +1,38 @@
 #!/bin/sh
 # Adds the package to a new program, releases README.md's example, and runs it. That release proves
 # many of the package's claims again, and a proof that only just passes here can be lost there.
+#
+# The program and its expected output both come from README.md, where a comment marks each.
 set -eu
 
 package=$(cd "$(dirname "$0")/.." && pwd)
 folder=$(mktemp -d)
 trap 'rm -rf "$folder"' EXIT
 
+# Prints the code block that follows the marker with some name.
+marked_block() {
+  marker="<!-- slow/importer.sh: $1 -->"
+  block=$(awk -v marker="$marker" '
+    $0 == marker { is_found = 1 }
+    is_found && /^```/ { fences++; next }
+    fences == 1
+  ' "$package/README.md")
+  if [ -z "$block" ]; then
+    echo "README.md needs a code block after $marker" >&2
+    exit 1
+  fi
+
+  printf '%s\n' "$block"
+}
+
+marked_block program > "$folder/program"
+marked_block output > "$folder/expected"
+
 stet new "$folder/app" tool empty > /dev/null
 cd "$folder/app"
 stet add "$package" logo/outline
-awk '/^```/ { fences++; next } fences == 1' "$package/README.md" > src/main.stet
+cp "$folder/program" src/main.stet
 stet release
 
 out/main > "$folder/printed"
-diff - "$folder/printed" << END
-3 points of dust, 4 corners
-100 by 50
-36.9 degrees
--1, -4
-84, 59
-51, 104
--34, 41
-END
+diff "$folder/expected" "$folder/printed"
