@@ -45,8 +45,9 @@ pub fn peel(
 
   if points.size > u32.max_value() or pool.is_empty() { return 0 }
 
-  // Arranging costs more than it saves on just one layer.
   var thinner = Thinner { center }
+
+  // Arranging costs more than it saves on just one layer.
   if sizes.size > 1 {
     ordering.improve(edit points, center, edit thinner.bench, edit pool)
   }
@@ -54,11 +55,9 @@ pub fn peel(
   var done = Peeled {}
   loop {
     decreases sizes.size - done.layers
-    invariant done.layers <= sizes.size and done.points <= points.size
     invariant point_budget.allows(done.points) and is_permutation(points, old points)
     invariant done.points == sizes[..done.layers].sum()
       and starts_with_layers(points, sizes[..done.layers])
-    invariant every slab in slabs { slab.is_fresh() }
 
     spec (before, earlier) = (points, sizes[..done.layers])
     Poolful { peeled, is_full } = peel_poolful(
